@@ -1,0 +1,2 @@
+# exits
+Rewrites a function's statements between nested conditions and flat guard clauses.
