@@ -1,0 +1,73 @@
+// Trees to try the rewrites on. In each, no two statements or tests have the same name.
+
+import exits { Condition, Statement }
+import random
+import ./notation { Tree, show }
+
+type Maker { rng: random.Rng, names_used: Int = 0 }
+
+fn Maker.name(edit self, prefix: Str) -> Text {
+  @names_used += 1
+  "{prefix}{@names_used}"
+}
+
+// Returns a tree of up to a few dozen statements, which may use every kind of node.
+pub fn random_tree(seed: u64) -> Tree {
+  var maker = Maker { rng: random.new(seed) }
+  block = maker.block(2 + maker.rng.below(3), false)
+  if show(block).contains("flag0") {
+    [Statement<Text, Text>.set_flag(0, false)] + block
+  } else {
+    block
+  }
+}
+
+fn Maker.block(edit self, depth: Int, is_in_loop: Bool) -> Tree {
+  var block: Tree = []
+  for _ in 0..@rng.below(4) { block.push(@statement(depth, is_in_loop)) }
+  if @rng.chance(0.3) { block.push(@exit(is_in_loop)) }
+  block
+}
+
+fn Maker.statement(edit self, depth: Int, is_in_loop: Bool) -> Statement<Text, Text> {
+  match if depth == 0 { @rng.below(8) } else { @rng.below(24) } {
+    0 => @exit(is_in_loop)
+    1 => if @rng.chance(0.5) { :set_result(@name("v")) } else { :set_flag(0, @rng.chance(0.5)) }
+    2..=7 => :action(@name("s"))
+    8..=14 => :branch(@condition(), @block(depth - 1, is_in_loop), [])
+    15..=19 => :branch(@condition(), @block(depth - 1, is_in_loop), @block(depth - 1, is_in_loop))
+    20 => :repeat(:forever, @block(depth - 1, true))
+    21 => :repeat(:over(@name("t")), @block(depth - 1, true))
+    else => :repeat(:as_long_as(@condition()), @block(depth - 1, true))
+  }
+}
+
+fn Maker.exit(edit self, is_in_loop: Bool) -> Statement<Text, Text> {
+  match @rng.below(if is_in_loop { 6 } else { 3 }) {
+    0 | 1 => :jump(:exit_function)
+    2 => :return_value(@name("v"))
+    3 | 4 => :jump(:exit_loop)
+    else => :jump(:next_iteration)
+  }
+}
+
+fn Maker.condition(edit self) -> Condition<Text> {
+  match @rng.below(24) {
+    0..=2 => :negated(@condition())
+    3 => :both(@condition(), @condition())
+    4 => :either(@condition(), @condition())
+    5 => :flag(0)
+    else => :test(@name("t"))
+  }
+}
+
+// Returns the names of the user's statements and tests, once for each time that they're written.
+pub fn names_in(tree: Tree) -> List<Text> {
+  words = show(tree).replace(":", " ").words().map(word => copy word)
+  words.filter(word => word.size > 1 and word[1].is_digit())
+}
+
+test "no name is used twice" (seed: u64) {
+  names = names_in(random_tree(seed))
+  expect Set.of(names).size == names.size
+}
