@@ -40,10 +40,54 @@ pub fn nesting<A: Owned, T: Owned>(block: [Statement<A, T>]) -> Int {
   deepest
 }
 
-pub fn Statement.nesting(self) -> Int {
+internal fn Statement.nesting(self) -> Int {
   match self {
     :branch(_, then, otherwise) => 1 + max(nesting(then), nesting(otherwise))
     :repeat(_, body) => 1 + nesting(body)
     :action(_) | :jump(_) | :return_value(_) | :set_result(_) | :set_flag(_, _) => 0
+  }
+}
+
+// Counts the jumps of one kind that lead out of the block. A loop keeps its own breaks and
+// continues, and a return with a value counts as `exit_function`.
+pub fn count_jumps<A: Owned, T: Owned>(block: [Statement<A, T>], kind: Jump) -> Int {
+  var count = 0
+  for statement in block { count += statement.count_jumps(kind) }
+  count
+}
+
+internal fn Statement.count_jumps(self, kind: Jump) -> Int {
+  match self {
+    :branch(_, then, otherwise) => count_jumps(then, kind) + count_jumps(otherwise, kind)
+    :repeat(_, body) => if kind is :exit_function { count_jumps(body, kind) } else { 0 }
+    :jump(jump) => if jump == kind { 1 } else { 0 }
+    :return_value(_) => if kind is :exit_function { 1 } else { 0 }
+    :action(_) | :set_result(_) | :set_flag(_, _) => 0
+  }
+}
+
+// Returns false if control never reaches the end of the block. It only looks at the last statement,
+// which is enough once those that follow an exit have been dropped.
+internal fn can_finish<A: Owned, T: Owned>(block: [Statement<A, T>]) -> Bool {
+  block.is_empty() or block[block.size - 1].can_finish()
+}
+
+internal fn Statement.can_finish(self) -> Bool {
+  match self {
+    :branch(_, then, otherwise) => can_finish(then) or can_finish(otherwise)
+    :repeat(header, body) => header is not :forever or count_jumps(body, :exit_loop) > 0
+    :jump(_) | :return_value(_) => false
+    :action(_) | :set_result(_) | :set_flag(_, _) => true
+  }
+}
+
+// Returns the opposite condition, by De Morgan's laws, so that a `not` only lands on a single test.
+internal fn Condition.opposite(take self) -> Condition<T> {
+  match take self {
+    :negated(inner) => inner
+    :both(first, second) => :either(first.opposite(), second.opposite())
+    :either(first, second) => :both(first.opposite(), second.opposite())
+    :test(test) => :negated(:test(test))
+    :flag(flag) => :negated(:flag(flag))
   }
 }

@@ -1,0 +1,60 @@
+// The small edits that the rewrites are made of.
+
+import ./tree { Block, Condition, Statement, can_finish }
+
+// The statements from some point to the end of a block. What becomes of a statement depends on what
+// follows it, so each rewrite walks a block backward and adds to the front of one of these.
+internal type Rest<A: Owned, T: Owned> = Deque<Statement<A, T>>
+
+// Puts a statement in front of the rest, and drops the rest if it can no longer be reached.
+internal fn prepend<A: Owned, T: Owned>(edit rest: Rest<A, T>, take statement: Statement<A, T>) {
+  if not statement.can_finish() { rest.clear() }
+  rest.push_front(statement)
+}
+
+internal fn prepend_all<A: Owned, T: Owned>(edit rest: Rest<A, T>, take block: Block<A, T>) {
+  var left = block
+  while left.pop() is some(statement) { prepend(edit rest, statement) }
+}
+
+// A branch that's being worked on.
+internal data Branch<A: Owned, T: Owned> {
+  condition: Condition<T>,
+  then: Block<A, T>,
+  otherwise: Block<A, T>,
+}
+
+internal fn Branch.into_statement(take self) -> Statement<A, T> {
+  Branch { condition, then, otherwise } = take self
+  :branch(condition, then, otherwise)
+}
+
+internal fn Branch.inverted(take self) -> Branch<A, T> {
+  Branch { condition, then, otherwise } = take self
+  Branch { condition: condition.opposite(), then: otherwise, otherwise: then }
+}
+
+// Turns `if a {} else { x }` into `if not a { x }`.
+internal fn Branch.without_empty_then(take self) -> Branch<A, T> {
+  if @then.is_empty() and not @otherwise.is_empty() { @inverted() } else { self }
+}
+
+// Turns `if a { if b { x } }` into `if a and b { x }`.
+internal fn Branch.merged(take self) -> Branch<A, T> {
+  if not (@otherwise.is_empty() and @then is [:branch(_, _, [])]) { return self }
+
+  Branch { condition, then, otherwise } = take self
+  var only = then
+  some(:branch(inner, body, _)) = only.pop() else panic("the arm was just seen to be a branch")
+  Branch { condition: :both(condition, inner), then: body, otherwise }
+}
+
+// If either arm exits, this makes it the only arm, and moves the other one in front of the rest.
+internal fn Branch.without_else_after_exit(take self, edit rest: Rest<A, T>) -> Branch<A, T> {
+  if can_finish(@then) and can_finish(@otherwise) { return self }
+
+  exit_first = if can_finish(@then) { @inverted() } else { self }
+  Branch { condition, then, otherwise } = take exit_first
+  prepend_all(edit rest, otherwise)
+  Branch { condition, then, otherwise: [] }
+}

@@ -1,0 +1,51 @@
+import exits { OutsideLoop }
+import ./interpreter { behavior }
+import ./notation { parse, show }
+import ./samples { names_in, random_tree }
+
+fn flat(text: Text) -> Text { show(exits.flatten(parse(text))) }
+
+// An else that follows an exit is removed.
+test flat {
+  ""                                        => ""
+  `if a { x return } else { y } z`          => `if a { x return } y z`
+  `if a { return:v } else { if b { return:w } else { x } } y` => `if a { return:v } if b { return:w } x y`
+  `while a { if b { break } else { x } y }` => `while a { if b { break } x y }`
+  `if a { loop { x } } else { y } z`        => `if a { loop { x } } y z`
+}
+
+// Conditions are inverted.
+test flat {
+  `if a { x } else { return } y`                => `if not a { return } x y`
+  `if not a { } else { x } y`                   => `if a { x } y`
+  `if a and not b or c { x } else { return } y` => `if ( not a or b ) and not c { return } x y`
+}
+
+// Nested tests are merged, unless something else is between or beside them.
+test flat {
+  `if a { if b or c { if d { x } } } y` => `if a and ( b or c ) and d { x } y`
+  `if a { x if b { y } } z`             => `if a { x if b { y } } z`
+  `if a { if b { x } else { y } } z`    => `if a { if b { x } else { y } } z`
+  `if a { if b { x } } else { y } z`    => `if a { if b { x } } else { y } z`
+}
+
+// What can never run is dropped, but a test with nothing in its arms still runs.
+test flat {
+  `x return:v y`                          => `x return:v`
+  `if a { return:v } else { return:w } x` => `if a { return:v } return:w`
+  `if a { } x`                            => `if a { } x`
+}
+
+test "a jump outside any loop is refused" {
+  expect flat(each(`break`, `if a { continue }`, `loop { } break`)) fails OutsideLoop {}
+}
+
+test "flattening keeps the behavior, copies nothing and nests no deeper" {
+  for seed in 0..3000 {
+    tree = random_tree(u64(seed))
+    flattened = exits.flatten(tree)
+    expect behavior(flattened) == behavior(tree)
+    expect Set.of(names_in(flattened)).size == names_in(flattened).size
+    expect exits.nesting(flattened) <= exits.nesting(tree)
+  }
+}
