@@ -2,7 +2,7 @@
 
 pub module
 
-import ./rewrite/flatten as flattening
+import ./rewrite/guards
 import ./rewrite/tree
 
 pub type Block<A: Owned, T: Owned> = tree.Block<A, T>
@@ -22,7 +22,7 @@ OutsideLoop is Shown {
 // Rewrites a function's body so that it deals with special cases first, and leaves early.
 pub fn flatten<A: Owned, T: Owned>(take body: Block<A, T>) -> Block<A, T> fails OutsideLoop {
   check_jumps(body)
-  flattening.flatten(body)
+  guards.flatten_body(body, :exit_function)
 }
 
 // Returns the most branches and loops that enclose any point of the body.

@@ -1,6 +1,6 @@
 // The small edits that the rewrites are made of.
 
-import ./tree { Block, Condition, Statement, can_finish }
+import ./tree { Block, Condition, Jump, Statement, can_finish }
 
 // The statements from some point to the end of a block. What becomes of a statement depends on what
 // follows it, so each rewrite walks a block backward and adds to the front of one of these.
@@ -15,6 +15,13 @@ internal fn prepend<A: Owned, T: Owned>(edit rest: Rest<A, T>, take statement: S
 internal fn prepend_all<A: Owned, T: Owned>(edit rest: Rest<A, T>, take block: Block<A, T>) {
   var left = block
   while left.pop() is some(statement) { prepend(edit rest, statement) }
+}
+
+// Returns the jump that the rest amounts to, if it does nothing else. `ending` is the same answer
+// for whatever follows the block.
+internal fn next_jump<A: Owned, T: Owned>(rest: Rest<A, T>, ending: Jump?) -> Jump? {
+  first = rest.first() else return ending
+  if first is :jump(jump) { jump } else { none }
 }
 
 // A branch that's being worked on.

@@ -29,6 +29,24 @@ test flat {
   `if a { if b { x } } else { y } z`    => `if a { if b { x } } else { y } z`
 }
 
+// At the end of a function or a loop, or before a jump, the lighter arm becomes a guard.
+test flat {
+  `if a { x y }`                                  => `if not a { return } x y`
+  `if a { x if b { y z } else { w } } else { u }` => `if not a { u return } x if not b { w return } y z`
+  `for a { if b { x y } } z`                      => `for a { if not b { continue } x y } z`
+  `loop { if b { x y } break } z`                 => `loop { if not b { break } x y break } z`
+  `if a { x y return:v } else { return:w }`       => `if not a { return:w } x y return:v`
+  `if a { result:v } else { result:w }`           => `if a { return:v } return:w`
+  `x return`                                      => `x`
+}
+
+// No guard is made for one simple statement, or where it would need a copy of what follows.
+test flat {
+  `if a { if b { x } }`   => `if a and b { x }`
+  `if a { x } else { y }` => `if a { x } else { y }`
+  `if a { x y } return:v` => `if a { x y } return:v`
+}
+
 // What can never run is dropped, but a test with nothing in its arms still runs.
 test flat {
   `x return:v y`                          => `x return:v`

@@ -1,0 +1,66 @@
+// Rewrites a body toward guard clauses.
+
+import ./edits { Branch, Rest, next_jump, prepend }
+import ./tree { Block, Jump, can_finish, nesting }
+
+// Flattens the body of a function or a loop. Reaching its end is the same as making `ending`.
+pub fn flatten_body<A: Owned, T: Owned>(take body: Block<A, T>, ending: Jump) -> Block<A, T> {
+  var flat = flatten_block(body, ending)
+  if flat.last() is some(:jump(jump)) and jump == ending { _ = flat.pop() }
+  flat
+}
+
+// `ending` is none if other statements follow the block, so that no jump can stand for its end.
+fn flatten_block<A: Owned, T: Owned>(take block: Block<A, T>, ending: Jump?) -> Block<A, T> {
+  var left = block, rest = Rest<A, T>()
+  while left.pop() is some(statement) {
+    next = next_jump(rest, ending)
+    match take statement {
+      :branch(condition, then, otherwise) => {
+        branch = Branch {
+          condition,
+          then: flatten_block(then, next),
+          otherwise: flatten_block(otherwise, next),
+        }
+
+        ready = with_exit(branch.without_empty_then().merged(), next)
+        guard = ready.without_else_after_exit(edit rest)
+        rest.push_front(guard.into_statement())
+      }
+      :repeat(header, body) =>
+        prepend(edit rest, :repeat(header, flatten_body(body, :next_iteration)))
+      :set_result(value) if next == :exit_function => prepend(edit rest, :return_value(value))
+      simple => prepend(edit rest, simple)
+    }
+  }
+
+  rest.into_list()
+}
+
+// Chooses the arm that will be the guard, which is the lighter one if either could be. If neither
+// arm exits but both lead straight to the jump `next`, the lighter one makes that jump itself.
+fn with_exit<A: Owned, T: Owned>(take branch: Branch<A, T>, next: Jump?) -> Branch<A, T> {
+  if not can_finish(branch.then) and not can_finish(branch.otherwise) {
+    return lighter_first(branch)
+  }
+
+  if not can_finish(branch.then) or not can_finish(branch.otherwise) { return branch }
+
+  // A guard in front of one simple statement would only make the code longer.
+  if is_slight(branch.then) and is_slight(branch.otherwise) { return branch }
+
+  jump = next else return branch
+  var guard = lighter_first(branch)
+  guard.then.push(:jump(jump))
+  guard
+}
+
+fn lighter_first<A: Owned, T: Owned>(take branch: Branch<A, T>) -> Branch<A, T> {
+  if weight(branch.otherwise) < weight(branch.then) { branch.inverted() } else { branch }
+}
+
+fn weight<A: Owned, T: Owned>(block: Block<A, T>) -> (Int, Int) { (nesting(block), block.size) }
+
+fn is_slight<A: Owned, T: Owned>(block: Block<A, T>) -> Bool {
+  block.size <= 1 and nesting(block) == 0
+}
