@@ -25,7 +25,8 @@ fn flatten_block<A: Owned, T: Owned>(take block: Block<A, T>, ending: Jump?) -> 
 
         ready = with_exit(branch.without_empty_then().merged(), next)
         guard = ready.without_else_after_exit(edit rest)
-        rest.push_front(guard.into_statement())
+        shallow = with_shallower_side(guard, edit rest, ending)
+        rest.push_front(shallow.into_statement())
       }
       :repeat(header, body) =>
         prepend(edit rest, :repeat(header, flatten_body(body, :next_iteration)))
@@ -53,6 +54,28 @@ fn with_exit<A: Owned, T: Owned>(take branch: Branch<A, T>, next: Jump?) -> Bran
   var guard = lighter_first(branch)
   guard.then.push(:jump(jump))
   guard
+}
+
+// Turns `if a { deep; return } rest` into `if not a { rest; return } deep; return`. A guard that's
+// no deeper than the rest is left as its author wrote it.
+fn with_shallower_side<A: Owned, T: Owned>(
+  take guard: Branch<A, T>,
+  edit rest: Rest<A, T>,
+  ending: Jump?,
+) -> Branch<A, T> {
+  if can_finish(guard.then) or not guard.otherwise.is_empty() { return guard }
+
+  depth = nesting(guard.then)
+  if depth == 0 or rest.any(statement => statement.nesting() >= depth) { return guard }
+
+  if rest.last()?.can_finish() != false {
+    jump = ending else return guard
+    rest.push_back(:jump(jump))
+  }
+
+  Branch { condition, then, .. } = take guard
+  shallow = replace(edit rest, Deque.of(then))
+  Branch { condition: condition.opposite(), then: shallow.into_list(), otherwise: [] }
 }
 
 fn lighter_first<A: Owned, T: Owned>(take branch: Branch<A, T>) -> Branch<A, T> {

@@ -7,11 +7,11 @@ fn flat(text: Text) -> Text { show(exits.flatten(parse(text))) }
 
 // An else that follows an exit is removed.
 test flat {
-  ""                                        => ""
-  `if a { x return } else { y } z`          => `if a { x return } y z`
+  ""                                         => ""
+  `if a { x return } else { y } z`           => `if a { x return } y z`
   `if a { return:v } else { if b { return:w } else { x } } y` => `if a { return:v } if b { return:w } x y`
-  `while a { if b { break } else { x } y }` => `while a { if b { break } x y }`
-  `if a { loop { x } } else { y } z`        => `if a { loop { x } } y z`
+  `while a { if b { break } else { x } y }`  => `while a { if b { break } x y }`
+  `if a { loop { x } } else { for b { y } }` => `if a { loop { x } } for b { y }`
 }
 
 // Conditions are inverted.
@@ -38,6 +38,16 @@ test flat {
   `if a { x y return:v } else { return:w }`       => `if not a { return:w } x y return:v`
   `if a { result:v } else { result:w }`           => `if a { return:v } return:w`
   `x return`                                      => `x`
+}
+
+// An arm that exits changes places with what follows it, but only if that's shallower.
+test flat {
+  `if a { if b { return:u } return:v } return:w`      => `if not a { return:w } if b { return:u } return:v`
+  `if a { for b { x } return } y`                     => `if not a { y return } for b { x }`
+  `if a { loop { x } } else { y } z`                  => `if not a { y z return } loop { x }`
+  `if a { x y return:v } return:w`                    => `if a { x y return:v } return:w`
+  `if a { for b { x } return } for c { y }`           => `if a { for b { x } return } for c { y }`
+  `if a { z if b { for c { x } return } y } return:v` => `if a { z if b { for c { x } return } y } return:v`
 }
 
 // No guard is made for one simple statement, or where it would need a copy of what follows.
