@@ -3,6 +3,7 @@
 pub module
 
 import ./rewrite/guards
+import ./rewrite/returns
 import ./rewrite/tree
 
 pub type Block<A: Owned, T: Owned> = tree.Block<A, T>
@@ -24,6 +25,23 @@ pub fn flatten<A: Owned, T: Owned>(take body: Block<A, T>) -> Block<A, T> fails 
   check_jumps(body)
   guards.flatten_body(body, :exit_function)
 }
+
+// Rewrites a function's body so that its only exit is at the end. A body that's already like that
+// comes back unchanged. If a flag is needed, the first statement sets it to false.
+pub fn single_exit<A: Owned, T: Owned>(take body: Block<A, T>) -> Block<A, T> fails OutsideLoop {
+  check_jumps(body)
+  if not tree.has_early_return(body) { return body }
+  returns.remove_returns(body)
+}
+
+// Says whether any return is somewhere other than the very end of the body.
+pub fn has_early_return<A: Owned, T: Owned>(body: Block<A, T>) -> Bool {
+  tree.has_early_return(body)
+}
+
+// Says whether the body has a `set_result`. If so, its function needs a variable for the result,
+// and gives that back at its end and at each `exit_function`.
+pub fn sets_result<A: Owned, T: Owned>(body: Block<A, T>) -> Bool { tree.assigns(body, :result) }
 
 // Returns the most branches and loops that enclose any point of the body.
 pub fn nesting<A: Owned, T: Owned>(body: Block<A, T>) -> Int { tree.nesting(body) }

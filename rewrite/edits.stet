@@ -46,6 +46,12 @@ internal fn Branch.without_empty_then(take self) -> Branch<A, T> {
   if @then.is_empty() and not @otherwise.is_empty() { @inverted() } else { self }
 }
 
+// Does the same, and also turns `if not a { x } else { y }` into `if a { y } else { x }`.
+internal fn Branch.positive(take self) -> Branch<A, T> {
+  is_backward = @then.is_empty() or @condition is :negated(_)
+  if is_backward and not @otherwise.is_empty() { @inverted() } else { self }
+}
+
 // Turns `if a { if b { x } }` into `if a and b { x }`.
 internal fn Branch.merged(take self) -> Branch<A, T> {
   if not (@otherwise.is_empty() and @then is [:branch(_, _, [])]) { return self }

@@ -91,3 +91,26 @@ internal fn Condition.opposite(take self) -> Condition<T> {
     :flag(flag) => :negated(:flag(flag))
   }
 }
+
+// Says whether any return is somewhere other than the very end of the body.
+pub fn has_early_return<A: Owned, T: Owned>(body: [Statement<A, T>]) -> Bool {
+  ends_in_return = body.last() is some(:jump(:exit_function) | :return_value(_))
+  count_jumps(body, :exit_function) > if ends_in_return { 1 } else { 0 }
+}
+
+pub type Variable = result | flag(Flag)
+
+// Says whether the block has a `set_result`, or a `set_flag` of the given flag.
+pub fn assigns<A: Owned, T: Owned>(block: [Statement<A, T>], variable: Variable) -> Bool {
+  block.any(statement => statement.assigns(variable))
+}
+
+fn Statement.assigns(self, variable: Variable) -> Bool {
+  match self {
+    :branch(_, then, otherwise) => assigns(then, variable) or assigns(otherwise, variable)
+    :repeat(_, body) => assigns(body, variable)
+    :set_result(_) => variable is :result
+    :set_flag(flag, _) => variable == :flag(flag)
+    :action(_) | :jump(_) | :return_value(_) => false
+  }
+}

@@ -1,0 +1,74 @@
+import exits { OutsideLoop }
+import ./interpreter { behavior }
+import ./notation { parse, show }
+import ./samples { names_in, random_tree }
+
+fn single(text: Text) -> Text { show(exits.single_exit(parse(text))) }
+
+// What follows a guard moves into its other arm.
+test single {
+  `if a { return } x`                     => `if not a { x }`
+  `if a { x return } y if b { return } z` => `if a { x } else { y if not b { z } }`
+  `if not a { return:v } x return:w`      => `if a { x result:w } else { result:v }`
+  `x if a { return }`                     => `x if a { }`
+}
+
+// A body with no early return is left alone.
+test single {
+  ""                                      => ""
+  `if a { } else { if b { x } } return:v` => `if a { } else { if b { x } } return:v`
+  `while a { if b { break } else { continue } }` => `while a { if b { break } else { continue } }`
+}
+
+// A flag is used where what follows would be duplicated, and only the returns that skip it set it.
+test single {
+  `if a { if b { return } x } y`                       => `flag0=false if a { if b { flag0=true } else { x } } if not flag0 { y }`
+  `if a { x } else { y if b { return:v } } z return:w` => `flag0=false if a { x } else { y if b { result:v flag0=true } } if not flag0 { z result:w }`
+  `flag0=true for a { return } if flag0 { x }`         => `flag1=false flag0=true for a { flag1=true break } if not flag1 { if flag0 { x } }`
+}
+
+// No flag is needed if nothing follows.
+test single {
+  `if a { if b { return } x }`        => `if a { if not b { x } }`
+  `if a { if b { return } x } return` => `if a { if not b { x } }`
+}
+
+// In a loop, a return becomes a break.
+test single {
+  `for a { if b { return:v } x }`                 => `for a { if b { result:v break } x }`
+  `loop { if a { return } x } y`                  => `loop { if a { break } x }`
+  `for a { for b { if c { return } } x }`         => `flag0=false for a { for b { if c { flag0=true break } } if flag0 { break } x }`
+  `for a { for b { if c { return } } return }`    => `for a { for b { if c { break } } break }`
+  `for a { if b { loop { if c { return } } } x }` => `for a { if b { loop { if c { break } } break } x }`
+}
+
+test "a jump outside any loop is refused" {
+  expect single(each(`break`, `if a { return } continue`)) fails OutsideLoop {}
+}
+
+fn is_early(text: Text) -> Bool { exits.has_early_return(parse(text)) }
+
+test is_early {
+  ""                        => false
+  `x return`                => false
+  `loop { break } return:v` => false
+  `return x`                => true
+  `if a { return:v }`       => true
+  `loop { return } return`  => true
+}
+
+expect exits.sets_result(parse(`for a { if b { } else { result:v } }`))
+expect not exits.sets_result(parse(`flag0=true return:v`))
+
+test "the single-exit form keeps the behavior, copies nothing and has no early return" {
+  for seed in 0..3000 {
+    tree = random_tree(u64(seed))
+    nested = exits.single_exit(tree)
+    expect behavior(nested) == behavior(tree)
+    expect Set.of(names_in(nested)).size == names_in(nested).size
+
+    // Only the last word may be a return, and so it isn't inside any braces.
+    (before_last, _) = " {show(nested)}".cut_last(' ')
+    expect not before_last.contains("return")
+  }
+}
