@@ -4,6 +4,7 @@ pub module
 
 import ./rewrite/guards
 import ./rewrite/returns
+import ./rewrite/tidy { tidy }
 import ./rewrite/tree
 
 pub type Block<A: Owned, T: Owned> = tree.Block<A, T>
@@ -31,7 +32,7 @@ pub fn flatten<A: Owned, T: Owned>(take body: Block<A, T>) -> Block<A, T> fails 
 pub fn single_exit<A: Owned, T: Owned>(take body: Block<A, T>) -> Block<A, T> fails OutsideLoop {
   check_jumps(body)
   if not tree.has_early_return(body) { return body }
-  returns.remove_returns(body)
+  returns.remove_returns(tidy(body))
 }
 
 // Says whether any return is somewhere other than the very end of the body.

@@ -62,12 +62,12 @@ internal fn Branch.merged(take self) -> Branch<A, T> {
   Branch { condition: :both(condition, inner), then: body, otherwise }
 }
 
-// If either arm exits, this makes it the only arm, and moves the other one in front of the rest.
-internal fn Branch.without_else_after_exit(take self, edit rest: Rest<A, T>) -> Branch<A, T> {
-  if can_finish(@then) and can_finish(@otherwise) { return self }
+// If either arm exits, this makes it the only arm. It also returns the other one, which then
+// belongs after the branch.
+internal fn Branch.without_else_after_exit(take self) -> (Branch<A, T>, Block<A, T>) {
+  if can_finish(@then) and can_finish(@otherwise) { return (self, []) }
 
   exit_first = if can_finish(@then) { @inverted() } else { self }
   Branch { condition, then, otherwise } = take exit_first
-  prepend_all(edit rest, otherwise)
-  Branch { condition, then, otherwise: [] }
+  (Branch { condition, then, otherwise: [] }, otherwise)
 }

@@ -1,6 +1,6 @@
 // Rewrites a body toward guard clauses.
 
-import ./edits { Branch, Rest, next_jump, prepend }
+import ./edits { Branch, Rest, next_jump, prepend, prepend_all }
 import ./tree { Block, Jump, can_finish, nesting }
 
 // Flattens the body of a function or a loop. Reaching its end is the same as making `ending`.
@@ -24,7 +24,8 @@ fn flatten_block<A: Owned, T: Owned>(take block: Block<A, T>, ending: Jump?) -> 
         }
 
         ready = with_exit(branch.without_empty_then().merged(), next)
-        guard = ready.without_else_after_exit(edit rest)
+        (guard, moved) = ready.without_else_after_exit()
+        prepend_all(edit rest, moved)
         shallow = with_shallower_side(guard, edit rest, ending)
         rest.push_front(shallow.into_statement())
       }

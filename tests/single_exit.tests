@@ -33,6 +33,20 @@ test single {
   `if a { if b { return } x } return` => `if a { if not b { x } }`
 }
 
+// Nor is one needed if only one way leads on, or merging tests makes it so.
+test single {
+  `if a { x if b { return } y } else { return } z`                      => `if a { x if not b { y z } }`
+  `if a { if b { x return } } y`                                        => `if a and b { x } else { y }`
+  `if a { if b { return } if c { return } } x`                          => `if not a or not b and not c { x }`
+  `if a { if b { if c { return } } else { return } } x`                 => `if not a or b and not c { x }`
+  `if a { if b { if c { return } } else { return } if d { return } } x` => `if not a or b and not c and not d { x }`
+}
+
+// Statements that nothing jumps out of keep their shape.
+test single {
+  `if a { return } if b { } else { if c { x } }` => `if not a { if b { } else { if c { x } } }`
+}
+
 // In a loop, a return becomes a break.
 test single {
   `for a { if b { return:v } x }`                 => `for a { if b { result:v break } x }`

@@ -1,0 +1,59 @@
+// Prepares a body for the removal of its returns, so that it needs no flag that it could do
+// without.
+//
+// A statement that has a return in it needs a flag if there are two ways to reach what follows it.
+// Merging tests can turn two ways into one. Moving an else out from after an exit then leaves each
+// statement that has only one way in the form of a guard.
+
+import ./edits { Branch, Rest, prepend }
+import ./tree { Block, Jump, Statement }
+
+pub fn tidy<A: Owned, T: Owned>(take block: Block<A, T>) -> Block<A, T> {
+  var left = block, rest = Rest<A, T>()
+  while left.pop() is some(statement) {
+    // A statement that nothing jumps out of is no obstacle, so it stays as its author wrote it.
+    if Jump.all.all(kind => statement.count_jumps(kind) == 0) {
+      prepend(edit rest, statement)
+      continue
+    }
+
+    match take statement {
+      :branch(condition, then, otherwise) => {
+        branch = Branch { condition, then: tidy(then), otherwise: tidy(otherwise) }
+        (guard, moved) = branch.without_empty_then().merged().without_else_after_exit()
+        prepend_all_joined(edit rest, moved)
+        prepend_joined(edit rest, guard.into_statement())
+      }
+      :repeat(header, body) => prepend(edit rest, :repeat(header, tidy(body)))
+      exit => prepend(edit rest, exit)
+    }
+  }
+
+  rest.into_list()
+}
+
+fn prepend_all_joined<A: Owned, T: Owned>(edit rest: Rest<A, T>, take block: Block<A, T>) {
+  var left = block
+  while left.pop() is some(statement) { prepend_joined(edit rest, statement) }
+}
+
+// Turns `if a { return } if b { return }` into `if a or b { return }`, and likewise for other
+// jumps.
+internal fn prepend_joined<A: Owned, T: Owned>(
+  edit rest: Rest<A, T>,
+  take statement: Statement<A, T>,
+) {
+  jump = bare_guard_jump(statement)
+  if jump is none or not (rest.first() is some(next) and bare_guard_jump(next) == jump) {
+    return prepend(edit rest, statement)
+  }
+
+  :branch(first, then, _) = take statement else panic("it was just seen to be a guard")
+  some(:branch(second, _, _)) = rest.pop_front() else panic("it was just seen to be a guard")
+  rest.push_front(:branch(:either(first, second), then, []))
+}
+
+// If the statement is a guard that does nothing but jump, this returns its jump.
+internal fn bare_guard_jump<A: Owned, T: Owned>(statement: Statement<A, T>) -> Jump? {
+  if statement is :branch(_, [:jump(jump)], []) { jump } else { none }
+}
