@@ -3,6 +3,7 @@
 pub module
 
 import ./rewrite/guards
+import ./rewrite/loops { move_into_loops }
 import ./rewrite/returns
 import ./rewrite/tidy { tidy }
 import ./rewrite/tree
@@ -32,7 +33,7 @@ pub fn flatten<A: Owned, T: Owned>(take body: Block<A, T>) -> Block<A, T> fails 
 pub fn single_exit<A: Owned, T: Owned>(take body: Block<A, T>) -> Block<A, T> fails OutsideLoop {
   check_jumps(body)
   if not tree.has_early_return(body) { return body }
-  returns.remove_returns(tidy(body))
+  returns.remove_returns(move_into_loops(tidy(body), :exit_function))
 }
 
 // Says whether any return is somewhere other than the very end of the body.
@@ -48,7 +49,5 @@ pub fn sets_result<A: Owned, T: Owned>(body: Block<A, T>) -> Bool { tree.assigns
 pub fn nesting<A: Owned, T: Owned>(body: Block<A, T>) -> Int { tree.nesting(body) }
 
 fn check_jumps<A: Owned, T: Owned>(body: Block<A, T>) fails OutsideLoop {
-  if tree.count_jumps(body, :exit_loop) > 0 or tree.count_jumps(body, :next_iteration) > 0 {
-    fail OutsideLoop {}
-  }
+  if body.any(statement => statement.breaks_or_continues()) { fail OutsideLoop {} }
 }

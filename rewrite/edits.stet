@@ -17,6 +17,11 @@ internal fn prepend_all<A: Owned, T: Owned>(edit rest: Rest<A, T>, take block: B
   while left.pop() is some(statement) { prepend(edit rest, statement) }
 }
 
+internal fn can_finish_rest<A: Owned, T: Owned>(rest: Rest<A, T>) -> Bool {
+  last = rest.last() else return true
+  last.can_finish()
+}
+
 // Returns the jump that the rest amounts to, if it does nothing else. `ending` is the same answer
 // for whatever follows the block.
 internal fn next_jump<A: Owned, T: Owned>(rest: Rest<A, T>, ending: Jump?) -> Jump? {

@@ -1,6 +1,6 @@
 // Rewrites a body toward guard clauses.
 
-import ./edits { Branch, Rest, next_jump, prepend, prepend_all }
+import ./edits { Branch, Rest, can_finish_rest, next_jump, prepend, prepend_all }
 import ./tree { Block, Jump, can_finish, nesting }
 
 // Flattens the body of a function or a loop. Reaching its end is the same as making `ending`.
@@ -69,7 +69,7 @@ fn with_shallower_side<A: Owned, T: Owned>(
   depth = nesting(guard.then)
   if depth == 0 or rest.any(statement => statement.nesting() >= depth) { return guard }
 
-  if rest.last()?.can_finish() != false {
+  if can_finish_rest(rest) {
     jump = ending else return guard
     rest.push_back(:jump(jump))
   }

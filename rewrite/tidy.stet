@@ -12,7 +12,7 @@ pub fn tidy<A: Owned, T: Owned>(take block: Block<A, T>) -> Block<A, T> {
   var left = block, rest = Rest<A, T>()
   while left.pop() is some(statement) {
     // A statement that nothing jumps out of is no obstacle, so it stays as its author wrote it.
-    if Jump.all.all(kind => statement.count_jumps(kind) == 0) {
+    if statement.count_jumps(:exit_function) == 0 and not statement.breaks_or_continues() {
       prepend(edit rest, statement)
       continue
     }

@@ -66,6 +66,11 @@ internal fn Statement.count_jumps(self, kind: Jump) -> Int {
   }
 }
 
+// Says whether a break or a continue leads out of the statement.
+pub fn Statement.breaks_or_continues(self) -> Bool {
+  @count_jumps(:exit_loop) > 0 or @count_jumps(:next_iteration) > 0
+}
+
 // Returns false if control never reaches the end of the block. It only looks at the last statement,
 // which is enough once those that follow an exit have been dropped.
 internal fn can_finish<A: Owned, T: Owned>(block: [Statement<A, T>]) -> Bool {

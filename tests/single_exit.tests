@@ -56,6 +56,24 @@ test single {
   `for a { if b { loop { if c { return } } } x }` => `for a { if b { loop { if c { break } } break } x }`
 }
 
+// What follows a loop moves to the loop's other way out, if there's only one.
+test single {
+  `while a { if b { return:v } x } return:w`                        => `loop { if not a { result:w break } if b { result:v break } x }`
+  `loop { if a { return } if b { x break } } y`                     => `loop { if a { break } if b { x y break } }`
+  `loop { if a { x } else { y if b { break } } if c { return } } z` => `loop { if a { x } else { y if b { z break } } if c { break } }`
+  `while a { if b { break } if c { return } } x`                    => `loop { if not a or b { x break } if c { break } }`
+  `while a { return } while b { return } x`                         => `loop { if not a { loop { if not b { x break } break } break } break }`
+  `for a { if b { while c { if d { return } } x return } }`         => `for a { if b { loop { if not c { x break } if d { break } } break } }`
+}
+
+// The loop stays as it is if nothing follows, it has two other ways out, or its header can't move.
+test single {
+  `while a { if b { return } }`                           => `while a { if b { break } }`
+  `while a { if b { return } if c { break } } x`          => `flag0=false while a { if b { flag0=true break } if c { break } } if not flag0 { x }`
+  `for a { if b { return } } x`                           => `flag0=false for a { if b { flag0=true break } } if not flag0 { x }`
+  `for a { while b { return } if c { continue } return }` => `flag0=false for a { while b { flag0=true break } if flag0 { break } if c { continue } break }`
+}
+
 test "a jump outside any loop is refused" {
   expect single(each(`break`, `if a { return } continue`)) fails OutsideLoop {}
 }
