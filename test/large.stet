@@ -1,0 +1,38 @@
+// Runs both rewrites on very long and very deep bodies, with a statement type that can't be copied.
+
+import exits
+
+unique type Token { id: Int }
+type Body = exits.Block<Token, Int>
+
+fn action(id: Int) -> exits.Statement<Token, Int> { :action(Token { id }) }
+
+// if t0 { s0 } if t1 { s1 } ..., with one guard at the start.
+fn long_body(size: Int) -> Body {
+  var body: Body = [:branch(:test(-1), [:jump(:exit_function)], [])]
+  for id in 0..size { body.push(:branch(:test(id), [action(id)], [])) }
+  body
+}
+
+// if t0 { return v0 } if t1 { return v1 } ...
+fn guards(count: Int) -> Body {
+  List.filled_by(count, id => :branch(:test(id), [:return_value(Token { id })], []))
+}
+
+fn check(name: Str, take body: Body, nested_depth: Int, flat_depth: Int) {
+  start = Clock.monotonic()
+  nested = exits.single_exit(body)
+  middle = Clock.monotonic()
+  if exits.has_early_return(nested) or exits.nesting(nested) != nested_depth {
+    panic("{name}: the single-exit form is wrong")
+  }
+
+  flat = exits.flatten(nested)
+  if exits.nesting(flat) != flat_depth { panic("{name}: the flat form is wrong") }
+  Console.print("{name}: single_exit {middle - start}, flatten {Clock.monotonic() - middle}")
+}
+
+fn main() {
+  check("a million branches", long_body(1_000_000), 2, 1)
+  check("5,000 guards", guards(5000), 5000, 1)
+}
