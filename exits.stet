@@ -4,6 +4,7 @@ pub module
 
 import ./rewrite/guards
 import ./rewrite/loops { move_into_loops }
+import ./rewrite/measures { depth, has_one_exit, is_closed }
 import ./rewrite/returns
 import ./rewrite/tidy { tidy }
 import ./rewrite/tree
@@ -24,6 +25,8 @@ OutsideLoop is Shown {
 
 // Rewrites a function's body so that it deals with special cases first, and leaves early.
 pub fn flatten<A: Owned, T: Owned>(take body: Block<A, T>) -> Block<A, T> fails OutsideLoop {
+  claim fails == not is_closed(old body)
+
   check_jumps(body)
   guards.flatten_body(body, :exit_function)
 }
@@ -31,6 +34,10 @@ pub fn flatten<A: Owned, T: Owned>(take body: Block<A, T>) -> Block<A, T> fails 
 // Rewrites a function's body so that its only exit is at the end. A body that's already like that
 // comes back unchanged. If a flag is needed, the first statement sets it to false.
 pub fn single_exit<A: Owned, T: Owned>(take body: Block<A, T>) -> Block<A, T> fails OutsideLoop {
+  claim fails == not is_closed(old body)
+  claim if succeeds { has_one_exit(result) }
+  claim if succeeds and has_one_exit(old body) { identical(result, old body) }
+
   check_jumps(body)
   if not tree.has_early_return(body) { return body }
   returns.remove_returns(move_into_loops(tidy(body), :exit_function))
@@ -38,6 +45,8 @@ pub fn single_exit<A: Owned, T: Owned>(take body: Block<A, T>) -> Block<A, T> fa
 
 // Says whether any return is somewhere other than the very end of the body.
 pub fn has_early_return<A: Owned, T: Owned>(body: Block<A, T>) -> Bool {
+  claim result == not has_one_exit(body)
+
   tree.has_early_return(body)
 }
 
@@ -46,7 +55,11 @@ pub fn has_early_return<A: Owned, T: Owned>(body: Block<A, T>) -> Bool {
 pub fn sets_result<A: Owned, T: Owned>(body: Block<A, T>) -> Bool { tree.assigns(body, :result) }
 
 // Returns the most branches and loops that enclose any point of the body.
-pub fn nesting<A: Owned, T: Owned>(body: Block<A, T>) -> Int { tree.nesting(body) }
+pub fn nesting<A: Owned, T: Owned>(body: Block<A, T>) -> Int {
+  claim result == depth(body)
+
+  tree.nesting(body)
+}
 
 fn check_jumps<A: Owned, T: Owned>(body: Block<A, T>) fails OutsideLoop {
   if body.any(statement => statement.breaks_or_continues()) { fail OutsideLoop {} }

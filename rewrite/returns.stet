@@ -1,10 +1,13 @@
 // Removes every return from a body.
 
 import ./edits { Branch, Rest, next_jump }
+import ./measures { jumps, jumps_of }
 import ./tree { Block, Flag, Statement, assigns, can_finish }
 
 // One flag is always enough, since nothing of the user's runs once it's set.
 pub fn remove_returns<A: Owned, T: Owned>(take body: Block<A, T>) -> Block<A, T> {
+  claim jumps(result, :exit_function) == 0
+
   var flag = 0
   while assigns(body, :flag(flag)) { flag += 1 }
 
@@ -16,8 +19,12 @@ pub fn remove_returns<A: Owned, T: Owned>(take body: Block<A, T>) -> Block<A, T>
 // Rewrites a block that's outside any loop, so that each return runs off its end instead.
 // `must_signal` says that later code reads the flag to learn whether that happened.
 fn nest<A: Owned, T: Owned>(take block: Block<A, T>, flag: Flag, must_signal: Bool) -> Block<A, T> {
+  claim jumps(result, :exit_function) == 0
+
   var left = block, rest = Rest<A, T>()
   while left.pop() is some(statement) {
+    invariant jumps(rest.items(), :exit_function) == 0
+
     if statement.count_jumps(:exit_function) == 0 {
       rest.push_front(statement)
       continue
@@ -38,6 +45,9 @@ fn nest_statement<A: Owned, T: Owned>(
   flag: Flag,
   must_signal: Bool,
 ) -> Block<A, T> {
+  proved require jumps(skipped, :exit_function) == 0
+  claim jumps(result, :exit_function) == 0
+
   signals = must_signal or not skipped.is_empty()
   match take statement {
     :branch(condition, then, []) if not can_finish(then) => {
@@ -73,8 +83,12 @@ fn break_out<A: Owned, T: Owned>(
   flag: Flag,
   must_signal: Bool,
 ) -> Block<A, T> {
+  claim jumps(result, :exit_function) == 0
+
   var left = block, rest = Rest<A, T>()
   while left.pop() is some(statement) {
+    invariant jumps(rest.items(), :exit_function) == 0
+
     if statement.count_jumps(:exit_function) == 0 {
       rest.push_front(statement)
       continue

@@ -1,6 +1,8 @@
 // The statement tree. A is the user's type of statement and T their type of test. Nothing in this
 // package looks inside either one, and neither needs to be copyable.
 
+import ./measures { depth, depth_of, has_one_exit, jumps, jumps_of }
+
 pub type Block<A: Owned, T: Owned> = List<Statement<A, T>>
 
 pub type Statement<A: Owned, T: Owned> =
@@ -35,12 +37,16 @@ pub type Flag = Int
 // Returns the most branches and loops that enclose any point of the block. An `else if` is a branch
 // inside an else, so it counts as a level.
 pub fn nesting<A: Owned, T: Owned>(block: [Statement<A, T>]) -> Int {
+  claim result == depth(block)
+
   var deepest = 0
   for statement in block { deepest = max(deepest, statement.nesting()) }
   deepest
 }
 
 internal fn Statement.nesting(self) -> Int {
+  claim result == depth_of(self)
+
   match self {
     :branch(_, then, otherwise) => 1 + max(nesting(then), nesting(otherwise))
     :repeat(_, body) => 1 + nesting(body)
@@ -51,12 +57,16 @@ internal fn Statement.nesting(self) -> Int {
 // Counts the jumps of one kind that lead out of the block. A loop keeps its own breaks and
 // continues, and a return with a value counts as `exit_function`.
 pub fn count_jumps<A: Owned, T: Owned>(block: [Statement<A, T>], kind: Jump) -> Int {
+  claim result == jumps(block, kind)
+
   var count = 0
   for statement in block { count += statement.count_jumps(kind) }
   count
 }
 
 internal fn Statement.count_jumps(self, kind: Jump) -> Int {
+  claim result == jumps_of(self, kind)
+
   match self {
     :branch(_, then, otherwise) => count_jumps(then, kind) + count_jumps(otherwise, kind)
     :repeat(_, body) => if kind is :exit_function { count_jumps(body, kind) } else { 0 }
@@ -99,6 +109,8 @@ internal fn Condition.opposite(take self) -> Condition<T> {
 
 // Says whether any return is somewhere other than the very end of the body.
 pub fn has_early_return<A: Owned, T: Owned>(body: [Statement<A, T>]) -> Bool {
+  claim result == not has_one_exit(body)
+
   ends_in_return = body.last() is some(:jump(:exit_function) | :return_value(_))
   count_jumps(body, :exit_function) > if ends_in_return { 1 } else { 0 }
 }
