@@ -25,6 +25,7 @@ OutsideLoop is Shown {
 
 // Rewrites a function's body so that it deals with special cases first, and leaves early.
 pub fn flatten<A: Owned, T: Owned>(take body: Block<A, T>) -> Block<A, T> fails OutsideLoop {
+  claim if succeeds { depth(result) <= depth(old body) }
   claim fails == not is_closed(old body)
 
   check_jumps(body)

@@ -1,5 +1,6 @@
 // The small edits that the rewrites are made of.
 
+import ./measures { depth, depth_of }
 import ./tree { Block, Condition, Jump, Statement, can_finish }
 
 // The statements from some point to the end of a block. What becomes of a statement depends on what
@@ -8,11 +9,15 @@ internal type Rest<A: Owned, T: Owned> = Deque<Statement<A, T>>
 
 // Puts a statement in front of the rest, and drops the rest if it can no longer be reached.
 internal fn prepend<A: Owned, T: Owned>(edit rest: Rest<A, T>, take statement: Statement<A, T>) {
+  claim depth(rest.items()) <= max(depth_of(old statement), depth(old rest.items()))
+
   if not statement.can_finish() { rest.clear() }
   rest.push_front(statement)
 }
 
 internal fn prepend_all<A: Owned, T: Owned>(edit rest: Rest<A, T>, take block: Block<A, T>) {
+  claim depth(rest.items()) <= max(depth(old block), depth(old rest.items()))
+
   var left = block
   while left.pop() is some(statement) { prepend(edit rest, statement) }
 }
@@ -35,6 +40,8 @@ internal data Branch<A: Owned, T: Owned> {
   then: Block<A, T>,
   otherwise: Block<A, T>,
 }
+
+internal spec fn Branch.depth(self) -> Int { 1 + max(depth(@then), depth(@otherwise)) }
 
 internal fn Branch.into_statement(take self) -> Statement<A, T> {
   Branch { condition, then, otherwise } = take self
@@ -59,6 +66,8 @@ internal fn Branch.positive(take self) -> Branch<A, T> {
 
 // Turns `if a { if b { x } }` into `if a and b { x }`.
 internal fn Branch.merged(take self) -> Branch<A, T> {
+  claim result.depth() <= (old self).depth()
+
   if not (@otherwise.is_empty() and @then is [:branch(_, _, [])]) { return self }
 
   Branch { condition, then, otherwise } = take self

@@ -1,10 +1,13 @@
 // Rewrites a body toward guard clauses.
 
 import ./edits { Branch, Rest, can_finish_rest, next_jump, prepend, prepend_all }
-import ./tree { Block, Jump, can_finish, nesting }
+import ./measures { depth, depth_of }
+import ./tree { Block, Jump, Statement, can_finish, nesting }
 
 // Flattens the body of a function or a loop. Reaching its end is the same as making `ending`.
 pub fn flatten_body<A: Owned, T: Owned>(take body: Block<A, T>, ending: Jump) -> Block<A, T> {
+  claim depth(result) <= depth(old body)
+
   var flat = flatten_block(body, ending)
   if flat.last() is some(:jump(jump)) and jump == ending { _ = flat.pop() }
   flat
@@ -12,36 +15,52 @@ pub fn flatten_body<A: Owned, T: Owned>(take body: Block<A, T>, ending: Jump) ->
 
 // `ending` is none if other statements follow the block, so that no jump can stand for its end.
 fn flatten_block<A: Owned, T: Owned>(take block: Block<A, T>, ending: Jump?) -> Block<A, T> {
+  claim depth(result) <= depth(old block)
+
   var left = block, rest = Rest<A, T>()
   while left.pop() is some(statement) {
-    next = next_jump(rest, ending)
-    match take statement {
-      :branch(condition, then, otherwise) => {
-        branch = Branch {
-          condition,
-          then: flatten_block(then, next),
-          otherwise: flatten_block(otherwise, next),
-        }
+    invariant max(depth(left), depth(rest.items())) <= depth(old block)
 
-        ready = with_exit(branch.without_empty_then().merged(), next)
-        (guard, moved) = ready.without_else_after_exit()
-        prepend_all(edit rest, moved)
-        shallow = with_shallower_side(guard, edit rest, ending)
-        rest.push_front(shallow.into_statement())
-      }
-      :repeat(header, body) =>
-        prepend(edit rest, :repeat(header, flatten_body(body, :next_iteration)))
-      :set_result(value) if next == :exit_function => prepend(edit rest, :return_value(value))
-      simple => prepend(edit rest, simple)
-    }
+    prepend_flattened(edit rest, statement, ending)
   }
 
   rest.into_list()
 }
 
+fn prepend_flattened<A: Owned, T: Owned>(
+  edit rest: Rest<A, T>,
+  take statement: Statement<A, T>,
+  ending: Jump?,
+) {
+  claim depth(rest.items()) <= max(depth_of(old statement), depth(old rest.items()))
+
+  next = next_jump(rest, ending)
+  match take statement {
+    :branch(condition, then, otherwise) => {
+      branch = Branch {
+        condition,
+        then: flatten_block(then, next),
+        otherwise: flatten_block(otherwise, next),
+      }
+
+      ready = with_exit(branch.without_empty_then().merged(), next)
+      (guard, moved) = ready.without_else_after_exit()
+      prepend_all(edit rest, moved)
+      shallow = with_shallower_side(guard, edit rest, ending)
+      rest.push_front(shallow.into_statement())
+    }
+    :repeat(header, body) =>
+      prepend(edit rest, :repeat(header, flatten_body(body, :next_iteration)))
+    :set_result(value) if next == :exit_function => prepend(edit rest, :return_value(value))
+    simple => prepend(edit rest, simple)
+  }
+}
+
 // Chooses the arm that will be the guard, which is the lighter one if either could be. If neither
 // arm exits but both lead straight to the jump `next`, the lighter one makes that jump itself.
 fn with_exit<A: Owned, T: Owned>(take branch: Branch<A, T>, next: Jump?) -> Branch<A, T> {
+  claim result.depth() <= (old branch).depth()
+
   if not can_finish(branch.then) and not can_finish(branch.otherwise) {
     return lighter_first(branch)
   }
@@ -64,10 +83,13 @@ fn with_shallower_side<A: Owned, T: Owned>(
   edit rest: Rest<A, T>,
   ending: Jump?,
 ) -> Branch<A, T> {
+  claim max(result.depth(), depth(rest.items()))
+    <= max((old guard).depth(), depth(old rest.items()))
+
   if can_finish(guard.then) or not guard.otherwise.is_empty() { return guard }
 
-  depth = nesting(guard.then)
-  if depth == 0 or rest.any(statement => statement.nesting() >= depth) { return guard }
+  levels = nesting(guard.then)
+  if levels == 0 or rest.any(statement => statement.nesting() >= levels) { return guard }
 
   if can_finish_rest(rest) {
     jump = ending else return guard
