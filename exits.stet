@@ -4,6 +4,7 @@ pub module
 
 import ./rewrite/guards
 import ./rewrite/loops { move_into_loops }
+import ./rewrite/meaning { behaves_alike }
 import ./rewrite/measures { depth, has_one_exit, is_closed }
 import ./rewrite/returns
 import ./rewrite/tidy { tidy }
@@ -25,6 +26,7 @@ OutsideLoop is Shown {
 
 // Rewrites a function's body so that it deals with special cases first, and leaves early.
 pub fn flatten<A: Owned, T: Owned>(take body: Block<A, T>) -> Block<A, T> fails OutsideLoop {
+  claim if succeeds { behaves_alike(result, old body) }
   claim if succeeds { depth(result) <= depth(old body) }
   claim fails == not is_closed(old body)
 

@@ -1,5 +1,6 @@
 // The small edits that the rewrites are made of.
 
+import ./meaning { last_never_finishes, leads_to, never_finishes, same }
 import ./measures { depth, depth_of }
 import ./tree { Block, Condition, Jump, Statement, can_finish }
 
@@ -9,6 +10,7 @@ internal type Rest<A: Owned, T: Owned> = Deque<Statement<A, T>>
 
 // Puts a statement in front of the rest, and drops the rest if it can no longer be reached.
 internal fn prepend<A: Owned, T: Owned>(edit rest: Rest<A, T>, take statement: Statement<A, T>) {
+  claim same(rest.items(), [old statement] + old rest.items())
   claim depth(rest.items()) <= max(depth_of(old statement), depth(old rest.items()))
 
   if not statement.can_finish() { rest.clear() }
@@ -16,6 +18,7 @@ internal fn prepend<A: Owned, T: Owned>(edit rest: Rest<A, T>, take statement: S
 }
 
 internal fn prepend_all<A: Owned, T: Owned>(edit rest: Rest<A, T>, take block: Block<A, T>) {
+  claim same(rest.items(), old block + old rest.items())
   claim depth(rest.items()) <= max(depth(old block), depth(old rest.items()))
 
   var left = block
@@ -23,6 +26,9 @@ internal fn prepend_all<A: Owned, T: Owned>(edit rest: Rest<A, T>, take block: B
 }
 
 internal fn can_finish_rest<A: Owned, T: Owned>(rest: Rest<A, T>) -> Bool {
+  claim result or never_finishes(rest.items())
+
+  proof last_never_finishes(rest.items())
   last = rest.last() else return true
   last.can_finish()
 }
@@ -30,6 +36,8 @@ internal fn can_finish_rest<A: Owned, T: Owned>(rest: Rest<A, T>) -> Bool {
 // Returns the jump that the rest amounts to, if it does nothing else. `ending` is the same answer
 // for whatever follows the block.
 internal fn next_jump<A: Owned, T: Owned>(rest: Rest<A, T>, ending: Jump?) -> Jump? {
+  claim leads_to(rest.items(), ending, result)
+
   first = rest.first() else return ending
   if first is :jump(jump) { jump } else { none }
 }
@@ -43,29 +51,40 @@ internal data Branch<A: Owned, T: Owned> {
 
 internal spec fn Branch.depth(self) -> Int { 1 + max(depth(@then), depth(@otherwise)) }
 
+internal spec fn Branch.block(self) -> [Statement<A, T>] {
+  [:branch(@condition, @then, @otherwise)]
+}
+
 internal fn Branch.into_statement(take self) -> Statement<A, T> {
   Branch { condition, then, otherwise } = take self
   :branch(condition, then, otherwise)
 }
 
 internal fn Branch.inverted(take self) -> Branch<A, T> {
+  claim same(result.block(), (old self).block())
+
   Branch { condition, then, otherwise } = take self
   Branch { condition: condition.opposite(), then: otherwise, otherwise: then }
 }
 
 // Turns `if a {} else { x }` into `if not a { x }`.
 internal fn Branch.without_empty_then(take self) -> Branch<A, T> {
+  claim same(result.block(), (old self).block())
+
   if @then.is_empty() and not @otherwise.is_empty() { @inverted() } else { self }
 }
 
 // Does the same, and also turns `if not a { x } else { y }` into `if a { y } else { x }`.
 internal fn Branch.positive(take self) -> Branch<A, T> {
+  claim same(result.block(), (old self).block())
+
   is_backward = @then.is_empty() or @condition is :negated(_)
   if is_backward and not @otherwise.is_empty() { @inverted() } else { self }
 }
 
 // Turns `if a { if b { x } }` into `if a and b { x }`.
 internal fn Branch.merged(take self) -> Branch<A, T> {
+  claim same(result.block(), (old self).block())
   claim result.depth() <= (old self).depth()
 
   if not (@otherwise.is_empty() and @then is [:branch(_, _, [])]) { return self }
@@ -79,6 +98,8 @@ internal fn Branch.merged(take self) -> Branch<A, T> {
 // If either arm exits, this makes it the only arm. It also returns the other one, which then
 // belongs after the branch.
 internal fn Branch.without_else_after_exit(take self) -> (Branch<A, T>, Block<A, T>) {
+  claim same(result.0.block() + result.1, (old self).block())
+
   if can_finish(@then) and can_finish(@otherwise) { return (self, []) }
 
   exit_first = if can_finish(@then) { @inverted() } else { self }

@@ -1,27 +1,40 @@
 // Rewrites a body toward guard clauses.
 
 import ./edits { Branch, Rest, can_finish_rest, next_jump, prepend, prepend_all }
-import ./measures { depth, depth_of }
+import ./meaning { jump_at_end, same, same_before, same_behind, same_in_front, same_loops }
+import ./measures { depth, depth_is_below, depth_of }
 import ./tree { Block, Jump, Statement, can_finish, nesting }
 
 // Flattens the body of a function or a loop. Reaching its end is the same as making `ending`.
 pub fn flatten_body<A: Owned, T: Owned>(take body: Block<A, T>, ending: Jump) -> Block<A, T> {
+  claim same_before(result, old body, ending)
   claim depth(result) <= depth(old body)
 
   var flat = flatten_block(body, ending)
-  if flat.last() is some(:jump(jump)) and jump == ending { _ = flat.pop() }
+  if flat.last() is some(:jump(jump)) and jump == ending {
+    spec whole = flat
+    _ = flat.pop()
+    prove identical(whole, flat + [:jump(ending)])
+    proof jump_at_end(flat, ending)
+  }
+
   flat
 }
 
 // `ending` is none if other statements follow the block, so that no jump can stand for its end.
 fn flatten_block<A: Owned, T: Owned>(take block: Block<A, T>, ending: Jump?) -> Block<A, T> {
+  claim same_before(result, old block, ending)
   claim depth(result) <= depth(old block)
 
   var left = block, rest = Rest<A, T>()
   while left.pop() is some(statement) {
+    invariant same_before(left + rest.items(), old block, ending)
     invariant max(depth(left), depth(rest.items())) <= depth(old block)
 
+    spec before = [statement] + rest.items()
+    prove same_before(left + before, old block, ending)
     prepend_flattened(edit rest, statement, ending)
+    proof same_behind(left, rest.items(), before, ending)
   }
 
   rest.into_list()
@@ -32,6 +45,7 @@ fn prepend_flattened<A: Owned, T: Owned>(
   take statement: Statement<A, T>,
   ending: Jump?,
 ) {
+  claim same_before(rest.items(), [old statement] + old rest.items(), ending)
   claim depth(rest.items()) <= max(depth_of(old statement), depth(old rest.items()))
 
   next = next_jump(rest, ending)
@@ -49,8 +63,12 @@ fn prepend_flattened<A: Owned, T: Owned>(
       shallow = with_shallower_side(guard, edit rest, ending)
       rest.push_front(shallow.into_statement())
     }
-    :repeat(header, body) =>
-      prepend(edit rest, :repeat(header, flatten_body(body, :next_iteration)))
+    :repeat(header, body) => {
+      spec written = body
+      flat = flatten_body(body, :next_iteration)
+      proof same_loops(header, flat, written)
+      prepend(edit rest, :repeat(header, flat))
+    }
     :set_result(value) if next == :exit_function => prepend(edit rest, :return_value(value))
     simple => prepend(edit rest, simple)
   }
@@ -59,6 +77,7 @@ fn prepend_flattened<A: Owned, T: Owned>(
 // Chooses the arm that will be the guard, which is the lighter one if either could be. If neither
 // arm exits but both lead straight to the jump `next`, the lighter one makes that jump itself.
 fn with_exit<A: Owned, T: Owned>(take branch: Branch<A, T>, next: Jump?) -> Branch<A, T> {
+  claim same_before(result.block(), (old branch).block(), next)
   claim result.depth() <= (old branch).depth()
 
   if not can_finish(branch.then) and not can_finish(branch.otherwise) {
@@ -83,6 +102,7 @@ fn with_shallower_side<A: Owned, T: Owned>(
   edit rest: Rest<A, T>,
   ending: Jump?,
 ) -> Branch<A, T> {
+  claim same_before(result.block() + rest.items(), (old guard).block() + old rest.items(), ending)
   claim max(result.depth(), depth(rest.items()))
     <= max((old guard).depth(), depth(old rest.items()))
 
@@ -91,11 +111,14 @@ fn with_shallower_side<A: Owned, T: Owned>(
   levels = nesting(guard.then)
   if levels == 0 or rest.any(statement => statement.nesting() >= levels) { return guard }
 
+  proof depth_is_below(rest.items(), levels)
   if can_finish_rest(rest) {
     jump = ending else return guard
+    proof jump_at_end(rest.items(), jump)
     rest.push_back(:jump(jump))
   }
 
+  prove depth(rest.items()) < levels
   Branch { condition, then, .. } = take guard
   shallow = replace(edit rest, Deque.of(then))
   Branch { condition: condition.opposite(), then: shallow.into_list(), otherwise: [] }

@@ -24,6 +24,11 @@ pub proof fn depth_of_parts<A: Owned, T: Owned>(a: [Statement<A, T>], b: [Statem
   claim depth(a + b) == max(depth(a), depth(b))
 }
 
+pub proof fn depth_is_below<A: Owned, T: Owned>(block: [Statement<A, T>], limit: Int) {
+  require limit > 0, every statement in block { depth_of(statement) < limit }
+  claim depth(block) < limit
+}
+
 // How many jumps of this kind lead out of the block.
 pub spec fn jumps<A: Owned, T: Owned>(block: [Statement<A, T>], kind: Jump) -> Int {
   claim result >= 0

@@ -1,6 +1,7 @@
 // The statement tree. A is the user's type of statement and T their type of test. Nothing in this
 // package looks inside either one, and neither needs to be copyable.
 
+import ./meaning { endless_loop, last_never_finishes, negation, never_finishes }
 import ./measures { depth, depth_of, has_one_exit, jumps, jumps_of }
 
 pub type Block<A: Owned, T: Owned> = List<Statement<A, T>>
@@ -84,10 +85,16 @@ pub fn Statement.breaks_or_continues(self) -> Bool {
 // Returns false if control never reaches the end of the block. It only looks at the last statement,
 // which is enough once those that follow an exit have been dropped.
 internal fn can_finish<A: Owned, T: Owned>(block: [Statement<A, T>]) -> Bool {
+  claim result or never_finishes(block)
+
+  proof last_never_finishes(block)
   block.is_empty() or block[block.size - 1].can_finish()
 }
 
 internal fn Statement.can_finish(self) -> Bool {
+  claim result or never_finishes([self])
+
+  proof if self is :repeat(_, body) { endless_loop(body) }
   match self {
     :branch(_, then, otherwise) => can_finish(then) or can_finish(otherwise)
     :repeat(header, body) => header is not :forever or count_jumps(body, :exit_loop) > 0
@@ -98,6 +105,8 @@ internal fn Statement.can_finish(self) -> Bool {
 
 // Returns the opposite condition, by De Morgan's laws, so that a `not` only lands on a single test.
 internal fn Condition.opposite(take self) -> Condition<T> {
+  claim identical(result, negation(old self))
+
   match take self {
     :negated(inner) => inner
     :both(first, second) => :either(first.opposite(), second.opposite())

@@ -1,0 +1,135 @@
+// What a tree does when it runs. The claims that a rewrite changes nothing are in these terms.
+
+part laws
+
+import ./measures { jumps, jumps_of }
+import ./tree { Condition, Flag, Header, Jump, Statement }
+
+pub spec type Event<A: Owned, T: Owned> = ran(A) | gave_result(A) | tested(T)
+pub spec type Status = running | jumping(Jump) | cut_off
+
+pub spec data Machine<A: Owned, T: Owned> {
+  outcomes: List<Bool>,  // What the tests will answer, in turn. After these, they answer false.
+  loop_limit: Int,       // The run is cut off if a loop goes round this many times.
+  events: List<Event<A, T>> = [],
+  raised: List<Flag> = [],  // The flags that are true.
+  status: Status = :running,
+}
+
+// Everything of the user's that runs in one call, and whether the call was cut off. Each finite
+// part of an endless run is seen with some `outcomes` and `loop_limit`.
+pub spec fn trace<A: Owned, T: Owned>(
+  body: [Statement<A, T>],
+  outcomes: [Bool],
+  loop_limit: Int,
+) -> ([Event<A, T>], Bool) {
+  end = run(body, Machine<A, T> { outcomes, loop_limit })
+  (end.events, end.status is :cut_off)
+}
+
+pub spec fn behaves_alike<A: Owned, T: Owned>(a: [Statement<A, T>], b: [Statement<A, T>]) -> Bool {
+  every outcomes: List<Bool> {
+    every loop_limit: Int {
+      identical(trace(a, outcomes, loop_limit), trace(b, outcomes, loop_limit))
+    }
+  }
+}
+
+pub spec fn run<A: Owned, T: Owned>(
+  block: [Statement<A, T>],
+  machine: Machine<A, T>,
+) -> Machine<A, T> {
+  if block.size == 0 { machine } else { run(block[1..], step(block[0], machine)) }
+}
+
+// A statement is skipped while a jump is under way.
+pub spec fn step<A: Owned, T: Owned>(
+  statement: Statement<A, T>,
+  machine: Machine<A, T>,
+) -> Machine<A, T> {
+  if machine.status is not :running { return machine }
+
+  match statement {
+    :action(action) => machine.after(:ran(action))
+    :branch(condition, then, otherwise) => {
+      (holds, tested) = decide(condition, machine)
+      if holds { run(then, tested) } else { run(otherwise, tested) }
+    }
+    :repeat(header, body) => iterate(header, body, machine, machine.loop_limit)
+    :jump(jump) => machine.now(:jumping(jump))
+    :return_value(value) => machine.after(:gave_result(value)).now(:jumping(:exit_function))
+    :set_result(value) => machine.after(:gave_result(value))
+    :set_flag(flag, true) => Machine { ..machine, raised: machine.raised + [flag] }
+    :set_flag(flag, false) => Machine {
+      ..machine,
+      raised: machine.raised.filter(other => other != flag),
+    }
+  }
+}
+
+pub spec fn iterate<A: Owned, T: Owned>(
+  header: Header<T>,
+  body: [Statement<A, T>],
+  machine: Machine<A, T>,
+  rounds_left: Int,
+) -> Machine<A, T> {
+  if rounds_left <= 0 { return machine.now(:cut_off) }
+
+  (goes_round, tested) = enter(header, machine)
+  if not goes_round { return tested }
+
+  end = run(body, tested)
+  match end.status {
+    :running | :jumping(:next_iteration) =>
+      iterate(header, body, end.now(:running), rounds_left - 1)
+    :jumping(:exit_loop) => end.now(:running)
+    :jumping(:exit_function) | :cut_off => end
+  }
+}
+
+pub spec fn enter<A: Owned, T: Owned>(
+  header: Header<T>,
+  machine: Machine<A, T>,
+) -> (Bool, Machine<A, T>) {
+  match header {
+    :forever => (true, machine)
+    :as_long_as(condition) => decide(condition, machine)
+    :over(test) => machine.ask(test)
+  }
+}
+
+pub spec fn decide<A: Owned, T: Owned>(
+  condition: Condition<T>,
+  machine: Machine<A, T>,
+) -> (Bool, Machine<A, T>) {
+  claim result.1.status == machine.status, result.1.raised == machine.raised
+
+  match condition {
+    :test(test) => machine.ask(test)
+    :flag(flag) => (machine.raised.has(flag), machine)
+    :negated(inner) => {
+      (holds, tested) = decide(inner, machine)
+      (not holds, tested)
+    }
+    :both(first, second) => {
+      (holds, tested) = decide(first, machine)
+      if holds { decide(second, tested) } else { (false, tested) }
+    }
+    :either(first, second) => {
+      (holds, tested) = decide(first, machine)
+      if holds { (true, tested) } else { decide(second, tested) }
+    }
+  }
+}
+
+spec fn Machine.ask(self, test: T) -> (Bool, Machine<A, T>) {
+  asked = @after(:tested(test))
+  if @outcomes.size == 0 { return (false, asked) }
+  (@outcomes[0], Machine { ..asked, outcomes: @outcomes[1..] })
+}
+
+spec fn Machine.after(self, event: Event<A, T>) -> Machine<A, T> {
+  Machine { ..self, events: @events + [event] }
+}
+
+pub spec fn Machine.now(self, status: Status) -> Machine<A, T> { Machine { ..self, status } }
