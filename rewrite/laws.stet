@@ -223,3 +223,135 @@ proof fn same_rounds<A: Owned, T: Owned>(
     same_rounds(header, a, b, run(a, enter(header, machine).1).now(:running), rounds - 1)
   }
 }
+
+pub proof fn loop_with_test_inside<A: Owned, T: Owned>(
+  condition: Condition<T>,
+  body: [Statement<A, T>],
+  opened: [Statement<A, T>],
+) {
+  require same(opened, [:branch(negation(condition), [:jump(:exit_loop)], [])] + body)
+  claim same<A, T>([:repeat(:forever, opened)], [:repeat(:as_long_as(condition), body)])
+
+  prove every machine: Machine<A, T> {
+    if machine.status is :running {
+      identical(
+        iterate(:forever, opened, machine, machine.loop_limit),
+        iterate(:as_long_as(condition), body, machine, machine.loop_limit),
+      )
+    }
+  } by {
+    rounds_with_test_inside(condition, body, opened, machine, machine.loop_limit)
+  }
+}
+
+proof fn rounds_with_test_inside<A: Owned, T: Owned>(
+  condition: Condition<T>,
+  body: [Statement<A, T>],
+  opened: [Statement<A, T>],
+  machine: Machine<A, T>,
+  rounds: Int,
+) {
+  require same(opened, [:branch(negation(condition), [:jump(:exit_loop)], [])] + body),
+    machine.status is :running
+  claim identical(
+    iterate(:forever, opened, machine, rounds),
+    iterate(:as_long_as(condition), body, machine, rounds),
+  )
+
+  if rounds > 0 {
+    rounds_with_test_inside(condition, body, opened, run(opened, machine).now(:running), rounds - 1)
+  }
+}
+
+// `filled` does what `block` does, but goes on to `moved` where that would break.
+pub spec fn replaces_break<A: Owned, T: Owned>(
+  filled: [Statement<A, T>],
+  block: [Statement<A, T>],
+  moved: [Statement<A, T>],
+) -> Bool {
+  every machine: Machine<A, T> {
+    end = run(block, machine)
+    machine.status is not :running
+      or identical(
+        run(filled, machine),
+        if end.status is :jumping(:exit_loop) { run(moved, end.now(:running)) } else { end },
+      )
+  }
+}
+
+pub proof fn loop_absorbs<A: Owned, T: Owned>(
+  filled: [Statement<A, T>],
+  body: [Statement<A, T>],
+  moved: [Statement<A, T>],
+) {
+  require replaces_break(filled, body, moved), never_finishes(moved), is_closed(moved)
+  claim same<A, T>([:repeat(:forever, filled)], [:repeat(:forever, body)] + moved)
+
+  prove every machine: Machine<A, T> {
+    if machine.status is :running {
+      identical(
+        iterate(:forever, filled, machine, machine.loop_limit),
+        run(moved, iterate(:forever, body, machine, machine.loop_limit)),
+      )
+    }
+  } by {
+    rounds_absorb(filled, body, moved, machine, machine.loop_limit)
+  }
+}
+
+proof fn rounds_absorb<A: Owned, T: Owned>(
+  filled: [Statement<A, T>],
+  body: [Statement<A, T>],
+  moved: [Statement<A, T>],
+  machine: Machine<A, T>,
+  rounds: Int,
+) {
+  require replaces_break(filled, body, moved),
+    never_finishes(moved),
+    is_closed(moved),
+    machine.status is :running
+  claim identical(
+    iterate(:forever, filled, machine, rounds),
+    run(moved, iterate(:forever, body, machine, rounds)),
+  )
+
+  if rounds > 0 {
+    end = run(body, machine).now(:running)
+    run_needs_jump(moved, end, :exit_loop)
+    run_needs_jump(moved, end, :next_iteration)
+    rounds_absorb(filled, body, moved, end, rounds - 1)
+  }
+}
+
+// The statements on either side have no break to replace.
+pub proof fn break_in_middle<A: Owned, T: Owned>(
+  before: [Statement<A, T>],
+  filled: [Statement<A, T>],
+  middle: [Statement<A, T>],
+  after: [Statement<A, T>],
+  moved: [Statement<A, T>],
+) {
+  require jumps(before, :exit_loop) == 0, jumps(after, :exit_loop) == 0
+  require replaces_break(filled, middle, moved), never_finishes(moved)
+  claim replaces_break(before + filled + after, before + middle + after, moved)
+
+  no_break_to_replace(before, moved)
+  no_break_to_replace(after, moved)
+}
+
+pub proof fn no_break_to_replace<A: Owned, T: Owned>(
+  block: [Statement<A, T>],
+  moved: [Statement<A, T>],
+) {
+  require jumps(block, :exit_loop) == 0
+  claim replaces_break(block, block, moved)
+  claim every machine: Machine<A, T> {
+    if machine.status is :running { run(block, machine).status != :jumping(:exit_loop) }
+  }
+
+  prove every machine: Machine<A, T> {
+    if machine.status is :running { run(block, machine).status != :jumping(:exit_loop) }
+  } by {
+    run_needs_jump(block, machine, :exit_loop)
+  }
+}

@@ -6,37 +6,60 @@
 //   while a { if b { return } } x   becomes   loop { if not a { x return } if b { return } }
 
 import ./edits { Rest, can_finish_rest, next_jump }
+import ./meaning {
+  break_in_middle, no_break_to_replace, jump_at_end, loop_absorbs, loop_with_test_inside,
+  never_finishes, replaces_break, same, same_before, same_behind, same_loops,
+}
+import ./measures { is_closed, jumps, jumps_of }
 import ./tidy { bare_guard_jump, prepend_joined }
-import ./tree { Block, Header, Jump, count_jumps }
+import ./tree { Block, Header, Jump, Statement, count_jumps }
 
 // `ending` is the jump that reaching the end of the block amounts to, if there is one.
 pub fn move_into_loops<A: Owned, T: Owned>(take block: Block<A, T>, ending: Jump?) -> Block<A, T> {
+  claim same_before(result, old block, ending)
+
   var left = block, rest = Rest<A, T>()
   while left.pop() is some(statement) {
-    if statement.count_jumps(:exit_function) == 0 {
-      rest.push_front(statement)
-      continue
-    }
+    invariant same_before(left + rest.items(), old block, ending)
 
-    next = next_jump(rest, ending)
-    match take statement {
-      :branch(condition, then, otherwise) => {
-        rest.push_front(
-          :branch(condition, move_into_loops(then, next), move_into_loops(otherwise, next))
-        )
-      }
-      :repeat(header, body) => {
-        if ending == :exit_function and can_finish_rest(rest) {
-          rest.push_back(:jump(:exit_function))
-        }
-
-        prepend_loop(edit rest, header, move_into_loops(body, none))
-      }
-      exit => rest.push_front(exit)
-    }
+    spec before = [statement] + rest.items()
+    prove same_before(left + before, old block, ending)
+    prepend_moving(edit rest, statement, ending)
+    proof same_behind(left, rest.items(), before, ending)
   }
 
   rest.into_list()
+}
+
+fn prepend_moving<A: Owned, T: Owned>(
+  edit rest: Rest<A, T>,
+  take statement: Statement<A, T>,
+  ending: Jump?,
+) {
+  claim same_before(rest.items(), [old statement] + old rest.items(), ending)
+
+  if statement.count_jumps(:exit_function) == 0 { return rest.push_front(statement) }
+
+  next = next_jump(rest, ending)
+  match take statement {
+    :branch(condition, then, otherwise) => {
+      rest.push_front(
+        :branch(condition, move_into_loops(then, next), move_into_loops(otherwise, next))
+      )
+    }
+    :repeat(header, body) => {
+      if ending == :exit_function and can_finish_rest(rest) {
+        proof jump_at_end(rest.items(), :exit_function)
+        rest.push_back(:jump(:exit_function))
+      }
+
+      spec written = body
+      inner = move_into_loops(body, none)
+      proof same_loops(header, inner, written)
+      prepend_loop(edit rest, header, inner)
+    }
+    exit => rest.push_front(exit)
+  }
 }
 
 fn prepend_loop<A: Owned, T: Owned>(
@@ -44,10 +67,17 @@ fn prepend_loop<A: Owned, T: Owned>(
   take header: Header<T>,
   take body: Block<A, T>,
 ) {
+  claim same(rest.items(), [:repeat(old header, old body)] + old rest.items())
+
   // A bare jump after the loop needs no flag, so there's nothing to gain by moving it.
   if next_jump(rest, none) is none and has_one_way_on(header, body) and always_returns(rest) {
     moved = replace(edit rest, Rest<A, T>()).into_list()
-    rest.push_front(:repeat(:forever, replace_break(with_test_inside(header, body), moved)))
+    opened = with_test_inside(header, body)
+    spec before = opened
+    spec after = moved
+    filled = replace_break(opened, moved)
+    proof loop_absorbs(filled, before, after)
+    rest.push_front(:repeat(:forever, filled))
   } else {
     rest.push_front(:repeat(header, body))
   }
@@ -68,6 +98,8 @@ fn has_one_way_on<A: Owned, T: Owned>(header: Header<T>, body: Block<A, T>) -> B
 
 // A break or a continue can't move into another loop, where it would mean something else.
 fn always_returns<A: Owned, T: Owned>(rest: Rest<A, T>) -> Bool {
+  claim if result { never_finishes(rest.items()) and is_closed(rest.items()) }
+
   not can_finish_rest(rest) and rest.all(statement => not statement.breaks_or_continues())
 }
 
@@ -76,9 +108,15 @@ fn with_test_inside<A: Owned, T: Owned>(
   take header: Header<T>,
   take body: Block<A, T>,
 ) -> Block<A, T> {
+  proved require has_one_way_on(header, body)
+  claim jumps(result, :exit_loop) == 1
+  claim same<A, T>([:repeat(:forever, result)], [:repeat(old header, old body)])
+
   :as_long_as(condition) = take header else return body
+  spec test = condition
   var rest = Deque.of(body)
   prepend_joined(edit rest, :branch(condition.opposite(), [:jump(:exit_loop)], []))
+  proof loop_with_test_inside(test, old body, rest.items())
   rest.into_list()
 }
 
@@ -87,18 +125,37 @@ fn replace_break<A: Owned, T: Owned>(
   take block: Block<A, T>,
   take moved: Block<A, T>,
 ) -> Block<A, T> {
+  proved require jumps(block, :exit_loop) == 1, never_finishes(moved)
+  claim replaces_break(result, old block, old moved)
+
   at = block.find_where(statement => statement.count_jumps(:exit_loop) > 0)
     else panic("the block has a break")
   var before = block
   after = before.split_off(at + 1)
-  match before.remove(at) {
-    :branch(condition, then, otherwise) if count_jumps(then, :exit_loop) > 0 =>
-      before.push(:branch(condition, replace_break(then, moved), otherwise))
-    :branch(condition, then, otherwise) =>
-      before.push(:branch(condition, then, replace_break(otherwise, moved)))
-    else => before.append(moved)
-  }
+  statement = before.remove(at)
+  spec middle = [statement]
+  prove identical(old block, before + middle + after)
+  filled = replace_break_in(statement, moved)
+  proof break_in_middle(before, filled, middle, after, old moved)
 
+  before.append(filled)
   before.append(after)
   before
+}
+
+fn replace_break_in<A: Owned, T: Owned>(
+  take statement: Statement<A, T>,
+  take moved: Block<A, T>,
+) -> Block<A, T> {
+  proved require jumps_of(statement, :exit_loop) == 1, never_finishes(moved)
+  claim replaces_break(result, [old statement], old moved)
+
+  :branch(condition, then, otherwise) = take statement else return moved
+  if count_jumps(then, :exit_loop) > 0 {
+    proof no_break_to_replace(otherwise, moved)
+    [:branch(condition, replace_break(then, moved), otherwise)]
+  } else {
+    proof no_break_to_replace(then, moved)
+    [:branch(condition, then, replace_break(otherwise, moved))]
+  }
 }

@@ -2,7 +2,7 @@
 
 part laws
 
-import ./measures { jumps, jumps_of }
+import ./measures { is_closed, jumps, jumps_of }
 import ./tree { Condition, Flag, Header, Jump, Statement }
 
 pub spec type Event<A: Owned, T: Owned> = ran(A) | gave_result(A) | tested(T)

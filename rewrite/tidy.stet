@@ -6,33 +6,53 @@
 // statement that has only one way in the form of a guard.
 
 import ./edits { Branch, Rest, prepend }
+import ./meaning { same, same_behind, same_loops }
 import ./tree { Block, Jump, Statement }
 
 pub fn tidy<A: Owned, T: Owned>(take block: Block<A, T>) -> Block<A, T> {
+  claim same(result, old block)
+
   var left = block, rest = Rest<A, T>()
   while left.pop() is some(statement) {
-    // A statement that nothing jumps out of is no obstacle, so it stays as its author wrote it.
-    if statement.count_jumps(:exit_function) == 0 and not statement.breaks_or_continues() {
-      prepend(edit rest, statement)
-      continue
-    }
+    invariant same(left + rest.items(), old block)
 
-    match take statement {
-      :branch(condition, then, otherwise) => {
-        branch = Branch { condition, then: tidy(then), otherwise: tidy(otherwise) }
-        (guard, moved) = branch.without_empty_then().merged().without_else_after_exit()
-        prepend_all_joined(edit rest, moved)
-        prepend_joined(edit rest, guard.into_statement())
-      }
-      :repeat(header, body) => prepend(edit rest, :repeat(header, tidy(body)))
-      exit => prepend(edit rest, exit)
-    }
+    spec before = [statement] + rest.items()
+    prove same(left + before, old block)
+    prepend_tidied(edit rest, statement)
+    proof same_behind(left, rest.items(), before, none)
   }
 
   rest.into_list()
 }
 
+fn prepend_tidied<A: Owned, T: Owned>(edit rest: Rest<A, T>, take statement: Statement<A, T>) {
+  claim same(rest.items(), [old statement] + old rest.items())
+
+  // A statement that nothing jumps out of is no obstacle, so it stays as its author wrote it.
+  if statement.count_jumps(:exit_function) == 0 and not statement.breaks_or_continues() {
+    return prepend(edit rest, statement)
+  }
+
+  match take statement {
+    :branch(condition, then, otherwise) => {
+      branch = Branch { condition, then: tidy(then), otherwise: tidy(otherwise) }
+      (guard, moved) = branch.without_empty_then().merged().without_else_after_exit()
+      prepend_all_joined(edit rest, moved)
+      prepend_joined(edit rest, guard.into_statement())
+    }
+    :repeat(header, body) => {
+      spec written = body
+      tidied = tidy(body)
+      proof same_loops(header, tidied, written)
+      prepend(edit rest, :repeat(header, tidied))
+    }
+    exit => prepend(edit rest, exit)
+  }
+}
+
 fn prepend_all_joined<A: Owned, T: Owned>(edit rest: Rest<A, T>, take block: Block<A, T>) {
+  claim same(rest.items(), old block + old rest.items())
+
   var left = block
   while left.pop() is some(statement) { prepend_joined(edit rest, statement) }
 }
@@ -43,6 +63,8 @@ internal fn prepend_joined<A: Owned, T: Owned>(
   edit rest: Rest<A, T>,
   take statement: Statement<A, T>,
 ) {
+  claim same(rest.items(), [old statement] + old rest.items())
+
   jump = bare_guard_jump(statement)
   if jump is none or not (rest.first() is some(next) and bare_guard_jump(next) == jump) {
     return prepend(edit rest, statement)
