@@ -5,7 +5,7 @@ pub module
 import ./rewrite/guards
 import ./rewrite/loops { move_into_loops }
 import ./rewrite/meaning { behaves_alike }
-import ./rewrite/measures { depth, has_one_exit, is_closed }
+import ./rewrite/measures { depth, has_one_exit, is_closed, writes }
 import ./rewrite/returns
 import ./rewrite/tidy { tidy }
 import ./rewrite/tree
@@ -37,6 +37,7 @@ pub fn flatten<A: Owned, T: Owned>(take body: Block<A, T>) -> Block<A, T> fails 
 // Rewrites a function's body so that its only exit is at the end. A body that's already like that
 // comes back unchanged. If a flag is needed, the first statement sets it to false.
 pub fn single_exit<A: Owned, T: Owned>(take body: Block<A, T>) -> Block<A, T> fails OutsideLoop {
+  claim if succeeds { behaves_alike(result, old body) }
   claim fails == not is_closed(old body)
   claim if succeeds { has_one_exit(result) }
   claim if succeeds and has_one_exit(old body) { identical(result, old body) }
@@ -55,7 +56,11 @@ pub fn has_early_return<A: Owned, T: Owned>(body: Block<A, T>) -> Bool {
 
 // Says whether the body has a `set_result`. If so, its function needs a variable for the result,
 // and gives that back at its end and at each `exit_function`.
-pub fn sets_result<A: Owned, T: Owned>(body: Block<A, T>) -> Bool { tree.assigns(body, :result) }
+pub fn sets_result<A: Owned, T: Owned>(body: Block<A, T>) -> Bool {
+  claim result == writes(body, :result)
+
+  tree.assigns(body, :result)
+}
 
 // Returns the most branches and loops that enclose any point of the body.
 pub fn nesting<A: Owned, T: Owned>(body: Block<A, T>) -> Int {

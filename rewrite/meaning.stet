@@ -1,8 +1,9 @@
 // What a tree does when it runs. The claims that a rewrite changes nothing are in these terms.
 
-part laws
+part laws, return_laws
 
-import ./measures { is_closed, jumps, jumps_of }
+import ./measures { is_closed, jumps, jumps_of, writes, writes_in }
+import ./returns { Place }
 import ./tree { Condition, Flag, Header, Jump, Statement }
 
 pub spec type Event<A: Owned, T: Owned> = ran(A) | gave_result(A) | tested(T)

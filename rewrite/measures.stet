@@ -1,6 +1,6 @@
 // What the claims mean by nesting, by the jumps in a block and by an early return.
 
-import ./tree { Flag, Jump, Statement }
+import ./tree { Flag, Jump, Statement, Variable }
 
 // The most branches and loops that enclose any point of the block.
 pub spec fn depth<A: Owned, T: Owned>(block: [Statement<A, T>]) -> Int {
@@ -59,5 +59,20 @@ pub spec fn has_one_exit<A: Owned, T: Owned>(body: [Statement<A, T>]) -> Bool {
     is_last = at == body.size - 1
     jumps_of(statement, :exit_function) == 0
       or (is_last and statement is :jump(_) | :return_value(_))
+  }
+}
+
+// The block has a statement that sets this variable.
+pub spec fn writes<A: Owned, T: Owned>(block: [Statement<A, T>], variable: Variable) -> Bool {
+  block.count(statement => writes_in(statement, variable)) > 0
+}
+
+pub spec fn writes_in<A: Owned, T: Owned>(statement: Statement<A, T>, variable: Variable) -> Bool {
+  match (statement, variable) {
+    (:branch(_, then, otherwise), _) => writes(then, variable) or writes(otherwise, variable)
+    (:repeat(_, body), _) => writes(body, variable)
+    (:set_result(_), :result) => true
+    (:set_flag(flag, _), :flag(wanted)) => flag == wanted
+    else => false
   }
 }

@@ -1,71 +1,81 @@
 // Removes every return from a body.
 
 import ./edits { Branch, Rest, next_jump }
-import ./measures { jumps, jumps_of }
-import ./tree { Block, Flag, Statement, assigns, can_finish }
+import ./meaning { behaves_alike, loop_stands_for, stands_for, stands_for_itself, stands_for_more }
+import ./measures { jumps, jumps_of, writes, writes_in }
+import ./tree { Block, Flag, Header, Statement, assigns, can_finish }
+
+// What a return has to become. Inside a loop it breaks out of that loop, and elsewhere it runs off
+// the end of its block. `must_signal` says that later code reads the flag to learn of it.
+internal data Place { flag: Flag, is_in_loop: Bool, must_signal: Bool }
 
 // One flag is always enough, since nothing of the user's runs once it's set.
 pub fn remove_returns<A: Owned, T: Owned>(take body: Block<A, T>) -> Block<A, T> {
   claim jumps(result, :exit_function) == 0
+  claim behaves_alike(result, old body)
 
   var flag = 0
   while assigns(body, :flag(flag)) { flag += 1 }
 
-  var nested = nest(body, flag, false)
-  if assigns(nested, :flag(flag)) { nested.insert(0, :set_flag(flag, false)) }
-  nested
+  var lowered = lower(body, Place { flag, is_in_loop: false, must_signal: false })
+  if assigns(lowered, :flag(flag)) { lowered.insert(0, :set_flag(flag, false)) }
+  lowered
 }
 
-// Rewrites a block that's outside any loop, so that each return runs off its end instead.
-// `must_signal` says that later code reads the flag to learn whether that happened.
-fn nest<A: Owned, T: Owned>(take block: Block<A, T>, flag: Flag, must_signal: Bool) -> Block<A, T> {
+fn lower<A: Owned, T: Owned>(take block: Block<A, T>, place: Place) -> Block<A, T> {
+  proved require not writes(block, :flag(place.flag))
   claim jumps(result, :exit_function) == 0
+  claim stands_for(result, old block, [], place)
 
   var left = block, rest = Rest<A, T>()
+  spec var done: [Statement<A, T>] = []
   while left.pop() is some(statement) {
     invariant jumps(rest.items(), :exit_function) == 0
+    invariant identical(left + done, old block), stands_for(rest.items(), done, [], place)
 
+    spec written = statement
+    spec before = rest.items()
     if statement.count_jumps(:exit_function) == 0 {
+      proof stands_for_itself(statement, before, place)
       rest.push_front(statement)
-      continue
+    } else if place.is_in_loop {
+      lower_in_loop(statement, edit rest, place)
+    } else {
+      rest = Deque.of(lower_outside_loops(statement, rest.into_list(), place))
     }
 
-    if not statement.can_finish() { rest.clear() }
-    skipped = replace(edit rest, Rest<A, T>()).into_list()
-    rest = Deque.of(nest_statement(statement, skipped, flag, must_signal))
+    proof stands_for_more(rest.items(), written, before, done, place)
+    spec done = [written] + done
   }
 
   rest.into_list()
 }
 
 // Rewrites a statement that has a return in it, together with the statements that the return skips.
-fn nest_statement<A: Owned, T: Owned>(
+fn lower_outside_loops<A: Owned, T: Owned>(
   take statement: Statement<A, T>,
-  take skipped: Block<A, T>,
-  flag: Flag,
-  must_signal: Bool,
+  take rest: Block<A, T>,
+  place: Place,
 ) -> Block<A, T> {
-  proved require jumps(skipped, :exit_function) == 0
+  proved require jumps_of(statement, :exit_function) > 0,
+    not writes_in(statement, :flag(place.flag))
+  proved require not place.is_in_loop, jumps(rest, :exit_function) == 0
   claim jumps(result, :exit_function) == 0
+  claim stands_for(result, [old statement], old rest, place)
 
-  signals = must_signal or not skipped.is_empty()
+  skipped: Block<A, T> = if statement.can_finish() { rest } else { [] }
+  inner = Place { ..place, must_signal: place.must_signal or not skipped.is_empty() }
   match take statement {
     :branch(condition, then, []) if not can_finish(then) => {
-      branch = Branch { condition, then: nest(then, flag, must_signal), otherwise: skipped }
+      branch = Branch { condition, then: lower(then, place), otherwise: skipped }
       [branch.positive().into_statement()]
     }
     :branch(condition, then, otherwise) => {
-      branch = Branch {
-        condition,
-        then: nest(then, flag, signals),
-        otherwise: nest(otherwise, flag, signals),
-      }
-
-      then_unless_set(branch.positive().into_statement(), flag, skipped)
+      branch = Branch { condition, then: lower(then, inner), otherwise: lower(otherwise, inner) }
+      then_unless_set(branch.positive().into_statement(), place.flag, skipped)
     }
-    :repeat(header, body) =>
-      then_unless_set(:repeat(header, break_out(body, flag, signals)), flag, skipped)
-    exit => in_place_of_return(exit, flag, must_signal)
+    :repeat(header, body) => then_unless_set(lower_loop(header, body, inner), place.flag, skipped)
+    exit => in_place_of_return(exit, place)
   }
 }
 
@@ -77,61 +87,60 @@ fn then_unless_set<A: Owned, T: Owned>(
   if skipped.is_empty() { [first] } else { [first, :branch(:negated(:flag(flag)), skipped, [])] }
 }
 
-// Rewrites a block that's inside a loop, so that each return breaks out of that loop instead.
-fn break_out<A: Owned, T: Owned>(
-  take block: Block<A, T>,
-  flag: Flag,
-  must_signal: Bool,
-) -> Block<A, T> {
-  claim jumps(result, :exit_function) == 0
+// Rewrites a statement that has a return in it, and puts it in front of the rest.
+fn lower_in_loop<A: Owned, T: Owned>(
+  take statement: Statement<A, T>,
+  edit rest: Rest<A, T>,
+  place: Place,
+) {
+  proved require jumps_of(statement, :exit_function) > 0,
+    not writes_in(statement, :flag(place.flag))
+  proved require place.is_in_loop, jumps(rest.items(), :exit_function) == 0
+  claim jumps(rest.items(), :exit_function) == 0
+  claim stands_for(rest.items(), [old statement], old rest.items(), place)
 
-  var left = block, rest = Rest<A, T>()
-  while left.pop() is some(statement) {
-    invariant jumps(rest.items(), :exit_function) == 0
-
-    if statement.count_jumps(:exit_function) == 0 {
-      rest.push_front(statement)
-      continue
+  can_go_on = statement.can_finish()
+  match take statement {
+    :branch(condition, then, otherwise) => {
+      rest.push_front(:branch(condition, lower(then, place), lower(otherwise, place)))
     }
 
-    can_go_on = statement.can_finish()
-    match take statement {
-      :branch(condition, then, otherwise) => {
-        rest.push_front(
-          :branch(
-            condition,
-            break_out(then, flag, must_signal),
-            break_out(otherwise, flag, must_signal),
-          )
-        )
-      }
-
-      // The flag is only needed if the outer loop might go on after the inner one.
-      :repeat(header, body) if can_go_on and next_jump(rest, none) != :exit_loop => {
-        rest.push_front(:branch(:flag(flag), [:jump(:exit_loop)], []))
-        rest.push_front(:repeat(header, break_out(body, flag, true)))
-      }
-      :repeat(header, body) => {
-        rest = Deque.of([:repeat(header, break_out(body, flag, must_signal)), :jump(:exit_loop)])
-      }
-      exit => {
-        rest = Deque.of(in_place_of_return(exit, flag, must_signal))
-        rest.push_back(:jump(:exit_loop))
-      }
+    // The flag is only needed if the outer loop might go on after the inner one.
+    :repeat(header, body) if can_go_on and next_jump(rest, none) != :exit_loop => {
+      rest.push_front(:branch(:flag(place.flag), [:jump(:exit_loop)], []))
+      rest.push_front(lower_loop(header, body, Place { ..place, must_signal: true }))
     }
+    :repeat(header, body) => rest = Deque.of([lower_loop(header, body, place), :jump(:exit_loop)])
+    exit => rest = Deque.of(in_place_of_return(exit, place))
   }
-
-  rest.into_list()
 }
 
-// Returns what's left of a return once it no longer jumps.
-fn in_place_of_return<A: Owned, T: Owned>(
-  take exit: Statement<A, T>,
-  flag: Flag,
-  must_signal: Bool,
-) -> Block<A, T> {
+fn lower_loop<A: Owned, T: Owned>(
+  take header: Header<T>,
+  take body: Block<A, T>,
+  place: Place,
+) -> Statement<A, T> {
+  proved require not writes(body, :flag(place.flag))
+  claim jumps_of(result, :exit_function) == 0
+  claim stands_for<A, T>([result], [:repeat(old header, old body)], [], Place {
+    ..place,
+    is_in_loop: false,
+  })
+
+  inside = Place { ..place, is_in_loop: true }
+  lowered = lower(body, inside)
+  proof loop_stands_for(header, lowered, old body, inside)
+  :repeat(header, lowered)
+}
+
+fn in_place_of_return<A: Owned, T: Owned>(take exit: Statement<A, T>, place: Place) -> Block<A, T> {
+  proved require exit is :jump(:exit_function) | :return_value(_)
+  claim jumps(result, :exit_function) == 0
+  claim stands_for(result, [old exit], [], place)
+
   var block: Block<A, T> = []
   if take exit is :return_value(value) { block.push(:set_result(value)) }
-  if must_signal { block.push(:set_flag(flag, true)) }
+  if place.must_signal { block.push(:set_flag(place.flag, true)) }
+  if place.is_in_loop { block.push(:jump(:exit_loop)) }
   block
 }

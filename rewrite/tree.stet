@@ -2,7 +2,7 @@
 // package looks inside either one, and neither needs to be copyable.
 
 import ./meaning { endless_loop, last_never_finishes, negation, never_finishes }
-import ./measures { depth, depth_of, has_one_exit, jumps, jumps_of }
+import ./measures { depth, depth_of, has_one_exit, jumps, jumps_of, writes, writes_in }
 
 pub type Block<A: Owned, T: Owned> = List<Statement<A, T>>
 
@@ -128,10 +128,14 @@ pub type Variable = result | flag(Flag)
 
 // Says whether the block has a `set_result`, or a `set_flag` of the given flag.
 pub fn assigns<A: Owned, T: Owned>(block: [Statement<A, T>], variable: Variable) -> Bool {
+  claim result == writes(block, variable)
+
   block.any(statement => statement.assigns(variable))
 }
 
 fn Statement.assigns(self, variable: Variable) -> Bool {
+  claim result == writes_in(self, variable)
+
   match self {
     :branch(_, then, otherwise) => assigns(then, variable) or assigns(otherwise, variable)
     :repeat(_, body) => assigns(body, variable)
