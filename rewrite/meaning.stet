@@ -17,15 +17,16 @@ pub spec data Machine<A: Owned, T: Owned> {
   status: Status = :running,
 }
 
-// Everything of the user's that runs in one call, and whether the call was cut off. Each finite
-// part of an endless run is seen with some `outcomes` and `loop_limit`.
+// Everything of the user's that runs in one call, and how the call ends. Reaching the end of the
+// body counts as a return. Each finite part of an endless run is seen with some `outcomes` and
+// `loop_limit`.
 pub spec fn trace<A: Owned, T: Owned>(
   body: [Statement<A, T>],
   outcomes: [Bool],
   loop_limit: Int,
-) -> ([Event<A, T>], Bool) {
+) -> ([Event<A, T>], Status) {
   end = run(body, Machine<A, T> { outcomes, loop_limit })
-  (end.events, end.status is :cut_off)
+  (end.events, if end.status is :running { :jumping(:exit_function) } else { end.status })
 }
 
 pub spec fn behaves_alike<A: Owned, T: Owned>(a: [Statement<A, T>], b: [Statement<A, T>]) -> Bool {
