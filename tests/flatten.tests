@@ -1,6 +1,6 @@
 import exits { OutsideLoop }
 import ./interpreter { behavior }
-import ./notation { parse, show }
+import ./notation { Tree, parse, show }
 import ./samples { names_in, random_tree }
 
 fn flat(text: Text) -> Text { show(exits.flatten(parse(text))) }
@@ -62,6 +62,23 @@ test flat {
   `x return:v y`                          => `x return:v`
   `if a { return:v } else { return:w } x` => `if a { return:v } return:w`
   `if a { } x`                            => `if a { } x`
+}
+
+fn ends_in_exit(block: Tree) -> Bool { block.last() is some(:jump(_) | :return_value(_)) }
+
+fn is_flat(block: Tree) -> Bool {
+  block.all(statement => match statement {
+    :branch(_, [:branch(_, _, [])], []) => false
+    :branch(_, then, []) => is_flat(then)
+    :branch(_, then, otherwise) =>
+      not then.is_empty() and [then, otherwise].all(arm => is_flat(arm) and not ends_in_exit(arm))
+    :repeat(_, body) => is_flat(body)
+    else => true
+  })
+}
+
+test "no else is left beside an exit, and no nested tests are left to merge" {
+  for seed in 0..3000 { expect is_flat(exits.flatten(random_tree(u64(seed)))) }
 }
 
 test "a jump outside any loop is refused" {
