@@ -26,6 +26,7 @@ OutsideLoop is Shown {
 
 // Rewrites a function's body so that it deals with special cases first, and leaves early.
 pub fn flatten<A: Owned, T: Owned>(take body: Block<A, T>) -> Block<A, T> fails OutsideLoop {
+  claim terminates
   claim if succeeds { behaves_alike(result, old body) }
   claim if succeeds { depth(result) <= depth(old body) }
   claim fails == not is_closed(old body)
@@ -37,6 +38,7 @@ pub fn flatten<A: Owned, T: Owned>(take body: Block<A, T>) -> Block<A, T> fails 
 // Rewrites a function's body so that its only exit is at the end. A body that's already like that
 // comes back unchanged. If a flag is needed, the first statement sets it to false.
 pub fn single_exit<A: Owned, T: Owned>(take body: Block<A, T>) -> Block<A, T> fails OutsideLoop {
+  claim terminates
   claim if succeeds { behaves_alike(result, old body) }
   claim fails == not is_closed(old body)
   claim if succeeds { has_one_exit(result) }

@@ -10,6 +10,7 @@ pub fn flatten_body<A: Owned, T: Owned>(take body: Block<A, T>, ending: Jump) ->
   claim same_before(result, old body, ending)
   claim depth(result) <= depth(old body)
 
+  // allow(deep-input): it goes only as deep as the caller's tree, and any limit would be made up.
   var flat = flatten_block(body, ending)
   if flat.last() is some(:jump(jump)) and jump == ending {
     spec whole = flat
@@ -23,6 +24,7 @@ pub fn flatten_body<A: Owned, T: Owned>(take body: Block<A, T>, ending: Jump) ->
 
 // `ending` is none if other statements follow the block, so that no jump can stand for its end.
 fn flatten_block<A: Owned, T: Owned>(take block: Block<A, T>, ending: Jump?) -> Block<A, T> {
+  claim terminates
   claim same_before(result, old block, ending)
   claim depth(result) <= depth(old block)
 

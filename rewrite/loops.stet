@@ -10,12 +10,13 @@ import ./meaning {
   break_in_middle, no_break_to_replace, jump_at_end, loop_absorbs, loop_with_test_inside,
   never_finishes, replaces_break, same, same_before, same_behind, same_loops,
 }
-import ./measures { is_closed, jumps, jumps_of }
+import ./measures { depth, depth_of, is_closed, jumps, jumps_of }
 import ./tidy { bare_guard_jump, prepend_joined }
 import ./tree { Block, Header, Jump, Statement, count_jumps }
 
 // `ending` is the jump that reaching the end of the block amounts to, if there is one.
 pub fn move_into_loops<A: Owned, T: Owned>(take block: Block<A, T>, ending: Jump?) -> Block<A, T> {
+  claim terminates
   claim same_before(result, old block, ending)
 
   var left = block, rest = Rest<A, T>()
@@ -24,6 +25,8 @@ pub fn move_into_loops<A: Owned, T: Owned>(take block: Block<A, T>, ending: Jump
 
     spec before = [statement] + rest.items()
     prove same_before(left + before, old block, ending)
+
+    // allow(deep-input): it goes only as deep as the caller's tree, and any limit would be made up.
     prepend_moving(edit rest, statement, ending)
     proof same_behind(left, rest.items(), before, ending)
   }
@@ -127,6 +130,7 @@ fn replace_break<A: Owned, T: Owned>(
 ) -> Block<A, T> {
   proved require jumps(block, :exit_loop) == 1, never_finishes(moved)
   claim replaces_break(result, old block, old moved)
+  decreases (depth(block), 1)
 
   at = block.find_where(statement => statement.count_jumps(:exit_loop) > 0)
     else panic("the block has a break")
@@ -149,6 +153,7 @@ fn replace_break_in<A: Owned, T: Owned>(
 ) -> Block<A, T> {
   proved require jumps_of(statement, :exit_loop) == 1, never_finishes(moved)
   claim replaces_break(result, [old statement], old moved)
+  decreases (depth_of(statement), 0)
 
   :branch(condition, then, otherwise) = take statement else return moved
   if count_jumps(then, :exit_loop) > 0 {

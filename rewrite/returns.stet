@@ -15,7 +15,11 @@ pub fn remove_returns<A: Owned, T: Owned>(take body: Block<A, T>) -> Block<A, T>
   claim behaves_alike(result, old body)
 
   var flag = 0
-  while assigns(body, :flag(flag)) { flag += 1 }
+  while assigns(body, :flag(flag)) {
+    decreases Int.max_value() - flag
+
+    flag += 1
+  }
 
   var lowered = lower(body, Place { flag, is_in_loop: false, must_signal: false })
   if assigns(lowered, :flag(flag)) { lowered.insert(0, :set_flag(flag, false)) }
@@ -26,6 +30,7 @@ fn lower<A: Owned, T: Owned>(take block: Block<A, T>, place: Place) -> Block<A, 
   proved require not writes(block, :flag(place.flag))
   claim jumps(result, :exit_function) == 0
   claim stands_for(result, old block, [], place)
+  claim terminates
 
   var left = block, rest = Rest<A, T>()
   spec var done: [Statement<A, T>] = []
@@ -39,6 +44,7 @@ fn lower<A: Owned, T: Owned>(take block: Block<A, T>, place: Place) -> Block<A, 
       proof stands_for_itself(statement, before, place)
       rest.push_front(statement)
     } else if place.is_in_loop {
+      // allow(deep-input): it goes only as deep as the caller's tree and a limit would be made up.
       lower_in_loop(statement, edit rest, place)
     } else {
       rest = Deque.of(lower_outside_loops(statement, rest.into_list(), place))

@@ -10,6 +10,7 @@ import ./meaning { same, same_behind, same_loops }
 import ./tree { Block, Jump, Statement }
 
 pub fn tidy<A: Owned, T: Owned>(take block: Block<A, T>) -> Block<A, T> {
+  claim terminates
   claim same(result, old block)
 
   var left = block, rest = Rest<A, T>()
@@ -18,6 +19,8 @@ pub fn tidy<A: Owned, T: Owned>(take block: Block<A, T>) -> Block<A, T> {
 
     spec before = [statement] + rest.items()
     prove same(left + before, old block)
+
+    // allow(deep-input): it goes only as deep as the caller's tree, and any limit would be made up.
     prepend_tidied(edit rest, statement)
     proof same_behind(left, rest.items(), before, none)
   }
