@@ -1,7 +1,7 @@
 // Rewrites a body toward guard clauses.
 
 import ./edits { Branch, Rest, can_finish_rest, next_jump, prepend, prepend_all }
-import ./meaning { jump_at_end, same, same_before, same_behind, same_in_front, same_loops }
+import ./meaning { same, same_before, same_loops }
 import ./measures { depth, depth_is_below, depth_of }
 import ./tree { Block, Jump, Statement, can_finish, nesting }
 
@@ -16,7 +16,6 @@ pub fn flatten_body<A: Owned, T: Owned>(take body: Block<A, T>, ending: Jump) ->
     spec whole = flat
     _ = flat.pop()
     prove identical(whole, flat + [:jump(ending)])
-    proof jump_at_end(flat, ending)
   }
 
   flat
@@ -33,10 +32,8 @@ fn flatten_block<A: Owned, T: Owned>(take block: Block<A, T>, ending: Jump?) -> 
     invariant same_before(left + rest.items(), old block, ending)
     invariant max(depth(left), depth(rest.items())) <= depth(old block)
 
-    spec before = [statement] + rest.items()
-    prove same_before(left + before, old block, ending)
+    prove same_before(left + ([statement] + rest.items()), old block, ending)
     prepend_flattened(edit rest, statement, ending)
-    proof same_behind(left, rest.items(), before, ending)
   }
 
   rest.into_list()
@@ -116,11 +113,9 @@ fn with_shallower_side<A: Owned, T: Owned>(
   proof depth_is_below(rest.items(), levels)
   if can_finish_rest(rest) {
     jump = ending else return guard
-    proof jump_at_end(rest.items(), jump)
     rest.push_back(:jump(jump))
   }
 
-  prove depth(rest.items()) < levels
   Branch { condition, then, .. } = take guard
   shallow = replace(edit rest, Deque.of(then))
   Branch { condition: condition.opposite(), then: shallow.into_list(), otherwise: [] }

@@ -80,39 +80,8 @@ pub proof fn negation_is_opposite<A: Owned, T: Owned>(
   }
 }
 
-// A change to some statements can be made in the middle of a block.
-pub proof fn same_in_front<A: Owned, T: Owned>(
-  a: [Statement<A, T>],
-  b: [Statement<A, T>],
-  rest: [Statement<A, T>],
-  ending: Jump?,
-  next: Jump?,
-) {
-  require same_before(a, b, next), leads_to(rest, ending, next)
-  claim same_before(a + rest, b + rest, ending)
-}
-
-pub proof fn same_behind<A: Owned, T: Owned>(
-  front: [Statement<A, T>],
-  a: [Statement<A, T>],
-  b: [Statement<A, T>],
-  ending: Jump?,
-) {
-  require same_before(a, b, ending)
-  claim same_before(front + a, front + b, ending)
-}
-
-pub proof fn jump_at_end<A: Owned, T: Owned>(block: [Statement<A, T>], jump: Jump) {
-  claim same_before(block + [:jump(jump)], block, jump)
-  claim never_finishes(block + [:jump(jump)])
-}
-
 pub proof fn last_never_finishes<A: Owned, T: Owned>(block: [Statement<A, T>]) {
   claim if block.size > 0 and never_finishes([block[block.size - 1]]) { never_finishes(block) }
-
-  if block.size > 0 {
-    prove identical(block, block[..block.size - 1] + [block[block.size - 1]])
-  }
 }
 
 // A block only makes the jumps that are written in it.

@@ -7,8 +7,8 @@
 
 import ./edits { Rest, can_finish_rest, next_jump }
 import ./meaning {
-  break_in_middle, no_break_to_replace, jump_at_end, loop_absorbs, loop_with_test_inside,
-  never_finishes, replaces_break, same, same_before, same_behind, same_loops,
+  break_in_middle, no_break_to_replace, loop_absorbs, loop_with_test_inside, never_finishes,
+  replaces_break, same, same_before, same_loops,
 }
 import ./measures { depth, depth_of, is_closed, jumps, jumps_of }
 import ./tidy { bare_guard_jump, prepend_joined }
@@ -23,12 +23,10 @@ pub fn move_into_loops<A: Owned, T: Owned>(take block: Block<A, T>, ending: Jump
   while left.pop() is some(statement) {
     invariant same_before(left + rest.items(), old block, ending)
 
-    spec before = [statement] + rest.items()
-    prove same_before(left + before, old block, ending)
+    prove same_before(left + ([statement] + rest.items()), old block, ending)
 
     // allow(deep-input): it goes only as deep as the caller's tree, and any limit would be made up.
     prepend_moving(edit rest, statement, ending)
-    proof same_behind(left, rest.items(), before, ending)
   }
 
   rest.into_list()
@@ -52,7 +50,6 @@ fn prepend_moving<A: Owned, T: Owned>(
     }
     :repeat(header, body) => {
       if ending == :exit_function and can_finish_rest(rest) {
-        proof jump_at_end(rest.items(), :exit_function)
         rest.push_back(:jump(:exit_function))
       }
 
@@ -137,10 +134,8 @@ fn replace_break<A: Owned, T: Owned>(
   var before = block
   after = before.split_off(at + 1)
   statement = before.remove(at)
-  spec middle = [statement]
-  prove identical(old block, before + middle + after)
   filled = replace_break_in(statement, moved)
-  proof break_in_middle(before, filled, middle, after, old moved)
+  proof break_in_middle(before, filled, [(old block)[at]], after, old moved)
 
   before.append(filled)
   before.append(after)

@@ -1,6 +1,6 @@
 // What the claims mean by nesting, by the jumps in a block and by an early return.
 
-import ./tree { Flag, Jump, Statement, Variable }
+import ./tree { Jump, Statement, Variable }
 
 // The most branches and loops that enclose any point of the block.
 pub spec fn depth<A: Owned, T: Owned>(block: [Statement<A, T>]) -> Int {

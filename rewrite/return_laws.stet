@@ -41,17 +41,6 @@ spec fn mirrors<A: Owned, T: Owned>(
     and (actual.raised.has(place.flag) or not place.must_signal)
 }
 
-pub proof fn stands_for_more<A: Owned, T: Owned>(
-  lowered: [Statement<A, T>],
-  statement: Statement<A, T>,
-  rest: [Statement<A, T>],
-  done: [Statement<A, T>],
-  place: Place,
-) {
-  require stands_for(lowered, [statement], rest, place), stands_for(rest, done, [], place)
-  claim stands_for(lowered, [statement] + done, [], place)
-}
-
 pub proof fn stands_for_itself<A: Owned, T: Owned>(
   statement: Statement<A, T>,
   rest: [Statement<A, T>],

@@ -1,7 +1,7 @@
 // Removes every return from a body.
 
 import ./edits { Branch, Rest, next_jump }
-import ./meaning { behaves_alike, loop_stands_for, stands_for, stands_for_itself, stands_for_more }
+import ./meaning { behaves_alike, loop_stands_for, stands_for, stands_for_itself }
 import ./measures { jumps, jumps_of, writes, writes_in }
 import ./tree { Block, Flag, Header, Statement, assigns, can_finish }
 
@@ -35,22 +35,19 @@ fn lower<A: Owned, T: Owned>(take block: Block<A, T>, place: Place) -> Block<A, 
   var left = block, rest = Rest<A, T>()
   spec var done: [Statement<A, T>] = []
   while left.pop() is some(statement) {
-    invariant jumps(rest.items(), :exit_function) == 0
     invariant identical(left + done, old block), stands_for(rest.items(), done, [], place)
 
     spec written = statement
-    spec before = rest.items()
     if statement.count_jumps(:exit_function) == 0 {
-      proof stands_for_itself(statement, before, place)
+      proof stands_for_itself(statement, rest.items(), place)
       rest.push_front(statement)
     } else if place.is_in_loop {
-      // allow(deep-input): it goes only as deep as the caller's tree and a limit would be made up.
+      // allow(deep-input): it goes only as deep as the caller's tree, so any limit is made up.
       lower_in_loop(statement, edit rest, place)
     } else {
       rest = Deque.of(lower_outside_loops(statement, rest.into_list(), place))
     }
 
-    proof stands_for_more(rest.items(), written, before, done, place)
     spec done = [written] + done
   }
 

@@ -6,7 +6,7 @@
 // statement that has only one way in the form of a guard.
 
 import ./edits { Branch, Rest, prepend }
-import ./meaning { same, same_behind, same_loops }
+import ./meaning { same, same_loops }
 import ./tree { Block, Jump, Statement }
 
 pub fn tidy<A: Owned, T: Owned>(take block: Block<A, T>) -> Block<A, T> {
@@ -17,12 +17,10 @@ pub fn tidy<A: Owned, T: Owned>(take block: Block<A, T>) -> Block<A, T> {
   while left.pop() is some(statement) {
     invariant same(left + rest.items(), old block)
 
-    spec before = [statement] + rest.items()
-    prove same(left + before, old block)
+    prove same(left + ([statement] + rest.items()), old block)
 
     // allow(deep-input): it goes only as deep as the caller's tree, and any limit would be made up.
     prepend_tidied(edit rest, statement)
-    proof same_behind(left, rest.items(), before, none)
   }
 
   rest.into_list()
