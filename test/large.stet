@@ -19,6 +19,15 @@ fn guards(count: Int) -> Body {
   List.filled_by(count, id => :branch(:test(id), [:return_value(Token { id })], []))
 }
 
+// while t0 { if t1 { return v1 } } while t2 { if t3 { return v3 } } ...
+fn searches(count: Int) -> Body {
+  List.filled_by(count, id => {
+    :repeat(:as_long_as(:test(2 * id)), [
+      :branch(:test(2 * id + 1), [:return_value(Token { id })], []),
+    ])
+  })
+}
+
 fn check(name: Str, take body: Body, nested_depth: Int, flat_depth: Int) {
   start = Clock.monotonic()
   nested = exits.single_exit(body)
@@ -35,4 +44,8 @@ fn check(name: Str, take body: Body, nested_depth: Int, flat_depth: Int) {
 fn main() {
   check("a million branches", long_body(1_000_000), 2, 1)
   check("5,000 guards", guards(5000), 5000, 1)
+
+  // Each loop moves into a branch of the one before, and flattening then lifts it out of that
+  // branch.
+  check("1,000 searches", searches(1000), 2000, 1001)
 }
