@@ -2,7 +2,7 @@
 
 ## Open questions
 - **May the single-exit form use `break`?** The spec forbids only early returns, so `break` and `continue` stay, and a return inside a loop becomes a `break`. A target with no `break` would need a further rewrite.
-- **When is a flag avoidable?** Wrapping the whole body in a loop that runs once would avoid nearly every flag, but the spec asks for a flag where statements would be duplicated. So no loop is ever invented.
+- **When is a flag avoidable?** Wrapping the whole body in a loop that runs once would avoid nearly every flag, but the spec asks for a flag where statements would be duplicated. So no loop is ever invented, and no two loops or breaks are fused. What follows a loop does move into it, if that saves the flag.
 - **May statements that can never run be dropped?** The spec doesn't say. Those after an exit are dropped, since the single-exit form has no place for them.
 
 ## Rules that must always hold
@@ -11,3 +11,14 @@
 3. Flattening never increases the deepest nesting.
 4. The single-exit form has no early return.
 5. I only get a flag where a single exit can't be had without one.
+
+## Other rules
+- If either arm could be the guard, it's the shallower one, then the shorter one, and then the first.
+- No exit is added to a branch whose arms each hold at most one simple statement.
+- An existing guard changes places with what follows it only if that's strictly shallower.
+- Flattening drops a bare `return` at the end of the function and a `continue` at the end of a loop, and turns `result = a` just before the function's end into `return a`. It doesn't remove flags.
+- A condition is inverted by De Morgan's laws.
+- A test whose arms are both empty is kept, since it still has to run.
+- `single_exit` leaves the inside of a statement alone if nothing jumps out of it.
+- If `single_exit` changes a body, the result has no return at all, not even at its end.
+- The flag takes the lowest number, from 0, that the body doesn't already set.

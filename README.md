@@ -1,2 +1,78 @@
 # exits
-Rewrites a function's statements between nested conditions and flat guard clauses.
+Rewrites a function's body between nested conditions and flat guard clauses. It's for compilers, decompilers and refactoring tools, and never looks inside your statements or tests, which can be of any type.
+
+Add it with `stet add DIR you/exits`, where DIR is this folder.
+
+```stet
+import you/exits
+
+// if paid { pack; send } else { return unpaid }
+const body: exits.Block<Text, Text> = [
+  :branch(:test("paid"), [:action("pack"), :action("send")], [:return_value("unpaid")]),
+]
+
+// if not paid { return unpaid } pack; send
+expect exits.flatten(body) == [
+  :branch(:negated(:test("paid")), [:return_value("unpaid")], []),
+  :action("pack"),
+  :action("send"),
+]
+
+// if paid { pack; send } else { result = unpaid }
+expect exits.single_exit(body) == [
+  :branch(:test("paid"), [:action("pack"), :action("send")], [:set_result("unpaid")]),
+]
+```
+
+demo/main.stet is a whole program, with a printer that you can start from.
+
+| Call | What it does |
+|-|-|
+| `flatten(body)` | Inverts conditions, merges nested tests, removes an else beside an exit, and makes guard clauses with `return`, `continue` or `break`. |
+| `single_exit(body)` | Moves what a return skips into a branch, and turns a return in a loop into a `break`. It adds at most one flag. |
+| `nesting(body)` | Returns the deepest nesting of branches and loops. An `else if` counts as a level. |
+| `has_early_return(body)` | Says whether there's a return anywhere but the very end. |
+| `sets_result(body)` | Says whether the function needs a variable for its result. |
+
+Both rewrites take a whole function's body, and drop what follows an exit. They fail with `OutsideLoop` if a break or a continue isn't in a loop.
+
+## The tree
+A `Block<A, T>` is a list of statements, where A is your type of statement and T your type of test.
+
+| Statement | Meaning |
+|-|-|
+| `:action(a)` | One of your statements. |
+| `:branch(condition, then, otherwise)` | An `if`. Either block may be empty. |
+| `:repeat(header, body)` | A loop. Its header is `:forever`, `:as_long_as(condition)`, or `:over(t)` for one that must stay as it is, such as `for item in items`. |
+| `:jump(:exit_function)`, `:jump(:exit_loop)`, `:jump(:next_iteration)` | `return`, `break` and `continue`. |
+| `:return_value(a)` | `return a`. |
+| `:set_result(a)` | `result = a`. The function gives back `result` at its end, and at each `:exit_function`. |
+| `:set_flag(n, value)` | Sets Boolean variable n. `single_exit` sets its flag to false in the first statement, so declare it there. |
+
+A condition is `:test(t)`, `:flag(n)`, `:negated(c)`, `:both(c, d)` or `:either(c, d)`. The last two short-circuit.
+
+Your statements mustn't hide a return, a break, a continue or a goto, though they may throw. Statements move from one block to another, so a block mustn't be a scope that matters: give local variables distinct names first, and make cleanups explicit.
+
+## When there's a flag
+- **Without loops,** only if no arrangement of branches, `and`, `or` and `not` could do without one, short of duplicating something of yours.
+- **After a loop that has a return,** if the return has something to skip. But if the loop has just one other way out, its header isn't `:over`, and nothing else leads to what follows, then that moves into the loop instead.
+- **For a return inside two loops,** unless the inner loop is endless, or what follows it is just a `break` or a bare `return`, or ends in a return and can move into it.
+
+## What's proved
+For every tree:
+- Whatever the tests answer, each rewrite runs the same statements and tests in the same order, gives the same results and ends in the same way. That includes runs that never end.
+- Flattening never increases the deepest nesting.
+- The single-exit form has no early return, and a body that had none comes back unchanged.
+- A body is refused exactly when it has a break or a continue outside any loop, and neither rewrite loops forever.
+
+rewrite/meaning.stet says what it means to run a tree. It takes flags to start out false. The proofs are checked for trees of Text and of Int, and the code can't tell one type from another. They cover the calls that don't panic.
+
+Nothing of yours is duplicated because the compiler doesn't let the package copy an A or a T.
+
+## What's only tested
+- That a flag is set before it's read. Thousands of random trees are run through a separate interpreter, before and after each rewrite.
+- That a flag is only added when it's needed. Bodies without loops are compared with a model of their flow graph, and the rules for loops have examples.
+- That flattening leaves no else beside an exit and no nested tests to merge, and which arm becomes the guard.
+
+## Size
+Time grows with a tree's size times its depth. Either rewrite takes about 0.2 s for a million statements, and flattening takes as long for 5,000 levels. The calls are recursive, so a tree with more than about 50,000 levels may run out of stack, which is a panic. Each guard clause in a row becomes a level of the single-exit form.
