@@ -75,4 +75,4 @@ Nothing of yours is duplicated because the compiler doesn't let the package copy
 - That flattening leaves no else beside an exit and no nested tests to merge, and which arm becomes the guard.
 
 ## Size
-Time grows with a tree's size times its depth. Either rewrite takes about 0.2 s for a million statements, and flattening takes as long for 5,000 levels. The calls are recursive, so a tree with more than about 50,000 levels may run out of stack, which is a panic. Each guard clause in a row becomes a level of the single-exit form.
+Time grows with a tree's size times its depth. Either rewrite takes about 0.2 s for a million statements, and flattening takes as long for 5,000 levels. The calls are recursive, so a tree with tens of thousands of levels may run out of stack, which is a panic. Each guard clause in a row becomes a level of the single-exit form.
