@@ -113,7 +113,7 @@ pub proof fn step_needs_jump<A: Owned, T: Owned>(
   }
 
   if statement is :repeat(header, body) {
-    loop_needs_jump(header, body, machine, machine.loop_limit, kind)
+    loop_needs_jump(header, body, start(header, machine), machine.loop_limit, kind)
   }
 }
 
@@ -170,11 +170,11 @@ pub proof fn same_loops<A: Owned, T: Owned>(
 
   prove every machine: Machine<A, T> {
     identical(
-      iterate(header, a, machine, machine.loop_limit),
-      iterate(header, b, machine, machine.loop_limit),
+      iterate(header, a, start(header, machine), machine.loop_limit),
+      iterate(header, b, start(header, machine), machine.loop_limit),
     )
   } by {
-    same_rounds(header, a, b, machine, machine.loop_limit)
+    same_rounds(header, a, b, start(header, machine), machine.loop_limit)
   }
 }
 

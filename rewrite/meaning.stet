@@ -1,12 +1,18 @@
 // What a tree does when it runs. The claims that a rewrite changes nothing are in these terms.
 
-part laws, return_laws
+part distinctions, laws, return_laws
 
 import ./measures { is_closed, jumps, jumps_of, writes, writes_in }
 import ./returns { Place }
 import ./tree { Condition, Flag, Header, Jump, Statement }
 
-pub spec type Event<A: Owned, T: Owned> = ran(A) | gave_result(A) | tested(T)
+pub spec type Event<A: Owned, T: Owned> =
+  | ran(A)
+  | gave_result(A)
+  | tested(T)
+  | started(T)   // An `over` loop was reached, and so went to the start of its items.
+  | advanced(T)  // It asked for its next item.
+
 pub spec type Status = running | jumping(Jump) | cut_off
 
 pub spec data Machine<A: Owned, T: Owned> {
@@ -57,7 +63,7 @@ pub spec fn step<A: Owned, T: Owned>(
       (holds, tested) = decide(condition, machine)
       if holds { run(then, tested) } else { run(otherwise, tested) }
     }
-    :repeat(header, body) => iterate(header, body, machine, machine.loop_limit)
+    :repeat(header, body) => iterate(header, body, start(header, machine), machine.loop_limit)
     :jump(jump) => machine.now(:jumping(jump))
     :return_value(value) => machine.after(:gave_result(value)).now(:jumping(:exit_function))
     :set_result(value) => machine.after(:gave_result(value))
@@ -89,6 +95,12 @@ pub spec fn iterate<A: Owned, T: Owned>(
   }
 }
 
+// What a header does once, before the loop's first round.
+pub spec fn start<A: Owned, T: Owned>(header: Header<T>, machine: Machine<A, T>) -> Machine<A, T> {
+  if header is :over(items) { machine.after(:started(items)) } else { machine }
+}
+
+// What it does before each round, and whether the round takes place.
 pub spec fn enter<A: Owned, T: Owned>(
   header: Header<T>,
   machine: Machine<A, T>,
@@ -96,7 +108,7 @@ pub spec fn enter<A: Owned, T: Owned>(
   match header {
     :forever => (true, machine)
     :as_long_as(condition) => decide(condition, machine)
-    :over(test) => machine.ask(test)
+    :over(items) => machine.ask(:advanced(items))
   }
 }
 
@@ -107,7 +119,7 @@ pub spec fn decide<A: Owned, T: Owned>(
   claim result.1.status == machine.status, result.1.raised == machine.raised
 
   match condition {
-    :test(test) => machine.ask(test)
+    :test(test) => machine.ask(:tested(test))
     :flag(flag) => (machine.raised.has(flag), machine)
     :negated(inner) => {
       (holds, tested) = decide(inner, machine)
@@ -124,8 +136,8 @@ pub spec fn decide<A: Owned, T: Owned>(
   }
 }
 
-spec fn Machine.ask(self, test: T) -> (Bool, Machine<A, T>) {
-  asked = @after(:tested(test))
+spec fn Machine.ask(self, question: Event<A, T>) -> (Bool, Machine<A, T>) {
+  asked = @after(question)
   if @outcomes.size == 0 { return (false, asked) }
   (@outcomes[0], Machine { ..asked, outcomes: @outcomes[1..] })
 }

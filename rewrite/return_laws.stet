@@ -76,14 +76,14 @@ pub proof fn loop_stands_for<A: Owned, T: Owned>(
   prove every machine: Machine<A, T> {
     if is_ready(machine, place.flag) {
       mirrors(
-        iterate(header, lowered, machine, machine.loop_limit),
-        iterate(header, body, machine, machine.loop_limit),
+        iterate(header, lowered, start(header, machine), machine.loop_limit),
+        iterate(header, body, start(header, machine), machine.loop_limit),
         [],
         Place { ..place, is_in_loop: false },
       )
     }
   } by {
-    rounds_stand_for(header, lowered, body, place, machine, machine.loop_limit)
+    rounds_stand_for(header, lowered, body, place, start(header, machine), machine.loop_limit)
   }
 }
 
@@ -138,7 +138,7 @@ proof fn step_keeps_flag<A: Owned, T: Owned>(
   }
 
   if statement is :repeat(header, body) {
-    loop_keeps_flag(header, body, machine, machine.loop_limit, flag)
+    loop_keeps_flag(header, body, start(header, machine), machine.loop_limit, flag)
   }
 }
 

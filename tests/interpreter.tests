@@ -67,10 +67,13 @@ fn Run.statement(edit self, statement: Statement<Text, Text>) -> Jump? {
     :branch(condition, then, otherwise) => {
       return if @holds(condition) { @block(then) } else { @block(otherwise) }
     }
-    :repeat(header, body) => while @goes_round(header) {
-      jump = @block(body)
-      if jump == :exit_function { return jump }
-      if jump == :exit_loop { break }
+    :repeat(header, body) => {
+      if header is :over(items) { @record("start of {items}") }
+      while @goes_round(header) {
+        jump = @block(body)
+        if jump == :exit_function { return jump }
+        if jump == :exit_loop { break }
+      }
     }
   }
 
@@ -109,6 +112,6 @@ test paths {
   `if a and b { return:v } x`          => "a? b? result:v end, a? b? x end, a? x end"
   `if not a or b { x } else { y }`     => "a? b? x end, a? b? y end, a? x end"
   `while a { continue x } y`           => "a? a? a? ..., a? a? y end, a? y end"
-  `for a { loop { break } return } y`  => "next of a? end, next of a? y end"
+  `for a { loop { break } return } y`  => "start of a next of a? end, start of a next of a? y end"
   `flag0=true if flag0 { x } loop { }` => "x spins"
 }

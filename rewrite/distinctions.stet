@@ -1,0 +1,21 @@
+// Differences that the meaning of a tree has to see. If it were ever blurred, the package's other
+// claims would stay true and say less, but one of these would fail.
+
+part of meaning
+
+pub proof fn a_for_loop_is_not_a_while_loop(items: Int) {
+  claim not behaves_alike<Int, Int>(
+    [:repeat(:over(items), [])],
+    [:repeat(:as_long_as(:test(items)), [])],
+  )
+
+  prove not identical(
+    trace<Int, Int>([:repeat(:over(items), [])], [], 1),
+    trace<Int, Int>([:repeat(:as_long_as(:test(items)), [])], [], 1),
+  )
+}
+
+pub proof fn a_for_loop_starts_once_and_then_advances(items: Int) {
+  claim trace<Int, Int>([:repeat(:over(items), [])], [true, false], 2).0
+    is [:started(_), :advanced(_), :advanced(_)]
+}
