@@ -16,6 +16,7 @@
 - If either arm could be the guard, it's the shallower one, then the shorter one, and then the first.
 - No exit is added to a branch whose arms each hold at most one simple statement.
 - An existing guard changes places with what follows it only if that's strictly shallower.
+- Flattening a flattened body changes nothing.
 - Flattening drops a bare `return` at the end of the function and a `continue` at the end of a loop, and turns `result = a` just before the function's end into `return a`. It doesn't remove flags.
 - A condition is inverted by De Morgan's laws.
 - A test whose arms are both empty is kept, since it still has to run.

@@ -58,9 +58,8 @@ fn prepend_flattened<A: Owned, T: Owned>(
 
       ready = with_exit(branch.without_empty_then().merged(), next)
       (guard, moved) = ready.without_else_after_exit()
-      prepend_all(edit rest, moved)
-      shallow = with_shallower_side(guard, edit rest, ending)
-      rest.push_front(shallow.into_statement())
+      prepend_lifted(edit rest, moved, ending)
+      prepend_branch(edit rest, guard, ending)
     }
     :repeat(header, body) => {
       spec written = body
@@ -71,6 +70,42 @@ fn prepend_flattened<A: Owned, T: Owned>(
     :set_result(value) if next == :exit_function => prepend(edit rest, :return_value(value))
     simple => prepend(edit rest, simple)
   }
+}
+
+// Puts a flattened arm in front of the statements that used to follow its branch.
+fn prepend_lifted<A: Owned, T: Owned>(edit rest: Rest<A, T>, take arm: Block<A, T>, ending: Jump?) {
+  claim same_before(rest.items(), old arm + old rest.items(), ending)
+  claim depth(rest.items()) <= max(depth(old arm), depth(old rest.items()))
+
+  // A guard can only change places with what follows it if that leads to an exit. So the arm's
+  // guards get a second look if they've just gained one, which happens to each at most once.
+  had_exit = arm.is_empty() or not can_finish(arm) or next_jump(rest, ending) is not none
+  if had_exit or (ending is none and can_finish_rest(rest)) { return prepend_all(edit rest, arm) }
+
+  var left = arm
+  while left.pop() is some(statement) {
+    invariant same_before(left + rest.items(), old arm + old rest.items(), ending)
+    invariant max(depth(left), depth(rest.items())) <= max(depth(old arm), depth(old rest.items()))
+
+    prove same_before(left + ([statement] + rest.items()), old arm + old rest.items(), ending)
+    match take statement {
+      :branch(condition, then, otherwise) =>
+        prepend_branch(edit rest, Branch { condition, then, otherwise }, ending)
+      other => prepend(edit rest, other)
+    }
+  }
+}
+
+fn prepend_branch<A: Owned, T: Owned>(
+  edit rest: Rest<A, T>,
+  take branch: Branch<A, T>,
+  ending: Jump?,
+) {
+  claim same_before(rest.items(), (old branch).block() + old rest.items(), ending)
+  claim depth(rest.items()) <= max((old branch).depth(), depth(old rest.items()))
+
+  shallow = with_shallower_side(branch, edit rest, ending)
+  rest.push_front(shallow.into_statement())
 }
 
 // Chooses the arm that will be the guard, which is the lighter one if either could be. If neither

@@ -28,6 +28,20 @@ fn searches(count: Int) -> Body {
   })
 }
 
+// if t0 { return } else { if t1 { for t2 { s } return } if t3 { return } else { ... } s } s
+fn else_chain(levels: Int) -> Body {
+  var body: Body = []
+  for id in 0..levels {
+    var arm: Body = [
+      :branch(:test(id), [:repeat(:over(id), [action(id)]), :jump(:exit_function)], []),
+    ]
+    arm.append(body)
+    body = [:branch(:test(id), [:jump(:exit_function)], arm), action(id)]
+  }
+
+  body
+}
+
 fn check(name: Str, take body: Body, nested_depth: Int, flat_depth: Int) {
   start = Clock.monotonic()
   nested = exits.single_exit(body)
@@ -48,4 +62,9 @@ fn main() {
   // Each loop moves into a branch of the one before, and flattening then lifts it out of that
   // branch.
   check("1,000 searches", searches(1000), 2000, 1001)
+
+  // Each guard is lifted out of all the else arms around it, and the last one then changes places.
+  start = Clock.monotonic()
+  if exits.nesting(exits.flatten(else_chain(3000))) != 2 { panic("the else chain isn't flat") }
+  Console.print("3,000 else arms: flatten {Clock.monotonic() - start}")
 }

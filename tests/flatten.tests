@@ -1,7 +1,7 @@
-import exits { OutsideLoop }
+import exits { Jump, OutsideLoop, Statement }
 import ./interpreter { behavior }
 import ./notation { Tree, parse, show }
-import ./samples { names_in, random_tree }
+import ./samples { names_in, sample_trees }
 
 fn flat(text: Text) -> Text { show(exits.flatten(parse(text))) }
 
@@ -50,6 +50,13 @@ test flat {
   `if a { z if b { for c { x } return } y } return:v` => `if a { z if b { for c { x } return } y } return:v`
 }
 
+// That includes what only follows the guard once an else has been removed.
+test flat {
+  `if a { return } else { if b { for c { x } return } } y`                          => `if a { return } if not b { y return } for c { x }`
+  `for d { if a { if b { for c { x } break } } else { break } y }`                  => `for d { if not a { break } if not b { y continue } for c { x } break }`
+  `if a { return } else { if b { return } else { if c { for d { x } return } } } y` => `if a { return } if b { return } if not c { y return } for d { x }`
+}
+
 // No guard is made for one simple statement, or where it would need a copy of what follows.
 test flat {
   `if a { if b { x } }`   => `if a and b { x }`
@@ -78,7 +85,80 @@ fn is_flat(block: Tree) -> Bool {
 }
 
 test "no else is left beside an exit, and no nested tests are left to merge" {
-  for seed in 0..3000 { expect is_flat(exits.flatten(random_tree(u64(seed)))) }
+  for tree in sample_trees(3000) { expect is_flat(exits.flatten(tree)) }
+}
+
+// Says whether control can't get past the statement.
+fn stops(statement: Statement<Text, Text>) -> Bool {
+  match statement {
+    :jump(_) | :return_value(_) => true
+    :branch(_, then, otherwise) => [then, otherwise].all(arm => arm.any(inner => stops(inner)))
+    :repeat(:forever, body) => not breaks(body)
+    else => false
+  }
+}
+
+fn breaks(block: Tree) -> Bool {
+  block.any(statement => match statement {
+    :branch(_, then, otherwise) => breaks(then) or breaks(otherwise)
+    else => statement is :jump(:exit_loop)
+  })
+}
+
+fn is_finished_body(body: Tree, ending: Jump) -> Bool {
+  body.last() != :jump(ending) and is_finished(body, ending)
+}
+
+// Says whether none of the steps that NOTES.md lists is left to take. Reaching the end of the block
+// amounts to the jump `ending`, if there is one.
+fn is_finished(block: Tree, ending: Jump?) -> Bool {
+  for at, statement in block {
+    rest = copy block[at + 1..]
+    next: Jump? = match rest {
+      [] => ending
+      [:jump(jump), ..] => jump
+      else => none
+    }
+
+    has_work_left = match statement {
+      :branch(_, then, otherwise) if then.any(inner => stops(inner)) => {
+        rest_exits = ending is not none or rest.any(later => stops(later))
+        is_deeper = exits.nesting(then) > exits.nesting(rest)
+        not otherwise.is_empty() or (is_deeper and rest_exits) or not is_finished(then, next)
+      }
+      :branch(_, then, otherwise) => [then, otherwise].any(arm => {
+        could_be_guarded = next is not none and (arm.size > 1 or exits.nesting(arm) > 0)
+        could_be_guarded or arm.any(inner => stops(inner)) or not is_finished(arm, next)
+      })
+      :repeat(_, body) => not is_finished_body(body, :next_iteration)
+      :set_result(_) => next == :exit_function
+      else => false
+    }
+
+    if has_work_left or (stops(statement) and not rest.is_empty()) { return false }
+  }
+
+  true
+}
+
+fn finished(text: Text) -> Bool { is_finished_body(parse(text), :exit_function) }
+
+test finished {
+  `if a { return } if not b { y return } for c { x }` => true
+  `if a { return } if b { for c { x } return } y` => false
+  `if a { x } else { return } y`                  => false
+  `for a { if b { x y } }`                        => false
+  `loop { x } y`                                  => false
+  `x return`                                      => false
+  `result:v`                                      => false
+}
+
+test "flattening is finished, so that flattening again changes nothing" {
+  for tree in sample_trees(6000) {
+    once = exits.flatten(tree)
+    if not is_finished_body(once, :exit_function) { panic("there's work left in {show(tree)}") }
+    expect show(exits.flatten(once)) == show(once)
+  }
 }
 
 test "a jump outside any loop is refused" {
@@ -86,8 +166,7 @@ test "a jump outside any loop is refused" {
 }
 
 test "flattening keeps the behavior, copies nothing and nests no deeper" {
-  for seed in 0..3000 {
-    tree = random_tree(u64(seed))
+  for tree in sample_trees(3000) {
     flattened = exits.flatten(tree)
     expect behavior(flattened) == behavior(tree)
     expect Set.of(names_in(flattened)).size == names_in(flattened).size

@@ -1,10 +1,10 @@
 // Trees to try the rewrites on. In each, no two statements or tests have the same name.
 
-import exits { Condition, Statement }
+import exits { Condition, Header, Statement }
 import random
 import ./notation { Tree, show }
 
-type Maker { rng: random.Rng, names_used: Int = 0 }
+type Maker { rng: random.Rng, names_used: Int = 0, reads_flag: Bool = true }
 
 fn Maker.name(edit self, prefix: Str) -> Text {
   @names_used += 1
@@ -42,6 +42,48 @@ fn Maker.statement(edit self, depth: Int, is_in_loop: Bool) -> Statement<Text, T
   }
 }
 
+// Returns a tree with this many actions, branches and loops, and exits scattered through it. It has
+// no flags. Few of its statements are actions, so the rewrites' special cases meet more often.
+pub fn dense_tree(seed: u64, size: Int, loop_chance: F64 = 0.25) -> Tree {
+  var maker = Maker { rng: random.new(seed), reads_flag: false }
+  maker.dense_block(size, loop_chance, false)
+}
+
+// Returns this many trees of each kind.
+pub fn sample_trees(count: Int) -> List<Tree> {
+  List.filled_by(count, seed => random_tree(u64(seed)))
+    + List.filled_by(count, seed => dense_tree(u64(seed), 3 + seed % 16))
+}
+
+fn Maker.dense_block(edit self, size: Int, loop_chance: F64, is_in_loop: Bool) -> Tree {
+  var block: Tree = [], left = size
+  while left > 0 {
+    inside = @rng.below(left)
+    left -= inside + 1
+    if inside == 0 and @rng.chance(0.4) {
+      block.push(if @rng.chance(0.9) { :action(@name("s")) } else { :set_result(@name("v")) })
+    } else if @rng.chance(loop_chance) {
+      block.push(:repeat(@header(), @dense_block(inside, loop_chance, true)))
+    } else {
+      in_then = if @rng.chance(0.5) { inside } else { @rng.between(0, inside) }
+      condition = @condition()
+      then = @dense_block(in_then, loop_chance, is_in_loop)
+      block.push(:branch(condition, then, @dense_block(inside - in_then, loop_chance, is_in_loop)))
+    }
+  }
+
+  if @rng.chance(0.3) { block.push(@exit(is_in_loop)) }
+  block
+}
+
+fn Maker.header(edit self) -> Header<Text> {
+  match @rng.below(5) {
+    0 | 1 => :forever
+    2 => :over(@name("t"))
+    else => :as_long_as(@condition())
+  }
+}
+
 fn Maker.exit(edit self, is_in_loop: Bool) -> Statement<Text, Text> {
   match @rng.below(if is_in_loop { 6 } else { 3 }) {
     0 | 1 => :jump(:exit_function)
@@ -56,7 +98,7 @@ fn Maker.condition(edit self) -> Condition<Text> {
     0..=2 => :negated(@condition())
     3 => :both(@condition(), @condition())
     4 => :either(@condition(), @condition())
-    5 => :flag(0)
+    5 if @reads_flag => :flag(0)
     else => :test(@name("t"))
   }
 }
@@ -68,6 +110,6 @@ pub fn names_in(tree: Tree) -> List<Text> {
 }
 
 test "no name is used twice" (seed: u64) {
-  names = names_in(random_tree(seed))
+  names = names_in(each(random_tree(seed), dense_tree(seed, 12)))
   expect Set.of(names).size == names.size
 }

@@ -1,7 +1,7 @@
 import exits { OutsideLoop }
 import ./interpreter { behavior }
 import ./notation { parse, show }
-import ./samples { names_in, random_tree }
+import ./samples { names_in, sample_trees }
 
 fn single(text: Text) -> Text { show(exits.single_exit(parse(text))) }
 
@@ -93,8 +93,7 @@ expect exits.sets_result(parse(`for a { if b { } else { result:v } }`))
 expect not exits.sets_result(parse(`flag0=true return:v`))
 
 test "the single-exit form keeps the behavior, copies nothing and has no early return" {
-  for seed in 0..3000 {
-    tree = random_tree(u64(seed))
+  for tree in sample_trees(3000) {
     nested = exits.single_exit(tree)
     expect behavior(nested) == behavior(tree)
     expect Set.of(names_in(nested)).size == names_in(nested).size
