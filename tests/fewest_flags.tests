@@ -4,9 +4,9 @@
 // only if they have the same graph. So a flag is avoidable exactly when the graph could have come
 // from sequences, branches, `and` and `or`, which is when undoing those leaves a single node.
 
-import exits { Statement }
-import random
+import exits { Condition }
 import ./notation { Tree, parse, show }
+import ./samples { dense_tree }
 
 // A statement has one next node, and a test has two.
 type Graph = Map<Int, Set<Int>>
@@ -17,24 +17,41 @@ const end = -1
 fn add_block(edit graph: Graph, block: Tree, after: Int) -> Int {
   var next = after
   for _, statement in reverse block {
-    targets = match statement {
-      :jump(_) => {
-        next = end
-        continue
+    next = match statement {
+      :jump(_) => end
+      :return_value(_) => add_node(edit graph, [end])
+      :branch(condition, then, otherwise) => {
+        if_true = add_block(edit graph, then, next)
+        if_false = add_block(edit graph, otherwise, next)
+        add_tests(edit graph, condition, if_true, if_false)
       }
-      :return_value(_) => [end, end]
-      :branch(_, then, otherwise) => [
-        add_block(edit graph, then, next),
-        add_block(edit graph, otherwise, next),
-      ]
-      else => [next, next]
+      else => add_node(edit graph, [next])
     }
-
-    next = graph.size
-    graph[next] = Set.of(targets)
   }
 
   next
+}
+
+// Each test of a condition has a node of its own, so the model is free to group them another way.
+fn add_tests(edit graph: Graph, condition: Condition<Text>, if_true: Int, if_false: Int) -> Int {
+  match condition {
+    :test(_) | :flag(_) => add_node(edit graph, [if_true, if_false])
+    :negated(inner) => add_tests(edit graph, inner, if_false, if_true)
+    :both(first, second) => {
+      middle = add_tests(edit graph, second, if_true, if_false)
+      add_tests(edit graph, first, middle, if_false)
+    }
+    :either(first, second) => {
+      middle = add_tests(edit graph, second, if_true, if_false)
+      add_tests(edit graph, first, if_true, middle)
+    }
+  }
+}
+
+fn add_node(edit graph: Graph, targets: [Int]) -> Int {
+  node = graph.size
+  graph[node] = Set.of(targets)
+  node
 }
 
 fn reachable_graph(tree: Tree) -> Graph {
@@ -92,38 +109,13 @@ fn needs_flag(tree: Tree) -> Bool {
 expect not needs_flag(parse(`if a { x } else { y } if b { if c { return } } z`))
 expect needs_flag(parse(`if a { x if b { return } } y`))
 expect needs_flag(parse(`if a { if b { return } } else { if c { return } } x`))
-
-// Returns a block with this many statements and tests, and returns scattered through it.
-fn random_block(edit rng: random.Rng, size: Int) -> Tree {
-  var block: Tree = [], left = size
-  while left > 0 {
-    inside = rng.below(left)
-    left -= inside + 1
-    if inside == 0 and rng.chance(0.4) {
-      block.push(:action("x"))
-    } else {
-      in_then = if rng.chance(0.5) { inside } else { rng.between(0, inside) }
-      block.push(
-        :branch(
-          :test("a"),
-          random_block(edit rng, in_then),
-          random_block(edit rng, inside - in_then),
-        )
-      )
-    }
-  }
-
-  if rng.chance(0.3) {
-    block.push(if rng.chance(0.8) { :jump(:exit_function) } else { :return_value("v") })
-  }
-
-  block
-}
+expect not needs_flag(parse(`if a or b { } else { if not ( c and d ) { x return } } y`))
+expect needs_flag(parse(`if a and b { x } else { y if c or d { return } } z`))
 
 test "a body without loops gets a flag exactly when it needs one" {
-  var rng = random.new(1), flagged = 0
-  for round in 0..30_000 {
-    tree = random_block(edit rng, 3 + round % 7)
+  var flagged = 0
+  for seed in 0..30_000 {
+    tree = dense_tree(u64(seed), 3 + seed % 7, loop_chance: 0.0)
     has_flag = show(exits.single_exit(tree)).contains("flag")
     if has_flag != needs_flag(tree) { panic("the flag is wrong for {show(tree)}") }
     if has_flag { flagged += 1 }

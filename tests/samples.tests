@@ -4,7 +4,7 @@ import exits { Condition, Header, Statement }
 import random
 import ./notation { Tree, show }
 
-type Maker { rng: random.Rng, names_used: Int = 0, reads_flag: Bool = true }
+type Maker { rng: random.Rng, names_used: Int = 0 }
 
 fn Maker.name(edit self, prefix: Str) -> Text {
   @names_used += 1
@@ -45,7 +45,7 @@ fn Maker.statement(edit self, depth: Int, is_in_loop: Bool) -> Statement<Text, T
 // Returns a tree with this many actions, branches and loops, and exits scattered through it. It has
 // no flags. Few of its statements are actions, so the rewrites' special cases meet more often.
 pub fn dense_tree(seed: u64, size: Int, loop_chance: F64 = 0.25) -> Tree {
-  var maker = Maker { rng: random.new(seed), reads_flag: false }
+  var maker = Maker { rng: random.new(seed) }
   maker.dense_block(size, loop_chance, false)
 }
 
@@ -66,7 +66,7 @@ fn Maker.dense_block(edit self, size: Int, loop_chance: F64, is_in_loop: Bool) -
       block.push(:repeat(@header(), @dense_block(inside, loop_chance, true)))
     } else {
       in_then = if @rng.chance(0.5) { inside } else { @rng.between(0, inside) }
-      condition = @condition()
+      condition = @dense_condition()
       then = @dense_block(in_then, loop_chance, is_in_loop)
       block.push(:branch(condition, then, @dense_block(inside - in_then, loop_chance, is_in_loop)))
     }
@@ -80,7 +80,16 @@ fn Maker.header(edit self) -> Header<Text> {
   match @rng.below(5) {
     0 | 1 => :forever
     2 => :over(@name("t"))
-    else => :as_long_as(@condition())
+    else => :as_long_as(@dense_condition())
+  }
+}
+
+fn Maker.dense_condition(edit self) -> Condition<Text> {
+  match @rng.below(10) {
+    0 => :negated(@dense_condition())
+    1 => :both(@dense_condition(), @dense_condition())
+    2 => :either(@dense_condition(), @dense_condition())
+    else => :test(@name("t"))
   }
 }
 
@@ -98,7 +107,7 @@ fn Maker.condition(edit self) -> Condition<Text> {
     0..=2 => :negated(@condition())
     3 => :both(@condition(), @condition())
     4 => :either(@condition(), @condition())
-    5 if @reads_flag => :flag(0)
+    5 => :flag(0)
     else => :test(@name("t"))
   }
 }
