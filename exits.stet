@@ -6,6 +6,7 @@ import ./rewrite/guards
 import ./rewrite/loops { move_into_loops }
 import ./rewrite/meaning { behaves_alike }
 import ./rewrite/measures { depth, has_one_exit, is_closed, writes }
+import ./rewrite/pieces { adds_nothing }
 import ./rewrite/returns
 import ./rewrite/tidy { tidy }
 import ./rewrite/tree
@@ -28,6 +29,7 @@ OutsideLoop is Shown {
 pub fn flatten<A: Owned, T: Owned>(take body: Block<A, T>) -> Block<A, T> fails OutsideLoop {
   claim terminates
   claim if succeeds { behaves_alike(result, old body) }
+  claim if succeeds { adds_nothing(result, old body) }
   claim if succeeds { depth(result) <= depth(old body) }
   claim fails == not is_closed(old body)
 

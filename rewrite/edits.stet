@@ -2,6 +2,7 @@
 
 import ./meaning { last_never_finishes, leads_to, never_finishes, same }
 import ./measures { depth, depth_of }
+import ./pieces { adds_nothing }
 import ./tree { Block, Condition, Jump, Statement, can_finish }
 
 // The statements from some point to the end of a block. What becomes of a statement depends on what
@@ -11,6 +12,7 @@ internal type Rest<A: Owned, T: Owned> = Deque<Statement<A, T>>
 // Puts a statement in front of the rest, and drops the rest if it can no longer be reached.
 internal fn prepend<A: Owned, T: Owned>(edit rest: Rest<A, T>, take statement: Statement<A, T>) {
   claim same(rest.items(), [old statement] + old rest.items())
+  claim adds_nothing(rest.items(), [old statement] + old rest.items())
   claim depth(rest.items()) <= max(depth_of(old statement), depth(old rest.items()))
 
   if not statement.can_finish() { rest.clear() }
@@ -19,6 +21,7 @@ internal fn prepend<A: Owned, T: Owned>(edit rest: Rest<A, T>, take statement: S
 
 internal fn prepend_all<A: Owned, T: Owned>(edit rest: Rest<A, T>, take block: Block<A, T>) {
   claim same(rest.items(), old block + old rest.items())
+  claim adds_nothing(rest.items(), old block + old rest.items())
   claim depth(rest.items()) <= max(depth(old block), depth(old rest.items()))
 
   var left = block
@@ -62,6 +65,7 @@ internal fn Branch.into_statement(take self) -> Statement<A, T> {
 
 internal fn Branch.inverted(take self) -> Branch<A, T> {
   claim same(result.block(), (old self).block())
+  claim adds_nothing(result.block(), (old self).block())
 
   Branch { condition, then, otherwise } = take self
   Branch { condition: condition.opposite(), then: otherwise, otherwise: then }
@@ -70,6 +74,7 @@ internal fn Branch.inverted(take self) -> Branch<A, T> {
 // Turns `if a {} else { x }` into `if not a { x }`.
 internal fn Branch.without_empty_then(take self) -> Branch<A, T> {
   claim same(result.block(), (old self).block())
+  claim adds_nothing(result.block(), (old self).block())
 
   if @then.is_empty() and not @otherwise.is_empty() { @inverted() } else { self }
 }
@@ -77,6 +82,7 @@ internal fn Branch.without_empty_then(take self) -> Branch<A, T> {
 // Does the same, and also turns `if not a { x } else { y }` into `if a { y } else { x }`.
 internal fn Branch.positive(take self) -> Branch<A, T> {
   claim same(result.block(), (old self).block())
+  claim adds_nothing(result.block(), (old self).block())
 
   is_backward = @then.is_empty() or @condition is :negated(_)
   if is_backward and not @otherwise.is_empty() { @inverted() } else { self }
@@ -85,6 +91,7 @@ internal fn Branch.positive(take self) -> Branch<A, T> {
 // Turns `if a { if b { x } }` into `if a and b { x }`.
 internal fn Branch.merged(take self) -> Branch<A, T> {
   claim same(result.block(), (old self).block())
+  claim adds_nothing(result.block(), (old self).block())
   claim result.depth() <= (old self).depth()
 
   if not (@otherwise.is_empty() and @then is [:branch(_, _, [])]) { return self }
@@ -99,6 +106,7 @@ internal fn Branch.merged(take self) -> Branch<A, T> {
 // belongs after the branch.
 internal fn Branch.without_else_after_exit(take self) -> (Branch<A, T>, Block<A, T>) {
   claim same(result.0.block() + result.1, (old self).block())
+  claim adds_nothing(result.0.block() + result.1, (old self).block())
 
   if can_finish(@then) and can_finish(@otherwise) { return (self, []) }
 

@@ -3,11 +3,13 @@
 import ./edits { Branch, Rest, can_finish_rest, next_jump, prepend, prepend_all }
 import ./meaning { same, same_before, same_loops }
 import ./measures { depth, depth_is_below, depth_of }
+import ./pieces { adds_nothing }
 import ./tree { Block, Jump, Statement, can_finish, nesting }
 
 // Flattens the body of a function or a loop. Reaching its end is the same as making `ending`.
 pub fn flatten_body<A: Owned, T: Owned>(take body: Block<A, T>, ending: Jump) -> Block<A, T> {
   claim same_before(result, old body, ending)
+  claim adds_nothing(result, old body)
   claim depth(result) <= depth(old body)
 
   // allow(deep-input): it goes only as deep as the caller's tree, and any limit would be made up.
@@ -25,14 +27,17 @@ pub fn flatten_body<A: Owned, T: Owned>(take body: Block<A, T>, ending: Jump) ->
 fn flatten_block<A: Owned, T: Owned>(take block: Block<A, T>, ending: Jump?) -> Block<A, T> {
   claim terminates
   claim same_before(result, old block, ending)
+  claim adds_nothing(result, old block)
   claim depth(result) <= depth(old block)
 
   var left = block, rest = Rest<A, T>()
   while left.pop() is some(statement) {
     invariant same_before(left + rest.items(), old block, ending)
+    invariant adds_nothing(left + rest.items(), old block)
     invariant max(depth(left), depth(rest.items())) <= depth(old block)
 
     prove same_before(left + ([statement] + rest.items()), old block, ending)
+    prove adds_nothing(left + ([statement] + rest.items()), old block)
     prepend_flattened(edit rest, statement, ending)
   }
 
@@ -45,6 +50,7 @@ fn prepend_flattened<A: Owned, T: Owned>(
   ending: Jump?,
 ) {
   claim same_before(rest.items(), [old statement] + old rest.items(), ending)
+  claim adds_nothing(rest.items(), [old statement] + old rest.items())
   claim depth(rest.items()) <= max(depth_of(old statement), depth(old rest.items()))
 
   next = next_jump(rest, ending)
@@ -75,6 +81,7 @@ fn prepend_flattened<A: Owned, T: Owned>(
 // Puts a flattened arm in front of the statements that used to follow its branch.
 fn prepend_lifted<A: Owned, T: Owned>(edit rest: Rest<A, T>, take arm: Block<A, T>, ending: Jump?) {
   claim same_before(rest.items(), old arm + old rest.items(), ending)
+  claim adds_nothing(rest.items(), old arm + old rest.items())
   claim depth(rest.items()) <= max(depth(old arm), depth(old rest.items()))
 
   // A guard can only change places with what follows it if that leads to an exit. So the arm's
@@ -85,9 +92,11 @@ fn prepend_lifted<A: Owned, T: Owned>(edit rest: Rest<A, T>, take arm: Block<A, 
   var left = arm
   while left.pop() is some(statement) {
     invariant same_before(left + rest.items(), old arm + old rest.items(), ending)
+    invariant adds_nothing(left + rest.items(), old arm + old rest.items())
     invariant max(depth(left), depth(rest.items())) <= max(depth(old arm), depth(old rest.items()))
 
     prove same_before(left + ([statement] + rest.items()), old arm + old rest.items(), ending)
+    prove adds_nothing(left + ([statement] + rest.items()), old arm + old rest.items())
     match take statement {
       :branch(condition, then, otherwise) =>
         prepend_branch(edit rest, Branch { condition, then, otherwise }, ending)
@@ -102,6 +111,7 @@ fn prepend_branch<A: Owned, T: Owned>(
   ending: Jump?,
 ) {
   claim same_before(rest.items(), (old branch).block() + old rest.items(), ending)
+  claim adds_nothing(rest.items(), (old branch).block() + old rest.items())
   claim depth(rest.items()) <= max((old branch).depth(), depth(old rest.items()))
 
   shallow = with_shallower_side(branch, edit rest, ending)
@@ -112,6 +122,7 @@ fn prepend_branch<A: Owned, T: Owned>(
 // arm exits but both lead straight to the jump `next`, the lighter one makes that jump itself.
 fn with_exit<A: Owned, T: Owned>(take branch: Branch<A, T>, next: Jump?) -> Branch<A, T> {
   claim same_before(result.block(), (old branch).block(), next)
+  claim adds_nothing(result.block(), (old branch).block())
   claim result.depth() <= (old branch).depth()
 
   if not can_finish(branch.then) and not can_finish(branch.otherwise) {
@@ -137,6 +148,7 @@ fn with_shallower_side<A: Owned, T: Owned>(
   ending: Jump?,
 ) -> Branch<A, T> {
   claim same_before(result.block() + rest.items(), (old guard).block() + old rest.items(), ending)
+  claim adds_nothing(result.block() + rest.items(), (old guard).block() + old rest.items())
   claim max(result.depth(), depth(rest.items()))
     <= max((old guard).depth(), depth(old rest.items()))
 
@@ -151,6 +163,7 @@ fn with_shallower_side<A: Owned, T: Owned>(
     rest.push_back(:jump(jump))
   }
 
+  prove adds_nothing(rest.items(), old rest.items())
   Branch { condition, then, .. } = take guard
   shallow = replace(edit rest, Deque.of(then))
   Branch { condition: condition.opposite(), then: shallow.into_list(), otherwise: [] }

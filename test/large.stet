@@ -1,29 +1,32 @@
-// Runs both rewrites on very long and very deep bodies, with a statement type that can't be copied.
+// Runs both rewrites on very long and very deep bodies, with statements and tests that can't be
+// copied.
 
 import exits
 
 unique type Token { id: Int }
-type Body = exits.Block<Token, Int>
+type Body = exits.Block<Token, Token>
 
-fn action(id: Int) -> exits.Statement<Token, Int> { :action(Token { id }) }
+fn action(id: Int) -> exits.Statement<Token, Token> { :action(Token { id }) }
+
+fn condition(id: Int) -> exits.Condition<Token> { :test(Token { id }) }
 
 // if t0 { s0 } if t1 { s1 } ..., with one guard at the start.
 fn long_body(size: Int) -> Body {
-  var body: Body = [:branch(:test(-1), [:jump(:exit_function)], [])]
-  for id in 0..size { body.push(:branch(:test(id), [action(id)], [])) }
+  var body: Body = [:branch(condition(-1), [:jump(:exit_function)], [])]
+  for id in 0..size { body.push(:branch(condition(id), [action(id)], [])) }
   body
 }
 
 // if t0 { return v0 } if t1 { return v1 } ...
 fn guards(count: Int) -> Body {
-  List.filled_by(count, id => :branch(:test(id), [:return_value(Token { id })], []))
+  List.filled_by(count, id => :branch(condition(id), [:return_value(Token { id })], []))
 }
 
 // while t0 { if t1 { return v1 } } while t2 { if t3 { return v3 } } ...
 fn searches(count: Int) -> Body {
   List.filled_by(count, id => {
-    :repeat(:as_long_as(:test(2 * id)), [
-      :branch(:test(2 * id + 1), [:return_value(Token { id })], []),
+    :repeat(:as_long_as(condition(2 * id)), [
+      :branch(condition(2 * id + 1), [:return_value(Token { id })], []),
     ])
   })
 }
@@ -33,10 +36,14 @@ fn else_chain(levels: Int) -> Body {
   var body: Body = []
   for id in 0..levels {
     var arm: Body = [
-      :branch(:test(id), [:repeat(:over(id), [action(id)]), :jump(:exit_function)], []),
+      :branch(
+        condition(id),
+        [:repeat(:over(Token { id }), [action(id)]), :jump(:exit_function)],
+        [],
+      ),
     ]
     arm.append(body)
-    body = [:branch(:test(id), [:jump(:exit_function)], arm), action(id)]
+    body = [:branch(condition(id), [:jump(:exit_function)], arm), action(id)]
   }
 
   body

@@ -1,0 +1,78 @@
+// What the claims mean by adding nothing to a body.
+
+import ./meaning { negation }
+import ./tree { Condition, Flag, Header, Statement }
+
+// Everything in a tree but its branches and jumps, which a rewrite may add freely.
+pub spec type Piece<A: Owned, T: Owned> =
+  | action(A)
+  | value(A)  // What's returned, or set as the result.
+  | test(T)
+  | items(T)  // The header of an `over` loop.
+  | flag(Flag)
+  | repeat
+
+// No piece is written more often in `block` than in `source`.
+pub spec fn adds_nothing<A: Owned, T: Owned>(
+  block: [Statement<A, T>],
+  source: [Statement<A, T>],
+) -> Bool {
+  every piece: Piece<A, T> { copies(block, piece) <= copies(source, piece) }
+}
+
+// How many times the piece is written in the block. A flag counts wherever it's read or set.
+pub spec fn copies<A: Owned, T: Owned>(block: [Statement<A, T>], piece: Piece<A, T>) -> Int {
+  claim result >= 0
+
+  block.sum(statement => copies_in(statement, piece))
+}
+
+pub spec fn copies_in<A: Owned, T: Owned>(statement: Statement<A, T>, piece: Piece<A, T>) -> Int {
+  claim result >= 0
+
+  match statement {
+    :action(action) => one_if_same(piece, :action(action))
+    :branch(condition, then, otherwise) =>
+      copies_in_condition(condition, piece) + copies(then, piece) + copies(otherwise, piece)
+    :repeat(header, body) =>
+      one_if_same(piece, :repeat) + copies_in_header(header, piece) + copies(body, piece)
+    :jump(_) => 0
+    :return_value(value) | :set_result(value) => one_if_same(piece, :value(value))
+    :set_flag(flag, _) => one_if_same(piece, :flag(flag))
+  }
+}
+
+pub spec fn copies_in_header<A: Owned, T: Owned>(header: Header<T>, piece: Piece<A, T>) -> Int {
+  match header {
+    :forever => 0
+    :as_long_as(condition) => copies_in_condition(condition, piece)
+    :over(items) => one_if_same(piece, :items(items))
+  }
+}
+
+pub spec fn copies_in_condition<A: Owned, T: Owned>(
+  condition: Condition<T>,
+  piece: Piece<A, T>,
+) -> Int {
+  claim result >= 0
+
+  match condition {
+    :test(test) => one_if_same(piece, :test(test))
+    :flag(flag) => one_if_same(piece, :flag(flag))
+    :negated(inner) => copies_in_condition(inner, piece)
+    :both(first, second) | :either(first, second) =>
+      copies_in_condition(first, piece) + copies_in_condition(second, piece)
+  }
+}
+
+spec fn one_if_same<A: Owned, T: Owned>(a: Piece<A, T>, b: Piece<A, T>) -> Int {
+  if identical(a, b) { 1 } else { 0 }
+}
+
+pub proof fn negation_has_same_pieces<A: Owned, T: Owned>(
+  condition: Condition<T>,
+  piece: Piece<A, T>,
+) {
+  about copies_in_condition(negation(condition), piece)
+  claim copies_in_condition(negation(condition), piece) == copies_in_condition(condition, piece)
+}
