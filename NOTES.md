@@ -22,4 +22,4 @@
 - A test whose arms are both empty is kept, since it still has to run.
 - `single_exit` leaves the inside of a statement alone if nothing jumps out of it.
 - If `single_exit` changes a body, the result has no return at all, not even at its end.
-- The flag takes the lowest number, from 0, that the body doesn't already set.
+- The flag takes the lowest number, from 0, that the body neither reads nor sets, even in statements that can never run.

@@ -5,8 +5,8 @@ pub module
 import ./rewrite/guards
 import ./rewrite/loops { move_into_loops }
 import ./rewrite/meaning { behaves_alike }
-import ./rewrite/measures { depth, has_one_exit, is_closed, writes }
-import ./rewrite/pieces { adds_nothing }
+import ./rewrite/measures { depth, has_one_exit, is_closed, writes_result }
+import ./rewrite/pieces { adds_nothing, adds_one_flag_at_most }
 import ./rewrite/returns
 import ./rewrite/tidy { tidy }
 import ./rewrite/tree
@@ -42,13 +42,17 @@ pub fn flatten<A: Owned, T: Owned>(take body: Block<A, T>) -> Block<A, T> fails 
 pub fn single_exit<A: Owned, T: Owned>(take body: Block<A, T>) -> Block<A, T> fails OutsideLoop {
   claim terminates
   claim if succeeds { behaves_alike(result, old body) }
+  claim if succeeds { adds_one_flag_at_most(result, old body) }
   claim fails == not is_closed(old body)
   claim if succeeds { has_one_exit(result) }
   claim if succeeds and has_one_exit(old body) { identical(result, old body) }
 
   check_jumps(body)
   if not tree.has_early_return(body) { return body }
-  returns.remove_returns(move_into_loops(tidy(body), :exit_function))
+
+  // The flag is chosen before dead code is dropped, since the caller may declare the flags in that.
+  flag = returns.unused_flag(body)
+  returns.remove_returns(move_into_loops(tidy(body), :exit_function), flag)
 }
 
 // Says whether any return is somewhere other than the very end of the body.
@@ -61,9 +65,9 @@ pub fn has_early_return<A: Owned, T: Owned>(body: Block<A, T>) -> Bool {
 // Says whether the body has a `set_result`. If so, its function needs a variable for the result,
 // and gives that back at its end and at each `exit_function`.
 pub fn sets_result<A: Owned, T: Owned>(body: Block<A, T>) -> Bool {
-  claim result == writes(body, :result)
+  claim result == writes_result(body)
 
-  tree.assigns(body, :result)
+  tree.sets_result(body)
 }
 
 // Returns the most branches and loops that enclose any point of the body.

@@ -11,6 +11,7 @@ import ./meaning {
   replaces_break, same, same_before, same_loops,
 }
 import ./measures { depth, depth_of, is_closed, jumps, jumps_of }
+import ./pieces { adds_nothing }
 import ./tidy { bare_guard_jump, prepend_joined }
 import ./tree { Block, Header, Jump, Statement, count_jumps }
 
@@ -18,12 +19,15 @@ import ./tree { Block, Header, Jump, Statement, count_jumps }
 pub fn move_into_loops<A: Owned, T: Owned>(take block: Block<A, T>, ending: Jump?) -> Block<A, T> {
   claim terminates
   claim same_before(result, old block, ending)
+  claim adds_nothing(result, old block)
 
   var left = block, rest = Rest<A, T>()
   while left.pop() is some(statement) {
     invariant same_before(left + rest.items(), old block, ending)
+    invariant adds_nothing(left + rest.items(), old block)
 
     prove same_before(left + ([statement] + rest.items()), old block, ending)
+    prove adds_nothing(left + ([statement] + rest.items()), old block)
 
     // allow(deep-input): it goes only as deep as the caller's tree, and any limit would be made up.
     prepend_moving(edit rest, statement, ending)
@@ -38,6 +42,7 @@ fn prepend_moving<A: Owned, T: Owned>(
   ending: Jump?,
 ) {
   claim same_before(rest.items(), [old statement] + old rest.items(), ending)
+  claim adds_nothing(rest.items(), [old statement] + old rest.items())
 
   if statement.count_jumps(:exit_function) == 0 { return rest.push_front(statement) }
 
@@ -68,6 +73,7 @@ fn prepend_loop<A: Owned, T: Owned>(
   take body: Block<A, T>,
 ) {
   claim same(rest.items(), [:repeat(old header, old body)] + old rest.items())
+  claim adds_nothing(rest.items(), [:repeat(old header, old body)] + old rest.items())
 
   // A bare jump after the loop needs no flag, so there's nothing to gain by moving it.
   if next_jump(rest, none) is none and has_one_way_on(header, body) and always_returns(rest) {
@@ -111,6 +117,7 @@ fn with_test_inside<A: Owned, T: Owned>(
   proved require has_one_way_on(header, body)
   claim jumps(result, :exit_loop) == 1
   claim same<A, T>([:repeat(:forever, result)], [:repeat(old header, old body)])
+  claim adds_nothing<A, T>([:repeat(:forever, result)], [:repeat(old header, old body)])
 
   :as_long_as(condition) = take header else return body
   spec test = condition
@@ -127,6 +134,7 @@ fn replace_break<A: Owned, T: Owned>(
 ) -> Block<A, T> {
   proved require jumps(block, :exit_loop) == 1, never_finishes(moved)
   claim replaces_break(result, old block, old moved)
+  claim adds_nothing(result, old block + old moved)
   decreases (depth(block), 1)
 
   at = block.find_where(statement => statement.count_jumps(:exit_loop) > 0)
@@ -148,6 +156,7 @@ fn replace_break_in<A: Owned, T: Owned>(
 ) -> Block<A, T> {
   proved require jumps_of(statement, :exit_loop) == 1, never_finishes(moved)
   claim replaces_break(result, [old statement], old moved)
+  claim adds_nothing(result, [old statement] + old moved)
   decreases (depth_of(statement), 0)
 
   :branch(condition, then, otherwise) = take statement else return moved

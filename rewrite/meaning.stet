@@ -2,7 +2,8 @@
 
 part distinctions, laws, return_laws
 
-import ./measures { is_closed, jumps, jumps_of, writes, writes_in }
+import ./measures { is_closed, jumps, jumps_of }
+import ./pieces { has_flag }
 import ./returns { Place }
 import ./tree { Condition, Flag, Header, Jump, Statement }
 

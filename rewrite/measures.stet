@@ -1,6 +1,6 @@
 // What the claims mean by nesting, by the jumps in a block and by an early return.
 
-import ./tree { Jump, Statement, Variable }
+import ./tree { Jump, Statement }
 
 // The most branches and loops that enclose any point of the block.
 pub spec fn depth<A: Owned, T: Owned>(block: [Statement<A, T>]) -> Int {
@@ -62,17 +62,16 @@ pub spec fn has_one_exit<A: Owned, T: Owned>(body: [Statement<A, T>]) -> Bool {
   }
 }
 
-// The block has a statement that sets this variable.
-pub spec fn writes<A: Owned, T: Owned>(block: [Statement<A, T>], variable: Variable) -> Bool {
-  block.count(statement => writes_in(statement, variable)) > 0
+// The block has a `set_result`.
+pub spec fn writes_result<A: Owned, T: Owned>(block: [Statement<A, T>]) -> Bool {
+  block.count(statement => writes_result_in(statement)) > 0
 }
 
-pub spec fn writes_in<A: Owned, T: Owned>(statement: Statement<A, T>, variable: Variable) -> Bool {
-  match (statement, variable) {
-    (:branch(_, then, otherwise), _) => writes(then, variable) or writes(otherwise, variable)
-    (:repeat(_, body), _) => writes(body, variable)
-    (:set_result(_), :result) => true
-    (:set_flag(flag, _), :flag(wanted)) => flag == wanted
+pub spec fn writes_result_in<A: Owned, T: Owned>(statement: Statement<A, T>) -> Bool {
+  match statement {
+    :branch(_, then, otherwise) => writes_result(then) or writes_result(otherwise)
+    :repeat(_, body) => writes_result(body)
+    :set_result(_) => true
     else => false
   }
 }

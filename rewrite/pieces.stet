@@ -20,6 +20,33 @@ pub spec fn adds_nothing<A: Owned, T: Owned>(
   every piece: Piece<A, T> { copies(block, piece) <= copies(source, piece) }
 }
 
+// The same, but the block may also have one flag that `source` never reads or sets. If so, the very
+// first thing that it does is to set that flag.
+pub spec fn adds_one_flag_at_most<A: Owned, T: Owned>(
+  block: [Statement<A, T>],
+  source: [Statement<A, T>],
+) -> Bool {
+  if adds_nothing(block, source) { return true }
+
+  block.first() is some(:set_flag(flag, false))
+    and not has_flag(source, flag)
+    and adds_only(block, source, flag)
+}
+
+pub spec fn adds_only<A: Owned, T: Owned>(
+  block: [Statement<A, T>],
+  source: [Statement<A, T>],
+  flag: Flag,
+) -> Bool {
+  every piece: Piece<A, T> {
+    identical(piece, :flag(flag)) or copies(block, piece) <= copies(source, piece)
+  }
+}
+
+pub spec fn has_flag<A: Owned, T: Owned>(block: [Statement<A, T>], flag: Flag) -> Bool {
+  copies(block, :flag(flag)) > 0
+}
+
 // How many times the piece is written in the block. A flag counts wherever it's read or set.
 pub spec fn copies<A: Owned, T: Owned>(block: [Statement<A, T>], piece: Piece<A, T>) -> Int {
   claim result >= 0

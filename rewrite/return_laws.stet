@@ -46,7 +46,7 @@ pub proof fn stands_for_itself<A: Owned, T: Owned>(
   rest: [Statement<A, T>],
   place: Place,
 ) {
-  require jumps_of(statement, :exit_function) == 0, not writes_in(statement, :flag(place.flag))
+  require jumps_of(statement, :exit_function) == 0, not has_flag([statement], place.flag)
   claim stands_for([statement] + rest, [statement], rest, place)
 
   prove every machine: Machine<A, T> {
@@ -115,7 +115,7 @@ proof fn run_keeps_flag<A: Owned, T: Owned>(
   machine: Machine<A, T>,
   flag: Flag,
 ) {
-  require not writes(block, :flag(flag)), not machine.raised.has(flag)
+  require not has_flag(block, flag), not machine.raised.has(flag)
   claim not run(block, machine).raised.has(flag)
 
   if block.size > 0 {
@@ -129,7 +129,7 @@ proof fn step_keeps_flag<A: Owned, T: Owned>(
   machine: Machine<A, T>,
   flag: Flag,
 ) {
-  require not writes_in(statement, :flag(flag)), not machine.raised.has(flag)
+  require not has_flag([statement], flag), not machine.raised.has(flag)
   claim not step(statement, machine).raised.has(flag)
 
   if statement is :branch(condition, then, otherwise) {
@@ -149,7 +149,7 @@ proof fn loop_keeps_flag<A: Owned, T: Owned>(
   rounds: Int,
   flag: Flag,
 ) {
-  require not writes(body, :flag(flag)), not machine.raised.has(flag)
+  require not has_flag(body, flag), not machine.raised.has(flag)
   claim not iterate(header, body, machine, rounds).raised.has(flag)
 
   if rounds > 0 {

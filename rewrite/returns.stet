@@ -2,40 +2,55 @@
 
 import ./edits { Branch, Rest, next_jump }
 import ./meaning { behaves_alike, loop_stands_for, stands_for, stands_for_itself }
-import ./measures { jumps, jumps_of, writes, writes_in }
-import ./tree { Block, Flag, Header, Statement, assigns, can_finish }
+import ./measures { jumps, jumps_of }
+import ./pieces { adds_only, has_flag }
+import ./tree { Block, Flag, Header, Statement, can_finish, uses_flag }
 
 // What a return has to become. Inside a loop it breaks out of that loop, and elsewhere it runs off
 // the end of its block. `must_signal` says that later code reads the flag to learn of it.
 internal data Place { flag: Flag, is_in_loop: Bool, must_signal: Bool }
 
-// One flag is always enough, since nothing of the user's runs once it's set.
-pub fn remove_returns<A: Owned, T: Owned>(take body: Block<A, T>) -> Block<A, T> {
-  claim jumps(result, :exit_function) == 0
-  claim behaves_alike(result, old body)
+// Returns the lowest number, from 0, that the body neither reads nor sets.
+pub fn unused_flag<A: Owned, T: Owned>(body: Block<A, T>) -> Flag {
+  claim not has_flag(body, result)
 
   var flag = 0
-  while assigns(body, :flag(flag)) {
+  while uses_flag(body, flag) {
     decreases Int.max_value() - flag
 
     flag += 1
   }
 
+  flag
+}
+
+// One flag is always enough, since nothing of the user's runs once it's set.
+pub fn remove_returns<A: Owned, T: Owned>(take body: Block<A, T>, flag: Flag) -> Block<A, T> {
+  proved require not has_flag(body, flag)
+  claim jumps(result, :exit_function) == 0
+  claim behaves_alike(result, old body)
+  claim adds_only(result, old body, flag)
+  claim if has_flag(result, flag) {
+    result.size > 0 and identical(result[0], :set_flag(flag, false))
+  }
+
   var lowered = lower(body, Place { flag, is_in_loop: false, must_signal: false })
-  if assigns(lowered, :flag(flag)) { lowered.insert(0, :set_flag(flag, false)) }
+  if uses_flag(lowered, flag) { lowered.insert(0, :set_flag(flag, false)) }
   lowered
 }
 
 fn lower<A: Owned, T: Owned>(take block: Block<A, T>, place: Place) -> Block<A, T> {
-  proved require not writes(block, :flag(place.flag))
+  proved require not has_flag(block, place.flag)
   claim jumps(result, :exit_function) == 0
   claim stands_for(result, old block, [], place)
+  claim adds_only(result, old block, place.flag)
   claim terminates
 
   var left = block, rest = Rest<A, T>()
   spec var done: [Statement<A, T>] = []
   while left.pop() is some(statement) {
     invariant identical(left + done, old block), stands_for(rest.items(), done, [], place)
+    invariant adds_only(rest.items(), done, place.flag)
 
     spec written = statement
     if statement.count_jumps(:exit_function) == 0 {
@@ -60,11 +75,11 @@ fn lower_outside_loops<A: Owned, T: Owned>(
   take rest: Block<A, T>,
   place: Place,
 ) -> Block<A, T> {
-  proved require jumps_of(statement, :exit_function) > 0,
-    not writes_in(statement, :flag(place.flag))
+  proved require jumps_of(statement, :exit_function) > 0, not has_flag([statement], place.flag)
   proved require not place.is_in_loop, jumps(rest, :exit_function) == 0
   claim jumps(result, :exit_function) == 0
   claim stands_for(result, [old statement], old rest, place)
+  claim adds_only(result, [old statement] + old rest, place.flag)
 
   skipped: Block<A, T> = if statement.can_finish() { rest } else { [] }
   inner = Place { ..place, must_signal: place.must_signal or not skipped.is_empty() }
@@ -96,11 +111,11 @@ fn lower_in_loop<A: Owned, T: Owned>(
   edit rest: Rest<A, T>,
   place: Place,
 ) {
-  proved require jumps_of(statement, :exit_function) > 0,
-    not writes_in(statement, :flag(place.flag))
+  proved require jumps_of(statement, :exit_function) > 0, not has_flag([statement], place.flag)
   proved require place.is_in_loop, jumps(rest.items(), :exit_function) == 0
   claim jumps(rest.items(), :exit_function) == 0
   claim stands_for(rest.items(), [old statement], old rest.items(), place)
+  claim adds_only(rest.items(), [old statement] + old rest.items(), place.flag)
 
   can_go_on = statement.can_finish()
   match take statement {
@@ -123,12 +138,14 @@ fn lower_loop<A: Owned, T: Owned>(
   take body: Block<A, T>,
   place: Place,
 ) -> Statement<A, T> {
-  proved require not writes(body, :flag(place.flag))
+  proved require not has_flag(body, place.flag)
   claim jumps_of(result, :exit_function) == 0
   claim stands_for<A, T>([result], [:repeat(old header, old body)], [], Place {
     ..place,
     is_in_loop: false,
   })
+
+  claim adds_only<A, T>([result], [:repeat(old header, old body)], place.flag)
 
   inside = Place { ..place, is_in_loop: true }
   lowered = lower(body, inside)
@@ -140,6 +157,7 @@ fn in_place_of_return<A: Owned, T: Owned>(take exit: Statement<A, T>, place: Pla
   proved require exit is :jump(:exit_function) | :return_value(_)
   claim jumps(result, :exit_function) == 0
   claim stands_for(result, [old exit], [], place)
+  claim adds_only(result, [old exit], place.flag)
 
   var block: Block<A, T> = []
   if take exit is :return_value(value) { block.push(:set_result(value)) }

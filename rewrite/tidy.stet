@@ -7,17 +7,21 @@
 
 import ./edits { Branch, Rest, prepend }
 import ./meaning { same, same_loops }
+import ./pieces { adds_nothing }
 import ./tree { Block, Jump, Statement }
 
 pub fn tidy<A: Owned, T: Owned>(take block: Block<A, T>) -> Block<A, T> {
   claim terminates
   claim same(result, old block)
+  claim adds_nothing(result, old block)
 
   var left = block, rest = Rest<A, T>()
   while left.pop() is some(statement) {
     invariant same(left + rest.items(), old block)
+    invariant adds_nothing(left + rest.items(), old block)
 
     prove same(left + ([statement] + rest.items()), old block)
+    prove adds_nothing(left + ([statement] + rest.items()), old block)
 
     // allow(deep-input): it goes only as deep as the caller's tree, and any limit would be made up.
     prepend_tidied(edit rest, statement)
@@ -28,6 +32,7 @@ pub fn tidy<A: Owned, T: Owned>(take block: Block<A, T>) -> Block<A, T> {
 
 fn prepend_tidied<A: Owned, T: Owned>(edit rest: Rest<A, T>, take statement: Statement<A, T>) {
   claim same(rest.items(), [old statement] + old rest.items())
+  claim adds_nothing(rest.items(), [old statement] + old rest.items())
 
   // A statement that nothing jumps out of is no obstacle, so it stays as its author wrote it.
   if statement.count_jumps(:exit_function) == 0 and not statement.breaks_or_continues() {
@@ -53,6 +58,7 @@ fn prepend_tidied<A: Owned, T: Owned>(edit rest: Rest<A, T>, take statement: Sta
 
 fn prepend_all_joined<A: Owned, T: Owned>(edit rest: Rest<A, T>, take block: Block<A, T>) {
   claim same(rest.items(), old block + old rest.items())
+  claim adds_nothing(rest.items(), old block + old rest.items())
 
   var left = block
   while left.pop() is some(statement) { prepend_joined(edit rest, statement) }
@@ -65,6 +71,7 @@ internal fn prepend_joined<A: Owned, T: Owned>(
   take statement: Statement<A, T>,
 ) {
   claim same(rest.items(), [old statement] + old rest.items())
+  claim adds_nothing(rest.items(), [old statement] + old rest.items())
 
   jump = bare_guard_jump(statement)
   if jump is none or not (rest.first() is some(next) and bare_guard_jump(next) == jump) {

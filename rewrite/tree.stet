@@ -2,7 +2,10 @@
 // package looks inside either one, and neither needs to be copyable.
 
 import ./meaning { endless_loop, last_never_finishes, negation, never_finishes }
-import ./measures { depth, depth_of, has_one_exit, jumps, jumps_of, writes, writes_in }
+import ./measures {
+  depth, depth_of, has_one_exit, jumps, jumps_of, writes_result, writes_result_in,
+}
+import ./pieces { copies_in, copies_in_condition, has_flag }
 
 pub type Block<A: Owned, T: Owned> = List<Statement<A, T>>
 
@@ -124,23 +127,52 @@ pub fn has_early_return<A: Owned, T: Owned>(body: [Statement<A, T>]) -> Bool {
   count_jumps(body, :exit_function) > if ends_in_return { 1 } else { 0 }
 }
 
-pub type Variable = result | flag(Flag)
+pub fn sets_result<A: Owned, T: Owned>(block: [Statement<A, T>]) -> Bool {
+  claim result == writes_result(block)
 
-// Says whether the block has a `set_result`, or a `set_flag` of the given flag.
-pub fn assigns<A: Owned, T: Owned>(block: [Statement<A, T>], variable: Variable) -> Bool {
-  claim result == writes(block, variable)
-
-  block.any(statement => statement.assigns(variable))
+  block.any(statement => statement.sets_result())
 }
 
-fn Statement.assigns(self, variable: Variable) -> Bool {
-  claim result == writes_in(self, variable)
+fn Statement.sets_result(self) -> Bool {
+  claim result == writes_result_in(self)
 
   match self {
-    :branch(_, then, otherwise) => assigns(then, variable) or assigns(otherwise, variable)
-    :repeat(_, body) => assigns(body, variable)
-    :set_result(_) => variable is :result
-    :set_flag(flag, _) => variable == :flag(flag)
-    :action(_) | :jump(_) | :return_value(_) => false
+    :branch(_, then, otherwise) => sets_result(then) or sets_result(otherwise)
+    :repeat(_, body) => sets_result(body)
+    :set_result(_) => true
+    :action(_) | :jump(_) | :return_value(_) | :set_flag(_, _) => false
+  }
+}
+
+// Says whether the block reads or sets the flag.
+internal fn uses_flag<A: Owned, T: Owned>(block: [Statement<A, T>], flag: Flag) -> Bool {
+  claim result == has_flag(block, flag)
+
+  block.any(statement => statement.uses_flag(flag))
+}
+
+fn Statement.uses_flag(self, flag: Flag) -> Bool {
+  claim result == (copies_in(self, :flag(flag)) > 0)
+
+  match self {
+    :branch(condition, then, otherwise) =>
+      reads_flag<A, T>(condition, flag) or uses_flag(then, flag) or uses_flag(otherwise, flag)
+    :repeat(:as_long_as(condition), body) =>
+      reads_flag<A, T>(condition, flag) or uses_flag(body, flag)
+    :repeat(:forever | :over(_), body) => uses_flag(body, flag)
+    :set_flag(other, _) => other == flag
+    :action(_) | :jump(_) | :return_value(_) | :set_result(_) => false
+  }
+}
+
+fn reads_flag<A: Owned, T: Owned>(condition: Condition<T>, flag: Flag) -> Bool {
+  claim result == (copies_in_condition<A, T>(condition, :flag(flag)) > 0)
+
+  match condition {
+    :test(_) => false
+    :flag(other) => other == flag
+    :negated(inner) => reads_flag<A, T>(inner, flag)
+    :both(first, second) | :either(first, second) =>
+      reads_flag<A, T>(first, flag) or reads_flag<A, T>(second, flag)
   }
 }

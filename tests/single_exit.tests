@@ -27,6 +27,14 @@ test single {
   `flag0=true for a { return } if flag0 { x }`         => `flag1=false flag0=true for a { flag1=true break } if not flag1 { if flag0 { x } }`
 }
 
+// The flag is one that the body doesn't use, even just to read it or in code that can never run.
+test single {
+  `if flag0 { x } for a { if b { return } } y`            => `flag1=false if flag0 { x } for a { if b { flag1=true break } } if not flag1 { y }`
+  `while a or not flag0 and flag1 { } for b { return } y` => `flag2=false while a or not flag0 and flag1 { } for b { flag2=true break } if not flag2 { y }`
+  `for a { return flag0=true } y`                         => `flag1=false for a { flag1=true break } if not flag1 { y }`
+  `flag1=true for a { return } y`                         => `flag0=false flag1=true for a { flag0=true break } if not flag0 { y }`
+}
+
 // No flag is needed if nothing follows.
 test single {
   `if a { if b { return } x }`        => `if a { if not b { x } }`
