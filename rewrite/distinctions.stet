@@ -10,12 +10,20 @@ pub proof fn a_for_loop_is_not_a_while_loop(items: Int) {
   )
 
   prove not identical(
-    trace<Int, Int>([:repeat(:over(items), [])], [], 1),
-    trace<Int, Int>([:repeat(:as_long_as(:test(items)), [])], [], 1),
+    trace<Int, Int>([:repeat(:over(items), [])], [], 1, []),
+    trace<Int, Int>([:repeat(:as_long_as(:test(items)), [])], [], 1, []),
   )
 }
 
 pub proof fn a_for_loop_starts_once_and_then_advances(items: Int) {
-  claim trace<Int, Int>([:repeat(:over(items), [])], [true, false], 2).0
+  claim trace<Int, Int>([:repeat(:over(items), [])], [true, false], 2, []).0
     is [:started(_), :advanced(_), :advanced(_)]
+}
+
+// A flag that's read before it's set might be true.
+pub proof fn a_flag_does_not_start_out_false(flag: Flag, action: Int) {
+  claim not behaves_alike<Int, Int>([:branch(:flag(flag), [:action(action)], [])], [])
+
+  prove trace<Int, Int>([:branch(:flag(flag), [:action(action)], [])], [], 0, [flag]).0.size == 1
+  prove trace<Int, Int>([], [], 0, [flag]).0.size == 0
 }

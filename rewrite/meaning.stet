@@ -1,9 +1,9 @@
 // What a tree does when it runs. The claims that a rewrite changes nothing are in these terms.
 
-part distinctions, laws, return_laws
+part distinctions, flag_laws, laws, return_laws
 
 import ./measures { is_closed, jumps, jumps_of }
-import ./pieces { has_flag }
+import ./pieces { copies_in_condition, copies_in_header, has_flag }
 import ./returns { Place }
 import ./tree { Condition, Flag, Header, Jump, Statement }
 
@@ -19,8 +19,8 @@ pub spec type Status = running | jumping(Jump) | cut_off
 pub spec data Machine<A: Owned, T: Owned> {
   outcomes: List<Bool>,  // What the tests will answer, in turn. After these, they answer false.
   loop_limit: Int,       // The run is cut off if a loop goes round this many times.
+  raised: List<Flag>,    // The flags that are true. Any of them may be, before it's first set.
   events: List<Event<A, T>> = [],
-  raised: List<Flag> = [],  // The flags that are true.
   status: Status = :running,
 }
 
@@ -31,15 +31,18 @@ pub spec fn trace<A: Owned, T: Owned>(
   body: [Statement<A, T>],
   outcomes: [Bool],
   loop_limit: Int,
+  raised: [Flag],
 ) -> ([Event<A, T>], Status) {
-  end = run(body, Machine<A, T> { outcomes, loop_limit })
+  end = run(body, Machine<A, T> { outcomes, loop_limit, raised })
   (end.events, if end.status is :running { :jumping(:exit_function) } else { end.status })
 }
 
 pub spec fn behaves_alike<A: Owned, T: Owned>(a: [Statement<A, T>], b: [Statement<A, T>]) -> Bool {
   every outcomes: List<Bool> {
     every loop_limit: Int {
-      identical(trace(a, outcomes, loop_limit), trace(b, outcomes, loop_limit))
+      every raised: List<Flag> {
+        identical(trace(a, outcomes, loop_limit, raised), trace(b, outcomes, loop_limit, raised))
+      }
     }
   }
 }
@@ -69,10 +72,7 @@ pub spec fn step<A: Owned, T: Owned>(
     :return_value(value) => machine.after(:gave_result(value)).now(:jumping(:exit_function))
     :set_result(value) => machine.after(:gave_result(value))
     :set_flag(flag, true) => Machine { ..machine, raised: machine.raised + [flag] }
-    :set_flag(flag, false) => Machine {
-      ..machine,
-      raised: machine.raised.filter(other => other != flag),
-    }
+    :set_flag(flag, false) => machine.without(flag)
   }
 }
 
@@ -148,3 +148,7 @@ spec fn Machine.after(self, event: Event<A, T>) -> Machine<A, T> {
 }
 
 pub spec fn Machine.now(self, status: Status) -> Machine<A, T> { Machine { ..self, status } }
+
+spec fn Machine.without(self, flag: Flag) -> Machine<A, T> {
+  Machine { ..self, raised: @raised.filter(other => other != flag) }
+}

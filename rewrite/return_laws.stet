@@ -56,7 +56,7 @@ pub proof fn stands_for_itself<A: Owned, T: Owned>(
     }
   } by {
     step_needs_jump(statement, machine, :exit_function)
-    step_keeps_flag(statement, machine, place.flag)
+    step_ignores_flag(statement, machine, place.flag)
   }
 }
 
@@ -109,52 +109,33 @@ proof fn rounds_stand_for<A: Owned, T: Owned>(
   }
 }
 
-// A flag that no statement sets stays false.
-proof fn run_keeps_flag<A: Owned, T: Owned>(
-  block: [Statement<A, T>],
-  machine: Machine<A, T>,
-  flag: Flag,
-) {
-  require not has_flag(block, flag), not machine.raised.has(flag)
-  claim not run(block, machine).raised.has(flag)
-
-  if block.size > 0 {
-    step_keeps_flag(block[0], machine, flag)
-    run_keeps_flag(block[1..], step(block[0], machine), flag)
-  }
-}
-
-proof fn step_keeps_flag<A: Owned, T: Owned>(
-  statement: Statement<A, T>,
-  machine: Machine<A, T>,
-  flag: Flag,
-) {
-  require not has_flag([statement], flag), not machine.raised.has(flag)
-  claim not step(statement, machine).raised.has(flag)
-
-  if statement is :branch(condition, then, otherwise) {
-    run_keeps_flag(then, decide(condition, machine).1, flag)
-    run_keeps_flag(otherwise, decide(condition, machine).1, flag)
-  }
-
-  if statement is :repeat(header, body) {
-    loop_keeps_flag(header, body, start(header, machine), machine.loop_limit, flag)
-  }
-}
-
-proof fn loop_keeps_flag<A: Owned, T: Owned>(
-  header: Header<T>,
+// `lowered` is only known to stand for the body while the flag is false. But the body can't tell
+// what the flag was, and nor can `whole`, which either clears it first or never uses it.
+pub proof fn flag_may_start_raised<A: Owned, T: Owned>(
+  whole: [Statement<A, T>],
+  lowered: [Statement<A, T>],
   body: [Statement<A, T>],
-  machine: Machine<A, T>,
-  rounds: Int,
-  flag: Flag,
+  place: Place,
 ) {
-  require not has_flag(body, flag), not machine.raised.has(flag)
-  claim not iterate(header, body, machine, rounds).raised.has(flag)
+  require stands_for(lowered, body, [], place), not place.is_in_loop, not has_flag(body, place.flag)
+  require identical(
+    whole,
+    if has_flag(lowered, place.flag) { [:set_flag(place.flag, false)] + lowered } else { lowered },
+  )
+  claim behaves_alike(whole, body)
 
-  if rounds > 0 {
-    tested = enter(header, machine).1
-    run_keeps_flag(body, tested, flag)
-    loop_keeps_flag(header, body, run(body, tested).now(:running), rounds - 1, flag)
+  prove every machine: Machine<A, T> {
+    if machine.status is :running {
+      mirrors(
+        run(whole, machine).without(place.flag),
+        run(body, machine).without(place.flag),
+        [],
+        Place { ..place, must_signal: false },
+      )
+    }
+  } by {
+    prove is_ready(machine.without(place.flag), place.flag)
+    run_ignores_flag(body, machine, place.flag)
+    if not has_flag(lowered, place.flag) { run_ignores_flag(lowered, machine, place.flag) }
   }
 }

@@ -1,7 +1,9 @@
 // Removes every return from a body.
 
 import ./edits { Branch, Rest, next_jump }
-import ./meaning { behaves_alike, loop_stands_for, stands_for, stands_for_itself }
+import ./meaning {
+  behaves_alike, flag_may_start_raised, loop_stands_for, stands_for, stands_for_itself,
+}
 import ./measures { jumps, jumps_of }
 import ./pieces { adds_only, has_flag }
 import ./tree { Block, Flag, Header, Statement, can_finish, uses_flag }
@@ -34,8 +36,11 @@ pub fn remove_returns<A: Owned, T: Owned>(take body: Block<A, T>, flag: Flag) ->
     result.size > 0 and identical(result[0], :set_flag(flag, false))
   }
 
-  var lowered = lower(body, Place { flag, is_in_loop: false, must_signal: false })
+  top = Place { flag, is_in_loop: false, must_signal: false }
+  var lowered = lower(body, top)
+  spec unset = lowered
   if uses_flag(lowered, flag) { lowered.insert(0, :set_flag(flag, false)) }
+  proof flag_may_start_raised(lowered, unset, old body, top)
   lowered
 }
 

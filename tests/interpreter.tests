@@ -80,11 +80,12 @@ fn Run.statement(edit self, statement: Statement<Text, Text>) -> Jump? {
   none
 }
 
-// Returns what happens for each sequence of up to `most_answers` test outcomes.
-pub fn behavior(tree: Tree, most_answers: Int = 8) -> List<Text> {
+// Returns what happens for each sequence of up to `most_answers` test outcomes. `flags` has those
+// that are set before the body starts, and reading any other before it's set is a panic.
+pub fn behavior(tree: Tree, most_answers: Int = 8, flags: Map<Int, Bool> = Map()) -> List<Text> {
   var lines = List<Text>(), waiting: List<List<Bool>> = [[]]
   while waiting.pop() is some(answers) {
-    var run = Run { answers: Deque.of(answers) }
+    var run = Run { answers: Deque.of(answers), flags }
     ending = ending_of(edit run, tree)
     if ending == "..." and answers.size < most_answers {
       waiting.push(answers + [false])

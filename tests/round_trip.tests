@@ -23,3 +23,18 @@ test "each rewrite accepts what the other one gives, flags and all" {
     }
   }
 }
+
+test "a flag that was set before the body starts keeps its meaning" {
+  for seed in 4000..6000 {
+    var tree = random_tree(u64(seed))
+    if tree.first() is not some(:set_flag(0, false)) { continue }
+    _ = tree.remove(0)
+
+    for value in [false, true] {
+      flags = Map.of_pairs([(0, value)])
+      wanted = behavior(tree, flags: flags)
+      expect behavior(exits.single_exit(tree), flags: flags) == wanted
+      expect behavior(exits.flatten(tree), flags: flags) == wanted
+    }
+  }
+}
