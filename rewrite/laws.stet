@@ -292,6 +292,46 @@ proof fn rounds_absorb<A: Owned, T: Owned>(
   }
 }
 
+// If the function ends after a loop, then its breaks may as well be returns.
+pub proof fn last_loop_may_return<A: Owned, T: Owned>(
+  header: Header<T>,
+  returning: [Statement<A, T>],
+  body: [Statement<A, T>],
+) {
+  require replaces_break(returning, body, [:jump(:exit_function)])
+  claim same_before<A, T>([:repeat(header, returning)], [:repeat(header, body)], :exit_function)
+
+  prove every machine: Machine<A, T> {
+    if machine.status is :running {
+      identical(
+        iterate(header, returning, start(header, machine), machine.loop_limit).then(:exit_function),
+        iterate(header, body, start(header, machine), machine.loop_limit).then(:exit_function),
+      )
+    }
+  } by {
+    last_rounds_may_return(header, returning, body, start(header, machine), machine.loop_limit)
+  }
+}
+
+proof fn last_rounds_may_return<A: Owned, T: Owned>(
+  header: Header<T>,
+  returning: [Statement<A, T>],
+  body: [Statement<A, T>],
+  machine: Machine<A, T>,
+  rounds: Int,
+) {
+  require replaces_break(returning, body, [:jump(:exit_function)]), machine.status is :running
+  claim identical(
+    iterate(header, returning, machine, rounds).then(:exit_function),
+    iterate(header, body, machine, rounds).then(:exit_function),
+  )
+
+  if rounds > 0 {
+    next = run(body, enter(header, machine).1).now(:running)
+    last_rounds_may_return(header, returning, body, next, rounds - 1)
+  }
+}
+
 // The statements on either side have no break to replace.
 pub proof fn break_in_middle<A: Owned, T: Owned>(
   before: [Statement<A, T>],

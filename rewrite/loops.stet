@@ -7,11 +7,11 @@
 
 import ./edits { Rest, can_finish_rest, next_jump }
 import ./meaning {
-  break_in_middle, no_break_to_replace, loop_absorbs, loop_with_test_inside, never_finishes,
-  replaces_break, same, same_before, same_loops,
+  break_in_middle, last_loop_may_return, no_break_to_replace, loop_absorbs, loop_with_test_inside,
+  never_finishes, replaces_break, same, same_before, same_loops,
 }
 import ./measures { depth, depth_of, is_closed, jumps, jumps_of }
-import ./pieces { adds_nothing }
+import ./pieces { adds_nothing, copies, copies_in }
 import ./tidy { bare_guard_jump, prepend_joined }
 import ./tree { Block, Header, Jump, Statement, count_jumps }
 
@@ -20,9 +20,11 @@ pub fn move_into_loops<A: Owned, T: Owned>(take block: Block<A, T>, ending: Jump
   claim terminates
   claim same_before(result, old block, ending)
   claim adds_nothing(result, old block)
+  decreases (depth(block), 1)
 
   var left = block, rest = Rest<A, T>()
   while left.pop() is some(statement) {
+    invariant depth(left) <= depth(old block)
     invariant same_before(left + rest.items(), old block, ending)
     invariant adds_nothing(left + rest.items(), old block)
 
@@ -43,6 +45,7 @@ fn prepend_moving<A: Owned, T: Owned>(
 ) {
   claim same_before(rest.items(), [old statement] + old rest.items(), ending)
   claim adds_nothing(rest.items(), [old statement] + old rest.items())
+  decreases (depth_of(statement), 0)
 
   if statement.count_jumps(:exit_function) == 0 { return rest.push_front(statement) }
 
@@ -58,12 +61,54 @@ fn prepend_moving<A: Owned, T: Owned>(
         rest.push_back(:jump(:exit_function))
       }
 
-      spec written = body
-      inner = move_into_loops(body, none)
+      // Where a break ends the function, writing it as a return lets the inner loops see that.
+      spec original = body
+      plain = if next == :exit_function { breaks_to_returns(body) } else { body }
+      proof if next == :exit_function { last_loop_may_return(header, plain, original) }
+
+      spec written = plain
+      inner = move_into_loops(plain, none)
       proof same_loops(header, inner, written)
       prepend_loop(edit rest, header, inner)
     }
     exit => rest.push_front(exit)
+  }
+}
+
+fn breaks_to_returns<A: Owned, T: Owned>(take block: Block<A, T>) -> Block<A, T> {
+  claim terminates
+  claim replaces_break(result, old block, [:jump(:exit_function)])
+  claim adds_nothing(result, old block), depth(result) <= depth(old block)
+
+  var left = block, rest = Rest<A, T>()
+  spec var done: [Statement<A, T>] = []
+  while left.pop() is some(statement) {
+    invariant identical(left + done, old block)
+    invariant replaces_break(rest.items(), done, [:jump(:exit_function)])
+    invariant adds_nothing(rest.items(), done), depth(rest.items()) <= depth(done)
+
+    spec done = [statement] + done
+
+    // allow(deep-input): it goes only as deep as the caller's tree, and any limit would be made up.
+    rest.push_front(break_to_return(statement))
+  }
+
+  rest.into_list()
+}
+
+fn break_to_return<A: Owned, T: Owned>(take statement: Statement<A, T>) -> Statement<A, T> {
+  claim replaces_break<A, T>([result], [old statement], [:jump(:exit_function)])
+  claim adds_nothing<A, T>([result], [old statement]), depth_of(result) <= depth_of(old statement)
+
+  proof if jumps_of(statement, :exit_loop) == 0 {
+    no_break_to_replace<A, T>([statement], [:jump(:exit_function)])
+  }
+
+  match take statement {
+    :branch(condition, then, otherwise) =>
+      :branch(condition, breaks_to_returns(then), breaks_to_returns(otherwise))
+    :jump(:exit_loop) => :jump(:exit_function)
+    other => other
   }
 }
 
@@ -72,8 +117,10 @@ fn prepend_loop<A: Owned, T: Owned>(
   take header: Header<T>,
   take body: Block<A, T>,
 ) {
+  claim terminates
   claim same(rest.items(), [:repeat(old header, old body)] + old rest.items())
   claim adds_nothing(rest.items(), [:repeat(old header, old body)] + old rest.items())
+  decreases (copies(body, :repeat), 1, 0, 0)
 
   // A bare jump after the loop needs no flag, so there's nothing to gain by moving it.
   if next_jump(rest, none) is none and has_one_way_on(header, body) and always_returns(rest) {
@@ -81,6 +128,8 @@ fn prepend_loop<A: Owned, T: Owned>(
     opened = with_test_inside(header, body)
     spec before = opened
     spec after = moved
+
+    // allow(deep-input): it goes only as deep as the caller's tree, and any limit would be made up.
     filled = replace_break(opened, moved)
     proof loop_absorbs(filled, before, after)
     rest.push_front(:repeat(:forever, filled))
@@ -135,19 +184,45 @@ fn replace_break<A: Owned, T: Owned>(
   proved require jumps(block, :exit_loop) == 1, never_finishes(moved)
   claim replaces_break(result, old block, old moved)
   claim adds_nothing(result, old block + old moved)
-  decreases (depth(block), 1)
+  decreases (copies(block, :repeat), 0, depth(block), 1)
 
   at = block.find_where(statement => statement.count_jumps(:exit_loop) > 0)
     else panic("the block has a break")
   var before = block
   after = before.split_off(at + 1)
   statement = before.remove(at)
-  filled = replace_break_in(statement, moved)
+  var filled = replace_break_in(statement, moved)
   proof break_in_middle(before, filled, [(old block)[at]], after, old moved)
 
-  before.append(filled)
-  before.append(after)
-  before
+  filled.append(after)
+  with_loops_retried(before, filled)
+}
+
+// Joins two parts of a block. A break in `after` has just been replaced, so it may now be able to
+// move into a loop in `before`.
+fn with_loops_retried<A: Owned, T: Owned>(
+  take before: Block<A, T>,
+  take after: Block<A, T>,
+) -> Block<A, T> {
+  claim same(result, old before + old after)
+  claim adds_nothing(result, old before + old after)
+  decreases (copies(before, :repeat), 0, 0, 0)
+
+  var left = before, rest = Deque.of(after)
+  while left.pop() is some(statement) {
+    invariant same(left + rest.items(), old before + old after)
+    invariant adds_nothing(left + rest.items(), old before + old after)
+    invariant copies(left, :repeat) <= copies(old before, :repeat)
+
+    prove same(left + ([statement] + rest.items()), old before + old after)
+    has_return = statement.count_jumps(:exit_function) > 0
+    match take statement {
+      :repeat(header, body) if has_return => prepend_loop(edit rest, header, body)
+      other => rest.push_front(other)
+    }
+  }
+
+  rest.into_list()
 }
 
 fn replace_break_in<A: Owned, T: Owned>(
@@ -157,7 +232,7 @@ fn replace_break_in<A: Owned, T: Owned>(
   proved require jumps_of(statement, :exit_loop) == 1, never_finishes(moved)
   claim replaces_break(result, [old statement], old moved)
   claim adds_nothing(result, [old statement] + old moved)
-  decreases (depth_of(statement), 0)
+  decreases (copies_in(statement, :repeat), 0, depth_of(statement), 0)
 
   :branch(condition, then, otherwise) = take statement else return moved
   if count_jumps(then, :exit_loop) > 0 {

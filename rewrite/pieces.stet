@@ -81,7 +81,7 @@ pub spec fn copies_in_condition<A: Owned, T: Owned>(
   condition: Condition<T>,
   piece: Piece<A, T>,
 ) -> Int {
-  claim result >= 0
+  claim result >= 0, if piece is :repeat { result == 0 }
 
   match condition {
     :test(test) => one_if_same(piece, :test(test))

@@ -74,6 +74,15 @@ test single {
   `for a { if b { while c { if d { return } } x return } }`         => `for a { if b { loop { if not c { x break } if d { break } } break } }`
 }
 
+// The same goes for an inner loop that leads to the outer one's break, if the function ends there
+// or what follows has moved there.
+test single {
+  `for a { while b { if c { return } } x break }`        => `for a { loop { if not b { x break } if c { break } } break }`
+  `for a { if b { for c { if d { return } } } break }`   => `for a { if b { for c { if d { break } } break } break }`
+  `loop { while a { if b { return } } break } x`         => `loop { loop { if not a { x break } if b { break } } break }`
+  `loop { loop { while a { return } break } x break } y` => `loop { loop { loop { if not a { x y break } break } break } break }`
+}
+
 // The loop stays as it is if nothing follows, it has two other ways out, or its header can't move.
 test single {
   `while a { if b { return } }`                           => `while a { if b { break } }`
