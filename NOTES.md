@@ -20,6 +20,6 @@
 - Flattening drops a bare `return` at the end of the function and a `continue` at the end of a loop, and turns `result = a` just before the function's end into `return a`. It doesn't remove flags.
 - A condition is inverted by De Morgan's laws.
 - A test whose arms are both empty is kept, since it still has to run.
-- `single_exit` leaves the inside of a statement alone if nothing jumps out of it.
+- `single_exit` leaves the inside of a statement alone if nothing jumps out of it and nothing in it follows an exit or an endless loop.
 - If `single_exit` changes a body, the result has no return at all, not even at its end.
 - The flag takes the lowest number, from 0, that the body neither reads nor sets, even in statements that can never run.

@@ -34,10 +34,10 @@ fn prepend_tidied<A: Owned, T: Owned>(edit rest: Rest<A, T>, take statement: Sta
   claim same(rest.items(), [old statement] + old rest.items())
   claim adds_nothing(rest.items(), [old statement] + old rest.items())
 
-  // A statement that nothing jumps out of is no obstacle, so it stays as its author wrote it.
-  if statement.count_jumps(:exit_function) == 0 and not statement.breaks_or_continues() {
-    return prepend(edit rest, statement)
-  }
+  // A statement that nothing jumps out of is no obstacle, so it stays as its author wrote it. But
+  // dead code has to go, or an endless loop could seem to be a way on.
+  jumps_out = statement.count_jumps(:exit_function) > 0 or statement.breaks_or_continues()
+  if not jumps_out and not has_dead_code(statement) { return prepend(edit rest, statement) }
 
   match take statement {
     :branch(condition, then, otherwise) => {
@@ -54,6 +54,25 @@ fn prepend_tidied<A: Owned, T: Owned>(edit rest: Rest<A, T>, take statement: Sta
     }
     exit => prepend(edit rest, exit)
   }
+}
+
+// Says whether anything inside the statement follows an exit or an endless loop.
+fn has_dead_code<A: Owned, T: Owned>(statement: Statement<A, T>) -> Bool {
+  match statement {
+    :branch(_, then, otherwise) => block_has_dead_code(then) or block_has_dead_code(otherwise)
+    :repeat(_, body) => block_has_dead_code(body)
+    :action(_) | :jump(_) | :return_value(_) | :set_result(_) | :set_flag(_, _) => false
+  }
+}
+
+fn block_has_dead_code<A: Owned, T: Owned>(block: Block<A, T>) -> Bool {
+  for at, statement in block {
+    if has_dead_code(statement) or (at < block.size - 1 and not statement.can_finish()) {
+      return true
+    }
+  }
+
+  false
 }
 
 fn prepend_all_joined<A: Owned, T: Owned>(edit rest: Rest<A, T>, take block: Block<A, T>) {

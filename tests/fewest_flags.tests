@@ -28,3 +28,13 @@ test "a body without loops gets a flag exactly when it needs one" {
   expect 3000 < counts[:needed] < 27_000
   expect counts[:takes_fusing] == 0
 }
+
+test "so does a body with loops, unless avoiding it would take fusing breaks" {
+  loop_chance = each(0.3, 0.6)
+  counts =
+    compare(List.filled_by(30_000, seed => dense_tree(u64(seed), 2 + seed % 10, loop_chance)))
+
+  // The model leaves the answer open for few of them.
+  expect 3000 < counts[:needed] < 27_000
+  expect counts[:takes_fusing] < 1500
+}

@@ -55,6 +55,12 @@ test single {
   `if a { return } if b { } else { if c { x } }` => `if not a { if b { } else { if c { x } } }`
 }
 
+// But they lose any dead code, which could hide that they never finish.
+test single {
+  `if a { x if b { return } loop { continue break } } y` => `if a { x if not b { loop { continue } } } else { y }`
+  `if a { return } if b { loop { } x } y`                => `if not a { if b { loop { } } y }`
+}
+
 // In a loop, a return becomes a break.
 test single {
   `for a { if b { return:v } x }`                 => `for a { if b { result:v break } x }`
