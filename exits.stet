@@ -27,11 +27,19 @@ OutsideLoop is Shown {
 
 // Rewrites a function's body so that it deals with special cases first, and leaves early.
 pub fn flatten<A: Owned, T: Owned>(take body: Block<A, T>) -> Block<A, T> fails OutsideLoop {
-  claim terminates
   claim if succeeds { behaves_alike(result, old body) }
   claim if succeeds { adds_nothing(result, old body) }
   claim if succeeds { depth(result) <= depth(old body) }
   claim fails == not is_closed(old body)
+  claim terminates
+
+  // The functions listed only count, and it would take 2^63 statements to overflow them.
+  claim never panics except [
+    "deep recursion",
+    tree.count_jumps,
+    tree.Statement.count_jumps,
+    tree.Statement.nesting,
+  ]
 
   check_jumps(body)
   guards.flatten_body(body, :exit_function)
@@ -40,12 +48,20 @@ pub fn flatten<A: Owned, T: Owned>(take body: Block<A, T>) -> Block<A, T> fails 
 // Rewrites a function's body so that its only exit is at the end. A body that's already like that
 // comes back unchanged. If a flag is needed, the first statement sets it to false.
 pub fn single_exit<A: Owned, T: Owned>(take body: Block<A, T>) -> Block<A, T> fails OutsideLoop {
-  claim terminates
   claim if succeeds { behaves_alike(result, old body) }
   claim if succeeds { adds_one_flag_at_most(result, old body) }
   claim fails == not is_closed(old body)
   claim if succeeds { has_one_exit(result) }
   claim if succeeds and has_one_exit(old body) { identical(result, old body) }
+  claim terminates
+
+  // The functions listed only count, and it would take 2^63 statements to overflow them.
+  claim never panics except [
+    "deep recursion",
+    tree.count_jumps,
+    tree.Statement.count_jumps,
+    returns.unused_flag,
+  ]
 
   check_jumps(body)
   if not tree.has_early_return(body) { return body }
