@@ -1,5 +1,6 @@
 // The small edits that the rewrites are made of.
 
+import ./flatness { ends_in_exit, is_flat, is_flat_statement }
 import ./meaning { last_never_finishes, leads_to, never_finishes, same }
 import ./measures { depth, depth_of }
 import ./pieces { adds_nothing }
@@ -14,6 +15,7 @@ internal fn prepend<A: Owned, T: Owned>(edit rest: Rest<A, T>, take statement: S
   claim same(rest.items(), [old statement] + old rest.items())
   claim adds_nothing(rest.items(), [old statement] + old rest.items())
   claim depth(rest.items()) <= max(depth_of(old statement), depth(old rest.items()))
+  claim if is_flat_statement(old statement) and is_flat(old rest.items()) { is_flat(rest.items()) }
 
   if not statement.can_finish() { rest.clear() }
   rest.push_front(statement)
@@ -23,6 +25,7 @@ internal fn prepend_all<A: Owned, T: Owned>(edit rest: Rest<A, T>, take block: B
   claim same(rest.items(), old block + old rest.items())
   claim adds_nothing(rest.items(), old block + old rest.items())
   claim depth(rest.items()) <= max(depth(old block), depth(old rest.items()))
+  claim if is_flat(old block) and is_flat(old rest.items()) { is_flat(rest.items()) }
 
   var left = block
   while left.pop() is some(statement) { prepend(edit rest, statement) }
@@ -30,6 +33,7 @@ internal fn prepend_all<A: Owned, T: Owned>(edit rest: Rest<A, T>, take block: B
 
 internal fn can_finish_rest<A: Owned, T: Owned>(rest: Rest<A, T>) -> Bool {
   claim result or never_finishes(rest.items())
+  claim result == not ends_in_exit(rest.items())
 
   proof last_never_finishes(rest.items())
   last = rest.last() else return true

@@ -1,6 +1,7 @@
 // Rewrites a body toward guard clauses.
 
 import ./edits { Branch, Rest, can_finish_rest, next_jump, prepend, prepend_all }
+import ./flatness { is_flat }
 import ./meaning { same, same_before, same_loops }
 import ./measures { depth, depth_is_below, depth_of }
 import ./pieces { adds_nothing }
@@ -11,6 +12,7 @@ pub fn flatten_body<A: Owned, T: Owned>(take body: Block<A, T>, ending: Jump) ->
   claim same_before(result, old body, ending)
   claim adds_nothing(result, old body)
   claim depth(result) <= depth(old body)
+  claim is_flat(result)
 
   // allow(deep-input): it goes only as deep as the caller's tree, and any limit would be made up.
   var flat = flatten_block(body, ending)
@@ -29,12 +31,14 @@ fn flatten_block<A: Owned, T: Owned>(take block: Block<A, T>, ending: Jump?) -> 
   claim same_before(result, old block, ending)
   claim adds_nothing(result, old block)
   claim depth(result) <= depth(old block)
+  claim is_flat(result)
 
   var left = block, rest = Rest<A, T>()
   while left.pop() is some(statement) {
     invariant same_before(left + rest.items(), old block, ending)
     invariant adds_nothing(left + rest.items(), old block)
     invariant max(depth(left), depth(rest.items())) <= depth(old block)
+    invariant is_flat(rest.items())
 
     prove same_before(left + ([statement] + rest.items()), old block, ending)
     prove adds_nothing(left + ([statement] + rest.items()), old block)
@@ -49,6 +53,8 @@ fn prepend_flattened<A: Owned, T: Owned>(
   take statement: Statement<A, T>,
   ending: Jump?,
 ) {
+  proved require is_flat(rest.items())
+  claim is_flat(rest.items())
   claim same_before(rest.items(), [old statement] + old rest.items(), ending)
   claim adds_nothing(rest.items(), [old statement] + old rest.items())
   claim depth(rest.items()) <= max(depth_of(old statement), depth(old rest.items()))
@@ -80,6 +86,8 @@ fn prepend_flattened<A: Owned, T: Owned>(
 
 // Puts a flattened arm in front of the statements that used to follow its branch.
 fn prepend_lifted<A: Owned, T: Owned>(edit rest: Rest<A, T>, take arm: Block<A, T>, ending: Jump?) {
+  proved require is_flat(arm), is_flat(rest.items())
+  claim is_flat(rest.items())
   claim same_before(rest.items(), old arm + old rest.items(), ending)
   claim adds_nothing(rest.items(), old arm + old rest.items())
   claim depth(rest.items()) <= max(depth(old arm), depth(old rest.items()))
@@ -91,6 +99,7 @@ fn prepend_lifted<A: Owned, T: Owned>(edit rest: Rest<A, T>, take arm: Block<A, 
 
   var left = arm
   while left.pop() is some(statement) {
+    invariant is_flat(left), is_flat(rest.items())
     invariant same_before(left + rest.items(), old arm + old rest.items(), ending)
     invariant adds_nothing(left + rest.items(), old arm + old rest.items())
     invariant max(depth(left), depth(rest.items())) <= max(depth(old arm), depth(old rest.items()))
@@ -110,6 +119,8 @@ fn prepend_branch<A: Owned, T: Owned>(
   take branch: Branch<A, T>,
   ending: Jump?,
 ) {
+  proved require is_flat(branch.block()), is_flat(rest.items())
+  claim is_flat(rest.items())
   claim same_before(rest.items(), (old branch).block() + old rest.items(), ending)
   claim adds_nothing(rest.items(), (old branch).block() + old rest.items())
   claim depth(rest.items()) <= max((old branch).depth(), depth(old rest.items()))
@@ -147,6 +158,8 @@ fn with_shallower_side<A: Owned, T: Owned>(
   edit rest: Rest<A, T>,
   ending: Jump?,
 ) -> Branch<A, T> {
+  proved require is_flat(guard.block()), is_flat(rest.items())
+  claim is_flat(result.block()), is_flat(rest.items())
   claim same_before(result.block() + rest.items(), (old guard).block() + old rest.items(), ending)
   claim adds_nothing(result.block() + rest.items(), (old guard).block() + old rest.items())
   claim max(result.depth(), depth(rest.items()))

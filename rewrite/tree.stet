@@ -1,6 +1,7 @@
 // The statement tree. A is the user's type of statement and T their type of test. Nothing in this
 // package looks inside either one, and neither needs to be copyable.
 
+import ./flatness { ends_in_exit, is_exit }
 import ./meaning { endless_loop, last_never_finishes, negation, never_finishes }
 import ./measures {
   depth, depth_of, has_one_exit, jumps, jumps_of, writes_result, writes_result_in,
@@ -89,6 +90,7 @@ pub fn Statement.breaks_or_continues(self) -> Bool {
 // which is enough once those that follow an exit have been dropped.
 internal fn can_finish<A: Owned, T: Owned>(block: [Statement<A, T>]) -> Bool {
   claim result or never_finishes(block)
+  claim result == not ends_in_exit(block)
 
   proof last_never_finishes(block)
   block.is_empty() or block[block.size - 1].can_finish()
@@ -96,6 +98,7 @@ internal fn can_finish<A: Owned, T: Owned>(block: [Statement<A, T>]) -> Bool {
 
 internal fn Statement.can_finish(self) -> Bool {
   claim result or never_finishes([self])
+  claim result == not is_exit(self)
 
   proof if self is :repeat(_, body) { endless_loop(body) }
   match self {
