@@ -2,7 +2,7 @@
 
 pub module
 
-import ./rewrite/flatness { is_flat }
+import ./rewrite/flatness { is_finished_body }
 import ./rewrite/guards
 import ./rewrite/loops { move_into_loops }
 import ./rewrite/meaning { behaves_alike }
@@ -30,7 +30,7 @@ OutsideLoop is Shown {
 pub fn flatten<A: Owned, T: Owned>(take body: Block<A, T>) -> Block<A, T> fails OutsideLoop {
   claim if succeeds { behaves_alike(result, old body) }
   claim if succeeds { adds_nothing(result, old body) }
-  claim if succeeds { is_flat(result) }
+  claim if succeeds { is_finished_body(result, :exit_function) }
   claim if succeeds { depth(result) <= depth(old body) }
   claim fails == not is_closed(old body)
   claim terminates

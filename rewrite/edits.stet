@@ -1,6 +1,6 @@
 // The small edits that the rewrites are made of.
 
-import ./flatness { ends_in_exit, is_flat, is_flat_statement }
+import ./flatness { ends_in_exit, is_flat, jump_at_start }
 import ./meaning { last_never_finishes, leads_to, never_finishes, same }
 import ./measures { depth, depth_of }
 import ./pieces { adds_nothing }
@@ -15,7 +15,6 @@ internal fn prepend<A: Owned, T: Owned>(edit rest: Rest<A, T>, take statement: S
   claim same(rest.items(), [old statement] + old rest.items())
   claim adds_nothing(rest.items(), [old statement] + old rest.items())
   claim depth(rest.items()) <= max(depth_of(old statement), depth(old rest.items()))
-  claim if is_flat_statement(old statement) and is_flat(old rest.items()) { is_flat(rest.items()) }
 
   if not statement.can_finish() { rest.clear() }
   rest.push_front(statement)
@@ -25,7 +24,12 @@ internal fn prepend_all<A: Owned, T: Owned>(edit rest: Rest<A, T>, take block: B
   claim same(rest.items(), old block + old rest.items())
   claim adds_nothing(rest.items(), old block + old rest.items())
   claim depth(rest.items()) <= max(depth(old block), depth(old rest.items()))
-  claim if is_flat(old block) and is_flat(old rest.items()) { is_flat(rest.items()) }
+  claim if is_flat(old block) {
+    identical(
+      rest.items(),
+      if ends_in_exit(old block) { old block } else { old block + old rest.items() },
+    )
+  }
 
   var left = block
   while left.pop() is some(statement) { prepend(edit rest, statement) }
@@ -44,6 +48,7 @@ internal fn can_finish_rest<A: Owned, T: Owned>(rest: Rest<A, T>) -> Bool {
 // for whatever follows the block.
 internal fn next_jump<A: Owned, T: Owned>(rest: Rest<A, T>, ending: Jump?) -> Jump? {
   claim leads_to(rest.items(), ending, result)
+  claim result == jump_at_start(rest.items(), ending)
 
   first = rest.first() else return ending
   if first is :jump(jump) { jump } else { none }

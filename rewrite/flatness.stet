@@ -1,7 +1,7 @@
 // What the claims mean by a flat body.
 
-import ./measures { jumps }
-import ./tree { Statement }
+import ./measures { depth, depth_of, jumps }
+import ./tree { Jump, Statement }
 
 // At any level, nothing follows an exit, no else is beside an exit or an empty arm, and no `if`
 // holds just another one that it could be merged with.
@@ -37,7 +37,107 @@ pub spec fn is_exit<A: Owned, T: Owned>(statement: Statement<A, T>) -> Bool {
   }
 }
 
+// The body of a function or a loop has nothing left to flatten. Its end amounts to the jump
+// `ending`.
+pub spec fn is_finished_body<A: Owned, T: Owned>(body: [Statement<A, T>], ending: Jump) -> Bool {
+  is_flat(body) and has_its_guards(body, ending) and not ends_in_jump(body, ending)
+}
+
+pub spec fn is_finished<A: Owned, T: Owned>(block: [Statement<A, T>], ending: Jump?) -> Bool {
+  is_flat(block) and has_its_guards(block, ending)
+}
+
+// Every branch that could be a guard is one, and has the shallower side in it where there's a
+// choice.
+pub spec fn has_its_guards<A: Owned, T: Owned>(block: [Statement<A, T>], ending: Jump?) -> Bool {
+  if block.size == 0 { return true }
+  is_settled(block[0], jump_at_start(block[1..], ending))
+    and not could_swap(block[0], block[1..], ending)
+    and has_its_guards(block[1..], ending)
+}
+
+// `next` is the jump that comes straight after the statement, if there is one.
+pub spec fn is_settled<A: Owned, T: Owned>(statement: Statement<A, T>, next: Jump?) -> Bool {
+  match statement {
+    :branch(_, then, otherwise) => {
+      is_slight = max(then.size, otherwise.size) <= 1 and max(depth(then), depth(otherwise)) == 0
+      has_its_guards(then, next)
+        and has_its_guards(otherwise, next)
+        and (next is none or ends_in_exit(then) or is_slight)
+    }
+    :repeat(_, body) =>
+      has_its_guards(body, :next_iteration) and not ends_in_jump(body, :next_iteration)
+    :set_result(_) => next != :exit_function
+    else => true
+  }
+}
+
+pub spec fn could_swap<A: Owned, T: Owned>(
+  statement: Statement<A, T>,
+  rest: [Statement<A, T>],
+  ending: Jump?,
+) -> Bool {
+  statement is :branch(_, then, [])
+    and ends_in_exit(then)
+    and depth(then) > depth(rest)
+    and (ending is not none or ends_in_exit(rest))
+}
+
+pub spec fn jump_at_start<A: Owned, T: Owned>(block: [Statement<A, T>], ending: Jump?) -> Jump? {
+  if block.size == 0 { return ending }
+  if block[0] is :jump(jump) { jump } else { none }
+}
+
+spec fn ends_in_jump<A: Owned, T: Owned>(block: [Statement<A, T>], jump: Jump) -> Bool {
+  block.size > 0 and block[block.size - 1] is :jump(last) and last == jump
+}
+
 pub proof fn flat_in_parts<A: Owned, T: Owned>(a: [Statement<A, T>], b: [Statement<A, T>]) {
   about is_flat(a + b)
   claim is_flat(a + b) == (is_flat(a) and is_flat(b) and (b.size == 0 or not ends_in_exit(a)))
+}
+
+pub proof fn exit_hides_ending<A: Owned, T: Owned>(block: [Statement<A, T>], a: Jump?, b: Jump?) {
+  claim if is_finished(block, a) and ends_in_exit(block) { has_its_guards(block, b) }
+
+  if block.size > 1 { exit_hides_ending(block[1..], a, b) }
+}
+
+pub proof fn ending_may_be_written<A: Owned, T: Owned>(
+  block: [Statement<A, T>],
+  jump: Jump,
+  ending: Jump?,
+) {
+  claim has_its_guards(block + [:jump(jump)], ending) == has_its_guards(block, jump)
+
+  if block.size > 0 {
+    prove identical((block + [:jump(jump)])[1..], block[1..] + [:jump(jump)])
+    ending_may_be_written(block[1..], jump, ending)
+  }
+}
+
+// An arm that goes on to statements with no exit is no better off for being put in front of them.
+pub proof fn no_exit_is_gained<A: Owned, T: Owned>(
+  arm: [Statement<A, T>],
+  rest: [Statement<A, T>],
+) {
+  claim if has_its_guards(arm, none) and is_finished(rest, none) and not ends_in_exit(rest) {
+    has_its_guards(arm + rest, none)
+  }
+
+  if arm.size > 0 {
+    prove identical((arm + rest)[1..], arm[1..] + rest)
+    no_exit_is_gained(arm[1..], rest)
+  }
+}
+
+pub proof fn all_are_settled<A: Owned, T: Owned>(block: [Statement<A, T>]) {
+  require is_finished(block, none), not ends_in_exit(block)
+  claim every statement in block { is_settled(statement, none) and not is_exit(statement) }
+
+  if block.size > 0 { all_are_settled(block[1..]) }
+}
+
+pub proof fn deepest_statement<A: Owned, T: Owned>(block: [Statement<A, T>]) {
+  claim every statement in block { depth_of(statement) <= depth(block) }
 }

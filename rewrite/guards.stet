@@ -1,7 +1,10 @@
 // Rewrites a body toward guard clauses.
 
 import ./edits { Branch, Rest, can_finish_rest, next_jump, prepend, prepend_all }
-import ./flatness { is_flat }
+import ./flatness {
+  all_are_settled, deepest_statement, ending_may_be_written, ends_in_exit, exit_hides_ending,
+  is_exit, is_finished, is_finished_body, is_flat, is_settled, jump_at_start, no_exit_is_gained,
+}
 import ./meaning { same, same_before, same_loops }
 import ./measures { depth, depth_is_below, depth_of }
 import ./pieces { adds_nothing }
@@ -12,7 +15,7 @@ pub fn flatten_body<A: Owned, T: Owned>(take body: Block<A, T>, ending: Jump) ->
   claim same_before(result, old body, ending)
   claim adds_nothing(result, old body)
   claim depth(result) <= depth(old body)
-  claim is_flat(result)
+  claim is_finished_body(result, ending)
 
   // allow(deep-input): it goes only as deep as the caller's tree, and any limit would be made up.
   var flat = flatten_block(body, ending)
@@ -20,6 +23,7 @@ pub fn flatten_body<A: Owned, T: Owned>(take body: Block<A, T>, ending: Jump) ->
     spec whole = flat
     _ = flat.pop()
     prove identical(whole, flat + [:jump(ending)])
+    proof ending_may_be_written(flat, ending, ending)
   }
 
   flat
@@ -31,14 +35,14 @@ fn flatten_block<A: Owned, T: Owned>(take block: Block<A, T>, ending: Jump?) -> 
   claim same_before(result, old block, ending)
   claim adds_nothing(result, old block)
   claim depth(result) <= depth(old block)
-  claim is_flat(result)
+  claim is_finished(result, ending)
 
   var left = block, rest = Rest<A, T>()
   while left.pop() is some(statement) {
     invariant same_before(left + rest.items(), old block, ending)
     invariant adds_nothing(left + rest.items(), old block)
     invariant max(depth(left), depth(rest.items())) <= depth(old block)
-    invariant is_flat(rest.items())
+    invariant is_finished(rest.items(), ending)
 
     prove same_before(left + ([statement] + rest.items()), old block, ending)
     prove adds_nothing(left + ([statement] + rest.items()), old block)
@@ -53,8 +57,8 @@ fn prepend_flattened<A: Owned, T: Owned>(
   take statement: Statement<A, T>,
   ending: Jump?,
 ) {
-  proved require is_flat(rest.items())
-  claim is_flat(rest.items())
+  proved require is_finished(rest.items(), ending)
+  claim is_finished(rest.items(), ending)
   claim same_before(rest.items(), [old statement] + old rest.items(), ending)
   claim adds_nothing(rest.items(), [old statement] + old rest.items())
   claim depth(rest.items()) <= max(depth_of(old statement), depth(old rest.items()))
@@ -68,10 +72,7 @@ fn prepend_flattened<A: Owned, T: Owned>(
         otherwise: flatten_block(otherwise, next),
       }
 
-      ready = with_exit(branch.without_empty_then().merged(), next)
-      (guard, moved) = ready.without_else_after_exit()
-      prepend_lifted(edit rest, moved, ending)
-      prepend_branch(edit rest, guard, ending)
+      prepend_as_guard(edit rest, branch, ending)
     }
     :repeat(header, body) => {
       spec written = body
@@ -84,10 +85,55 @@ fn prepend_flattened<A: Owned, T: Owned>(
   }
 }
 
+fn prepend_as_guard<A: Owned, T: Owned>(
+  edit rest: Rest<A, T>,
+  take branch: Branch<A, T>,
+  ending: Jump?,
+) {
+  proved require is_finished(branch.then, jump_at_start(rest.items(), ending))
+  proved require is_finished(branch.otherwise, jump_at_start(rest.items(), ending))
+  proved require is_finished(rest.items(), ending)
+  claim is_finished(rest.items(), ending)
+  claim same_before(rest.items(), (old branch).block() + old rest.items(), ending)
+  claim adds_nothing(rest.items(), (old branch).block() + old rest.items())
+  claim depth(rest.items()) <= max((old branch).depth(), depth(old rest.items()))
+
+  next = next_jump(rest, ending)
+  (guard, moved) = as_guard(branch, next)
+  prove same_before(
+    guard.block() + (moved + rest.items()),
+    (old branch).block() + rest.items(),
+    ending,
+  )
+  prepend_lifted(edit rest, moved, ending)
+  prove same_before(guard.block() + rest.items(), (old branch).block() + old rest.items(), ending)
+  proof exit_hides_ending(guard.then, next, jump_at_start(rest.items(), ending))
+  prepend_branch(edit rest, guard, ending)
+}
+
+// Makes a guard of a branch whose arms are flattened, if it can be one. This also returns the arm
+// that then belongs after it.
+fn as_guard<A: Owned, T: Owned>(
+  take branch: Branch<A, T>,
+  next: Jump?,
+) -> (Branch<A, T>, Block<A, T>) {
+  proved require is_finished(branch.then, next), is_finished(branch.otherwise, next)
+  claim same_before(result.0.block() + result.1, (old branch).block(), next)
+  claim adds_nothing(result.0.block() + result.1, (old branch).block())
+  claim max(result.0.depth(), depth(result.1)) <= (old branch).depth()
+  claim is_flat(result.0.block()),
+    is_settled(result.0.block()[0], next),
+    is_finished(result.1, next)
+  claim result.1.is_empty() or ends_in_exit(result.0.then)
+
+  with_exit(branch.without_empty_then().merged(), next).without_else_after_exit()
+}
+
 // Puts a flattened arm in front of the statements that used to follow its branch.
 fn prepend_lifted<A: Owned, T: Owned>(edit rest: Rest<A, T>, take arm: Block<A, T>, ending: Jump?) {
-  proved require is_flat(arm), is_flat(rest.items())
-  claim is_flat(rest.items())
+  proved require is_finished(arm, jump_at_start(rest.items(), ending)),
+    is_finished(rest.items(), ending)
+  claim is_finished(rest.items(), ending)
   claim same_before(rest.items(), old arm + old rest.items(), ending)
   claim adds_nothing(rest.items(), old arm + old rest.items())
   claim depth(rest.items()) <= max(depth(old arm), depth(old rest.items()))
@@ -95,11 +141,23 @@ fn prepend_lifted<A: Owned, T: Owned>(edit rest: Rest<A, T>, take arm: Block<A, 
   // A guard can only change places with what follows it if that leads to an exit. So the arm's
   // guards get a second look if they've just gained one, which happens to each at most once.
   had_exit = arm.is_empty() or not can_finish(arm) or next_jump(rest, ending) is not none
-  if had_exit or (ending is none and can_finish_rest(rest)) { return prepend_all(edit rest, arm) }
+  if had_exit or (ending is none and can_finish_rest(rest)) {
+    proof exit_hides_ending(arm, jump_at_start(rest.items(), ending), ending)
+    proof if jump_at_start(rest.items(), ending) is some(jump) {
+      ending_may_be_written(arm, jump, ending)
+    }
+
+    proof no_exit_is_gained(arm, rest.items())
+    return prepend_all(edit rest, arm)
+  }
+
+  proof all_are_settled(arm)
 
   var left = arm
   while left.pop() is some(statement) {
-    invariant is_flat(left), is_flat(rest.items())
+    invariant every earlier in left { is_settled(earlier, none) and not is_exit(earlier) }
+    invariant jump_at_start(rest.items(), ending) is none
+    invariant is_flat(left), is_finished(rest.items(), ending)
     invariant same_before(left + rest.items(), old arm + old rest.items(), ending)
     invariant adds_nothing(left + rest.items(), old arm + old rest.items())
     invariant max(depth(left), depth(rest.items())) <= max(depth(old arm), depth(old rest.items()))
@@ -119,8 +177,10 @@ fn prepend_branch<A: Owned, T: Owned>(
   take branch: Branch<A, T>,
   ending: Jump?,
 ) {
-  proved require is_flat(branch.block()), is_flat(rest.items())
-  claim is_flat(rest.items())
+  proved require is_settled(branch.block()[0], jump_at_start(rest.items(), ending))
+  proved require is_flat(branch.block()), is_finished(rest.items(), ending)
+  claim is_finished(rest.items(), ending)
+  claim jump_at_start(rest.items(), ending) is none
   claim same_before(rest.items(), (old branch).block() + old rest.items(), ending)
   claim adds_nothing(rest.items(), (old branch).block() + old rest.items())
   claim depth(rest.items()) <= max((old branch).depth(), depth(old rest.items()))
@@ -147,6 +207,7 @@ fn with_exit<A: Owned, T: Owned>(take branch: Branch<A, T>, next: Jump?) -> Bran
 
   jump = next else return branch
   var guard = lighter_first(branch)
+  proof ending_may_be_written(guard.then, jump, next)
   guard.then.push(:jump(jump))
   guard
 }
@@ -158,8 +219,9 @@ fn with_shallower_side<A: Owned, T: Owned>(
   edit rest: Rest<A, T>,
   ending: Jump?,
 ) -> Branch<A, T> {
-  proved require is_flat(guard.block()), is_flat(rest.items())
-  claim is_flat(result.block()), is_flat(rest.items())
+  proved require is_settled(guard.block()[0], jump_at_start(rest.items(), ending))
+  proved require is_flat(guard.block()), is_finished(rest.items(), ending)
+  claim is_finished(result.block() + rest.items(), ending)
   claim same_before(result.block() + rest.items(), (old guard).block() + old rest.items(), ending)
   claim adds_nothing(result.block() + rest.items(), (old guard).block() + old rest.items())
   claim max(result.depth(), depth(rest.items()))
@@ -168,15 +230,19 @@ fn with_shallower_side<A: Owned, T: Owned>(
   if can_finish(guard.then) or not guard.otherwise.is_empty() { return guard }
 
   levels = nesting(guard.then)
+  proof deepest_statement(rest.items())
   if levels == 0 or rest.any(statement => statement.nesting() >= levels) { return guard }
 
   proof depth_is_below(rest.items(), levels)
   if can_finish_rest(rest) {
     jump = ending else return guard
+    proof ending_may_be_written(rest.items(), jump, ending)
     rest.push_back(:jump(jump))
   }
 
   prove adds_nothing(rest.items(), old rest.items())
+  proof exit_hides_ending(guard.then, jump_at_start(old rest.items(), ending), ending)
+  proof exit_hides_ending(rest.items(), ending, jump_at_start(guard.then, ending))
   Branch { condition, then, .. } = take guard
   shallow = replace(edit rest, Deque.of(then))
   Branch { condition: condition.opposite(), then: shallow.into_list(), otherwise: [] }
