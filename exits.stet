@@ -31,6 +31,7 @@ pub fn flatten<A: Owned, T: Owned>(take body: Block<A, T>) -> Block<A, T> fails 
   claim if succeeds { behaves_alike(result, old body) }
   claim if succeeds { adds_nothing(result, old body) }
   claim if succeeds { is_finished_body(result, :exit_function) }
+  claim if succeeds and is_finished_body(old body, :exit_function) { identical(result, old body) }
   claim if succeeds { depth(result) <= depth(old body) }
   claim fails == not is_closed(old body)
   claim terminates

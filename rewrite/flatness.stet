@@ -131,6 +131,19 @@ pub proof fn no_exit_is_gained<A: Owned, T: Owned>(
   }
 }
 
+pub proof fn guards_in_parts<A: Owned, T: Owned>(
+  a: [Statement<A, T>],
+  b: [Statement<A, T>],
+  ending: Jump?,
+) {
+  claim if has_its_guards(a + b, ending) { has_its_guards(b, ending) }
+
+  if a.size > 0 {
+    prove identical((a + b)[1..], a[1..] + b)
+    guards_in_parts(a[1..], b, ending)
+  }
+}
+
 pub proof fn all_are_settled<A: Owned, T: Owned>(block: [Statement<A, T>]) {
   require is_finished(block, none), not ends_in_exit(block)
   claim every statement in block { is_settled(statement, none) and not is_exit(statement) }

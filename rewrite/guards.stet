@@ -3,7 +3,8 @@
 import ./edits { Branch, Rest, can_finish_rest, next_jump, prepend, prepend_all }
 import ./flatness {
   all_are_settled, deepest_statement, ending_may_be_written, ends_in_exit, exit_hides_ending,
-  is_exit, is_finished, is_finished_body, is_flat, is_settled, jump_at_start, no_exit_is_gained,
+  guards_in_parts, is_exit, is_finished, is_finished_body, is_flat, is_settled, jump_at_start,
+  no_exit_is_gained,
 }
 import ./meaning { same, same_before, same_loops }
 import ./measures { depth, depth_is_below, depth_of }
@@ -16,6 +17,7 @@ pub fn flatten_body<A: Owned, T: Owned>(take body: Block<A, T>, ending: Jump) ->
   claim adds_nothing(result, old body)
   claim depth(result) <= depth(old body)
   claim is_finished_body(result, ending)
+  claim if is_finished_body(old body, ending) { identical(result, old body) }
 
   // allow(deep-input): it goes only as deep as the caller's tree, and any limit would be made up.
   var flat = flatten_block(body, ending)
@@ -36,6 +38,7 @@ fn flatten_block<A: Owned, T: Owned>(take block: Block<A, T>, ending: Jump?) -> 
   claim adds_nothing(result, old block)
   claim depth(result) <= depth(old block)
   claim is_finished(result, ending)
+  claim if is_finished(old block, ending) { identical(result, old block) }
 
   var left = block, rest = Rest<A, T>()
   while left.pop() is some(statement) {
@@ -43,7 +46,13 @@ fn flatten_block<A: Owned, T: Owned>(take block: Block<A, T>, ending: Jump?) -> 
     invariant adds_nothing(left + rest.items(), old block)
     invariant max(depth(left), depth(rest.items())) <= depth(old block)
     invariant is_finished(rest.items(), ending)
+    invariant if is_finished(old block, ending) { identical(left + rest.items(), old block) }
 
+    prove if is_finished(old block, ending) {
+      identical(left + ([statement] + rest.items()), old block)
+    }
+
+    proof guards_in_parts(left, [statement] + rest.items(), ending)
     prove same_before(left + ([statement] + rest.items()), old block, ending)
     prove adds_nothing(left + ([statement] + rest.items()), old block)
     prepend_flattened(edit rest, statement, ending)
@@ -59,6 +68,10 @@ fn prepend_flattened<A: Owned, T: Owned>(
 ) {
   proved require is_finished(rest.items(), ending)
   claim is_finished(rest.items(), ending)
+  claim if is_finished([old statement] + old rest.items(), ending) {
+    identical(rest.items(), [old statement] + old rest.items())
+  }
+
   claim same_before(rest.items(), [old statement] + old rest.items(), ending)
   claim adds_nothing(rest.items(), [old statement] + old rest.items())
   claim depth(rest.items()) <= max(depth_of(old statement), depth(old rest.items()))
@@ -94,6 +107,10 @@ fn prepend_as_guard<A: Owned, T: Owned>(
   proved require is_finished(branch.otherwise, jump_at_start(rest.items(), ending))
   proved require is_finished(rest.items(), ending)
   claim is_finished(rest.items(), ending)
+  claim if is_finished((old branch).block() + old rest.items(), ending) {
+    identical(rest.items(), (old branch).block() + old rest.items())
+  }
+
   claim same_before(rest.items(), (old branch).block() + old rest.items(), ending)
   claim adds_nothing(rest.items(), (old branch).block() + old rest.items())
   claim depth(rest.items()) <= max((old branch).depth(), depth(old rest.items()))
@@ -124,6 +141,10 @@ fn as_guard<A: Owned, T: Owned>(
   claim is_flat(result.0.block()),
     is_settled(result.0.block()[0], next),
     is_finished(result.1, next)
+  claim if is_flat((old branch).block()) and is_settled((old branch).block()[0], next) {
+    identical(result.0, old branch) and result.1.is_empty()
+  }
+
   claim result.1.is_empty() or ends_in_exit(result.0.then)
 
   with_exit(branch.without_empty_then().merged(), next).without_else_after_exit()
@@ -134,6 +155,7 @@ fn prepend_lifted<A: Owned, T: Owned>(edit rest: Rest<A, T>, take arm: Block<A, 
   proved require is_finished(arm, jump_at_start(rest.items(), ending)),
     is_finished(rest.items(), ending)
   claim is_finished(rest.items(), ending)
+  claim if (old arm).is_empty() { identical(rest.items(), old rest.items()) }
   claim same_before(rest.items(), old arm + old rest.items(), ending)
   claim adds_nothing(rest.items(), old arm + old rest.items())
   claim depth(rest.items()) <= max(depth(old arm), depth(old rest.items()))
@@ -181,6 +203,10 @@ fn prepend_branch<A: Owned, T: Owned>(
   proved require is_flat(branch.block()), is_finished(rest.items(), ending)
   claim is_finished(rest.items(), ending)
   claim jump_at_start(rest.items(), ending) is none
+  claim if is_finished((old branch).block() + old rest.items(), ending) {
+    identical(rest.items(), (old branch).block() + old rest.items())
+  }
+
   claim same_before(rest.items(), (old branch).block() + old rest.items(), ending)
   claim adds_nothing(rest.items(), (old branch).block() + old rest.items())
   claim depth(rest.items()) <= max((old branch).depth(), depth(old rest.items()))
@@ -222,6 +248,10 @@ fn with_shallower_side<A: Owned, T: Owned>(
   proved require is_settled(guard.block()[0], jump_at_start(rest.items(), ending))
   proved require is_flat(guard.block()), is_finished(rest.items(), ending)
   claim is_finished(result.block() + rest.items(), ending)
+  claim if is_finished((old guard).block() + old rest.items(), ending) {
+    identical(result, old guard) and identical(rest.items(), old rest.items())
+  }
+
   claim same_before(result.block() + rest.items(), (old guard).block() + old rest.items(), ending)
   claim adds_nothing(result.block() + rest.items(), (old guard).block() + old rest.items())
   claim max(result.depth(), depth(rest.items()))
