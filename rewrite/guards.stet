@@ -6,17 +6,41 @@ import ./flatness {
   guards_in_parts, is_exit, is_finished, is_finished_body, is_flat, is_settled, jump_at_start,
   no_exit_is_gained,
 }
-import ./meaning { same, same_before, same_loops }
-import ./measures { depth, depth_is_below, depth_of }
+import ./meaning { same_before, same_loops }
+import ./measures { depth, depth_is_below }
 import ./pieces { adds_nothing }
 import ./tree { Block, Jump, Statement, can_finish, nesting }
 
+// `block` can take the place of `source`, and is no worse in any way that the package promises.
+spec fn refines<A: Owned, T: Owned>(
+  block: [Statement<A, T>],
+  source: [Statement<A, T>],
+  ending: Jump?,
+) -> Bool {
+  same_before(block, source, ending)
+    and adds_nothing(block, source)
+    and depth(block) <= depth(source)
+}
+
+// It also has nothing left to flatten, and only differs from `source` if that had.
+spec fn is_flattening<A: Owned, T: Owned>(
+  block: [Statement<A, T>],
+  source: [Statement<A, T>],
+  ending: Jump?,
+) -> Bool {
+  refines(block, source, ending)
+    and is_finished(block, ending)
+    and (not is_finished(source, ending) or identical(block, source))
+}
+
+// All that may be left to do is to swap the branch with what follows it.
+spec fn is_ready<A: Owned, T: Owned>(branch: Branch<A, T>, next: Jump?) -> Bool {
+  is_flat(branch.block()) and is_settled(branch.block()[0], next)
+}
+
 // Flattens the body of a function or a loop. Reaching its end is the same as making `ending`.
 pub fn flatten_body<A: Owned, T: Owned>(take body: Block<A, T>, ending: Jump) -> Block<A, T> {
-  claim same_before(result, old body, ending)
-  claim adds_nothing(result, old body)
-  claim depth(result) <= depth(old body)
-  claim is_finished_body(result, ending)
+  claim refines(result, old body, ending), is_finished_body(result, ending)
   claim if is_finished_body(old body, ending) { identical(result, old body) }
 
   // allow(deep-input): it goes only as deep as the caller's tree, and any limit would be made up.
@@ -34,18 +58,11 @@ pub fn flatten_body<A: Owned, T: Owned>(take body: Block<A, T>, ending: Jump) ->
 // `ending` is none if other statements follow the block, so that no jump can stand for its end.
 fn flatten_block<A: Owned, T: Owned>(take block: Block<A, T>, ending: Jump?) -> Block<A, T> {
   claim terminates
-  claim same_before(result, old block, ending)
-  claim adds_nothing(result, old block)
-  claim depth(result) <= depth(old block)
-  claim is_finished(result, ending)
-  claim if is_finished(old block, ending) { identical(result, old block) }
+  claim is_flattening(result, old block, ending)
 
   var left = block, rest = Rest<A, T>()
   while left.pop() is some(statement) {
-    invariant same_before(left + rest.items(), old block, ending)
-    invariant adds_nothing(left + rest.items(), old block)
-    invariant max(depth(left), depth(rest.items())) <= depth(old block)
-    invariant is_finished(rest.items(), ending)
+    invariant refines(left + rest.items(), old block, ending), is_finished(rest.items(), ending)
     invariant if is_finished(old block, ending) { identical(left + rest.items(), old block) }
 
     prove if is_finished(old block, ending) {
@@ -53,8 +70,7 @@ fn flatten_block<A: Owned, T: Owned>(take block: Block<A, T>, ending: Jump?) -> 
     }
 
     proof guards_in_parts(left, [statement] + rest.items(), ending)
-    prove same_before(left + ([statement] + rest.items()), old block, ending)
-    prove adds_nothing(left + ([statement] + rest.items()), old block)
+    prove refines(left + ([statement] + rest.items()), old block, ending)
     prepend_flattened(edit rest, statement, ending)
   }
 
@@ -67,14 +83,7 @@ fn prepend_flattened<A: Owned, T: Owned>(
   ending: Jump?,
 ) {
   proved require is_finished(rest.items(), ending)
-  claim is_finished(rest.items(), ending)
-  claim if is_finished([old statement] + old rest.items(), ending) {
-    identical(rest.items(), [old statement] + old rest.items())
-  }
-
-  claim same_before(rest.items(), [old statement] + old rest.items(), ending)
-  claim adds_nothing(rest.items(), [old statement] + old rest.items())
-  claim depth(rest.items()) <= max(depth_of(old statement), depth(old rest.items()))
+  claim is_flattening(rest.items(), [old statement] + old rest.items(), ending)
 
   next = next_jump(rest, ending)
   match take statement {
@@ -106,14 +115,7 @@ fn prepend_as_guard<A: Owned, T: Owned>(
   proved require is_finished(branch.then, jump_at_start(rest.items(), ending))
   proved require is_finished(branch.otherwise, jump_at_start(rest.items(), ending))
   proved require is_finished(rest.items(), ending)
-  claim is_finished(rest.items(), ending)
-  claim if is_finished((old branch).block() + old rest.items(), ending) {
-    identical(rest.items(), (old branch).block() + old rest.items())
-  }
-
-  claim same_before(rest.items(), (old branch).block() + old rest.items(), ending)
-  claim adds_nothing(rest.items(), (old branch).block() + old rest.items())
-  claim depth(rest.items()) <= max((old branch).depth(), depth(old rest.items()))
+  claim is_flattening(rest.items(), (old branch).block() + old rest.items(), ending)
 
   next = next_jump(rest, ending)
   (guard, moved) = as_guard(branch, next)
@@ -135,30 +137,26 @@ fn as_guard<A: Owned, T: Owned>(
   next: Jump?,
 ) -> (Branch<A, T>, Block<A, T>) {
   proved require is_finished(branch.then, next), is_finished(branch.otherwise, next)
-  claim same_before(result.0.block() + result.1, (old branch).block(), next)
-  claim adds_nothing(result.0.block() + result.1, (old branch).block())
-  claim max(result.0.depth(), depth(result.1)) <= (old branch).depth()
-  claim is_flat(result.0.block()),
-    is_settled(result.0.block()[0], next),
-    is_finished(result.1, next)
-  claim if is_flat((old branch).block()) and is_settled((old branch).block()[0], next) {
-    identical(result.0, old branch) and result.1.is_empty()
-  }
-
+  claim refines(result.0.block() + result.1, (old branch).block(), next)
+  claim is_ready(result.0, next), is_finished(result.1, next)
   claim result.1.is_empty() or ends_in_exit(result.0.then)
+  claim if is_ready(old branch, next) { identical(result.0, old branch) and result.1.is_empty() }
 
-  with_exit(branch.without_empty_then().merged(), next).without_else_after_exit()
+  merged = branch.without_empty_then().merged()
+
+  // These steps only make the proof quicker.
+  prove is_finished(merged.then, next), is_finished(merged.otherwise, next)
+  ready = with_exit(merged, next)
+  prove is_finished(ready.then, next), is_finished(ready.otherwise, next)
+  ready.without_else_after_exit()
 }
 
 // Puts a flattened arm in front of the statements that used to follow its branch.
 fn prepend_lifted<A: Owned, T: Owned>(edit rest: Rest<A, T>, take arm: Block<A, T>, ending: Jump?) {
-  proved require is_finished(arm, jump_at_start(rest.items(), ending)),
-    is_finished(rest.items(), ending)
-  claim is_finished(rest.items(), ending)
+  proved require is_finished(arm, jump_at_start(rest.items(), ending))
+  proved require is_finished(rest.items(), ending)
+  claim refines(rest.items(), old arm + old rest.items(), ending), is_finished(rest.items(), ending)
   claim if (old arm).is_empty() { identical(rest.items(), old rest.items()) }
-  claim same_before(rest.items(), old arm + old rest.items(), ending)
-  claim adds_nothing(rest.items(), old arm + old rest.items())
-  claim depth(rest.items()) <= max(depth(old arm), depth(old rest.items()))
 
   // A guard can only change places with what follows it if that leads to an exit. So the arm's
   // guards get a second look if they've just gained one, which happens to each at most once.
@@ -180,12 +178,9 @@ fn prepend_lifted<A: Owned, T: Owned>(edit rest: Rest<A, T>, take arm: Block<A, 
     invariant every earlier in left { is_settled(earlier, none) and not is_exit(earlier) }
     invariant jump_at_start(rest.items(), ending) is none
     invariant is_flat(left), is_finished(rest.items(), ending)
-    invariant same_before(left + rest.items(), old arm + old rest.items(), ending)
-    invariant adds_nothing(left + rest.items(), old arm + old rest.items())
-    invariant max(depth(left), depth(rest.items())) <= max(depth(old arm), depth(old rest.items()))
+    invariant refines(left + rest.items(), old arm + old rest.items(), ending)
 
-    prove same_before(left + ([statement] + rest.items()), old arm + old rest.items(), ending)
-    prove adds_nothing(left + ([statement] + rest.items()), old arm + old rest.items())
+    prove refines(left + ([statement] + rest.items()), old arm + old rest.items(), ending)
     match take statement {
       :branch(condition, then, otherwise) =>
         prepend_branch(edit rest, Branch { condition, then, otherwise }, ending)
@@ -199,17 +194,10 @@ fn prepend_branch<A: Owned, T: Owned>(
   take branch: Branch<A, T>,
   ending: Jump?,
 ) {
-  proved require is_settled(branch.block()[0], jump_at_start(rest.items(), ending))
-  proved require is_flat(branch.block()), is_finished(rest.items(), ending)
-  claim is_finished(rest.items(), ending)
+  proved require is_ready(branch, jump_at_start(rest.items(), ending))
+  proved require is_finished(rest.items(), ending)
+  claim is_flattening(rest.items(), (old branch).block() + old rest.items(), ending)
   claim jump_at_start(rest.items(), ending) is none
-  claim if is_finished((old branch).block() + old rest.items(), ending) {
-    identical(rest.items(), (old branch).block() + old rest.items())
-  }
-
-  claim same_before(rest.items(), (old branch).block() + old rest.items(), ending)
-  claim adds_nothing(rest.items(), (old branch).block() + old rest.items())
-  claim depth(rest.items()) <= max((old branch).depth(), depth(old rest.items()))
 
   shallow = with_shallower_side(branch, edit rest, ending)
   rest.push_front(shallow.into_statement())
@@ -218,9 +206,7 @@ fn prepend_branch<A: Owned, T: Owned>(
 // Chooses the arm that will be the guard, which is the lighter one if either could be. If neither
 // arm exits but both lead straight to the jump `next`, the lighter one makes that jump itself.
 fn with_exit<A: Owned, T: Owned>(take branch: Branch<A, T>, next: Jump?) -> Branch<A, T> {
-  claim same_before(result.block(), (old branch).block(), next)
-  claim adds_nothing(result.block(), (old branch).block())
-  claim result.depth() <= (old branch).depth()
+  claim refines(result.block(), (old branch).block(), next)
 
   if not can_finish(branch.then) and not can_finish(branch.otherwise) {
     return lighter_first(branch)
@@ -245,17 +231,9 @@ fn with_shallower_side<A: Owned, T: Owned>(
   edit rest: Rest<A, T>,
   ending: Jump?,
 ) -> Branch<A, T> {
-  proved require is_settled(guard.block()[0], jump_at_start(rest.items(), ending))
-  proved require is_flat(guard.block()), is_finished(rest.items(), ending)
-  claim is_finished(result.block() + rest.items(), ending)
-  claim if is_finished((old guard).block() + old rest.items(), ending) {
-    identical(result, old guard) and identical(rest.items(), old rest.items())
-  }
-
-  claim same_before(result.block() + rest.items(), (old guard).block() + old rest.items(), ending)
-  claim adds_nothing(result.block() + rest.items(), (old guard).block() + old rest.items())
-  claim max(result.depth(), depth(rest.items()))
-    <= max((old guard).depth(), depth(old rest.items()))
+  proved require is_ready(guard, jump_at_start(rest.items(), ending))
+  proved require is_finished(rest.items(), ending)
+  claim is_flattening(result.block() + rest.items(), (old guard).block() + old rest.items(), ending)
 
   if can_finish(guard.then) or not guard.otherwise.is_empty() { return guard }
 
