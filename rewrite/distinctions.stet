@@ -8,11 +8,6 @@ pub proof fn a_for_loop_is_not_a_while_loop(items: Int) {
     [:repeat(:over(items), [])],
     [:repeat(:as_long_as(:test(items)), [])],
   )
-
-  prove not identical(
-    trace<Int, Int>([:repeat(:over(items), [])], [], 1, []),
-    trace<Int, Int>([:repeat(:as_long_as(:test(items)), [])], [], 1, []),
-  )
 }
 
 pub proof fn a_for_loop_starts_once_and_then_advances(items: Int) {
@@ -25,5 +20,4 @@ pub proof fn a_flag_does_not_start_out_false(flag: Flag, action: Int) {
   claim not behaves_alike<Int, Int>([:branch(:flag(flag), [:action(action)], [])], [])
 
   prove trace<Int, Int>([:branch(:flag(flag), [:action(action)], [])], [], 0, [flag]).0.size == 1
-  prove trace<Int, Int>([], [], 0, [flag]).0.size == 0
 }

@@ -20,10 +20,7 @@ pub proof fn ending_may_be_written<A: Owned, T: Owned>(
 ) {
   claim has_its_guards(block + [:jump(jump)], ending) == has_its_guards(block, jump)
 
-  if block.size > 0 {
-    prove identical((block + [:jump(jump)])[1..], block[1..] + [:jump(jump)])
-    ending_may_be_written(block[1..], jump, ending)
-  }
+  if block.size > 0 { ending_may_be_written(block[1..], jump, ending) }
 }
 
 // An arm that goes on to statements with no exit is no better off for being put in front of them.
@@ -35,10 +32,7 @@ pub proof fn no_exit_is_gained<A: Owned, T: Owned>(
     has_its_guards(arm + rest, none)
   }
 
-  if arm.size > 0 {
-    prove identical((arm + rest)[1..], arm[1..] + rest)
-    no_exit_is_gained(arm[1..], rest)
-  }
+  if arm.size > 0 { no_exit_is_gained(arm[1..], rest) }
 }
 
 pub proof fn guards_in_parts<A: Owned, T: Owned>(
@@ -48,10 +42,7 @@ pub proof fn guards_in_parts<A: Owned, T: Owned>(
 ) {
   claim if has_its_guards(a + b, ending) { has_its_guards(b, ending) }
 
-  if a.size > 0 {
-    prove identical((a + b)[1..], a[1..] + b)
-    guards_in_parts(a[1..], b, ending)
-  }
+  if a.size > 0 { guards_in_parts(a[1..], b, ending) }
 }
 
 pub proof fn all_are_settled<A: Owned, T: Owned>(block: [Statement<A, T>]) {

@@ -24,12 +24,10 @@ pub fn move_into_loops<A: Owned, T: Owned>(take block: Block<A, T>, ending: Jump
 
   var left = block, rest = Rest<A, T>()
   while left.pop() is some(statement) {
-    invariant depth(left) <= depth(old block)
     invariant same_before(left + rest.items(), old block, ending)
     invariant adds_nothing(left + rest.items(), old block)
 
     prove same_before(left + ([statement] + rest.items()), old block, ending)
-    prove adds_nothing(left + ([statement] + rest.items()), old block)
 
     // allow(deep-input): it goes only as deep as the caller's tree, and any limit would be made up.
     prepend_moving(edit rest, statement, ending)

@@ -136,6 +136,8 @@ pub proof fn flag_may_start_raised<A: Owned, T: Owned>(
   } by {
     prove is_ready(machine.without(place.flag), place.flag)
     run_ignores_flag(body, machine, place.flag)
+
+    // Here nothing clears the flag, but nothing reads it either.
     if not has_flag(lowered, place.flag) { run_ignores_flag(lowered, machine, place.flag) }
   }
 }

@@ -21,7 +21,6 @@ pub fn tidy<A: Owned, T: Owned>(take block: Block<A, T>) -> Block<A, T> {
     invariant adds_nothing(left + rest.items(), old block)
 
     prove same(left + ([statement] + rest.items()), old block)
-    prove adds_nothing(left + ([statement] + rest.items()), old block)
 
     // allow(deep-input): it goes only as deep as the caller's tree, and any limit would be made up.
     prepend_tidied(edit rest, statement)
