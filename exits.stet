@@ -7,7 +7,7 @@ import ./rewrite/guards
 import ./rewrite/loops { move_into_loops }
 import ./rewrite/meaning { behaves_alike }
 import ./rewrite/measures { depth, has_one_exit, is_closed, writes_result }
-import ./rewrite/pieces { adds_nothing, adds_one_flag_at_most }
+import ./rewrite/pieces { adds_no_piece, adds_one_flag_at_most }
 import ./rewrite/returns
 import ./rewrite/tidy { tidy }
 import ./rewrite/tree
@@ -29,11 +29,12 @@ OutsideLoop is Shown {
 // Rewrites a function's body so that it deals with special cases first, and leaves early.
 pub fn flatten<A: Owned, T: Owned>(take body: Block<A, T>) -> Block<A, T> fails OutsideLoop {
   claim if succeeds { behaves_alike(result, old body) }
-  claim if succeeds { adds_nothing(result, old body) }
+  claim if succeeds { adds_no_piece(result, old body) }
   claim if succeeds { is_finished_body(result, :exit_function) }
   claim if succeeds and is_finished_body(old body, :exit_function) { identical(result, old body) }
   claim if succeeds { depth(result) <= depth(old body) }
   claim fails == not is_closed(old body)
+  claim if succeeds { is_closed(result) }
   claim terminates
 
   // The functions listed only count, and it would take 2^63 statements to overflow them.
@@ -54,6 +55,7 @@ pub fn single_exit<A: Owned, T: Owned>(take body: Block<A, T>) -> Block<A, T> fa
   claim if succeeds { behaves_alike(result, old body) }
   claim if succeeds { adds_one_flag_at_most(result, old body) }
   claim fails == not is_closed(old body)
+  claim if succeeds { is_closed(result) }
   claim if succeeds { has_one_exit(result) }
   claim if succeeds and has_one_exit(old body) { identical(result, old body) }
   claim terminates

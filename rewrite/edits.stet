@@ -2,7 +2,7 @@
 
 import ./flatness { ends_in_exit, is_flat, jump_at_start }
 import ./meaning { last_never_finishes, leads_to, never_finishes, same }
-import ./measures { depth, depth_of }
+import ./measures { depth, depth_of, jumps }
 import ./pieces { adds_nothing }
 import ./tree { Block, Condition, Jump, Statement, can_finish }
 
@@ -32,7 +32,23 @@ internal fn prepend_all<A: Owned, T: Owned>(edit rest: Rest<A, T>, take block: B
   }
 
   var left = block
-  while left.pop() is some(statement) { prepend(edit rest, statement) }
+  while left.pop() is some(statement) {
+    invariant adds_nothing(left + rest.items(), old block + old rest.items())
+    invariant if is_flat(old block) {
+      identical(
+        left + rest.items(),
+        if ends_in_exit(old block) and left.size < (old block).size {
+          old block
+        } else {
+          old block + old rest.items()
+        },
+      )
+    }
+
+    invariant left.is_prefix_of(old block)
+
+    prepend(edit rest, statement)
+  }
 }
 
 internal fn can_finish_rest<A: Owned, T: Owned>(rest: Rest<A, T>) -> Bool {
@@ -49,6 +65,7 @@ internal fn can_finish_rest<A: Owned, T: Owned>(rest: Rest<A, T>) -> Bool {
 internal fn next_jump<A: Owned, T: Owned>(rest: Rest<A, T>, ending: Jump?) -> Jump? {
   claim leads_to(rest.items(), ending, result)
   claim result == jump_at_start(rest.items(), ending)
+  claim if result is some(jump) { ending == jump or jumps(rest.items(), jump) > 0 }
 
   first = rest.first() else return ending
   if first is :jump(jump) { jump } else { none }

@@ -8,7 +8,7 @@ import ./flatness {
 }
 import ./meaning { same_before, same_loops }
 import ./measures { depth, depth_is_below }
-import ./pieces { adds_nothing }
+import ./pieces { adds_no_piece, adds_no_stray_jump }
 import ./tree { Block, Jump, Statement, can_finish, nesting }
 
 // `block` can take the place of `source`, and is no worse in any way that the package promises.
@@ -18,7 +18,8 @@ spec fn refines<A: Owned, T: Owned>(
   ending: Jump?,
 ) -> Bool {
   same_before(block, source, ending)
-    and adds_nothing(block, source)
+    and adds_no_piece(block, source)
+    and adds_no_stray_jump(block, source, ending)
     and depth(block) <= depth(source)
 }
 
@@ -119,13 +120,9 @@ fn prepend_as_guard<A: Owned, T: Owned>(
 
   next = next_jump(rest, ending)
   (guard, moved) = as_guard(branch, next)
-  prove same_before(
-    guard.block() + (moved + rest.items()),
-    (old branch).block() + rest.items(),
-    ending,
-  )
+  prove refines(guard.block() + (moved + rest.items()), (old branch).block() + rest.items(), ending)
   prepend_lifted(edit rest, moved, ending)
-  prove same_before(guard.block() + rest.items(), (old branch).block() + old rest.items(), ending)
+  prove refines(guard.block() + rest.items(), (old branch).block() + old rest.items(), ending)
   proof exit_hides_ending(guard.then, next, jump_at_start(rest.items(), ending))
   prepend_branch(edit rest, guard, ending)
 }
@@ -248,7 +245,7 @@ fn with_shallower_side<A: Owned, T: Owned>(
     rest.push_back(:jump(jump))
   }
 
-  prove adds_nothing(rest.items(), old rest.items())
+  prove adds_no_piece(rest.items(), old rest.items())
   proof exit_hides_ending(guard.then, jump_at_start(old rest.items(), ending), ending)
   proof exit_hides_ending(rest.items(), ending, jump_at_start(guard.then, ending))
   Branch { condition, then, .. } = take guard

@@ -48,6 +48,15 @@ pub spec fn jumps_of<A: Owned, T: Owned>(statement: Statement<A, T>, kind: Jump)
   }
 }
 
+pub proof fn jumps_of_parts<A: Owned, T: Owned>(
+  a: [Statement<A, T>],
+  b: [Statement<A, T>],
+  kind: Jump,
+) {
+  about jumps(a + b, kind)
+  claim jumps(a + b, kind) == jumps(a, kind) + jumps(b, kind)
+}
+
 // Every break and continue is inside one of the block's loops.
 pub spec fn is_closed<A: Owned, T: Owned>(block: [Statement<A, T>]) -> Bool {
   jumps(block, :exit_loop) == 0 and jumps(block, :next_iteration) == 0

@@ -1,9 +1,10 @@
 // What the claims mean by adding nothing to a body.
 
 import ./meaning { negation }
-import ./tree { Condition, Flag, Header, Statement }
+import ./measures { jumps }
+import ./tree { Condition, Flag, Header, Jump, Statement }
 
-// Everything in a tree but its branches and jumps, which a rewrite may add freely.
+// Everything in a tree but its branches and jumps.
 pub spec type Piece<A: Owned, T: Owned> =
   | action(A)
   | value(A)  // What's returned, or set as the result.
@@ -12,8 +13,28 @@ pub spec type Piece<A: Owned, T: Owned> =
   | flag(Flag)
   | repeat
 
-// No piece is written more often in `block` than in `source`.
 pub spec fn adds_nothing<A: Owned, T: Owned>(
+  block: [Statement<A, T>],
+  source: [Statement<A, T>],
+) -> Bool {
+  adds_no_piece(block, source) and adds_no_stray_jump(block, source, none)
+}
+
+// A break or a continue only leads out of `block` if one leads out of `source`, or if reaching the
+// end amounts to that jump anyway.
+pub spec fn adds_no_stray_jump<A: Owned, T: Owned>(
+  block: [Statement<A, T>],
+  source: [Statement<A, T>],
+  ending: Jump?,
+) -> Bool {
+  may_break = jumps(source, :exit_loop) > 0 or ending == :exit_loop
+  may_continue = jumps(source, :next_iteration) > 0 or ending == :next_iteration
+  (may_break or jumps(block, :exit_loop) == 0)
+    and (may_continue or jumps(block, :next_iteration) == 0)
+}
+
+// No piece is written more often in `block` than in `source`.
+pub spec fn adds_no_piece<A: Owned, T: Owned>(
   block: [Statement<A, T>],
   source: [Statement<A, T>],
 ) -> Bool {
@@ -26,7 +47,7 @@ pub spec fn adds_one_flag_at_most<A: Owned, T: Owned>(
   block: [Statement<A, T>],
   source: [Statement<A, T>],
 ) -> Bool {
-  if adds_nothing(block, source) { return true }
+  if adds_no_piece(block, source) { return true }
 
   block.first() is some(:set_flag(flag, false))
     and not has_flag(source, flag)
@@ -102,4 +123,13 @@ pub proof fn negation_has_same_pieces<A: Owned, T: Owned>(
 ) {
   about copies_in_condition(negation(condition), piece)
   claim copies_in_condition(negation(condition), piece) == copies_in_condition(condition, piece)
+}
+
+pub proof fn copies_in_parts<A: Owned, T: Owned>(
+  a: [Statement<A, T>],
+  b: [Statement<A, T>],
+  piece: Piece<A, T>,
+) {
+  about copies(a + b, piece)
+  claim copies(a + b, piece) == copies(a, piece) + copies(b, piece)
 }

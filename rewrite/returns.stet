@@ -5,7 +5,7 @@ import ./meaning {
   behaves_alike, flag_may_start_raised, loop_stands_for, stands_for, stands_for_itself,
 }
 import ./measures { jumps, jumps_of }
-import ./pieces { adds_only, has_flag }
+import ./pieces { adds_no_stray_jump, adds_only, has_flag }
 import ./tree { Block, Flag, Header, Statement, can_finish, uses_flag }
 
 // What a return has to become. Inside a loop it breaks out of that loop, and elsewhere it runs off
@@ -31,7 +31,7 @@ pub fn remove_returns<A: Owned, T: Owned>(take body: Block<A, T>, flag: Flag) ->
   proved require not has_flag(body, flag)
   claim jumps(result, :exit_function) == 0
   claim behaves_alike(result, old body)
-  claim adds_only(result, old body, flag)
+  claim adds_only(result, old body, flag), adds_no_stray_jump(result, old body, none)
   claim if has_flag(result, flag) {
     result.size > 0 and identical(result[0], :set_flag(flag, false))
   }
@@ -49,6 +49,7 @@ fn lower<A: Owned, T: Owned>(take block: Block<A, T>, place: Place) -> Block<A, 
   claim jumps(result, :exit_function) == 0
   claim stands_for(result, old block, [], place)
   claim adds_only(result, old block, place.flag)
+  claim place.is_in_loop or adds_no_stray_jump(result, old block, none)
   claim terminates
 
   var left = block, rest = Rest<A, T>()
@@ -56,6 +57,7 @@ fn lower<A: Owned, T: Owned>(take block: Block<A, T>, place: Place) -> Block<A, 
   while left.pop() is some(statement) {
     invariant identical(left + done, old block), stands_for(rest.items(), done, [], place)
     invariant adds_only(rest.items(), done, place.flag)
+    invariant place.is_in_loop or adds_no_stray_jump(rest.items(), done, none)
 
     spec written = statement
     if statement.count_jumps(:exit_function) == 0 {
@@ -85,6 +87,7 @@ fn lower_outside_loops<A: Owned, T: Owned>(
   claim jumps(result, :exit_function) == 0
   claim stands_for(result, [old statement], old rest, place)
   claim adds_only(result, [old statement] + old rest, place.flag)
+  claim adds_no_stray_jump(result, [old statement] + old rest, none)
 
   skipped: Block<A, T> = if statement.can_finish() { rest } else { [] }
   inner = Place { ..place, must_signal: place.must_signal or not skipped.is_empty() }

@@ -79,7 +79,11 @@ fn prepend_all_joined<A: Owned, T: Owned>(edit rest: Rest<A, T>, take block: Blo
   claim adds_nothing(rest.items(), old block + old rest.items())
 
   var left = block
-  while left.pop() is some(statement) { prepend_joined(edit rest, statement) }
+  while left.pop() is some(statement) {
+    invariant adds_nothing(left + rest.items(), old block + old rest.items())
+
+    prepend_joined(edit rest, statement)
+  }
 }
 
 // Turns `if a { return } if b { return }` into `if a or b { return }`, and likewise for other
