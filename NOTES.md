@@ -2,7 +2,10 @@
 
 ## Open questions
 - **May the single-exit form use `break`?** The spec forbids only early returns, so `break` and `continue` stay, and a return inside a loop becomes a `break`. A target with no `break` would need a further rewrite.
-- **When is a flag avoidable?** Wrapping the whole body in a loop that runs once would avoid nearly every flag, but the spec asks for a flag where statements would be duplicated. So no loop is ever invented, and no two loops or breaks are fused. What follows a loop does move into it, if that saves the flag.
+- **When is a flag avoidable?** Wrapping the whole body in a loop that runs once would avoid nearly every flag, but the spec asks for a flag where statements would be duplicated. So no loop is ever invented, and no two loops or breaks are fused. What follows a loop that has a return does move into it, if that saves the flag. Read to the letter, rule 5 asks for more, and these three get a flag that it would forbid. Should they be rewritten, though the result is harder to read?
+  - Fusing breaks: `while a { if b { return } if c { break } } x` could be `loop { if a { if b { break } if not c { continue } } x break }`.
+  - Stretching a loop that has no return: `while a { x } if b { y if c { return } } z` could be `loop { if a { x continue } if b { y if c { break } } z break }`.
+  - Moving code out of a loop: `for a { loop { x if b { continue } if c { return } break } y }` could be `for a { loop { x if not b { break } } if c { break } y }`.
 - **May statements that can never run be dropped?** The spec doesn't say. Those after an exit are dropped, since the single-exit form has no place for them.
 
 ## Rules that must always hold
@@ -11,12 +14,14 @@
 3. Flattening never increases the deepest nesting.
 4. The single-exit form has no early return.
 5. I only get a flag where a single exit can't be had without one.
+6. I get at most one new flag, and none from flattening. It's one that my body doesn't use, and it's set before it's read.
+7. A header such as `for item in items` stays as it is.
+8. Flattening a flattened body changes nothing.
 
 ## Other rules
 - If either arm could be the guard, it's the shallower one, then the shorter one, and then the first.
 - No exit is added to a branch whose arms each hold at most one simple statement.
 - An existing guard changes places with what follows it only if that's strictly shallower.
-- Flattening a flattened body changes nothing.
 - Flattening drops a bare `return` at the end of the function and a `continue` at the end of a loop, and turns `result = a` just before the function's end into `return a`. It doesn't remove flags.
 - A condition is inverted by De Morgan's laws.
 - A test whose arms are both empty is kept, since it still has to run.

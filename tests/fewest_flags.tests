@@ -2,7 +2,8 @@
 
 import exits
 import ./flow_graph { Verdict, flag_verdict }
-import ./notation { Tree, show }
+import ./interpreter { behavior }
+import ./notation { Tree, parse, show }
 import ./samples { dense_tree }
 
 // Compares the rewrite with the model, and counts the model's verdicts.
@@ -37,4 +38,24 @@ test "so does a body with loops, unless avoiding it would take fusing breaks" {
   // The model leaves the answer open for few of them.
   expect 3000 < counts[:needed] < 27_000
   expect counts[:takes_fusing] < 1500
+}
+
+// These are the open question in NOTES.md. If one of them loses its flag, rewrite that note.
+test "a flag isn't avoided by fusing breaks, or by stretching or shrinking a loop" {
+  (body, without_flag) = each(
+    (
+      `while a { if b { return } if c { break } } x`,
+      `loop { if a { if b { break } if not c { continue } } x break }`,
+    ),
+    (
+      `while a { x } if b { y if c { return } } z`,
+      `loop { if a { x continue } if b { y if c { break } } z break }`,
+    ),
+    (
+      `for a { loop { x if b { continue } if c { return } break } y }`,
+      `for a { loop { x if not b { break } } if c { break } y }`,
+    ),
+  )
+  expect behavior(parse(without_flag)) == behavior(parse(body))
+  expect show(exits.single_exit(parse(body))).contains("flag")
 }
