@@ -34,7 +34,7 @@ demo/main.stet is a whole program, with a printer that you can start from.
 | `has_early_return(body)` | Says whether there's a return anywhere but the very end. |
 | `sets_result(body)` | Says whether the function needs a variable for its result. |
 
-Both rewrites take a whole function's body, and drop what follows an exit. They fail with `OutsideLoop` if a break or a continue isn't in a loop.
+Both rewrites take a whole function's body. They drop what follows an exit, except that `single_exit` doesn't touch a body that has no early return. They fail with `OutsideLoop` if a break or a continue isn't in a loop.
 
 ## The tree
 A `Block<A, T>` is a list of statements, where A is your type of statement and T your type of test.
@@ -51,28 +51,33 @@ A `Block<A, T>` is a list of statements, where A is your type of statement and T
 
 A condition is `:test(t)`, `:flag(n)`, `:negated(c)`, `:both(c, d)` or `:either(c, d)`. The last two short-circuit.
 
-Your statements mustn't hide a return, a break, a continue or a goto, though they may throw. Statements move from one block to another, so a block mustn't be a scope that matters: give local variables distinct names first, and make cleanups explicit.
+Your statements mustn't hide a return, a break, a continue or a goto, though they may throw. They mustn't read or set a flag either. Statements move from one block to another, so a block mustn't be a scope that matters: give local variables distinct names first, and make cleanups explicit.
 
 ## When there's a flag
 - **Without loops,** only if no arrangement of branches, `and`, `or` and `not` could do without one, short of duplicating something of yours.
 - **After a loop that has a return,** if the return has something to skip. But if the loop has just one other way out, its header isn't `:over`, and nothing else leads to what follows, then that moves into the loop instead.
-- **For a return inside two loops,** unless the inner loop is endless, or what follows it is just a `break` or a bare `return`, or ends in a return and can move into it.
+- **For a return inside two loops,** unless the inner loop is endless, or what follows it leads to the function's end without going round the outer loop again, and either does nothing or can move into the inner one.
+
+Some of those flags could be avoided by reshaping the loops. NOTES.md has examples.
 
 ## What's proved
 For every tree:
-- Whatever the tests answer, each rewrite runs the same statements and tests in the same order, gives the same results and ends in the same way. That includes runs that never end.
+- Whatever the tests answer, and whatever the flags hold at the start, each rewrite runs the same statements and tests in the same order, gives the same results and ends in the same way. That includes runs that never end.
+- An `:over` loop starts, and asks for its next item, at just the same points. Neither of those counts as a test, so its header can't be opened up.
+- None of your statements, tests, headers or flags is written more often than it was, and there are no more loops than there were. The compiler doesn't let the package copy an A or a T either.
+- `flatten` adds no flag. `single_exit` adds at most one, which the body neither reads nor sets, and its first statement then sets it to false.
 - Flattening never increases the deepest nesting.
+- Flattening is finished. Nothing follows an exit, no else is left beside one, no nested tests are left to merge, and no guard is left to make or to swap with shallower code. A body that's already like that comes back unchanged, so a second flattening changes nothing.
 - The single-exit form has no early return, and a body that had none comes back unchanged.
-- A body is refused exactly when it has a break or a continue outside any loop, and neither rewrite loops forever.
+- A body is refused exactly when it has a break or a continue outside any loop, and no result has one.
+- Neither rewrite loops forever. Neither panics, unless it runs out of stack or a count of statements or flags overflows an Int.
 
-rewrite/meaning.stet says what it means to run a tree. It takes flags to start out false. The proofs are checked for trees of Text and of Int, and the code can't tell one type from another. They cover the calls that don't panic.
-
-Nothing of yours is duplicated because the compiler doesn't let the package copy an A or a T.
+The proofs stop at their definitions, which are in rewrite/. meaning.stet says what it means to run a tree, pieces.stet what counts as a copy, flatness.stet when flattening is finished, and measures.stet what nesting and an early return are. A run is its statements, tests and results, so nothing is said of what a flag holds once the function has ended, or of a statement that throws. The proofs are checked for the types that the demo and the script use, and for Int, and the code can't tell one type from another.
 
 ## What's only tested
-- That a flag is set before it's read. Thousands of random trees are run through a separate interpreter, before and after each rewrite.
-- That a flag is only added when it's needed. Bodies without loops are compared with a model of their flow graph, and the rules for loops have examples.
-- That flattening leaves no else beside an exit and no nested tests to merge, and which arm becomes the guard.
+- That a flag is only added when it's needed. 90,000 random bodies, with loops, `and`, `or` and `not`, are compared with a model of their flow graph. The model never reshapes a loop. It accepts either answer where the flag could only be avoided by making one break out of several, so joining guards that just break has only examples.
+- Which arm becomes the guard when either could, that the new flag has the lowest free number, and the exact form of each result. These have examples.
+- That the definitions mean what this page says. Thousands of random trees are also run through a separate interpreter, before and after each rewrite.
 
 ## Size
-Time grows with a tree's size times its depth. Either rewrite takes about 0.2 s for a million statements, and flattening takes as long for 5,000 levels. The calls are recursive, so a tree with tens of thousands of levels may run out of stack, which is a panic. Each guard clause in a row becomes a level of the single-exit form.
+Time grows with a tree's size times its depth, and `single_exit` reads the body once more for each flag number that it finds taken. Either rewrite takes about 0.2 s for a million statements, and flattening takes as long for 5,000 levels. The calls are recursive, so a tree with tens of thousands of levels may run out of stack, which is a panic. Each guard clause in a row becomes a level of the single-exit form.
