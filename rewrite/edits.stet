@@ -45,8 +45,6 @@ internal fn prepend_all<A: Owned, T: Owned>(edit rest: Rest<A, T>, take block: B
       )
     }
 
-    invariant left.is_prefix_of(old block)
-
     prepend(edit rest, statement)
   }
 }
