@@ -41,12 +41,8 @@ test "so does a body with loops, unless avoiding it would take fusing breaks" {
 }
 
 // These are the open question in NOTES.md. If one of them loses its flag, rewrite that note.
-test "a flag isn't avoided by fusing breaks, or by stretching or shrinking a loop" {
+test "a flag isn't avoided by stretching or shrinking a loop" {
   (body, without_flag) = each(
-    (
-      `while a { if b { return } if c { break } } x`,
-      `loop { if a { if b { break } if not c { continue } } x break }`,
-    ),
     (
       `while a { x } if b { y if c { return } } z`,
       `loop { if a { x continue } if b { y if c { break } } z break }`,

@@ -80,6 +80,14 @@ test single {
   `for a { if b { while c { if d { return } } x return } }`         => `for a { if b { loop { if not c { x break } if d { break } } break } }`
 }
 
+// Several ways out count as one if their breaks can be made into one.
+test single {
+  `loop { x if not a { break } y if b { return } break } z`                   => `loop { x if a { y if b { break } } z break }`
+  `while a { if b { x if c { continue } return } break } y`                   => `loop { if a { if b { x if c { continue } break } } y break }`
+  `while a { if b { return } if c { break } } x`                              => `loop { if a { if b { break } if not c { continue } } x break }`
+  `loop { if a { return } if b { x if c { y if d { break } z break } } w } u` => `loop { if a { break } if b { x if c { y if not d { z } u break } } w }`
+}
+
 // The same goes for an inner loop that leads to the outer one's break, if the function ends there
 // or what follows has moved there.
 test single {
@@ -89,12 +97,12 @@ test single {
   `loop { loop { while a { return } break } x break } y` => `loop { loop { loop { if not a { x y break } break } break } break }`
 }
 
-// The loop stays as it is if nothing follows, it has two other ways out, or its header can't move.
+// The loop stays as it is if nothing follows, its breaks can't be fused, or its header can't move.
 test single {
-  `while a { if b { return } }`                           => `while a { if b { break } }`
-  `while a { if b { return } if c { break } } x`          => `flag0=false while a { if b { flag0=true break } if c { break } } if not flag0 { x }`
-  `for a { if b { return } } x`                           => `flag0=false for a { if b { flag0=true break } } if not flag0 { x }`
-  `for a { while b { return } if c { continue } return }` => `flag0=false for a { while b { flag0=true break } if flag0 { break } if c { continue } break }`
+  `while a { if b { return } }`                             => `while a { if b { break } }`
+  `while a { if b { x if c { break } } if d { return } } y` => `flag0=false while a { if b { x if c { break } } if d { flag0=true break } } if not flag0 { y }`
+  `for a { if b { return } } x`                             => `flag0=false for a { if b { flag0=true break } } if not flag0 { x }`
+  `for a { while b { return } if c { continue } return }`   => `flag0=false for a { while b { flag0=true break } if flag0 { break } if c { continue } break }`
 }
 
 test "a jump outside any loop is refused" {
