@@ -1,43 +1,45 @@
 // Checks that a body gets a flag only if it can't do without one.
 
 import exits
-import ./flow_graph { Verdict, flag_verdict }
+import ./flow_graph { needs_flag }
 import ./interpreter { behavior }
 import ./notation { Tree, parse, show }
 import ./samples { dense_tree }
 
-// Compares the rewrite with the model, and counts the model's verdicts.
-fn compare(trees: List<Tree>) -> Map<Verdict, Int> {
-  var counts = Map.of(Verdict.all, verdict => (verdict, 0))
-  for tree in trees {
-    has_flag = show(exits.single_exit(tree)).contains("flag")
-    verdict = flag_verdict(tree)
-    if has_flag and verdict is :avoidable { panic("the flag isn't needed in {show(tree)}") }
+fn gets_flag(tree: Tree) -> Bool { show(exits.single_exit(tree)).contains("flag") }
+
+// Compares the rewrite with the model, and returns how many of the trees need a flag.
+fn compare(trees: List<Tree>) -> Int {
+  trees.count(tree => {
+    has_flag = gets_flag(tree)
+    is_needed = needs_flag(tree)
+    if has_flag and not is_needed { panic("the flag isn't needed in {show(tree)}") }
 
     // This way round, it's the model that's being checked.
-    if not has_flag and verdict is :needed { panic("the model wants a flag in {show(tree)}") }
-    counts.increment(verdict)
-  }
-
-  counts
+    if is_needed and not has_flag { panic("the model wants a flag in {show(tree)}") }
+    is_needed
+  })
 }
 
 test "a body without loops gets a flag exactly when it needs one" {
-  counts = compare(List.filled_by(30_000, seed => dense_tree(u64(seed), 3 + seed % 7, 0.0)))
+  flagged = compare(List.filled_by(30_000, seed => dense_tree(u64(seed), 3 + seed % 7, 0.0)))
 
   // Both answers have to be common, or the comparison would show little.
-  expect 3000 < counts[:needed] < 27_000
-  expect counts[:takes_fusing] == 0
+  expect 3000 < flagged < 27_000
 }
 
-test "so does a body with loops, unless avoiding it would take fusing breaks" {
+test "so does a body with loops" {
   loop_chance = each(0.3, 0.6)
-  counts =
+  flagged =
     compare(List.filled_by(30_000, seed => dense_tree(u64(seed), 2 + seed % 10, loop_chance)))
+  expect 3000 < flagged < 27_000
+}
 
-  // The model leaves the answer open for few of them.
-  expect 3000 < counts[:needed] < 27_000
-  expect counts[:takes_fusing] < 1500
+// This needs no model. If either form can do without a flag, then so can the other.
+test "flattening a body first neither costs it a flag nor saves it one" {
+  trees = List.filled_by(30_000, seed => dense_tree(u64(30_000 + seed), 4 + seed % 10, 0.3))
+  differing = trees.first_where(tree => gets_flag(exits.flatten(tree)) != gets_flag(tree))
+  expect differing.map(tree => show(tree)) == none
 }
 
 // These are the open question in NOTES.md. If one of them loses its flag, rewrite that note.
@@ -53,5 +55,5 @@ test "a flag isn't avoided by stretching or shrinking a loop" {
     ),
   )
   expect behavior(parse(without_flag)) == behavior(parse(body))
-  expect show(exits.single_exit(parse(body))).contains("flag")
+  expect gets_flag(parse(body))
 }

@@ -15,9 +15,8 @@ type Graph = Map<Int, Set<Int>>
 
 const end = -1
 
-// A loop that has a return in it. `ways_on` counts its other ways out, as they're written, unless
-// nothing follows it.
-data Loop { head: Int, ways_on: Int, is_over: Bool }
+// A loop that has a return in it. `leads_on` says that something can also run after it.
+data Loop { head: Int, leads_on: Bool, is_over: Bool }
 
 type Flow { graph: Graph = Graph(), loops: List<Loop> = [] }
 
@@ -74,18 +73,9 @@ fn Flow.add_loop(edit self, header: Header<Text>, body: Tree, after: Int) -> Int
   }
 
   head = @add_rounds(header, body, after)
-  ways_out = breaks_in(body) + if header is :forever { 0 } else { 1 }
-  ways_on = if after == end or not inside.has(way_out) { 0 } else { ways_out }
-  @loops.push(Loop { head, ways_on, is_over: header is :over(_) })
+  leads_on = after != end and inside.has(way_out)
+  @loops.push(Loop { head, leads_on, is_over: header is :over(_) })
   head
-}
-
-fn breaks_in(block: Tree) -> Int {
-  block.sum(statement => match statement {
-    :branch(_, then, otherwise) => breaks_in(then) + breaks_in(otherwise)
-    :jump(:exit_loop) => 1
-    else => 0
-  })
 }
 
 fn Flow.add_rounds(edit self, header: Header<Text>, body: Tree, after: Int) -> Int {
@@ -170,10 +160,7 @@ fn fold_loop(edit graph: Graph, head: Int) -> Bool {
   folds_to_one(inside)
 }
 
-// `takes_fusing` means that the flag could only be avoided by making one break out of several.
-pub type Verdict = needed | avoidable | takes_fusing
-
-pub fn flag_verdict(tree: Tree) -> Verdict {
+pub fn needs_flag(tree: Tree) -> Bool {
   var flow = Flow {}
   first = flow.add_block(tree, end, Targets {})
 
@@ -182,31 +169,30 @@ pub fn flag_verdict(tree: Tree) -> Verdict {
   var graph = reachable(flow.graph, start)
 
   // A loop was listed after those that are inside it or follow it.
-  loops = flow.loops.filter(found => graph.has(found.head))
-  for found in loops {
-    if found.is_over and found.ways_on > 0 { return :needed }
-    if not fold_loop(edit graph, found.head) { return :needed }
+  for found in flow.loops.filter(found => graph.has(found.head)) {
+    if found.is_over and found.leads_on { return true }
+    if not fold_loop(edit graph, found.head) { return true }
   }
 
-  if not folds_to_one(graph) { return :needed }
-  if loops.any(found => found.ways_on > 1) { :takes_fusing } else { :avoidable }
+  not folds_to_one(graph)
 }
 
-fn verdict(text: Text) -> Verdict { flag_verdict(parse(text)) }
+fn is_needed(text: Text) -> Bool { needs_flag(parse(text)) }
 
-test verdict {
-  `if a { x } else { y } if b { if c { return } } z`         => :avoidable
-  `if a { x if b { return } } y`                             => :needed
-  `if a { if b { return } } else { if c { return } } x`      => :needed
-  `if a or b { } else { if not ( c and d ) { x return } } y` => :avoidable
-  `if a and b { x } else { y if c or d { return } } z`       => :needed
-  `if a { x if b { return } loop { y } } z`                  => :avoidable
-  `for a { if b { return } }`                                => :avoidable
-  `for a { if b { return } } x`                              => :needed
-  `while a and b { if c { return } } x`                      => :avoidable
-  `while a { if b { return } if c { break } } x`             => :takes_fusing
-  `if a { while b { if c { return } } } x`                   => :needed
-  `for a { while b { if c { return } } x }`                  => :needed
-  `for a { while b { if c { return } } x break }`            => :avoidable
-  `while a { return } if b { x if c { return } } y`          => :avoidable
+test is_needed {
+  `if a { x } else { y } if b { if c { return } } z`         => false
+  `if a { x if b { return } } y`                             => true
+  `if a { if b { return } } else { if c { return } } x`      => true
+  `if a or b { } else { if not ( c and d ) { x return } } y` => false
+  `if a and b { x } else { y if c or d { return } } z`       => true
+  `if a { x if b { return } loop { y } } z`                  => false
+  `for a { if b { return } }`                                => false
+  `for a { if b { return } } x`                              => true
+  `while a and b { if c { return } } x`                      => false
+  `while a { if b { return } if c { break } } x`             => false
+  `while a { if b { x if c { break } } if d { return } } y`  => true
+  `if a { while b { if c { return } } } x`                   => true
+  `for a { while b { if c { return } } x }`                  => true
+  `for a { while b { if c { return } } x break }`            => false
+  `while a { return } if b { x if c { return } } y`          => false
 }
