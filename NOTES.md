@@ -2,8 +2,7 @@
 
 ## Open questions
 - **May the single-exit form use `break`?** The spec forbids only early returns, so `break` and `continue` stay, and a return inside a loop becomes a `break`. A target with no `break` would need a further rewrite.
-- **When is a flag avoidable?** Wrapping the whole body in a loop that runs once would avoid nearly every flag, but the spec asks for a flag where statements would be duplicated. So no loop is ever invented, and no two loops or breaks are fused. What follows a loop that has a return does move into it, if that saves the flag. Read to the letter, rule 5 asks for more, and these three get a flag that it would forbid. Should they be rewritten, though the result is harder to read?
-  - Fusing breaks: `while a { if b { return } if c { break } } x` could be `loop { if a { if b { break } if not c { continue } } x break }`.
+- **When is a flag avoidable?** Wrapping the whole body in a loop that runs once would avoid nearly every flag, but the spec asks for a flag where statements would be duplicated. So no loop is ever invented, and no two loops are fused. What follows a loop that has a return does move into it, if that saves the flag. Read to the letter, rule 5 asks for more, and these two get a flag that it would forbid. Should they be rewritten, though the result is harder to read?
   - Stretching a loop that has no return: `while a { x } if b { y if c { return } } z` could be `loop { if a { x continue } if b { y if c { break } } z break }`.
   - Moving code out of a loop: `for a { loop { x if b { continue } if c { return } break } y }` could be `for a { loop { x if not b { break } } if c { break } y }`.
 - **May statements that can never run be dropped?** The spec doesn't say. Those after an exit are dropped, since the single-exit form has no place for them.
@@ -26,5 +25,6 @@
 - A condition is inverted by De Morgan's laws.
 - A test whose arms are both empty is kept, since it still has to run.
 - `single_exit` leaves the inside of a statement alone if nothing jumps out of it and nothing in it follows an exit or an endless loop.
+- To move what follows a loop into it, `single_exit` makes one break out of the loop's several, which may add a `continue`. It does so even if another part of the body needs the flag anyway.
 - If `single_exit` changes a body, the result has no return at all, not even at its end.
 - The flag takes the lowest number, from 0, that the body neither reads nor sets, even in statements that can never run.

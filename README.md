@@ -55,7 +55,7 @@ Your statements mustn't hide a return, a break, a continue or a goto, though the
 
 ## When there's a flag
 - **Without loops,** only if no arrangement of branches, `and`, `or` and `not` could do without one, short of duplicating something of yours.
-- **After a loop that has a return,** if the return has something to skip. But if the loop has just one other way out, its header isn't `:over`, and nothing else leads to what follows, then that moves into the loop instead.
+- **After a loop that has a return,** if the return has something to skip. But what follows moves into the loop instead, if nothing else leads to it, the header isn't `:over`, and the loop's other ways out can be made into one without a flag.
 - **For a return inside two loops,** unless the inner loop is endless, or what follows it leads to the function's end without going round the outer loop again, and either does nothing or can move into the inner one.
 
 Some of those flags could be avoided by reshaping the loops. NOTES.md has examples.
@@ -75,7 +75,7 @@ For every tree:
 The proofs stop at their definitions, which are in rewrite/. meaning.stet says what it means to run a tree, pieces.stet what counts as a copy, flatness.stet when flattening is finished, and measures.stet what nesting and an early return are. A run is its statements, tests and results, so nothing is said of what a flag holds once the function has ended, or of a statement that throws. The proofs are checked for the types that the demo and the script use, and for Int, and the code can't tell one type from another.
 
 ## What's only tested
-- That a flag is only added when it's needed. 90,000 random bodies, with loops, `and`, `or` and `not`, are compared with a model of their flow graph. The model never reshapes a loop. It accepts either answer where the flag could only be avoided by making one break out of several, so joining guards that just break has only examples.
+- That a flag is only added when it's needed. 90,000 random bodies, with loops, `and`, `or` and `not`, are compared with a model of their flow graph. The model never reshapes a loop.
 - Which arm becomes the guard when either could, that the new flag has the lowest free number, and the exact form of each result. These have examples.
 - That the definitions mean what this page says. Thousands of random trees are also run through a separate interpreter, before and after each rewrite.
 

@@ -1,10 +1,12 @@
-// Avoids the flag after a loop that has a return in it, and only one other way out.
+// Avoids the flag after a loop that has a return in it, if its other ways out can be made
+// into one.
 //
 // Such a return will become a break, so what follows the loop would need a flag to tell the two
 // ways apart. Instead, it moves into the branch that takes the other way:
 //
 //   while a { if b { return } } x   becomes   loop { if not a { x return } if b { return } }
 
+import ./breaks { can_drop_breaks, fuse_breaks }
 import ./edits { Rest, can_finish_rest, next_jump }
 import ./meaning {
   break_in_middle, last_loop_may_return, no_break_to_replace, loop_absorbs, loop_with_test_inside,
@@ -12,7 +14,7 @@ import ./meaning {
 }
 import ./measures { depth, depth_of, is_closed, jumps, jumps_of }
 import ./pieces { adds_nothing, copies, copies_in }
-import ./tidy { bare_guard_jump, prepend_joined }
+import ./tidy { prepend_joined }
 import ./tree { Block, Header, Jump, Statement, count_jumps }
 
 // `ending` is the jump that reaching the end of the block amounts to, if there is one.
@@ -121,30 +123,31 @@ fn prepend_loop<A: Owned, T: Owned>(
   decreases (copies(body, :repeat), 1, 0, 0)
 
   // A bare jump after the loop needs no flag, so there's nothing to gain by moving it.
-  if next_jump(rest, none) is none and has_one_way_on(header, body) and always_returns(rest) {
-    moved = replace(edit rest, Rest<A, T>()).into_list()
-    opened = with_test_inside(header, body)
-    spec before = opened
-    spec after = moved
-
-    // allow(deep-input): it goes only as deep as the caller's tree, and any limit would be made up.
-    filled = replace_break(opened, moved)
-    proof loop_absorbs(filled, before, after)
-    rest.push_front(:repeat(:forever, filled))
-  } else {
-    rest.push_front(:repeat(header, body))
+  if next_jump(rest, none) is not none or not can_open(header, body) or not always_returns(rest) {
+    return rest.push_front(:repeat(header, body))
   }
+
+  opened = with_test_inside(header, body)
+  spec written = opened
+  fused = fuse_breaks(opened, :next_iteration)
+  proof same_loops(:forever, fused, written)
+  if count_jumps(fused, :exit_loop) != 1 { return rest.push_front(:repeat(:forever, fused)) }
+
+  moved = replace(edit rest, Rest<A, T>()).into_list()
+  spec before = fused
+  spec after = moved
+
+  // allow(deep-input): it goes only as deep as the caller's tree, and any limit would be made up.
+  filled = replace_break(fused, moved)
+  proof loop_absorbs(filled, before, after)
+  rest.push_front(:repeat(:forever, filled))
 }
 
-// Says whether the loop would have exactly one break if its test were moved into its body.
-fn has_one_way_on<A: Owned, T: Owned>(header: Header<T>, body: Block<A, T>) -> Bool {
-  breaks = count_jumps(body, :exit_loop)
+// A loop's test only moves into its body if the break that it makes can be fused with the others.
+fn can_open<A: Owned, T: Owned>(header: Header<T>, body: Block<A, T>) -> Bool {
   match header {
-    :forever => breaks == 1
-    :as_long_as(_) => {
-      joins_test = body.first() is some(first) and bare_guard_jump(first) == :exit_loop
-      breaks == if joins_test { 1 } else { 0 }
-    }
+    :forever => true
+    :as_long_as(_) => can_drop_breaks(body, :next_iteration)
     :over(_) => false
   }
 }
@@ -161,8 +164,7 @@ fn with_test_inside<A: Owned, T: Owned>(
   take header: Header<T>,
   take body: Block<A, T>,
 ) -> Block<A, T> {
-  proved require has_one_way_on(header, body)
-  claim jumps(result, :exit_loop) == 1
+  proved require header is not :over(_)
   claim same<A, T>([:repeat(:forever, result)], [:repeat(old header, old body)])
   claim adds_nothing<A, T>([:repeat(:forever, result)], [:repeat(old header, old body)])
 

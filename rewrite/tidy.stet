@@ -106,6 +106,6 @@ internal fn prepend_joined<A: Owned, T: Owned>(
 }
 
 // If the statement is a guard that does nothing but jump, this returns its jump.
-internal fn bare_guard_jump<A: Owned, T: Owned>(statement: Statement<A, T>) -> Jump? {
+fn bare_guard_jump<A: Owned, T: Owned>(statement: Statement<A, T>) -> Jump? {
   if statement is :branch(_, [:jump(jump)], []) { jump } else { none }
 }
