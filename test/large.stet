@@ -49,6 +49,41 @@ fn else_chain(levels: Int) -> Body {
   body
 }
 
+// if t { if t0 { return } else { s0 } ... loop { s0 ... break } } s
+fn guards_before_long_loop(count: Int) -> Body {
+  var rounds: Body = List.filled_by(count, id => action(id))
+  rounds.push(:jump(:exit_loop))
+  var arm: Body =
+    List.filled_by(count, id => :branch(condition(id), [:jump(:exit_function)], [action(id)]))
+  arm.push(:repeat(:forever, rounds))
+  [:branch(condition(-1), arm, []), action(-1)]
+}
+
+// for t { while t0 { if t1 { return v1 } } ... if t { continue } return }
+fn searches_before_continue(count: Int) -> Body {
+  var round = searches(count)
+  round.push(:branch(condition(-1), [:jump(:next_iteration)], []))
+  round.push(:jump(:exit_function))
+  [:repeat(:over(Token { id: -1 }), round)]
+}
+
+// flag0=false flag1=false ... for t { return } s
+fn many_flags(count: Int) -> Body {
+  var body: Body = List.filled_by(count, flag => :set_flag(flag, false))
+  body.push(:repeat(:over(Token { id: -1 }), [:jump(:exit_function)]))
+  body.push(action(-1))
+  body
+}
+
+// Each of these takes about a tenth of a second, so the limit leaves room for a slow machine.
+fn is_quick(name: Str, rewrite: fn() -> Body fails exits.OutsideLoop) -> Bool {
+  start = Clock.monotonic()
+  _ = rewrite()
+  took = Clock.monotonic() - start
+  Console.print("{name}: {took}")
+  took < 5s
+}
+
 fn check(name: Str, take body: Body, nested_depth: Int, flat_depth: Int) {
   start = Clock.monotonic()
   nested = exits.single_exit(body)
@@ -74,4 +109,14 @@ fn main() {
   start = Clock.monotonic()
   if exits.nesting(exits.flatten(else_chain(3000))) != 2 { panic("the else chain isn't flat") }
   Console.print("3,000 else arms: flatten {Clock.monotonic() - start}")
+
+  in_time = [
+    is_quick("guards before a long loop", () => exits.flatten(guards_before_long_loop(200_000))),
+    is_quick(
+      "searches before a continue",
+      () => exits.single_exit(searches_before_continue(200_000)),
+    ),
+    is_quick("many flags", () => exits.single_exit(many_flags(200_000))),
+  ]
+  if in_time.has(false) { panic("a shallow body took too long") }
 }
