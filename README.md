@@ -80,4 +80,6 @@ The proofs stop at their definitions, which are in rewrite/. meaning.stet says w
 - That the definitions mean what this page says. Thousands of random trees are also run through a separate interpreter, before and after each rewrite.
 
 ## Size
-Time grows with a tree's size times its depth, and `single_exit` reads the body once more for each flag number that it finds taken. Either rewrite takes about 0.2 s for a million statements, and flattening takes as long for 5,000 levels. The calls are recursive, so a tree with tens of thousands of levels may run out of stack, which is a panic. Each guard clause in a row becomes a level of the single-exit form.
+Time grows with a tree's size times its depth, or its result's depth if that's greater. Either rewrite takes about 0.2 s for a million statements, and 0.2 to 0.7 s for 5,000 levels.
+
+A flat body can have a deep single-exit form, since each guard clause in a row becomes a level, and each loop that takes in what follows it becomes two. Guards that only jump are joined instead, into a condition that's as deep as their row is long, which `nesting` doesn't count. The calls are recursive, so tens of thousands of levels of either kind may run out of stack, which is a panic.

@@ -8,7 +8,63 @@ import ./tree { Block, Condition, Jump, Statement, can_finish }
 
 // The statements from some point to the end of a block. What becomes of a statement depends on what
 // follows it, so each rewrite walks a block backward and adds to the front of one of these.
-internal type Rest<A: Owned, T: Owned> = Deque<Statement<A, T>>
+internal type Rest<A: Owned, T: Owned> {
+  statements: Deque<Statement<A, T>>,
+
+  // What `can_finish` last answered, which still holds after adding to the front. Each statement
+  // of a block may ask, and the last one may be a long loop.
+  finishes: Bool? = none,
+}
+  claim if @finishes is some(answer) { answer == not ends_in_exit(@statements.items()) }
+  claim if @finishes == false { never_finishes(@statements.items()) }
+
+internal spec fn Rest.items(self) -> [Statement<A, T>] { @statements.items() }
+
+internal fn Rest.new(take block: Block<A, T> = []) -> Rest<A, T> {
+  Rest { statements: Deque.of(block) }
+}
+
+internal fn Rest.into_list(take self) -> Block<A, T> { (take @statements).into_list() }
+
+internal fn Rest.first(self) -> read Statement<A, T>? { @statements.first() }
+
+internal fn Rest.any(self, matches: fn(Statement<A, T>) -> Bool) -> Bool {
+  @statements.any(matches)
+}
+
+internal fn Rest.push_front(edit self, take statement: Statement<A, T>) {
+  if @statements.is_empty() { @finishes = none }
+  @statements.push_front(statement)
+}
+
+internal fn Rest.push_back(edit self, take statement: Statement<A, T>) {
+  @finishes = none
+  @statements.push_back(statement)
+}
+
+internal fn Rest.pop_front(edit self) -> Statement<A, T>? {
+  @finishes = none
+  @statements.pop_front()
+}
+
+internal fn Rest.clear(edit self) {
+  @finishes = none
+  @statements.clear()
+}
+
+internal fn Rest.can_finish(edit self) -> Bool {
+  claim identical(@items(), (old self).items())
+  claim result or never_finishes(@items())
+  claim result == not ends_in_exit(@items())
+
+  proof last_never_finishes(@items())
+  if @finishes is some(answer) { return answer }
+
+  last = @statements.last() else return true
+  answer = last.can_finish()
+  @finishes = answer
+  answer
+}
 
 // Puts a statement in front of the rest, and drops the rest if it can no longer be reached.
 internal fn prepend<A: Owned, T: Owned>(edit rest: Rest<A, T>, take statement: Statement<A, T>) {
@@ -47,15 +103,6 @@ internal fn prepend_all<A: Owned, T: Owned>(edit rest: Rest<A, T>, take block: B
 
     prepend(edit rest, statement)
   }
-}
-
-internal fn can_finish_rest<A: Owned, T: Owned>(rest: Rest<A, T>) -> Bool {
-  claim result or never_finishes(rest.items())
-  claim result == not ends_in_exit(rest.items())
-
-  proof last_never_finishes(rest.items())
-  last = rest.last() else return true
-  last.can_finish()
 }
 
 // Returns the jump that the rest amounts to, if it does nothing else. `ending` is the same answer

@@ -1,6 +1,6 @@
 // Rewrites a body toward guard clauses.
 
-import ./edits { Branch, Rest, can_finish_rest, next_jump, prepend, prepend_all }
+import ./edits { Branch, Rest, next_jump, prepend, prepend_all }
 import ./flatness {
   all_are_settled, deepest_statement, ending_may_be_written, ends_in_exit, exit_hides_ending,
   guards_in_parts, is_exit, is_finished, is_finished_body, is_flat, is_settled, jump_at_start,
@@ -158,7 +158,7 @@ fn prepend_lifted<A: Owned, T: Owned>(edit rest: Rest<A, T>, take arm: Block<A, 
   // A guard can only change places with what follows it if that leads to an exit. So the arm's
   // guards get a second look if they've just gained one, which happens to each at most once.
   had_exit = arm.is_empty() or not can_finish(arm) or next_jump(rest, ending) is not none
-  if had_exit or (ending is none and can_finish_rest(rest)) {
+  if had_exit or (ending is none and rest.can_finish()) {
     proof exit_hides_ending(arm, jump_at_start(rest.items(), ending), ending)
     proof if jump_at_start(rest.items(), ending) is some(jump) {
       ending_may_be_written(arm, jump, ending)
@@ -239,7 +239,7 @@ fn with_shallower_side<A: Owned, T: Owned>(
   if levels == 0 or rest.any(statement => statement.nesting() >= levels) { return guard }
 
   proof depth_is_below(rest.items(), levels)
-  if can_finish_rest(rest) {
+  if rest.can_finish() {
     jump = ending else return guard
     proof ending_may_be_written(rest.items(), jump, ending)
     rest.push_back(:jump(jump))
@@ -249,7 +249,7 @@ fn with_shallower_side<A: Owned, T: Owned>(
   proof exit_hides_ending(guard.then, jump_at_start(old rest.items(), ending), ending)
   proof exit_hides_ending(rest.items(), ending, jump_at_start(guard.then, ending))
   Branch { condition, then, .. } = take guard
-  shallow = replace(edit rest, Deque.of(then))
+  shallow = replace(edit rest, Rest.new(then))
   Branch { condition: condition.opposite(), then: shallow.into_list(), otherwise: [] }
 }
 

@@ -7,7 +7,7 @@
 //   while a { if b { return } } x   becomes   loop { if not a { x return } if b { return } }
 
 import ./breaks { can_drop_breaks, fuse_breaks }
-import ./edits { Rest, can_finish_rest, next_jump }
+import ./edits { Rest, next_jump }
 import ./meaning {
   break_in_middle, last_loop_may_return, no_break_to_replace, loop_absorbs, loop_with_test_inside,
   never_finishes, replaces_break, same, same_before, same_loops,
@@ -24,15 +24,17 @@ pub fn move_into_loops<A: Owned, T: Owned>(take block: Block<A, T>, ending: Jump
   claim adds_nothing(result, old block)
   decreases (depth(block), 1)
 
-  var left = block, rest = Rest<A, T>()
+  var left = block, rest = Rest<A, T>(), may_move = true
   while left.pop() is some(statement) {
     invariant same_before(left + rest.items(), old block, ending)
     invariant adds_nothing(left + rest.items(), old block)
+    invariant if may_move { is_closed(rest.items()) }
 
     prove same_before(left + ([statement] + rest.items()), old block, ending)
+    may_move = may_move and not statement.breaks_or_continues()
 
     // allow(deep-input): it goes only as deep as the caller's tree, and any limit would be made up.
-    prepend_moving(edit rest, statement, ending)
+    prepend_moving(edit rest, statement, ending, may_move)
   }
 
   rest.into_list()
@@ -42,7 +44,9 @@ fn prepend_moving<A: Owned, T: Owned>(
   edit rest: Rest<A, T>,
   take statement: Statement<A, T>,
   ending: Jump?,
+  may_move: Bool,
 ) {
+  proved require if may_move { is_closed(rest.items()) }
   claim same_before(rest.items(), [old statement] + old rest.items(), ending)
   claim adds_nothing(rest.items(), [old statement] + old rest.items())
   decreases (depth_of(statement), 0)
@@ -57,9 +61,7 @@ fn prepend_moving<A: Owned, T: Owned>(
       )
     }
     :repeat(header, body) => {
-      if ending == :exit_function and can_finish_rest(rest) {
-        rest.push_back(:jump(:exit_function))
-      }
+      if ending == :exit_function and rest.can_finish() { rest.push_back(:jump(:exit_function)) }
 
       // Where a break ends the function, writing it as a return lets the inner loops see that.
       spec original = body
@@ -69,7 +71,7 @@ fn prepend_moving<A: Owned, T: Owned>(
       spec written = plain
       inner = move_into_loops(plain, none)
       proof same_loops(header, inner, written)
-      prepend_loop(edit rest, header, inner)
+      prepend_loop(edit rest, header, inner, may_move)
     }
     exit => rest.push_front(exit)
   }
@@ -112,18 +114,23 @@ fn break_to_return<A: Owned, T: Owned>(take statement: Statement<A, T>) -> State
   }
 }
 
+// `may_move` is false if the rest has a break or a continue, which would mean something else inside
+// the loop. Callers keep track of it, since reading the rest for each loop would take too long.
 fn prepend_loop<A: Owned, T: Owned>(
   edit rest: Rest<A, T>,
   take header: Header<T>,
   take body: Block<A, T>,
+  may_move: Bool,
 ) {
+  proved require if may_move { is_closed(rest.items()) }
   claim terminates
   claim same(rest.items(), [:repeat(old header, old body)] + old rest.items())
   claim adds_nothing(rest.items(), [:repeat(old header, old body)] + old rest.items())
   decreases (copies(body, :repeat), 1, 0, 0)
 
   // A bare jump after the loop needs no flag, so there's nothing to gain by moving it.
-  if next_jump(rest, none) is not none or not can_open(header, body) or not always_returns(rest) {
+  is_worth_moving = may_move and next_jump(rest, none) is none and not rest.can_finish()
+  if not is_worth_moving or not can_open(header, body) {
     return rest.push_front(:repeat(header, body))
   }
 
@@ -152,13 +159,6 @@ fn can_open<A: Owned, T: Owned>(header: Header<T>, body: Block<A, T>) -> Bool {
   }
 }
 
-// A break or a continue can't move into another loop, where it would mean something else.
-fn always_returns<A: Owned, T: Owned>(rest: Rest<A, T>) -> Bool {
-  claim if result { never_finishes(rest.items()) and is_closed(rest.items()) }
-
-  not can_finish_rest(rest) and rest.all(statement => not statement.breaks_or_continues())
-}
-
 // Returns the body of an endless loop that does the same as this one.
 fn with_test_inside<A: Owned, T: Owned>(
   take header: Header<T>,
@@ -170,7 +170,7 @@ fn with_test_inside<A: Owned, T: Owned>(
 
   :as_long_as(condition) = take header else return body
   spec test = condition
-  var rest = Deque.of(body)
+  var rest = Rest.new(body)
   prepend_joined(edit rest, :branch(condition.opposite(), [:jump(:exit_loop)], []))
   proof loop_with_test_inside(test, old body, rest.items())
   rest.into_list()
@@ -208,16 +208,19 @@ fn with_loops_retried<A: Owned, T: Owned>(
   claim adds_nothing(result, old before + old after)
   decreases (copies(before, :repeat), 0, 0, 0)
 
-  var left = before, rest = Deque.of(after)
+  var may_move = not after.any(statement => statement.breaks_or_continues())
+  var left = before, rest = Rest.new(after)
   while left.pop() is some(statement) {
     invariant same(left + rest.items(), old before + old after)
     invariant adds_nothing(left + rest.items(), old before + old after)
     invariant copies(left, :repeat) <= copies(old before, :repeat)
+    invariant if may_move { is_closed(rest.items()) }
 
     prove same(left + ([statement] + rest.items()), old before + old after)
+    may_move = may_move and not statement.breaks_or_continues()
     has_return = statement.count_jumps(:exit_function) > 0
     match take statement {
-      :repeat(header, body) if has_return => prepend_loop(edit rest, header, body)
+      :repeat(header, body) if has_return => prepend_loop(edit rest, header, body, may_move)
       other => rest.push_front(other)
     }
   }

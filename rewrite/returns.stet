@@ -6,7 +6,7 @@ import ./meaning {
 }
 import ./measures { jumps, jumps_of }
 import ./pieces { adds_no_stray_jump, adds_only, has_flag }
-import ./tree { Block, Flag, Header, Statement, can_finish, uses_flag }
+import ./tree { Block, Flag, Header, Statement, can_finish, flags_in }
 
 // What a return has to become. Inside a loop it breaks out of that loop, and elsewhere it runs off
 // the end of its block. `must_signal` says that later code reads the flag to learn of it.
@@ -15,9 +15,11 @@ internal data Place { flag: Flag, is_in_loop: Bool, must_signal: Bool }
 // Returns the lowest number, from 0, that the body neither reads nor sets.
 pub fn unused_flag<A: Owned, T: Owned>(body: Block<A, T>) -> Flag {
   claim not has_flag(body, result)
+  claim result >= 0, every earlier in 0..result { has_flag(body, earlier) }
 
+  taken = flags_in(body)
   var flag = 0
-  while uses_flag(body, flag) {
+  while taken.has(flag) {
     decreases Int.max_value() - flag
 
     flag += 1
@@ -39,7 +41,7 @@ pub fn remove_returns<A: Owned, T: Owned>(take body: Block<A, T>, flag: Flag) ->
   top = Place { flag, is_in_loop: false, must_signal: false }
   var lowered = lower(body, top)
   spec unset = lowered
-  if uses_flag(lowered, flag) { lowered.insert(0, :set_flag(flag, false)) }
+  if flags_in(lowered).has(flag) { lowered.insert(0, :set_flag(flag, false)) }
   proof flag_may_start_raised(lowered, unset, old body, top)
   lowered
 }
@@ -67,7 +69,7 @@ fn lower<A: Owned, T: Owned>(take block: Block<A, T>, place: Place) -> Block<A, 
       // allow(deep-input): it goes only as deep as the caller's tree, so any limit is made up.
       lower_in_loop(statement, edit rest, place)
     } else {
-      rest = Deque.of(lower_outside_loops(statement, rest.into_list(), place))
+      rest = Rest.new(lower_outside_loops(statement, rest.into_list(), place))
     }
 
     spec done = [written] + done
@@ -136,8 +138,8 @@ fn lower_in_loop<A: Owned, T: Owned>(
       rest.push_front(:branch(:flag(place.flag), [:jump(:exit_loop)], []))
       rest.push_front(lower_loop(header, body, Place { ..place, must_signal: true }))
     }
-    :repeat(header, body) => rest = Deque.of([lower_loop(header, body, place), :jump(:exit_loop)])
-    exit => rest = Deque.of(in_place_of_return(exit, place))
+    :repeat(header, body) => rest = Rest.new([lower_loop(header, body, place), :jump(:exit_loop)])
+    exit => rest = Rest.new(in_place_of_return(exit, place))
   }
 }
 

@@ -147,35 +147,62 @@ fn Statement.sets_result(self) -> Bool {
   }
 }
 
-// Says whether the block reads or sets the flag.
-internal fn uses_flag<A: Owned, T: Owned>(block: [Statement<A, T>], flag: Flag) -> Bool {
-  claim result == has_flag(block, flag)
+// Returns the flags that the block reads or sets.
+internal fn flags_in<A: Owned, T: Owned>(block: [Statement<A, T>]) -> Set<Flag> {
+  claim every flag: Flag { result.has(flag) == has_flag(block, flag) }
 
-  block.any(statement => statement.uses_flag(flag))
+  var flags = Set<Flag>()
+  collect_flags(block, edit flags)
+  flags
 }
 
-fn Statement.uses_flag(self, flag: Flag) -> Bool {
-  claim result == (copies_in(self, :flag(flag)) > 0)
+fn collect_flags<A: Owned, T: Owned>(block: [Statement<A, T>], edit flags: Set<Flag>) {
+  claim every flag: Flag {
+    flags.has(flag) == ((old flags).has(flag) or has_flag(block, flag))
+  }
 
-  match self {
-    :branch(condition, then, otherwise) =>
-      reads_flag<A, T>(condition, flag) or uses_flag(then, flag) or uses_flag(otherwise, flag)
-    :repeat(:as_long_as(condition), body) =>
-      reads_flag<A, T>(condition, flag) or uses_flag(body, flag)
-    :repeat(:forever | :over(_), body) => uses_flag(body, flag)
-    :set_flag(other, _) => other == flag
-    :action(_) | :jump(_) | :return_value(_) | :set_result(_) => false
+  for at, statement in block {
+    invariant every flag: Flag {
+      flags.has(flag) == ((old flags).has(flag) or has_flag(block[..at], flag))
+    }
+
+    statement.collect_flags(edit flags)
   }
 }
 
-fn reads_flag<A: Owned, T: Owned>(condition: Condition<T>, flag: Flag) -> Bool {
-  claim result == (copies_in_condition<A, T>(condition, :flag(flag)) > 0)
+fn Statement.collect_flags(self, edit flags: Set<Flag>) {
+  claim every flag: Flag {
+    flags.has(flag) == ((old flags).has(flag) or copies_in(self, :flag(flag)) > 0)
+  }
+
+  match self {
+    :branch(condition, then, otherwise) => {
+      collect_flags_read<A, T>(condition, edit flags)
+      collect_flags(then, edit flags)
+      collect_flags(otherwise, edit flags)
+    }
+    :repeat(header, body) => {
+      if header is :as_long_as(condition) { collect_flags_read<A, T>(condition, edit flags) }
+      collect_flags(body, edit flags)
+    }
+    :set_flag(flag, _) => flags.add(flag)
+    :action(_) | :jump(_) | :return_value(_) | :set_result(_) => {}
+  }
+}
+
+fn collect_flags_read<A: Owned, T: Owned>(condition: Condition<T>, edit flags: Set<Flag>) {
+  claim every flag: Flag {
+    flags.has(flag)
+      == ((old flags).has(flag) or copies_in_condition<A, T>(condition, :flag(flag)) > 0)
+  }
 
   match condition {
-    :test(_) => false
-    :flag(other) => other == flag
-    :negated(inner) => reads_flag<A, T>(inner, flag)
-    :both(first, second) | :either(first, second) =>
-      reads_flag<A, T>(first, flag) or reads_flag<A, T>(second, flag)
+    :test(_) => {}
+    :flag(flag) => flags.add(flag)
+    :negated(inner) => collect_flags_read<A, T>(inner, edit flags)
+    :both(first, second) | :either(first, second) => {
+      collect_flags_read<A, T>(first, edit flags)
+      collect_flags_read<A, T>(second, edit flags)
+    }
   }
 }
