@@ -47,7 +47,7 @@ A `Block<A, T>` is a list of statements, where A is your type of statement and T
 | `:jump(:exit_function)`, `:jump(:exit_loop)`, `:jump(:next_iteration)` | `return`, `break` and `continue`. |
 | `:return_value(a)` | `return a`. |
 | `:set_result(a)` | `result = a`. The function gives back `result` at its end, and at each `:exit_function`. |
-| `:set_flag(n, value)` | Sets Boolean variable n. `single_exit` sets its flag to false in the first statement, so declare it there. |
+| `:set_flag(n, value)` | Sets Boolean variable n. Declare it for the whole function. `single_exit` sets its own flag to false in the first statement. |
 
 A condition is `:test(t)`, `:flag(n)`, `:negated(c)`, `:both(c, d)` or `:either(c, d)`. The last two short-circuit.
 

@@ -35,9 +35,19 @@ fn print_function(name: Str, body: Block) {
   has_result = exits.sets_result(body)
   Console.print("function {name}(order) \{")
   if has_result { Console.print("  let result") }
+  for flag in Set.of(flags_set_in(body)) { Console.print("  let done{flag}") }
   print_block(body, "  ", if has_result { "return result" } else { "return" })
   if has_result { Console.print("  return result") }
   Console.print("}")
+}
+
+fn flags_set_in(block: Block) -> List<exits.Flag> {
+  block.flat_map(statement => match statement {
+    :set_flag(flag, _) => [flag]
+    :branch(_, then, otherwise) => flags_set_in(then) + flags_set_in(otherwise)
+    :repeat(_, body) => flags_set_in(body)
+    else => List<exits.Flag>()
+  })
 }
 
 fn print_block(block: Block, indent: Str, plain_return: Str) {
@@ -72,12 +82,10 @@ fn first_line(statement: exits.Statement<Text, Text>, plain_return: Str) -> Text
     :jump(:next_iteration) => "continue"
     :return_value(value) => "return {value}"
     :set_result(value) => "result = {value}"
-    :set_flag(flag, false) => "let done{flag} = false"
-    :set_flag(flag, true) => "done{flag} = true"
+    :set_flag(flag, value) => "done{flag} = {value}"
   }
 }
 
-// A printer whose tests can be expressions such as `a < b` would put those in parentheses too.
 fn expression(condition: exits.Condition<Text>) -> Text {
   match condition {
     :test(code) => code
@@ -88,10 +96,10 @@ fn expression(condition: exits.Condition<Text>) -> Text {
   }
 }
 
+// A test may be any expression, such as `a < b`, so it gets parentheses too.
 fn operand(condition: exits.Condition<Text>) -> Text {
-  if condition is :both(_, _) | :either(_, _) {
-    "({expression(condition)})"
-  } else {
-    expression(condition)
+  match condition {
+    :flag(_) | :negated(_) => expression(condition)
+    :test(_) | :both(_, _) | :either(_, _) => "({expression(condition)})"
   }
 }
