@@ -2,9 +2,12 @@
 
 ## Open questions
 - **May the single-exit form use `break`?** The spec forbids only early returns, so `break` and `continue` stay, and a return inside a loop becomes a `break`. A target with no `break` would need a further rewrite.
-- **When is a flag avoidable?** Wrapping the whole body in a loop that runs once would avoid nearly every flag, but the spec asks for a flag where statements would be duplicated. So no loop is ever invented, and no two loops are fused. What follows a loop that has a return does move into it, if that saves the flag. Read to the letter, rule 5 asks for more, and these two get a flag that it would forbid. Should they be rewritten, though the result is harder to read?
+- **When is a flag avoidable?** Wrapping the whole body in a loop that runs once would avoid nearly every flag, but the spec asks for a flag where statements would be duplicated. So no loop is ever invented, dropped or fused with another. What follows a loop that has a return does move into it, if that saves the flag. Read to the letter, rule 5 asks for more, and bodies of these kinds get a flag that it would forbid. Should they be rewritten, though the result no longer has the author's loops?
   - Stretching a loop that has no return: `while a { x } if b { y if c { return } } z` could be `loop { if a { x continue } if b { y if c { break } } z break }`.
   - Moving code out of a loop: `for a { loop { x if b { continue } if c { return } break } y }` could be `for a { loop { x if not b { break } } if c { break } y }`.
+  - Fusing two loops: `loop { while a { if b { return } } x }` could be `loop { if a { if b { break } } else { x } }`.
+  - Dropping a loop that never goes round, such as C's `do { … } while (0)`: `if a { loop { if b { return } break } } x` could be `if not a or not b { x }`. The claim that behavior is kept would refuse this and the one above, since it cuts runs off by counting each loop's rounds.
+- **Should a statement be able to say that it always throws?** The spec calls statements opaque, so each is taken to go on to the next. `if a { for b { x } return v } else { throw }` then flattens to `if not a { throw; return } for b { x } return v`, and a target such as Java refuses that `return`. To flatten such a body for now, pass the throw as a `:return_value`, and print it as a throw.
 - **May statements that can never run be dropped?** The spec doesn't say. Those after an exit are dropped, since the single-exit form has no place for them.
 
 ## Rules that must always hold

@@ -1,5 +1,5 @@
 # exits
-Rewrites a function's body between nested conditions and flat guard clauses. It's for compilers, decompilers and refactoring tools, and never looks inside your statements or tests, which can be of any type.
+Rewrites a function's body between nested conditions and flat guard clauses. It's for compilers, decompilers and refactoring tools, and never looks inside your statements or tests, which can be of any type that owns its data, such as Text but not Str.
 
 Add it with `stet add DIR you/exits`, where DIR is this folder.
 
@@ -72,11 +72,12 @@ For every tree:
 - A body is refused exactly when it has a break or a continue outside any loop, and no result has one.
 - Neither rewrite loops forever. Neither panics, unless it runs out of stack or a count of statements or flags overflows an Int.
 
-The proofs stop at their definitions, which are in rewrite/. meaning.stet says what it means to run a tree, pieces.stet what counts as a copy, flatness.stet when flattening is finished, and measures.stet what nesting and an early return are. A run is its statements, tests and results, so nothing is said of what a flag holds once the function has ended, or of a statement that throws. The proofs are checked for the types that the demo and the script use, and for Int, and the code can't tell one type from another.
+The proofs stop at their definitions, which are in rewrite/. meaning.stet says what it means to run a tree, pieces.stet what counts as a copy, flatness.stet when flattening is finished, and measures.stet what nesting and an early return are. A run is its statements, tests and results, so nothing is said of what a flag holds once the function has ended, or of a statement that throws. The proofs are checked for the types that the demo and the scripts use, and for Int, and the code can't tell one type from another.
 
 ## What's only tested
-- That a flag is only added when it's needed. 90,000 random bodies, with loops, `and`, `or` and `not`, are compared with a model of their flow graph. The model never reshapes a loop.
+- That a flag is only added when it's needed. 90,000 random bodies, with loops, `and`, `or` and `not`, are compared with a model of their flow graph. The model never reshapes a loop. Another 30,000 get a flag after flattening exactly when they did before.
 - Which arm becomes the guard when either could, that the new flag has the lowest free number, and the exact form of each result. These have examples.
+- How time grows. Some 580 shapes of long, shallow body are timed against short ones.
 - That the definitions mean what this page says. Thousands of random trees are also run through a separate interpreter, before and after each rewrite.
 
 ## Size

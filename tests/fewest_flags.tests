@@ -43,7 +43,7 @@ test "flattening a body first neither costs it a flag nor saves it one" {
 }
 
 // These are the open question in NOTES.md. If one of them loses its flag, rewrite that note.
-test "a flag isn't avoided by stretching or shrinking a loop" {
+test "a flag isn't avoided by stretching, shrinking, fusing or dropping loops" {
   (body, without_flag) = each(
     (
       `while a { x } if b { y if c { return } } z`,
@@ -53,6 +53,8 @@ test "a flag isn't avoided by stretching or shrinking a loop" {
       `for a { loop { x if b { continue } if c { return } break } y }`,
       `for a { loop { x if not b { break } } if c { break } y }`,
     ),
+    (`loop { while a { if b { return } } x }`, `loop { if a { if b { break } } else { x } }`),
+    (`if a { loop { if b { return } break } } x`, `if not a or not b { x }`),
   )
   expect behavior(parse(without_flag)) == behavior(parse(body))
   expect gets_flag(parse(body))
