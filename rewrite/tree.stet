@@ -161,13 +161,7 @@ fn collect_flags<A: Owned, T: Owned>(block: [Statement<A, T>], edit flags: Set<F
     flags.has(flag) == ((old flags).has(flag) or has_flag(block, flag))
   }
 
-  for at, statement in block {
-    invariant every flag: Flag {
-      flags.has(flag) == ((old flags).has(flag) or has_flag(block[..at], flag))
-    }
-
-    statement.collect_flags(edit flags)
-  }
+  for statement in block { statement.collect_flags(edit flags) }
 }
 
 fn Statement.collect_flags(self, edit flags: Set<Flag>) {
