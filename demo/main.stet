@@ -72,7 +72,7 @@ fn print_block(block: Block, indent: Str, plain_return: Str) {
 
 fn first_line(statement: exits.Statement<Text, Text>, plain_return: Str) -> Text {
   match statement {
-    :action(code) => code
+    :action(code) | :throw(code) => code
     :branch(condition, _, _) => "if ({expression(condition)}) \{"
     :repeat(:forever, _) => "while (true) \{"
     :repeat(:as_long_as(condition), _) => "while ({expression(condition)}) \{"

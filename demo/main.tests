@@ -38,6 +38,7 @@ fn without_text(block: Block) -> Block {
     :branch(_, then, otherwise) => :branch(:test("t"), without_text(then), without_text(otherwise))
     :repeat(_, body) => :repeat(:forever, without_text(body))
     :action(_) | :return_value(_) | :set_result(_) => :action("s")
+    :throw(_) => :throw("s")
     :jump(_) | :set_flag(_, _) => statement
   })
 }

@@ -21,3 +21,14 @@ pub proof fn a_flag_does_not_start_out_false(flag: Flag, action: Int) {
 
   prove trace<Int, Int>([:branch(:flag(flag), [:action(action)], [])], [], 0, [flag]).0.size == 1
 }
+
+pub proof fn a_throw_is_not_a_return(action: Int) {
+  claim not behaves_alike<Int, Int>([:throw(action)], [:action(action), :jump(:exit_function)])
+
+  prove trace<Int, Int>([:throw(action)], [], 0, []).1 is :thrown
+}
+
+pub proof fn nothing_catches_a_throw(action: Int, later: Int) {
+  claim trace<Int, Int>([:repeat(:forever, [:throw(action)]), :action(later)], [], 2, [])
+    is ([:ran(_)], :thrown)
+}

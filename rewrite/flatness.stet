@@ -32,7 +32,7 @@ pub spec fn ends_in_exit<A: Owned, T: Owned>(block: [Statement<A, T>]) -> Bool {
 // An endless loop counts as an exit, since control never gets past it either.
 pub spec fn is_exit<A: Owned, T: Owned>(statement: Statement<A, T>) -> Bool {
   match statement {
-    :jump(_) | :return_value(_) => true
+    :jump(_) | :return_value(_) | :throw(_) => true
     :branch(_, then, otherwise) => ends_in_exit(then) and ends_in_exit(otherwise)
     :repeat(:forever, body) => jumps(body, :exit_loop) == 0
     else => false

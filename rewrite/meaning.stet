@@ -14,7 +14,7 @@ pub spec type Event<A: Owned, T: Owned> =
   | started(T)   // An `over` loop was reached, and so went to the start of its items.
   | advanced(T)  // It asked for its next item.
 
-pub spec type Status = running | jumping(Jump) | cut_off
+pub spec type Status = running | jumping(Jump) | thrown | cut_off
 
 pub spec data Machine<A: Owned, T: Owned> {
   outcomes: List<Bool>,  // What the tests will answer, in turn. After these, they answer false.
@@ -54,7 +54,7 @@ pub spec fn run<A: Owned, T: Owned>(
   if block.size == 0 { machine } else { run(block[1..], step(block[0], machine)) }
 }
 
-// A statement is skipped while a jump is under way.
+// A statement is skipped while a jump or a throw is under way.
 pub spec fn step<A: Owned, T: Owned>(
   statement: Statement<A, T>,
   machine: Machine<A, T>,
@@ -73,6 +73,7 @@ pub spec fn step<A: Owned, T: Owned>(
     :set_result(value) => machine.after(:gave_result(value))
     :set_flag(flag, true) => Machine { ..machine, raised: machine.raised + [flag] }
     :set_flag(flag, false) => machine.without(flag)
+    :throw(action) => machine.after(:ran(action)).now(:thrown)
   }
 }
 
@@ -92,7 +93,7 @@ pub spec fn iterate<A: Owned, T: Owned>(
     :running | :jumping(:next_iteration) =>
       iterate(header, body, end.now(:running), rounds_left - 1)
     :jumping(:exit_loop) => end.now(:running)
-    :jumping(:exit_function) | :cut_off => end
+    :jumping(:exit_function) | :thrown | :cut_off => end
   }
 }
 

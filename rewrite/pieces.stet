@@ -7,6 +7,7 @@ import ./tree { Condition, Flag, Header, Jump, Statement }
 // Everything in a tree but its branches and jumps.
 pub spec type Piece<A: Owned, T: Owned> =
   | action(A)
+  | throw(A)
   | value(A)  // What's returned, or set as the result.
   | test(T)
   | items(T)  // The header of an `over` loop.
@@ -87,6 +88,7 @@ pub spec fn copies_in<A: Owned, T: Owned>(statement: Statement<A, T>, piece: Pie
     :jump(_) => 0
     :return_value(value) | :set_result(value) => one_if_same(piece, :value(value))
     :set_flag(flag, _) => one_if_same(piece, :flag(flag))
+    :throw(action) => one_if_same(piece, :throw(action))
   }
 }
 

@@ -60,7 +60,7 @@ fn has_dead_code<A: Owned, T: Owned>(statement: Statement<A, T>) -> Bool {
   match statement {
     :branch(_, then, otherwise) => block_has_dead_code(then) or block_has_dead_code(otherwise)
     :repeat(_, body) => block_has_dead_code(body)
-    :action(_) | :jump(_) | :return_value(_) | :set_result(_) | :set_flag(_, _) => false
+    :action(_) | :jump(_) | :return_value(_) | :set_result(_) | :set_flag(_, _) | :throw(_) => false
   }
 }
 

@@ -18,6 +18,7 @@ pub type Statement<A: Owned, T: Owned> =
   | return_value(A)  // The same as `set_result` and then `exit_function`.
   | set_result(A)    // Works out a value, which the function gives back when it ends.
   | set_flag(Flag, Bool)
+  | throw(A)  // One of the user's statements that always throws. The function ends, with no result.
 
 // These are return, break and continue. The last two apply to the innermost loop.
 pub type Jump = exit_function | exit_loop | next_iteration
@@ -55,7 +56,7 @@ internal fn Statement.nesting(self) -> Int {
   match self {
     :branch(_, then, otherwise) => 1 + max(nesting(then), nesting(otherwise))
     :repeat(_, body) => 1 + nesting(body)
-    :action(_) | :jump(_) | :return_value(_) | :set_result(_) | :set_flag(_, _) => 0
+    :action(_) | :jump(_) | :return_value(_) | :set_result(_) | :set_flag(_, _) | :throw(_) => 0
   }
 }
 
@@ -77,7 +78,7 @@ internal fn Statement.count_jumps(self, kind: Jump) -> Int {
     :repeat(_, body) => if kind is :exit_function { count_jumps(body, kind) } else { 0 }
     :jump(jump) => if jump == kind { 1 } else { 0 }
     :return_value(_) => if kind is :exit_function { 1 } else { 0 }
-    :action(_) | :set_result(_) | :set_flag(_, _) => 0
+    :action(_) | :set_result(_) | :set_flag(_, _) | :throw(_) => 0
   }
 }
 
@@ -105,7 +106,7 @@ internal fn Statement.can_finish(self) -> Bool {
     :branch(_, then, otherwise) => can_finish(then) or can_finish(otherwise)
     :repeat(header, body) => header is not :forever or count_jumps(body, :exit_loop) > 0
     :jump(_) | :return_value(_) => false
-    :action(_) | :set_result(_) | :set_flag(_, _) => true
+    :action(_) | :set_result(_) | :set_flag(_, _) | :throw(_) => true
   }
 }
 
@@ -143,7 +144,7 @@ fn Statement.sets_result(self) -> Bool {
     :branch(_, then, otherwise) => sets_result(then) or sets_result(otherwise)
     :repeat(_, body) => sets_result(body)
     :set_result(_) => true
-    :action(_) | :jump(_) | :return_value(_) | :set_flag(_, _) => false
+    :action(_) | :jump(_) | :return_value(_) | :set_flag(_, _) | :throw(_) => false
   }
 }
 
@@ -180,7 +181,7 @@ fn Statement.collect_flags(self, edit flags: Set<Flag>) {
       collect_flags(body, edit flags)
     }
     :set_flag(flag, _) => flags.add(flag)
-    :action(_) | :jump(_) | :return_value(_) | :set_result(_) => {}
+    :action(_) | :jump(_) | :return_value(_) | :set_result(_) | :throw(_) => {}
   }
 }
 

@@ -35,9 +35,22 @@ test "so does a body with loops" {
   expect 3000 < flagged < 27_000
 }
 
+test "so does a body with throws" {
+  loop_chance = each(0.0, 0.3, 0.6)
+  flagged = compare(
+    List.filled_by(
+      30_000,
+      seed => dense_tree(u64(seed), 3 + seed % 10, loop_chance, may_throw: true),
+    )
+  )
+  expect 3000 < flagged < 27_000
+}
+
 // This needs no model. If either form can do without a flag, then so can the other.
 test "flattening a body first neither costs it a flag nor saves it one" {
-  trees = List.filled_by(30_000, seed => dense_tree(u64(30_000 + seed), 4 + seed % 10, 0.3))
+  may_throw = each(false, true)
+  trees =
+    List.filled_by(30_000, seed => dense_tree(u64(30_000 + seed), 4 + seed % 10, 0.3, may_throw))
   differing = trees.first_where(tree => gets_flag(exits.flatten(tree)) != gets_flag(tree))
   expect differing.map(tree => show(tree)) == none
 }

@@ -71,7 +71,9 @@ test flat {
   `if a { } x`                            => `if a { } x`
 }
 
-fn ends_in_exit(block: Tree) -> Bool { block.last() is some(:jump(_) | :return_value(_)) }
+fn ends_in_exit(block: Tree) -> Bool {
+  block.last() is some(:jump(_) | :return_value(_) | :throw(_))
+}
 
 fn is_flat(block: Tree) -> Bool {
   block.all(statement => match statement {
@@ -91,7 +93,7 @@ test "no else is left beside an exit, and no nested tests are left to merge" {
 // Says whether control can't get past the statement.
 fn stops(statement: Statement<Text, Text>) -> Bool {
   match statement {
-    :jump(_) | :return_value(_) => true
+    :jump(_) | :return_value(_) | :throw(_) => true
     :branch(_, then, otherwise) => [then, otherwise].all(arm => arm.any(inner => stops(inner)))
     :repeat(:forever, body) => not breaks(body)
     else => false

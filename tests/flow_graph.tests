@@ -38,6 +38,7 @@ fn Flow.add_block(edit self, block: Tree, after: Int, targets: Targets) -> Int {
       :jump(:exit_loop) => targets.on_break
       :jump(:next_iteration) => targets.on_continue
       :return_value(_) => @add_node([end])
+      :throw(_) => @add_node([])
       :action(_) | :set_result(_) | :set_flag(_, _) => @add_node([next])
       :repeat(header, body) => @add_loop(header, body, next)
       :branch(condition, then, otherwise) => {
@@ -195,4 +196,8 @@ test is_needed {
   `for a { while b { if c { return } } x }`                  => true
   `for a { while b { if c { return } } x break }`            => false
   `while a { return } if b { x if c { return } } y`          => false
+  `if a { x if b { return } throw:e } y`                     => false
+  `if a { if b { throw:e } if c { return } } x`              => true
+  `for a { if b { throw:e } } x`                             => false
+  `for a { if b { return } } throw:e`                        => true
 }

@@ -13,7 +13,7 @@ type Run {
   idle_iterations: Int = 0,
 }
 
-type Halt = needs_answer | cut_off
+type Halt = needs_answer | cut_off | thrown
 
 fn Run.record(edit self, event: Text) {
   if @events.size == patience { fail Halt.cut_off }
@@ -64,6 +64,10 @@ fn Run.statement(edit self, statement: Statement<Text, Text>) -> Jump? {
       @record("result:{value}")
       return :exit_function
     }
+    :throw(name) => {
+      @record(name)
+      fail Halt.thrown
+    }
     :branch(condition, then, otherwise) => {
       return if @holds(condition) { @block(then) } else { @block(otherwise) }
     }
@@ -100,7 +104,11 @@ pub fn behavior(tree: Tree, most_answers: Int = 8, flags: Map<Int, Bool> = Map()
 
 fn ending_of(edit run: Run, tree: Tree) -> Text {
   jump = run.block(tree) catch halt {
-    return if halt is :needs_answer { "..." } else { "spins" }
+    return match halt {
+      :needs_answer => "..."
+      :cut_off => "spins"
+      :thrown => "thrown"
+    }
   }
 
   if jump is some(:exit_loop | :next_iteration) { panic("a jump is outside any loop") }
@@ -115,4 +123,5 @@ test paths {
   `while a { continue x } y`           => "a? a? a? ..., a? a? y end, a? y end"
   `for a { loop { break } return } y`  => "start of a next of a? end, start of a next of a? y end"
   `flag0=true if flag0 { x } loop { }` => "x spins"
+  `while a { throw:e x } y`            => "a? e thrown, a? y end"
 }

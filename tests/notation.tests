@@ -1,7 +1,7 @@
 // A one-line notation for trees, so that tests can be read as code. Words are separated by spaces.
 //
 //   if a and not ( b or c ) { x return:v } else { result:w }    while a { break }
-//   for items { continue }    loop { return }    flag0=true    if flag0 { x }
+//   for items { continue }    loop { return }    flag0=true    if flag0 { x }    throw:e
 
 import exits { Block, Condition, Statement }
 
@@ -35,6 +35,7 @@ fn Words.statement(edit self) -> Statement<Text, Text> {
   word = @next()
   if word.strip_prefix("return:") is some(value) { return :return_value(value) }
   if word.strip_prefix("result:") is some(value) { return :set_result(value) }
+  if word.strip_prefix("throw:") is some(name) { return :throw(name) }
   (name, setting) = word.cut('=')
   if flag_named(name) is some(flag) { return :set_flag(flag, setting == "true") }
 
@@ -94,6 +95,7 @@ fn show_statement(statement: Statement<Text, Text>) -> Text {
     :return_value(value) => "return:{value}"
     :set_result(value) => "result:{value}"
     :set_flag(flag, value) => "flag{flag}={value}"
+    :throw(name) => "throw:{name}"
   }
 }
 
@@ -113,7 +115,7 @@ test "the notation reads back" {
   text = each(
     "if a and not ( b or c ) \{ x return:v } else \{ result:w }",
     "while a \{ break } for items \{ continue } loop \{ return }",
-    "flag0=true if flag0 or a and b \{ }",
+    "flag0=true if flag0 or a and b \{ } throw:e",
   )
   expect show(parse(text)) == text
 }

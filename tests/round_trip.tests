@@ -13,8 +13,9 @@ test "guard clauses come back from their single-exit form" {
 }
 
 test "each rewrite accepts what the other one gives, flags and all" {
+  may_throw = each(false, true)
   for seed in 3000..4000 {
-    var tree = random_tree(u64(seed))
+    var tree = random_tree(u64(seed), may_throw)
     wanted = behavior(tree)
     for _ in 0..2 {
       nested = exits.single_exit(tree)

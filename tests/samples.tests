@@ -4,16 +4,17 @@ import exits { Condition, Header, Statement }
 import random
 import ./notation { Tree, show }
 
-type Maker { rng: random.Rng, names_used: Int = 0 }
+type Maker { rng: random.Rng, may_throw: Bool, names_used: Int = 0 }
 
 fn Maker.name(edit self, prefix: Str) -> Text {
   @names_used += 1
   "{prefix}{@names_used}"
 }
 
-// Returns a tree of up to a few dozen statements, which may use every kind of node.
-pub fn random_tree(seed: u64) -> Tree {
-  var maker = Maker { rng: random.new(seed) }
+// Returns a tree of up to a few dozen statements, which may use every kind of node. Only if
+// `may_throw` are some of its exits throws.
+pub fn random_tree(seed: u64, may_throw: Bool = false) -> Tree {
+  var maker = Maker { rng: random.new(seed), may_throw }
   block = maker.block(2 + maker.rng.below(3), false)
   if show(block).contains("flag0") {
     [Statement<Text, Text>.set_flag(0, false)] + block
@@ -44,15 +45,17 @@ fn Maker.statement(edit self, depth: Int, is_in_loop: Bool) -> Statement<Text, T
 
 // Returns a tree with this many actions, branches and loops, and exits scattered through it. It has
 // no flags. Few of its statements are actions, so the rewrites' special cases meet more often.
-pub fn dense_tree(seed: u64, size: Int, loop_chance: F64 = 0.25) -> Tree {
-  var maker = Maker { rng: random.new(seed) }
+pub fn dense_tree(seed: u64, size: Int, loop_chance: F64 = 0.25, may_throw: Bool = false) -> Tree {
+  var maker = Maker { rng: random.new(seed), may_throw }
   maker.dense_block(size, loop_chance, false)
 }
 
-// Returns this many trees of each kind.
+// Returns this many trees of each kind, both without throws and with them.
 pub fn sample_trees(count: Int) -> List<Tree> {
-  List.filled_by(count, seed => random_tree(u64(seed)))
-    + List.filled_by(count, seed => dense_tree(u64(seed), 3 + seed % 16))
+  [false, true].flat_map(may_throw => {
+    List.filled_by(count, seed => random_tree(u64(seed), may_throw))
+      + List.filled_by(count, seed => dense_tree(u64(seed), 3 + seed % 16, may_throw: may_throw))
+  })
 }
 
 fn Maker.dense_block(edit self, size: Int, loop_chance: F64, is_in_loop: Bool) -> Tree {
@@ -94,6 +97,8 @@ fn Maker.dense_condition(edit self) -> Condition<Text> {
 }
 
 fn Maker.exit(edit self, is_in_loop: Bool) -> Statement<Text, Text> {
+  if @may_throw and @rng.chance(0.3) { return :throw(@name("e")) }
+
   match @rng.below(if is_in_loop { 6 } else { 3 }) {
     0 | 1 => :jump(:exit_function)
     2 => :return_value(@name("v"))
@@ -118,7 +123,7 @@ pub fn names_in(tree: Tree) -> List<Text> {
   words.filter(word => word.size > 1 and word[1].is_digit())
 }
 
-test "no name is used twice" (seed: u64) {
-  names = names_in(each(random_tree(seed), dense_tree(seed, 12)))
+test "no name is used twice" (seed: u64, may_throw: Bool) {
+  names = names_in(each(random_tree(seed, may_throw), dense_tree(seed, 12, may_throw: may_throw)))
   expect Set.of(names).size == names.size
 }

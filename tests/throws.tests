@@ -2,6 +2,7 @@
 
 import exits
 import ./notation { parse, show }
+import ./samples { sample_trees }
 
 fn flat(text: Text) -> Text { show(exits.flatten(parse(text))) }
 
@@ -14,6 +15,13 @@ test flat {
   `if a { throw:e } else { x } y`                  => `if a { throw:e } x y`
   `x throw:e y`                                    => `x throw:e`
   `result:v throw:e`                               => `result:v throw:e`
+}
+
+test "flattening treats a throw as it does a return with a value" {
+  for tree in sample_trees(3000) {
+    as_returns = show(tree).replace("throw:", "return:")
+    expect show(exits.flatten(tree)).replace("throw:", "return:") == flat(as_returns)
+  }
 }
 
 test "a throw isn't a return" {
