@@ -7,10 +7,11 @@
   - Moving code out of a loop: `for a { loop { x if b { continue } if c { return } break } y }` could be `for a { loop { x if not b { break } } if c { break } y }`.
   - Fusing two loops: `loop { while a { if b { return } } x }` could be `loop { if a { if b { break } } else { x } }`.
   - Dropping a loop that never goes round, such as C's `do { … } while (0)`: `if a { loop { if b { return } break } } x` could be `if not a or not b { x }`. The claim that behavior is kept would refuse this and the one above, since it cuts runs off by counting each loop's rounds.
-- **Should a statement be able to say that it always throws?** The spec calls statements opaque, so each is taken to go on to the next. `if a { for b { x } return v } else { throw }` then flattens to `if not a { throw; return } for b { x } return v`, and a target such as Java refuses that `return`. To flatten such a body for now, pass the throw as a `:return_value`, and print it as a throw.
 - **May statements that can never run be dropped?** The spec doesn't say. Those after an exit are dropped, since the single-exit form has no place for them.
 
 ## Rules that must always hold
+They all hold for bodies with throws too.
+
 1. Whatever my tests answer, the same statements and tests run in the same order.
 2. None of my statements or tests is ever duplicated.
 3. Flattening never increases the deepest nesting.

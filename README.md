@@ -41,9 +41,10 @@ A `Block<A, T>` is a list of statements, where A is your type of statement and T
 
 | Statement | Meaning |
 |-|-|
-| `:action(a)` | One of your statements. |
+| `:action(a)` | One of your statements, which is taken to go on to the next. |
 | `:branch(condition, then, otherwise)` | An `if`. Either block may be empty. |
 | `:repeat(header, body)` | A loop. Its header is `:forever`, `:as_long_as(condition)`, or `:over(t)` for one that must stay as it is, such as `for item in items`. |
+| `:throw(a)` | One of your statements that always throws. It runs, and the function ends there with no result, since nothing in the body catches it. |
 | `:jump(:exit_function)`, `:jump(:exit_loop)`, `:jump(:next_iteration)` | `return`, `break` and `continue`. |
 | `:return_value(a)` | `return a`. |
 | `:set_result(a)` | `result = a`. The function gives back `result` at its end, and at each `:exit_function`. |
@@ -51,7 +52,9 @@ A `Block<A, T>` is a list of statements, where A is your type of statement and T
 
 A condition is `:test(t)`, `:flag(n)`, `:negated(c)`, `:both(c, d)` or `:either(c, d)`. The last two short-circuit.
 
-Your statements mustn't hide a return, a break, a continue or a goto, though they may throw. They mustn't read or set a flag either. Statements move from one block to another, so a block mustn't be a scope that matters: give local variables distinct names first, and make cleanups explicit.
+A `:throw` is an exit, but it isn't a return. `flatten` treats it as it does `return a`, so it can end a guard. `has_early_return` and `sets_result` don't count it, and `single_exit` keeps it as a throw, and sets no flag for it.
+
+Your statements mustn't hide a return, a break, a continue or a goto, though any of them may throw. They mustn't read or set a flag either. Statements move from one block to another, so a block mustn't be a scope that matters: give local variables distinct names first, and make cleanups explicit.
 
 ## When there's a flag
 - **Without loops,** only if no arrangement of branches, `and`, `or` and `not` could do without one, short of duplicating something of yours.
@@ -72,7 +75,7 @@ For every tree:
 - A body is refused exactly when it has a break or a continue outside any loop, and no result has one.
 - Neither rewrite loops forever. Neither panics, unless it runs out of stack or a count of statements or flags overflows an Int.
 
-The proofs stop at their definitions, which are in rewrite/. meaning.stet says what it means to run a tree, pieces.stet what counts as a copy, flatness.stet when flattening is finished, and measures.stet what nesting and an early return are. A run is its statements, tests and results, so nothing is said of what a flag holds once the function has ended, or of a statement that throws. The proofs are checked for the types that the demo and the scripts use, and for Int, and the code can't tell one type from another.
+The proofs stop at their definitions, which are in rewrite/. meaning.stet says what it means to run a tree, pieces.stet what counts as a copy, flatness.stet when flattening is finished, and measures.stet what nesting and an early return are. A run is its statements, tests and results, so nothing is said of what a flag holds once the function has ended, or of an `:action` that throws. The proofs are checked for the types that the demo and the scripts use, and for Int, and the code can't tell one type from another.
 
 ## What's only tested
 - That a flag is only added when it's needed. 90,000 random bodies, with loops, `and`, `or` and `not`, are compared with a model of their flow graph. The model never reshapes a loop. Another 30,000 get a flag after flattening exactly when they did before.

@@ -105,8 +105,8 @@ internal fn Statement.can_finish(self) -> Bool {
   match self {
     :branch(_, then, otherwise) => can_finish(then) or can_finish(otherwise)
     :repeat(header, body) => header is not :forever or count_jumps(body, :exit_loop) > 0
-    :jump(_) | :return_value(_) => false
-    :action(_) | :set_result(_) | :set_flag(_, _) | :throw(_) => true
+    :jump(_) | :return_value(_) | :throw(_) => false
+    :action(_) | :set_result(_) | :set_flag(_, _) => true
   }
 }
 
