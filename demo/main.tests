@@ -55,3 +55,8 @@ test "each flag that's set is declared once, for the whole function" (body: Bloc
     }
   }
 }
+
+test "the result isn't returned after a throw" {
+  expect printed([:set_result("v"), :throw("throw e")])
+    == ["function f(order) \{", "  let result", "  result = v", "  throw e", "}"]
+}
