@@ -8,6 +8,7 @@ import ./rewrite/loops { move_into_loops }
 import ./rewrite/meaning { behaves_alike }
 import ./rewrite/measures { depth, has_one_exit, is_closed, writes_result }
 import ./rewrite/pieces { adds_no_piece, adds_one_flag_at_most }
+import ./rewrite/reachability { is_reachable }
 import ./rewrite/returns
 import ./rewrite/tidy { tidy }
 import ./rewrite/tree
@@ -32,6 +33,7 @@ pub fn flatten<A: Owned, T: Owned>(take body: Block<A, T>) -> Block<A, T> fails 
   claim if succeeds { adds_no_piece(result, old body) }
   claim if succeeds { is_finished_body(result, :exit_function) }
   claim if succeeds and is_finished_body(old body, :exit_function) { identical(result, old body) }
+  claim if succeeds { is_reachable(result) }
   claim if succeeds { depth(result) <= depth(old body) }
   claim fails == not is_closed(old body)
   claim if succeeds { is_closed(result) }
@@ -58,6 +60,10 @@ pub fn single_exit<A: Owned, T: Owned>(take body: Block<A, T>) -> Block<A, T> fa
   claim if succeeds { is_closed(result) }
   claim if succeeds { has_one_exit(result) }
   claim if succeeds and has_one_exit(old body) { identical(result, old body) }
+  claim if succeeds and (is_reachable(old body) or not has_one_exit(old body)) {
+    is_reachable(result)
+  }
+
   claim terminates
 
   // The functions listed only count, and it would take 2^63 statements to overflow them.

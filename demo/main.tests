@@ -1,3 +1,5 @@
+import ../tests/unreachable { stops }
+
 fn printed(body: Block) -> List<Text> {
   print_function("f", body)
   Console.print.calls.map(call => call.args.t)
@@ -59,4 +61,11 @@ test "each flag that's set is declared once, for the whole function" (body: Bloc
 test "the result isn't returned after a throw" {
   expect printed([:set_result("v"), :throw("throw e")])
     == ["function f(order) \{", "  let result", "  result = v", "  throw e", "}"]
+}
+
+test "the result is returned at the end exactly if the body can get there" (body: Block) {
+  whole = [:set_result("v")] + without_text(body)
+  lines = printed(whole + [:action("last")])
+  expect (lines[lines.size - 2] == "  return result")
+    == not whole.any(statement => stops(statement))
 }

@@ -4,7 +4,7 @@ import exits
 import ./flow_graph { needs_flag }
 import ./interpreter { behavior }
 import ./notation { Tree, parse, show }
-import ./samples { dense_tree }
+import ./samples { dense_tree, layered_tree }
 
 fn gets_flag(tree: Tree) -> Bool { show(exits.single_exit(tree)).contains("flag") }
 
@@ -44,6 +44,12 @@ test "so does a body with throws" {
     )
   )
   expect 3000 < flagged < 27_000
+}
+
+test "so does a body with loops in both arms of a branch" {
+  may_throw = each(false, true)
+  flagged = compare(List.filled_by(10_000, seed => layered_tree(u64(seed), may_throw)))
+  expect 1000 < flagged < 9000
 }
 
 // This needs no model. If either form can do without a flag, then so can the other.

@@ -1,7 +1,8 @@
-import exits { Jump, OutsideLoop, Statement }
+import exits { Jump, OutsideLoop }
 import ./interpreter { behavior }
 import ./notation { Tree, parse, show }
 import ./samples { names_in, sample_trees }
+import ./unreachable { stops }
 
 fn flat(text: Text) -> Text { show(exits.flatten(parse(text))) }
 
@@ -88,23 +89,6 @@ fn is_flat(block: Tree) -> Bool {
 
 test "no else is left beside an exit, and no nested tests are left to merge" {
   for tree in sample_trees(3000) { expect is_flat(exits.flatten(tree)) }
-}
-
-// Says whether control can't get past the statement.
-fn stops(statement: Statement<Text, Text>) -> Bool {
-  match statement {
-    :jump(_) | :return_value(_) | :throw(_) => true
-    :branch(_, then, otherwise) => [then, otherwise].all(arm => arm.any(inner => stops(inner)))
-    :repeat(:forever, body) => not breaks(body)
-    else => false
-  }
-}
-
-fn breaks(block: Tree) -> Bool {
-  block.any(statement => match statement {
-    :branch(_, then, otherwise) => breaks(then) or breaks(otherwise)
-    else => statement is :jump(:exit_loop)
-  })
 }
 
 fn is_finished_body(body: Tree, ending: Jump) -> Bool {

@@ -55,6 +55,7 @@ pub fn sample_trees(count: Int) -> List<Tree> {
   [false, true].flat_map(may_throw => {
     List.filled_by(count, seed => random_tree(u64(seed), may_throw))
       + List.filled_by(count, seed => dense_tree(u64(seed), 3 + seed % 16, may_throw: may_throw))
+      + List.filled_by(count, seed => layered_tree(u64(seed), may_throw))
   })
 }
 
@@ -75,6 +76,35 @@ fn Maker.dense_block(edit self, size: Int, loop_chance: F64, is_in_loop: Bool) -
     }
   }
 
+  if @rng.chance(0.3) { block.push(@exit(is_in_loop)) }
+  block
+}
+
+// Returns a tree whose levels are mostly loops and branches in turn, with an exit in most of its
+// innermost blocks. The other kinds seldom have loops that return in both arms of a branch.
+pub fn layered_tree(seed: u64, may_throw: Bool) -> Tree {
+  var maker = Maker { rng: random.new(seed), may_throw }
+  maker.layered_block(3 + maker.rng.below(2), false)
+}
+
+fn Maker.layered_block(edit self, depth: Int, is_in_loop: Bool) -> Tree {
+  if depth == 0 {
+    return [if @rng.chance(0.8) { @exit(is_in_loop) } else { :action(@name("s")) }]
+  }
+
+  var block: Tree = []
+  for _ in 0..if @rng.chance(0.2) { 2 } else { 1 } {
+    if @rng.chance(if depth % 2 == 1 { 0.8 } else { 0.2 }) {
+      block.push(:repeat(@header(), @layered_block(depth - 1, true)))
+    } else {
+      condition = @dense_condition()
+      then = @layered_block(depth - 1, is_in_loop)
+      otherwise: Tree = if @rng.chance(0.6) { @layered_block(depth - 1, is_in_loop) } else { [] }
+      block.push(:branch(condition, then, otherwise))
+    }
+  }
+
+  if @rng.chance(0.2) { block.push(:action(@name("s"))) }
   if @rng.chance(0.3) { block.push(@exit(is_in_loop)) }
   block
 }
@@ -124,6 +154,12 @@ pub fn names_in(tree: Tree) -> List<Text> {
 }
 
 test "no name is used twice" (seed: u64, may_throw: Bool) {
-  names = names_in(each(random_tree(seed, may_throw), dense_tree(seed, 12, may_throw: may_throw)))
+  names = names_in(
+    each(
+      random_tree(seed, may_throw),
+      dense_tree(seed, 12, may_throw: may_throw),
+      layered_tree(seed, may_throw),
+    )
+  )
   expect Set.of(names).size == names.size
 }
