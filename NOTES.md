@@ -20,6 +20,7 @@ They all hold for bodies with throws too.
 6. I get at most one new flag, and none from flattening. It's one that my body doesn't use, and it's set before it's read.
 7. A header such as `for item in items` stays as it is.
 8. Flattening a flattened body changes nothing.
+9. If my body has no unreachable statement, neither rewrite's result has one. A statement is unreachable if it follows, in its block, a jump, a return, a throw, an endless loop with no break of its own, or a branch of which neither arm can reach its end.
 
 ## Other rules
 - If either arm could be the guard, it's the shallower one, then the shorter one, and then the first.

@@ -37,8 +37,25 @@ fn print_function(name: Str, body: Block) {
   if has_result { Console.print("  let result") }
   for flag in Set.of(flags_set_in(body)) { Console.print("  let done{flag}") }
   print_block(body, "  ", if has_result { "return result" } else { "return" })
-  if has_result { Console.print("  return result") }
+  if has_result and reaches_end(body) { Console.print("  return result") }
   Console.print("}")
+}
+
+// Some targets refuse a statement that can't be reached.
+fn reaches_end(block: Block) -> Bool {
+  block.all(statement => match statement {
+    :branch(_, then, otherwise) => reaches_end(then) or reaches_end(otherwise)
+    :repeat(header, body) => header is not :forever or has_break(body)
+    :jump(_) | :return_value(_) | :throw(_) => false
+    :action(_) | :set_result(_) | :set_flag(_, _) => true
+  })
+}
+
+fn has_break(block: Block) -> Bool {
+  block.any(statement => match statement {
+    :branch(_, then, otherwise) => has_break(then) or has_break(otherwise)
+    else => statement is :jump(:exit_loop)
+  })
 }
 
 fn flags_set_in(block: Block) -> List<exits.Flag> {

@@ -47,7 +47,7 @@ fn prepend_fused<A: Owned, T: Owned>(
   next = next_jump(rest, ending)
   match take statement {
     :branch(condition, then, otherwise) =>
-      rest.push_front(:branch(condition, fuse_breaks(then, next), fuse_breaks(otherwise, next)))
+      prepend(edit rest, :branch(condition, fuse_breaks(then, next), fuse_breaks(otherwise, next)))
     other => rest.push_front(other)
   }
 }
@@ -74,7 +74,7 @@ fn with_break_at_end<A: Owned, T: Owned>(take block: Block<A, T>, ending: Jump?)
   if not can_drop_breaks(block, jump) { return block }
 
   var fused = drop_breaks(block, jump)
-  fused.push(:jump(:exit_loop))
+  if can_finish(fused) { fused.push(:jump(:exit_loop)) }
   fused
 }
 
@@ -149,7 +149,7 @@ fn prepend_without_breaks<A: Owned, T: Owned>(
       rest.push_front(branch.positive().into_statement())
     }
     :jump(:exit_loop) => rest.clear()
-    other => rest.push_front(other)
+    other => prepend(edit rest, other)
   }
 }
 

@@ -7,7 +7,7 @@
 //   while a { if b { return } } x   becomes   loop { if not a { x return } if b { return } }
 
 import ./breaks { can_drop_breaks, fuse_breaks }
-import ./edits { Rest, next_jump }
+import ./edits { Rest, next_jump, prepend }
 import ./meaning {
   break_in_middle, last_loop_may_return, no_break_to_replace, loop_absorbs, loop_with_test_inside,
   never_finishes, replaces_break, same, same_before, same_loops,
@@ -56,8 +56,9 @@ fn prepend_moving<A: Owned, T: Owned>(
   next = next_jump(rest, ending)
   match take statement {
     :branch(condition, then, otherwise) => {
-      rest.push_front(
-        :branch(condition, move_into_loops(then, next), move_into_loops(otherwise, next))
+      prepend(
+        edit rest,
+        :branch(condition, move_into_loops(then, next), move_into_loops(otherwise, next)),
       )
     }
     :repeat(header, body) => {
@@ -131,14 +132,14 @@ fn prepend_loop<A: Owned, T: Owned>(
   // A bare jump after the loop needs no flag, so there's nothing to gain by moving it.
   is_worth_moving = may_move and next_jump(rest, none) is none and not rest.can_finish()
   if not is_worth_moving or not can_open(header, body) {
-    return rest.push_front(:repeat(header, body))
+    return prepend(edit rest, :repeat(header, body))
   }
 
   opened = with_test_inside(header, body)
   spec written = opened
   fused = fuse_breaks(opened, :next_iteration)
   proof same_loops(:forever, fused, written)
-  if count_jumps(fused, :exit_loop) != 1 { return rest.push_front(:repeat(:forever, fused)) }
+  if count_jumps(fused, :exit_loop) != 1 { return prepend(edit rest, :repeat(:forever, fused)) }
 
   moved = replace(edit rest, Rest<A, T>()).into_list()
   spec before = fused

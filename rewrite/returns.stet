@@ -1,6 +1,6 @@
 // Removes every return from a body.
 
-import ./edits { Branch, Rest, next_jump }
+import ./edits { Branch, Rest, next_jump, prepend }
 import ./meaning {
   behaves_alike, flag_may_start_raised, loop_stands_for, stands_for, stands_for_itself,
 }
@@ -130,7 +130,7 @@ fn lower_in_loop<A: Owned, T: Owned>(
   can_go_on = statement.can_finish()
   match take statement {
     :branch(condition, then, otherwise) => {
-      rest.push_front(:branch(condition, lower(then, place), lower(otherwise, place)))
+      prepend(edit rest, :branch(condition, lower(then, place), lower(otherwise, place)))
     }
 
     // The flag is only needed if the outer loop might go on after the inner one.
