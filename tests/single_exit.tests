@@ -105,6 +105,12 @@ test single {
   `for a { while b { return } if c { continue } return }`   => `flag0=false for a { while b { flag0=true break } if flag0 { break } if c { continue } break }`
 }
 
+// No loop is reshaped if the body gets a flag anyway.
+test single {
+  `while a { while b { if c { return:v } } } x` => `flag0=false while a { while b { if c { result:v flag0=true break } } if flag0 { break } } if not flag0 { x }`
+  `while a { if b { return:v } if c { break } y } x for i { if d { return:w } } z return:u` => `flag0=false while a { if b { result:v flag0=true break } if c { break } y } if not flag0 { x for i { if d { result:w flag0=true break } } if not flag0 { z result:u } }`
+}
+
 test "a jump outside any loop is refused" {
   expect single(each(`break`, `if a { return } continue`)) fails OutsideLoop {}
 }
