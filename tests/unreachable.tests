@@ -28,7 +28,7 @@ fn breaks(block: Tree) -> Bool {
   })
 }
 
-fn has_unreachable(block: Tree) -> Bool {
+pub fn has_unreachable(block: Tree) -> Bool {
   for at, statement in block {
     is_inside = match statement {
       :branch(_, then, otherwise) => has_unreachable(then) or has_unreachable(otherwise)

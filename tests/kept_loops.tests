@@ -1,0 +1,76 @@
+// Checks that a body that gets a flag keeps its loops as its author wrote them.
+
+import exits { Statement }
+import ./notation { Tree, show }
+import ./samples { dense_tree, names_in, sample_trees }
+import ./unreachable { has_unreachable }
+
+// The headers of the loops around a point, and how many branches it's in within the innermost.
+data Position { headers: List<Text> = [], branches: Int = 0 }
+
+// Where the statements and tests are, and the headers around the body of each loop.
+type Layout { names: Map<Text, Position> = Map(), loops: List<List<Text>> = [], continues: Int = 0 }
+
+fn Layout.add(edit self, block: Tree, position: Position) {
+  for statement in block {
+    match statement {
+      :branch(condition, then, otherwise) => {
+        @add_names(:branch(condition, [], []), position)
+        @add(then + otherwise, Position { ..position, branches: position.branches + 1 })
+      }
+      :repeat(header, body) => {
+        inside = Position { headers: position.headers + [show([:repeat(header, [])])] }
+        @loops.push(inside.headers)
+        @add(body, inside)
+      }
+      :jump(:next_iteration) => @continues += 1
+      else => @add_names(statement, position)
+    }
+  }
+}
+
+fn Layout.add_names(edit self, statement: Statement<Text, Text>, position: Position) {
+  for name in names_in([statement]) { @names[name] = position }
+}
+
+fn layout(tree: Tree) -> Layout {
+  var found = Layout {}
+  found.add(tree, Position {})
+  found
+}
+
+// Fusing a loop's breaks would add a continue, or move something of the loop's into a branch.
+fn keeps_loops(nested: Tree, tree: Tree) -> Bool {
+  (now, before) = (layout(nested), layout(tree))
+  now.loops.sorted() == before.loops.sorted()
+    and now.continues == before.continues
+    and before.names.all((name, was) => {
+      now.names[name].headers == was.headers
+        and (was.headers.is_empty() or now.names[name].branches <= was.branches)
+    })
+}
+
+// Checks the trees that get a flag, and returns how many do. A tree with unreachable statements may
+// lose whole loops, so those are left out.
+fn check(trees: List<Tree>) -> Int {
+  trees.filter(tree => not has_unreachable(tree)).count(tree => {
+    nested = exits.single_exit(tree)
+    has_new_flag =
+      nested.first() is some(:set_flag(flag, false)) and not show(tree).contains("flag{flag}")
+    if has_new_flag and not keeps_loops(nested, tree) {
+      panic("a loop is reshaped in {show(tree)}")
+    }
+
+    has_new_flag
+  })
+}
+
+test "with a new flag, each loop keeps its header, its breaks and just its own statements" {
+  expect check(sample_trees(6000)) > 3000
+}
+
+test "that holds in small bodies that are mostly loops" {
+  may_throw = each(false, true)
+  expect check(List.filled_by(30_000, seed => dense_tree(u64(seed), 3 + seed % 8, 0.6, may_throw)))
+    > 3000
+}
