@@ -21,6 +21,7 @@ They all hold for bodies with throws too.
 7. A header such as `for item in items` stays as it is.
 8. Flattening a flattened body changes nothing.
 9. If my body has no unreachable statement, neither rewrite's result has one. A statement is unreachable if it follows, in its block, a jump, a return, a throw, an endless loop with no break of its own, or a branch of which neither arm can reach its end.
+10. If I get a new flag, each of my loops keeps its header, its breaks aren't fused, and what followed it stays outside it.
 
 ## Other rules
 - If either arm could be the guard, it's the shallower one, then the shorter one, and then the first.
@@ -30,6 +31,7 @@ They all hold for bodies with throws too.
 - A condition is inverted by De Morgan's laws.
 - A test whose arms are both empty is kept, since it still has to run.
 - `single_exit` leaves the inside of a statement alone if nothing jumps out of it and nothing in it follows an exit or an endless loop.
-- To move what follows a loop into it, `single_exit` makes one break out of the loop's several, which may add a `continue`. It does so even if another part of the body needs the flag anyway.
+- To move what follows a loop into it, `single_exit` makes one break out of the loop's several, which may add a `continue`. It only does either if that leaves the whole body with no new flag.
+- Guards in a row that only make the same jump are joined with `or`, with or without a flag. That doesn't count as fusing a loop's breaks.
 - If `single_exit` changes a body, the result has no return at all, not even at its end.
 - The flag takes the lowest number, from 0, that the body neither reads nor sets, even in statements that can never run.

@@ -61,6 +61,8 @@ Your statements mustn't hide a return, a break, a continue or a goto, though any
 - **After a loop that has a return,** if the return has something to skip. But what follows moves into the loop instead, if nothing else leads to it, the header isn't `:over`, and the loop's other ways out can be made into one without a flag.
 - **For a return inside two loops,** unless the inner loop is endless, or what follows it leads to the function's end without going round the outer loop again, and either does nothing or can move into the inner one.
 
+Code only moves into loops if that leaves the whole body with no new flag. If it gets one anyway, each loop keeps its header, its breaks aren't fused, and what followed it stays outside it.
+
 Some of those flags could be avoided by reshaping the loops. NOTES.md has examples.
 
 ## What's proved

@@ -3,6 +3,7 @@
 pub module
 
 import ./rewrite/flatness { is_finished_body }
+import ./rewrite/forecast { can_avoid_flag }
 import ./rewrite/guards
 import ./rewrite/loops { move_into_loops }
 import ./rewrite/meaning { behaves_alike }
@@ -52,7 +53,8 @@ pub fn flatten<A: Owned, T: Owned>(take body: Block<A, T>) -> Block<A, T> fails 
 }
 
 // Rewrites a function's body so that its only exit is at the end. A body that's already like that
-// comes back unchanged. If a flag is needed, the first statement sets it to false.
+// comes back unchanged. If a flag is needed, the first statement sets it to false, and no loop is
+// reshaped.
 pub fn single_exit<A: Owned, T: Owned>(take body: Block<A, T>) -> Block<A, T> fails OutsideLoop {
   claim if succeeds { behaves_alike(result, old body) }
   claim if succeeds { adds_one_flag_at_most(result, old body) }
@@ -79,7 +81,9 @@ pub fn single_exit<A: Owned, T: Owned>(take body: Block<A, T>) -> Block<A, T> fa
 
   // The flag is chosen before dead code is dropped, since the caller may declare the flags in that.
   flag = returns.unused_flag(body)
-  returns.remove_returns(move_into_loops(tidy(body), :exit_function), flag)
+  tidied = tidy(body)
+  may_reshape = can_avoid_flag(tidied)
+  returns.remove_returns(move_into_loops(tidied, :exit_function, may_reshape), flag)
 }
 
 // Says whether any return is somewhere other than the very end of the body.

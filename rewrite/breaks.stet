@@ -6,7 +6,7 @@
 //   loop { if a { x break } if b { break } }
 //   loop { if a { x } else { if not b { continue } } break }
 
-import ./edits { Branch, Rest, next_jump, prepend }
+import ./edits { Branch, Rest, jump_after, next_jump, prepend }
 import ./meaning { same_before }
 import ./pieces { adds_no_piece }
 import ./tree { Block, Jump, Statement, can_finish, count_jumps }
@@ -67,15 +67,29 @@ fn with_break_at_end<A: Owned, T: Owned>(take block: Block<A, T>, ending: Jump?)
   claim same_before(result, old block, ending)
   claim adds_no_piece(result, old block)
 
-  if ending is none and can_finish(block) { return block }
-
-  // If nothing reaches the block's end, any jump can stand for it.
-  jump = ending else :exit_loop
-  if not can_drop_breaks(block, jump) { return block }
-
+  jump = fusing_jump(block, ending) else return block
   var fused = drop_breaks(block, jump)
   if can_finish(fused) { fused.push(:jump(:exit_loop)) }
   fused
+}
+
+// Returns the jump for the paths that run off the block's end, or none if a break can't go there.
+fn fusing_jump<A: Owned, T: Owned>(block: Block<A, T>, ending: Jump?) -> Jump? {
+  if ending is none and can_finish(block) { return none }
+
+  // If nothing reaches the block's end, any jump can stand for it.
+  jump = ending else :exit_loop
+  if can_drop_breaks(block, jump) { jump } else { none }
+}
+
+// Says whether `fuse_breaks` would leave one at most.
+pub fn can_fuse_breaks<A: Owned, T: Owned>(block: Block<A, T>, ending: Jump?) -> Bool {
+  if breaks_meet_in(block) { return fusing_jump(block, ending) is not none }
+
+  at = block.find_where(statement => has_break(statement)) else return true
+  :branch(_, then, otherwise) = block[at] else return true
+  next = jump_after(block, at, ending)
+  can_fuse_breaks(then, next) and can_fuse_breaks(otherwise, next)
 }
 
 // Says whether `drop_breaks` would leave none. Skipping what follows a break takes a flag, unless
@@ -153,6 +167,6 @@ fn prepend_without_breaks<A: Owned, T: Owned>(
   }
 }
 
-fn has_break<A: Owned, T: Owned>(statement: Statement<A, T>) -> Bool {
+internal fn has_break<A: Owned, T: Owned>(statement: Statement<A, T>) -> Bool {
   statement.count_jumps(:exit_loop) > 0
 }

@@ -116,6 +116,12 @@ internal fn next_jump<A: Owned, T: Owned>(rest: Rest<A, T>, ending: Jump?) -> Ju
   if first is :jump(jump) { jump } else { none }
 }
 
+// Does the same for what follows one statement of a block.
+internal fn jump_after<A: Owned, T: Owned>(block: Block<A, T>, at: Size, ending: Jump?) -> Jump? {
+  next = block.get(at + 1) else return ending
+  if next is :jump(jump) { jump } else { none }
+}
+
 // A branch that's being worked on.
 internal data Branch<A: Owned, T: Owned> {
   condition: Condition<T>,

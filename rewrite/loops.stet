@@ -17,14 +17,19 @@ import ./pieces { adds_nothing, copies, copies_in }
 import ./tidy { prepend_joined }
 import ./tree { Block, Header, Jump, Statement, count_jumps }
 
-// `ending` is the jump that reaching the end of the block amounts to, if there is one.
-pub fn move_into_loops<A: Owned, T: Owned>(take block: Block<A, T>, ending: Jump?) -> Block<A, T> {
+// `ending` is the jump that reaching the end of the block amounts to, if there is one. Without
+// `may_reshape`, nothing moves, and this only writes a return where a loop leads straight to one.
+pub fn move_into_loops<A: Owned, T: Owned>(
+  take block: Block<A, T>,
+  ending: Jump?,
+  may_reshape: Bool,
+) -> Block<A, T> {
   claim terminates
   claim same_before(result, old block, ending)
   claim adds_nothing(result, old block)
   decreases (depth(block), 1)
 
-  var left = block, rest = Rest<A, T>(), may_move = true
+  var left = block, rest = Rest<A, T>(), may_move = may_reshape
   while left.pop() is some(statement) {
     invariant same_before(left + rest.items(), old block, ending)
     invariant adds_nothing(left + rest.items(), old block)
@@ -34,7 +39,7 @@ pub fn move_into_loops<A: Owned, T: Owned>(take block: Block<A, T>, ending: Jump
     may_move = may_move and not statement.breaks_or_continues()
 
     // allow(deep-input): it goes only as deep as the caller's tree, and any limit would be made up.
-    prepend_moving(edit rest, statement, ending, may_move)
+    prepend_moving(edit rest, statement, ending, may_reshape, may_move)
   }
 
   rest.into_list()
@@ -44,6 +49,7 @@ fn prepend_moving<A: Owned, T: Owned>(
   edit rest: Rest<A, T>,
   take statement: Statement<A, T>,
   ending: Jump?,
+  may_reshape: Bool,
   may_move: Bool,
 ) {
   proved require if may_move { is_closed(rest.items()) }
@@ -58,7 +64,11 @@ fn prepend_moving<A: Owned, T: Owned>(
     :branch(condition, then, otherwise) => {
       prepend(
         edit rest,
-        :branch(condition, move_into_loops(then, next), move_into_loops(otherwise, next)),
+        :branch(
+          condition,
+          move_into_loops(then, next, may_reshape),
+          move_into_loops(otherwise, next, may_reshape),
+        ),
       )
     }
     :repeat(header, body) => {
@@ -70,7 +80,7 @@ fn prepend_moving<A: Owned, T: Owned>(
       proof if next == :exit_function { last_loop_may_return(header, plain, original) }
 
       spec written = plain
-      inner = move_into_loops(plain, none)
+      inner = move_into_loops(plain, none, may_reshape)
       proof same_loops(header, inner, written)
       prepend_loop(edit rest, header, inner, may_move)
     }
@@ -152,7 +162,7 @@ fn prepend_loop<A: Owned, T: Owned>(
 }
 
 // A loop's test only moves into its body if the break that it makes can be fused with the others.
-fn can_open<A: Owned, T: Owned>(header: Header<T>, body: Block<A, T>) -> Bool {
+internal fn can_open<A: Owned, T: Owned>(header: Header<T>, body: Block<A, T>) -> Bool {
   match header {
     :forever => true
     :as_long_as(_) => can_drop_breaks(body, :next_iteration)

@@ -12,6 +12,7 @@ type Row =
   | guard(Jump)
   | guard_with_else(Jump)
   | deep_guard(Jump)
+  | throwing_guard
   | search(exits.Header<Int>)
   | search_that_needs_flag
   | flag
@@ -31,6 +32,7 @@ fn Row.statement(self, id: Int) -> Statement {
     :guard(jump) => guard(jump)
     :guard_with_else(jump) => :branch(:test(id), [:jump(jump)], [:action(id)])
     :deep_guard(jump) => :branch(:test(id), [:repeat(:over(id), []), :jump(jump)], [])
+    :throwing_guard => :branch(:test(id), [:action(id)], [:throw(id)])
     :search(header) => :repeat(header, [guard(:exit_loop), guard(:exit_function)])
     :search_that_needs_flag => :repeat(:forever, [
       :branch(:test(id), [:action(id), guard(:exit_loop)], []),
@@ -91,6 +93,7 @@ fn Shape.is_linear(self) -> Bool {
 
 fn shapes() -> List<Shape> {
   var rows: List<Row> = [
+    :throwing_guard,
     :search(:forever),
     :search(:as_long_as(:test(0))),
     :search(:over(0)),

@@ -67,6 +67,13 @@ fn searches_before_continue(count: Int) -> Body {
   [:repeat(:over(Token { id: -1 }), round)]
 }
 
+// for t { while t0 { if t1 { return v1 } } ... throw } s, which needs a flag and so stays shallow.
+fn searches_that_need_a_flag(count: Int) -> Body {
+  var round = searches(count)
+  round.push(:throw(Token { id: -1 }))
+  [:repeat(:over(Token { id: -1 }), round), action(-1)]
+}
+
 // flag0=false flag1=false ... for t { return } s
 fn many_flags(count: Int) -> Body {
   var body: Body = List.filled_by(count, flag => :set_flag(flag, false))
@@ -115,6 +122,10 @@ fn main() {
     is_quick(
       "searches before a continue",
       () => exits.single_exit(searches_before_continue(200_000)),
+    ),
+    is_quick(
+      "searches that need a flag",
+      () => exits.single_exit(searches_that_need_a_flag(200_000)),
     ),
     is_quick("many flags", () => exits.single_exit(many_flags(200_000))),
   ]

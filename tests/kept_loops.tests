@@ -40,10 +40,11 @@ fn layout(tree: Tree) -> Layout {
 }
 
 // Fusing a loop's breaks would add a continue, or move something of the loop's into a branch.
+// There may be fewer continues, since guards in a row that only jump are joined.
 fn keeps_loops(nested: Tree, tree: Tree) -> Bool {
   (now, before) = (layout(nested), layout(tree))
   now.loops.sorted() == before.loops.sorted()
-    and now.continues == before.continues
+    and now.continues <= before.continues
     and before.names.all((name, was) => {
       now.names[name].headers == was.headers
         and (was.headers.is_empty() or now.names[name].branches <= was.branches)
@@ -71,6 +72,6 @@ test "with a new flag, each loop keeps its header, its breaks and just its own s
 
 test "that holds in small bodies that are mostly loops" {
   may_throw = each(false, true)
-  expect check(List.filled_by(30_000, seed => dense_tree(u64(seed), 3 + seed % 8, 0.6, may_throw)))
+  expect check(List.filled_by(60_000, seed => dense_tree(u64(seed), 3 + seed % 8, 0.6, may_throw)))
     > 3000
 }

@@ -107,7 +107,8 @@ test single {
 
 // No loop is reshaped if the body gets a flag anyway.
 test single {
-  `while a { while b { if c { return:v } } } x` => `flag0=false while a { while b { if c { result:v flag0=true break } } if flag0 { break } } if not flag0 { x }`
+  `for a { if b { break } if c { break } if d { return } } x` => `flag0=false for a { if b or c { break } if d { flag0=true break } } if not flag0 { x }`
+  `while a { while b { if c { return:v } } } x`               => `flag0=false while a { while b { if c { result:v flag0=true break } } if flag0 { break } } if not flag0 { x }`
   `while a { if b { return:v } if c { break } y } x for i { if d { return:w } } z return:u` => `flag0=false while a { if b { result:v flag0=true break } if c { break } y } if not flag0 { x for i { if d { result:w flag0=true break } } if not flag0 { z result:u } }`
 }
 

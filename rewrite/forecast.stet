@@ -1,0 +1,107 @@
+// Works out whether moving code into loops would leave a body with no flag at all, since only that
+// is worth a harder loop.
+//
+// It has to be known beforehand, because the user's statements can't be copied for a trial. A trial
+// on an outline of the body would be slow, as a long row of loops nests as deeply as it's long.
+//
+// So this has to agree with loops.stet and returns.stet. If it's too hopeful, kept_loops.tests
+// fails, and if it's too cautious, fewest_flags.tests does.
+
+import ./breaks { can_fuse_breaks, has_break }
+import ./edits { jump_after }
+import ./loops { can_open }
+import ./tree { Block, Header, Jump, Statement, can_finish, count_jumps }
+
+// Where a block is, and what will become of the breaks that lead out of it.
+type Setting =
+  | outside_loops
+  | in_last_loop      // The function ends after the loop, so a break is as good as a return.
+  | with_every_break  // What follows the loop will move into this block, and has no other way in.
+  | with_other_ways   // The loop can also be left by its header, or by a break somewhere else.
+
+// The body has to be tidied first.
+pub fn can_avoid_flag<A: Owned, T: Owned>(body: Block<A, T>) -> Bool {
+  // allow(deep-input): it goes only as deep as the caller's tree, and any limit would be made up.
+  block_avoids_flag(body, :exit_function, :outside_loops)
+}
+
+// `ending` is the jump that reaching the end of the block amounts to, if there is one.
+fn block_avoids_flag<A: Owned, T: Owned>(
+  block: Block<A, T>,
+  ending: Jump?,
+  start: Setting,
+) -> Bool {
+  never_goes_on = ending == :exit_function or not can_finish(block)
+  last_break = block.find_last_where(statement => has_break(statement)) else -1
+  last_continue =
+    block.find_last_where(statement => statement.count_jumps(:next_iteration) > 0) else -1
+
+  var setting = start
+  for at, statement in block {
+    next = setting.effect_of(jump_after(block, at, ending))
+    match statement {
+      :branch(_, then, otherwise) if has_return(statement) => {
+        if not branch_avoids_flag(then, otherwise, next, setting.beside(last_break > at)) {
+          return false
+        }
+      }
+      :repeat(header, body) if has_return(statement) => {
+        has_shared_break = last_break > at and setting is :with_other_ways
+        rest_may_move = never_goes_on and last_continue < at and not has_shared_break
+        is_last = next == :exit_function or not statement.can_finish()
+        if not is_last and not (rest_may_move and has_one_way_on(header, body)) { return false }
+        if not block_avoids_flag(body, none, setting_inside(header, is_last)) { return false }
+
+        // Whatever follows will be inside this loop.
+        if setting is :outside_loops { setting = :in_last_loop }
+      }
+      else => {}
+    }
+
+    setting = setting.beside(has_break(statement))
+  }
+
+  true
+}
+
+fn branch_avoids_flag<A: Owned, T: Owned>(
+  then: Block<A, T>,
+  otherwise: Block<A, T>,
+  next: Jump?,
+  setting: Setting,
+) -> Bool {
+  // Outside loops, only a guard has a place for what its return skips.
+  is_guard = otherwise.is_empty() and not can_finish(then)
+  if setting is :outside_loops and not is_guard and next != :exit_function { return false }
+
+  block_avoids_flag(then, next, setting.beside(count_jumps(otherwise, :exit_loop) > 0))
+    and block_avoids_flag(otherwise, next, setting.beside(count_jumps(then, :exit_loop) > 0))
+}
+
+// Says whether the loop's ways out, other than its returns, can be made into a single break.
+fn has_one_way_on<A: Owned, T: Owned>(header: Header<T>, body: Block<A, T>) -> Bool {
+  if header is :forever { can_fuse_breaks(body, :next_iteration) } else { can_open(header, body) }
+}
+
+fn setting_inside<T: Owned>(header: Header<T>, is_last: Bool) -> Setting {
+  if is_last {
+    :in_last_loop
+  } else if header is :forever {
+    :with_every_break
+  } else {
+    :with_other_ways
+  }
+}
+
+// Returns the setting of one part of a block, given whether another part has a break.
+fn Setting.beside(self, has_other_break: Bool) -> Setting {
+  if self is :with_every_break and has_other_break { :with_other_ways } else { self }
+}
+
+fn Setting.effect_of(self, jump: Jump?) -> Jump? {
+  if self is :in_last_loop and jump == :exit_loop { :exit_function } else { jump }
+}
+
+fn has_return<A: Owned, T: Owned>(statement: Statement<A, T>) -> Bool {
+  statement.count_jumps(:exit_function) > 0
+}
