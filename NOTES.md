@@ -1,13 +1,7 @@
 # Notes
 
 ## Open questions
-- **May the single-exit form use `break`?** The spec forbids only early returns, so `break` and `continue` stay, and a return inside a loop becomes a `break`. A target with no `break` would need a further rewrite.
-- **When is a flag avoidable?** Wrapping the whole body in a loop that runs once would avoid nearly every flag, but the spec asks for a flag where statements would be duplicated. So no loop is ever invented, dropped or fused with another. What follows a loop that has a return does move into it, if that saves the flag. Read to the letter, rule 5 asks for more, and bodies of these kinds get a flag that it would forbid. Should they be rewritten, though the result no longer has the author's loops?
-  - Stretching a loop that has no return: `while a { x } if b { y if c { return } } z` could be `loop { if a { x continue } if b { y if c { break } } z break }`.
-  - Moving code out of a loop: `for a { loop { x if b { continue } if c { return } break } y }` could be `for a { loop { x if not b { break } } if c { break } y }`.
-  - Fusing two loops: `loop { while a { if b { return } } x }` could be `loop { if a { if b { break } } else { x } }`.
-  - Dropping a loop that never goes round, such as C's `do { … } while (0)`: `if a { loop { if b { return } break } } x` could be `if not a or not b { x }`. The claim that behavior is kept would refuse this and the one above, since it cuts runs off by counting each loop's rounds.
-- **May statements that can never run be dropped?** The spec doesn't say. Those after an exit are dropped, since the single-exit form has no place for them.
+- **Does joining two guards count as fusing a loop's breaks?** It's taken not to. `if b { break } if c { break }` becomes `if b or c { break }` even in a body that gets a flag, since that leaves the loop no harder to read.
 
 ## Rules that must always hold
 They all hold for bodies with throws too.
@@ -15,8 +9,12 @@ They all hold for bodies with throws too.
 1. Whatever my tests answer, the same statements and tests run in the same order.
 2. None of my statements or tests is ever duplicated.
 3. Flattening never increases the deepest nesting.
-4. The single-exit form has no early return.
-5. I only get a flag where a single exit can't be had without one.
+4. The single-exit form has no early return. `break` and `continue` may stay in it.
+5. I only get a flag where a single exit can't be had without one. But no loop is invented, dropped, stretched or fused with another, and no code moves out of one, just to save a flag. So these four keep theirs:
+   - Stretching a loop that has no return: `while a { x } if b { y if c { return } } z` could be `loop { if a { x continue } if b { y if c { break } } z break }`.
+   - Moving code out of a loop: `for a { loop { x if b { continue } if c { return } break } y }` could be `for a { loop { x if not b { break } } if c { break } y }`.
+   - Fusing two loops: `loop { while a { if b { return } } x }` could be `loop { if a { if b { break } } else { x } }`.
+   - Dropping a loop that never goes round, such as C's `do { … } while (0)`: `if a { loop { if b { return } break } } x` could be `if not a or not b { x }`.
 6. I get at most one new flag, and none from flattening. It's one that my body doesn't use, and it's set before it's read.
 7. A header such as `for item in items` stays as it is.
 8. Flattening a flattened body changes nothing.
@@ -24,6 +22,7 @@ They all hold for bodies with throws too.
 10. If I get a new flag, each of my loops keeps its header, its breaks aren't fused, and what followed it stays outside it.
 
 ## Other rules
+- Statements that can never run may be dropped.
 - If either arm could be the guard, it's the shallower one, then the shorter one, and then the first.
 - No exit is added to a branch whose arms each hold at most one simple statement.
 - An existing guard changes places with what follows it only if that's strictly shallower.
@@ -31,7 +30,7 @@ They all hold for bodies with throws too.
 - A condition is inverted by De Morgan's laws.
 - A test whose arms are both empty is kept, since it still has to run.
 - `single_exit` leaves the inside of a statement alone if nothing jumps out of it and nothing in it follows an exit or an endless loop.
-- To move what follows a loop into it, `single_exit` makes one break out of the loop's several, which may add a `continue`. It only does either if that leaves the whole body with no new flag.
-- Guards in a row that only make the same jump are joined with `or`, with or without a flag. That doesn't count as fusing a loop's breaks.
+- To move what follows a loop into it, `single_exit` makes one break out of the loop's several, which may add a `continue`.
+- Guards in a row that only make the same jump are joined with `or` by `single_exit`, with or without a flag.
 - If `single_exit` changes a body, the result has no return at all, not even at its end.
 - The flag takes the lowest number, from 0, that the body neither reads nor sets, even in statements that can never run.

@@ -63,7 +63,7 @@ Your statements mustn't hide a return, a break, a continue or a goto, though any
 
 Code only moves into loops if that leaves the whole body with no new flag. If it gets one anyway, each loop keeps its header, its breaks aren't fused, and what followed it stays outside it.
 
-Some of those flags could be avoided by reshaping the loops. NOTES.md has examples.
+No loop is invented, dropped, stretched or fused with another, and no code moves out of one, though that could save some of those flags. NOTES.md has examples.
 
 ## What's proved
 For every tree:

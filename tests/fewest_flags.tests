@@ -61,7 +61,7 @@ test "flattening a body first neither costs it a flag nor saves it one" {
   expect differing.map(tree => show(tree)) == none
 }
 
-// These are the open question in NOTES.md. If one of them loses its flag, rewrite that note.
+// These are the four examples of rule 5 in NOTES.md.
 test "a flag isn't avoided by stretching, shrinking, fusing or dropping loops" {
   (body, without_flag) = each(
     (
