@@ -58,7 +58,7 @@ Your statements mustn't hide a return, a break, a continue or a goto, though any
 
 ## When there's a flag
 - **Without loops,** only if no arrangement of branches, `and`, `or` and `not` could do without one, short of duplicating something of yours.
-- **After a loop that has a return,** if the return has something to skip. But what follows moves into the loop instead, if nothing else leads to it, the header isn't `:over`, and the loop's other ways out can be made into one without a flag.
+- **After a loop that has a return,** if the return has something to skip, even just a throw. But what follows moves into the loop instead, if nothing else leads to it, the header isn't `:over`, and the loop's other ways out can be made into one without a flag.
 - **For a return inside two loops,** unless the inner loop is endless, or what follows it leads to the function's end without going round the outer loop again, and either does nothing or can move into the inner one.
 
 Code only moves into loops if that leaves the whole body with no new flag. If it gets one anyway, each loop keeps its header, its breaks aren't fused, and what followed it stays outside it.
@@ -66,23 +66,25 @@ Code only moves into loops if that leaves the whole body with no new flag. If it
 No loop is invented, dropped, stretched or fused with another, and no code moves out of one, though that could save some of those flags. NOTES.md has examples.
 
 ## What's proved
-For every tree:
-- Whatever the tests answer, and whatever the flags hold at the start, each rewrite runs the same statements and tests in the same order, gives the same results and ends in the same way. That includes runs that never end.
+For every tree, with throws or without:
+- Whatever the tests answer, and whatever the flags hold at the start, each rewrite runs the same statements and tests in the same order, gives the same results and ends in the same way, by returning or by throwing. That includes runs that never end.
 - An `:over` loop starts, and asks for its next item, at just the same points. Neither of those counts as a test, so its header can't be opened up.
 - None of your statements, tests, headers or flags is written more often than it was, and there are no more loops than there were. The compiler doesn't let the package copy an A or a T either.
 - `flatten` adds no flag. `single_exit` adds at most one, which the body neither reads nor sets, and its first statement then sets it to false.
 - Flattening never increases the deepest nesting.
 - Flattening is finished. Nothing follows an exit, no else is left beside one, no nested tests are left to merge, and no guard is left to make or to swap with shallower code. A body that's already like that comes back unchanged, so a second flattening changes nothing.
 - The single-exit form has no early return, and a body that had none comes back unchanged.
+- No result has an unreachable statement, unless `single_exit` gave back a body that had one and no early return. A statement is unreachable if it follows a jump, a return, a throw, an endless loop with no break of its own, or a branch of which neither arm can reach its end.
 - A body is refused exactly when it has a break or a continue outside any loop, and no result has one.
 - Neither rewrite loops forever. Neither panics, unless it runs out of stack or a count of statements or flags overflows an Int.
 
-The proofs stop at their definitions, which are in rewrite/. meaning.stet says what it means to run a tree, pieces.stet what counts as a copy, flatness.stet when flattening is finished, and measures.stet what nesting and an early return are. A run is its statements, tests and results, so nothing is said of what a flag holds once the function has ended, or of an `:action` that throws. The proofs are checked for the types that the demo and the scripts use, and for Int, and the code can't tell one type from another.
+The proofs stop at their definitions, which are in rewrite/. meaning.stet says what it means to run a tree, pieces.stet what counts as a copy, flatness.stet when flattening is finished, reachability.stet what can be reached, and measures.stet what nesting and an early return are. A run is its statements, tests and results, so nothing is said of what a flag holds once the function has ended, or of an `:action` that throws. The proofs are checked for the types that the demo and the scripts use, and for Int, and the code can't tell one type from another.
 
 ## What's only tested
-- That a flag is only added when it's needed. 90,000 random bodies, with loops, `and`, `or` and `not`, are compared with a model of their flow graph. The model never reshapes a loop. Another 30,000 get a flag after flattening exactly when they did before.
+- That a flag is only added when it's needed. 200,000 random bodies, with loops, throws, `and`, `or` and `not`, are compared with a model of their flow graph. The model never reshapes a loop. Another 60,000 get a flag after flattening exactly when they did before.
+- That a result with a new flag keeps your loops. In thousands of them, the headers around each statement, test and loop are compared with the body's.
 - Which arm becomes the guard when either could, that the new flag has the lowest free number, and the exact form of each result. These have examples.
-- How time grows. Some 580 shapes of long, shallow body are timed against short ones.
+- How time grows. Some 630 shapes of long, shallow body are timed against short ones.
 - That the definitions mean what this page says. Thousands of random trees are also run through a separate interpreter, before and after each rewrite.
 
 ## Size

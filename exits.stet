@@ -9,7 +9,7 @@ import ./rewrite/loops { move_into_loops }
 import ./rewrite/meaning { behaves_alike }
 import ./rewrite/measures { depth, has_one_exit, is_closed, writes_result }
 import ./rewrite/pieces { adds_no_piece, adds_one_flag_at_most }
-import ./rewrite/reachability { is_reachable }
+import ./rewrite/reachability { flat_is_reachable, is_reachable }
 import ./rewrite/returns
 import ./rewrite/tidy { tidy }
 import ./rewrite/tree
@@ -49,7 +49,9 @@ pub fn flatten<A: Owned, T: Owned>(take body: Block<A, T>) -> Block<A, T> fails 
   ]
 
   check_jumps(body)
-  guards.flatten_body(body, :exit_function)
+  flat = guards.flatten_body(body, :exit_function)
+  proof flat_is_reachable(flat)
+  flat
 }
 
 // Rewrites a function's body so that its only exit is at the end. A body that's already like that

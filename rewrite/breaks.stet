@@ -9,14 +9,17 @@
 import ./edits { Branch, Rest, jump_after, next_jump, prepend }
 import ./meaning { same_before }
 import ./pieces { adds_no_piece }
+import ./reachability { is_reachable, is_reachable_inside }
 import ./tree { Block, Jump, Statement, can_finish, count_jumps }
 
 // Leaves the breaks as they are if fusing them would take a flag. `ending` is the jump that
 // reaching the end of the block amounts to, if there is one.
 pub fn fuse_breaks<A: Owned, T: Owned>(take block: Block<A, T>, ending: Jump?) -> Block<A, T> {
+  proved require is_reachable(block)
   claim terminates
   claim same_before(result, old block, ending)
   claim adds_no_piece(result, old block)
+  claim is_reachable(result)
 
   if breaks_meet_in(block) { return with_break_at_end(block, ending) }
 
@@ -24,6 +27,7 @@ pub fn fuse_breaks<A: Owned, T: Owned>(take block: Block<A, T>, ending: Jump?) -
   while left.pop() is some(statement) {
     invariant same_before(left + rest.items(), old block, ending)
     invariant adds_no_piece(left + rest.items(), old block)
+    invariant is_reachable(left + rest.items())
 
     prove same_before(left + ([statement] + rest.items()), old block, ending)
 
@@ -39,8 +43,10 @@ fn prepend_fused<A: Owned, T: Owned>(
   take statement: Statement<A, T>,
   ending: Jump?,
 ) {
+  proved require is_reachable([statement] + rest.items())
   claim same_before(rest.items(), [old statement] + old rest.items(), ending)
   claim adds_no_piece(rest.items(), [old statement] + old rest.items())
+  claim is_reachable(rest.items())
 
   if not has_break(statement) { return rest.push_front(statement) }
 
@@ -64,8 +70,10 @@ fn breaks_meet_in<A: Owned, T: Owned>(block: Block<A, T>) -> Bool {
 }
 
 fn with_break_at_end<A: Owned, T: Owned>(take block: Block<A, T>, ending: Jump?) -> Block<A, T> {
+  proved require is_reachable(block)
   claim same_before(result, old block, ending)
   claim adds_no_piece(result, old block)
+  claim is_reachable(result)
 
   jump = fusing_jump(block, ending) else return block
   var fused = drop_breaks(block, jump)
@@ -117,15 +125,18 @@ fn can_drop_breaks_in<A: Owned, T: Owned>(statement: Statement<A, T>, next: Jump
 // Rewrites the block, followed by the jump `ending`, for a place where reaching its end amounts to
 // a break.
 fn drop_breaks<A: Owned, T: Owned>(take block: Block<A, T>, ending: Jump) -> Block<A, T> {
+  proved require is_reachable(block)
   claim terminates
   claim same_before(result, old block + [:jump(ending)], :exit_loop)
   claim adds_no_piece(result, old block)
+  claim is_reachable(result)
 
   var left = block, rest = Rest<A, T>()
   if ending is not :exit_loop { rest.push_front(:jump(ending)) }
   while left.pop() is some(statement) {
     invariant same_before(left + rest.items(), old block + [:jump(ending)], :exit_loop)
     invariant adds_no_piece(left + rest.items(), old block)
+    invariant is_reachable(left), is_reachable(rest.items())
 
     prove same_before(left + ([statement] + rest.items()), old block + [:jump(ending)], :exit_loop)
 
@@ -140,8 +151,10 @@ fn prepend_without_breaks<A: Owned, T: Owned>(
   edit rest: Rest<A, T>,
   take statement: Statement<A, T>,
 ) {
+  proved require is_reachable_inside(statement), is_reachable(rest.items())
   claim same_before(rest.items(), [old statement] + old rest.items(), :exit_loop)
   claim adds_no_piece(rest.items(), [old statement] + old rest.items())
+  claim is_reachable(rest.items())
 
   if not has_break(statement) { return prepend(edit rest, statement) }
 

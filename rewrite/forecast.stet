@@ -21,7 +21,6 @@ type Setting =
 
 // The body has to be tidied first.
 pub fn can_avoid_flag<A: Owned, T: Owned>(body: Block<A, T>) -> Bool {
-  // allow(deep-input): it goes only as deep as the caller's tree, and any limit would be made up.
   block_avoids_flag(body, :exit_function, :outside_loops)
 }
 
@@ -31,6 +30,8 @@ fn block_avoids_flag<A: Owned, T: Owned>(
   ending: Jump?,
   start: Setting,
 ) -> Bool {
+  claim terminates
+
   never_goes_on = ending == :exit_function or not can_finish(block)
   last_break = block.find_last_where(statement => has_break(statement)) else -1
   last_continue =
@@ -41,6 +42,7 @@ fn block_avoids_flag<A: Owned, T: Owned>(
     next = setting.effect_of(jump_after(block, at, ending))
     match statement {
       :branch(_, then, otherwise) if has_return(statement) => {
+        // allow(deep-input): it goes only as deep as the caller's tree, so any limit is made up.
         if not branch_avoids_flag(then, otherwise, next, setting.beside(last_break > at)) {
           return false
         }

@@ -39,6 +39,15 @@ spec fn is_ready<A: Owned, T: Owned>(branch: Branch<A, T>, next: Jump?) -> Bool 
   is_flat(branch.block()) and is_settled(branch.block()[0], next)
 }
 
+// Its `then` isn't empty beside an else, and isn't just another test to merge with.
+spec fn is_merged<A: Owned, T: Owned>(branch: Branch<A, T>) -> Bool {
+  if branch.otherwise.size == 0 {
+    branch.then is not [:branch(_, _, [])]
+  } else {
+    branch.then.size > 0
+  }
+}
+
 // Flattens the body of a function or a loop. Reaching its end is the same as making `ending`.
 pub fn flatten_body<A: Owned, T: Owned>(take body: Block<A, T>, ending: Jump) -> Block<A, T> {
   claim refines(result, old body, ending), is_finished_body(result, ending)
@@ -143,9 +152,9 @@ fn as_guard<A: Owned, T: Owned>(
 
   // These steps only make the proof quicker.
   prove is_finished(merged.then, next), is_finished(merged.otherwise, next)
-  ready = with_exit(merged, next)
-  prove is_finished(ready.then, next), is_finished(ready.otherwise, next)
-  ready.without_else_after_exit()
+  prove is_merged(merged)
+  prove if is_ready(old branch, next) { identical(merged, old branch) }
+  with_exit(merged, next).without_else_after_exit()
 }
 
 // Puts a flattened arm in front of the statements that used to follow its branch.
@@ -203,7 +212,12 @@ fn prepend_branch<A: Owned, T: Owned>(
 // Chooses the arm that will be the guard, which is the lighter one if either could be. If neither
 // arm exits but both lead straight to the jump `next`, the lighter one makes that jump itself.
 fn with_exit<A: Owned, T: Owned>(take branch: Branch<A, T>, next: Jump?) -> Branch<A, T> {
+  proved require is_finished(branch.then, next), is_finished(branch.otherwise, next)
+  proved require is_merged(branch)
   claim refines(result.block(), (old branch).block(), next)
+  claim is_finished(result.then, next), is_finished(result.otherwise, next)
+  claim ends_in_exit(result.then) or ends_in_exit(result.otherwise) or is_ready(result, next)
+  claim if is_ready(old branch, next) { identical(result, old branch) }
 
   if not can_finish(branch.then) and not can_finish(branch.otherwise) {
     return lighter_first(branch)

@@ -8,12 +8,14 @@
 
 import ./breaks { can_drop_breaks, fuse_breaks }
 import ./edits { Rest, next_jump, prepend }
+import ./flatness { ends_in_exit, is_exit }
 import ./meaning {
   break_in_middle, last_loop_may_return, no_break_to_replace, loop_absorbs, loop_with_test_inside,
   never_finishes, replaces_break, same, same_before, same_loops,
 }
 import ./measures { depth, depth_of, is_closed, jumps, jumps_of }
 import ./pieces { adds_nothing, copies, copies_in }
+import ./reachability { is_reachable, is_reachable_inside }
 import ./tidy { prepend_joined }
 import ./tree { Block, Header, Jump, Statement, count_jumps }
 
@@ -24,9 +26,11 @@ pub fn move_into_loops<A: Owned, T: Owned>(
   ending: Jump?,
   may_reshape: Bool,
 ) -> Block<A, T> {
+  proved require is_reachable(block)
   claim terminates
   claim same_before(result, old block, ending)
   claim adds_nothing(result, old block)
+  claim is_reachable(result)
   decreases (depth(block), 1)
 
   var left = block, rest = Rest<A, T>(), may_move = may_reshape
@@ -34,6 +38,7 @@ pub fn move_into_loops<A: Owned, T: Owned>(
     invariant same_before(left + rest.items(), old block, ending)
     invariant adds_nothing(left + rest.items(), old block)
     invariant if may_move { is_closed(rest.items()) }
+    invariant is_reachable(left + rest.items())
 
     prove same_before(left + ([statement] + rest.items()), old block, ending)
     may_move = may_move and not statement.breaks_or_continues()
@@ -53,8 +58,10 @@ fn prepend_moving<A: Owned, T: Owned>(
   may_move: Bool,
 ) {
   proved require if may_move { is_closed(rest.items()) }
+  proved require is_reachable([statement] + rest.items())
   claim same_before(rest.items(), [old statement] + old rest.items(), ending)
   claim adds_nothing(rest.items(), [old statement] + old rest.items())
+  claim is_reachable(rest.items())
   decreases (depth_of(statement), 0)
 
   if statement.count_jumps(:exit_function) == 0 { return rest.push_front(statement) }
@@ -89,9 +96,11 @@ fn prepend_moving<A: Owned, T: Owned>(
 }
 
 fn breaks_to_returns<A: Owned, T: Owned>(take block: Block<A, T>) -> Block<A, T> {
+  proved require is_reachable(block)
   claim terminates
   claim replaces_break(result, old block, [:jump(:exit_function)])
   claim adds_nothing(result, old block), depth(result) <= depth(old block)
+  claim is_reachable(result), ends_in_exit(result) == ends_in_exit(old block)
 
   var left = block, rest = Rest<A, T>()
   spec var done: [Statement<A, T>] = []
@@ -99,6 +108,8 @@ fn breaks_to_returns<A: Owned, T: Owned>(take block: Block<A, T>) -> Block<A, T>
     invariant identical(left + done, old block)
     invariant replaces_break(rest.items(), done, [:jump(:exit_function)])
     invariant adds_nothing(rest.items(), done), depth(rest.items()) <= depth(done)
+    invariant is_reachable(rest.items()), ends_in_exit(rest.items()) == ends_in_exit(done)
+    invariant rest.items().size == done.size
 
     spec done = [statement] + done
 
@@ -110,8 +121,10 @@ fn breaks_to_returns<A: Owned, T: Owned>(take block: Block<A, T>) -> Block<A, T>
 }
 
 fn break_to_return<A: Owned, T: Owned>(take statement: Statement<A, T>) -> Statement<A, T> {
+  proved require is_reachable_inside(statement)
   claim replaces_break<A, T>([result], [old statement], [:jump(:exit_function)])
   claim adds_nothing<A, T>([result], [old statement]), depth_of(result) <= depth_of(old statement)
+  claim is_reachable_inside(result), is_exit(result) == is_exit(old statement)
 
   proof if jumps_of(statement, :exit_loop) == 0 {
     no_break_to_replace<A, T>([statement], [:jump(:exit_function)])
@@ -134,9 +147,16 @@ fn prepend_loop<A: Owned, T: Owned>(
   may_move: Bool,
 ) {
   proved require if may_move { is_closed(rest.items()) }
+  proved require is_reachable(body), is_reachable(rest.items())
   claim terminates
   claim same(rest.items(), [:repeat(old header, old body)] + old rest.items())
   claim adds_nothing(rest.items(), [:repeat(old header, old body)] + old rest.items())
+  claim is_reachable(rest.items())
+  claim rest.items().size > 0
+  claim if ends_in_exit(rest.items()) {
+    ends_in_exit(old rest.items()) or is_exit<A, T>(:repeat(old header, old body))
+  }
+
   decreases (copies(body, :repeat), 1, 0, 0)
 
   // A bare jump after the loop needs no flag, so there's nothing to gain by moving it.
@@ -176,8 +196,10 @@ fn with_test_inside<A: Owned, T: Owned>(
   take body: Block<A, T>,
 ) -> Block<A, T> {
   proved require header is not :over(_)
+  proved require is_reachable(body)
   claim same<A, T>([:repeat(:forever, result)], [:repeat(old header, old body)])
   claim adds_nothing<A, T>([:repeat(:forever, result)], [:repeat(old header, old body)])
+  claim is_reachable(result)
 
   :as_long_as(condition) = take header else return body
   spec test = condition
@@ -193,8 +215,10 @@ fn replace_break<A: Owned, T: Owned>(
   take moved: Block<A, T>,
 ) -> Block<A, T> {
   proved require jumps(block, :exit_loop) == 1, never_finishes(moved)
+  proved require is_reachable(block), is_reachable(moved)
   claim replaces_break(result, old block, old moved)
   claim adds_nothing(result, old block + old moved)
+  claim is_reachable(result), if ends_in_exit(result) { ends_in_exit(old block) }
   decreases (copies(block, :repeat), 0, depth(block), 1)
 
   at = block.find_where(statement => statement.count_jumps(:exit_loop) > 0)
@@ -202,7 +226,11 @@ fn replace_break<A: Owned, T: Owned>(
   var before = block
   after = before.split_off(at + 1)
   statement = before.remove(at)
+  prove identical(old block, before + ([statement] + after))
+  prove is_reachable(before), not ends_in_exit(before), is_reachable([statement] + after)
   var filled = replace_break_in(statement, moved)
+  prove is_reachable(filled + after)
+  prove if ends_in_exit(filled + after) { ends_in_exit(old block) }
   proof break_in_middle(before, filled, [(old block)[at]], after, old moved)
 
   filled.append(after)
@@ -215,8 +243,10 @@ fn with_loops_retried<A: Owned, T: Owned>(
   take before: Block<A, T>,
   take after: Block<A, T>,
 ) -> Block<A, T> {
+  proved require is_reachable(before + after)
   claim same(result, old before + old after)
   claim adds_nothing(result, old before + old after)
+  claim is_reachable(result), if ends_in_exit(result) { ends_in_exit(old before + old after) }
   decreases (copies(before, :repeat), 0, 0, 0)
 
   var may_move = not after.any(statement => statement.breaks_or_continues())
@@ -226,6 +256,8 @@ fn with_loops_retried<A: Owned, T: Owned>(
     invariant adds_nothing(left + rest.items(), old before + old after)
     invariant copies(left, :repeat) <= copies(old before, :repeat)
     invariant if may_move { is_closed(rest.items()) }
+    invariant is_reachable(left + rest.items())
+    invariant if ends_in_exit(left + rest.items()) { ends_in_exit(old before + old after) }
 
     prove same(left + ([statement] + rest.items()), old before + old after)
     may_move = may_move and not statement.breaks_or_continues()
@@ -244,8 +276,10 @@ fn replace_break_in<A: Owned, T: Owned>(
   take moved: Block<A, T>,
 ) -> Block<A, T> {
   proved require jumps_of(statement, :exit_loop) == 1, never_finishes(moved)
+  proved require is_reachable_inside(statement), is_reachable(moved)
   claim replaces_break(result, [old statement], old moved)
   claim adds_nothing(result, [old statement] + old moved)
+  claim is_reachable(result), if ends_in_exit(result) { is_exit(old statement) }
   decreases (copies_in(statement, :repeat), 0, depth_of(statement), 0)
 
   :branch(condition, then, otherwise) = take statement else return moved

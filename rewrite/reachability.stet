@@ -1,6 +1,6 @@
 // What the claims mean by a body that has no unreachable statement.
 
-import ./flatness { is_exit }
+import ./flatness { ends_in_exit, is_exit, is_flat, is_flat_statement }
 import ./tree { Statement }
 
 // At any level, nothing follows a jump, a return, a throw, an endless loop with no break of its
@@ -18,4 +18,32 @@ pub spec fn is_reachable_inside<A: Owned, T: Owned>(statement: Statement<A, T>) 
     :repeat(_, body) => is_reachable(body)
     else => true
   }
+}
+
+pub proof fn reachable_in_parts<A: Owned, T: Owned>(a: [Statement<A, T>], b: [Statement<A, T>]) {
+  about is_reachable(a + b)
+  claim is_reachable(a + b)
+    == (is_reachable(a) and is_reachable(b) and (b.size == 0 or not ends_in_exit(a)))
+}
+
+pub proof fn flat_is_reachable<A: Owned, T: Owned>(block: [Statement<A, T>]) {
+  require is_flat(block)
+  claim is_reachable(block)
+
+  if block.size > 0 {
+    flat_is_reachable_inside(block[0])
+    flat_is_reachable(block[1..])
+  }
+}
+
+proof fn flat_is_reachable_inside<A: Owned, T: Owned>(statement: Statement<A, T>) {
+  require is_flat_statement(statement)
+  claim is_reachable_inside(statement)
+
+  if statement is :branch(_, then, otherwise) {
+    flat_is_reachable(then)
+    flat_is_reachable(otherwise)
+  }
+
+  if statement is :repeat(_, body) { flat_is_reachable(body) }
 }

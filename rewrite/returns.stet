@@ -1,16 +1,23 @@
 // Removes every return from a body.
 
 import ./edits { Branch, Rest, next_jump, prepend }
+import ./flatness { ends_in_exit, is_exit }
 import ./meaning {
   behaves_alike, flag_may_start_raised, loop_stands_for, stands_for, stands_for_itself,
 }
 import ./measures { jumps, jumps_of }
 import ./pieces { adds_no_stray_jump, adds_only, has_flag }
+import ./reachability { is_reachable, is_reachable_inside }
 import ./tree { Block, Flag, Header, Statement, can_finish, flags_in }
 
 // What a return has to become. Inside a loop it breaks out of that loop, and elsewhere it runs off
 // the end of its block. `must_signal` says that later code reads the flag to learn of it.
 internal data Place { flag: Flag, is_in_loop: Bool, must_signal: Bool }
+
+// There's a way out of the block for what used to be a return.
+spec fn has_way_out<A: Owned, T: Owned>(block: [Statement<A, T>], place: Place) -> Bool {
+  if place.is_in_loop { jumps(block, :exit_loop) > 0 } else { not ends_in_exit(block) }
+}
 
 // Returns the lowest number, from 0, that the body neither reads nor sets.
 pub fn unused_flag<A: Owned, T: Owned>(body: Block<A, T>) -> Flag {
@@ -31,12 +38,15 @@ pub fn unused_flag<A: Owned, T: Owned>(body: Block<A, T>) -> Flag {
 // One flag is always enough, since nothing of the user's runs once it's set.
 pub fn remove_returns<A: Owned, T: Owned>(take body: Block<A, T>, flag: Flag) -> Block<A, T> {
   proved require not has_flag(body, flag)
+  proved require is_reachable(body)
   claim jumps(result, :exit_function) == 0
   claim behaves_alike(result, old body)
   claim adds_only(result, old body, flag), adds_no_stray_jump(result, old body, none)
   claim if has_flag(result, flag) {
     result.size > 0 and identical(result[0], :set_flag(flag, false))
   }
+
+  claim is_reachable(result)
 
   top = Place { flag, is_in_loop: false, must_signal: false }
   var lowered = lower(body, top)
@@ -48,11 +58,13 @@ pub fn remove_returns<A: Owned, T: Owned>(take body: Block<A, T>, flag: Flag) ->
 
 fn lower<A: Owned, T: Owned>(take block: Block<A, T>, place: Place) -> Block<A, T> {
   proved require not has_flag(block, place.flag)
+  proved require is_reachable(block)
   claim jumps(result, :exit_function) == 0
   claim stands_for(result, old block, [], place)
   claim adds_only(result, old block, place.flag)
   claim place.is_in_loop or adds_no_stray_jump(result, old block, none)
   claim terminates
+  claim is_reachable(result), jumps(old block, :exit_function) == 0 or has_way_out(result, place)
 
   var left = block, rest = Rest<A, T>()
   spec var done: [Statement<A, T>] = []
@@ -60,7 +72,11 @@ fn lower<A: Owned, T: Owned>(take block: Block<A, T>, place: Place) -> Block<A, 
     invariant identical(left + done, old block), stands_for(rest.items(), done, [], place)
     invariant adds_only(rest.items(), done, place.flag)
     invariant place.is_in_loop or adds_no_stray_jump(rest.items(), done, none)
+    invariant is_reachable(left + rest.items())
+    invariant jumps(done, :exit_function) == 0 or has_way_out(rest.items(), place)
 
+    prove is_reachable(left + ([statement] + rest.items()))
+    prove is_reachable(left), not ends_in_exit(left), is_reachable([statement] + rest.items())
     spec written = statement
     if statement.count_jumps(:exit_function) == 0 {
       proof stands_for_itself(statement, rest.items(), place)
@@ -86,10 +102,12 @@ fn lower_outside_loops<A: Owned, T: Owned>(
 ) -> Block<A, T> {
   proved require jumps_of(statement, :exit_function) > 0, not has_flag([statement], place.flag)
   proved require not place.is_in_loop, jumps(rest, :exit_function) == 0
+  proved require is_reachable_inside(statement), is_reachable(rest)
   claim jumps(result, :exit_function) == 0
   claim stands_for(result, [old statement], old rest, place)
   claim adds_only(result, [old statement] + old rest, place.flag)
   claim adds_no_stray_jump(result, [old statement] + old rest, none)
+  claim is_reachable(result), has_way_out(result, place)
 
   skipped: Block<A, T> = if statement.can_finish() { rest } else { [] }
   inner = Place { ..place, must_signal: place.must_signal or not skipped.is_empty() }
@@ -123,9 +141,11 @@ fn lower_in_loop<A: Owned, T: Owned>(
 ) {
   proved require jumps_of(statement, :exit_function) > 0, not has_flag([statement], place.flag)
   proved require place.is_in_loop, jumps(rest.items(), :exit_function) == 0
+  proved require is_reachable_inside(statement), is_reachable(rest.items())
   claim jumps(rest.items(), :exit_function) == 0
   claim stands_for(rest.items(), [old statement], old rest.items(), place)
   claim adds_only(rest.items(), [old statement] + old rest.items(), place.flag)
+  claim is_reachable(rest.items()), has_way_out(rest.items(), place)
 
   can_go_on = statement.can_finish()
   match take statement {
@@ -149,11 +169,14 @@ fn lower_loop<A: Owned, T: Owned>(
   place: Place,
 ) -> Statement<A, T> {
   proved require not has_flag(body, place.flag)
+  proved require is_reachable(body), jumps(body, :exit_function) > 0
   claim jumps_of(result, :exit_function) == 0
   claim stands_for<A, T>([result], [:repeat(old header, old body)], [], Place {
     ..place,
     is_in_loop: false,
   })
+
+  claim is_reachable_inside(result), not is_exit(result)
 
   claim adds_only<A, T>([result], [:repeat(old header, old body)], place.flag)
 
@@ -168,6 +191,7 @@ fn in_place_of_return<A: Owned, T: Owned>(take exit: Statement<A, T>, place: Pla
   claim jumps(result, :exit_function) == 0
   claim stands_for(result, [old exit], [], place)
   claim adds_only(result, [old exit], place.flag)
+  claim is_reachable(result), has_way_out(result, place)
 
   var block: Block<A, T> = []
   if take exit is :return_value(value) { block.push(:set_result(value)) }

@@ -8,17 +8,20 @@
 import ./edits { Branch, Rest, prepend }
 import ./meaning { same, same_loops }
 import ./pieces { adds_nothing }
+import ./reachability { is_reachable, is_reachable_inside }
 import ./tree { Block, Jump, Statement }
 
 pub fn tidy<A: Owned, T: Owned>(take block: Block<A, T>) -> Block<A, T> {
   claim terminates
   claim same(result, old block)
   claim adds_nothing(result, old block)
+  claim is_reachable(result)
 
   var left = block, rest = Rest<A, T>()
   while left.pop() is some(statement) {
     invariant same(left + rest.items(), old block)
     invariant adds_nothing(left + rest.items(), old block)
+    invariant is_reachable(rest.items())
 
     prove same(left + ([statement] + rest.items()), old block)
 
@@ -30,8 +33,10 @@ pub fn tidy<A: Owned, T: Owned>(take block: Block<A, T>) -> Block<A, T> {
 }
 
 fn prepend_tidied<A: Owned, T: Owned>(edit rest: Rest<A, T>, take statement: Statement<A, T>) {
+  proved require is_reachable(rest.items())
   claim same(rest.items(), [old statement] + old rest.items())
   claim adds_nothing(rest.items(), [old statement] + old rest.items())
+  claim is_reachable(rest.items())
 
   // A statement that nothing jumps out of is no obstacle, so it stays as its author wrote it. But
   // dead code has to go, or an endless loop could seem to be a way on.
@@ -57,6 +62,8 @@ fn prepend_tidied<A: Owned, T: Owned>(edit rest: Rest<A, T>, take statement: Sta
 
 // Says whether anything inside the statement follows an exit or an endless loop.
 fn has_dead_code<A: Owned, T: Owned>(statement: Statement<A, T>) -> Bool {
+  claim result or is_reachable_inside(statement)
+
   match statement {
     :branch(_, then, otherwise) => block_has_dead_code(then) or block_has_dead_code(otherwise)
     :repeat(_, body) => block_has_dead_code(body)
@@ -65,6 +72,8 @@ fn has_dead_code<A: Owned, T: Owned>(statement: Statement<A, T>) -> Bool {
 }
 
 fn block_has_dead_code<A: Owned, T: Owned>(block: Block<A, T>) -> Bool {
+  claim result or is_reachable(block)
+
   for at, statement in block {
     if has_dead_code(statement) or (at < block.size - 1 and not statement.can_finish()) {
       return true
@@ -75,12 +84,15 @@ fn block_has_dead_code<A: Owned, T: Owned>(block: Block<A, T>) -> Bool {
 }
 
 fn prepend_all_joined<A: Owned, T: Owned>(edit rest: Rest<A, T>, take block: Block<A, T>) {
+  proved require is_reachable(block), is_reachable(rest.items())
   claim same(rest.items(), old block + old rest.items())
   claim adds_nothing(rest.items(), old block + old rest.items())
+  claim is_reachable(rest.items())
 
   var left = block
   while left.pop() is some(statement) {
     invariant adds_nothing(left + rest.items(), old block + old rest.items())
+    invariant is_reachable(left), is_reachable(rest.items())
 
     prepend_joined(edit rest, statement)
   }
@@ -92,8 +104,10 @@ internal fn prepend_joined<A: Owned, T: Owned>(
   edit rest: Rest<A, T>,
   take statement: Statement<A, T>,
 ) {
+  proved require is_reachable_inside(statement), is_reachable(rest.items())
   claim same(rest.items(), [old statement] + old rest.items())
   claim adds_nothing(rest.items(), [old statement] + old rest.items())
+  claim is_reachable(rest.items())
 
   jump = bare_guard_jump(statement)
   if jump is none or not (rest.first() is some(next) and bare_guard_jump(next) == jump) {
