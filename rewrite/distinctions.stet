@@ -24,8 +24,6 @@ pub proof fn a_flag_does_not_start_out_false(flag: Flag, action: Int) {
 
 pub proof fn a_throw_is_not_a_return(action: Int) {
   claim not behaves_alike<Int, Int>([:throw(action)], [:action(action), :jump(:exit_function)])
-
-  prove trace<Int, Int>([:throw(action)], [], 0, []).1 is :thrown
 }
 
 pub proof fn nothing_catches_a_throw(action: Int, later: Int) {

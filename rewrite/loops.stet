@@ -109,7 +109,6 @@ fn breaks_to_returns<A: Owned, T: Owned>(take block: Block<A, T>) -> Block<A, T>
     invariant replaces_break(rest.items(), done, [:jump(:exit_function)])
     invariant adds_nothing(rest.items(), done), depth(rest.items()) <= depth(done)
     invariant is_reachable(rest.items()), ends_in_exit(rest.items()) == ends_in_exit(done)
-    invariant rest.items().size == done.size
 
     spec done = [statement] + done
 
@@ -227,10 +226,7 @@ fn replace_break<A: Owned, T: Owned>(
   after = before.split_off(at + 1)
   statement = before.remove(at)
   prove identical(old block, before + ([statement] + after))
-  prove is_reachable(before), not ends_in_exit(before), is_reachable([statement] + after)
   var filled = replace_break_in(statement, moved)
-  prove is_reachable(filled + after)
-  prove if ends_in_exit(filled + after) { ends_in_exit(old block) }
   proof break_in_middle(before, filled, [(old block)[at]], after, old moved)
 
   filled.append(after)

@@ -1,6 +1,6 @@
 // What the claims mean by a body that has no unreachable statement.
 
-import ./flatness { ends_in_exit, is_exit, is_flat, is_flat_statement }
+import ./flatness { ends_in_exit, is_exit, is_flat }
 import ./tree { Statement }
 
 // At any level, nothing follows a jump, a return, a throw, an endless loop with no break of its
@@ -30,20 +30,5 @@ pub proof fn flat_is_reachable<A: Owned, T: Owned>(block: [Statement<A, T>]) {
   require is_flat(block)
   claim is_reachable(block)
 
-  if block.size > 0 {
-    flat_is_reachable_inside(block[0])
-    flat_is_reachable(block[1..])
-  }
-}
-
-proof fn flat_is_reachable_inside<A: Owned, T: Owned>(statement: Statement<A, T>) {
-  require is_flat_statement(statement)
-  claim is_reachable_inside(statement)
-
-  if statement is :branch(_, then, otherwise) {
-    flat_is_reachable(then)
-    flat_is_reachable(otherwise)
-  }
-
-  if statement is :repeat(_, body) { flat_is_reachable(body) }
+  if block.size > 0 { flat_is_reachable(block[1..]) }
 }

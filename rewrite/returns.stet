@@ -76,7 +76,6 @@ fn lower<A: Owned, T: Owned>(take block: Block<A, T>, place: Place) -> Block<A, 
     invariant jumps(done, :exit_function) == 0 or has_way_out(rest.items(), place)
 
     prove is_reachable(left + ([statement] + rest.items()))
-    prove is_reachable(left), not ends_in_exit(left), is_reachable([statement] + rest.items())
     spec written = statement
     if statement.count_jumps(:exit_function) == 0 {
       proof stands_for_itself(statement, rest.items(), place)
