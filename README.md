@@ -81,7 +81,7 @@ For every tree, with throws or without:
 The proofs stop at their definitions, which are in rewrite/. meaning.stet says what it means to run a tree, pieces.stet what counts as a copy, flatness.stet when flattening is finished, reachability.stet what can be reached, and measures.stet what nesting and an early return are. A run is its statements, tests and results, so nothing is said of what a flag holds once the function has ended, or of an `:action` that throws. The proofs are checked for the types that the demo and the scripts use, and for Int, and the code can't tell one type from another.
 
 ## What's only tested
-- That a flag is only added when it's needed. 200,000 random bodies, with loops, throws, `and`, `or` and `not`, are compared with a model of their flow graph. The model never reshapes a loop. Another 60,000 get a flag after flattening exactly when they did before.
+- That a flag is only added when it's needed. 240,000 random bodies, with loops, throws, `and`, `or` and `not`, are compared with a model of their flow graph. The model never reshapes a loop. Another 60,000 get a flag after flattening exactly when they did before.
 - That a result with a new flag keeps your loops. In thousands of them, the headers around each statement, test and loop are compared with the body's.
 - Which arm becomes the guard when either could, that the new flag has the lowest free number, and the exact form of each result. These have examples.
 - How time grows. Some 630 shapes of long, shallow body are timed against short ones.

@@ -50,7 +50,7 @@ fn block_avoids_flag<A: Owned, T: Owned>(
       :repeat(header, body) if has_return(statement) => {
         has_shared_break = last_break > at and setting is :with_other_ways
         rest_may_move = never_goes_on and last_continue < at and not has_shared_break
-        is_last = next == :exit_function or not statement.can_finish()
+        is_last = next == :exit_function
         if not is_last and not (rest_may_move and has_one_way_on(header, body)) { return false }
         if not block_avoids_flag(body, none, setting_inside(header, is_last)) { return false }
 

@@ -4,7 +4,7 @@ import exits
 import ./flow_graph { needs_flag }
 import ./interpreter { behavior }
 import ./notation { Tree, parse, show }
-import ./samples { dense_tree, layered_tree }
+import ./samples { dense_tree, layered_tree, search_tree }
 
 fn gets_flag(tree: Tree) -> Bool { show(exits.single_exit(tree)).contains("flag") }
 
@@ -50,6 +50,11 @@ test "so does a body with loops in both arms of a branch" {
   may_throw = each(false, true)
   flagged = compare(List.filled_by(10_000, seed => layered_tree(u64(seed), may_throw)))
   expect 1000 < flagged < 9000
+}
+
+test "so does a loop that's full of breaks" {
+  flagged = compare(List.filled_by(40_000, seed => search_tree(u64(seed), 2 + seed % 3)))
+  expect 4000 < flagged < 36_000
 }
 
 // This needs no model. If either form can do without a flag, then so can the other.

@@ -1,8 +1,8 @@
 // Checks that a body that gets a flag keeps its loops as its author wrote them.
 
 import exits { Statement }
-import ./notation { Tree, show }
-import ./samples { dense_tree, names_in, sample_trees }
+import ./notation { Tree, parse, show }
+import ./samples { dense_tree, names_in, sample_trees, search_tree }
 import ./unreachable { has_unreachable }
 
 // The headers of the loops around a point, and how many branches it's in within the innermost.
@@ -74,4 +74,17 @@ test "that holds in small bodies that are mostly loops" {
   may_throw = each(false, true)
   expect check(List.filled_by(60_000, seed => dense_tree(u64(seed), 3 + seed % 8, 0.6, may_throw)))
     > 3000
+}
+
+test "and in a loop that's full of breaks" {
+  expect check(List.filled_by(40_000, seed => search_tree(u64(seed), 2 + seed % 3))) > 3000
+}
+
+// The inner loop leads to a break, but so does the other arm. Few drawn trees have this shape.
+test "and where a break in the other arm is what calls for the flag" {
+  text = each(
+    `loop { if t1 { if t2 { while t3 { return } break } } else { if t4 { break } } return } s5`,
+    `loop { if t1 { if t2 { break } } else { if t3 { while t4 { return } break } } return } s5`,
+  )
+  expect check([parse(text)]) == 1
 }

@@ -109,6 +109,44 @@ fn Maker.layered_block(edit self, depth: Int, is_in_loop: Bool) -> Tree {
   block
 }
 
+// Returns an endless loop and then an action. Inside the loop are guards that break or return, and
+// this many branches and loops of the same kind. Whether it needs a flag turns on where its breaks
+// are.
+pub fn search_tree(seed: u64, size: Int) -> Tree {
+  var maker = Maker { rng: random.new(seed), may_throw: true }
+  [:repeat(:forever, maker.search_block(size)), :action(maker.name("s"))]
+}
+
+fn Maker.search_block(edit self, size: Int) -> Tree {
+  var block = @filler(), left = size
+  while left > 0 {
+    inside = @rng.below(left)
+    left -= inside + 1
+    if @rng.chance(0.4) {
+      block.push(:repeat(@header(), @search_block(inside)))
+    } else {
+      in_then = @rng.between(0, inside)
+      condition: Condition<Text> = :test(@name("t"))
+      then = @search_block(in_then)
+      block.push(:branch(condition, then, @search_block(inside - in_then)))
+    }
+
+    block.append(@filler())
+  }
+
+  if @rng.chance(0.4) { block.push(@exit(true)) }
+  block
+}
+
+fn Maker.filler(edit self) -> Tree {
+  match @rng.below(8) {
+    0 | 1 => [:branch(:test(@name("t")), [:jump(:exit_loop)], [])]
+    2 | 3 => [:branch(:test(@name("t")), [:jump(:exit_function)], [])]
+    4 => [:action(@name("s"))]
+    else => []
+  }
+}
+
 fn Maker.header(edit self) -> Header<Text> {
   match @rng.below(5) {
     0 | 1 => :forever
@@ -159,6 +197,7 @@ test "no name is used twice" (seed: u64, may_throw: Bool) {
       random_tree(seed, may_throw),
       dense_tree(seed, 12, may_throw: may_throw),
       layered_tree(seed, may_throw),
+      search_tree(seed, 4),
     )
   )
   expect Set.of(names).size == names.size
