@@ -33,9 +33,8 @@ fn block_avoids_flag<A: Owned, T: Owned>(
   claim terminates
 
   never_goes_on = ending == :exit_function or not can_finish(block)
-  last_break = block.find_last_where(statement => has_break(statement)) else -1
-  last_continue =
-    block.find_last_where(statement => statement.count_jumps(:next_iteration) > 0) else -1
+  last_break = last_with_jump(block, :exit_loop, start)
+  last_continue = last_with_jump(block, :next_iteration, start)
 
   var setting = start
   for at, statement in block {
@@ -43,7 +42,7 @@ fn block_avoids_flag<A: Owned, T: Owned>(
     match statement {
       :branch(_, then, otherwise) if has_return(statement) => {
         // allow(deep-input): it goes only as deep as the caller's tree, so any limit is made up.
-        if not branch_avoids_flag(then, otherwise, next, setting.beside(last_break > at)) {
+        if not branch_avoids_flag(then, otherwise, next, setting.beside(() => last_break > at)) {
           return false
         }
       }
@@ -60,7 +59,7 @@ fn block_avoids_flag<A: Owned, T: Owned>(
       else => {}
     }
 
-    setting = setting.beside(has_break(statement))
+    setting = setting.beside(() => has_break(statement))
   }
 
   true
@@ -76,8 +75,14 @@ fn branch_avoids_flag<A: Owned, T: Owned>(
   is_guard = otherwise.is_empty() and not can_finish(then)
   if setting is :outside_loops and not is_guard and next != :exit_function { return false }
 
-  block_avoids_flag(then, next, setting.beside(count_jumps(otherwise, :exit_loop) > 0))
-    and block_avoids_flag(otherwise, next, setting.beside(count_jumps(then, :exit_loop) > 0))
+  block_avoids_flag(then, next, setting.beside(() => count_jumps(otherwise, :exit_loop) > 0))
+    and block_avoids_flag(otherwise, next, setting.beside(() => count_jumps(then, :exit_loop) > 0))
+}
+
+// Returns the position of the last statement that a break or a continue leads out of, or else -1.
+fn last_with_jump<A: Owned, T: Owned>(block: Block<A, T>, kind: Jump, setting: Setting) -> Int {
+  if setting is :outside_loops { return -1 }
+  block.find_last_where(statement => statement.count_jumps(kind) > 0) else -1
 }
 
 // Says whether the loop's ways out, other than its returns, can be made into a single break.
@@ -95,9 +100,10 @@ fn setting_inside<T: Owned>(header: Header<T>, is_last: Bool) -> Setting {
   }
 }
 
-// Returns the setting of one part of a block, given whether another part has a break.
-fn Setting.beside(self, has_other_break: Bool) -> Setting {
-  if self is :with_every_break and has_other_break { :with_other_ways } else { self }
+// Returns the setting of one part of a block, given whether another part has a break. That's only
+// asked if it matters, since it reads the whole part.
+fn Setting.beside(self, has_other_break: fn() -> Bool) -> Setting {
+  if self is :with_every_break and has_other_break() { :with_other_ways } else { self }
 }
 
 fn Setting.effect_of(self, jump: Jump?) -> Jump? {
