@@ -1,25 +1,29 @@
 # Notes
 
 ## Open questions
-- **Does joining two guards count as fusing a loop's breaks?** It's taken not to. `if b { break } if c { break }` becomes `if b or c { break }` even in a body that gets a flag, since that leaves the loop no harder to read.
+- **Is a test's answer "ignored" if both of its arms end up empty?** It's taken not to be, since a flag that's never read has to go. So `if a { flag0=true }` becomes `if a { }`. Only a test that's ignored within its own condition keeps a flag.
+- **Which flag goes, if either could but not both?** In `flag0=false flag1=false if a and ( flag0 or flag1 ) { x }`, whichever is left would have `a` ignored. Flags are tried in rising order, round after round, so flag0 goes.
 
 ## Rules that must always hold
 They all hold for bodies with throws too.
 
-1. Whatever my tests answer, the same statements and tests run in the same order.
+1. Whatever my tests answer, and whatever the flags hold at the start, the same statements and tests run in the same order, with the same result.
 2. None of my statements or tests is ever duplicated.
-3. Flattening never increases the deepest nesting.
+3. Flattening never increases the deepest nesting, and nor does removing flags.
 4. The single-exit form has no early return. `break` and `continue` may stay in it.
 5. I only get a flag where a single exit can't be had without one. But no loop is invented, dropped, stretched or fused with another, and no code moves out of one, just to save a flag. So these four keep theirs:
    - Stretching a loop that has no return: `while a { x } if b { y if c { return } } z` could be `loop { if a { x continue } if b { y if c { break } } z break }`.
    - Moving code out of a loop: `for a { loop { x if b { continue } if c { return } break } y }` could be `for a { loop { x if not b { break } } if c { break } y }`.
    - Fusing two loops: `loop { while a { if b { return } } x }` could be `loop { if a { if b { break } } else { x } }`.
    - Dropping a loop that never goes round, such as C's `do { … } while (0)`: `if a { loop { if b { return } break } } x` could be `if not a or not b { x }`.
-6. I get at most one new flag, and none from flattening. It's one that my body doesn't use, and it's set before it's read.
+6. I get at most one new flag, and none from flattening or from removing flags. It's one that my body doesn't use, and it's set before it's read.
 7. A header such as `for item in items` stays as it is.
-8. Flattening a flattened body changes nothing.
-9. If my body has no unreachable statement, neither rewrite's result has one. A statement is unreachable if it follows, in its block, a jump, a return, a throw, an endless loop with no break of its own, or a branch of which neither arm can reach its end.
-10. If I get a new flag, each of my loops keeps its header, its breaks aren't fused, and what followed it stays outside it.
+8. Flattening a flattened body changes nothing. That includes a body whose flags were removed.
+9. If my body has no unreachable statement, no rewrite's result has one, and the result of removing flags never has. A statement is unreachable if it follows, in its block, a jump, a return, a throw, an endless loop with no break of its own, or a branch of which neither arm can reach its end.
+10. If I get a new flag, each of my loops keeps its header, its breaks aren't fused, and what followed it stays outside it. Joining two guards in a row doesn't count as fusing breaks.
+11. Removing flags always takes out one that the single-exit form added, even if that form has been flattened since.
+12. Removing flags moves nothing of mine into or out of a loop.
+13. A flag that stays keeps its number, its settings and its reads, and gets no jump. If none goes, I get just what flattening gives.
 
 ## Other rules
 - Statements that can never run may be dropped.
@@ -34,3 +38,5 @@ They all hold for bodies with throws too.
 - Guards in a row that only make the same jump are joined with `or` by `single_exit`, with or without a flag.
 - If `single_exit` changes a body, the result has no return at all, not even at its end.
 - The flag takes the lowest number, from 0, that the body neither reads nor sets, even in statements that can never run.
+- If the jumps for either of a flag's values would settle a read, a `return` or a `break` is written sooner than a `continue`, and then those for true sooner than those for false.
+- A jump that stands for a flag is written as late as it can be, so arms that meet with the same value share one.
