@@ -33,6 +33,7 @@ demo/main.stet is a whole program, with a printer that you can start from.
 | `nesting(body)` | Returns the deepest nesting of branches and loops. An `else if` counts as a level. |
 | `has_early_return(body)` | Says whether there's a return anywhere but the very end. |
 | `sets_result(body)` | Says whether the function needs a variable for its result. |
+| `flags(body)` | Returns the flags that the body reads or sets, each once and in rising order, so that you can declare them. |
 
 Both rewrites take a whole function's body. They drop what follows an exit, except that `single_exit` doesn't touch a body that has no early return. They fail with `OutsideLoop` if a break or a continue isn't in a loop.
 

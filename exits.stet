@@ -8,7 +8,7 @@ import ./rewrite/guards
 import ./rewrite/loops { move_into_loops }
 import ./rewrite/meaning { behaves_alike }
 import ./rewrite/measures { depth, has_one_exit, is_closed, writes_result }
-import ./rewrite/pieces { adds_no_piece, adds_one_flag_at_most }
+import ./rewrite/pieces { adds_no_piece, adds_one_flag_at_most, has_flag }
 import ./rewrite/reachability { flat_is_reachable, is_reachable }
 import ./rewrite/returns
 import ./rewrite/tidy { tidy }
@@ -101,6 +101,14 @@ pub fn sets_result<A: Owned, T: Owned>(body: Block<A, T>) -> Bool {
   claim result == writes_result(body)
 
   tree.sets_result(body)
+}
+
+// Returns the flags that the body reads or sets, each once and in rising order.
+pub fn flags<A: Owned, T: Owned>(body: Block<A, T>) -> List<Flag> {
+  claim every flag: Flag { result.has(flag) == has_flag(body, flag) }
+  claim every at in 1..result.size { result[at - 1] < result[at] }
+
+  tree.flags_in(body).keys().sorted()
 }
 
 // Returns the most branches and loops that enclose any point of the body.

@@ -35,7 +35,7 @@ fn print_function(name: Str, body: Block) {
   has_result = exits.sets_result(body)
   Console.print("function {name}(order) \{")
   if has_result { Console.print("  let result") }
-  for flag in Set.of(flags_set_in(body)) { Console.print("  let done{flag}") }
+  for flag in exits.flags(body) { Console.print("  let done{flag}") }
   print_block(body, "  ", if has_result { "return result" } else { "return" })
   if has_result and reaches_end(body) { Console.print("  return result") }
   Console.print("}")
@@ -55,15 +55,6 @@ fn has_break(block: Block) -> Bool {
   block.any(statement => match statement {
     :branch(_, then, otherwise) => has_break(then) or has_break(otherwise)
     else => statement is :jump(:exit_loop)
-  })
-}
-
-fn flags_set_in(block: Block) -> List<exits.Flag> {
-  block.flat_map(statement => match statement {
-    :set_flag(flag, _) => [flag]
-    :branch(_, then, otherwise) => flags_set_in(then) + flags_set_in(otherwise)
-    :repeat(_, body) => flags_set_in(body)
-    else => List<exits.Flag>()
   })
 }
 

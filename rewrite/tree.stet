@@ -149,7 +149,7 @@ fn Statement.sets_result(self) -> Bool {
 }
 
 // Returns the flags that the block reads or sets.
-internal fn flags_in<A: Owned, T: Owned>(block: [Statement<A, T>]) -> Set<Flag> {
+pub fn flags_in<A: Owned, T: Owned>(block: [Statement<A, T>]) -> Set<Flag> {
   claim every flag: Flag { result.has(flag) == has_flag(block, flag) }
 
   var flags = Set<Flag>()
