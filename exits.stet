@@ -2,6 +2,7 @@
 
 pub module
 
+import ./rewrite/flags { without_flags }
 import ./rewrite/flatness { is_finished_body }
 import ./rewrite/forecast { can_avoid_flag }
 import ./rewrite/guards
@@ -86,6 +87,13 @@ pub fn single_exit<A: Owned, T: Owned>(take body: Block<A, T>) -> Block<A, T> fa
   tidied = tidy(body)
   may_reshape = can_avoid_flag(tidied)
   returns.remove_returns(move_into_loops(tidied, :exit_function, may_reshape), flag)
+}
+
+// Takes out of a function's body the flags that only stand for jumps, and flattens what's left.
+pub fn remove_flags<A: Owned, T: Owned>(take body: Block<A, T>) -> Block<A, T> fails OutsideLoop {
+  // This comes first, since a stray jump may be in an arm that's about to be dropped.
+  check_jumps(body)
+  flatten(without_flags(body))
 }
 
 // Says whether any return is somewhere other than the very end of the body.

@@ -1,0 +1,49 @@
+// Drops the settings of a flag that's never read.
+
+import ./tree { Block, Condition, Flag, Statement }
+
+internal fn drop_settings<A: Owned, T: Owned>(take block: Block<A, T>, flag: Flag) -> Block<A, T> {
+  var kept: Block<A, T> = []
+  for statement in take block {
+    // allow(deep-input): it goes only as deep as the caller's tree, and any limit would be made up.
+    if without_settings(statement, flag) is some(left) { kept.push(left) }
+  }
+
+  kept
+}
+
+fn without_settings<A: Owned, T: Owned>(
+  take statement: Statement<A, T>,
+  flag: Flag,
+) -> Statement<A, T>? {
+  match take statement {
+    :branch(condition, then, otherwise) =>
+      :branch(condition, drop_settings(then, flag), drop_settings(otherwise, flag))
+    :repeat(header, body) => :repeat(header, drop_settings(body, flag))
+    :set_flag(set, _) if set == flag => none
+    other => other
+  }
+}
+
+internal fn has_read<A: Owned, T: Owned>(block: [Statement<A, T>], flag: Flag) -> Bool {
+  block.any(statement => has_read_in(statement, flag))
+}
+
+internal fn has_read_in<A: Owned, T: Owned>(statement: Statement<A, T>, flag: Flag) -> Bool {
+  match statement {
+    :branch(condition, then, otherwise) =>
+      reads(condition, flag) or has_read(then, flag) or has_read(otherwise, flag)
+    :repeat(header, body) =>
+      (header is :as_long_as(condition) and reads(condition, flag)) or has_read(body, flag)
+    :action(_) | :jump(_) | :return_value(_) | :set_result(_) | :set_flag(_, _) | :throw(_) => false
+  }
+}
+
+internal fn reads<T: Owned>(condition: Condition<T>, flag: Flag) -> Bool {
+  match condition {
+    :test(_) => false
+    :flag(other) => other == flag
+    :negated(inner) => reads(inner, flag)
+    :both(first, second) | :either(first, second) => reads(first, flag) or reads(second, flag)
+  }
+}
