@@ -1,5 +1,6 @@
 // Takes out the flags that only stand for jumps, one flag at a time.
 
+import ./jumps { Pass, write_jumps }
 import ./outlines { Outline, outline_of }
 import ./reads { replace_reads }
 import ./settings { drop_settings, has_read }
@@ -12,8 +13,8 @@ pub fn without_flags<A: Owned, T: Owned>(take body: Block<A, T>) -> Block<A, T> 
   loop {
     var staying = List<Flag>()
     for flag in left {
-      if can_go(outline_of(current), flag) {
-        current = without_flag(current, flag)
+      if plan_removal(outline_of(current), flag) is some(passes) {
+        current = without_flag(current, flag, passes)
       } else {
         staying.push(flag)
       }
@@ -24,11 +25,36 @@ pub fn without_flags<A: Owned, T: Owned>(take body: Block<A, T>) -> Block<A, T> 
   }
 }
 
-// It's all or nothing, so the body isn't touched until this has been tried on its outline.
-fn can_go(take outline: Outline, flag: Flag) -> Bool {
-  not has_read(replace_reads(outline, flag, either_value), flag)
+// It's all or nothing, so the body isn't touched until this has been tried on its outline. It
+// returns the passes that had jumps to write, or none if the flag stays.
+fn plan_removal(take outline: Outline, flag: Flag) -> List<Pass>? {
+  var trial = outline, passes = List<Pass>()
+  loop {
+    earlier = passes.size
+
+    // Where the jumps for either value would do, a break reads better than a continue.
+    for may_continue in [false, true] {
+      for value in [true, false] {
+        pass = Pass { flag, value, may_continue }
+        var written = 0
+        trial = write_jumps(trial, pass, edit written)
+        if written > 0 { passes.push(pass) }
+      }
+    }
+
+    // One jump may make another possible.
+    if passes.size == earlier { break }
+  }
+
+  if has_read(replace_reads(trial, flag, either_value), flag) { none } else { passes }
 }
 
-fn without_flag<A: Owned, T: Owned>(take body: Block<A, T>, flag: Flag) -> Block<A, T> {
-  drop_settings(replace_reads(body, flag, either_value), flag)
+fn without_flag<A: Owned, T: Owned>(
+  take body: Block<A, T>,
+  flag: Flag,
+  passes: [Pass],
+) -> Block<A, T> {
+  var jumping = body, written = 0
+  for pass in passes { jumping = write_jumps(jumping, pass, edit written) }
+  drop_settings(replace_reads(jumping, flag, either_value), flag)
 }

@@ -23,8 +23,52 @@ test removed {
   `x return if a and flag0 { y }`                                   => `x`
 }
 
+// A return is written where the rest of the function would be skipped.
+test removed {
+  `flag0=false for i { if a { result:v flag0=true break } } if not flag0 { result:w }`               => `for i { if a { return:v } } return:w`
+  `flag0=false while not flag0 and a { x if b { flag0=true result:v } } if not flag0 { y result:w }` => `while a { x if b { return:v } } y return:w`
+  `flag0=true if a { result:u flag0=false } if flag0 { x if b { throw:e } flag0=false if c { y flag0=true } } if flag0 { z result:w }` => `if a { return:u } x if b { throw:e } if not c { return } y z return:w`
+}
+
+// The first that fits is taken, of a return, a break and a continue.
+test removed {
+  `flag0=false while not flag0 { x if a { flag0=true } }`                      => `loop { x if a { return } }`
+  `flag0=false loop { if flag0 { break } x if a { flag0=true continue } y } z` => `loop { x if a { break } y } z`
+  `flag0=false while not flag0 { flag1=false x if a { flag1=true } if not flag1 { y if b { flag0=true } } } z` => `loop { x if a { continue } y if b { break } } z`
+}
+
+// A jump is only written if it skips a read that isn't settled yet.
+test removed {
+  `flag0=false for i { if a { flag0=true break } }`    => `for i { if a { break } }`
+  `for i { if a { x flag0=true if flag0 { break } } }` => `for i { if a { x break } }`
+}
+
+// Once the break is a return, the flag can only be false past the inner loop.
+test removed {
+  `for i { if a { flag0=false while b { if c { flag0=true break } } } else { x flag0=true } if flag0 { return } } y` => `for i { if not a { x return } while b { if c { return } } } y`
+}
+
+// A break is written sooner than a continue, and arms that meet with one value share a jump.
+test removed {
+  `loop { flag0=true x if a { flag0=false } if not flag0 { break } } y`                           => `loop { x if a { break } } y`
+  `loop { flag0=false x if a { flag0=true } if flag0 { break } } y`                               => `loop { x if a { break } } y`
+  `flag0=false if a { if b { x flag0=true } else { y flag0=true } } if not flag0 { for i { z } }` => `if a { if b { x } else { y } return } for i { z }`
+}
+
+test "one flag goes and one stays" {
+  body = parse(
+    `flag2=false flag1=false for i { if a { flag2=true } if b { result:v flag1=true break } } if not flag1 { if flag2 { x } y }`
+  )
+  flat = exits.remove_flags(body)
+  expect show(flat)
+    == `flag2=false for i { if a { flag2=true } if b { return:v } } if flag2 { x } y`
+  expect exits.flags(body) == [1, 2] and exits.flags(flat) == [2]
+}
+
 // One flag's going frees another, whichever has the lower number.
 test removed {
+  `flag0=false flag1=false while not flag1 and not flag0 { x if a { flag0=true } else { if b { flag1=true } } } y` => `loop { x if a { break } if b { break } } y`
+  `flag1=false flag0=false while not flag0 and not flag1 { x if a { flag1=true } else { if b { flag0=true } } } y` => `loop { x if a { break } if b { break } } y`
   `flag0=false flag1=false if flag0 { flag1=true } x if flag1 { y }` => `x`
   `flag1=false flag0=false if flag1 { flag0=true } x if flag0 { y }` => `x`
   `flag0=false flag1=true if flag1 and flag0 { x } y`                => `y`
@@ -38,6 +82,10 @@ test removed {
 test "a flag that stays is left just as flattening leaves it" {
   body = parse(
     each(
+      `flag0=false while a and not flag0 { x if b { flag0=true } } y`,
+      `flag0=false for i { if not flag0 { x if a { flag0=true } } }`,
+      `flag0=false for i { for j { if a { flag0=true break } } if flag0 { break } } x`,
+      `flag0=false if a { flag0=true } if not flag0 { x if b { flag0=true } y if flag0 { z } }`,
       `if flag0 { x } flag0=true`,
       `flag0=false if a and flag0 { x } y`,
       `flag0=true while a or flag0 { x }`,

@@ -1,0 +1,72 @@
+// Follows control from a place where a flag has a known value, for as long as it goes by nothing
+// but jumps and reads of that flag.
+
+import ./tree { Flag, Header, Jump, Statement }
+import ./values { known_answer }
+
+// Such a way through some code. It leaves by `jump`, or else at the code's end.
+internal data Shortcut { jump: Jump? = none, has_read: Bool = false }
+
+fn Shortcut.after_read(self, has_read: Bool) -> Shortcut {
+  Shortcut { ..self, has_read: has_read or @has_read }
+}
+
+// These return none if anything else is on the way, or if the way never ends.
+fn shortcut_through_block<A: Owned, T: Owned>(
+  block: [Statement<A, T>],
+  flag: Flag,
+  value: Bool,
+) -> Shortcut? {
+  var so_far = Shortcut {}
+  for statement in block {
+    // allow(deep-input): it goes only as deep as the caller's tree, and any limit would be made up.
+    so_far = (try shortcut_through(statement, flag, value)).after_read(so_far.has_read)
+    if so_far.jump is not none { break }
+  }
+
+  so_far
+}
+
+internal fn shortcut_through<A: Owned, T: Owned>(
+  statement: Statement<A, T>,
+  flag: Flag,
+  value: Bool,
+) -> Shortcut? {
+  match statement {
+    :branch(condition, then, otherwise) => {
+      arm = if try known_answer(condition, flag, value) { then } else { otherwise }
+      (try shortcut_through_block(arm, flag, value)).after_read(true)
+    }
+    :repeat(header, body) => {
+      round = try shortcut_out_of_loop(header, body, flag, value)
+      if round.jump == :exit_loop { Shortcut { ..round, jump: none } } else { round }
+    }
+    :jump(jump) => Shortcut { jump }
+    :action(_) | :return_value(_) | :set_result(_) | :set_flag(_, _) | :throw(_) => none
+  }
+}
+
+// This starts at a round's header, and ends in a break or a return. A header that ends the loop
+// counts as a break.
+internal fn shortcut_out_of_loop<A: Owned, T: Owned>(
+  header: Header<T>,
+  body: [Statement<A, T>],
+  flag: Flag,
+  value: Bool,
+) -> Shortcut? {
+  goes_round = match header {
+    :forever => true
+    :as_long_as(condition) => try known_answer(condition, flag, value)
+    :over(_) => return none
+  }
+
+  round = if goes_round {
+    try shortcut_through_block(body, flag, value)
+  } else {
+    Shortcut { jump: :exit_loop }
+  }
+
+  // Nothing has changed by the next round, so that one would be the same.
+  if round.jump is none or round.jump == :next_iteration { return none }
+  round.after_read(header is not :forever)
+}
