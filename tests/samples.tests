@@ -147,6 +147,58 @@ fn Maker.filler(edit self) -> Tree {
   }
 }
 
+// Returns a tree with this many statements, most of which set or read one of `flag_count` flags.
+// Now and then a flag isn't set at the start.
+pub fn flagged_tree(seed: u64, size: Int, flag_count: Int) -> Tree {
+  var maker = Maker { rng: random.new(seed), may_throw: true }, block: Tree = []
+  for flag in 0..flag_count {
+    if maker.rng.chance(0.9) { block.push(:set_flag(flag, maker.rng.chance(0.5))) }
+  }
+
+  block + maker.flagged_block(size, flag_count, false)
+}
+
+fn Maker.flagged_block(edit self, size: Int, flag_count: Int, is_in_loop: Bool) -> Tree {
+  var block: Tree = [], left = size
+  while left > 0 {
+    inside = @rng.below(left)
+    left -= inside + 1
+    if inside == 0 and @rng.chance(0.8) {
+      block.push(if @rng.chance(0.9) { :action(@name("s")) } else { :set_result(@name("v")) })
+    } else if @rng.chance(0.35) {
+      header: Header<Text> = if @rng.chance(0.5) {
+        @header()
+      } else {
+        :as_long_as(@flagged_condition(flag_count))
+      }
+
+      block.push(:repeat(header, @flagged_block(inside, flag_count, true)))
+    } else {
+      in_then = if @rng.chance(0.5) { inside } else { @rng.between(0, inside) }
+      condition = @flagged_condition(flag_count)
+      then = @flagged_block(in_then, flag_count, is_in_loop)
+      block.push(:branch(condition, then, @flagged_block(inside - in_then, flag_count, is_in_loop)))
+    }
+  }
+
+  if @rng.chance(0.4) {
+    block.push(:set_flag(@rng.below(flag_count), @rng.chance(0.5)))
+  }
+
+  if @rng.chance(if is_in_loop { 0.3 } else { 0.05 }) { block.push(@exit(is_in_loop)) }
+  block
+}
+
+fn Maker.flagged_condition(edit self, flag_count: Int) -> Condition<Text> {
+  match @rng.below(12) {
+    0 | 1 => :negated(@flagged_condition(flag_count))
+    2 => :both(@flagged_condition(flag_count), @flagged_condition(flag_count))
+    3 => :either(@flagged_condition(flag_count), @flagged_condition(flag_count))
+    4..=7 => :flag(@rng.below(flag_count))
+    else => :test(@name("t"))
+  }
+}
+
 fn Maker.header(edit self) -> Header<Text> {
   match @rng.below(5) {
     0 | 1 => :forever
@@ -198,6 +250,7 @@ test "no name is used twice" (seed: u64, may_throw: Bool) {
       dense_tree(seed, 12, may_throw: may_throw),
       layered_tree(seed, may_throw),
       search_tree(seed, 4),
+      flagged_tree(seed, 8, 2),
     )
   )
   expect Set.of(names).size == names.size

@@ -1,0 +1,32 @@
+// Checks which flags go, and what's left, against the model in flag_model.tests.
+
+import exits
+import ./flag_model { can_go, without_flags }
+import ./notation { show }
+import ./samples { flagged_tree }
+
+test "the result is the model's, flattened" {
+  flag_count = each(1, 2, 3)
+  var gone = 0, kept = 0
+  for seed in 0..20_000 {
+    tree = flagged_tree(u64(seed), 2 + seed % 12, flag_count)
+    flat = exits.remove_flags(tree)
+    wanted = exits.flatten(without_flags(tree, exits.flags(tree)))
+    if flat != wanted {
+      panic("{show(tree)} gives {show(flat)}, and not {show(wanted)}")
+    }
+
+    gone += exits.flags(tree).size - exits.flags(flat).size
+    kept += exits.flags(flat).size
+  }
+
+  // Both answers have to be common, or the comparison would show little.
+  expect gone > 3000 and kept > 3000
+}
+
+test "whether a flag goes doesn't depend on the order in which its jumps are written" {
+  for seed in 20_000..40_000 {
+    tree = flagged_tree(u64(seed), 2 + seed % 12, 1)
+    expect exits.flags(exits.remove_flags(tree)).is_empty() == can_go(tree, 0, u64(seed))
+  }
+}
