@@ -1,0 +1,120 @@
+// Checks on drawn trees what must hold of `remove_flags`, whichever flags go.
+
+import exits
+import ./flag_model { without_flags }
+import ./interpreter { behavior }
+import ./notation { Tree, parse, show }
+import ./samples { flagged_tree, names_in, sample_trees, search_tree }
+import ./unreachable { has_unreachable }
+
+fn trees_with_flags(count: Int) -> List<Tree> {
+  List.filled_by(count, seed => flagged_tree(u64(seed), 2 + seed % 14, 1 + seed % 3))
+    + sample_trees(count / 10).map(tree => exits.single_exit(tree))
+}
+
+test "a flag that the single-exit form added goes, even if that form has been flattened" {
+  trees = sample_trees(3000)
+    + List.filled_by(6000, seed => search_tree(u64(seed), 2 + seed % 4))
+    + List.filled_by(20_000, seed => flagged_tree(u64(seed), 4 + seed % 14, 1 + seed % 3))
+  var added = 0
+  for tree in trees {
+    nested = exits.single_exit(tree)
+    flag = exits.flags(nested).filter(flag => not exits.flags(tree).has(flag)).first() else continue
+    added += 1
+
+    // The last of these may have gained a second flag.
+    for form in [nested, exits.flatten(nested), exits.single_exit(exits.flatten(nested))] {
+      if exits.flags(exits.remove_flags(form)).any(left => not exits.flags(tree).has(left)) {
+        panic("flag {flag} or a later one stays in {show(form)}")
+      }
+    }
+  }
+
+  expect added > 3000
+}
+
+test "what it gives for a single-exit form is the model's, flattened" {
+  for tree in sample_trees(500) {
+    nested = exits.single_exit(tree)
+    expect exits.remove_flags(nested) == exits.flatten(without_flags(nested, exits.flags(nested)))
+  }
+}
+
+test "the same things run, whatever the tests answer and the flags hold at the start" {
+  for tree in trees_with_flags(3000) {
+    flat = exits.remove_flags(tree)
+    for bits in 0..8 {
+      flags = Map.of([0, 1, 2], flag => (flag, (bits >> flag) % 2 == 1))
+      expect behavior(flat, 6, flags) == behavior(tree, 6, flags)
+    }
+  }
+}
+
+test "a loop that spins without running anything still spins" {
+  text = each(
+    `flag0=true while flag0 { } x`,
+    `flag0=false loop { if flag0 { break } } x`,
+    `flag0=false while not flag0 { if a { flag0=true } while flag0 { continue } } x`,
+  )
+  flat = exits.remove_flags(parse(text))
+  expect exits.flags(flat).is_empty() and behavior(flat) == behavior(parse(text))
+}
+
+test "the result is flat, reachable and no deeper, and has no new flag" {
+  for tree in trees_with_flags(20_000) {
+    flat = exits.remove_flags(tree)
+    expect exits.flatten(flat) == flat
+    expect not has_unreachable(flat)
+    expect exits.nesting(flat) <= exits.nesting(tree)
+    expect Set.of(exits.flags(tree)).has_all(Set.of(exits.flags(flat)))
+  }
+}
+
+// The loops around each statement and test, which are numbered as they're met.
+type Loops { around: Map<Text, List<Int>> = Map(), count: Int = 0 }
+
+fn Loops.add(edit self, block: Tree, around: List<Int>) {
+  for statement in block {
+    match statement {
+      :branch(condition, then, otherwise) => {
+        @add_names([:branch(condition, [], [])], around)
+        @add(then + otherwise, around)
+      }
+      :repeat(header, body) => {
+        @count += 1
+        inside = around + [@count]
+        @add_names([:repeat(header, [])], inside)
+        @add(body, inside)
+      }
+      else => @add_names([statement], around)
+    }
+  }
+}
+
+fn Loops.add_names(edit self, block: Tree, around: List<Int>) {
+  for name in names_in(block) {
+    if @around.has(name) { panic("{name} is written twice") }
+    @around[name] = around
+  }
+}
+
+fn loops_of(tree: Tree) -> Map<Text, List<Int>> {
+  var loops = Loops {}
+  loops.add(tree, [])
+  loops.around
+}
+
+test "nothing is duplicated, or moves into or out of a loop" {
+  for tree in trees_with_flags(10_000) {
+    before = loops_of(tree)
+    var pairs = Set<(Int, Int)>()
+    for name, around in loops_of(exits.remove_flags(tree)) {
+      expect around.size == before[name].size
+      for at, number in around { pairs.add((number, before[name][at])) }
+    }
+
+    // Each loop that's left stands for one of the body's, and no other loop does.
+    expect Set.of(pairs.map(pair => pair.0)).size == pairs.size
+    expect Set.of(pairs.map(pair => pair.1)).size == pairs.size
+  }
+}
