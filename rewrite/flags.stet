@@ -1,20 +1,27 @@
 // Takes out the flags that only stand for jumps, one flag at a time.
 
 import ./jumps { Pass, write_jumps }
-import ./outlines { Outline, outline_of }
+import ./outlines { Outline, outlines_of }
 import ./reads { replace_reads }
 import ./settings { drop_settings, has_read }
-import ./tree { Block, Flag, flags_in }
+import ./tree { Block, Flag }
 import ./values { either_value }
 
 // One flag's going may free another, so they're tried round after round.
 pub fn without_flags<A: Owned, T: Owned>(take body: Block<A, T>) -> Block<A, T> {
-  var current = body, left = flags_in(current).keys().sorted()
+  var current = body, outlines = outlines_of(current), left = outlines.keys().sorted()
   loop {
     var staying = List<Flag>()
     for flag in left {
-      if plan_removal(outline_of(current), flag) is some(passes) {
+      // With no outline, it either went with an arm or a loop, or was tried since the last change.
+      outline = outlines.swap_remove(flag) else {
+        staying.push(flag)
+        continue
+      }
+
+      if plan_removal(outline, flag) is some(passes) {
         current = without_flag(current, flag, passes)
+        outlines = outlines_of(current)
       } else {
         staying.push(flag)
       }
