@@ -5,7 +5,6 @@ import ./outlines { Outline, outlines_of }
 import ./reads { replace_reads }
 import ./settings { drop_settings, has_read }
 import ./tree { Block, Flag }
-import ./values { either_value }
 
 // One flag's going may free another, so they're tried round after round.
 pub fn without_flags<A: Owned, T: Owned>(take body: Block<A, T>) -> Block<A, T> {
@@ -44,7 +43,7 @@ fn plan_removal(take outline: Outline, flag: Flag) -> List<Pass>? {
       for value in [true, false] {
         pass = Pass { flag, value, may_continue }
         var written = 0
-        trial = write_jumps(trial, pass, edit written)
+        write_jumps(edit trial, pass, edit written)
         if written > 0 { passes.push(pass) }
       }
     }
@@ -53,7 +52,7 @@ fn plan_removal(take outline: Outline, flag: Flag) -> List<Pass>? {
     if passes.size == earlier { break }
   }
 
-  if has_read(replace_reads(trial, flag, either_value), flag) { none } else { passes }
+  if has_read(replace_reads(trial, flag), flag) { none } else { passes }
 }
 
 fn without_flag<A: Owned, T: Owned>(
@@ -62,6 +61,8 @@ fn without_flag<A: Owned, T: Owned>(
   passes: [Pass],
 ) -> Block<A, T> {
   var jumping = body, written = 0
-  for pass in passes { jumping = write_jumps(jumping, pass, edit written) }
-  drop_settings(replace_reads(jumping, flag, either_value), flag)
+  for pass in passes { write_jumps(edit jumping, pass, edit written) }
+  var unread = replace_reads(jumping, flag)
+  drop_settings(edit unread, flag)
+  unread
 }

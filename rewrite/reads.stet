@@ -3,53 +3,65 @@
 // A read is left if it can see either value, or if a test's answer would be ignored without it.
 
 import ./tree { Block, Condition, Flag, Header, Statement }
-import ./values { Values, known_answer, split, values_along, values_in_loop }
+import ./values { Values, either_value, known_answer, split, values_after, values_in_loop }
 
-// `entry` has the values that the flag can have at the start of the block.
-internal fn replace_reads<A: Owned, T: Owned>(
+internal fn replace_reads<A: Owned, T: Owned>(take body: Block<A, T>, flag: Flag) -> Block<A, T> {
+  replaced(body, flag, either_value).0
+}
+
+// `entry` has the values that the flag can have at the start of the block. This also returns those
+// at its end.
+fn replaced<A: Owned, T: Owned>(
   take block: Block<A, T>,
   flag: Flag,
   entry: Values,
-) -> Block<A, T> {
-  along = values_along(block, flag, entry)
-  var kept: Block<A, T> = []
-  for at, statement in take block {
+) -> (Block<A, T>, Values) {
+  var kept: Block<A, T> = [], values = entry
+  kept.reserve(block.size)
+  for statement in take block {
     // allow(deep-input): it goes only as deep as the caller's tree, and any limit would be made up.
-    append_replaced(edit kept, statement, flag, along[at])
+    values = append_replaced(edit kept, statement, flag, values)
   }
 
-  kept
+  (kept, values)
 }
 
+// Returns the values after the statement.
 fn append_replaced<A: Owned, T: Owned>(
   edit kept: Block<A, T>,
   take statement: Statement<A, T>,
   flag: Flag,
   values: Values,
-) {
-  if values.is_empty() { return }
+) -> Values {
+  if values.is_empty() { return values }
 
   match take statement {
     :branch(condition, then, otherwise) => {
       if settled_answer(condition, flag, values) is some(holds) {
-        return kept.append(replace_reads(if holds { then } else { otherwise }, flag, values))
+        (arm, after) = replaced(if holds { then } else { otherwise }, flag, values)
+        kept.append(arm)
+        return after
       }
 
       ways = split(condition, flag, values)
-      kept.push(
-        :branch(
-          with_values(condition, flag, values),
-          replace_reads(then, flag, ways.if_true),
-          replace_reads(otherwise, flag, ways.if_false),
-        )
-      )
+      (first, after_first) = replaced(then, flag, ways.if_true)
+      (second, after_second) = replaced(otherwise, flag, ways.if_false)
+      kept.push(:branch(with_values(condition, flag, values), first, second))
+      after_first.union(after_second)
     }
     :repeat(header, body) => {
       inside = values_in_loop(header, body, flag, values)
-      plain = header_with_values(header, flag, inside.at_header) else return
-      kept.push(:repeat(plain, replace_reads(body, flag, inside.in_body)))
+      if header_with_values(header, flag, inside.at_header) is some(plain) {
+        kept.push(:repeat(plain, replaced(body, flag, inside.in_body).0))
+      }
+
+      inside.past
     }
-    simple => kept.push(simple)
+    simple => {
+      after = values_after(simple, flag, values)
+      kept.push(simple)
+      after
+    }
   }
 }
 

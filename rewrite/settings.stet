@@ -2,27 +2,20 @@
 
 import ./tree { Block, Condition, Flag, Statement }
 
-internal fn drop_settings<A: Owned, T: Owned>(take block: Block<A, T>, flag: Flag) -> Block<A, T> {
-  var kept: Block<A, T> = []
-  for statement in take block {
-    // allow(deep-input): it goes only as deep as the caller's tree, and any limit would be made up.
-    if without_settings(statement, flag) is some(left) { kept.push(left) }
+internal fn drop_settings<A: Owned, T: Owned>(edit block: Block<A, T>, flag: Flag) {
+  for edit statement in block {
+    match edit statement {
+      :branch(_, then, otherwise) => {
+        // allow(deep-input): it goes only as deep as the caller's tree, so any limit is made up.
+        drop_settings(edit then, flag)
+        drop_settings(edit otherwise, flag)
+      }
+      :repeat(_, body) => drop_settings(edit body, flag)
+      :action(_) | :jump(_) | :return_value(_) | :set_result(_) | :set_flag(_, _) | :throw(_) => {}
+    }
   }
 
-  kept
-}
-
-fn without_settings<A: Owned, T: Owned>(
-  take statement: Statement<A, T>,
-  flag: Flag,
-) -> Statement<A, T>? {
-  match take statement {
-    :branch(condition, then, otherwise) =>
-      :branch(condition, drop_settings(then, flag), drop_settings(otherwise, flag))
-    :repeat(header, body) => :repeat(header, drop_settings(body, flag))
-    :set_flag(set, _) if set == flag => none
-    other => other
-  }
+  block.retain(statement => not (statement is :set_flag(set, _) and set == flag))
 }
 
 internal fn has_read<A: Owned, T: Owned>(block: [Statement<A, T>], flag: Flag) -> Bool {

@@ -21,17 +21,18 @@ internal fn Values.single(self) -> Bool? {
 
 internal fn Values.is_empty(self) -> Bool { not @can_be_false and not @can_be_true }
 
-fn Values.union(self, other: Values) -> Values {
+// These two don't short-circuit, since a branch would cost more than it saved.
+internal fn Values.union(self, other: Values) -> Values {
   Values {
-    can_be_false: @can_be_false or other.can_be_false,
-    can_be_true: @can_be_true or other.can_be_true,
+    can_be_false: @can_be_false | other.can_be_false,
+    can_be_true: @can_be_true | other.can_be_true,
   }
 }
 
 fn Values.intersection(self, other: Values) -> Values {
   Values {
-    can_be_false: @can_be_false and other.can_be_false,
-    can_be_true: @can_be_true and other.can_be_true,
+    can_be_false: @can_be_false & other.can_be_false,
+    can_be_true: @can_be_true & other.can_be_true,
   }
 }
 
@@ -77,7 +78,7 @@ data Outflow {
   at_continue: Values = Values {},
 }
 
-fn Outflow.union(self, other: Outflow) -> Outflow {
+inline fn Outflow.union(self, other: Outflow) -> Outflow {
   Outflow {
     at_end: @at_end.union(other.at_end),
     at_break: @at_break.union(other.at_break),
@@ -85,7 +86,7 @@ fn Outflow.union(self, other: Outflow) -> Outflow {
   }
 }
 
-fn Outflow.followed_by(self, effect: Effect) -> Outflow {
+inline fn Outflow.followed_by(self, effect: Effect) -> Outflow {
   Outflow { ..self, at_end: Values {} }.union(effect.on(@at_end))
 }
 
@@ -97,7 +98,7 @@ inline fn Effect.of(outflow: fn(Values) -> Outflow) -> Effect {
   Effect { from_false: outflow(only(false)), from_true: outflow(only(true)) }
 }
 
-fn Effect.on(self, values: Values) -> Outflow {
+inline fn Effect.on(self, values: Values) -> Outflow {
   if_false = if values.can_be_false { @from_false } else { Outflow {} }
   if values.can_be_true { if_false.union(@from_true) } else { if_false }
 }
@@ -105,6 +106,9 @@ fn Effect.on(self, values: Values) -> Outflow {
 fn effect_of<A: Owned, T: Owned>(block: [Statement<A, T>], flag: Flag) -> Effect {
   var so_far = Effect.of(values => Outflow { at_end: values })
   for statement in block {
+    // This only saves time.
+    if statement is :action(_) { continue }
+
     // allow(deep-input): it goes only as deep as the caller's tree, and any limit would be made up.
     next = effect_of_statement(statement, flag)
     so_far = Effect {
@@ -116,7 +120,10 @@ fn effect_of<A: Owned, T: Owned>(block: [Statement<A, T>], flag: Flag) -> Effect
   so_far
 }
 
-fn effect_of_statement<A: Owned, T: Owned>(statement: Statement<A, T>, flag: Flag) -> Effect {
+inline fn effect_of_statement<A: Owned, T: Owned>(
+  statement: Statement<A, T>,
+  flag: Flag,
+) -> Effect {
   match statement {
     :branch(condition, then, otherwise) => {
       ways = split(condition, flag, either_value)
@@ -139,7 +146,11 @@ fn effect_of_statement<A: Owned, T: Owned>(statement: Statement<A, T>, flag: Fla
 }
 
 // The values before a loop's header, at the start of its body, and just past it.
-internal data LoopValues { at_header: Values, in_body: Values, past: Values }
+internal data LoopValues {
+  at_header: Values = Values {},
+  in_body: Values = Values {},
+  past: Values = Values {},
+}
 
 internal fn values_in_loop<A: Owned, T: Owned>(
   header: Header<T>,
@@ -162,18 +173,12 @@ fn circulate<T: Owned>(header: Header<T>, round: Effect, flag: Flag, entry: Valu
   }
 }
 
-// Returns the values before each statement of the block, and then those at its end.
-internal fn values_along<A: Owned, T: Owned>(
-  block: [Statement<A, T>],
+internal fn values_after<A: Owned, T: Owned>(
+  statement: Statement<A, T>,
   flag: Flag,
   entry: Values,
-) -> List<Values> {
-  var along: List<Values> = [entry]
-  for at, statement in block {
-    along.push(effect_of_statement(statement, flag).on(along[at]).at_end)
-  }
-
-  along
+) -> Values {
+  effect_of_statement(statement, flag).on(entry).at_end
 }
 
 // Returns the condition's answer, if it's reached by nothing but reads of the flag.

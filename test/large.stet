@@ -1,4 +1,4 @@
-// Runs both rewrites on very long and very deep bodies, with statements and tests that can't be
+// Runs the rewrites on very long and very deep bodies, with statements and tests that can't be
 // copied.
 
 import exits
@@ -82,6 +82,26 @@ fn many_flags(count: Int) -> Body {
   body
 }
 
+// flag0=false if t { flag0=true } if not flag0 { s0 } if not flag0 { s1 } ...
+fn reads_of_one_flag(count: Int) -> Body {
+  var body: Body = [:set_flag(0, false), :branch(condition(-1), [:set_flag(0, true)], [])]
+  for id in 0..count { body.push(:branch(:negated(:flag(0)), [action(id)], [])) }
+  body
+}
+
+// for t0 { for t1 { ... if t { return } ... s1 } s0 }
+fn return_from_loops(levels: Int) -> Body {
+  var body: Body = [:branch(condition(-1), [:jump(:exit_function)], [])]
+  for id in 0..levels { body = [:repeat(:over(Token { id }), body), action(id)] }
+  body
+}
+
+fn without_flags(take body: Body) -> Body {
+  flat = exits.remove_flags(body)
+  if not exits.flags(flat).is_empty() { panic("a flag is left") }
+  flat
+}
+
 // Each of these takes about a tenth of a second, so the limit leaves room for a slow machine.
 fn is_quick(name: Str, rewrite: fn() -> Body fails exits.OutsideLoop) -> Bool {
   start = Clock.monotonic()
@@ -128,6 +148,15 @@ fn main() {
       () => exits.single_exit(searches_that_need_a_flag(200_000)),
     ),
     is_quick("many flags", () => exits.single_exit(many_flags(200_000))),
+    is_quick("reads of one flag", () => without_flags(reads_of_one_flag(200_000))),
+    is_quick(
+      "a flag for many searches",
+      () => without_flags(exits.single_exit(searches_that_need_a_flag(30_000))),
+    ),
+    is_quick(
+      "a flag in 1,000 loops",
+      () => without_flags(exits.single_exit(return_from_loops(1000))),
+    ),
   ]
-  if in_time.has(false) { panic("a shallow body took too long") }
+  if in_time.has(false) { panic("a body took too long") }
 }

@@ -10,16 +10,17 @@ const flag_count = 100
 const statements_per_flag = 1000
 
 // What most of the body is made of. Each piece has four statements.
-type Filler = plain | guards | settings | reads | flags_that_stay
+type Filler = plain | loops | guards | settings | reads | flags_that_stay
 
 // The order in which the flags can go.
-type Order = one_loop_each | rising | falling | shuffled
+type Order = one_loop_each | falling | shuffled
 
 fn when(condition: Condition, then: Body) -> Statement { :branch(condition, then, []) }
 
 fn Filler.piece(self, flag: Flag) -> Body {
   match self {
     :plain => [:action(0), :branch(:test(0), [:action(0)], [:action(0)])]
+    :loops => [:repeat(:over(0), [:repeat(:over(0), [:repeat(:over(0), [:action(0)])])])]
     :guards => [:action(0), when(:test(0), [:action(0), :jump(:next_iteration)])]
     :settings => [when(:test(0), [:action(0), :set_flag(flag, true), :jump(:next_iteration)])]
     :reads => [when(:negated(:flag(flag)), [:action(0)]), when(:flag(flag), [:action(0)])]
@@ -53,7 +54,7 @@ fn search(flags: [Flag], filler: Filler) -> Body {
 
 fn body_of(order: Order, filler: Filler) -> Body {
   flags = List.filled_by(flag_count, at => match order {
-    :one_loop_each | :rising => at
+    :one_loop_each => at
     :falling => flag_count - 1 - at
     :shuffled => at * 37 % flag_count
   })
@@ -76,6 +77,9 @@ fn main() {
 
       wanted: List<Flag> = if filler is :flags_that_stay { [-2, -1] } else { [] }
       if exits.flags(flat) != wanted { panic("the wrong flags are left") }
+
+      // The slowest takes 2 or 3 s, so the limit leaves room for a slow machine.
+      if took > 15s { panic("that took too long") }
     }
   }
 }
