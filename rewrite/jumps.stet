@@ -55,7 +55,7 @@ fn write_in_statement<A: Owned, T: Owned>(
 ) -> Values {
   match edit statement {
     :branch(condition, then, otherwise) => {
-      ways = split(condition, pass.flag, entry)
+      ways = split<A, T>(condition, pass.flag).given(entry)
       first = write_in_block(edit then, pass, ways.if_true, leads, around, edit written)
       second = write_in_block(edit otherwise, pass, ways.if_false, leads, around, edit written)
       write_at_end(edit then, pass.jump_at(first, leads.on_end, second), edit written)

@@ -37,21 +37,21 @@ fn append_replaced<A: Owned, T: Owned>(
 
   match take statement {
     :branch(condition, then, otherwise) => {
-      if settled_answer(condition, flag, values) is some(holds) {
+      if settled_answer<A, T>(condition, flag, values) is some(holds) {
         (arm, after) = replaced(if holds { then } else { otherwise }, flag, values)
         kept.append(arm)
         return after
       }
 
-      ways = split(condition, flag, values)
+      ways = split<A, T>(condition, flag).given(values)
       (first, after_first) = replaced(then, flag, ways.if_true)
       (second, after_second) = replaced(otherwise, flag, ways.if_false)
-      kept.push(:branch(with_values(condition, flag, values), first, second))
+      kept.push(:branch(with_values<A, T>(condition, flag, values), first, second))
       after_first.union(after_second)
     }
     :repeat(header, body) => {
       inside = values_in_loop(header, body, flag, values)
-      if header_with_values(header, flag, inside.at_header) is some(plain) {
+      if header_with_values<A, T>(header, flag, inside.at_header) is some(plain) {
         kept.push(:repeat(plain, replaced(body, flag, inside.in_body).0))
       }
 
@@ -66,40 +66,68 @@ fn append_replaced<A: Owned, T: Owned>(
 }
 
 // Returns none if the loop can no longer run.
-fn header_with_values<T: Owned>(take header: Header<T>, flag: Flag, values: Values) -> Header<T>? {
+fn header_with_values<A: Owned, T: Owned>(
+  take header: Header<T>,
+  flag: Flag,
+  values: Values,
+) -> Header<T>? {
   match take header {
-    :as_long_as(condition) => match settled_answer(condition, flag, values) {
+    :as_long_as(condition) => match settled_answer<A, T>(condition, flag, values) {
       some(true) => :forever
       some(false) => none
-      none => :as_long_as(with_values(condition, flag, values))
+      none => :as_long_as(with_values<A, T>(condition, flag, values))
     }
     other => other
   }
 }
 
-fn settled_answer<T: Owned>(condition: Condition<T>, flag: Flag, values: Values) -> Bool? {
-  known_answer(condition, flag, try values.single())
+fn settled_answer<A: Owned, T: Owned>(
+  condition: Condition<T>,
+  flag: Flag,
+  values: Values,
+) -> Bool? {
+  known_answer<A, T>(condition, flag, try values.single())
 }
 
-fn with_values<T: Owned>(take condition: Condition<T>, flag: Flag, values: Values) -> Condition<T> {
+fn with_values<A: Owned, T: Owned>(
+  take condition: Condition<T>,
+  flag: Flag,
+  values: Values,
+) -> Condition<T> {
   value = values.single() else return condition
-  with_value(condition, flag, value)
+  with_value<A, T>(condition, flag, value)
 }
 
 // Drops each part of the condition that only passes on the answer of the part beside it. A part
 // that overrules that answer has to stay, as in `a and flag0` where the flag is false.
-fn with_value<T: Owned>(take condition: Condition<T>, flag: Flag, value: Bool) -> Condition<T> {
+fn with_value<A: Owned, T: Owned>(
+  take condition: Condition<T>,
+  flag: Flag,
+  value: Bool,
+) -> Condition<T> {
   match take condition {
-    :negated(inner) => :negated(with_value(inner, flag, value))
+    :negated(inner) => :negated(with_value<A, T>(inner, flag, value))
     :both(first, second) => {
-      if known_answer(first, flag, value) == true { return with_value(second, flag, value) }
-      if known_answer(second, flag, value) == true { return with_value(first, flag, value) }
-      :both(with_value(first, flag, value), with_value(second, flag, value))
+      if known_answer<A, T>(first, flag, value) == true {
+        return with_value<A, T>(second, flag, value)
+      }
+
+      if known_answer<A, T>(second, flag, value) == true {
+        return with_value<A, T>(first, flag, value)
+      }
+
+      :both(with_value<A, T>(first, flag, value), with_value<A, T>(second, flag, value))
     }
     :either(first, second) => {
-      if known_answer(first, flag, value) == false { return with_value(second, flag, value) }
-      if known_answer(second, flag, value) == false { return with_value(first, flag, value) }
-      :either(with_value(first, flag, value), with_value(second, flag, value))
+      if known_answer<A, T>(first, flag, value) == false {
+        return with_value<A, T>(second, flag, value)
+      }
+
+      if known_answer<A, T>(second, flag, value) == false {
+        return with_value<A, T>(first, flag, value)
+      }
+
+      :either(with_value<A, T>(first, flag, value), with_value<A, T>(second, flag, value))
     }
     single => single
   }

@@ -34,7 +34,7 @@ internal fn shortcut_through<A: Owned, T: Owned>(
 ) -> Shortcut? {
   match statement {
     :branch(condition, then, otherwise) => {
-      arm = if try known_answer(condition, flag, value) { then } else { otherwise }
+      arm = if try known_answer<A, T>(condition, flag, value) { then } else { otherwise }
       (try shortcut_through_block(arm, flag, value)).after_read(true)
     }
     :repeat(header, body) => {
@@ -56,7 +56,7 @@ internal fn shortcut_out_of_loop<A: Owned, T: Owned>(
 ) -> Shortcut? {
   goes_round = match header {
     :forever => true
-    :as_long_as(condition) => try known_answer(condition, flag, value)
+    :as_long_as(condition) => try known_answer<A, T>(condition, flag, value)
     :over(_) => return none
   }
 

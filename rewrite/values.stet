@@ -1,6 +1,9 @@
 // Works out which values one flag can have at each place. Tests may answer either way, and so may
 // the other flags.
 
+part value_laws
+
+import ./meaning { Machine, decide, enter, iterate, run, start, step }
 import ./tree { Condition, Flag, Header, Statement }
 
 // A place that no path reaches has neither value.
@@ -39,35 +42,43 @@ fn Values.intersection(self, other: Values) -> Values {
 // The values with which a condition can hold, and those with which it can fail to.
 internal data Split { if_true: Values, if_false: Values }
 
-internal fn split<T: Owned>(condition: Condition<T>, flag: Flag, values: Values) -> Split {
+// Keeps just the values that reach the condition.
+internal fn Split.given(self, values: Values) -> Split {
+  Split { if_true: @if_true.intersection(values), if_false: @if_false.intersection(values) }
+}
+
+internal fn split<A: Owned, T: Owned>(condition: Condition<T>, flag: Flag) -> Split {
+  claim every machine: Machine<A, T> {
+    if machine.loop_limit > 0 { result.covers(flag, decide(condition, machine)) }
+  }
+
   match condition {
-    :flag(read) if read == flag => Split {
-      if_true: values.intersection(only(true)),
-      if_false: values.intersection(only(false)),
-    }
-    :test(_) | :flag(_) => Split { if_true: values, if_false: values }
+    :flag(read) if read == flag => Split { if_true: only(true), if_false: only(false) }
+    :test(_) | :flag(_) => Split { if_true: either_value, if_false: either_value }
     :negated(inner) => {
-      opposite = split(inner, flag, values)
+      opposite = split<A, T>(inner, flag)
       Split { if_true: opposite.if_false, if_false: opposite.if_true }
     }
     :both(first, second) => {
-      early = split(first, flag, values)
-      late = split(second, flag, early.if_true)
+      early = split<A, T>(first, flag)
+      late = split<A, T>(second, flag).given(early.if_true)
       Split { ..late, if_false: early.if_false.union(late.if_false) }
     }
     :either(first, second) => {
-      early = split(first, flag, values)
-      late = split(second, flag, early.if_false)
+      early = split<A, T>(first, flag)
+      late = split<A, T>(second, flag).given(early.if_false)
       Split { ..late, if_true: early.if_true.union(late.if_true) }
     }
   }
 }
 
-fn split_at_header<T: Owned>(header: Header<T>, flag: Flag, values: Values) -> Split {
+fn split_at_header<A: Owned, T: Owned>(header: Header<T>, flag: Flag) -> Split {
+  claim result.describes<A, T>(header, flag)
+
   match header {
-    :forever => Split { if_true: values, if_false: Values {} }
-    :as_long_as(condition) => split(condition, flag, values)
-    :over(_) => Split { if_true: values, if_false: values }
+    :forever => Split { if_true: either_value, if_false: Values {} }
+    :as_long_as(condition) => split<A, T>(condition, flag)
+    :over(_) => Split { if_true: either_value, if_false: either_value }
   }
 }
 
@@ -104,8 +115,14 @@ inline fn Effect.on(self, values: Values) -> Outflow {
 }
 
 fn effect_of<A: Owned, T: Owned>(block: [Statement<A, T>], flag: Flag) -> Effect {
+  claim result.describes(block, flag)
+
   var so_far = Effect.of(values => Outflow { at_end: values })
-  for statement in block {
+  for at, statement in block {
+    invariant so_far.describes(block[..at], flag)
+
+    prove identical(block[..at + 1], block[..at] + [statement])
+
     // This only saves time.
     if statement is :action(_) { continue }
 
@@ -124,18 +141,21 @@ inline fn effect_of_statement<A: Owned, T: Owned>(
   statement: Statement<A, T>,
   flag: Flag,
 ) -> Effect {
+  claim result.describes<A, T>([statement], flag)
+
   match statement {
     :branch(condition, then, otherwise) => {
-      ways = split(condition, flag, either_value)
+      ways = split<A, T>(condition, flag)
       (first, second) = (effect_of(then, flag), effect_of(otherwise, flag))
       Effect.of(values => {
-        first.on(values.intersection(ways.if_true))
-          .union(second.on(values.intersection(ways.if_false)))
+        first.on(ways.given(values).if_true).union(second.on(ways.given(values).if_false))
       })
     }
     :repeat(header, body) => {
-      round = effect_of(body, flag)
-      Effect.of(values => Outflow { at_end: circulate(header, round, flag, values).past })
+      (ways, round) = (split_at_header<A, T>(header, flag), effect_of(body, flag))
+      proof loop_keeps_to_values(header, body, flag, ways, round, only(false))
+      proof loop_keeps_to_values(header, body, flag, ways, round, only(true))
+      Effect.of(values => Outflow { at_end: circulate(ways, round, values).past })
     }
     :set_flag(set, value) if set == flag => Effect.of(_ => Outflow { at_end: only(value) })
     :action(_) | :set_result(_) | :set_flag(_, _) => Effect.of(values => Outflow { at_end: values })
@@ -158,14 +178,19 @@ internal fn values_in_loop<A: Owned, T: Owned>(
   flag: Flag,
   entry: Values,
 ) -> LoopValues {
-  circulate(header, effect_of(body, flag), flag, entry)
+  claim result.hold_in(header, body, flag), result.at_header.includes(entry)
+  claim carries<A, T>([:repeat(header, body)], flag, entry, result.past)
+
+  (ways, round) = (split_at_header<A, T>(header, flag), effect_of(body, flag))
+  proof loop_keeps_to_values(header, body, flag, ways, round, entry)
+  circulate(ways, round, entry)
 }
 
 // There are only two values, so the first round brings any that later ones could.
-fn circulate<T: Owned>(header: Header<T>, round: Effect, flag: Flag, entry: Values) -> LoopValues {
-  first = round.on(split_at_header(header, flag, entry).if_true)
+fn circulate(header: Split, round: Effect, entry: Values) -> LoopValues {
+  first = round.on(header.given(entry).if_true)
   at_header = entry.union(first.at_end).union(first.at_continue)
-  ways = split_at_header(header, flag, at_header)
+  ways = header.given(at_header)
   LoopValues {
     at_header,
     in_body: ways.if_true,
@@ -178,24 +203,36 @@ internal fn values_after<A: Owned, T: Owned>(
   flag: Flag,
   entry: Values,
 ) -> Values {
+  claim carries<A, T>([statement], flag, entry, result)
+
   effect_of_statement(statement, flag).on(entry).at_end
 }
 
 // Returns the condition's answer, if it's reached by nothing but reads of the flag.
-internal fn known_answer<T: Owned>(condition: Condition<T>, flag: Flag, value: Bool) -> Bool? {
+internal fn known_answer<A: Owned, T: Owned>(
+  condition: Condition<T>,
+  flag: Flag,
+  value: Bool,
+) -> Bool? {
+  claim every machine: Machine<A, T> {
+    if result is some(answer) and machine.raised.has(flag) == value {
+      identical(decide(condition, machine), (answer, machine))
+    }
+  }
+
   match condition {
     :flag(read) if read == flag => value
     :test(_) | :flag(_) => none
-    :negated(inner) => not try known_answer(inner, flag, value)
-    :both(first, second) => if try known_answer(first, flag, value) {
-      known_answer(second, flag, value)
+    :negated(inner) => not try known_answer<A, T>(inner, flag, value)
+    :both(first, second) => if try known_answer<A, T>(first, flag, value) {
+      known_answer<A, T>(second, flag, value)
     } else {
       false
     }
-    :either(first, second) => if try known_answer(first, flag, value) {
+    :either(first, second) => if try known_answer<A, T>(first, flag, value) {
       true
     } else {
-      known_answer(second, flag, value)
+      known_answer<A, T>(second, flag, value)
     }
   }
 }

@@ -15,7 +15,7 @@ type Filler = plain | loops | guards | settings | reads | flags_that_stay
 // The order in which the flags can go.
 type Order = one_loop_each | falling | shuffled
 
-fn when(condition: Condition, then: Body) -> Statement { :branch(condition, then, []) }
+fn when(take condition: Condition, take then: Body) -> Statement { :branch(condition, then, []) }
 
 fn Filler.piece(self, flag: Flag) -> Body {
   match self {
