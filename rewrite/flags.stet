@@ -62,7 +62,7 @@ fn without_flag<A: Owned, T: Owned>(
 ) -> Block<A, T> {
   var jumping = body, written = 0
   for pass in passes { write_jumps(edit jumping, pass, edit written) }
-  var unread = replace_reads(jumping, flag)
-  drop_settings(edit unread, flag)
-  unread
+  unread = replace_reads(jumping, flag)
+  if has_read(unread, flag) { panic("the flag's outline had no read left") }
+  drop_settings(unread, flag)
 }

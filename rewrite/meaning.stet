@@ -1,6 +1,6 @@
 // What a tree does when it runs. The claims that a rewrite changes nothing are in these terms.
 
-part distinctions, flag_laws, laws, return_laws
+part distinctions, flag_laws, laws, return_laws, setting_laws
 
 import ./measures { is_closed, jumps, jumps_of }
 import ./pieces { copies_in_condition, copies_in_header, has_flag }
