@@ -4,9 +4,19 @@
 // header or past a loop. So a jump is written at the last place before that, which is the end of a
 // block, a break or a continue. The next read on its way is then one that isn't settled yet.
 
+part jump_laws
+
+import ./meaning {
+  Machine, Status, begins_with, enter, iterate, keeps_up_with, loop_adds_events, run, start, step,
+  step_adds_events,
+}
+import ./measures { depth, depth_of }
+import ./pieces { adds_no_piece, adds_no_stray_jump, adds_nothing }
 import ./shortcuts { Shortcut, shortcut_out_of_loop, shortcut_through }
-import ./tree { Block, Flag, Jump, Statement }
-import ./values { LoopValues, Values, either_value, only, split, values_after, values_in_loop }
+import ./tree { Block, Flag, Header, Jump, Statement }
+import ./values {
+  LoopValues, Values, carries, either_value, only, split, values_after, values_in_loop,
+}
 
 // The jumps to write in one pass over a body.
 internal data Pass { flag: Flag, value: Bool, may_continue: Bool }
@@ -19,6 +29,9 @@ data Leads { on_end: Lead? = none, on_break: Lead? = none, on_continue: Lead? = 
 
 // `written` counts the jumps.
 internal fn write_jumps<A: Owned, T: Owned>(edit body: Block<A, T>, pass: Pass, edit written: Int) {
+  claim keeps_up_with(body, old body)
+  claim adds_nothing(body, old body), depth(body) <= depth(old body)
+
   leads = Leads { on_end: Lead { jump: :exit_function, skips_read: false } }
   _ = write_in_block(edit body, pass, either_value, leads, LoopValues {}, edit written)
 }
@@ -33,13 +46,39 @@ fn write_in_block<A: Owned, T: Owned>(
   around: LoopValues,
   edit written: Int,
 ) -> Values {
+  claim terminates
+  claim jumps_ahead(block, old block, pass, entry, leads),
+    carries(old block, pass.flag, entry, result)
+  claim only_adds_jumps(block, old block, leads)
+  decreases (depth(block), 1)
+
   along = leads_along(block, pass, leads)
   var values = entry
-  for at, edit statement in block {
-    onward = Leads { ..leads, on_end: along[at] }
+  for at in 0..block.size {
+    invariant block.size == (old block).size, identical(block[at..], (old block)[at..])
+    invariant jumps_ahead(block[..at], (old block)[..at], pass, entry, leads.ending_in(along[at]))
+    invariant carries((old block)[..at], pass.flag, entry, values)
+    invariant only_adds_jumps(block[..at], (old block)[..at], leads)
+
+    spec done = block[..at]
+    spec between = values
+    onward = leads.ending_in(along[at + 1])
 
     // allow(deep-input): it goes only as deep as the caller's tree, and any limit would be made up.
-    values = write_in_statement(edit statement, pass, values, onward, around, edit written)
+    values = write_in_statement(edit block[at], pass, values, onward, around, edit written)
+    prove identical(block[..at + 1], done + [block[at]])
+    prove identical((old block)[..at + 1], (old block)[..at] + [(old block)[at]])
+    proof ahead_in_sequence(
+      done,
+      block[at],
+      (old block)[..at],
+      (old block)[at],
+      pass,
+      entry,
+      between,
+      along[at],
+      onward,
+    )
   }
 
   values
@@ -53,6 +92,11 @@ fn write_in_statement<A: Owned, T: Owned>(
   around: LoopValues,
   edit written: Int,
 ) -> Values {
+  claim jumps_ahead<A, T>([statement], [old statement], pass, entry, leads)
+  claim carries<A, T>([old statement], pass.flag, entry, result)
+  claim only_adds_jumps<A, T>([statement], [old statement], leads)
+  decreases (depth_of(statement), 0)
+
   match edit statement {
     :branch(condition, then, otherwise) => {
       ways = split<A, T>(condition, pass.flag).given(entry)
@@ -64,10 +108,12 @@ fn write_in_statement<A: Owned, T: Owned>(
     }
     :repeat(header, body) => {
       inside = values_in_loop(header, body, pass.flag, entry)
-      within =
-        leads_in_loop(leads.on_end, shortcut_out_of_loop(header, body, pass.flag, pass.value))
+      way_out = shortcut_out_of_loop(header, body, pass.flag, pass.value)
+      within = leads_in_loop(leads.on_end, way_out)
+      spec original = body
       last = write_in_block(edit body, pass, inside.in_body, within, inside, edit written)
       write_at_end(edit body, pass.jump_at(last, within.on_end, inside.at_header), edit written)
+      proof loop_jumps_ahead(header, body, original, pass, inside, leads, way_out)
       inside.past
     }
     :jump(jump) => {
@@ -102,16 +148,36 @@ fn Pass.jump_at(self, values: Values, onward: Lead?, joining: Values) -> Jump? {
   if values == only(@value) and skips_unsettled_read and is_allowed { lead.jump } else { none }
 }
 
-// Returns what the place after each statement leads to.
+// Returns the lead from before each statement of the block, and then the one from its end.
 fn leads_along<A: Owned, T: Owned>(block: Block<A, T>, pass: Pass, leads: Leads) -> List<Lead?> {
-  var along: List<Lead?> = List.filled(block.size, leads.on_end)
-  for at in reverse 1..block.size {
-    onward = Leads { ..leads, on_end: along[at] }
-    along[at - 1] = onward.lead_by(shortcut_through(block[at], pass.flag, pass.value))
+  claim result.size == block.size + 1, result[block.size] == leads.on_end
+  claim every at in 0..block.size {
+    is_lead(result[at], block[at], pass, leads.ending_in(result[at + 1]))
+  }
+
+  claim if leads.only_return() {
+    every lead in result { is_return_or_none(lead) }
+  }
+
+  var along: List<Lead?> = List.filled(block.size + 1, leads.on_end)
+  for at in reverse 0..block.size {
+    invariant along.size == block.size + 1, along[block.size] == leads.on_end
+    invariant every later in at..block.size {
+      is_lead(along[later], block[later], pass, leads.ending_in(along[later + 1]))
+    }
+
+    invariant if leads.only_return() {
+      every lead in along { is_return_or_none(lead) }
+    }
+
+    along[at] =
+      leads.ending_in(along[at + 1]).lead_by(shortcut_through(block[at], pass.flag, pass.value))
   }
 
   along
 }
+
+fn Leads.ending_in(self, on_end: Lead?) -> Leads { Leads { ..self, on_end } }
 
 // The first jump that fits is taken, of a return, a break and a continue. `past` is the lead from
 // just past the loop, and `way_out` starts at its header.

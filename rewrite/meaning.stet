@@ -1,6 +1,6 @@
 // What a tree does when it runs. The claims that a rewrite changes nothing are in these terms.
 
-part distinctions, flag_laws, laws, return_laws, setting_laws
+part cut_off_laws, distinctions, flag_laws, laws, return_laws, setting_laws
 
 import ./measures { is_closed, jumps, jumps_of }
 import ./pieces { copies_in_condition, copies_in_header, has_flag }
@@ -45,6 +45,33 @@ pub spec fn behaves_alike<A: Owned, T: Owned>(a: [Statement<A, T>], b: [Statemen
       }
     }
   }
+}
+
+// The same, except that `a` may get further in a run of `b` that's cut off. That's needed where a
+// jump saves a loop from starting one last round, only to read a flag and stop.
+pub spec fn keeps_up_with<A: Owned, T: Owned>(a: [Statement<A, T>], b: [Statement<A, T>]) -> Bool {
+  every outcomes: List<Bool> {
+    every loop_limit: Int {
+      every raised: List<Flag> {
+        loop_limit <= 0
+          or goes_as_far(
+            trace(a, outcomes, loop_limit, raised),
+            trace(b, outcomes, loop_limit, raised),
+          )
+      }
+    }
+  }
+}
+
+pub spec fn goes_as_far<A: Owned, T: Owned>(
+  a: ([Event<A, T>], Status),
+  b: ([Event<A, T>], Status),
+) -> Bool {
+  if b.1 is :cut_off { begins_with(a.0, b.0) } else { identical(a, b) }
+}
+
+pub spec fn begins_with<A: Owned, T: Owned>(events: [Event<A, T>], first: [Event<A, T>]) -> Bool {
+  first.size <= events.size and every at in 0..first.size { identical(events[at], first[at]) }
 }
 
 pub spec fn run<A: Owned, T: Owned>(

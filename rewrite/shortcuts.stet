@@ -1,11 +1,37 @@
 // Follows control from a place where a flag has a known value, for as long as it goes by nothing
 // but jumps and reads of that flag.
 
+import ./meaning { Machine, enter, iterate, run }
 import ./tree { Flag, Header, Jump, Statement }
-import ./values { known_answer }
+import ./values { known_answer, only }
 
 // Such a way through some code. It leaves by `jump`, or else at the code's end.
 internal data Shortcut { jump: Jump? = none, has_read: Bool = false }
+
+internal spec fn Shortcut.crosses<A: Owned, T: Owned>(
+  self,
+  block: [Statement<A, T>],
+  flag: Flag,
+  value: Bool,
+) -> Bool {
+  every machine: Machine<A, T> {
+    not only(value).admit(flag, machine) or identical(run(block, machine), machine.then(@jump))
+  }
+}
+
+internal spec fn Shortcut.leaves<A: Owned, T: Owned>(
+  self,
+  header: Header<T>,
+  body: [Statement<A, T>],
+  flag: Flag,
+  value: Bool,
+) -> Bool {
+  @jump is some(:exit_loop | :exit_function) and every machine: Machine<A, T> {
+    (goes_round, tested) = enter(header, machine)
+    end = if goes_round { run(body, tested) } else { tested.then(:exit_loop) }
+    not only(value).admit(flag, machine) or identical(end, machine.then(@jump))
+  }
+}
 
 fn Shortcut.after_read(self, has_read: Bool) -> Shortcut {
   Shortcut { ..self, has_read: has_read or @has_read }
@@ -17,8 +43,15 @@ fn shortcut_through_block<A: Owned, T: Owned>(
   flag: Flag,
   value: Bool,
 ) -> Shortcut? {
+  claim if result is some(way) { way.crosses(block, flag, value) }
+
   var so_far = Shortcut {}
-  for statement in block {
+  for at, statement in block {
+    invariant so_far.jump is none, so_far.crosses(block[..at], flag, value)
+
+    prove identical(block, block[..at] + [statement] + block[at + 1..])
+    prove identical(block[..at + 1], block[..at] + [statement])
+
     // allow(deep-input): it goes only as deep as the caller's tree, and any limit would be made up.
     so_far = (try shortcut_through(statement, flag, value)).after_read(so_far.has_read)
     if so_far.jump is not none { break }
@@ -32,6 +65,8 @@ internal fn shortcut_through<A: Owned, T: Owned>(
   flag: Flag,
   value: Bool,
 ) -> Shortcut? {
+  claim if result is some(way) { way.crosses<A, T>([statement], flag, value) }
+
   match statement {
     :branch(condition, then, otherwise) => {
       arm = if try known_answer<A, T>(condition, flag, value) { then } else { otherwise }
@@ -39,6 +74,12 @@ internal fn shortcut_through<A: Owned, T: Owned>(
     }
     :repeat(header, body) => {
       round = try shortcut_out_of_loop(header, body, flag, value)
+      prove every machine: Machine<A, T> {
+        if machine.status is :running {
+          identical(run([statement], machine), iterate(header, body, machine, machine.loop_limit))
+        }
+      }
+
       if round.jump == :exit_loop { Shortcut { ..round, jump: none } } else { round }
     }
     :jump(jump) => Shortcut { jump }
@@ -54,6 +95,10 @@ internal fn shortcut_out_of_loop<A: Owned, T: Owned>(
   flag: Flag,
   value: Bool,
 ) -> Shortcut? {
+  claim if result is some(way) {
+    header is not :over(_) and way.leaves(header, body, flag, value)
+  }
+
   goes_round = match header {
     :forever => true
     :as_long_as(condition) => try known_answer<A, T>(condition, flag, value)

@@ -1,0 +1,58 @@
+// A run only ever adds events, so one that has got ahead of another stays ahead.
+
+part of meaning
+
+pub proof fn run_adds_events<A: Owned, T: Owned>(block: [Statement<A, T>], machine: Machine<A, T>) {
+  claim begins_with(run(block, machine).events, machine.events)
+
+  if block.size > 0 {
+    step_adds_events(block[0], machine)
+    run_adds_events(block[1..], step(block[0], machine))
+  }
+}
+
+pub proof fn step_adds_events<A: Owned, T: Owned>(
+  statement: Statement<A, T>,
+  machine: Machine<A, T>,
+) {
+  claim begins_with(step(statement, machine).events, machine.events)
+
+  if statement is :branch(condition, then, otherwise) {
+    condition_adds_events(condition, machine)
+    run_adds_events(then, decide(condition, machine).1)
+    run_adds_events(otherwise, decide(condition, machine).1)
+  }
+
+  if statement is :repeat(header, body) {
+    loop_adds_events(header, body, start(header, machine), machine.loop_limit)
+  }
+}
+
+pub proof fn loop_adds_events<A: Owned, T: Owned>(
+  header: Header<T>,
+  body: [Statement<A, T>],
+  machine: Machine<A, T>,
+  rounds: Int,
+) {
+  claim begins_with(iterate(header, body, machine, rounds).events, machine.events)
+
+  if rounds > 0 {
+    if header is :as_long_as(condition) { condition_adds_events(condition, machine) }
+    tested = enter(header, machine).1
+    run_adds_events(body, tested)
+    loop_adds_events(header, body, run(body, tested).now(:running), rounds - 1)
+  }
+}
+
+proof fn condition_adds_events<A: Owned, T: Owned>(
+  condition: Condition<T>,
+  machine: Machine<A, T>,
+) {
+  claim begins_with(decide(condition, machine).1.events, machine.events)
+
+  if condition is :negated(inner) { condition_adds_events(inner, machine) }
+  if condition is :both(first, second) | :either(first, second) {
+    condition_adds_events(first, machine)
+    condition_adds_events(second, decide(first, machine).1)
+  }
+}
