@@ -7,7 +7,7 @@ import ./rewrite/flatness { is_finished_body }
 import ./rewrite/forecast { can_avoid_flag }
 import ./rewrite/guards
 import ./rewrite/loops { move_into_loops }
-import ./rewrite/meaning { behaves_alike }
+import ./rewrite/meaning { behaves_alike, keeps_up_with }
 import ./rewrite/measures { depth, has_one_exit, is_closed, writes_result }
 import ./rewrite/pieces { adds_no_piece, adds_one_flag_at_most, has_flag }
 import ./rewrite/reachability { flat_is_reachable, is_reachable }
@@ -91,6 +91,14 @@ pub fn single_exit<A: Owned, T: Owned>(take body: Block<A, T>) -> Block<A, T> fa
 
 // Takes out of a function's body the flags that only stand for jumps, and flattens what's left.
 pub fn remove_flags<A: Owned, T: Owned>(take body: Block<A, T>) -> Block<A, T> fails OutsideLoop {
+  claim if succeeds { keeps_up_with(result, old body) }
+  claim if succeeds { adds_no_piece(result, old body) }
+  claim if succeeds { is_finished_body(result, :exit_function) }
+  claim if succeeds { is_reachable(result) }
+  claim if succeeds { depth(result) <= depth(old body) }
+  claim fails == not is_closed(old body)
+  claim if succeeds { is_closed(result) }
+
   // This comes first, since a stray jump may be in an arm that's about to be dropped.
   check_jumps(body)
   flatten(without_flags(body))

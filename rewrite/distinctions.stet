@@ -30,3 +30,17 @@ pub proof fn nothing_catches_a_throw(action: Int, later: Int) {
   claim trace<Int, Int>([:repeat(:forever, [:throw(action)]), :action(later)], [], 2, [])
     is ([:ran(_)], :thrown)
 }
+
+// Only a run that's cut off may be overtaken, and even then nothing of it may be lost.
+pub proof fn keeping_up_adds_nothing_to_a_run_that_ends(action: Int) {
+  claim not keeps_up_with<Int, Int>([:action(action)], [])
+
+  prove trace<Int, Int>([:action(action)], [], 1, []).0.size == 1
+}
+
+pub proof fn keeping_up_loses_nothing_of_an_endless_run(action: Int) {
+  claim not keeps_up_with<Int, Int>([:repeat(:forever, [])], [:repeat(:forever, [:action(action)])])
+
+  prove trace<Int, Int>([:repeat(:forever, [:action(action)])], [], 1, []).0.size == 1
+  prove trace<Int, Int>([:repeat(:forever, [])], [], 1, []).0.size == 0
+}

@@ -1,17 +1,34 @@
 // Takes out the flags that only stand for jumps, one flag at a time.
 
 import ./jumps { Pass, write_jumps }
+import ./meaning { keeps_up_with, unread_flag_may_go }
+import ./measures { depth }
 import ./outlines { Outline, outlines_of }
+import ./pieces { adds_nothing }
 import ./reads { replace_reads }
 import ./settings { drop_settings, has_read }
-import ./tree { Block, Flag }
+import ./tree { Block, Flag, Statement }
+
+// `block` can take the place of `source`, and is no worse in any way that the package promises.
+spec fn can_replace<A: Owned, T: Owned>(
+  block: [Statement<A, T>],
+  source: [Statement<A, T>],
+) -> Bool {
+  keeps_up_with(block, source) and adds_nothing(block, source) and depth(block) <= depth(source)
+}
 
 // One flag's going may free another, so they're tried round after round.
 pub fn without_flags<A: Owned, T: Owned>(take body: Block<A, T>) -> Block<A, T> {
+  claim can_replace(result, old body)
+
   var current = body, outlines = outlines_of(current), left = outlines.keys().sorted()
   loop {
+    invariant can_replace(current, old body)
+
     var staying = List<Flag>()
     for flag in left {
+      invariant can_replace(current, old body)
+
       // With no outline, it either went with an arm or a loop, or was tried since the last change.
       outline = outlines.swap_remove(flag) else {
         staying.push(flag)
@@ -60,9 +77,19 @@ fn without_flag<A: Owned, T: Owned>(
   flag: Flag,
   passes: [Pass],
 ) -> Block<A, T> {
+  claim can_replace(result, old body)
+
   var jumping = body, written = 0
-  for pass in passes { write_jumps(edit jumping, pass, edit written) }
+  for pass in passes {
+    invariant can_replace(jumping, old body)
+
+    write_jumps(edit jumping, pass, edit written)
+  }
+
   unread = replace_reads(jumping, flag)
   if has_read(unread, flag) { panic("the flag's outline had no read left") }
-  drop_settings(unread, flag)
+  spec with_settings = unread
+  unset = drop_settings(unread, flag)
+  proof unread_flag_may_go(unset, with_settings, flag)
+  unset
 }
