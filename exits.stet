@@ -98,6 +98,7 @@ pub fn remove_flags<A: Owned, T: Owned>(take body: Block<A, T>) -> Block<A, T> f
   claim if succeeds { depth(result) <= depth(old body) }
   claim fails == not is_closed(old body)
   claim if succeeds { is_closed(result) }
+  claim terminates
 
   // This comes first, since a stray jump may be in an arm that's about to be dropped.
   check_jumps(body)

@@ -1,6 +1,6 @@
 // Takes out the flags that only stand for jumps, one flag at a time.
 
-import ./jumps { Pass, write_jumps }
+import ./jumps { Pass, room, write_jumps }
 import ./meaning { keeps_up_with, unread_flag_may_go }
 import ./measures { depth }
 import ./outlines { Outline, outlines_of }
@@ -24,10 +24,11 @@ pub fn without_flags<A: Owned, T: Owned>(take body: Block<A, T>) -> Block<A, T> 
   var current = body, outlines = outlines_of(current), left = outlines.keys().sorted()
   loop {
     invariant can_replace(current, old body)
+    decreases left.size
 
     var staying = List<Flag>()
-    for flag in left {
-      invariant can_replace(current, old body)
+    for at, flag in left {
+      invariant can_replace(current, old body), staying.size <= at
 
       // With no outline, it either went with an arm or a loop, or was tried since the last change.
       outline = outlines.swap_remove(flag) else {
@@ -53,11 +54,18 @@ pub fn without_flags<A: Owned, T: Owned>(take body: Block<A, T>) -> Block<A, T> 
 fn plan_removal(take outline: Outline, flag: Flag) -> List<Pass>? {
   var trial = outline, passes = List<Pass>()
   loop {
+    decreases room(trial)
+
     earlier = passes.size
+    spec limit = room(trial) + earlier
 
     // Where the jumps for either value would do, a break reads better than a continue.
     for may_continue in [false, true] {
+      invariant passes.size >= earlier, room(trial) + passes.size <= limit
+
       for value in [true, false] {
+        invariant passes.size >= earlier, room(trial) + passes.size <= limit
+
         pass = Pass { flag, value, may_continue }
         var written = 0
         write_jumps(edit trial, pass, edit written)

@@ -71,6 +71,40 @@ spec fn Leads.only_return(self) -> Bool {
 
 spec fn is_return_or_none(lead: Lead?) -> Bool { lead is none or lead?.jump == :exit_function }
 
+// How many more jumps could be written in the block. An inner block's end can gain a continue,
+// which can become a break, which can become a return.
+internal spec fn room<A: Owned, T: Owned>(block: [Statement<A, T>]) -> Int {
+  claim result >= 0
+
+  block.sum(statement => room_in(statement))
+}
+
+spec fn room_in<A: Owned, T: Owned>(statement: Statement<A, T>) -> Int {
+  claim result >= 0
+
+  match statement {
+    :branch(_, then, otherwise) =>
+      room(then) + room_at_end(then) + room(otherwise) + room_at_end(otherwise)
+    :repeat(_, body) => room(body) + room_at_end(body)
+    :jump(:next_iteration) => 2
+    :jump(:exit_loop) => 1
+    else => 0
+  }
+}
+
+spec fn room_at_end<A: Owned, T: Owned>(block: [Statement<A, T>]) -> Int {
+  if ends_in_jump(block) { 0 } else { 3 }
+}
+
+spec fn ends_in_jump<A: Owned, T: Owned>(block: [Statement<A, T>]) -> Bool {
+  block.size > 0 and block[block.size - 1] is :jump(_)
+}
+
+spec fn Leads.only_skip_by_going_further(self) -> Bool {
+  not (@on_break is some(lead) and lead.skips_read and lead.jump is not :exit_function)
+    and not (@on_continue is some(next) and next.skips_read and next.jump is :next_iteration)
+}
+
 proof fn ahead_in_sequence<A: Owned, T: Owned>(
   block: [Statement<A, T>],
   last: Statement<A, T>,

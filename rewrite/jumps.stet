@@ -31,6 +31,7 @@ data Leads { on_end: Lead? = none, on_break: Lead? = none, on_continue: Lead? = 
 internal fn write_jumps<A: Owned, T: Owned>(edit body: Block<A, T>, pass: Pass, edit written: Int) {
   claim keeps_up_with(body, old body)
   claim adds_nothing(body, old body), depth(body) <= depth(old body)
+  claim written >= old written, room(body) + written <= room(old body) + old written
 
   leads = Leads { on_end: Lead { jump: :exit_function, skips_read: false } }
   _ = write_in_block(edit body, pass, either_value, leads, LoopValues {}, edit written)
@@ -46,10 +47,13 @@ fn write_in_block<A: Owned, T: Owned>(
   around: LoopValues,
   edit written: Int,
 ) -> Values {
+  proved require leads.only_skip_by_going_further()
   claim terminates
   claim jumps_ahead(block, old block, pass, entry, leads),
     carries(old block, pass.flag, entry, result)
   claim only_adds_jumps(block, old block, leads)
+  claim written >= old written, room(block) + written <= room(old block) + old written
+  claim ends_in_jump(block) == ends_in_jump(old block), result.is_empty() or not ends_in_jump(block)
   decreases (depth(block), 1)
 
   along = leads_along(block, pass, leads)
@@ -59,6 +63,10 @@ fn write_in_block<A: Owned, T: Owned>(
     invariant jumps_ahead(block[..at], (old block)[..at], pass, entry, leads.ending_in(along[at]))
     invariant carries((old block)[..at], pass.flag, entry, values)
     invariant only_adds_jumps(block[..at], (old block)[..at], leads)
+    invariant written >= old written,
+      room(block[..at]) + written <= room((old block)[..at]) + old written
+    invariant ends_in_jump(block[..at]) == ends_in_jump((old block)[..at]),
+      values.is_empty() or not ends_in_jump(block[..at])
 
     spec done = block[..at]
     spec between = values
@@ -92,9 +100,13 @@ fn write_in_statement<A: Owned, T: Owned>(
   around: LoopValues,
   edit written: Int,
 ) -> Values {
+  proved require leads.only_skip_by_going_further()
   claim jumps_ahead<A, T>([statement], [old statement], pass, entry, leads)
   claim carries<A, T>([old statement], pass.flag, entry, result)
   claim only_adds_jumps<A, T>([statement], [old statement], leads)
+  claim written >= old written, room_in(statement) + written <= room_in(old statement) + old written
+  claim (statement is :jump(_)) == (old statement is :jump(_)),
+    result.is_empty() or statement is not :jump(_)
   decreases (depth_of(statement), 0)
 
   match edit statement {
