@@ -30,12 +30,13 @@ demo/main.stet is a whole program, with a printer that you can start from.
 |-|-|
 | `flatten(body)` | Inverts conditions, merges nested tests, removes an else beside an exit, and makes guard clauses with `return`, `continue` or `break`. |
 | `single_exit(body)` | Moves what a return skips into a branch, and turns a return in a loop into a `break`. It adds at most one flag. |
+| `remove_flags(body)` | Takes out the flags that only stand for a `return`, a `break` or a `continue`, and flattens what's left. |
 | `nesting(body)` | Returns the deepest nesting of branches and loops. An `else if` counts as a level. |
 | `has_early_return(body)` | Says whether there's a return anywhere but the very end. |
 | `sets_result(body)` | Says whether the function needs a variable for its result. |
 | `flags(body)` | Returns the flags that the body reads or sets, each once and in rising order, so that you can declare them. |
 
-Both rewrites take a whole function's body. They drop what follows an exit, except that `single_exit` doesn't touch a body that has no early return. They fail with `OutsideLoop` if a break or a continue isn't in a loop.
+All three rewrites take a whole function's body. They drop what follows an exit, except that `single_exit` doesn't touch a body that has no early return. They fail with `OutsideLoop` if a break or a continue isn't in a loop.
 
 ## The tree
 A `Block<A, T>` is a list of statements, where A is your type of statement and T your type of test.
@@ -66,29 +67,48 @@ Code only moves into loops if that leaves the whole body with no new flag. If it
 
 No loop is invented, dropped, stretched or fused with another, and no code moves out of one, though that could save some of those flags. NOTES.md has examples.
 
+## Which flags go
+`remove_flags` turns `done = false; for i { if a { result = v; done = true; break } } if not done { result = w }` into `for i { if a { return v } } return w`.
+
+It takes one flag at a time. Your tests may answer either way, and so may any other flag that hasn't gone yet. A flag may hold either value until it's first set, and nobody reads it once the function has ended.
+
+- A read is *settled* if it sees the same value on every path that reaches it, or if no path does.
+- A jump may be written at a place in a block where the flag can have only one value, even the end of an else that you didn't write. From there, control must go by nothing but jumps and reads of this flag to the function's end, for a `return`, or else to just past the innermost loop, for a `break`, or else to that loop's next round, for a `continue`. A `for` header on the way rules it out. It's only written if it skips a read that isn't settled yet.
+- If that settles all of its reads, the flag goes. Its settings are dropped, and each read gives way to its value. An arm or a loop that can no longer run is dropped, and a `while` whose condition is always true becomes an endless loop.
+- But it stays if a test would be left to run with its answer ignored, as in `a and flag0` where the flag is always false.
+- A flag that stays keeps its number, its settings and its reads, and gets no jump. If none goes, you get just what `flatten` gives.
+
+One flag's going may free another, so it goes on until no more can. A flag that `single_exit` added always goes, even if the body has been flattened since. Nothing of yours moves into or out of a loop. `flags` tells you which are left to declare.
+
 ## What's proved
 For every tree, with throws or without:
-- Whatever the tests answer, and whatever the flags hold at the start, each rewrite runs the same statements and tests in the same order, gives the same results and ends in the same way, by returning or by throwing. That includes runs that never end.
+- Whatever the tests answer, and whatever the flags hold at the start, each rewrite runs the same statements and tests in the same order, gives the same results and ends in the same way, by returning or by throwing. That includes runs that never end, with one gap: where your body would spin forever without running anything, it's only tested that the result of `remove_flags` does nothing more.
 - An `:over` loop starts, and asks for its next item, at just the same points. Neither of those counts as a test, so its header can't be opened up.
 - None of your statements, tests, headers or flags is written more often than it was, and there are no more loops than there were. The compiler doesn't let the package copy an A or a T either.
-- `flatten` adds no flag. `single_exit` adds at most one, which the body neither reads nor sets, and its first statement then sets it to false.
-- Flattening never increases the deepest nesting.
-- Flattening is finished. Nothing follows an exit, no else is left beside one, no nested tests are left to merge, and no guard is left to make or to swap with shallower code. A body that's already like that comes back unchanged, so a second flattening changes nothing.
+- `flatten` and `remove_flags` add no flag. `single_exit` adds at most one, which the body neither reads nor sets, and its first statement then sets it to false.
+- Neither `flatten` nor `remove_flags` increases the deepest nesting.
+- Flattening is finished. Nothing follows an exit, no else is left beside one, no nested tests are left to merge, and no guard is left to make or to swap with shallower code. A body that's already like that comes back unchanged, so a second flattening changes nothing. The result of `remove_flags` is like that too.
 - The single-exit form has no early return, and a body that had none comes back unchanged.
 - No result has an unreachable statement, unless `single_exit` gave back a body that had one and no early return. A statement is unreachable if it follows a jump, a return, a throw, an endless loop with no break of its own, or a branch of which neither arm can reach its end.
 - A body is refused exactly when it has a break or a continue outside any loop, and no result has one.
-- Neither rewrite loops forever. Neither panics, unless it runs out of stack or a count of statements or flags overflows an Int.
+- `flags` gives exactly the flags that the body reads or sets, in rising order.
+- No rewrite loops forever. Neither `flatten` nor `single_exit` panics, unless it runs out of stack or a count of statements or flags overflows an Int.
+
+`remove_flags` tries each flag on an outline of the body first. That the body itself then has no read of that flag left is checked on every call, and would be a panic.
 
 The proofs stop at their definitions, which are in rewrite/. meaning.stet says what it means to run a tree, pieces.stet what counts as a copy, flatness.stet when flattening is finished, reachability.stet what can be reached, and measures.stet what nesting and an early return are. A run is its statements, tests and results, so nothing is said of what a flag holds once the function has ended, or of an `:action` that throws. The proofs are checked for the types that the demo and the scripts use, and for Int, and the code can't tell one type from another.
 
 ## What's only tested
 - That a flag is only added when it's needed. 240,000 random bodies, with loops, throws, `and`, `or` and `not`, are compared with a model of their flow graph. The model never reshapes a loop. Another 60,000 get a flag after flattening exactly when they did before.
 - That a result with a new flag keeps your loops. In thousands of them, the headers around each statement, test and loop are compared with the body's.
+- Which flags go, and which jumps are written for them. On 60,000 random bodies, `remove_flags` gives exactly what a slow model of the rules above gives, once that's flattened. Thousands more show that a flag from `single_exit` goes, and that nothing moves into or out of a loop.
 - Which arm becomes the guard when either could, that the new flag has the lowest free number, and the exact form of each result. These have examples.
-- How time grows. Some 630 shapes of long, shallow body are timed against short ones.
+- How time grows. Some 630 shapes of long, shallow body are timed against short ones, for `flatten` and `single_exit`. `remove_flags` is timed on some 20 large bodies.
 - That the definitions mean what this page says. Thousands of random trees are also run through a separate interpreter, before and after each rewrite.
 
 ## Size
-Time grows with a tree's size times its depth, or its result's depth if that's greater. Either rewrite takes about 0.2 s for a million statements, and 0.2 to 0.7 s for 5,000 levels.
+Time grows with a tree's size times its depth, or its result's depth if that's greater. `flatten` and `single_exit` each take about 0.2 s for a million statements, and 0.2 to 0.7 s for 5,000 levels.
+
+`remove_flags` takes that kind of time again for each flag that goes. With 100,000 statements a few levels deep and 100 flags, that's about half a second, or 2 to 3 s if most statements use a flag and each flag frees just one more.
 
 A flat body can have a deep single-exit form, since each guard clause in a row becomes a level, and each loop that takes in what follows it becomes two. Guards that only jump are joined instead, into a condition that's as deep as their row is long, which `nesting` doesn't count. The calls are recursive, so tens of thousands of levels of either kind may run out of stack, which is a panic.
