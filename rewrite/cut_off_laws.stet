@@ -20,7 +20,7 @@ pub proof fn step_adds_events<A: Owned, T: Owned>(
   if statement is :branch(condition, then, otherwise) {
     condition_adds_events(condition, machine)
     run_adds_events(then, decide(condition, machine).1)
-    run_adds_events(otherwise, decide(condition, machine).1)
+    run_adds_events(otherwise, decide(condition, machine).1)  // Either arm may be the one to run.
   }
 
   if statement is :repeat(header, body) {

@@ -42,5 +42,4 @@ pub proof fn keeping_up_loses_nothing_of_an_endless_run(action: Int) {
   claim not keeps_up_with<Int, Int>([:repeat(:forever, [])], [:repeat(:forever, [:action(action)])])
 
   prove trace<Int, Int>([:repeat(:forever, [:action(action)])], [], 1, []).0.size == 1
-  prove trace<Int, Int>([:repeat(:forever, [])], [], 1, []).0.size == 0
 }

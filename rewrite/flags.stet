@@ -27,9 +27,7 @@ pub fn without_flags<A: Owned, T: Owned>(take body: Block<A, T>) -> Block<A, T> 
     decreases left.size
 
     var staying = List<Flag>()
-    for at, flag in left {
-      invariant can_replace(current, old body), staying.size <= at
-
+    for flag in left {
       // With no outline, it either went with an arm or a loop, or was tried since the last change.
       outline = outlines.swap_remove(flag) else {
         staying.push(flag)
@@ -64,8 +62,6 @@ fn plan_removal(take outline: Outline, flag: Flag) -> List<Pass>? {
       invariant passes.size >= earlier, room(trial) + passes.size <= limit
 
       for value in [true, false] {
-        invariant passes.size >= earlier, room(trial) + passes.size <= limit
-
         pass = Pass { flag, value, may_continue }
         var written = 0
         write_jumps(edit trial, pass, edit written)

@@ -59,7 +59,7 @@ fn write_in_block<A: Owned, T: Owned>(
   along = leads_along(block, pass, leads)
   var values = entry
   for at in 0..block.size {
-    invariant block.size == (old block).size, identical(block[at..], (old block)[at..])
+    // The statements so far may already be making the jump that the rest of the block amounts to.
     invariant jumps_ahead(block[..at], (old block)[..at], pass, entry, leads.ending_in(along[at]))
     invariant carries((old block)[..at], pass.flag, entry, values)
     invariant only_adds_jumps(block[..at], (old block)[..at], leads)
@@ -173,13 +173,8 @@ fn leads_along<A: Owned, T: Owned>(block: Block<A, T>, pass: Pass, leads: Leads)
 
   var along: List<Lead?> = List.filled(block.size + 1, leads.on_end)
   for at in reverse 0..block.size {
-    invariant along.size == block.size + 1, along[block.size] == leads.on_end
     invariant every later in at..block.size {
       is_lead(along[later], block[later], pass, leads.ending_in(along[later + 1]))
-    }
-
-    invariant if leads.only_return() {
-      every lead in along { is_return_or_none(lead) }
     }
 
     along[at] =

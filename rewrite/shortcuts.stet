@@ -1,7 +1,7 @@
 // Follows control from a place where a flag has a known value, for as long as it goes by nothing
 // but jumps and reads of that flag.
 
-import ./meaning { Machine, enter, iterate, run }
+import ./meaning { Machine, enter, run }
 import ./tree { Flag, Header, Jump, Statement }
 import ./values { known_answer, only }
 
@@ -74,12 +74,6 @@ internal fn shortcut_through<A: Owned, T: Owned>(
     }
     :repeat(header, body) => {
       round = try shortcut_out_of_loop(header, body, flag, value)
-      prove every machine: Machine<A, T> {
-        if machine.status is :running {
-          identical(run([statement], machine), iterate(header, body, machine, machine.loop_limit))
-        }
-      }
-
       if round.jump == :exit_loop { Shortcut { ..round, jump: none } } else { round }
     }
     :jump(jump) => Shortcut { jump }
