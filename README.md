@@ -109,6 +109,6 @@ The proofs stop at their definitions, which are in rewrite/. meaning.stet says w
 ## Size
 Time grows with a tree's size times its depth, or its result's depth if that's greater. `flatten` and `single_exit` each take about 0.2 s for a million statements, and 0.2 to 0.7 s for 5,000 levels.
 
-`remove_flags` takes that kind of time again for each flag that goes. With 100,000 statements a few levels deep and 100 flags, that's about half a second, or 2 to 3 s if most statements use a flag and each flag frees just one more.
+`remove_flags` takes that kind of time again for each flag that goes. With 100,000 statements a few levels deep and 100 flags, that's 0.5 to 1.5 s, or 2 to 3 s if most statements use a flag and each flag frees just one more.
 
 A flat body can have a deep single-exit form, since each guard clause in a row becomes a level, and each loop that takes in what follows it becomes two. Guards that only jump are joined instead, into a condition that's as deep as their row is long, which `nesting` doesn't count. The calls are recursive, so tens of thousands of levels of either kind may run out of stack, which is a panic.
