@@ -78,8 +78,9 @@ fn main() {
       wanted: List<Flag> = if filler is :flags_that_stay { [-2, -1] } else { [] }
       if exits.flags(flat) != wanted { panic("the wrong flags are left") }
 
-      // The slowest takes 2 or 3 s, so the limit leaves room for a slow machine.
-      if took > 15s { panic("that took too long") }
+      // The slowest takes 3 s, or 7 s in the unoptimized build that scripts get. The limit leaves
+      // room for a slow machine.
+      if took > 30s { panic("that took too long") }
     }
   }
 }
