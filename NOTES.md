@@ -1,8 +1,9 @@
 # Notes
 
 ## Open questions
-- **Is a test's answer "ignored" if both of its arms end up empty?** It's taken not to be, since a flag that's never read has to go. So `if a { flag0=true }` becomes `if a { }`. Only a test that's ignored within its own condition keeps a flag.
-- **Which flag goes, if either could but not both?** In `flag0=false flag1=false if a and ( flag0 or flag1 ) { x }`, whichever is left would have `a` ignored. Flags are tried in rising order, round after round, so flag0 goes.
+- **What if a throw or a returned value would have to stand in two places?** The ticket on moving them doesn't say, and rule 2 forbids a copy. So it only moves if every path to it comes through one place, and otherwise the flag stays unless it can go another way. These two keep theirs:
+  - `flag0=false for i { if a { flag0=true break } if b { flag0=true break } } if flag0 { throw:e } x`
+  - `flag0=false for i { if a { flag0=true break } } if flag0 or b { throw:e } x`
 
 ## Rules that must always hold
 They all hold for bodies with throws too.
@@ -22,8 +23,9 @@ They all hold for bodies with throws too.
 9. If my body has no unreachable statement, no rewrite's result has one, and the result of removing flags never has. A statement is unreachable if it follows, in its block, a jump, a return, a throw, an endless loop with no break of its own, or a branch of which neither arm can reach its end.
 10. If I get a new flag, each of my loops keeps its header, its breaks aren't fused, and what followed it stays outside it. Joining two guards in a row doesn't count as fusing breaks.
 11. Removing flags always takes out one that the single-exit form added, even if that form has been flattened since.
-12. Removing flags moves nothing of mine into or out of a loop.
-13. A flag that stays keeps its number, its settings and its reads, and gets no jump. If none goes, I get just what flattening gives.
+12. Removing flags moves nothing of mine into or out of a loop, except a lone throw or returned value that stands where a jump would.
+13. A flag that stays keeps its number, its settings and its reads, and gets no jump, and nothing moves for it. If none goes, I get just what flattening gives.
+14. A statement only moves for a flag when no more flags can go without that. So a body whose flags can all go by jumps gets only jumps.
 
 ## Other rules
 - Statements that can never run may be dropped.
@@ -40,3 +42,6 @@ They all hold for bodies with throws too.
 - The flag takes the lowest number, from 0, that the body neither reads nor sets, even in statements that can never run.
 - If the jumps for either of a flag's values would settle a read, a `return` or a `break` is written sooner than a `continue`, and then those for true sooner than those for false.
 - A jump that stands for a flag is written as late as it can be, so arms that meet with the same value share one.
+- Empty arms don't make a test's answer ignored, so `if a { flag0=true }` becomes `if a { }`.
+- Flags are tried in rising order, round after round. After one has gone by moving a statement, the rounds start again from the lowest.
+- For a flag that needs a statement moved, the jumps are written first, and then the statements for true move sooner than those for false.
