@@ -3,6 +3,7 @@
 import ./jumps { Pass, room, write_jumps }
 import ./meaning { keeps_up_with, unread_flag_may_go }
 import ./measures { depth }
+import ./numbering { Numbered, Shelf, numbered, restored }
 import ./outlines { Outline, outlines_of }
 import ./pieces { adds_nothing }
 import ./reads { replace_reads }
@@ -17,8 +18,16 @@ spec fn can_replace<A: Owned, T: Owned>(
   keeps_up_with(block, source) and adds_nothing(block, source) and depth(block) <= depth(source)
 }
 
-// One flag's going may free another, so they're tried round after round.
 pub fn without_flags<A: Owned, T: Owned>(take body: Block<A, T>) -> Block<A, T> {
+  claim can_replace(result, old body)
+
+  var shelf: Shelf<A, T> = []
+  with_flags = numbered(body, edit shelf)
+  restored(take_out_flags(with_flags), edit shelf)
+}
+
+// One flag's going may free another, so they're tried round after round.
+fn take_out_flags<T: Owned>(take body: Numbered<T>) -> Numbered<T> {
   claim can_replace(result, old body)
 
   var current = body, outlines = outlines_of(current), left = outlines.keys().sorted()
@@ -76,11 +85,7 @@ fn plan_removal(take outline: Outline, flag: Flag) -> List<Pass>? {
   if has_read(replace_reads(trial, flag), flag) { none } else { passes }
 }
 
-fn without_flag<A: Owned, T: Owned>(
-  take body: Block<A, T>,
-  flag: Flag,
-  passes: [Pass],
-) -> Block<A, T> {
+fn without_flag<T: Owned>(take body: Numbered<T>, flag: Flag, passes: [Pass]) -> Numbered<T> {
   claim can_replace(result, old body)
 
   var jumping = body, written = 0
