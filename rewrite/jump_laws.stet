@@ -4,9 +4,9 @@ part of jumps
 
 // `actual` has done what `wanted` has, except that with the pass's value, it may already be making
 // the jump that `wanted` leads to.
-spec fn is_ahead<A: Owned, T: Owned>(
-  actual: Machine<A, T>,
-  wanted: Machine<A, T>,
+spec fn is_ahead<T: Owned>(
+  actual: Machine<Int, T>,
+  wanted: Machine<Int, T>,
   pass: Pass,
   leads: Leads,
 ) -> Bool {
@@ -27,37 +27,37 @@ spec fn Leads.after(self, status: Status) -> Lead? {
   }
 }
 
-spec fn jumps_ahead<A: Owned, T: Owned>(
-  block: [Statement<A, T>],
-  source: [Statement<A, T>],
+spec fn jumps_ahead<T: Owned>(
+  block: [Statement<Int, T>],
+  source: [Statement<Int, T>],
   pass: Pass,
   entry: Values,
   leads: Leads,
 ) -> Bool {
-  every machine: Machine<A, T> {
+  every machine: Machine<Int, T> {
     not entry.admit(pass.flag, machine)
       or is_ahead(run(block, machine), run(source, machine), pass, leads)
   }
 }
 
 // With the pass's value, the lead's jump could take the place of the statement.
-spec fn is_lead<A: Owned, T: Owned>(
+spec fn is_lead<T: Owned>(
   before: Lead?,
-  statement: Statement<A, T>,
+  statement: Statement<Int, T>,
   pass: Pass,
   leads: Leads,
 ) -> Bool {
   some(lead) = before else return true
-  every machine: Machine<A, T> {
+  every machine: Machine<Int, T> {
     not only(pass.value).admit(pass.flag, machine)
       or is_ahead(machine.now(:jumping(lead.jump)), step(statement, machine), pass, leads)
   }
 }
 
 // Outside loops, no lead is a break or a continue, and so none is written.
-spec fn only_adds_jumps<A: Owned, T: Owned>(
-  block: [Statement<A, T>],
-  source: [Statement<A, T>],
+spec fn only_adds_jumps<T: Owned>(
+  block: [Statement<Int, T>],
+  source: [Statement<Int, T>],
   leads: Leads,
 ) -> Bool {
   adds_no_piece(block, source)
@@ -73,13 +73,13 @@ spec fn is_return_or_none(lead: Lead?) -> Bool { lead is none or lead?.jump == :
 
 // How many more jumps could be written in the block. An inner block's end can gain a continue,
 // which can become a break, which can become a return.
-internal spec fn room<A: Owned, T: Owned>(block: [Statement<A, T>]) -> Int {
+internal spec fn room<T: Owned>(block: [Statement<Int, T>]) -> Int {
   claim result >= 0
 
   block.sum(statement => room_in(statement))
 }
 
-spec fn room_in<A: Owned, T: Owned>(statement: Statement<A, T>) -> Int {
+spec fn room_in<T: Owned>(statement: Statement<Int, T>) -> Int {
   claim result >= 0
 
   match statement {
@@ -92,11 +92,11 @@ spec fn room_in<A: Owned, T: Owned>(statement: Statement<A, T>) -> Int {
   }
 }
 
-spec fn room_at_end<A: Owned, T: Owned>(block: [Statement<A, T>]) -> Int {
+spec fn room_at_end<T: Owned>(block: [Statement<Int, T>]) -> Int {
   if ends_in_jump(block) { 0 } else { 3 }
 }
 
-spec fn ends_in_jump<A: Owned, T: Owned>(block: [Statement<A, T>]) -> Bool {
+spec fn ends_in_jump<T: Owned>(block: [Statement<Int, T>]) -> Bool {
   block.size > 0 and block[block.size - 1] is :jump(_)
 }
 
@@ -105,11 +105,11 @@ spec fn Leads.only_skip_by_going_further(self) -> Bool {
     and not (@on_continue is some(next) and next.skips_read and next.jump is :next_iteration)
 }
 
-proof fn ahead_in_sequence<A: Owned, T: Owned>(
-  block: [Statement<A, T>],
-  last: Statement<A, T>,
-  source: [Statement<A, T>],
-  source_last: Statement<A, T>,
+proof fn ahead_in_sequence<T: Owned>(
+  block: [Statement<Int, T>],
+  last: Statement<Int, T>,
+  source: [Statement<Int, T>],
+  source_last: Statement<Int, T>,
   pass: Pass,
   entry: Values,
   between: Values,
@@ -118,11 +118,11 @@ proof fn ahead_in_sequence<A: Owned, T: Owned>(
 ) {
   require jumps_ahead(block, source, pass, entry, leads.ending_in(lead))
   require carries(source, pass.flag, entry, between)
-  require jumps_ahead<A, T>([last], [source_last], pass, between, leads)
+  require jumps_ahead<T>([last], [source_last], pass, between, leads)
   require is_lead(lead, source_last, pass, leads)
   claim jumps_ahead(block + [last], source + [source_last], pass, entry, leads)
 
-  prove every machine: Machine<A, T> {
+  prove every machine: Machine<Int, T> {
     if entry.admit(pass.flag, machine) {
       is_ahead(
         step(last, run(block, machine)),
@@ -136,10 +136,10 @@ proof fn ahead_in_sequence<A: Owned, T: Owned>(
   }
 }
 
-proof fn loop_jumps_ahead<A: Owned, T: Owned>(
+proof fn loop_jumps_ahead<T: Owned>(
   header: Header<T>,
-  body: [Statement<A, T>],
-  source: [Statement<A, T>],
+  body: [Statement<Int, T>],
+  source: [Statement<Int, T>],
   pass: Pass,
   inside: LoopValues,
   leads: Leads,
@@ -148,7 +148,7 @@ proof fn loop_jumps_ahead<A: Owned, T: Owned>(
   require inside.hold_in(header, source, pass.flag)
   require if way_out is some(way) { way.leaves(header, source, pass.flag, pass.value) }
   require jumps_ahead(body, source, pass, inside.in_body, leads_in_loop(leads.on_end, way_out))
-  claim jumps_ahead<A, T>(
+  claim jumps_ahead<T>(
     [:repeat(header, body)],
     [:repeat(header, source)],
     pass,
@@ -156,7 +156,7 @@ proof fn loop_jumps_ahead<A: Owned, T: Owned>(
     leads,
   )
 
-  prove every machine: Machine<A, T> {
+  prove every machine: Machine<Int, T> {
     if inside.at_header.admit(pass.flag, machine) {
       is_ahead(
         iterate(header, body, start(header, machine), machine.loop_limit),
@@ -180,15 +180,15 @@ proof fn loop_jumps_ahead<A: Owned, T: Owned>(
   }
 }
 
-proof fn rounds_jump_ahead<A: Owned, T: Owned>(
+proof fn rounds_jump_ahead<T: Owned>(
   header: Header<T>,
-  body: [Statement<A, T>],
-  source: [Statement<A, T>],
+  body: [Statement<Int, T>],
+  source: [Statement<Int, T>],
   pass: Pass,
   inside: LoopValues,
   leads: Leads,
   way_out: Shortcut?,
-  machine: Machine<A, T>,
+  machine: Machine<Int, T>,
   rounds: Int,
 ) {
   require inside.hold_in(header, source, pass.flag), inside.at_header.admit(pass.flag, machine)

@@ -11,9 +11,10 @@ import ./meaning {
   step_adds_events,
 }
 import ./measures { depth, depth_of }
+import ./numbering { Numbered }
 import ./pieces { adds_no_piece, adds_no_stray_jump, adds_nothing }
 import ./shortcuts { Shortcut, shortcut_out_of_loop, shortcut_through }
-import ./tree { Block, Flag, Header, Jump, Statement }
+import ./tree { Flag, Header, Jump, Statement }
 import ./values {
   LoopValues, Values, carries, either_value, only, split, values_after, values_in_loop,
 }
@@ -28,7 +29,7 @@ data Lead { jump: Jump, skips_read: Bool }
 data Leads { on_end: Lead? = none, on_break: Lead? = none, on_continue: Lead? = none }
 
 // `written` counts the jumps.
-internal fn write_jumps<A: Owned, T: Owned>(edit body: Block<A, T>, pass: Pass, edit written: Int) {
+internal fn write_jumps<T: Owned>(edit body: Numbered<T>, pass: Pass, edit written: Int) {
   claim keeps_up_with(body, old body)
   claim adds_nothing(body, old body), depth(body) <= depth(old body)
   claim written >= old written, room(body) + written <= room(old body) + old written
@@ -39,8 +40,8 @@ internal fn write_jumps<A: Owned, T: Owned>(edit body: Block<A, T>, pass: Pass, 
 
 // `entry` has the values that the flag can have at the start of the block, and `around` those of
 // the innermost loop. This returns the values at the block's end.
-fn write_in_block<A: Owned, T: Owned>(
-  edit block: Block<A, T>,
+fn write_in_block<T: Owned>(
+  edit block: Numbered<T>,
   pass: Pass,
   entry: Values,
   leads: Leads,
@@ -92,8 +93,8 @@ fn write_in_block<A: Owned, T: Owned>(
   values
 }
 
-fn write_in_statement<A: Owned, T: Owned>(
-  edit statement: Statement<A, T>,
+fn write_in_statement<T: Owned>(
+  edit statement: Statement<Int, T>,
   pass: Pass,
   entry: Values,
   leads: Leads,
@@ -101,9 +102,9 @@ fn write_in_statement<A: Owned, T: Owned>(
   edit written: Int,
 ) -> Values {
   proved require leads.only_skip_by_going_further()
-  claim jumps_ahead<A, T>([statement], [old statement], pass, entry, leads)
-  claim carries<A, T>([old statement], pass.flag, entry, result)
-  claim only_adds_jumps<A, T>([statement], [old statement], leads)
+  claim jumps_ahead<T>([statement], [old statement], pass, entry, leads)
+  claim carries<Int, T>([old statement], pass.flag, entry, result)
+  claim only_adds_jumps<T>([statement], [old statement], leads)
   claim written >= old written, room_in(statement) + written <= room_in(old statement) + old written
   claim (statement is :jump(_)) == (old statement is :jump(_)),
     result.is_empty() or statement is not :jump(_)
@@ -111,7 +112,7 @@ fn write_in_statement<A: Owned, T: Owned>(
 
   match edit statement {
     :branch(condition, then, otherwise) => {
-      ways = split<A, T>(condition, pass.flag).given(entry)
+      ways = split<Int, T>(condition, pass.flag).given(entry)
       first = write_in_block(edit then, pass, ways.if_true, leads, around, edit written)
       second = write_in_block(edit otherwise, pass, ways.if_false, leads, around, edit written)
       write_at_end(edit then, pass.jump_at(first, leads.on_end, second), edit written)
@@ -146,7 +147,7 @@ fn write_in_statement<A: Owned, T: Owned>(
   }
 }
 
-fn write_at_end<A: Owned, T: Owned>(edit block: Block<A, T>, jump: Jump?, edit written: Int) {
+fn write_at_end<T: Owned>(edit block: Numbered<T>, jump: Jump?, edit written: Int) {
   block.push(:jump(jump else return))
   written += 1
 }
@@ -161,7 +162,7 @@ fn Pass.jump_at(self, values: Values, onward: Lead?, joining: Values) -> Jump? {
 }
 
 // Returns the lead from before each statement of the block, and then the one from its end.
-fn leads_along<A: Owned, T: Owned>(block: Block<A, T>, pass: Pass, leads: Leads) -> List<Lead?> {
+fn leads_along<T: Owned>(block: Numbered<T>, pass: Pass, leads: Leads) -> List<Lead?> {
   claim result.size == block.size + 1, result[block.size] == leads.on_end
   claim every at in 0..block.size {
     is_lead(result[at], block[at], pass, leads.ending_in(result[at + 1]))

@@ -5,14 +5,15 @@
 // keeps the statements that read or set the flag, and those around them. Each stretch of others
 // becomes a few statements that have the same ways out.
 
-import ./tree { Block, Condition, Flag, Header, Statement, collect_flags_read }
+import ./numbering { Numbered }
+import ./tree { Condition, Flag, Header, Statement, collect_flags_read }
 
 // Its statements and tests are all 0.
-internal type Outline = Block<Int, Int>
+internal type Outline = Numbered<Int>
 
 // Returns an outline for each flag, other than those that are only in statements that can never
 // run.
-internal fn outlines_of<A: Owned, T: Owned>(body: Block<A, T>) -> Map<Flag, Outline> {
+internal fn outlines_of<T: Owned>(body: Numbered<T>) -> Map<Flag, Outline> {
   var sketch = sketch_of(body), outlines = Map<Flag, Outline>()
   for flag in sketch.drafts.keys() { outlines[flag] = sketch.take_outline(flag) }
   outlines
@@ -44,7 +45,7 @@ data Seen {
   last_continue: Int = -1,
 }
 
-fn sketch_of<A: Owned, T: Owned>(block: Block<A, T>) -> Sketch {
+fn sketch_of<T: Owned>(block: Numbered<T>) -> Sketch {
   var sketch = Sketch {}
   for statement in block {
     // allow(deep-input): it goes only as deep as the caller's tree, and any limit would be made up.
@@ -57,11 +58,11 @@ fn sketch_of<A: Owned, T: Owned>(block: Block<A, T>) -> Sketch {
 }
 
 // Adds the statement to the outline of each flag that it reads or sets.
-fn add_statement<A: Owned, T: Owned>(edit sketch: Sketch, statement: Statement<A, T>) -> Passage {
+fn add_statement<T: Owned>(edit sketch: Sketch, statement: Statement<Int, T>) -> Passage {
   match statement {
     :branch(condition, then, otherwise) => {
       var first = sketch_of(then), second = sketch_of(otherwise), flags = Set<Flag>()
-      collect_flags_read<A, T>(condition, edit flags)
+      collect_flags_read<Int, T>(condition, edit flags)
       for flag, _ in first.drafts { flags.add(flag) }
       for flag, _ in second.drafts { flags.add(flag) }
       for flag in flags {
@@ -78,7 +79,7 @@ fn add_statement<A: Owned, T: Owned>(edit sketch: Sketch, statement: Statement<A
     }
     :repeat(header, body) => {
       var inside = sketch_of(body), flags = Set<Flag>()
-      if header is :as_long_as(condition) { collect_flags_read<A, T>(condition, edit flags) }
+      if header is :as_long_as(condition) { collect_flags_read<Int, T>(condition, edit flags) }
       for flag, _ in inside.drafts { flags.add(flag) }
       for flag in flags {
         sketch.add(flag, :repeat(outline_of_header(header, flag), inside.take_outline(flag)))

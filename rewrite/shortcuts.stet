@@ -8,25 +8,25 @@ import ./values { known_answer, only }
 // Such a way through some code. It leaves by `jump`, or else at the code's end.
 internal data Shortcut { jump: Jump? = none, has_read: Bool = false }
 
-internal spec fn Shortcut.crosses<A: Owned, T: Owned>(
+internal spec fn Shortcut.crosses<T: Owned>(
   self,
-  block: [Statement<A, T>],
+  block: [Statement<Int, T>],
   flag: Flag,
   value: Bool,
 ) -> Bool {
-  every machine: Machine<A, T> {
+  every machine: Machine<Int, T> {
     not only(value).admit(flag, machine) or identical(run(block, machine), machine.then(@jump))
   }
 }
 
-internal spec fn Shortcut.leaves<A: Owned, T: Owned>(
+internal spec fn Shortcut.leaves<T: Owned>(
   self,
   header: Header<T>,
-  body: [Statement<A, T>],
+  body: [Statement<Int, T>],
   flag: Flag,
   value: Bool,
 ) -> Bool {
-  @jump is some(:exit_loop | :exit_function) and every machine: Machine<A, T> {
+  @jump is some(:exit_loop | :exit_function) and every machine: Machine<Int, T> {
     (goes_round, tested) = enter(header, machine)
     end = if goes_round { run(body, tested) } else { tested.then(:exit_loop) }
     not only(value).admit(flag, machine) or identical(end, machine.then(@jump))
@@ -38,8 +38,8 @@ fn Shortcut.after_read(self, has_read: Bool) -> Shortcut {
 }
 
 // These return none if anything else is on the way, or if the way never ends.
-fn shortcut_through_block<A: Owned, T: Owned>(
-  block: [Statement<A, T>],
+fn shortcut_through_block<T: Owned>(
+  block: [Statement<Int, T>],
   flag: Flag,
   value: Bool,
 ) -> Shortcut? {
@@ -60,16 +60,16 @@ fn shortcut_through_block<A: Owned, T: Owned>(
   so_far
 }
 
-internal fn shortcut_through<A: Owned, T: Owned>(
-  statement: Statement<A, T>,
+internal fn shortcut_through<T: Owned>(
+  statement: Statement<Int, T>,
   flag: Flag,
   value: Bool,
 ) -> Shortcut? {
-  claim if result is some(way) { way.crosses<A, T>([statement], flag, value) }
+  claim if result is some(way) { way.crosses<T>([statement], flag, value) }
 
   match statement {
     :branch(condition, then, otherwise) => {
-      arm = if try known_answer<A, T>(condition, flag, value) { then } else { otherwise }
+      arm = if try known_answer<Int, T>(condition, flag, value) { then } else { otherwise }
       (try shortcut_through_block(arm, flag, value)).after_read(true)
     }
     :repeat(header, body) => {
@@ -83,9 +83,9 @@ internal fn shortcut_through<A: Owned, T: Owned>(
 
 // This starts at a round's header, and ends in a break or a return. A header that ends the loop
 // counts as a break.
-internal fn shortcut_out_of_loop<A: Owned, T: Owned>(
+internal fn shortcut_out_of_loop<T: Owned>(
   header: Header<T>,
-  body: [Statement<A, T>],
+  body: [Statement<Int, T>],
   flag: Flag,
   value: Bool,
 ) -> Shortcut? {
@@ -95,7 +95,7 @@ internal fn shortcut_out_of_loop<A: Owned, T: Owned>(
 
   goes_round = match header {
     :forever => true
-    :as_long_as(condition) => try known_answer<A, T>(condition, flag, value)
+    :as_long_as(condition) => try known_answer<Int, T>(condition, flag, value)
     :over(_) => return none
   }
 
