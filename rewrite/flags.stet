@@ -1,11 +1,12 @@
 // Takes out the flags that only stand for jumps, one flag at a time.
 
-import ./jumps { Pass, room, write_jumps }
+import ./jumps { Pass, write_jumps }
 import ./meaning { keeps_up_with, unread_flag_may_go }
 import ./measures { depth }
 import ./numbering { Numbered, Shelf, numbered, restored }
 import ./outlines { Outline, outlines_of }
 import ./pieces { adds_nothing }
+import ./plans { plan_jumps, plan_moves }
 import ./reads { replace_reads }
 import ./settings { drop_settings, has_read }
 import ./tree { Block, Flag, Statement }
@@ -26,24 +27,22 @@ pub fn without_flags<A: Owned, T: Owned>(take body: Block<A, T>) -> Block<A, T> 
   restored(take_out_flags(with_flags), edit shelf)
 }
 
-// One flag's going may free another, so they're tried round after round.
+// A statement only moves when no more flags can go without that.
 fn take_out_flags<T: Owned>(take body: Numbered<T>) -> Numbered<T> {
   claim can_replace(result, old body)
 
   var current = body, outlines = outlines_of(current), left = outlines.keys().sorted()
+
+  // One flag's going may free another, so they're tried round after round.
   loop {
     invariant can_replace(current, old body)
     decreases left.size
 
     var staying = List<Flag>()
     for flag in left {
-      // With no outline, it either went with an arm or a loop, or was tried since the last change.
-      outline = outlines.swap_remove(flag) else {
-        staying.push(flag)
-        continue
-      }
-
-      if plan_removal(outline, flag) is some(passes) {
+      // With no outline, it went with an arm or a loop.
+      outline = outlines.get(flag) else continue
+      if plan_jumps(outline, flag) is some(passes) {
         current = without_flag(current, flag, passes)
         outlines = outlines_of(current)
       } else {
@@ -51,38 +50,23 @@ fn take_out_flags<T: Owned>(take body: Numbered<T>) -> Numbered<T> {
       }
     }
 
-    if staying.size == left.size { return current }
+    if staying.size == left.size {
+      (at, passes) = first_that_can_move(staying, outlines) else return current
+      current = without_flag(current, staying.remove(at), passes)
+      outlines = outlines_of(current)
+    }
+
     left = staying
   }
 }
 
-// It's all or nothing, so the body isn't touched until this has been tried on its outline. It
-// returns the passes that had jumps to write, or none if the flag stays.
-fn plan_removal(take outline: Outline, flag: Flag) -> List<Pass>? {
-  var trial = outline, passes = List<Pass>()
-  loop {
-    decreases room(trial)
-
-    earlier = passes.size
-    spec limit = room(trial) + earlier
-
-    // Where the jumps for either value would do, a break reads better than a continue.
-    for may_continue in [false, true] {
-      invariant passes.size >= earlier, room(trial) + passes.size <= limit
-
-      for value in [true, false] {
-        pass = Pass { flag, value, may_continue }
-        var written = 0
-        write_jumps(edit trial, pass, edit written)
-        if written > 0 { passes.push(pass) }
-      }
-    }
-
-    // One jump may make another possible.
-    if passes.size == earlier { break }
+// Returns the position of the first flag that can go if statements move, and its passes.
+fn first_that_can_move(flags: [Flag], outlines: Map<Flag, Outline>) -> (Int, List<Pass>)? {
+  for at, flag in flags {
+    if plan_moves(outlines[flag], flag) is some(passes) { return (at, passes) }
   }
 
-  if has_read(replace_reads(trial, flag), flag) { none } else { passes }
+  none
 }
 
 fn without_flag<T: Owned>(take body: Numbered<T>, flag: Flag, passes: [Pass]) -> Numbered<T> {

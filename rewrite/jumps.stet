@@ -1,4 +1,5 @@
-// Writes the jumps that one value of a flag stands for.
+// Writes the jumps that one value of a flag stands for. A throw or a returned value counts as one
+// here, and is left in its old place too.
 //
 // A read only sees both values after their paths have met, which is after a branch, at a loop's
 // header or past a loop. So a jump is written at the last place before that, which is the end of a
@@ -13,17 +14,23 @@ import ./meaning {
 import ./measures { depth, depth_of }
 import ./numbering { Numbered }
 import ./pieces { adds_no_piece, adds_no_stray_jump, adds_nothing }
-import ./shortcuts { Shortcut, shortcut_out_of_loop, shortcut_through }
+import ./shortcuts { Lone, Shortcut, shortcut_out_of_loop, shortcut_through }
 import ./tree { Flag, Header, Jump, Statement }
 import ./values {
   LoopValues, Values, carries, either_value, only, split, values_after, values_in_loop,
 }
 
 // The jumps to write in one pass over a body.
-internal data Pass { flag: Flag, value: Bool, may_continue: Bool }
+internal data Pass { flag: Flag, value: Bool, writes: Writes }
 
-// The jump that going on from some place amounts to, with the pass's value.
-data Lead { jump: Jump, skips_read: Bool }
+internal type Writes =
+  | returns_and_breaks
+  | continues_too
+  | statements_except(Set<Int>)  // Throws and returned values, other than those with these numbers.
+
+// The jump that going on from some place amounts to, with the pass's value. If there's a `lone`
+// statement on the way, that's written in place of the jump.
+data Lead { jump: Jump, skips_read: Bool, lone: Lone? = none }
 
 // What a block's end, its breaks and its continues lead to.
 data Leads { on_end: Lead? = none, on_break: Lead? = none, on_continue: Lead? = none }
@@ -121,7 +128,7 @@ fn write_in_statement<T: Owned>(
     }
     :repeat(header, body) => {
       inside = values_in_loop(header, body, pass.flag, entry)
-      way_out = shortcut_out_of_loop(header, body, pass.flag, pass.value)
+      way_out = pass.may_take(shortcut_out_of_loop(header, body, pass.flag, pass.value))
       within = leads_in_loop(leads.on_end, way_out)
       spec original = body
       last = write_in_block(edit body, pass, inside.in_body, within, inside, edit written)
@@ -137,7 +144,7 @@ fn write_in_statement<T: Owned>(
       }
 
       if further is some(chosen) {
-        jump = chosen
+        statement = chosen.statement()
         written += 1
       }
 
@@ -147,18 +154,35 @@ fn write_in_statement<T: Owned>(
   }
 }
 
-fn write_at_end<T: Owned>(edit block: Numbered<T>, jump: Jump?, edit written: Int) {
-  block.push(:jump(jump else return))
+fn write_at_end<T: Owned>(edit block: Numbered<T>, lead: Lead?, edit written: Int) {
+  block.push((lead else return).statement())
   written += 1
+}
+
+fn Lead.statement<T: Owned>(self) -> Statement<Int, T> {
+  if @lone is some(lone) { lone.statement() } else { :jump(@jump) }
 }
 
 // Returns the jump to write at a place with these values, whose path is about to meet others that
 // bring `joining`.
-fn Pass.jump_at(self, values: Values, onward: Lead?, joining: Values) -> Jump? {
+fn Pass.jump_at(self, values: Values, onward: Lead?, joining: Values) -> Lead? {
   lead = try onward
   skips_unsettled_read = lead.skips_read and joining.has(not @value)
-  is_allowed = @may_continue or lead.jump is not :next_iteration
-  if values == only(@value) and skips_unsettled_read and is_allowed { lead.jump } else { none }
+  if values == only(@value) and skips_unsettled_read and @may_write(lead) { lead } else { none }
+}
+
+fn Pass.may_write(self, lead: Lead) -> Bool {
+  match @writes {
+    :returns_and_breaks => lead.jump is not :next_iteration
+    :continues_too => true
+    :statements_except(staying) => lead.lone is some(lone) and not staying.has(lone.number())
+  }
+}
+
+// Unless statements are moving, a way that has one is no shortcut.
+fn Pass.may_take(self, shortcut: Shortcut?) -> Shortcut? {
+  way = try shortcut
+  if way.lone is none or @writes is :statements_except(_) { way } else { none }
 }
 
 // Returns the lead from before each statement of the block, and then the one from its end.
@@ -178,8 +202,8 @@ fn leads_along<T: Owned>(block: Numbered<T>, pass: Pass, leads: Leads) -> List<L
       is_lead(along[later], block[later], pass, leads.ending_in(along[later + 1]))
     }
 
-    along[at] =
-      leads.ending_in(along[at + 1]).lead_by(shortcut_through(block[at], pass.flag, pass.value))
+    way = pass.may_take(shortcut_through(block[at], pass.flag, pass.value))
+    along[at] = leads.ending_in(along[at + 1]).lead_by(way)
   }
 
   along
@@ -206,7 +230,7 @@ fn Leads.lead_by(self, shortcut: Shortcut?) -> Lead? {
   way = try shortcut
   onward = match way.jump {
     none => try @on_end
-    some(:exit_function) => Lead { jump: :exit_function, skips_read: false }
+    some(:exit_function) => Lead { jump: :exit_function, skips_read: false, lone: way.lone }
     some(:exit_loop) => try @on_break
     some(:next_iteration) => try @on_continue
   }

@@ -1,14 +1,15 @@
-// Makes a stand-in for a body, on which one flag's removal can be tried. The user's statements
-// can't be copied for that.
+// Makes a stand-in for a body, on which one flag's removal can be tried. The user's tests can't be
+// copied for that.
 //
 // A flag may be tried again each time that another one goes, so its outline has to be short. It
 // keeps the statements that read or set the flag, and those around them. Each stretch of others
 // becomes a few statements that have the same ways out.
 
 import ./numbering { Numbered }
+import ./shortcuts { Lone }
 import ./tree { Condition, Flag, Header, Statement, collect_flags_read }
 
-// Its statements and tests are all 0.
+// Its tests and actions are all 0. A statement that could move keeps its number.
 internal type Outline = Numbered<Int>
 
 // Returns an outline for each flag, other than those that are only in statements that can never
@@ -19,13 +20,13 @@ internal fn outlines_of<T: Owned>(body: Numbered<T>) -> Map<Flag, Outline> {
   outlines
 }
 
-// How control can get through some statements, whatever their conditions answer. `is_silent` says
-// that they do nothing but jump.
+// How control can get through some statements, whatever their conditions answer.
 data Passage {
-  is_silent: Bool = false,
+  deeds: Int = 1,      // How many of them do more than jump.
+  lone: Lone? = none,  // What the last of those does, if that's just one statement that could move.
   finishes: Bool = true,
-  breaks: Bool = false,
-  continues: Bool = false,
+  breaks: Int = 0,
+  continues: Int = 0,
 }
 
 // The outlines of one block, which are all made in one pass over it.
@@ -39,10 +40,24 @@ data Seen {
   size: Int = 0,
   finishes: Bool = true,
 
-  // The position of the last statement of each kind, or else -1.
-  last_not_silent: Int = -1,
-  last_break: Int = -1,
-  last_continue: Int = -1,
+  deeds: LastTwo = LastTwo {},
+  breaks: LastTwo = LastTwo {},
+  continues: LastTwo = LastTwo {},
+  lone: Lone? = none,  // That of the last deed.
+}
+
+// The positions of the last two of some kind, or else -1. Two are as good as any more, since a
+// statement can't move to two places.
+data LastTwo { last: Int = -1, before_last: Int = -1 }
+
+fn LastTwo.add(edit self, at: Int, count: Int) {
+  if count == 0 { return }
+  @before_last = if count == 1 { @last } else { at }
+  @last = at
+}
+
+fn LastTwo.count_from(self, start: Int) -> Int {
+  if @before_last >= start { 2 } else if @last >= start { 1 } else { 0 }
 }
 
 fn sketch_of<T: Owned>(block: Numbered<T>) -> Sketch {
@@ -73,8 +88,8 @@ fn add_statement<T: Owned>(edit sketch: Sketch, statement: Statement<Int, T>) ->
       (one, other) = (first.seen.passage_from(0), second.seen.passage_from(0))
       Passage {
         finishes: one.finishes or other.finishes,
-        breaks: one.breaks or other.breaks,
-        continues: one.continues or other.continues,
+        breaks: one.breaks + other.breaks,
+        continues: one.continues + other.continues,
       }
     }
     :repeat(header, body) => {
@@ -88,21 +103,23 @@ fn add_statement<T: Owned>(edit sketch: Sketch, statement: Statement<Int, T>) ->
       if header is not :forever { return Passage {} }
 
       round = inside.seen.passage_from(0)
-      goes_round = round.finishes or round.continues
-      Passage { is_silent: round.is_silent and not goes_round, finishes: round.breaks }
+      finishes = round.breaks > 0
+      if round.finishes or round.continues > 0 { return Passage { finishes } }
+      Passage { deeds: round.deeds, lone: round.lone, finishes }
     }
     :set_flag(flag, value) => {
       sketch.add(flag, :set_flag(flag, value))
       Passage {}
     }
     :jump(jump) => Passage {
-      is_silent: true,
+      deeds: 0,
       finishes: false,
-      breaks: jump is :exit_loop,
-      continues: jump is :next_iteration,
+      breaks: if jump is :exit_loop { 1 } else { 0 },
+      continues: if jump is :next_iteration { 1 } else { 0 },
     }
     :action(_) | :set_result(_) => Passage {}
-    :return_value(_) | :throw(_) => Passage { finishes: false }
+    :return_value(number) => Passage { lone: :value(number), finishes: false }
+    :throw(number) => Passage { lone: :throw(number), finishes: false }
   }
 }
 
@@ -124,28 +141,33 @@ fn Sketch.take_outline(edit self, flag: Flag) -> Outline {
 }
 
 fn Seen.add(edit self, passage: Passage) {
-  if not passage.is_silent { @last_not_silent = @size }
-  if passage.breaks { @last_break = @size }
-  if passage.continues { @last_continue = @size }
+  @deeds.add(@size, passage.deeds)
+  @breaks.add(@size, passage.breaks)
+  @continues.add(@size, passage.continues)
+  if passage.deeds > 0 { @lone = passage.lone }
   @finishes = passage.finishes
   @size += 1
 }
 
 // Returns the passage through the statements from `start` on.
 fn Seen.passage_from(self, start: Int) -> Passage {
+  deeds = @deeds.count_from(start)
   Passage {
-    is_silent: @last_not_silent < start,
+    deeds,
+    lone: if deeds == 1 { @lone } else { none },
     finishes: @finishes,
-    breaks: @last_break >= start,
-    continues: @last_continue >= start,
+    breaks: @breaks.count_from(start),
+    continues: @continues.count_from(start),
   }
 }
 
 fn add_stretch(edit outline: Outline, passage: Passage) {
-  if passage.is_silent {
-    if passage.breaks {
+  if passage.lone is some(lone) { return outline.push(lone.statement()) }
+
+  if passage.deeds == 0 {
+    if passage.breaks > 0 {
       outline.push(:jump(:exit_loop))
-    } else if passage.continues {
+    } else if passage.continues > 0 {
       outline.push(:jump(:next_iteration))
     } else if not passage.finishes {
       outline.push(:jump(:exit_function))
@@ -154,12 +176,13 @@ fn add_stretch(edit outline: Outline, passage: Passage) {
     return
   }
 
-  if passage.breaks { outline.push(:branch(:test(0), [:jump(:exit_loop)], [])) }
-  if passage.continues {
+  for _ in 0..passage.breaks { outline.push(:branch(:test(0), [:jump(:exit_loop)], [])) }
+  for _ in 0..passage.continues {
     outline.push(:branch(:test(0), [:jump(:next_iteration)], []))
   }
 
-  outline.push(if passage.finishes { :action(0) } else { :throw(0) })
+  outline.push(:action(0))
+  if not passage.finishes { outline.push(:jump(:exit_function)) }
 }
 
 fn outline_of_header<T: Owned>(header: Header<T>, flag: Flag) -> Header<Int> {

@@ -1,12 +1,29 @@
 // Follows control from a place where a flag has a known value, for as long as it goes by nothing
-// but jumps and reads of that flag.
+// but jumps and reads of that flag, and at most one statement that could move.
 
 import ./meaning { Machine, enter, run }
 import ./tree { Flag, Header, Jump, Statement }
 import ./values { known_answer, only }
 
-// Such a way through some code. It leaves by `jump`, or else at the code's end.
-internal data Shortcut { jump: Jump? = none, has_read: Bool = false }
+// A statement that could move, by its number.
+internal type Lone = throw(Int) | value(Int)
+
+internal fn Lone.number(self) -> Int {
+  match self {
+    :throw(number) | :value(number) => number
+  }
+}
+
+internal fn Lone.statement<T: Owned>(self) -> Statement<Int, T> {
+  match self {
+    :throw(number) => :throw(number)
+    :value(number) => :return_value(number)
+  }
+}
+
+// Such a way through some code. It leaves by `jump`, or else at the code's end. A throw counts as
+// leaving the function.
+internal data Shortcut { jump: Jump? = none, has_read: Bool = false, lone: Lone? = none }
 
 internal spec fn Shortcut.crosses<T: Owned>(
   self,
@@ -77,7 +94,9 @@ internal fn shortcut_through<T: Owned>(
       if round.jump == :exit_loop { Shortcut { ..round, jump: none } } else { round }
     }
     :jump(jump) => Shortcut { jump }
-    :action(_) | :return_value(_) | :set_result(_) | :set_flag(_, _) | :throw(_) => none
+    :throw(number) => Shortcut { jump: :exit_function, lone: :throw(number) }
+    :return_value(number) => Shortcut { jump: :exit_function, lone: :value(number) }
+    :action(_) | :set_result(_) | :set_flag(_, _) => none
   }
 }
 

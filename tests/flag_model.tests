@@ -7,8 +7,14 @@ import exits { Condition, Header, Jump, Statement }
 import random
 import ./notation { Tree }
 
-// A node is named for where it is in the tree. `other` is anything that rules a jump out.
-type Node = pass(Text) | read(Text, Text) | set(Bool, Text) | test(Text, Text) | other(List<Text>)
+// A node is named for where it is in the tree.
+type Node =
+  | pass(Text)
+  | read(Text, Text)
+  | set(Bool, Text)
+  | test(Text, Text)
+  | exit(Text)         // A throw or a returned value, with the name of the node where it began.
+  | other(List<Text>)  // Anything else that rules a jump out.
 
 const end = "end"
 
@@ -22,7 +28,8 @@ type Flow {
   flag: Int,
   nodes: Map<Text, Node> = Map.of_pairs([(end, :other([]))]),
   places: List<Place> = [],
-  jumps: Map<Text, Jump> = Map(),
+  exits: Map<Text, Statement<Text, Text>> = Map(),  // What each is written as, if it moves.
+  written: Map<Text, Statement<Text, Text>> = Map(),  // What's been written at each place.
   seen: Set<(Text, Bool)> = Set(),  // Each node that a path reaches, with the flag's value there.
 }
 
@@ -40,7 +47,10 @@ fn Flow.add_block(edit self, block: Tree, path: Text, after: Text, around: Loop?
     @add_place("{path}/{at}", name, around)
     node: Node = match statement {
       :action(_) | :set_result(_) => :other([next])
-      :return_value(_) | :throw(_) => :other([])
+      :return_value(_) | :throw(_) => {
+        @exits[name] = statement
+        :exit(name)
+      }
       :set_flag(flag, value) => if flag == @flag { :set(value, next) } else { :other([next]) }
       :jump(jump) => :pass(target(jump, around) else panic("a jump is outside any loop"))
       :branch(condition, then, otherwise) => {
@@ -101,6 +111,7 @@ fn Flow.walk(edit self) {
       :read(yes, no) => waiting.push((if value { yes } else { no }, value))
       :set(set, next) => waiting.push((next, set))
       :test(yes, no) => waiting.extend([(yes, value), (no, value)])
+      :exit(_) => {}
       :other(nexts) => waiting.append(nexts.map(next => (next, value)))
     }
   }
@@ -148,7 +159,7 @@ fn Flow.choice_at(self, place: Place) -> Choice? {
 fn Flow.choices(self) -> List<Choice> { @places.filter_map(place => @choice_at(place)) }
 
 fn Flow.write(edit self, choice: Choice) {
-  @jumps[choice.place] = choice.jump
+  @written[choice.place] = :jump(choice.jump)
   @nodes[choice.place] = :pass(choice.to)
   @walk()
 }
@@ -168,6 +179,44 @@ fn Flow.write_in_order(edit self) {
   }
 }
 
+data Move { place: Text, value: Bool, exit: Text }
+
+fn Flow.move_at(self, place: Place) -> Move? {
+  [value] = @values_at(place.name) else return none
+  way = @way_from(place.name, value)
+  :exit(exit) = @nodes[way[way.size - 1]] else return none
+  if way.any(name => @is_unsettled(name)) { Move { place: place.name, value, exit } } else { none }
+}
+
+fn Flow.moves(self) -> List<Move> { @places.filter_map(place => @move_at(place)) }
+
+fn Flow.write_move(edit self, move: Move) {
+  @written[move.place] = @exits[move.exit]
+  @nodes[move.place] = :exit(move.exit)
+  @walk()
+}
+
+fn Flow.is_duplicated(self, exit: Text) -> Bool {
+  @nodes.count((name, node) => node == :exit(exit) and not @values_at(name).is_empty()) > 1
+}
+
+// Moves each statement that this value leads to, unless it would be duplicated. It says whether
+// any moved.
+fn Flow.move_for(edit self, value: Bool) -> Bool {
+  earlier = copy @written
+  for exit in @moves().map(move => move.exit) {
+    var moved = self
+    while moved.moves().last_where(move => move.value == value and move.exit == exit)
+        is some(move) {
+      moved.write_move(move)
+    }
+
+    if not moved.is_duplicated(exit) { self = moved }
+  }
+
+  @written != earlier
+}
+
 fn Flow.past_reads(self, name: Text, value: Bool) -> Text {
   :read(yes, no) = @nodes[name] else return name
   @past_reads(if value { yes } else { no }, value)
@@ -185,7 +234,7 @@ fn Flow.rebuilt(self, block: Tree, path: Text) -> Tree {
   var kept: Tree = []
   for at in 0..=block.size {
     if @values_at("{path}/{at}").is_empty() { break }
-    if @jumps.get("{path}/{at}") is some(jump) { return kept + [Statement<Text, Text>.jump(jump)] }
+    if @written.get("{path}/{at}") is some(exit) { return kept + [exit] }
 
     name = "{path}/{at}s"
     match block.get(at) else break {
@@ -242,8 +291,8 @@ fn flow_of(tree: Tree, flag: Int) -> Flow {
   flow
 }
 
-// Takes out all of these flags that can go. The result isn't flattened.
-pub fn without_flags(tree: Tree, flags: [Int]) -> Tree {
+// Takes out all of these flags that can go by jumps alone. The result isn't flattened.
+pub fn without_jump_flags(tree: Tree, flags: [Int]) -> Tree {
   var current = tree, staying = List<Int>()
   for flag in flags {
     var flow = flow_of(current, flag)
@@ -251,10 +300,28 @@ pub fn without_flags(tree: Tree, flags: [Int]) -> Tree {
     if flow.can_go() { current = flow.rebuilt(current, "") } else { staying.push(flag) }
   }
 
-  if staying.size == flags.size { current } else { without_flags(current, staying) }
+  if staying.size == flags.size { current } else { without_jump_flags(current, staying) }
 }
 
-// Says whether the flag can go, if its jumps are written in a random order.
+// Does the same for all that can go.
+pub fn without_flags(tree: Tree, flags: [Int]) -> Tree {
+  current = without_jump_flags(tree, flags)
+  for flag in flags {
+    var flow = flow_of(current, flag)
+
+    if flow.can_go() { continue }  // It has gone already.
+
+    flow.write_in_order()
+    while flow.move_for(true) or flow.move_for(false) { flow.write_in_order() }
+    if flow.can_go() {
+      return without_flags(flow.rebuilt(current, ""), flags.filter(other => other != flag))
+    }
+  }
+
+  current
+}
+
+// Says whether the flag can go by jumps alone, if they're written in a random order.
 pub fn can_go(tree: Tree, flag: Int, seed: u64) -> Bool {
   var flow = flow_of(tree, flag), rng = random.new(seed)
   loop {

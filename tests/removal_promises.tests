@@ -104,11 +104,13 @@ fn loops_of(tree: Tree) -> Map<Text, List<Int>> {
   loops.around
 }
 
-test "nothing is duplicated, or moves into or out of a loop" {
+test "nothing is duplicated, and only a throw or a returned value moves into or out of a loop" {
   for tree in trees_with_flags(10_000) {
-    before = loops_of(tree)
+    (before, flat) = (loops_of(tree), exits.remove_flags(tree))
+    words = Set.of(show(flat).words().map(word => copy word))
     var pairs = Set<(Int, Int)>()
-    for name, around in loops_of(exits.remove_flags(tree)) {
+    for name, around in loops_of(flat) {
+      if words.has("throw:{name}") or words.has("return:{name}") { continue }
       expect around.size == before[name].size
       for at, number in around { pairs.add((number, before[name][at])) }
     }

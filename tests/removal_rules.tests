@@ -1,7 +1,7 @@
 // Checks which flags go, and what's left, against the model in flag_model.tests.
 
 import exits
-import ./flag_model { can_go, without_flags }
+import ./flag_model { can_go, without_flags, without_jump_flags }
 import ./notation { show }
 import ./samples { flagged_tree }
 
@@ -24,9 +24,23 @@ test "the result is the model's, flattened" {
   expect gone > 3000 and kept > 3000
 }
 
-test "whether a flag goes doesn't depend on the order in which its jumps are written" {
+test "whether jumps are enough doesn't depend on the order in which they're written" {
   for seed in 20_000..40_000 {
     tree = flagged_tree(u64(seed), 2 + seed % 12, 1)
-    expect exits.flags(exits.remove_flags(tree)).is_empty() == can_go(tree, 0, u64(seed))
+    expect exits.flags(without_jump_flags(tree, [0])).is_empty() == can_go(tree, 0, u64(seed))
   }
+}
+
+test "if jumps are enough for all of a body's flags, nothing moves" {
+  var enough = 0
+  for seed in 20_000..40_000 {
+    tree = flagged_tree(u64(seed), 2 + seed % 12, 1 + seed % 3)
+    jumping = without_jump_flags(tree, exits.flags(tree))
+    if not exits.flags(jumping).is_empty() { continue }
+
+    enough += 1
+    expect exits.remove_flags(tree) == exits.flatten(jumping)
+  }
+
+  expect enough > 3000
 }
