@@ -230,10 +230,15 @@ fn Leads.lead_by(self, shortcut: Shortcut?) -> Lead? {
   way = try shortcut
   onward = match way.jump {
     none => try @on_end
-    some(:exit_function) => Lead { jump: :exit_function, skips_read: false, lone: way.lone }
+    some(:exit_function) => Lead { jump: :exit_function, skips_read: false }
     some(:exit_loop) => try @on_break
     some(:next_iteration) => try @on_continue
   }
 
-  Lead { ..onward, skips_read: way.has_read or onward.skips_read }
+  // A setting of the result is only a returned value if the function does nothing more.
+  ends_there = onward.jump is :exit_function and onward.lone is none
+  if way.lone is not none and not ends_there { return none }
+
+  skips_read = way.has_read or onward.skips_read
+  Lead { jump: onward.jump, skips_read, lone: way.lone else onward.lone }
 }

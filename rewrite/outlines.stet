@@ -117,7 +117,8 @@ fn add_statement<T: Owned>(edit sketch: Sketch, statement: Statement<Int, T>) ->
       breaks: if jump is :exit_loop { 1 } else { 0 },
       continues: if jump is :next_iteration { 1 } else { 0 },
     }
-    :action(_) | :set_result(_) => Passage {}
+    :action(_) => Passage {}
+    :set_result(number) => Passage { lone: :value(number) }
     :return_value(number) => Passage { lone: :value(number), finishes: false }
     :throw(number) => Passage { lone: :throw(number), finishes: false }
   }
@@ -162,9 +163,11 @@ fn Seen.passage_from(self, start: Int) -> Passage {
 }
 
 fn add_stretch(edit outline: Outline, passage: Passage) {
-  if passage.lone is some(lone) { return outline.push(lone.statement()) }
+  if passage.lone is some(:throw(number)) { return outline.push(:throw(number)) }
+  if passage.lone is some(:value(number)) { outline.push(:set_result(number)) }
 
-  if passage.deeds == 0 {
+  // All else that they do is to jump.
+  if passage.deeds == 0 or passage.lone is not none {
     if passage.breaks > 0 {
       outline.push(:jump(:exit_loop))
     } else if passage.continues > 0 {

@@ -5,7 +5,7 @@ import ./meaning { Machine, enter, run }
 import ./tree { Flag, Header, Jump, Statement }
 import ./values { known_answer, only }
 
-// A statement that could move, by its number.
+// A statement that could move, by its number. A value is either returned or set as the result.
 internal type Lone = throw(Int) | value(Int)
 
 internal fn Lone.number(self) -> Int {
@@ -54,6 +54,11 @@ fn Shortcut.after_read(self, has_read: Bool) -> Shortcut {
   Shortcut { ..self, has_read: has_read or @has_read }
 }
 
+fn Shortcut.followed_by(self, next: Shortcut) -> Shortcut? {
+  if @lone is not none and next.lone is not none { return none }
+  Shortcut { ..next.after_read(@has_read), lone: @lone else next.lone }
+}
+
 // These return none if anything else is on the way, or if the way never ends.
 fn shortcut_through_block<T: Owned>(
   block: [Statement<Int, T>],
@@ -70,7 +75,7 @@ fn shortcut_through_block<T: Owned>(
     prove identical(block[..at + 1], block[..at] + [statement])
 
     // allow(deep-input): it goes only as deep as the caller's tree, and any limit would be made up.
-    so_far = (try shortcut_through(statement, flag, value)).after_read(so_far.has_read)
+    so_far = try so_far.followed_by(try shortcut_through(statement, flag, value))
     if so_far.jump is not none { break }
   }
 
@@ -96,7 +101,8 @@ internal fn shortcut_through<T: Owned>(
     :jump(jump) => Shortcut { jump }
     :throw(number) => Shortcut { jump: :exit_function, lone: :throw(number) }
     :return_value(number) => Shortcut { jump: :exit_function, lone: :value(number) }
-    :action(_) | :set_result(_) | :set_flag(_, _) => none
+    :set_result(number) => Shortcut { lone: :value(number) }
+    :action(_) | :set_flag(_, _) => none
   }
 }
 
@@ -124,7 +130,7 @@ internal fn shortcut_out_of_loop<T: Owned>(
     Shortcut { jump: :exit_loop }
   }
 
-  // Nothing has changed by the next round, so that one would be the same.
+  // The flag hasn't changed by the next round, so that one would be the same.
   if round.jump is none or round.jump == :next_iteration { return none }
   round.after_read(header is not :forever)
 }

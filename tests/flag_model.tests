@@ -13,7 +13,8 @@ type Node =
   | read(Text, Text)
   | set(Bool, Text)
   | test(Text, Text)
-  | exit(Text)         // A throw or a returned value, with the name of the node where it began.
+  | exit(Text)  // A throw or a returned value, with the name of the node where it began.
+  | result(Text)
   | other(List<Text>)  // Anything else that rules a jump out.
 
 const end = "end"
@@ -46,7 +47,11 @@ fn Flow.add_block(edit self, block: Tree, path: Text, after: Text, around: Loop?
     (name, next) = ("{path}/{at}s", "{path}/{at + 1}")
     @add_place("{path}/{at}", name, around)
     node: Node = match statement {
-      :action(_) | :set_result(_) => :other([next])
+      :action(_) => :other([next])
+      :set_result(value) => {
+        @exits[name] = :return_value(value)
+        :result(next)
+      }
       :return_value(_) | :throw(_) => {
         @exits[name] = statement
         :exit(name)
@@ -107,7 +112,7 @@ fn Flow.walk(edit self) {
     if @seen.has((name, value)) { continue }
     @seen.add((name, value))
     match @nodes[name] {
-      :pass(next) => waiting.push((next, value))
+      :pass(next) | :result(next) => waiting.push((next, value))
       :read(yes, no) => waiting.push((if value { yes } else { no }, value))
       :set(set, next) => waiting.push((next, set))
       :test(yes, no) => waiting.extend([(yes, value), (no, value)])
@@ -184,7 +189,13 @@ data Move { place: Text, value: Bool, exit: Text }
 fn Flow.move_at(self, place: Place) -> Move? {
   [value] = @values_at(place.name) else return none
   way = @way_from(place.name, value)
-  :exit(exit) = @nodes[way[way.size - 1]] else return none
+  last = way[way.size - 1]
+  exit = match @nodes[last] {
+    :exit(origin) => origin
+    :result(next) if @way_from(next, value).has(end) => last
+    else => return none
+  }
+
   if way.any(name => @is_unsettled(name)) { Move { place: place.name, value, exit } } else { none }
 }
 
@@ -197,7 +208,8 @@ fn Flow.write_move(edit self, move: Move) {
 }
 
 fn Flow.is_duplicated(self, exit: Text) -> Bool {
-  @nodes.count((name, node) => node == :exit(exit) and not @values_at(name).is_empty()) > 1
+  copies = @nodes.keys().filter(name => name == exit or @nodes[name] == :exit(exit))
+  copies.count(name => not @values_at(name).is_empty()) > 1
 }
 
 // Moves each statement that this value leads to, unless it would be duplicated. It says whether

@@ -12,6 +12,14 @@ test removed {
   `flag0=true while flag0 and a { x if b { flag0=false y } } if not flag0 { throw:e } z`                   => `while a { x if b { y throw:e } } z`
 }
 
+// A setting of the result is a returned value if only jumps and reads of the flag follow it.
+test removed {
+  `flag0=false for i { if a { flag0=true break } } if flag0 { result:v } else { result:w }`              => `for i { if a { return:v } } return:w`
+  `flag0=false for i { if a { flag0=true break } } if flag0 { result:v } if not flag0 { x }`             => `for i { if a { return:v } } x`
+  `flag0=false loop { if flag0 { result:v break } x if a { flag0=true } }`                               => `loop { x if a { return:v } }`
+  `flag0=false while not flag0 { for j { if a { flag0=true break } } if flag0 { result:v } else { x } }` => `loop { for j { if a { return:v } } x }`
+}
+
 // It may come out of a loop, or from the top of one.
 test removed {
   `flag0=false if a { x flag0=true } loop { if flag0 { throw:e } y }`               => `if a { x throw:e } loop { y }`
@@ -65,6 +73,11 @@ test "it stays, and nothing moves, unless lone statements settle all of its read
     each(
       `flag0=false for i { if a { flag0=true break } } if flag0 { flag0=false throw:e } x`,
       `flag0=false for i { if a { flag0=true break } } if flag0 { loop { } } x`,
+      `flag0=false for i { if a { flag0=true break } } if flag0 { loop { result:v } } x`,
+      `flag0=false for i { if a { flag0=true break } } if flag0 { result:v throw:e } x`,
+      `flag0=false for i { if a { flag0=true break } } if flag0 { result:v } return:w`,
+      `flag0=false for i { if a { flag0=true break } } if flag0 { result:v } if flag0 { result:w } else { x }`,
+      `for j { flag0=false for i { if a { flag0=true break } } if flag0 { result:v } else { x } }`,
       `flag0=false for i { if a { flag0=true break } } if flag0 { throw:e } if b { flag0=true } x if flag0 { y }`,
     )
   )
