@@ -4,11 +4,12 @@ import exits
 import ./flag_model { without_flags }
 import ./interpreter { behavior }
 import ./notation { Tree, parse, show }
-import ./samples { flagged_tree, names_in, sample_trees, search_tree }
+import ./samples { flagged_tree, names_in, putting_off_tree, sample_trees, search_tree }
 import ./unreachable { has_unreachable }
 
 fn trees_with_flags(count: Int) -> List<Tree> {
   List.filled_by(count, seed => flagged_tree(u64(seed), 2 + seed % 14, 1 + seed % 3))
+    + List.filled_by(count / 2, seed => putting_off_tree(u64(seed), 1 + seed % 7, 1 + seed % 3))
     + sample_trees(count / 10).map(tree => exits.single_exit(tree))
 }
 

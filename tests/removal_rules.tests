@@ -3,7 +3,7 @@
 import exits
 import ./flag_model { can_go, without_flags, without_jump_flags }
 import ./notation { show }
-import ./samples { flagged_tree }
+import ./samples { flagged_tree, putting_off_tree }
 
 test "the result is the model's, flattened" {
   flag_count = each(1, 2, 3)
@@ -22,6 +22,25 @@ test "the result is the model's, flattened" {
 
   // Both answers have to be common, or the comparison would show little.
   expect gone > 3000 and kept > 3000
+}
+
+test "and so it is where flags put off a throw or a returned value" {
+  flag_count = each(1, 2, 3)
+  var moved = 0, kept = 0
+  for seed in 0..6000 {
+    tree = putting_off_tree(u64(seed), 1 + seed % 7, flag_count)
+    flat = exits.remove_flags(tree)
+    wanted = exits.flatten(without_flags(tree, exits.flags(tree)))
+    if flat != wanted {
+      panic("{show(tree)} gives {show(flat)}, and not {show(wanted)}")
+    }
+
+    left = exits.flags(flat).size
+    moved += exits.flags(without_jump_flags(tree, exits.flags(tree))).size - left
+    kept += left
+  }
+
+  expect moved > 300 and kept > 1000
 }
 
 test "whether jumps are enough doesn't depend on the order in which they're written" {

@@ -199,6 +199,66 @@ fn Maker.flagged_condition(edit self, flag_count: Int) -> Condition<Text> {
   }
 }
 
+// Returns a tree whose flags often put off a throw or a returned value. It has this many branches
+// and loops that set them, with guards that read them in between.
+pub fn putting_off_tree(seed: u64, size: Int, flag_count: Int) -> Tree {
+  var maker = Maker { rng: random.new(seed), may_throw: true }
+  start: Tree = List.filled_by(flag_count, flag => :set_flag(flag, maker.rng.chance(0.5)))
+  start + maker.putting_off_block(size, flag_count, false) + maker.last_words(false)
+}
+
+fn Maker.putting_off_block(edit self, size: Int, flag_count: Int, is_in_loop: Bool) -> Tree {
+  var block: Tree = [], left = size
+  if size == 0 {
+    if @rng.chance(0.2) { block.push(:action(@name("s"))) }
+    if @rng.chance(0.6) {
+      block.push(:set_flag(@rng.below(flag_count), @rng.chance(0.5)))
+    }
+  }
+
+  while left > 0 {
+    inside = @rng.below(left)
+    left -= inside + 1
+    if inside > 0 and @rng.chance(0.5) {
+      header: Header<Text> = if @rng.chance(0.7) {
+        @header()
+      } else {
+        :as_long_as(@flagged_condition(flag_count))
+      }
+
+      block.push(:repeat(header, @putting_off_block(inside, flag_count, true)))
+    } else {
+      in_then = @rng.between(0, inside)
+      condition: Condition<Text> = :test(@name("t"))
+      then = @putting_off_block(in_then, flag_count, is_in_loop)
+      otherwise = @putting_off_block(inside - in_then, flag_count, is_in_loop)
+      block.push(:branch(condition, then, otherwise))
+    }
+
+    if @rng.chance(if is_in_loop { 0.4 } else { 0.7 }) {
+      read: Condition<Text> = :flag(@rng.below(flag_count))
+      condition: Condition<Text> = if @rng.chance(0.5) { read } else { :negated(read) }
+      then = @last_words(is_in_loop)
+      block.push(:branch(condition, then, if @rng.chance(0.2) { @last_words(false) } else { [] }))
+    }
+  }
+
+  if is_in_loop and @rng.chance(0.3) { block.push(@exit(true)) }
+  block
+}
+
+fn Maker.last_words(edit self, is_in_loop: Bool) -> Tree {
+  if is_in_loop and @rng.chance(0.6) { return [:jump(:exit_loop)] }
+
+  match @rng.below(6) {
+    0 | 1 => [:throw(@name("e"))]
+    2 => [:return_value(@name("v"))]
+    3 => [:set_result(@name("v"))]
+    4 => [:action(@name("s")), @exit(is_in_loop)]
+    else => [:action(@name("s"))]
+  }
+}
+
 fn Maker.header(edit self) -> Header<Text> {
   match @rng.below(5) {
     0 | 1 => :forever
@@ -251,6 +311,7 @@ test "no name is used twice" (seed: u64, may_throw: Bool) {
       layered_tree(seed, may_throw),
       search_tree(seed, 4),
       flagged_tree(seed, 8, 2),
+      putting_off_tree(seed, 5, 2),
     )
   )
   expect Set.of(names).size == names.size
