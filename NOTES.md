@@ -4,6 +4,7 @@
 - **What if a throw or a returned value would have to stand in two places?** The ticket on moving them doesn't say, and rule 2 forbids a copy. So it only moves if every path to it comes through one place, and otherwise the flag stays unless it can go another way. These two keep theirs:
   - `flag0=false for i { if a { flag0=true break } if b { flag0=true break } } if flag0 { throw:e } x`
   - `flag0=false for i { if a { flag0=true break } } if flag0 or b { throw:e } x`
+- **How hard should it look for an order of jumps and moves?** A jump can now be in a statement's way, so the order matters. Three are tried (see the last rule below), each for the whole body, since trying all would be too slow. A flag stays if one part of the body needs one order and another part needs another. That takes a flag that's reused, as when this is followed by the same with true and false swapped: `flag0=false for i { if a { x flag0=true } else { if b { flag0=true } } if flag0 { break } } if flag0 { throw:e }`.
 
 ## Rules that must always hold
 They all hold for bodies with throws too.
@@ -44,4 +45,4 @@ They all hold for bodies with throws too.
 - A jump that stands for a flag is written as late as it can be, so arms that meet with the same value share one.
 - Empty arms don't make a test's answer ignored, so `if a { flag0=true }` becomes `if a { }`.
 - Flags are tried in rising order, round after round. After one has gone by moving a statement, the rounds start again from the lowest.
-- For a flag that needs a statement moved, the jumps are written first, and then the statements for true move sooner than those for false.
+- For a flag that needs a statement moved, the jumps are written first, and then the statements for true move sooner than those for false. It's also tried with the jumps for true left until last, and then with those for false. Of those three, the first that frees the flag with no move for false is taken, or else the first that frees it.

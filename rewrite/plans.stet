@@ -6,6 +6,7 @@ import ./outlines { Outline }
 import ./reads { replace_reads }
 import ./settings { has_read }
 import ./tree { Flag }
+import ./values { Values, either_value, only }
 
 data Trial { outline: Outline, flag: Flag, passes: List<Pass> = [] }
 
@@ -13,20 +14,33 @@ internal fn plan_jumps(take outline: Outline, flag: Flag) -> List<Pass>? {
   var trial = Trial { outline, flag }
 
   // One jump may make another possible.
-  while trial.write_all_jumps() {
+  while trial.write_jumps_for(either_value) {
     decreases room(trial.outline)
   }
 
   trial.into_plan()
 }
 
-internal fn plan_moves(take outline: Outline, flag: Flag) -> List<Pass>? {
-  var trial = Trial { outline, flag }
-  while trial.write_all_jumps() or trial.move_statements(true) or trial.move_statements(false) {
-    decreases room(trial.outline)
+// A jump can be in a statement's way. In `for i { ... if flag0 { break } } if flag0 { throw:e }`,
+// the throw can take the break's place, but not once that has become two breaks further up. So each
+// value's jumps are also tried last. A plan that only moves statements for true is taken first.
+internal fn plan_moves(outline: Outline, flag: Flag) -> List<Pass>? {
+  var fallback: List<Pass>? = none
+  for early in [either_value, only(false), only(true)] {
+    var trial = Trial { outline, flag }
+    while trial.write_jumps_for(early)
+        or trial.move_statements(true)
+        or trial.move_statements(false)
+        or (early != either_value and trial.write_jumps_for(either_value)) {
+      decreases room(trial.outline)
+    }
+
+    passes = trial.into_plan() else continue
+    if passes.all(pass => pass.value or pass.writes is not :statements_except(_)) { return passes }
+    if fallback is none { fallback = passes }
   }
 
-  trial.into_plan()
+  fallback
 }
 
 fn Trial.into_plan(take self) -> List<Pass>? {
@@ -42,14 +56,14 @@ fn Trial.write(edit self, take pass: Pass) -> Bool {
   written > 0
 }
 
-fn Trial.write_all_jumps(edit self) -> Bool {
+fn Trial.write_jumps_for(edit self, values: Values) -> Bool {
   earlier = @passes.size
 
   // Where the jumps for either value would do, a break reads better than a continue.
   for may_continue in [false, true] {
     for value in [true, false] {
       writes: Writes = if may_continue { :continues_too } else { :returns_and_breaks }
-      _ = @write(Pass { flag: @flag, value, writes })
+      if values.has(value) { _ = @write(Pass { flag: @flag, value, writes }) }
     }
   }
 

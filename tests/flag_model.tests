@@ -5,7 +5,7 @@
 
 import exits { Condition, Header, Jump, Statement }
 import random
-import ./notation { Tree }
+import ./notation { Tree, show }
 
 // A node is named for where it is in the tree.
 type Node =
@@ -29,8 +29,9 @@ type Flow {
   flag: Int,
   nodes: Map<Text, Node> = Map.of_pairs([(end, :other([]))]),
   places: List<Place> = [],
-  exits: Map<Text, Statement<Text, Text>> = Map(),  // What each is written as, if it moves.
+  exits: Map<Text, Statement<Text, Text>> = Map(),    // What each is written as, if it moves.
   written: Map<Text, Statement<Text, Text>> = Map(),  // What's been written at each place.
+  has_move_for_false: Bool = false,
   seen: Set<(Text, Bool)> = Set(),  // Each node that a path reaches, with the flag's value there.
 }
 
@@ -171,17 +172,24 @@ fn Flow.write(edit self, choice: Choice) {
 
 // The rules leave the order open. This one is in NOTES.md.
 fn Flow.write_in_order(edit self) {
-  while not @choices().is_empty() {
-    for may_continue in [false, true] {
-      for value in [true, false] {
-        while @choices().last_where(choice => {
-          choice.value == value and (may_continue or choice.jump is not :next_iteration)
-        }) is some(choice) {
-          @write(choice)
-        }
+  while @write_round([true, false]) {}
+}
+
+// Says whether there was a jump to write for one of these values.
+fn Flow.write_round(edit self, values: [Bool]) -> Bool {
+  if not @choices().any(choice => values.has(choice.value)) { return false }
+
+  for may_continue in [false, true] {
+    for value in values {
+      while @choices().last_where(choice => {
+        choice.value == value and (may_continue or choice.jump is not :next_iteration)
+      }) is some(choice) {
+        @write(choice)
       }
     }
   }
+
+  true
 }
 
 data Move { place: Text, value: Bool, exit: Text }
@@ -204,6 +212,7 @@ fn Flow.moves(self) -> List<Move> { @places.filter_map(place => @move_at(place))
 fn Flow.write_move(edit self, move: Move) {
   @written[move.place] = @exits[move.exit]
   @nodes[move.place] = :exit(move.exit)
+  if not move.value { @has_move_for_false = true }
   @walk()
 }
 
@@ -315,17 +324,34 @@ pub fn without_jump_flags(tree: Tree, flags: [Int]) -> Tree {
   if staying.size == flags.size { current } else { without_jump_flags(current, staying) }
 }
 
-// Does the same for all that can go.
+// The rules leave these orders open too. It returns none if the flag stays.
+fn with_moves(tree: Tree, flag: Int) -> Flow? {
+  orders: List<List<Bool>> = [[true, false], [false], [true]]
+  flows = orders.filter_map(early => {
+    var flow = flow_of(tree, flag)
+    while flow.write_round(early)
+      or flow.move_for(true)
+      or flow.move_for(false)
+      or flow.write_round([true, false]) {}
+
+    if flow.can_go() { flow } else { none }
+  })
+
+  flows.first_where(flow => not flow.has_move_for_false) else flows.first()
+}
+
+// Says whether the flag goes with no statement moved for false.
+pub fn goes_by_true(tree: Tree, flag: Int) -> Bool {
+  with_moves(tree, flag) is some(flow) and not flow.has_move_for_false
+}
+
+// Takes out all of these flags that can go, even by moving statements.
 pub fn without_flags(tree: Tree, flags: [Int]) -> Tree {
   current = without_jump_flags(tree, flags)
   for flag in flags {
-    var flow = flow_of(current, flag)
+    if flow_of(current, flag).can_go() { continue }  // It has gone already.
 
-    if flow.can_go() { continue }  // It has gone already.
-
-    flow.write_in_order()
-    while flow.move_for(true) or flow.move_for(false) { flow.write_in_order() }
-    if flow.can_go() {
+    if with_moves(current, flag) is some(flow) {
       return without_flags(flow.rebuilt(current, ""), flags.filter(other => other != flag))
     }
   }
@@ -340,4 +366,30 @@ pub fn can_go(tree: Tree, flag: Int, seed: u64) -> Bool {
     choices = flow.choices()
     flow.write(rng.choice(choices) else return flow.can_go())
   }
+}
+
+// Says whether the flag can go, by any jumps, and any moves for these values, in any order.
+pub fn can_go_somehow(tree: Tree, flag: Int, values: [Bool]) -> Bool {
+  var waiting: List<Flow> = [flow_of(tree, flag)], tried = Set<List<Text>>()
+  while waiting.pop() is some(flow) {
+    reached = flow.written.keys().filter(place => not flow.values_at(place).is_empty())
+    state = reached.map(place => "{place} {show([flow.written[place]])}").sorted()
+    if tried.has(state) { continue }
+    tried.add(state)
+    if flow.can_go() { return true }
+
+    for choice in flow.choices() {
+      var next = flow
+      next.write(choice)
+      waiting.push(next)
+    }
+
+    for move in flow.moves().filter(move => values.has(move.value)) {
+      var next = flow
+      next.write_move(move)
+      if not next.is_duplicated(move.exit) { waiting.push(next) }
+    }
+  }
+
+  false
 }

@@ -45,6 +45,17 @@ test removed {
   `flag0=false for i { if a { flag0=true break } } if flag0 { throw:e } for j { if b { flag0=true break } } if not flag0 { x }`                      => `for i { if a { throw:e } } for j { if b { return } } x`
 }
 
+// The jumps for true would make two breaks of the one, so those for false are written instead.
+test removed {
+  `flag0=false for i { if a { x flag0=true } else { if b { flag0=true } } if flag0 { break } } if flag0 { throw:e } y`          => `for i { if a { x } else { if not b { continue } } throw:e } y`
+  `flag0=true for i { if a { x flag0=false } else { if b { flag0=false } } if not flag0 { break } } if not flag0 { throw:e } y` => `for i { if a { x } else { if not b { continue } } throw:e } y`
+}
+
+// With those two breaks, the statement for false could move. But the one for true will do.
+test removed {
+  `flag0=false loop { if c { break } if a { x flag0=true } else { if b { flag0=true } } if flag0 { break } } if flag0 { throw:e } return:w` => `loop { if c { break } if a { x } else { if not b { continue } } throw:e } return:w`
+}
+
 // One flag frees another.
 test removed {
   `flag0=false flag1=false for i { if a { flag1=true break } if b { flag0=true break } } if flag1 { throw:e } if not flag0 { x }`      => `for i { if a { throw:e } if b { return } } x`

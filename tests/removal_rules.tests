@@ -1,7 +1,7 @@
 // Checks which flags go, and what's left, against the model in flag_model.tests.
 
 import exits
-import ./flag_model { can_go, without_flags, without_jump_flags }
+import ./flag_model { can_go, can_go_somehow, goes_by_true, without_flags, without_jump_flags }
 import ./notation { show }
 import ./samples { flagged_tree, putting_off_tree }
 
@@ -62,4 +62,20 @@ test "if jumps are enough for all of a body's flags, nothing moves" {
   }
 
   expect enough > 3000
+}
+
+test "no other order of jumps and moves would free a flag, or spare a move for false" {
+  var kept = 0, moved_for_false = 0
+  for seed in 0..15_000 {
+    tree = putting_off_tree(u64(seed), 2 + seed % 4, 1)
+    if not exits.flags(exits.remove_flags(tree)).is_empty() {
+      kept += 1
+      if can_go_somehow(tree, 0, [true, false]) { panic("the flag could go from {show(tree)}") }
+    } else if not goes_by_true(tree, 0) {
+      moved_for_false += 1
+      if can_go_somehow(tree, 0, [true]) { panic("moves for true would do in {show(tree)}") }
+    }
+  }
+
+  expect kept > 3000 and moved_for_false > 300
 }
