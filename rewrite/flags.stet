@@ -4,9 +4,9 @@ import ./jumps { Pass, write_jumps }
 import ./meaning { keeps_up_with, unread_flag_may_go }
 import ./measures { depth }
 import ./numbering { Numbered, Shelf, numbered, restored }
-import ./outlines { Outline, outlines_of }
+import ./outlines { outlines_of }
 import ./pieces { adds_nothing }
-import ./plans { plan_jumps, plan_moves }
+import ./plans { Planner }
 import ./reads { replace_reads }
 import ./settings { drop_settings, has_read }
 import ./tree { Block, Flag, Statement }
@@ -32,6 +32,7 @@ fn take_out_flags<T: Owned>(take body: Numbered<T>) -> Numbered<T> {
   claim can_replace(result, old body)
 
   var current = body, outlines = outlines_of(current), left = outlines.keys().sorted()
+  var planner = Planner()
 
   // One flag's going may free another, so they're tried round after round.
   loop {
@@ -40,9 +41,8 @@ fn take_out_flags<T: Owned>(take body: Numbered<T>) -> Numbered<T> {
 
     var staying = List<Flag>()
     for flag in left {
-      // With no outline, it went with an arm or a loop.
-      outline = outlines.get(flag) else continue
-      if plan_jumps(outline, flag) is some(passes) {
+      outline = outlines.get(flag) else continue  // It went with an arm or a loop.
+      if planner.plan_jumps(outline, flag) is some(passes) {
         current = without_flag(current, flag, passes)
         outlines = outlines_of(current)
       } else {
@@ -51,7 +51,7 @@ fn take_out_flags<T: Owned>(take body: Numbered<T>) -> Numbered<T> {
     }
 
     if staying.size == left.size {
-      (at, passes) = first_that_can_move(staying, outlines) else return current
+      (at, passes) = first_freed_by_moves(edit planner, staying) else return current
       current = without_flag(current, staying.remove(at), passes)
       outlines = outlines_of(current)
     }
@@ -60,10 +60,10 @@ fn take_out_flags<T: Owned>(take body: Numbered<T>) -> Numbered<T> {
   }
 }
 
-// Returns the position of the first flag that can go if statements move, and its passes.
-fn first_that_can_move(flags: [Flag], outlines: Map<Flag, Outline>) -> (Int, List<Pass>)? {
+// Returns the position of the first flag that can go if statements move, and its plan.
+fn first_freed_by_moves(edit planner: Planner, flags: [Flag]) -> (Int, List<Pass>)? {
   for at, flag in flags {
-    if plan_moves(outlines[flag], flag) is some(passes) { return (at, passes) }
+    if planner.plan_moves(flag) is some(passes) { return (at, passes) }
   }
 
   none

@@ -28,6 +28,8 @@ internal type Writes =
   | continues_too
   | statements_except(Set<Int>)  // Throws and returned values, other than those with these numbers.
 
+internal fn Pass.moves_statements(self) -> Bool { @writes is :statements_except(_) }
+
 // The jump that going on from some place amounts to, with the pass's value. If there's a `lone`
 // statement on the way, that's written in place of the jump.
 data Lead { jump: Jump, skips_read: Bool, lone: Lone? = none }
@@ -63,6 +65,8 @@ fn write_in_block<T: Owned>(
   claim written >= old written, room(block) + written <= room(old block) + old written
   claim ends_in_jump(block) == ends_in_jump(old block), result.is_empty() or not ends_in_jump(block)
   decreases (depth(block), 1)
+
+  if block.is_empty() { return entry }  // This only saves time.
 
   along = leads_along(block, pass, leads)
   var values = entry
@@ -182,7 +186,7 @@ fn Pass.may_write(self, lead: Lead) -> Bool {
 // Unless statements are moving, a way that has one is no shortcut.
 fn Pass.may_take(self, shortcut: Shortcut?) -> Shortcut? {
   way = try shortcut
-  if way.lone is none or @writes is :statements_except(_) { way } else { none }
+  if way.lone is none or @moves_statements() { way } else { none }
 }
 
 // Returns the lead from before each statement of the block, and then the one from its end.

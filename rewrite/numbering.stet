@@ -14,6 +14,8 @@ internal fn numbered<A: Owned, T: Owned>(
   take block: Block<A, T>,
   edit shelf: Shelf<A, T>,
 ) -> Numbered<T> {
+  claim terminates
+
   var done: Numbered<T> = []
   done.reserve(block.size)
   for statement in take block {
@@ -53,6 +55,8 @@ internal fn restored<A: Owned, T: Owned>(
   take block: Numbered<T>,
   edit shelf: Shelf<A, T>,
 ) -> Block<A, T> {
+  claim terminates
+
   var done: Block<A, T> = []
   done.reserve(block.size)
   for statement in take block {

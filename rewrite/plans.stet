@@ -8,9 +8,22 @@ import ./settings { has_read }
 import ./tree { Flag }
 import ./values { Values, either_value, only }
 
-data Trial { outline: Outline, flag: Flag, passes: List<Pass> = [] }
+// An outline, with what these passes wrote in it. `refused` has the values for which a statement
+// couldn't move.
+data Trial { outline: Outline, flag: Flag, passes: List<Pass> = [], refused: Values = Values {} }
 
-internal fn plan_jumps(take outline: Outline, flag: Flag) -> List<Pass>? {
+// An outline for which jumps weren't enough, and their trial, until moves carry on from that.
+data Failure { outline: Outline, trial: Trial? }
+
+// A flag that stays is asked about each time that another goes, which seldom changes its outline.
+// So each flag's last failure is kept.
+internal type Planner { failures: Map<Flag, Failure> }
+
+internal fn Planner.new() -> Planner { Planner { failures: Map() } }
+
+internal fn Planner.plan_jumps(edit self, outline: Outline, flag: Flag) -> List<Pass>? {
+  if @failures.get(flag) is some(failure) and failure.outline == outline { return none }
+
   var trial = Trial { outline, flag }
 
   // One jump may make another possible.
@@ -18,34 +31,54 @@ internal fn plan_jumps(take outline: Outline, flag: Flag) -> List<Pass>? {
     decreases room(trial.outline)
   }
 
-  trial.into_plan()
+  if trial.settle_reads() { return trial.passes }
+
+  @failures[flag] = Failure { outline, trial }
+  none
 }
 
+// This is for the outline that `plan_jumps` last failed on.
+//
 // A jump can be in a statement's way. In `for i { ... if flag0 { break } } if flag0 { throw:e }`,
-// the throw can take the break's place, but not once that has become two breaks further up. So each
-// value's jumps are also tried last. A plan that only moves statements for true is taken first.
-internal fn plan_moves(outline: Outline, flag: Flag) -> List<Pass>? {
-  var fallback: List<Pass>? = none
-  for early in [either_value, only(false), only(true)] {
-    var trial = Trial { outline, flag }
-    while trial.write_jumps_for(early)
-        or trial.move_statements(true)
-        or trial.move_statements(false)
-        or (early != either_value and trial.write_jumps_for(either_value)) {
-      decreases room(trial.outline)
-    }
+// the throw can take the break's place, but not once that has become two breaks further up. So such
+// jumps are also tried last. A plan that only moves statements for true is taken first.
+internal fn Planner.plan_moves(edit self, flag: Flag) -> List<Pass>? {
+  edit failure = @failures[flag]
+  var first = try failure.trial.take(), plans = List<List<Pass>>()
 
-    passes = trial.into_plan() else continue
-    if passes.all(pass => pass.value or pass.writes is not :statements_except(_)) { return passes }
-    if fallback is none { fallback = passes }
+  // Its jumps are all written, so nothing more can be unless something moves.
+  if first.move_statements(true) or first.move_statements(false) {
+    first.write_all(either_value)
+    if first.settle_reads() { plans.push(first.passes) }
   }
 
-  fallback
+  for value in [true, false] {
+    has_jumps = first.passes.any(pass => pass.value == value and not pass.moves_statements())
+    if not (has_jumps and first.refused.has(value)) { continue }
+
+    var trial = Trial { outline: copy failure.outline, flag }
+    trial.write_all(only(not value))
+    if trial.settle_reads() { plans.push(trial.passes) }
+  }
+
+  plans.first_where(plan => plan.all(pass => pass.value or not pass.moves_statements()))
+    else plans.first()
 }
 
-fn Trial.into_plan(take self) -> List<Pass>? {
-  Trial { outline, flag, passes } = take self
-  if has_read(replace_reads(outline, flag), flag) { none } else { passes }
+// Says whether the flag can go.
+fn Trial.settle_reads(edit self) -> Bool {
+  @outline = replace_reads(replace(edit @outline, []), @flag)
+  not has_read(@outline, @flag)
+}
+
+// The jumps for the `early` values come before any move, and the others after.
+fn Trial.write_all(edit self, early: Values) {
+  while @write_jumps_for(early)
+      or @move_statements(true)
+      or @move_statements(false)
+      or (early != either_value and @write_jumps_for(either_value)) {
+    decreases room(@outline)
+  }
 }
 
 // These say whether they wrote anything.
@@ -73,13 +106,14 @@ fn Trial.write_jumps_for(edit self, values: Values) -> Bool {
 // Nothing may be duplicated. So all are written on a copy first, and a statement stays where it is
 // if it could then run in more than one place.
 fn Trial.move_statements(edit self, value: Bool) -> Bool {
-  var all_moved = Trial { outline: @outline, flag: @flag }
-  if not all_moved.write(Pass { flag: @flag, value, writes: :statements_except(Set()) }) {
+  var copied = Trial { outline: @outline, flag: @flag }
+  if not copied.write(Pass { flag: @flag, value, writes: :statements_except(Set()) }) {
     return false
   }
 
   var seen = Set<Int>(), staying = Set<Int>()
-  find_repeats(replace_reads(take all_moved.outline, @flag), edit seen, edit staying)
+  find_repeats(replace_reads(take copied.outline, @flag), edit seen, edit staying)
+  if not staying.is_empty() { @refused = @refused.union(only(value)) }
   @write(Pass { flag: @flag, value, writes: :statements_except(staying) })
 }
 

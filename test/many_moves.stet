@@ -1,0 +1,74 @@
+// Times the removal of flags that put off a throw, from bodies of 100,000 statements.
+
+import exits { Flag }
+
+type Body = exits.Block<Int, Int>
+type Statement = exits.Statement<Int, Int>
+type Condition = exits.Condition<Int>
+
+const size = 100_000
+const flag_count = 100
+
+type Shape =
+  | one_flag_reused
+  | one_loop_each
+  | each_frees_the_next
+  | beside_a_flag_that_stays
+  | beside_a_throw_that_stays
+  | among_a_flag_that_stays
+
+fn when(take condition: Condition, take then: Body) -> Statement { :branch(condition, then, []) }
+
+fn found(flag: Flag) -> Statement { when(:test(0), [:set_flag(flag, true), :jump(:exit_loop)]) }
+
+// flag0=false ... for t { filler if t { flag0=true break } ... } if flag0 { throw } ...
+//
+// A flag can only go once those that are read before it have gone.
+fn search(flags: [Flag], filler: Body) -> Body {
+  var body: Body = flags.map(flag => :set_flag(flag, false))
+  body.push(:repeat(:over(0), filler + flags.map(flag => found(flag))))
+  body + flags.map(flag => when(:flag(flag), [:throw(0)]))
+}
+
+fn repeated(piece: Body, count: Int) -> Body { List.filled(count, piece).flat_map(each => each) }
+
+fn Shape.body(self) -> Body {
+  falling = List.filled_by(flag_count, at => flag_count - 1 - at)
+  plain: Body = [:action(0), :branch(:test(0), [:action(0)], [:action(0)])]
+  stays: Body = [when(:test(0), [:set_flag(-1, true)]), when(:flag(-1), [:action(0)])]
+  body: Body = match self {
+    :one_flag_reused => repeated(search([0], []), size / 7)
+    :one_loop_each =>
+      falling.flat_map(flag => search([flag], repeated(plain, size / flag_count / 4)))
+    :each_frees_the_next => search(falling, repeated(plain, size / 4))
+    :beside_a_flag_that_stays => search(falling, repeated(stays, size / 4))
+
+    // Each flag that goes changes how control leaves the statements of the one that stays.
+    :among_a_flag_that_stays =>
+      falling.flat_map(flag => search([flag], repeated(stays, size / flag_count / 4)))
+
+    // Only the first throw keeps flag -1, since it would have to be in two places.
+    :beside_a_throw_that_stays =>
+      search([-1], [found(-1)]) + search(falling, repeated(search([-1], []), size / 7))
+  }
+
+  body + [Statement.action(0)]
+}
+
+fn main() {
+  for shape in Shape.all {
+    body = shape.body()
+    start = Clock.monotonic()
+    flat = exits.remove_flags(body)
+    took = Clock.monotonic() - start
+    Console.print("{shape}: {took}")
+
+    all_go = shape is :one_flag_reused | :one_loop_each | :each_frees_the_next
+    wanted: List<Flag> = if all_go { [] } else { [-1] }
+    if exits.flags(flat) != wanted { panic("the wrong flags are left") }
+
+    // The slowest takes 4.5 s, or 8 s in the unoptimized build that scripts get. The limit leaves
+    // room for a slow machine.
+    if took > 40s { panic("that took too long") }
+  }
+}
