@@ -3,28 +3,36 @@
 import ./jumps { Pass, write_jumps }
 import ./meaning { keeps_up_with, unread_flag_may_go }
 import ./measures { depth }
-import ./numbering { Numbered, Shelf, numbered, restored }
+import ./numbering { Numbered, Shelf, numbered, numbers_carry_over, restored }
 import ./outlines { outlines_of }
-import ./pieces { adds_nothing }
+import ./pieces { adds_no_stray_jump, adds_nothing, only_copies_exits }
 import ./plans { Planner }
 import ./reads { replace_reads }
 import ./settings { drop_settings, has_read }
 import ./tree { Block, Flag, Statement }
 
-// `block` can take the place of `source`, and is no worse in any way that the package promises.
-spec fn can_replace<A: Owned, T: Owned>(
-  block: [Statement<A, T>],
-  source: [Statement<A, T>],
-) -> Bool {
-  keeps_up_with(block, source) and adds_nothing(block, source) and depth(block) <= depth(source)
+// `block` can take the place of `source`, and is no worse in any way that the package promises,
+// once it's known that no statement is in it twice.
+spec fn can_replace<T: Owned>(block: [Statement<Int, T>], source: [Statement<Int, T>]) -> Bool {
+  keeps_up_with(block, source)
+    and only_copies_exits(block, source)
+    and adds_no_stray_jump(block, source, none)
+    and depth(block) <= depth(source)
 }
 
 pub fn without_flags<A: Owned, T: Owned>(take body: Block<A, T>) -> Block<A, T> {
-  claim can_replace(result, old body)
+  claim keeps_up_with(result, old body)
+  claim adds_nothing(result, old body), depth(result) <= depth(old body)
 
   var shelf: Shelf<A, T> = []
   with_flags = numbered(body, edit shelf)
-  restored(take_out_flags(with_flags), edit shelf)
+  spec whole = shelf
+  spec before = with_flags
+  fewer = take_out_flags(with_flags)
+  spec after = fewer
+  done = restored(fewer, edit shelf)
+  proof numbers_carry_over(after, before, done, old body, whole)
+  done
 }
 
 // A statement only moves when no more flags can go without that.

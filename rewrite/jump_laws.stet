@@ -15,7 +15,7 @@ spec fn is_ahead<T: Owned>(
   identical(actual, wanted)
     or (only(pass.value).cover(pass.flag, wanted)
       and leads.after(wanted.status) is some(lead)
-      and identical(actual, wanted.now(:jumping(lead.jump))))
+      and identical(actual, step(lead.statement<T>(), wanted.now(:running))))
 }
 
 spec fn Leads.after(self, status: Status) -> Lead? {
@@ -50,7 +50,7 @@ spec fn is_lead<T: Owned>(
   some(lead) = before else return true
   every machine: Machine<Int, T> {
     not only(pass.value).admit(pass.flag, machine)
-      or is_ahead(machine.now(:jumping(lead.jump)), step(statement, machine), pass, leads)
+      or is_ahead(step(lead.statement<T>(), machine), step(statement, machine), pass, leads)
   }
 }
 
@@ -60,7 +60,7 @@ spec fn only_adds_jumps<T: Owned>(
   source: [Statement<Int, T>],
   leads: Leads,
 ) -> Bool {
-  adds_no_piece(block, source)
+  only_copies_exits(block, source)
     and depth(block) <= depth(source)
     and (not leads.only_return() or adds_no_stray_jump(block, source, none))
 }
@@ -97,7 +97,11 @@ spec fn room_at_end<T: Owned>(block: [Statement<Int, T>]) -> Int {
 }
 
 spec fn ends_in_jump<T: Owned>(block: [Statement<Int, T>]) -> Bool {
-  block.size > 0 and block[block.size - 1] is :jump(_)
+  block.size > 0 and is_jump(block[block.size - 1])
+}
+
+spec fn is_jump<T: Owned>(statement: Statement<Int, T>) -> Bool {
+  statement is :jump(_) | :return_value(_) | :throw(_)
 }
 
 spec fn Leads.only_skip_by_going_further(self) -> Bool {

@@ -13,7 +13,7 @@ import ./meaning {
 }
 import ./measures { depth, depth_of }
 import ./numbering { Numbered }
-import ./pieces { adds_no_piece, adds_no_stray_jump, adds_nothing }
+import ./pieces { adds_no_stray_jump, only_copies_exits }
 import ./shortcuts { Lone, Shortcut, shortcut_out_of_loop, shortcut_through }
 import ./tree { Flag, Header, Jump, Statement }
 import ./values {
@@ -40,7 +40,8 @@ data Leads { on_end: Lead? = none, on_break: Lead? = none, on_continue: Lead? = 
 // `written` counts the jumps.
 internal fn write_jumps<T: Owned>(edit body: Numbered<T>, pass: Pass, edit written: Int) {
   claim keeps_up_with(body, old body)
-  claim adds_nothing(body, old body), depth(body) <= depth(old body)
+  claim only_copies_exits(body, old body), adds_no_stray_jump(body, old body, none)
+  claim depth(body) <= depth(old body)
   claim written >= old written, room(body) + written <= room(old body) + old written
 
   leads = Leads { on_end: Lead { jump: :exit_function, skips_read: false } }
@@ -117,8 +118,7 @@ fn write_in_statement<T: Owned>(
   claim carries<Int, T>([old statement], pass.flag, entry, result)
   claim only_adds_jumps<T>([statement], [old statement], leads)
   claim written >= old written, room_in(statement) + written <= room_in(old statement) + old written
-  claim (statement is :jump(_)) == (old statement is :jump(_)),
-    result.is_empty() or statement is not :jump(_)
+  claim is_jump(statement) == is_jump(old statement), result.is_empty() or not is_jump(statement)
   decreases (depth_of(statement), 0)
 
   match edit statement {

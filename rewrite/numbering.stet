@@ -3,7 +3,17 @@
 // A statement can't be copied, but its number can. So a statement is moved by writing its number in
 // the new place, and then dropping the old one, which can no longer run.
 
-import ./tree { Block, Statement }
+part numbering_laws
+
+import ./meaning {
+  Event, Machine, begins_with, decide, enter, goes_as_far, iterate, keeps_up_with, run, start, step,
+  trace,
+}
+import ./measures { depth, depth_of, jumps, jumps_of }
+import ./pieces {
+  Piece, adds_no_stray_jump, copies, copies_in, copies_in_condition, only_copies_exits,
+}
+import ./tree { Block, Condition, Header, Jump, Statement }
 
 internal type Numbered<T: Owned> = Block<Int, T>
 
@@ -15,10 +25,17 @@ internal fn numbered<A: Owned, T: Owned>(
   edit shelf: Shelf<A, T>,
 ) -> Numbered<T> {
   claim terminates
+  claim is_part_of(old shelf, shelf), always_spells(result, old block, shelf)
+  claim has_moved(old block, old shelf, shelf)
 
   var done: Numbered<T> = []
   done.reserve(block.size)
-  for statement in take block {
+  for at, statement in take block {
+    invariant is_part_of(old shelf, shelf), always_spells(done, (old block)[..at], shelf)
+    invariant has_moved((old block)[..at], old shelf, shelf)
+
+    prove identical((old block)[..at + 1], (old block)[..at] + [statement])
+
     // allow(deep-input): it goes only as deep as the caller's tree, and any limit would be made up.
     done.push(numbered_statement(statement, edit shelf))
   }
@@ -30,6 +47,9 @@ fn numbered_statement<A: Owned, T: Owned>(
   take statement: Statement<A, T>,
   edit shelf: Shelf<A, T>,
 ) -> Statement<Int, T> {
+  claim is_part_of(old shelf, shelf), always_spells<A, T>([result], [old statement], shelf)
+  claim has_moved<A, T>([old statement], old shelf, shelf)
+
   match take statement {
     :branch(condition, then, otherwise) => {
       first = numbered(then, edit shelf)
@@ -56,10 +76,17 @@ internal fn restored<A: Owned, T: Owned>(
   edit shelf: Shelf<A, T>,
 ) -> Block<A, T> {
   claim terminates
+  claim is_part_of(shelf, old shelf), always_spells(old block, result, old shelf)
+  claim has_moved(result, shelf, old shelf)
 
   var done: Block<A, T> = []
   done.reserve(block.size)
-  for statement in take block {
+  for at, statement in take block {
+    invariant is_part_of(shelf, old shelf), always_spells((old block)[..at], done, old shelf)
+    invariant has_moved(done, shelf, old shelf)
+
+    prove identical((old block)[..at + 1], (old block)[..at] + [statement])
+
     // allow(deep-input): it goes only as deep as the caller's tree, and any limit would be made up.
     done.push(restored_statement(statement, edit shelf))
   }
@@ -71,6 +98,9 @@ fn restored_statement<A: Owned, T: Owned>(
   take statement: Statement<Int, T>,
   edit shelf: Shelf<A, T>,
 ) -> Statement<A, T> {
+  claim is_part_of(shelf, old shelf), always_spells<A, T>([old statement], [result], old shelf)
+  claim has_moved<A, T>([result], shelf, old shelf)
+
   match take statement {
     :branch(condition, then, otherwise) => {
       first = restored(then, edit shelf)

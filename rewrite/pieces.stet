@@ -42,8 +42,18 @@ pub spec fn adds_no_piece<A: Owned, T: Owned>(
   every piece: Piece<A, T> { copies(block, piece) <= copies(source, piece) }
 }
 
-// The same, but the block may also have one flag that `source` never reads or sets. If so, the very
-// first thing that it does is to set that flag.
+// The same, but for throws and values. It's what holds while one of those is being moved.
+pub spec fn only_copies_exits<A: Owned, T: Owned>(
+  block: [Statement<A, T>],
+  source: [Statement<A, T>],
+) -> Bool {
+  every piece: Piece<A, T> {
+    piece is :throw(_) | :value(_) or copies(block, piece) <= copies(source, piece)
+  }
+}
+
+// No piece is added, but the block may have one flag that `source` never reads or sets. If so, the
+// very first thing that it does is to set that flag.
 pub spec fn adds_one_flag_at_most<A: Owned, T: Owned>(
   block: [Statement<A, T>],
   source: [Statement<A, T>],

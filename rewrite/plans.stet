@@ -81,8 +81,15 @@ fn Trial.write_all(edit self, early: Values) {
   }
 }
 
+// There's only so much that can be written, which is why a trial comes to an end.
+spec fn Trial.used_room(self, before: Trial, has_written: Bool) -> Bool {
+  room(@outline) + (if has_written { 1 } else { 0 }) <= room(before.outline)
+}
+
 // These say whether they wrote anything.
 fn Trial.write(edit self, take pass: Pass) -> Bool {
+  claim @used_room(old self, result)
+
   var written = 0
   write_jumps(edit @outline, pass, edit written)
   if written > 0 { @passes.push(pass) }
@@ -90,22 +97,30 @@ fn Trial.write(edit self, take pass: Pass) -> Bool {
 }
 
 fn Trial.write_jumps_for(edit self, values: Values) -> Bool {
-  earlier = @passes.size
+  claim @used_room(old self, result)
+
+  var has_written = false
 
   // Where the jumps for either value would do, a break reads better than a continue.
   for may_continue in [false, true] {
+    invariant @used_room(old self, has_written)
+
     for value in [true, false] {
+      invariant @used_room(old self, has_written)
+
       writes: Writes = if may_continue { :continues_too } else { :returns_and_breaks }
-      if values.has(value) { _ = @write(Pass { flag: @flag, value, writes }) }
+      if values.has(value) and @write(Pass { flag: @flag, value, writes }) { has_written = true }
     }
   }
 
-  @passes.size > earlier
+  has_written
 }
 
 // Nothing may be duplicated. So all are written on a copy first, and a statement stays where it is
 // if it could then run in more than one place.
 fn Trial.move_statements(edit self, value: Bool) -> Bool {
+  claim @used_room(old self, result)
+
   var copied = Trial { outline: @outline, flag: @flag }
   if not copied.write(Pass { flag: @flag, value, writes: :statements_except(Set()) }) {
     return false
@@ -118,6 +133,8 @@ fn Trial.move_statements(edit self, value: Bool) -> Bool {
 }
 
 fn find_repeats(block: Outline, edit seen: Set<Int>, edit repeats: Set<Int>) {
+  claim terminates
+
   for statement in block {
     match statement {
       :branch(_, then, otherwise) => {

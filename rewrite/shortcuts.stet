@@ -1,7 +1,7 @@
 // Follows control from a place where a flag has a known value, for as long as it goes by nothing
 // but jumps and reads of that flag, and at most one statement that could move.
 
-import ./meaning { Machine, enter, run }
+import ./meaning { Machine, enter, run, step }
 import ./tree { Flag, Header, Jump, Statement }
 import ./values { known_answer, only }
 
@@ -25,6 +25,14 @@ internal fn Lone.statement<T: Owned>(self) -> Statement<Int, T> {
 // leaving the function.
 internal data Shortcut { jump: Jump? = none, has_read: Bool = false, lone: Lone? = none }
 
+internal spec fn Shortcut.taken_by<T: Owned>(self, machine: Machine<Int, T>) -> Machine<Int, T> {
+  match @lone {
+    none => machine.then(@jump)
+    some(:throw(number)) => step(:throw(number), machine)
+    some(:value(number)) => step(:set_result(number), machine).then(@jump)
+  }
+}
+
 internal spec fn Shortcut.crosses<T: Owned>(
   self,
   block: [Statement<Int, T>],
@@ -32,7 +40,7 @@ internal spec fn Shortcut.crosses<T: Owned>(
   value: Bool,
 ) -> Bool {
   every machine: Machine<Int, T> {
-    not only(value).admit(flag, machine) or identical(run(block, machine), machine.then(@jump))
+    not only(value).admit(flag, machine) or identical(run(block, machine), @taken_by(machine))
   }
 }
 
@@ -46,7 +54,7 @@ internal spec fn Shortcut.leaves<T: Owned>(
   @jump is some(:exit_loop | :exit_function) and every machine: Machine<Int, T> {
     (goes_round, tested) = enter(header, machine)
     end = if goes_round { run(body, tested) } else { tested.then(:exit_loop) }
-    not only(value).admit(flag, machine) or identical(end, machine.then(@jump))
+    not only(value).admit(flag, machine) or identical(end, @taken_by(machine))
   }
 }
 
