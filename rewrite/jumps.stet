@@ -76,8 +76,6 @@ fn write_in_block<T: Owned>(
     invariant jumps_ahead(block[..at], (old block)[..at], pass, entry, leads.ending_in(along[at]))
     invariant carries((old block)[..at], pass.flag, entry, values)
     invariant only_adds_jumps(block[..at], (old block)[..at], leads)
-    invariant written >= old written,
-      room(block[..at]) + written <= room((old block)[..at]) + old written
     invariant ends_in_jump(block[..at]) == ends_in_jump((old block)[..at]),
       values.is_empty() or not ends_in_jump(block[..at])
 

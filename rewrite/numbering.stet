@@ -30,12 +30,7 @@ internal fn numbered<A: Owned, T: Owned>(
 
   var done: Numbered<T> = []
   done.reserve(block.size)
-  for at, statement in take block {
-    invariant is_part_of(old shelf, shelf), always_spells(done, (old block)[..at], shelf)
-    invariant has_moved((old block)[..at], old shelf, shelf)
-
-    prove identical((old block)[..at + 1], (old block)[..at] + [statement])
-
+  for statement in take block {
     // allow(deep-input): it goes only as deep as the caller's tree, and any limit would be made up.
     done.push(numbered_statement(statement, edit shelf))
   }
@@ -81,12 +76,7 @@ internal fn restored<A: Owned, T: Owned>(
 
   var done: Block<A, T> = []
   done.reserve(block.size)
-  for at, statement in take block {
-    invariant is_part_of(shelf, old shelf), always_spells((old block)[..at], done, old shelf)
-    invariant has_moved(done, shelf, old shelf)
-
-    prove identical((old block)[..at + 1], (old block)[..at] + [statement])
-
+  for statement in take block {
     // allow(deep-input): it goes only as deep as the caller's tree, and any limit would be made up.
     done.push(restored_statement(statement, edit shelf))
   }

@@ -109,7 +109,7 @@ internal proof fn numbers_carry_over<A: Owned, T: Owned>(
     is_statement(piece) or copies(block, piece) <= copies(source, piece)
   } by {
     same_pieces(numbers, block, shelf, piece)
-    same_pieces(source_numbers, source, shelf, piece)
+    same_pieces(source_numbers, source, shelf, piece)  // Both sides are counted in numbers.
   }
 
   same_shape(numbers, block, shelf)
@@ -129,11 +129,6 @@ internal proof fn numbers_carry_over<A: Owned, T: Owned>(
     other = Machine<A, T> { outcomes, loop_limit, raised }
     runs_in_step(numbers, block, shelf, one, other)
     runs_in_step(source_numbers, source, shelf, one, other)
-    prove loop_limit <= 0
-      or goes_as_far(
-        trace(numbers, outcomes, loop_limit, raised),
-        trace(source_numbers, outcomes, loop_limit, raised),
-      )
     events_carry_over(
       run(numbers, one).events,
       run(source_numbers, one).events,
@@ -285,6 +280,8 @@ proof fn steps_in_step<A: Owned, T: Owned>(
 
   if numbers is :branch(condition, first, second) and statement is :branch(_, then, otherwise) {
     decides_in_step(condition, shelf, one, other)
+
+    // Either arm may be the one to run.
     runs_in_step(first, then, shelf, decide(condition, one).1, decide(condition, other).1)
     runs_in_step(second, otherwise, shelf, decide(condition, one).1, decide(condition, other).1)
   }

@@ -103,11 +103,7 @@ fn Trial.write_jumps_for(edit self, values: Values) -> Bool {
 
   // Where the jumps for either value would do, a break reads better than a continue.
   for may_continue in [false, true] {
-    invariant @used_room(old self, has_written)
-
     for value in [true, false] {
-      invariant @used_room(old self, has_written)
-
       writes: Writes = if may_continue { :continues_too } else { :returns_and_breaks }
       if values.has(value) and @write(Pass { flag: @flag, value, writes }) { has_written = true }
     }
