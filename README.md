@@ -30,7 +30,7 @@ demo/main.stet is a whole program, with a printer that you can start from.
 |-|-|
 | `flatten(body)` | Inverts conditions, merges nested tests, removes an else beside an exit, and makes guard clauses with `return`, `continue` or `break`. |
 | `single_exit(body)` | Moves what a return skips into a branch, and turns a return in a loop into a `break`. It adds at most one flag. |
-| `remove_flags(body)` | Takes out the flags that only stand for a `return`, a `break` or a `continue`, and flattens what's left. |
+| `remove_flags(body)` | Takes out the flags that only stand for a `return`, a `break` or a `continue`, or only put off a throw or a returned value, and flattens what's left. |
 | `nesting(body)` | Returns the deepest nesting of branches and loops. An `else if` counts as a level. |
 | `has_early_return(body)` | Says whether there's a return anywhere but the very end. |
 | `sets_result(body)` | Says whether the function needs a variable for its result. |
@@ -74,11 +74,15 @@ It takes one flag at a time. Your tests may answer either way, and so may any ot
 
 - A read is *settled* if it sees the same value on every path that reaches it, or if no path does.
 - A jump may be written at a place in a block where the flag can have only one value, even the end of an else that you didn't write. From there, control must go by nothing but jumps and reads of this flag to the function's end, for a `return`, or else to just past the innermost loop, for a `break`, or else to that loop's next round, for a `continue`. A `for` header on the way rules it out. It's only written if it skips a read that isn't settled yet.
+- If control goes from such a place, in the same way, to a throw or a returned value, that lone statement may move to where the jump would be. So `found = false; for i { if a { found = true; break } } if found { throw e } x` becomes `for i { if a { throw e } } x`. A setting of the result counts as a returned value if control goes on from it, in the same way, to the function's end. It too has to skip a read that isn't settled yet, and is written as late as it can be. If the statement for either value would do, the one for true moves.
+- Nothing is duplicated, so a statement doesn't move if it would have to be in two places, as when two breaks lead to it, or when it's also reached some other way.
 - If that settles all of its reads, the flag goes. Its settings are dropped, and each read gives way to its value. An arm or a loop that can no longer run is dropped, and a `while` whose condition is always true becomes an endless loop.
 - But it stays if a test would be left to run with its answer ignored, as in `a and flag0` where the flag is always false.
-- A flag that stays keeps its number, its settings and its reads, and gets no jump. If none goes, you get just what `flatten` gives.
+- A flag that stays keeps its number, its settings and its reads, and gets no jump, and nothing moves for it. If none goes, you get just what `flatten` gives.
 
-One flag's going may free another, so it goes on until no more can. A flag that `single_exit` added always goes, even if the body has been flattened since. Nothing of yours moves into or out of a loop. `flags` tells you which are left to declare.
+One flag's going may free another, so it goes on until no more can. Statements only move for a flag when no more flags can go without that. A flag that `single_exit` added always goes, even if the body has been flattened since. Nothing else of yours moves into or out of a loop. `flags` tells you which are left to declare.
+
+A jump can be in the way of a move, and only three orders of the two are tried. So a flag that's reused can stay if its uses need different orders. NOTES.md has an example.
 
 ## What's proved
 For every tree, with throws or without:
@@ -94,21 +98,21 @@ For every tree, with throws or without:
 - `flags` gives exactly the flags that the body reads or sets, in rising order.
 - No rewrite loops forever. Neither `flatten` nor `single_exit` panics, unless it runs out of stack or a count of statements or flags overflows an Int.
 
-`remove_flags` tries each flag on an outline of the body first. That the body itself then has no read of that flag left is checked on every call, and would be a panic.
+`remove_flags` tries each flag on an outline of the body first. That the body itself then has no read of that flag left, and that a statement that moved is needed in just one place, are checked on every call, and would be a panic.
 
 The proofs stop at their definitions, which are in rewrite/. meaning.stet says what it means to run a tree, pieces.stet what counts as a copy, flatness.stet when flattening is finished, reachability.stet what can be reached, and measures.stet what nesting and an early return are. A run is its statements, tests and results, so nothing is said of what a flag holds once the function has ended, or of an `:action` that throws. The proofs are checked for the types that the demo and the scripts use, and for Int, and the code can't tell one type from another.
 
 ## What's only tested
 - That a flag is only added when it's needed. 240,000 random bodies, with loops, throws, `and`, `or` and `not`, are compared with a model of their flow graph. The model never reshapes a loop. Another 60,000 get a flag after flattening exactly when they did before.
 - That a result with a new flag keeps your loops. In thousands of them, the headers around each statement, test and loop are compared with the body's.
-- Which flags go, and which jumps are written for them. On 60,000 random bodies, `remove_flags` gives exactly what a slow model of the rules above gives, once that's flattened. Thousands more show that a flag from `single_exit` goes, and that nothing moves into or out of a loop.
+- Which flags go, which jumps are written for them, and which statements move. On 78,000 random bodies, `remove_flags` gives exactly what a slow model of the rules above gives, once that's flattened. On 15,000 small ones, a search of every order of jumps and moves does no better. Thousands more show that a flag from `single_exit` goes, that nothing moves if jumps are enough for all the flags, and that only a throw or a returned value moves into or out of a loop.
 - Which arm becomes the guard when either could, that the new flag has the lowest free number, and the exact form of each result. These have examples.
-- How time grows. Some 630 shapes of long, shallow body are timed against short ones, for `flatten` and `single_exit`. `remove_flags` is timed on some 20 large bodies.
+- How time grows. Some 630 shapes of long, shallow body are timed against short ones, for `flatten` and `single_exit`. `remove_flags` is timed on some 25 large bodies.
 - That the definitions mean what this page says. Thousands of random trees are also run through a separate interpreter, before and after each rewrite.
 
 ## Size
 Time grows with a tree's size times its depth, or its result's depth if that's greater. `flatten` and `single_exit` each take about 0.2 s for a million statements, and 0.2 to 0.7 s for 5,000 levels.
 
-`remove_flags` takes that kind of time again for each flag that goes. With 100,000 statements a few levels deep and 100 flags, that's 0.5 to 1.5 s, or 2 to 3 s if most statements use a flag and each flag frees just one more.
+`remove_flags` takes that kind of time again for each flag that goes. With 100,000 statements a few levels deep and 100 flags, that's 0.7 to 2 s, or 2 to 5 s if most statements use a flag. One flag with 14,000 throws to move takes 0.1 s. The slowest shape that's known takes 9 s: a flag like that, which just fails to go, is spread through the loops of 100 others whose throws move.
 
 A flat body can have a deep single-exit form, since each guard clause in a row becomes a level, and each loop that takes in what follows it becomes two. Guards that only jump are joined instead, into a condition that's as deep as their row is long, which `nesting` doesn't count. The calls are recursive, so tens of thousands of levels of either kind may run out of stack, which is a panic.

@@ -89,7 +89,8 @@ pub fn single_exit<A: Owned, T: Owned>(take body: Block<A, T>) -> Block<A, T> fa
   returns.remove_returns(move_into_loops(tidied, :exit_function, may_reshape), flag)
 }
 
-// Takes out of a function's body the flags that only stand for jumps, and flattens what's left.
+// Takes out of a function's body the flags that only stand for jumps, or only put off a throw or a
+// returned value, and flattens what's left.
 pub fn remove_flags<A: Owned, T: Owned>(take body: Block<A, T>) -> Block<A, T> fails OutsideLoop {
   claim if succeeds { keeps_up_with(result, old body) }
   claim if succeeds { adds_no_piece(result, old body) }

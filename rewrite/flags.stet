@@ -1,4 +1,4 @@
-// Takes out the flags that only stand for jumps, one flag at a time.
+// Takes out the flags that only stand for jumps, throws and returned values, one flag at a time.
 
 import ./jumps { Pass, write_jumps }
 import ./meaning { keeps_up_with, unread_flag_may_go }
