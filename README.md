@@ -86,19 +86,20 @@ A jump can be in the way of a move, and only three orders of the two are tried. 
 
 ## What's proved
 For every tree, with throws or without:
-- Whatever the tests answer, and whatever the flags hold at the start, each rewrite runs the same statements and tests in the same order, gives the same results and ends in the same way, by returning or by throwing. That includes runs that never end, with one gap: where your body would spin forever without running anything, it's only tested that the result of `remove_flags` does nothing more.
-- An `:over` loop starts, and asks for its next item, at just the same points. Neither of those counts as a test, so its header can't be opened up.
+- Whatever the tests answer, and whatever the flags hold at the start, each rewrite runs the same statements and tests in the same order, gives the same results and ends in the same way, by returning or by throwing. That includes runs that never end, with one gap: if your body would spin forever without running anything, it's only tested that the result of `remove_flags` spins there too.
+- An `:over` loop starts, and asks for its next item, at just the same points. So its header is never turned into a test.
 - None of your statements, tests, headers or flags is written more often than it was, and there are no more loops than there were. The compiler doesn't let the package copy an A or a T either.
 - `flatten` and `remove_flags` add no flag. `single_exit` adds at most one, which the body neither reads nor sets, and its first statement then sets it to false.
 - Neither `flatten` nor `remove_flags` increases the deepest nesting.
-- Flattening is finished. Nothing follows an exit, no else is left beside one, no nested tests are left to merge, and no guard is left to make or to swap with shallower code. A body that's already like that comes back unchanged, so a second flattening changes nothing. The result of `remove_flags` is like that too.
+- `flatten` and `remove_flags` leave nothing to flatten. Nothing follows an exit, no else is left beside one, no nested tests are left to merge, and no guard is left to make or to swap with shallower code. An `if` whose arms each hold at most one simple statement needn't become a guard.
+- Flattening the result of either one changes nothing. But a second `remove_flags` can take out a flag that the first one kept.
 - The single-exit form has no early return, and a body that had none comes back unchanged.
 - No result has an unreachable statement, unless `single_exit` gave back a body that had one and no early return. A statement is unreachable if it follows a jump, a return, a throw, an endless loop with no break of its own, or a branch of which neither arm can reach its end.
 - A body is refused exactly when it has a break or a continue outside any loop, and no result has one.
 - `flags` gives exactly the flags that the body reads or sets, in rising order.
 - No rewrite loops forever. Neither `flatten` nor `single_exit` panics, unless it runs out of stack or a count of statements or flags overflows an Int.
 
-`remove_flags` tries each flag on an outline of the body first. That the body itself then has no read of that flag left, and that a statement that moved is needed in just one place, are checked on every call, and would be a panic.
+Less is proved of `remove_flags`. It isn't proved never to panic, and the rules above are about the bodies that it returns. Two things are checked on every call, and it panics if either fails: that no statement is duplicated by a move, and that a flag that goes has no read left. That any flag goes at all is only tested.
 
 The proofs stop at their definitions, which are in rewrite/. meaning.stet says what it means to run a tree, pieces.stet what counts as a copy, flatness.stet when flattening is finished, reachability.stet what can be reached, and measures.stet what nesting and an early return are. A run is its statements, tests and results, so nothing is said of what a flag holds once the function has ended, or of an `:action` that throws. The proofs are checked for the types that the demo and the scripts use, and for Int, and the code can't tell one type from another.
 
