@@ -27,13 +27,21 @@ fn main() {
 END
 }
 
+refuse() {
+  cat src/main.stet release.log
+  echo "$1"
+  exit 1
+}
+
 # Releases the program on standard input, which has to print the argument.
 release() {
   cat > src/main.stet
-  if ! stet release > release.log 2>&1 || [ "$(out/main)" != "$1" ]; then
-    cat src/main.stet release.log
-    exit 1
-  fi
+  stet release > release.log 2>&1 || refuse "It wasn't released."
+  [ "$(out/main)" = "$1" ] || refuse "It didn't print $1."
+
+  # A proof is searched for again with the caller's types, and any search may reach its limit. So
+  # a program that claims nothing must be released without one.
+  grep -q 'has no proved claims' out/main.report || refuse "It had to prove the package's claims."
 }
 
 one_call='{exits.nesting(exits.single_exit(body))}'
@@ -44,6 +52,11 @@ try() {
   program "$@" "$one_call" | release '1'
   program "$@" "$all_calls" | release '1 2 2 true false []'
 }
+
+try '' 'Int, Int' 1 2
+try '' 'Text?, (u32, F32)' '"x"' '(1, 2.5)'
+try '' 'Map<Text, List<F64>>, Set<Int>' 'Map()' 'Set()'
+try '' 'Box<Text>, Frozen<Int>' 'Box.of("x")' 'Frozen.of(1)'
 
 expr='type Expr = name(Text) | call(Text, List<Expr>)'
 stmt='data Stmt { line: Int, expr: Expr }'
