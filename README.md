@@ -103,12 +103,15 @@ Less is proved of `remove_flags`. It isn't proved never to panic, and the rules 
 
 The proofs stop at their definitions, which are in rewrite/. meaning.stet says what it means to run a tree, pieces.stet what counts as a copy, flatness.stet when flattening is finished, reachability.stet what can be reached, and measures.stet what nesting and an early return are. A run is its statements, tests and results, so nothing is said of what a flag holds once the function has ended, or of an `:action` that throws. The proofs are checked for the types that the demo and the scripts use, and for Int, and the code can't tell one type from another.
 
+Your release doesn't repeat these proofs, whatever your types are, unless a claim or a `must` line of your own needs one. Then it's searched for again with your types, which can take minutes, and can reach the prover's limit. If it does, keep your statements and tests in lists, and pass their positions in a `Block<Int, Int>`.
+
 ## What's only tested
 - That a flag is only added when it's needed. 240,000 random bodies, with loops, throws, `and`, `or` and `not`, are compared with a model of their flow graph. The model never reshapes a loop. Another 60,000 get a flag after flattening exactly when they did before.
 - That a result with a new flag keeps your loops. In thousands of them, the headers around each statement, test and loop are compared with the body's.
 - Which flags go, which jumps are written for them, and which statements move. On 78,000 random bodies, `remove_flags` gives exactly what a slow model of the rules above gives, once that's flattened. On 15,000 small ones, a search of every order of jumps and moves does no better. Thousands more show that a flag from `single_exit` goes, that nothing moves if jumps are enough for all the flags, and that only a throw or a returned value moves into or out of a loop.
 - Which arm becomes the guard when either could, that the new flag has the lowest free number, and the exact form of each result. These have examples.
 - How time grows. Some 630 shapes of long, shallow body are timed against short ones, for `flatten` and `single_exit`. `remove_flags` is timed on some 25 large bodies.
+- That a program which adds the package can be released. That's tried with seven pairs of types, among them syntax trees.
 - That the definitions mean what this page says. Thousands of random trees are also run through a separate interpreter, before and after each rewrite.
 
 ## Size

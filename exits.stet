@@ -4,15 +4,13 @@ pub module
 
 import ./rewrite/flags { without_flags }
 import ./rewrite/flatness { is_finished_body }
-import ./rewrite/forecast { can_avoid_flag }
 import ./rewrite/guards
-import ./rewrite/loops { move_into_loops }
 import ./rewrite/meaning { behaves_alike, keeps_up_with }
 import ./rewrite/measures { depth, has_one_exit, is_closed, writes_result }
+import ./rewrite/one_exit { without_returns }
 import ./rewrite/pieces { adds_no_piece, adds_one_flag_at_most, has_flag }
 import ./rewrite/reachability { flat_is_reachable, is_reachable }
 import ./rewrite/returns
-import ./rewrite/tidy { tidy }
 import ./rewrite/tree
 
 pub type Block<A: Owned, T: Owned> = tree.Block<A, T>
@@ -82,11 +80,7 @@ pub fn single_exit<A: Owned, T: Owned>(take body: Block<A, T>) -> Block<A, T> fa
   check_jumps(body)
   if not tree.has_early_return(body) { return body }
 
-  // The flag is chosen before dead code is dropped, since the caller may declare the flags in that.
-  flag = returns.unused_flag(body)
-  tidied = tidy(body)
-  may_reshape = can_avoid_flag(tidied)
-  returns.remove_returns(move_into_loops(tidied, :exit_function, may_reshape), flag)
+  without_returns(body)
 }
 
 // Takes out of a function's body the flags that only stand for jumps, or only put off a throw or a

@@ -14,7 +14,7 @@ import ./tree { Block, Jump, Statement, can_finish, count_jumps }
 
 // Leaves the breaks as they are if fusing them would take a flag. `ending` is the jump that
 // reaching the end of the block amounts to, if there is one.
-pub fn fuse_breaks<A: Owned, T: Owned>(take block: Block<A, T>, ending: Jump?) -> Block<A, T> {
+internal fn fuse_breaks<A: Owned, T: Owned>(take block: Block<A, T>, ending: Jump?) -> Block<A, T> {
   proved require is_reachable(block)
   claim terminates
   claim same_before(result, old block, ending)

@@ -21,7 +21,7 @@ import ./tree { Block, Header, Jump, Statement, count_jumps }
 
 // `ending` is the jump that reaching the end of the block amounts to, if there is one. Without
 // `may_reshape`, nothing moves, and this only writes a return where a loop leads straight to one.
-pub fn move_into_loops<A: Owned, T: Owned>(
+internal fn move_into_loops<A: Owned, T: Owned>(
   take block: Block<A, T>,
   ending: Jump?,
   may_reshape: Bool,

@@ -36,7 +36,7 @@ pub fn unused_flag<A: Owned, T: Owned>(body: Block<A, T>) -> Flag {
 }
 
 // One flag is always enough, since nothing of the user's runs once it's set.
-pub fn remove_returns<A: Owned, T: Owned>(take body: Block<A, T>, flag: Flag) -> Block<A, T> {
+internal fn remove_returns<A: Owned, T: Owned>(take body: Block<A, T>, flag: Flag) -> Block<A, T> {
   proved require not has_flag(body, flag)
   proved require is_reachable(body)
   claim jumps(result, :exit_function) == 0
