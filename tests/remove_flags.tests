@@ -79,6 +79,24 @@ test removed {
   `flag0=false flag1=false if a and ( flag0 or flag1 ) { x }` => `flag1=false if a and flag1 { x }`
 }
 
+// Flattening frees a flag here, by making one guard of two nested tests.
+test removed {
+  `flag0=false if a { if b { flag0=true } } if not flag0 { throw:e } x` => `if not a or not b { throw:e } x`
+  `flag0=false flag1=false if c { flag1=true } if a { if b { flag0=true } } if not flag0 { throw:e } if flag1 { x } y` => `flag1=false if c { flag1=true } if not a or not b { throw:e } if flag1 { x } y`
+}
+
+// But it mustn't come first, since `a and flag0` would keep this flag.
+test removed {
+  `flag0=false if a { if flag0 { return } }` => `if a { }`
+}
+
+test "two flags that each stand in the other's way both stay" {
+  body = parse(
+    `flag0=false flag1=false while not flag0 and not flag1 { if a { flag0=true } else { if b { flag1=true } } if not flag1 and not flag0 { x } } y`
+  )
+  expect exits.remove_flags(body) == body
+}
+
 test "a flag that stays is left just as flattening leaves it" {
   body = parse(
     each(
