@@ -1,9 +1,9 @@
 // Checks on drawn trees what must hold of `remove_flags`, whichever flags go.
 
 import exits
-import ./flag_model { without_flags }
 import ./interpreter { behavior }
 import ./notation { Tree, parse, show }
+import ./removal_rules { wanted_from }
 import ./samples { flagged_tree, names_in, putting_off_tree, sample_trees, search_tree }
 import ./unreachable { has_unreachable }
 
@@ -37,7 +37,7 @@ test "a flag that the single-exit form added goes, even if that form has been fl
 test "what it gives for a single-exit form is the model's, flattened" {
   for tree in sample_trees(500) {
     nested = exits.single_exit(tree)
-    expect exits.remove_flags(nested) == exits.flatten(without_flags(nested, exits.flags(nested)))
+    expect exits.remove_flags(nested) == wanted_from(nested)
   }
 }
 
@@ -68,6 +68,13 @@ test "the result is flat, reachable and no deeper, and has no new flag" {
     expect not has_unreachable(flat)
     expect exits.nesting(flat) <= exits.nesting(tree)
     expect Set.of(exits.flags(tree)).has_all(Set.of(exits.flags(flat)))
+  }
+}
+
+test "removing flags a second time changes nothing" {
+  for tree in trees_with_flags(40_000) {
+    flat = exits.remove_flags(tree)
+    if exits.remove_flags(flat) != flat { panic("a second call changes {show(flat)}") }
   }
 }
 

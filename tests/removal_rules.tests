@@ -2,8 +2,14 @@
 
 import exits
 import ./flag_model { can_go, can_go_somehow, goes_by_true, without_flags, without_jump_flags }
-import ./notation { show }
+import ./notation { Tree, show }
 import ./samples { flagged_tree, putting_off_tree }
+
+// Takes out the model's flags and flattens, again and again until nothing changes.
+pub fn wanted_from(tree: Tree) -> Tree {
+  flat = exits.flatten(without_flags(tree, exits.flags(tree)))
+  if flat == tree { flat } else { wanted_from(flat) }
+}
 
 test "the result is the model's, flattened" {
   flag_count = each(1, 2, 3)
@@ -11,7 +17,7 @@ test "the result is the model's, flattened" {
   for seed in 0..20_000 {
     tree = flagged_tree(u64(seed), 2 + seed % 12, flag_count)
     flat = exits.remove_flags(tree)
-    wanted = exits.flatten(without_flags(tree, exits.flags(tree)))
+    wanted = wanted_from(tree)
     if flat != wanted {
       panic("{show(tree)} gives {show(flat)}, and not {show(wanted)}")
     }
@@ -30,7 +36,7 @@ test "and so it is where flags put off a throw or a returned value" {
   for seed in 0..6000 {
     tree = putting_off_tree(u64(seed), 1 + seed % 7, flag_count)
     flat = exits.remove_flags(tree)
-    wanted = exits.flatten(without_flags(tree, exits.flags(tree)))
+    wanted = wanted_from(tree)
     if flat != wanted {
       panic("{show(tree)} gives {show(flat)}, and not {show(wanted)}")
     }
