@@ -1,10 +1,7 @@
 # Notes
 
 ## Open questions
-- **What if a throw or a returned value would have to stand in two places?** The ticket on moving them doesn't say, and rule 2 forbids a copy. So it only moves if every path to it comes through one place, and otherwise the flag stays unless it can go another way. These two keep theirs:
-  - `flag0=false for i { if a { flag0=true break } if b { flag0=true break } } if flag0 { throw:e } x`
-  - `flag0=false for i { if a { flag0=true break } } if flag0 or b { throw:e } x`
-- **How hard should it look for an order of jumps and moves?** A jump can now be in a statement's way, so the order matters. Three are tried (see the last rule below), each for the whole body, since trying all would be too slow. A flag stays if one part of the body needs one order and another part needs another. That takes a flag that's reused, as when this is followed by the same with true and false swapped: `flag0=false for i { if a { x flag0=true } else { if b { flag0=true } } if flag0 { break } } if flag0 { throw:e }`.
+There are none.
 
 ## Rules that must always hold
 They all hold for bodies with throws too.
@@ -26,7 +23,9 @@ They all hold for bodies with throws too.
 11. Removing flags always takes out one that the single-exit form added, even if that form has been flattened since.
 12. Removing flags moves nothing of mine into or out of a loop, except a lone throw or returned value that stands where a jump would.
 13. A flag that stays keeps its number, its settings and its reads, and gets no jump, and nothing moves for it. If none goes, I get just what flattening gives.
-14. A statement only moves for a flag when no more flags can go without that. So a body whose flags can all go by jumps gets only jumps.
+14. A statement only moves for a flag when no more flags can go without that, as the body then stands. So a body whose flags can all go by jumps gets only jumps.
+15. Removing flags a second time changes nothing.
+16. My program can be released whatever my types are, so long as they own their data. So no `pub` function has a `proved require`.
 
 ## Other rules
 - Statements that can never run may be dropped.
@@ -46,3 +45,7 @@ They all hold for bodies with throws too.
 - Empty arms don't make a test's answer ignored, so `if a { flag0=true }` becomes `if a { }`.
 - Flags are tried in rising order, round after round. After one has gone by moving a statement, the rounds start again from the lowest.
 - For a flag that needs a statement moved, the jumps are written first, and then the statements for true move sooner than those for false. It's also tried with the jumps for true left until last, and then with those for false. Of those three, the first that frees the flag with no move for false is taken, or else the first that frees it.
+- Only those three orders are tried, each for the whole body. So a flag that's reused stays if its uses need different ones, as when this is followed by the same with true and false swapped: `flag0=false for i { if a { x flag0=true } else { if b { flag0=true } } if flag0 { break } } if flag0 { throw:e }`.
+- A throw or a returned value only moves if every path to it comes through one place. So these two keep their flags:
+  - `flag0=false for i { if a { flag0=true break } if b { flag0=true break } } if flag0 { throw:e } x`
+  - `flag0=false for i { if a { flag0=true break } } if flag0 or b { throw:e } x`

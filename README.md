@@ -80,7 +80,20 @@ It takes one flag at a time. Your tests may answer either way, and so may any ot
 - But it stays if a test would be left to run with its answer ignored, as in `a and flag0` where the flag is always false.
 - A flag that stays keeps its number, its settings and its reads, and gets no jump, and nothing moves for it. If none goes, you get just what `flatten` gives.
 
-One flag's going may free another, so it goes on until no more can. Statements only move for a flag when no more flags can go without that. A flag that `single_exit` added always goes, even if the body has been flattened since. Nothing else of yours moves into or out of a loop. `flags` tells you which are left to declare.
+One flag's going may free another, so it goes on until no more can. Statements only move for a flag when no more flags can go without that. Flattening may free one too, so the flattened body is tried again in the same way, until nothing changes. A flag that `single_exit` added always goes, even if the body has been flattened since. Nothing else of yours moves into or out of a loop. `flags` tells you which are left to declare.
+
+Since flags go one at a time, two that each stand in the other's way both stay. Here the header and the guard read them in opposite orders, and the body comes back unchanged:
+
+```
+flag0=false flag1=false
+while not flag0 and not flag1 {
+  if a { flag0=true } else { if b { flag1=true } }
+  if not flag1 and not flag0 { x }
+}
+y
+```
+
+If the guard reads them in the header's order, you get `loop { if a { break } if b { break } x } y`.
 
 A jump can be in the way of a move, and only three orders of the two are tried. So a flag that's reused can stay if its uses need different orders. NOTES.md has an example.
 
@@ -92,7 +105,7 @@ For every tree, with throws or without:
 - `flatten` and `remove_flags` add no flag. `single_exit` adds at most one, which the body neither reads nor sets, and its first statement then sets it to false.
 - Neither `flatten` nor `remove_flags` increases the deepest nesting.
 - `flatten` and `remove_flags` leave nothing to flatten. Nothing follows an exit, no else is left beside one, no nested tests are left to merge, and no guard is left to make or to swap with shallower code. An `if` whose arms each hold at most one simple statement needn't become a guard.
-- Flattening the result of either one changes nothing. But a second `remove_flags` can take out a flag that the first one kept.
+- Flattening the result of either one changes nothing.
 - The single-exit form has no early return, and a body that had none comes back unchanged.
 - No result has an unreachable statement, unless `single_exit` gave back a body that had one and no early return. A statement is unreachable if it follows a jump, a return, a throw, an endless loop with no break of its own, or a branch of which neither arm can reach its end.
 - A body is refused exactly when it has a break or a continue outside any loop, and no result has one.
@@ -108,7 +121,8 @@ Your release doesn't repeat these proofs, whatever your types are, unless a clai
 ## What's only tested
 - That a flag is only added when it's needed. 240,000 random bodies, with loops, throws, `and`, `or` and `not`, are compared with a model of their flow graph. The model never reshapes a loop. Another 60,000 get a flag after flattening exactly when they did before.
 - That a result with a new flag keeps your loops. In thousands of them, the headers around each statement, test and loop are compared with the body's.
-- Which flags go, which jumps are written for them, and which statements move. On 78,000 random bodies, `remove_flags` gives exactly what a slow model of the rules above gives, once that's flattened. On 15,000 small ones, a search of every order of jumps and moves does no better. Thousands more show that a flag from `single_exit` goes, that nothing moves if jumps are enough for all the flags, and that only a throw or a returned value moves into or out of a loop.
+- Which flags go, which jumps are written for them, and which statements move. On 78,000 random bodies, `remove_flags` gives exactly what a slow model of the rules above gives, when that and `flatten` take turns until nothing changes. On 15,000 small ones, a search of every order of jumps and moves does no better. Thousands more show that a flag from `single_exit` goes, that nothing moves if jumps are enough for all the flags, and that only a throw or a returned value moves into or out of a loop.
+- That a second `remove_flags` changes nothing, on 84,000 random bodies.
 - Which arm becomes the guard when either could, that the new flag has the lowest free number, and the exact form of each result. These have examples.
 - How time grows. Some 630 shapes of long, shallow body are timed against short ones, for `flatten` and `single_exit`. `remove_flags` is timed on some 25 large bodies.
 - That a program which adds the package can be released. That's tried with seven pairs of types, among them syntax trees.

@@ -84,7 +84,7 @@ pub fn single_exit<A: Owned, T: Owned>(take body: Block<A, T>) -> Block<A, T> fa
 }
 
 // Takes out of a function's body the flags that only stand for jumps, or only put off a throw or a
-// returned value, and flattens what's left.
+// returned value, and flattens what's left. A second call changes nothing.
 pub fn remove_flags<A: Owned, T: Owned>(take body: Block<A, T>) -> Block<A, T> fails OutsideLoop {
   claim if succeeds { keeps_up_with(result, old body) }
   claim if succeeds { adds_no_piece(result, old body) }
@@ -97,7 +97,19 @@ pub fn remove_flags<A: Owned, T: Owned>(take body: Block<A, T>) -> Block<A, T> f
 
   // This comes first, since a stray jump may be in an arm that's about to be dropped.
   check_jumps(body)
-  flatten(without_flags(body))
+  var flat = flatten(without_flags(body)), left = tree.flags_in(flat).size
+
+  // Flattening may free a flag. It can't come first, though, since it may also get in one's way.
+  while left > 0 {
+    decreases left
+
+    flat = flatten(without_flags(flat))
+    staying = tree.flags_in(flat).size
+    if staying >= left { break }
+    left = staying
+  }
+
+  flat
 }
 
 // Says whether any return is somewhere other than the very end of the body.

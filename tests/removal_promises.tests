@@ -74,7 +74,7 @@ test "the result is flat, reachable and no deeper, and has no new flag" {
 test "removing flags a second time changes nothing" {
   for tree in trees_with_flags(40_000) {
     flat = exits.remove_flags(tree)
-    if exits.remove_flags(flat) != flat { panic("a second call changes {show(flat)}") }
+    expect exits.remove_flags(flat) == flat
   }
 }
 
