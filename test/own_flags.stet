@@ -1,4 +1,7 @@
 // Times the removal of flags from long bodies in which each search has a flag of its own.
+//
+// Time should grow only with the size of such a body. So each shape of it is timed against many
+// short ones, and the machine's speed doesn't matter.
 
 import exits { Flag }
 
@@ -6,11 +9,99 @@ type Body = exits.Block<Int, Int>
 type Statement = exits.Statement<Int, Int>
 type Condition = exits.Condition<Int>
 
+// What each flag does. The last two stay.
+type Use = throws | returns | skips_the_rest | ends_its_loop | guards_an_action | is_set_twice
+
+// What else is in the body: flags of all the other uses, or one that runs through it and stays.
+type Company = alone | other_uses | read_everywhere | read_at_the_end
+
+type Place = function | arm | loop_body
+type Order = rising | falling | shuffled
+data Shape { use: Use, company: Company, place: Place, order: Order, is_set_at_top: Bool }
+
+const short = 50
+const long = 2000
+
 fn when(take condition: Condition, take then: Body) -> Statement { :branch(condition, then, []) }
 
 // for i { if a { flag0=true break } }
 fn search(flag: Flag) -> Statement {
   :repeat(:over(0), [when(:test(0), [:set_flag(flag, true), :jump(:exit_loop)])])
+}
+
+fn Use.piece(self, flag: Flag) -> Body {
+  raise = when(:test(0), [:set_flag(flag, true)])
+  found = when(:test(0), [:set_flag(flag, true), :jump(:exit_loop)])
+  match self {
+    :throws => [search(flag), when(:flag(flag), [:throw(0)])]
+    :returns => [search(flag), when(:flag(flag), [:jump(:exit_function)])]
+    :skips_the_rest => [
+      :repeat(:over(0), [:set_flag(flag, false), raise, when(:negated(:flag(flag)), [:action(0)])]),
+    ]
+    :ends_its_loop => [:repeat(:as_long_as(:negated(:flag(flag))), [:action(0), raise])]
+    :guards_an_action => [search(flag), when(:flag(flag), [:action(0)])]
+    :is_set_twice => [:repeat(:over(0), [found, found]), when(:flag(flag), [:throw(0)])]
+  }
+}
+
+fn Shape.body(self, count: Int) -> Body {
+  var top: Body = [:set_flag(-1, false)], block: Body = []
+  for at in 0..count {
+    flag = match @order {
+      :rising => at
+      :falling => count - at
+      :shuffled => at * 37 % count
+    }
+
+    edit start = if @is_set_at_top { top } else { block }
+    start.push(:set_flag(flag, false))
+    use = if @company is :other_uses { Use.all[at % Use.all.size] } else { @use }
+    block.append(use.piece(flag))
+    if @company is :read_everywhere { block.push(when(:flag(-1), [:action(0)])) }
+    if @company is :read_everywhere | :read_at_the_end {
+      block.push(when(:test(0), [:set_flag(-1, true)]))
+    }
+  }
+
+  if @company is :read_at_the_end { block.extend([:action(0), when(:flag(-1), [:action(0)])]) }
+  block.push(:action(0))
+  match @place {
+    :function => top + block
+    :arm => top + [when(:test(0), block), :action(0)]
+    :loop_body => top + [Statement.repeat(:over(0), block), :action(0)]
+  }
+}
+
+// Returns how long it takes to try `long` flags, in bodies of this many.
+fn Shape.time(self, count: Int) -> Duration {
+  start = Clock.monotonic()
+  for _ in 0..long / count { _ = exits.remove_flags(@body(count)) }
+  Clock.monotonic() - start
+}
+
+// Time that grew with the square of the size would be up to 40 times as long. A busy machine can
+// spoil one measurement, so there are several tries.
+fn Shape.is_quick(self) -> Bool {
+  for _ in 0..3 {
+    if @time(long) < @time(short) * 6 { return true }
+  }
+
+  false
+}
+
+// Each use is tried in each company, and the other choices take turns.
+fn shapes() -> List<Shape> {
+  var all = List<Shape>()
+  for use in Use.all {
+    for company in Company.all {
+      for is_set_at_top in [false, true] {
+        (place, order) = (Place.all[all.size % 3], Order.all[all.size / 3 % 3])
+        all.push(Shape { use, company, place, order, is_set_at_top })
+      }
+    }
+  }
+
+  all
 }
 
 fn check_many_searches() {
@@ -31,4 +122,10 @@ fn check_many_searches() {
   if took > 10s { panic("that took too long") }
 }
 
-fn main() { check_many_searches() }
+fn main() {
+  for shape in shapes() {
+    if not shape.is_quick() { panic("time grows faster than size for {shape}") }
+  }
+
+  check_many_searches()
+}
