@@ -3,8 +3,9 @@
 import ./jumps { Pass, write_jumps }
 import ./meaning { keeps_up_with, unread_flag_may_go }
 import ./measures { depth }
+import ./nodes { Node, node_of }
 import ./numbering { Numbered, Shelf, numbered, numbers_carry_over, restored }
-import ./outlines { outlines_of }
+import ./outlines { outline_of }
 import ./pieces { adds_no_stray_jump, adds_nothing, only_copies_exits }
 import ./plans { Planner }
 import ./reads { replace_reads }
@@ -39,29 +40,25 @@ pub fn without_flags<A: Owned, T: Owned>(take body: Block<A, T>) -> Block<A, T> 
 fn take_out_flags<T: Owned>(take body: Numbered<T>) -> Numbered<T> {
   claim can_replace(result, old body)
 
-  var current = body, outlines = outlines_of(current), left = outlines.keys().sorted()
+  var current = node_of(body), left = current.flags.to_set().keys().sorted()
   var planner = Planner()
 
   // One flag's going may free another, so they're tried round after round.
   loop {
-    invariant can_replace(current, old body)
     decreases left.size
 
     var staying = List<Flag>()
     for flag in left {
-      outline = outlines.get(flag) else continue  // It went with an arm or a loop.
-      if planner.plan_jumps(outline, flag) is some(passes) {
+      if planner.plan_jumps(outline_of(current, flag), flag) is some(passes) {
         current = without_flag(current, flag, passes)
-        outlines = outlines_of(current)
       } else {
         staying.push(flag)
       }
     }
 
     if staying.size == left.size {
-      (at, passes) = first_freed_by_moves(edit planner, staying) else return current
+      (at, passes) = first_freed_by_moves(edit planner, staying) else return current.into_block()
       current = without_flag(current, staying.remove(at), passes)
-      outlines = outlines_of(current)
     }
 
     left = staying
@@ -77,20 +74,14 @@ fn first_freed_by_moves(edit planner: Planner, flags: [Flag]) -> (Int, List<Pass
   none
 }
 
-fn without_flag<T: Owned>(take body: Numbered<T>, flag: Flag, passes: [Pass]) -> Numbered<T> {
-  claim can_replace(result, old body)
-
-  var jumping = body, written = 0
-  for pass in passes {
-    invariant can_replace(jumping, old body)
-
-    write_jumps(edit jumping, pass, edit written)
-  }
+fn without_flag<T: Owned>(take body: Node<T>, flag: Flag, passes: [Pass]) -> Node<T> {
+  var jumping = body.into_block(), written = 0
+  for pass in passes { write_jumps(edit jumping, pass, edit written) }
 
   unread = replace_reads(jumping, flag)
   if has_read(unread, flag) { panic("the flag's outline had no read left") }
   spec with_settings = unread
   unset = drop_settings(unread, flag)
   proof unread_flag_may_go(unset, with_settings, flag)
-  unset
+  node_of(unset)
 }

@@ -1,0 +1,44 @@
+// A set of flags that's cheap to copy. Most have one flag at most, and those need no memory.
+
+import ./tree { Flag }
+
+internal type FlagSet = empty | one(Flag) | many(Frozen<Set<Flag>>)
+
+internal fn flag_set_of(take flags: Set<Flag>) -> FlagSet {
+  match flags.size {
+    0 => :empty
+    1 => :one(flags.key_at(0))
+    else => :many(Frozen.of(flags))
+  }
+}
+
+internal fn FlagSet.has(self, flag: Flag) -> Bool {
+  match self {
+    :empty => false
+    :one(only) => only == flag
+    :many(flags) => flags.has(flag)
+  }
+}
+
+// If one of the two has all of the other's flags, it's shared.
+internal fn FlagSet.union(self, other: FlagSet) -> FlagSet {
+  if @has_all(other) { return self }
+  if other.has_all(self) { return other }
+  :many(Frozen.of(@to_set().union(other.to_set())))
+}
+
+fn FlagSet.has_all(self, other: FlagSet) -> Bool {
+  match other {
+    :empty => true
+    :one(flag) => @has(flag)
+    :many(flags) => self is :many(own) and own.has_all(flags.value)
+  }
+}
+
+internal fn FlagSet.to_set(self) -> Set<Flag> {
+  match self {
+    :empty => Set()
+    :one(flag) => Set.of([flag])
+    :many(flags) => flags.value
+  }
+}
