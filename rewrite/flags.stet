@@ -50,7 +50,7 @@ fn take_out_flags<T: Owned>(take body: Numbered<T>) -> Numbered<T> {
     var staying = List<Flag>()
     for flag in left {
       if planner.plan_jumps(outline_of(current, flag), flag) is some(passes) {
-        current = without_flag(current, flag, passes)
+        take_out_flag(edit current, flag, passes)
       } else {
         staying.push(flag)
       }
@@ -58,7 +58,7 @@ fn take_out_flags<T: Owned>(take body: Numbered<T>) -> Numbered<T> {
 
     if staying.size == left.size {
       (at, passes) = first_freed_by_moves(edit planner, staying) else return current.into_block()
-      current = without_flag(current, staying.remove(at), passes)
+      take_out_flag(edit current, staying.remove(at), passes)
     }
 
     left = staying
@@ -74,14 +74,19 @@ fn first_freed_by_moves(edit planner: Planner, flags: [Flag]) -> (Int, List<Pass
   none
 }
 
-fn without_flag<T: Owned>(take body: Node<T>, flag: Flag, passes: [Pass]) -> Node<T> {
-  var jumping = body.into_block(), written = 0
-  for pass in passes { write_jumps(edit jumping, pass, edit written) }
+fn take_out_flag<T: Owned>(edit body: Node<T>, flag: Flag, passes: [Pass]) {
+  claim can_replace(body.block(), (old body).block())
 
-  unread = replace_reads(jumping, flag)
-  if has_read(unread, flag) { panic("the flag's outline had no read left") }
-  spec with_settings = unread
-  unset = drop_settings(unread, flag)
-  proof unread_flag_may_go(unset, with_settings, flag)
-  node_of(unset)
+  var written = 0
+  for pass in passes {
+    invariant can_replace(body.block(), (old body).block())
+
+    write_jumps(edit body, pass, edit written)
+  }
+
+  replace_reads(edit body, flag)
+  if has_read(body, flag) { panic("the flag's outline had no read left") }
+  spec with_settings = body.block()
+  drop_settings(edit body, flag)
+  proof unread_flag_may_go(body.block(), with_settings, flag)
 }

@@ -18,6 +18,14 @@ spec fn is_ahead<T: Owned>(
       and identical(actual, step(lead.statement<T>(), wanted.now(:running))))
 }
 
+spec fn Lead.statement<T: Owned>(self) -> Statement<Int, T> {
+  match @lone {
+    none => :jump(@jump)
+    some(:throw(number)) => :throw(number)
+    some(:value(number)) => :return_value(number)
+  }
+}
+
 spec fn Leads.after(self, status: Status) -> Lead? {
   match status {
     :running => @on_end

@@ -12,12 +12,13 @@ import ./meaning {
   step_adds_events,
 }
 import ./measures { depth, depth_of }
-import ./numbering { Numbered }
+import ./nodes { Node, Shape }
+import ./passages { Passage }
 import ./pieces { adds_no_stray_jump, only_copies_exits }
 import ./shortcuts { Lone, Shortcut, shortcut_out_of_loop, shortcut_through }
 import ./tree { Flag, Header, Jump, Statement }
 import ./values {
-  LoopValues, Values, carries, either_value, only, split, values_after, values_in_loop,
+  LoopValues, Values, carries, either_value, only, split, values_after, values_in_loop, values_past,
 }
 
 // The jumps to write in one pass over a body.
@@ -38,92 +39,61 @@ data Lead { jump: Jump, skips_read: Bool, lone: Lone? = none }
 data Leads { on_end: Lead? = none, on_break: Lead? = none, on_continue: Lead? = none }
 
 // `written` counts the jumps.
-internal fn write_jumps<T: Owned>(edit body: Numbered<T>, pass: Pass, edit written: Int) {
-  claim keeps_up_with(body, old body)
-  claim only_copies_exits(body, old body), adds_no_stray_jump(body, old body, none)
-  claim depth(body) <= depth(old body)
-  claim written >= old written, room(body) + written <= room(old body) + old written
+internal fn write_jumps<T: Owned>(edit body: Node<T>, pass: Pass, edit written: Int) {
+  claim keeps_up_with(body.block(), (old body).block())
+  claim only_copies_exits(body.block(), (old body).block())
+  claim adds_no_stray_jump(body.block(), (old body).block(), none)
+  claim depth(body.block()) <= depth((old body).block())
+  claim written >= old written,
+    room(body.block()) + written <= room((old body).block()) + old written
 
   leads = Leads { on_end: Lead { jump: :exit_function, skips_read: false } }
-  _ = write_in_block(edit body, pass, either_value, leads, LoopValues {}, edit written)
+  _ = write_in_node(edit body, pass, either_value, leads, LoopValues {}, edit written)
 }
 
-// `entry` has the values that the flag can have at the start of the block, and `around` those of
-// the innermost loop. This returns the values at the block's end.
-fn write_in_block<T: Owned>(
-  edit block: Numbered<T>,
+// `entry` has the values that the flag can have at the start of the node, and `around` those of the
+// innermost loop. This returns the values at the node's end.
+fn write_in_node<T: Owned>(
+  edit node: Node<T>,
   pass: Pass,
   entry: Values,
   leads: Leads,
   around: LoopValues,
   edit written: Int,
 ) -> Values {
-  proved require leads.only_skip_by_going_further()
-  claim terminates
-  claim jumps_ahead(block, old block, pass, entry, leads),
-    carries(old block, pass.flag, entry, result)
-  claim only_adds_jumps(block, old block, leads)
-  claim written >= old written, room(block) + written <= room(old block) + old written
-  claim ends_in_jump(block) == ends_in_jump(old block), result.is_empty() or not ends_in_jump(block)
-  decreases (depth(block), 1)
+  if entry.is_empty() { return entry }
 
-  if block.is_empty() { return entry }  // This only saves time.
-
-  along = leads_along(block, pass, leads)
-  var values = entry
-  for at in 0..block.size {
-    // The statements so far may already be making the jump that the rest of the block amounts to.
-    invariant jumps_ahead(block[..at], (old block)[..at], pass, entry, leads.ending_in(along[at]))
-    invariant carries((old block)[..at], pass.flag, entry, values)
-    invariant only_adds_jumps(block[..at], (old block)[..at], leads)
-    invariant ends_in_jump(block[..at]) == ends_in_jump((old block)[..at]),
-      values.is_empty() or not ends_in_jump(block[..at])
-
-    spec done = block[..at]
-    spec between = values
-    onward = leads.ending_in(along[at + 1])
-
-    // allow(deep-input): it goes only as deep as the caller's tree, and any limit would be made up.
-    values = write_in_statement(edit block[at], pass, values, onward, around, edit written)
-    prove identical(block[..at + 1], done + [block[at]])
-    prove identical((old block)[..at + 1], (old block)[..at] + [(old block)[at]])
-    proof ahead_in_sequence(
-      done,
-      block[at],
-      (old block)[..at],
-      (old block)[at],
-      pass,
-      entry,
-      between,
-      along[at],
-      onward,
-    )
+  // Where the flag isn't used, no paths with different values meet. So only a jump could change.
+  if not node.flags.has(pass.flag) and not pass.changes_jumps(node.passage, entry, leads, around) {
+    return values_past(node, pass.flag, entry)
   }
 
+  var shape = node.take_shape()
+
+  // allow(deep-input): it goes only as deep as the caller's tree, and any limit would be made up.
+  values = write_in_shape(edit shape, pass, entry, leads, around, edit written)
+  node.put_shape(shape)
   values
 }
 
-fn write_in_statement<T: Owned>(
-  edit statement: Statement<Int, T>,
+fn write_in_shape<T: Owned>(
+  edit shape: Shape<T>,
   pass: Pass,
   entry: Values,
   leads: Leads,
   around: LoopValues,
   edit written: Int,
 ) -> Values {
-  proved require leads.only_skip_by_going_further()
-  claim jumps_ahead<T>([statement], [old statement], pass, entry, leads)
-  claim carries<Int, T>([old statement], pass.flag, entry, result)
-  claim only_adds_jumps<T>([statement], [old statement], leads)
-  claim written >= old written, room_in(statement) + written <= room_in(old statement) + old written
-  claim is_jump(statement) == is_jump(old statement), result.is_empty() or not is_jump(statement)
-  decreases (depth_of(statement), 0)
-
-  match edit statement {
+  match edit shape {
+    :sequence(first, second) => {
+      lead = leads.lead_by(pass.may_take(shortcut_through(second, pass.flag, pass.value)))
+      between = write_in_node(edit first, pass, entry, leads.ending_in(lead), around, edit written)
+      write_in_node(edit second, pass, between, leads, around, edit written)
+    }
     :branch(condition, then, otherwise) => {
       ways = split<Int, T>(condition, pass.flag).given(entry)
-      first = write_in_block(edit then, pass, ways.if_true, leads, around, edit written)
-      second = write_in_block(edit otherwise, pass, ways.if_false, leads, around, edit written)
+      first = write_in_node(edit then, pass, ways.if_true, leads, around, edit written)
+      second = write_in_node(edit otherwise, pass, ways.if_false, leads, around, edit written)
       write_at_end(edit then, pass.jump_at(first, leads.on_end, second), edit written)
       write_at_end(edit otherwise, pass.jump_at(second, leads.on_end, first), edit written)
       first.union(second)
@@ -132,21 +102,15 @@ fn write_in_statement<T: Owned>(
       inside = values_in_loop(header, body, pass.flag, entry)
       way_out = pass.may_take(shortcut_out_of_loop(header, body, pass.flag, pass.value))
       within = leads_in_loop(leads.on_end, way_out)
-      spec original = body
-      last = write_in_block(edit body, pass, inside.in_body, within, inside, edit written)
+      spec original = body.block()
+      last = write_in_node(edit body, pass, inside.in_body, within, inside, edit written)
       write_at_end(edit body, pass.jump_at(last, within.on_end, inside.at_header), edit written)
-      proof loop_jumps_ahead(header, body, original, pass, inside, leads, way_out)
+      proof loop_jumps_ahead(header, body.block(), original, pass, inside, leads, way_out)
       inside.past
     }
     :jump(jump) => {
-      further = match jump {
-        :exit_function => none
-        :exit_loop => pass.jump_at(entry, leads.on_break, around.past)
-        :next_iteration => pass.jump_at(entry, leads.on_continue, around.at_header)
-      }
-
-      if further is some(chosen) {
-        statement = chosen.statement()
+      if pass.in_place_of(jump, entry, leads, around) is some(further) {
+        shape = further.shape()
         written += 1
       }
 
@@ -156,13 +120,33 @@ fn write_in_statement<T: Owned>(
   }
 }
 
-fn write_at_end<T: Owned>(edit block: Numbered<T>, lead: Lead?, edit written: Int) {
-  block.push((lead else return).statement())
+fn write_at_end<T: Owned>(edit node: Node<T>, lead: Lead?, edit written: Int) {
+  node.push((lead else return).shape())
   written += 1
 }
 
-fn Lead.statement<T: Owned>(self) -> Statement<Int, T> {
-  if @lone is some(lone) { lone.statement() } else { :jump(@jump) }
+fn Lead.shape<T: Owned>(self) -> Shape<T> {
+  if @lone is some(lone) { lone.shape() } else { :jump(@jump) }
+}
+
+// Returns what to write in place of a jump that's reached with these values.
+fn Pass.in_place_of(self, jump: Jump, values: Values, leads: Leads, around: LoopValues) -> Lead? {
+  match jump {
+    :exit_function => none
+    :exit_loop => @jump_at(values, leads.on_break, around.past)
+    :next_iteration => @jump_at(values, leads.on_continue, around.at_header)
+  }
+}
+
+fn Pass.changes_jumps(
+  self,
+  way: Passage,
+  values: Values,
+  leads: Leads,
+  around: LoopValues,
+) -> Bool {
+  (way.breaks > 0 and @in_place_of(:exit_loop, values, leads, around) is not none)
+    or (way.continues > 0 and @in_place_of(:next_iteration, values, leads, around) is not none)
 }
 
 // Returns the jump to write at a place with these values, whose path is about to meet others that
@@ -185,30 +169,6 @@ fn Pass.may_write(self, lead: Lead) -> Bool {
 fn Pass.may_take(self, shortcut: Shortcut?) -> Shortcut? {
   way = try shortcut
   if way.lone is none or @moves_statements() { way } else { none }
-}
-
-// Returns the lead from before each statement of the block, and then the one from its end.
-fn leads_along<T: Owned>(block: Numbered<T>, pass: Pass, leads: Leads) -> List<Lead?> {
-  claim result.size == block.size + 1, result[block.size] == leads.on_end
-  claim every at in 0..block.size {
-    is_lead(result[at], block[at], pass, leads.ending_in(result[at + 1]))
-  }
-
-  claim if leads.only_return() {
-    every lead in result { is_return_or_none(lead) }
-  }
-
-  var along: List<Lead?> = List.filled(block.size + 1, leads.on_end)
-  for at in reverse 0..block.size {
-    invariant every later in at..block.size {
-      is_lead(along[later], block[later], pass, leads.ending_in(along[later + 1]))
-    }
-
-    way = pass.may_take(shortcut_through(block[at], pass.flag, pass.value))
-    along[at] = leads.ending_in(along[at + 1]).lead_by(way)
-  }
-
-  along
 }
 
 fn Leads.ending_in(self, on_end: Lead?) -> Leads { Leads { ..self, on_end } }

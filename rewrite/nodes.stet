@@ -13,6 +13,8 @@ internal type Node<T: Owned> {
   pub readonly passage: Passage,
 }
 
+internal spec fn Node.block(self) -> [Statement<Int, T>] { @shape.block() }
+
 // All but the first two are as in a Statement.
 internal type Shape<T: Owned> =
   | nothing
@@ -26,9 +28,47 @@ internal type Shape<T: Owned> =
   | set_flag(Flag, Bool)
   | throw(Int)
 
+internal spec fn Shape.block(self) -> [Statement<Int, T>] {
+  match self {
+    :nothing => []
+    :sequence(first, second) => first.shape.block() + second.shape.block()
+    :action(number) => [:action(number)]
+    :branch(condition, then, otherwise) => [
+      :branch(condition, then.shape.block(), otherwise.shape.block()),
+    ]
+    :repeat(header, body) => [:repeat(header, body.shape.block())]
+    :jump(jump) => [:jump(jump)]
+    :return_value(number) => [:return_value(number)]
+    :set_result(number) => [:set_result(number)]
+    :set_flag(flag, value) => [:set_flag(flag, value)]
+    :throw(number) => [:throw(number)]
+  }
+}
+
 internal fn Node.new(take shape: Shape<T>) -> Node<T> {
   (flags, passage) = (shape.flags(), shape.passage())
   Node { shape, flags, passage }
+}
+
+// A node is changed by taking its shape out, and putting that or another one back.
+internal fn Node.take_shape(edit self) -> Shape<T> {
+  @passage = empty_passage
+  replace(edit @shape, :nothing)
+}
+
+// The shape mustn't use a flag that the node doesn't have.
+internal fn Node.put_shape(edit self, take shape: Shape<T>) {
+  @passage = shape.passage()
+
+  // Without this, a long row of dropped settings would be in the way of each later flag.
+  is_empty =
+    shape is :sequence(first, second) and first.shape is :nothing and second.shape is :nothing
+  @shape = if is_empty { :nothing } else { shape }
+}
+
+internal fn Node.push(edit self, take exit: Shape<T>) {
+  first = Node { shape: replace(edit @shape, :nothing), flags: @flags, passage: @passage }
+  @put_shape(:sequence(first, Node.new(exit)))
 }
 
 internal fn node_of<T: Owned>(take block: Numbered<T>) -> Node<T> {

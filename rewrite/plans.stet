@@ -2,6 +2,7 @@
 // has worked. A plan is the passes that had something to write, or none if the flag stays.
 
 import ./jumps { Pass, Writes, room, write_jumps }
+import ./nodes { Node, node_of }
 import ./outlines { Outline }
 import ./reads { replace_reads }
 import ./settings { has_read }
@@ -10,7 +11,7 @@ import ./values { Values, either_value, only }
 
 // An outline, with what these passes wrote in it. `refused` has the values for which a statement
 // couldn't move.
-data Trial { outline: Outline, flag: Flag, passes: List<Pass> = [], refused: Values = Values {} }
+data Trial { outline: Node<Int>, flag: Flag, passes: List<Pass> = [], refused: Values = Values {} }
 
 // An outline for which jumps weren't enough, and their trial, until moves carry on from that.
 data Failure { outline: Outline, trial: Trial? }
@@ -24,11 +25,11 @@ internal fn Planner.new() -> Planner { Planner { failures: Map() } }
 internal fn Planner.plan_jumps(edit self, outline: Outline, flag: Flag) -> List<Pass>? {
   if @failures.get(flag) is some(failure) and failure.outline == outline { return none }
 
-  var trial = Trial { outline, flag }
+  var trial = Trial { outline: node_of(outline), flag }
 
   // One jump may make another possible.
   while trial.write_jumps_for(either_value) {
-    decreases room(trial.outline)
+    decreases room(trial.outline.block())
   }
 
   if trial.settle_reads() { return trial.passes }
@@ -56,7 +57,7 @@ internal fn Planner.plan_moves(edit self, flag: Flag) -> List<Pass>? {
     has_jumps = first.passes.any(pass => pass.value == value and not pass.moves_statements())
     if not (has_jumps and first.refused.has(value)) { continue }
 
-    var trial = Trial { outline: copy failure.outline, flag }
+    var trial = Trial { outline: node_of(failure.outline), flag }
     trial.write_all(only(not value))
     if trial.settle_reads() { plans.push(trial.passes) }
   }
@@ -67,7 +68,7 @@ internal fn Planner.plan_moves(edit self, flag: Flag) -> List<Pass>? {
 
 // Says whether the flag can go.
 fn Trial.settle_reads(edit self) -> Bool {
-  @outline = replace_reads(replace(edit @outline, []), @flag)
+  replace_reads(edit @outline, @flag)
   not has_read(@outline, @flag)
 }
 
@@ -77,13 +78,13 @@ fn Trial.write_all(edit self, early: Values) {
       or @move_statements(true)
       or @move_statements(false)
       or (early != either_value and @write_jumps_for(either_value)) {
-    decreases room(@outline)
+    decreases room(@outline.block())
   }
 }
 
 // There's only so much that can be written, which is why a trial comes to an end.
 spec fn Trial.used_room(self, before: Trial, has_written: Bool) -> Bool {
-  room(@outline) + (if has_written { 1 } else { 0 }) <= room(before.outline)
+  room(@outline.block()) + (if has_written { 1 } else { 0 }) <= room(before.outline.block())
 }
 
 // These say whether they wrote anything.
@@ -123,7 +124,8 @@ fn Trial.move_statements(edit self, value: Bool) -> Bool {
   }
 
   var seen = Set<Int>(), staying = Set<Int>()
-  find_repeats(replace_reads(take copied.outline, @flag), edit seen, edit staying)
+  replace_reads(edit copied.outline, @flag)
+  find_repeats((take copied.outline).into_block(), edit seen, edit staying)
   if not staying.is_empty() { @refused = @refused.union(only(value)) }
   @write(Pass { flag: @flag, value, writes: :statements_except(staying) })
 }

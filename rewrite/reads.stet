@@ -6,91 +6,74 @@ part read_laws
 
 import ./meaning { Machine, decide, enter, iterate, run, start, step }
 import ./measures { depth, depth_of }
+import ./nodes { Node, Shape }
 import ./pieces { Piece, adds_nothing, copies_in_condition, copies_in_header }
-import ./tree { Block, Condition, Flag, Header, Statement }
+import ./tree { Condition, Flag, Header, Statement }
 import ./values {
   LoopValues, Values, carries, either_value, known_answer, split, values_after, values_in_loop,
+  values_past,
 }
 
-internal fn replace_reads<A: Owned, T: Owned>(take body: Block<A, T>, flag: Flag) -> Block<A, T> {
-  claim same_given(result, old body, flag, either_value)
-  claim adds_nothing(result, old body), depth(result) <= depth(old body)
+internal fn replace_reads<T: Owned>(edit body: Node<T>, flag: Flag) {
+  claim same_given(body.block(), (old body).block(), flag, either_value)
+  claim adds_nothing(body.block(), (old body).block())
+  claim depth(body.block()) <= depth((old body).block())
 
-  replaced(body, flag, either_value).0
+  _ = replace_in(edit body, flag, either_value)
 }
 
-// `entry` has the values that the flag can have at the start of the block. This also returns those
-// at its end.
-fn replaced<A: Owned, T: Owned>(
-  take block: Block<A, T>,
-  flag: Flag,
-  entry: Values,
-) -> (Block<A, T>, Values) {
-  claim terminates
-  claim same_given(result.0, old block, flag, entry), carries(old block, flag, entry, result.1)
-  claim adds_nothing(result.0, old block), depth(result.0) <= depth(old block)
-
-  var kept: Block<A, T> = [], values = entry
-  kept.reserve(block.size)
-  for at, statement in take block {
-    invariant same_given(kept, (old block)[..at], flag, entry),
-      carries((old block)[..at], flag, entry, values)
-    invariant adds_nothing(kept, (old block)[..at]), depth(kept) <= depth((old block)[..at])
-
-    prove identical((old block)[..at + 1], (old block)[..at] + [statement])
-
-    // allow(deep-input): it goes only as deep as the caller's tree, and any limit would be made up.
-    values = append_replaced(edit kept, statement, flag, values)
+// `entry` has the values that the flag can have at the start of the node. This returns those at its
+// end.
+fn replace_in<T: Owned>(edit node: Node<T>, flag: Flag, entry: Values) -> Values {
+  if entry.is_empty() {
+    node.put_shape(:nothing)
+    return entry
   }
 
-  (kept, values)
+  if not node.flags.has(flag) { return values_past(node, flag, entry) }
+
+  var shape = node.take_shape()
+
+  // allow(deep-input): it goes only as deep as the caller's tree, and any limit would be made up.
+  after = replace_in_shape(edit shape, flag, entry)
+  node.put_shape(shape)
+  after
 }
 
-// Returns the values after the statement.
-fn append_replaced<A: Owned, T: Owned>(
-  edit kept: Block<A, T>,
-  take statement: Statement<A, T>,
-  flag: Flag,
-  values: Values,
-) -> Values {
-  claim goes_on_with(kept, old kept, old statement, flag, values)
-  claim carries<A, T>([old statement], flag, values, result)
-  claim adds_nothing(kept, old kept + [old statement])
-  claim depth(kept) <= max(depth(old kept), depth_of(old statement))
-
-  if values.is_empty() { return values }
-
-  match take statement {
+fn replace_in_shape<T: Owned>(edit shape: Shape<T>, flag: Flag, entry: Values) -> Values {
+  match edit shape {
+    :sequence(first, second) => {
+      between = replace_in(edit first, flag, entry)
+      replace_in(edit second, flag, between)
+    }
     :branch(condition, then, otherwise) => {
-      if settled_answer<A, T>(condition, flag, values) is some(holds) {
-        (arm, after) = replaced(if holds { then } else { otherwise }, flag, values)
-        kept.append(arm)
-        return after
+      ways = split<Int, T>(condition, flag).given(entry)
+      first = replace_in(edit then, flag, ways.if_true)
+      second = replace_in(edit otherwise, flag, ways.if_false)
+      match settled_answer<Int, T>(condition, flag, entry) {
+        some(true) => shape = then.take_shape()
+        some(false) => shape = otherwise.take_shape()
+        none => condition = with_values<Int, T>(replace(edit condition, :flag(flag)), flag, entry)
       }
 
-      ways = split<A, T>(condition, flag).given(values)
-      (first, after_first) = replaced(then, flag, ways.if_true)
-      (second, after_second) = replaced(otherwise, flag, ways.if_false)
-      kept.push(:branch(with_values<A, T>(condition, flag, values), first, second))
-      after_first.union(after_second)
+      first.union(second)
     }
     :repeat(header, body) => {
-      inside = values_in_loop(header, body, flag, values)
+      inside = values_in_loop(header, body, flag, entry)
       spec written_header = header
-      spec written = body
-      if header_with_values<A, T>(header, flag, inside.at_header) is some(plain) {
-        (round, _) = replaced(body, flag, inside.in_body)
-        proof same_loops_given(plain, round, written_header, written, flag, inside)
-        kept.push(:repeat(plain, round))
+      spec written = body.block()
+      _ = replace_in(edit body, flag, inside.in_body)
+      if header_with_values<Int, T>(replace(edit header, :forever), flag, inside.at_header)
+          is some(plain) {
+        proof same_loops_given(plain, body.block(), written_header, written, flag, inside)
+        header = plain
+      } else {
+        shape = :nothing
       }
 
       inside.past
     }
-    simple => {
-      after = values_after(simple, flag, values)
-      kept.push(simple)
-      after
-    }
+    simple => values_after(simple, flag, entry)
   }
 }
 

@@ -2,6 +2,7 @@
 // but jumps and reads of that flag, and at most one statement that could move.
 
 import ./meaning { Machine, enter, run, step }
+import ./nodes { Node, Shape }
 import ./tree { Flag, Header, Jump, Statement }
 import ./values { known_answer, only }
 
@@ -14,7 +15,7 @@ internal fn Lone.number(self) -> Int {
   }
 }
 
-internal fn Lone.statement<T: Owned>(self) -> Statement<Int, T> {
+internal fn Lone.shape<T: Owned>(self) -> Shape<T> {
   match self {
     :throw(number) => :throw(number)
     :value(number) => :return_value(number)
@@ -68,39 +69,26 @@ fn Shortcut.followed_by(self, next: Shortcut) -> Shortcut? {
 }
 
 // These return none if anything else is on the way, or if the way never ends.
-fn shortcut_through_block<T: Owned>(
-  block: [Statement<Int, T>],
-  flag: Flag,
-  value: Bool,
-) -> Shortcut? {
-  claim if result is some(way) { way.crosses(block, flag, value) }
+internal fn shortcut_through<T: Owned>(node: Node<T>, flag: Flag, value: Bool) -> Shortcut? {
+  claim if result is some(way) { way.crosses(node.block(), flag, value) }
 
-  var so_far = Shortcut {}
-  for at, statement in block {
-    invariant so_far.jump is none, so_far.crosses(block[..at], flag, value)
+  // This only saves time.
+  if node.passage.deeds is :others and not node.flags.has(flag) { return none }
 
-    prove identical(block, block[..at] + [statement] + block[at + 1..])
-    prove identical(block[..at + 1], block[..at] + [statement])
-
-    // allow(deep-input): it goes only as deep as the caller's tree, and any limit would be made up.
-    so_far = try so_far.followed_by(try shortcut_through(statement, flag, value))
-    if so_far.jump is not none { break }
-  }
-
-  so_far
-}
-
-internal fn shortcut_through<T: Owned>(
-  statement: Statement<Int, T>,
-  flag: Flag,
-  value: Bool,
-) -> Shortcut? {
-  claim if result is some(way) { way.crosses<T>([statement], flag, value) }
-
-  match statement {
+  match node.shape {
+    :nothing => Shortcut {}
+    :sequence(first, second) => {
+      // allow(deep-input): it goes only as deep as the caller's tree, and any limit would be made up.
+      way = try shortcut_through(first, flag, value)
+      if way.jump is none {
+        way.followed_by(try shortcut_through(second, flag, value))
+      } else {
+        way
+      }
+    }
     :branch(condition, then, otherwise) => {
       arm = if try known_answer<Int, T>(condition, flag, value) { then } else { otherwise }
-      (try shortcut_through_block(arm, flag, value)).after_read(true)
+      (try shortcut_through(arm, flag, value)).after_read(true)
     }
     :repeat(header, body) => {
       round = try shortcut_out_of_loop(header, body, flag, value)
@@ -118,12 +106,12 @@ internal fn shortcut_through<T: Owned>(
 // counts as a break.
 internal fn shortcut_out_of_loop<T: Owned>(
   header: Header<T>,
-  body: [Statement<Int, T>],
+  body: Node<T>,
   flag: Flag,
   value: Bool,
 ) -> Shortcut? {
   claim if result is some(way) {
-    header is not :over(_) and way.leaves(header, body, flag, value)
+    header is not :over(_) and way.leaves(header, body.block(), flag, value)
   }
 
   goes_round = match header {
@@ -133,7 +121,7 @@ internal fn shortcut_out_of_loop<T: Owned>(
   }
 
   round = if goes_round {
-    try shortcut_through_block(body, flag, value)
+    try shortcut_through(body, flag, value)
   } else {
     Shortcut { jump: :exit_loop }
   }

@@ -4,6 +4,8 @@
 part value_laws
 
 import ./meaning { Machine, decide, enter, iterate, run, start, step }
+import ./nodes { Node, Shape }
+import ./passages { Passage }
 import ./tree { Condition, Flag, Header, Statement }
 
 // A place that no path reaches has neither value.
@@ -114,51 +116,53 @@ inline fn Effect.on(self, values: Values) -> Outflow {
   if values.can_be_true { if_false.union(@from_true) } else { if_false }
 }
 
-fn effect_of<A: Owned, T: Owned>(block: [Statement<A, T>], flag: Flag) -> Effect {
-  claim result.describes(block, flag)
+fn effect_of<T: Owned>(node: Node<T>, flag: Flag) -> Effect {
+  claim result.describes(node.block(), flag)
 
-  var so_far = Effect.of(values => Outflow { at_end: values })
-  for at, statement in block {
-    invariant so_far.describes(block[..at], flag)
-
-    prove identical(block[..at + 1], block[..at] + [statement])
-
-    // This only saves time.
-    if statement is :action(_) { continue }
-
-    // allow(deep-input): it goes only as deep as the caller's tree, and any limit would be made up.
-    next = effect_of_statement(statement, flag)
-    so_far = Effect {
-      from_false: so_far.from_false.followed_by(next),
-      from_true: so_far.from_true.followed_by(next),
-    }
+  // allow(deep-input): it goes only as deep as the caller's tree, and any limit would be made up.
+  if node.flags.has(flag) {
+    effect_of_shape(node.shape, flag)
+  } else {
+    effect_of_passage(node.passage)
   }
-
-  so_far
 }
 
-inline fn effect_of_statement<A: Owned, T: Owned>(
-  statement: Statement<A, T>,
-  flag: Flag,
-) -> Effect {
-  claim result.describes<A, T>([statement], flag)
+// This is for a flag that the statements don't use.
+inline fn effect_of_passage(passage: Passage) -> Effect {
+  Effect.of(values => Outflow {
+    at_end: if passage.finishes { values } else { Values {} },
+    at_break: if passage.breaks > 0 { values } else { Values {} },
+    at_continue: if passage.continues > 0 { values } else { Values {} },
+  })
+}
 
-  match statement {
+inline fn effect_of_shape<T: Owned>(shape: Shape<T>, flag: Flag) -> Effect {
+  claim result.describes(shape.block(), flag)
+
+  match shape {
+    :sequence(first, second) => {
+      (early, late) = (effect_of(first, flag), effect_of(second, flag))
+      Effect {
+        from_false: early.from_false.followed_by(late),
+        from_true: early.from_true.followed_by(late),
+      }
+    }
     :branch(condition, then, otherwise) => {
-      ways = split<A, T>(condition, flag)
+      ways = split<Int, T>(condition, flag)
       (first, second) = (effect_of(then, flag), effect_of(otherwise, flag))
       Effect.of(values => {
         first.on(ways.given(values).if_true).union(second.on(ways.given(values).if_false))
       })
     }
     :repeat(header, body) => {
-      (ways, round) = (split_at_header<A, T>(header, flag), effect_of(body, flag))
-      proof loop_keeps_to_values(header, body, flag, ways, round, only(false))
-      proof loop_keeps_to_values(header, body, flag, ways, round, only(true))
+      (ways, round) = (split_at_header<Int, T>(header, flag), effect_of(body, flag))
+      proof loop_keeps_to_values(header, body.block(), flag, ways, round, only(false))
+      proof loop_keeps_to_values(header, body.block(), flag, ways, round, only(true))
       Effect.of(values => Outflow { at_end: circulate(ways, round, values).past })
     }
     :set_flag(set, value) if set == flag => Effect.of(_ => Outflow { at_end: only(value) })
-    :action(_) | :set_result(_) | :set_flag(_, _) => Effect.of(values => Outflow { at_end: values })
+    :nothing | :action(_) | :set_result(_) | :set_flag(_, _) =>
+      Effect.of(values => Outflow { at_end: values })
     :jump(:exit_loop) => Effect.of(values => Outflow { at_break: values })
     :jump(:next_iteration) => Effect.of(values => Outflow { at_continue: values })
     :jump(:exit_function) | :return_value(_) | :throw(_) => Effect.of(_ => Outflow {})
@@ -172,17 +176,17 @@ internal data LoopValues {
   past: Values = Values {},
 }
 
-internal fn values_in_loop<A: Owned, T: Owned>(
+internal fn values_in_loop<T: Owned>(
   header: Header<T>,
-  body: [Statement<A, T>],
+  body: Node<T>,
   flag: Flag,
   entry: Values,
 ) -> LoopValues {
-  claim result.hold_in(header, body, flag), result.at_header.includes(entry)
-  claim carries<A, T>([:repeat(header, body)], flag, entry, result.past)
+  claim result.hold_in(header, body.block(), flag), result.at_header.includes(entry)
+  claim carries<Int, T>([:repeat(header, body.block())], flag, entry, result.past)
 
-  (ways, round) = (split_at_header<A, T>(header, flag), effect_of(body, flag))
-  proof loop_keeps_to_values(header, body, flag, ways, round, entry)
+  (ways, round) = (split_at_header<Int, T>(header, flag), effect_of(body, flag))
+  proof loop_keeps_to_values(header, body.block(), flag, ways, round, entry)
   circulate(ways, round, entry)
 }
 
@@ -198,14 +202,18 @@ fn circulate(header: Split, round: Effect, entry: Values) -> LoopValues {
   }
 }
 
-internal fn values_after<A: Owned, T: Owned>(
-  statement: Statement<A, T>,
-  flag: Flag,
-  entry: Values,
-) -> Values {
-  claim carries<A, T>([statement], flag, entry, result)
+internal fn values_after<T: Owned>(shape: Shape<T>, flag: Flag, entry: Values) -> Values {
+  claim carries(shape.block(), flag, entry, result)
 
-  effect_of_statement(statement, flag).on(entry).at_end
+  effect_of_shape(shape, flag).on(entry).at_end
+}
+
+// Does the same for a node that doesn't use the flag.
+internal fn values_past<T: Owned>(node: Node<T>, flag: Flag, entry: Values) -> Values {
+  proved require not node.flags.has(flag)
+  claim carries(node.block(), flag, entry, result)
+
+  effect_of(node, flag).on(entry).at_end
 }
 
 // Returns the condition's answer, if it's reached by nothing but reads of the flag.
