@@ -35,6 +35,15 @@ fn FlagSet.has_all(self, other: FlagSet) -> Bool {
   }
 }
 
+// Returns the flags that are in both. It only reads the smaller of the two.
+internal fn FlagSet.shared_with(self, others: Set<Flag>) -> Set<Flag> {
+  if self is :many(flags) and flags.size > others.size {
+    others.filter(flag => flags.has(flag))
+  } else {
+    @to_set().filter(flag => others.has(flag))
+  }
+}
+
 internal fn FlagSet.to_set(self) -> Set<Flag> {
   match self {
     :empty => Set()

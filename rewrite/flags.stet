@@ -1,15 +1,16 @@
 // Takes out the flags that only stand for jumps, throws and returned values, one flag at a time.
 
+import ./agenda { Agenda }
+import ./flag_sets { FlagSet }
 import ./jumps { Pass, write_jumps }
 import ./meaning { keeps_up_with, unread_flag_may_go }
 import ./measures { depth }
 import ./nodes { Node, node_of }
 import ./numbering { Numbered, Shelf, numbered, numbers_carry_over, restored }
-import ./outlines { outline_of }
 import ./pieces { adds_no_stray_jump, adds_nothing, only_copies_exits }
-import ./plans { Planner }
 import ./reads { replace_reads }
 import ./settings { drop_settings, has_read }
+import ./snapshots { snapshot_of }
 import ./tree { Block, Flag, Statement }
 
 // `block` can take the place of `source`, and is no worse in any way that the package promises,
@@ -36,42 +37,27 @@ pub fn without_flags<A: Owned, T: Owned>(take body: Block<A, T>) -> Block<A, T> 
   done
 }
 
-// A statement only moves when no more flags can go without that.
 fn take_out_flags<T: Owned>(take body: Numbered<T>) -> Numbered<T> {
   claim can_replace(result, old body)
 
-  var current = node_of(body), left = current.flags.to_set().keys().sorted()
-  var planner = Planner()
+  var current = node_of(body)
+  flags = current.flags.to_set()
+  var agenda = Agenda(flags)
 
-  // One flag's going may free another, so they're tried round after round.
-  loop {
-    decreases left.size
+  // Each flag goes once at most.
+  for _ in 0..flags.size {
+    invariant can_replace(current.block(), old body)
 
-    var staying = List<Flag>()
-    for flag in left {
-      if planner.plan_jumps(outline_of(current, flag), flag) is some(passes) {
-        take_out_flag(edit current, flag, passes)
-      } else {
-        staying.push(flag)
-      }
-    }
+    (flag, passes) = agenda.next(current) else break
+    before = snapshot_of(current, flag)
+    take_out_flag(edit current, flag, passes)
 
-    if staying.size == left.size {
-      (at, passes) = first_freed_by_moves(edit planner, staying) else return current.into_block()
-      take_out_flag(edit current, staying.remove(at), passes)
-    }
-
-    left = staying
-  }
-}
-
-// Returns the position of the first flag that can go if statements move, and its plan.
-fn first_freed_by_moves(edit planner: Planner, flags: [Flag]) -> (Int, List<Pass>)? {
-  for at, flag in flags {
-    if planner.plan_moves(flag) is some(passes) { return (at, passes) }
+    var changed = List<FlagSet>()
+    before.find_changes(current, edit changed)
+    for nearby in changed { agenda.wake(nearby) }
   }
 
-  none
+  current.into_block()
 }
 
 fn take_out_flag<T: Owned>(edit body: Node<T>, flag: Flag, passes: [Pass]) {

@@ -16,8 +16,8 @@ data Trial { outline: Node<Int>, flag: Flag, passes: List<Pass> = [], refused: V
 // An outline for which jumps weren't enough, and their trial, until moves carry on from that.
 data Failure { outline: Outline, trial: Trial? }
 
-// A flag that stays is asked about each time that another goes, which seldom changes its outline.
-// So each flag's last failure is kept.
+// A flag that stays is asked about when another goes near it, which seldom changes its outline. So
+// each flag's last failure is kept.
 internal type Planner { failures: Map<Flag, Failure> }
 
 internal fn Planner.new() -> Planner { Planner { failures: Map() } }

@@ -63,7 +63,7 @@ internal fn has_read<T: Owned>(node: Node<T>, flag: Flag) -> Bool {
   }
 }
 
-fn reads<A: Owned, T: Owned>(condition: Condition<T>, flag: Flag) -> Bool {
+internal fn reads<A: Owned, T: Owned>(condition: Condition<T>, flag: Flag) -> Bool {
   claim result == (copies_in_condition<A, T>(condition, :flag(flag)) > 0)
 
   match condition {
