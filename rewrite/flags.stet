@@ -48,7 +48,7 @@ fn take_out_flags<T: Owned>(take body: Numbered<T>) -> Numbered<T> {
   for _ in 0..flags.size {
     invariant can_replace(current.block(), old body)
 
-    (flag, passes) = agenda.next(current) else break
+    (flag, passes) = agenda.next(edit current) else break
     before = snapshot_of(current, flag)
     take_out_flag(edit current, flag, passes)
 

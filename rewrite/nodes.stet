@@ -3,6 +3,7 @@
 // doesn't use it, however long that is.
 
 import ./flag_sets { FlagSet, flag_set_of }
+import ./needs { Notes }
 import ./numbering { Numbered }
 import ./passages { Passage, empty_passage, passage_of_jump }
 import ./tree { Condition, Flag, Header, Jump, Statement, collect_flags_read }
@@ -11,6 +12,7 @@ internal type Node<T: Owned> {
   pub readonly shape: Shape<T>,
   pub readonly flags: FlagSet,  // It may also have some that the node no longer uses.
   pub readonly passage: Passage,
+  pub notes: Box<Notes>? = none,  // These are dropped when the node changes.
 }
 
 internal spec fn Node.block(self) -> [Statement<Int, T>] { @shape.block() }
@@ -59,6 +61,7 @@ internal fn Node.take_shape(edit self) -> Shape<T> {
 // The shape mustn't use a flag that the node doesn't have.
 internal fn Node.put_shape(edit self, take shape: Shape<T>) {
   @passage = shape.passage()
+  @notes = none
 
   // Without this, a long row of dropped settings would be in the way of each later flag.
   is_empty =
@@ -137,7 +140,7 @@ fn flags_read<T: Owned>(condition: Condition<T>) -> FlagSet {
   flag_set_of(flags)
 }
 
-fn Shape.passage(self) -> Passage {
+internal fn Shape.passage(self) -> Passage {
   match self {
     :nothing => empty_passage
     :sequence(first, second) => first.passage.followed_by(second.passage)

@@ -25,6 +25,7 @@ internal fn Planner.new() -> Planner { Planner { failures: Map() } }
 internal fn Planner.plan_jumps(edit self, outline: Outline, flag: Flag) -> List<Pass>? {
   if @failures.get(flag) is some(failure) and failure.outline == outline { return none }
 
+  @forget(flag)
   var trial = Trial { outline: node_of(outline), flag }
 
   // One jump may make another possible.
@@ -38,13 +39,15 @@ internal fn Planner.plan_jumps(edit self, outline: Outline, flag: Flag) -> List<
   none
 }
 
-// This is for the outline that `plan_jumps` last failed on.
+internal fn Planner.forget(edit self, flag: Flag) { _ = @failures.swap_remove(flag) }
+
+// This is for the outline that `plan_jumps` last failed on, unless that's been forgotten.
 //
 // A jump can be in a statement's way. In `for i { ... if flag0 { break } } if flag0 { throw:e }`,
 // the throw can take the break's place, but not once that has become two breaks further up. So such
 // jumps are also tried last. A plan that only moves statements for true is taken first.
 internal fn Planner.plan_moves(edit self, flag: Flag) -> List<Pass>? {
-  edit failure = @failures[flag]
+  edit failure = @failures.get(flag) else return none
   var first = try failure.trial.take(), plans = List<List<Pass>>()
 
   // Its jumps are all written, so nothing more can be unless something moves.

@@ -34,7 +34,7 @@ internal fn Values.union(self, other: Values) -> Values {
   }
 }
 
-fn Values.intersection(self, other: Values) -> Values {
+internal fn Values.intersection(self, other: Values) -> Values {
   Values {
     can_be_false: @can_be_false & other.can_be_false,
     can_be_true: @can_be_true & other.can_be_true,

@@ -49,6 +49,26 @@ test "and so it is where flags put off a throw or a returned value" {
   expect moved > 300 and kept > 1000
 }
 
+// A flag that stays is only tried again after a change near it, so these are long enough to have
+// changes that are far off too.
+test "and where there are many flags" {
+  var gone = 0, kept = 0
+  for seed in 0..1500 {
+    tree = if seed % 2 == 0 {
+      flagged_tree(u64(seed), 10 + seed % 20, 8)
+    } else {
+      putting_off_tree(u64(seed), 6 + seed % 10, 8)
+    }
+
+    flat = exits.remove_flags(tree)
+    expect flat == wanted_from(tree)
+    gone += exits.flags(tree).size - exits.flags(flat).size
+    kept += exits.flags(flat).size
+  }
+
+  expect gone > 1500 and kept > 500
+}
+
 test "whether jumps are enough doesn't depend on the order in which they're written" {
   for seed in 20_000..40_000 {
     tree = flagged_tree(u64(seed), 2 + seed % 12, 1)
