@@ -8,27 +8,55 @@ type Condition = exits.Condition<Int>
 
 const flag_count = 100
 
+// Where a guard's parentheses are, and the order in which it reads its flags.
+type Nesting = to_the_right | to_the_left | in_halves
+type Order = rising | falling | shuffled
+
 // The flags are in groups, each of which has this many steps.
-data Shape { group: Int, steps: Int }
+data Shape {
+  group: Int,
+  steps: Int,
+  nesting: Nesting = :to_the_right,
+  order: Order = :rising,
+  uses_or: Bool = false,
+}
 
 fn when(take condition: Condition, take then: Body) -> Statement { :branch(condition, then, []) }
 
-// not flag0 and not flag1 and ...
-fn none_of(flags: [Flag]) -> Condition {
+// not flag0 and not flag1 and ..., or else flag0 or flag1 or ...
+fn Shape.chain(self, flags: [Flag]) -> Condition {
   claim terminates
 
-  first: Condition = :negated(:flag(flags[0]))
-  if flags.size == 1 { first } else { :both(first, none_of(flags[1..])) }
+  if flags.size <= 1 {
+    return if @uses_or { :flag(flags[0]) } else { :negated(:flag(flags[0])) }
+  }
+
+  cut = match @nesting {
+    :to_the_right => 1
+    :to_the_left => flags.size - 1
+    :in_halves => flags.size / 2
+  }
+
+  // allow(deep-input): it goes only as deep as a group is long.
+  (first, second) = (@chain(flags[..cut]), @chain(flags[cut..]))
+  if @uses_or { :either(first, second) } else { :both(first, second) }
 }
 
 // flag0=false ... if not flag0 and ... { x if a { flag0=true } } ... if flag0 { return } ...
 fn Shape.body(self) -> Body {
+  all = List.filled_by(flag_count, at => match @order {
+    :rising => at
+    :falling => flag_count - at
+    :shuffled => at * 37 % flag_count
+  })
+
   var body: Body = []
-  for flags in List.filled_by(flag_count, flag => flag).chunks(@group) {
+  for flags in all.chunks(@group) {
     for flag in flags { body.push(:set_flag(flag, false)) }
     for step in 0..@steps {
+      guard: Condition = if @uses_or { :negated(@chain(flags)) } else { @chain(flags) }
       raise = when(:test(0), [:set_flag(flags[step % @group], true)])
-      body.push(when(none_of(flags), [:action(0), raise]))
+      body.push(when(guard, [:action(0), raise]))
     }
 
     for flag in flags { body.push(when(:flag(flag), [:jump(:exit_function)])) }
@@ -54,13 +82,20 @@ fn Shape.time(self) -> Duration {
 
 fn check(shape: Shape, limit: Duration) {
   took = shape.time()
-  Console.print("{shape.steps} steps for each {shape.group} flags: {took}")
+  Console.print("{shape}: {took}")
   if took > limit { panic("that took too long") }
 }
 
 fn main() {
+  for nesting in Nesting.all {
+    for at, order in Order.all {
+      check(Shape { group: 100, steps: 2500, nesting, order, uses_or: at == Int(nesting) }, 10s)
+    }
+  }
+
   check(Shape { group: 10, steps: 2500 }, 10s)
   check(Shape { group: 25, steps: 6250 }, 10s)
   check(Shape { group: 100, steps: 2500 }, 10s)
   check(Shape { group: 100, steps: 25_000 }, 30s)
+  check(Shape { group: 100, steps: 25_000, nesting: :to_the_left }, 30s)
 }
