@@ -65,6 +65,8 @@ internal fn Agenda.next<T: Owned>(edit self, edit body: Node<T>) -> (Flag, List<
   none
 }
 
+internal fn Agenda.has_resting(self) -> Bool { not @resting.is_empty() }
+
 internal fn Agenda.wake(edit self, flags: FlagSet) {
   for flag in flags.shared_with(@resting) {
     @resting.swap_remove(flag)

@@ -12,6 +12,14 @@ internal fn flag_set_of(take flags: Set<Flag>) -> FlagSet {
   }
 }
 
+// Guards in a row often read the same flags. If they share one set, it stays in the processor's
+// cache. `latest` is the last set of many that this returned.
+internal fn shared_set_of(take flags: Set<Flag>, edit latest: FlagSet) -> FlagSet {
+  if flags.size <= 1 { return flag_set_of(flags) }
+  if not (latest is :many(same) and same.value == flags) { latest = flag_set_of(flags) }
+  latest
+}
+
 internal fn FlagSet.has(self, flag: Flag) -> Bool {
   match self {
     :empty => false

@@ -9,8 +9,8 @@ import ./nodes { Node, node_of }
 import ./numbering { Numbered, Shelf, numbered, numbers_carry_over, restored }
 import ./pieces { adds_no_stray_jump, adds_nothing, only_copies_exits }
 import ./reads { replace_reads }
-import ./settings { drop_settings, has_read }
-import ./snapshots { snapshot_of }
+import ./settings { drop_settings }
+import ./snapshots { Snapshot, snapshot_of }
 import ./tree { Block, Flag, Statement }
 
 // `block` can take the place of `source`, and is no worse in any way that the package promises,
@@ -49,11 +49,11 @@ fn take_out_flags<T: Owned>(take body: Numbered<T>) -> Numbered<T> {
     invariant can_replace(current.block(), old body)
 
     (flag, passes) = agenda.next(edit current) else break
-    before = snapshot_of(current, flag)
+    before: Snapshot? = if agenda.has_resting() { snapshot_of(current, flag) } else { none }
     take_out_flag(edit current, flag, passes)
 
     var changed = List<FlagSet>()
-    before.find_changes(current, edit changed)
+    if before is some(snapshot) { snapshot.find_changes(current, edit changed) }
     for nearby in changed { agenda.wake(nearby) }
   }
 
@@ -70,8 +70,7 @@ fn take_out_flag<T: Owned>(edit body: Node<T>, flag: Flag, passes: [Pass]) {
     write_jumps(edit body, pass, edit written)
   }
 
-  replace_reads(edit body, flag)
-  if has_read(body, flag) { panic("the flag's outline had no read left") }
+  if replace_reads(edit body, flag) { panic("the flag's outline had no read left") }
   spec with_settings = body.block()
   drop_settings(edit body, flag)
   proof unread_flag_may_go(body.block(), with_settings, flag)

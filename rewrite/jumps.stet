@@ -91,7 +91,7 @@ fn write_in_shape<T: Owned>(
       write_in_node(edit second, pass, between, leads, around, edit written)
     }
     :branch(condition, then, otherwise) => {
-      ways = split<Int, T>(condition, pass.flag).given(entry)
+      ways = split(condition, pass.flag).given(entry)
       first = write_in_node(edit then, pass, ways.if_true, leads, around, edit written)
       second = write_in_node(edit otherwise, pass, ways.if_false, leads, around, edit written)
       write_at_end(edit then, pass.jump_at(first, leads.on_end, second), edit written)
@@ -105,7 +105,7 @@ fn write_in_shape<T: Owned>(
       spec original = body.block()
       last = write_in_node(edit body, pass, inside.in_body, within, inside, edit written)
       write_at_end(edit body, pass.jump_at(last, within.on_end, inside.at_header), edit written)
-      proof loop_jumps_ahead(header, body.block(), original, pass, inside, leads, way_out)
+      proof loop_jumps_ahead(header.header(), body.block(), original, pass, inside, leads, way_out)
       inside.past
     }
     :jump(jump) => {

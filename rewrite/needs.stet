@@ -4,9 +4,10 @@
 // always will, and a read that it leads to can never be settled. Most flags that stay have such a
 // read. The search stops at the first, and leaves notes so that it needn't read a node twice.
 
+import ./clauses { Clause, Head }
 import ./nodes { Node, Shape }
 import ./passages { Passage }
-import ./tree { Condition, Flag, Header }
+import ./tree { Flag }
 import ./values { Values, either_value, only }
 
 // The values at some place. They're `mixed` if both have come there through the same deed.
@@ -94,7 +95,7 @@ fn exits_by(passage: Passage, entry: Reach) -> Exits {
 }
 
 // Returns what reaches the loop's body, and what leaves by its header.
-fn ways_from_header<T: Owned>(header: Header<T>, flag: Flag, entry: Reach) -> (Reach, Reach)? {
+fn ways_from_header<T: Owned>(header: Head<T>, flag: Flag, entry: Reach) -> (Reach, Reach)? {
   match header {
     :forever => (entry, Reach {})
     :as_long_as(condition) => ways_out(condition, flag, entry)
@@ -103,7 +104,7 @@ fn ways_from_header<T: Owned>(header: Header<T>, flag: Flag, entry: Reach) -> (R
 }
 
 // Returns what leaves the condition if it holds, and what leaves if it doesn't.
-fn ways_out<T: Owned>(condition: Condition<T>, flag: Flag, entry: Reach) -> (Reach, Reach)? {
+fn ways_out<T: Owned>(condition: Clause<T>, flag: Flag, entry: Reach) -> (Reach, Reach)? {
   match condition {
     :flag(read) if read == flag => {
       if entry.is_mixed { return none }
@@ -117,15 +118,20 @@ fn ways_out<T: Owned>(condition: Condition<T>, flag: Flag, entry: Reach) -> (Rea
       (if_true, if_false) = try ways_out(inner, flag, entry)
       (if_false, if_true)
     }
-    :both(first, second) => {
-      (goes_on, stops) = try ways_out(first, flag, entry)
-      (if_true, if_false) = try ways_out(second, flag, goes_on)
-      (if_true, if_false.union(stops))
-    }
-    :either(first, second) => {
-      (stops, goes_on) = try ways_out(first, flag, entry)
-      (if_true, if_false) = try ways_out(second, flag, goes_on)
-      (if_true.union(stops), if_false)
+    :pair(pair) => {
+      (holds, does_not) = try ways_out(pair.first, flag, entry)
+      (stops, goes_on) = if pair.stops_on { (holds, does_not) } else { (does_not, holds) }
+      (if_true, if_false) = if pair.done.has(flag) {
+        (goes_on.after_deed(), goes_on.after_deed())
+      } else {
+        try ways_out(pair.second, flag, goes_on)
+      }
+
+      if pair.stops_on {
+        (if_true.union(stops), if_false)
+      } else {
+        (if_true, if_false.union(stops))
+      }
     }
   }
 }

@@ -2,11 +2,12 @@
 // and each node knows its flags and its passage. So the work for one flag can step over whatever
 // doesn't use it, however long that is.
 
-import ./flag_sets { FlagSet, flag_set_of }
+import ./clauses { Clause, Head, clause_of, head_of }
+import ./flag_sets { FlagSet, shared_set_of }
 import ./needs { Notes }
 import ./numbering { Numbered }
 import ./passages { Passage, empty_passage, passage_of_jump }
-import ./tree { Condition, Flag, Header, Jump, Statement, collect_flags_read }
+import ./tree { Flag, Jump, Statement }
 
 internal type Node<T: Owned> {
   pub readonly shape: Shape<T>,
@@ -22,8 +23,8 @@ internal type Shape<T: Owned> =
   | nothing
   | sequence(Node<T>, Node<T>)
   | action(Int)
-  | branch(Condition<T>, Node<T>, Node<T>)
-  | repeat(Header<T>, Node<T>)
+  | branch(Clause<T>, Node<T>, Node<T>)
+  | repeat(Head<T>, Node<T>)
   | jump(Jump)
   | return_value(Int)
   | set_result(Int)
@@ -36,9 +37,9 @@ internal spec fn Shape.block(self) -> [Statement<Int, T>] {
     :sequence(first, second) => first.shape.block() + second.shape.block()
     :action(number) => [:action(number)]
     :branch(condition, then, otherwise) => [
-      :branch(condition, then.shape.block(), otherwise.shape.block()),
+      :branch(condition.condition(), then.shape.block(), otherwise.shape.block()),
     ]
-    :repeat(header, body) => [:repeat(header, body.shape.block())]
+    :repeat(header, body) => [:repeat(header.header(), body.shape.block())]
     :jump(jump) => [:jump(jump)]
     :return_value(number) => [:return_value(number)]
     :set_result(number) => [:set_result(number)]
@@ -47,8 +48,8 @@ internal spec fn Shape.block(self) -> [Statement<Int, T>] {
   }
 }
 
-internal fn Node.new(take shape: Shape<T>) -> Node<T> {
-  (flags, passage) = (shape.flags(), shape.passage())
+fn Node.new(take shape: Shape<T>, take flags: FlagSet = :empty) -> Node<T> {
+  passage = shape.passage()
   Node { shape, flags, passage }
 }
 
@@ -75,25 +76,45 @@ internal fn Node.push(edit self, take exit: Shape<T>) {
 }
 
 internal fn node_of<T: Owned>(take block: Numbered<T>) -> Node<T> {
-  var first = block
-  if first.size <= 1 {
-    return Node.new(if first.pop() is some(statement) { shape_of(statement) } else { :nothing })
-  }
-
-  second = first.split_off(first.size / 2)
-  Node.new(:sequence(node_of(first), node_of(second)))
+  var latest: FlagSet = :empty
+  node_of_block(block, edit latest)
 }
 
-fn shape_of<T: Owned>(take statement: Statement<Int, T>) -> Shape<T> {
+fn node_of_block<T: Owned>(take block: Numbered<T>, edit latest: FlagSet) -> Node<T> {
+  var front = block
+  if front.size <= 1 {
+    statement = front.pop() else return Node.new(:nothing)
+    return node_of_statement(statement, edit latest)
+  }
+
+  back = front.split_off(front.size / 2)
+
+  // allow(deep-input): it goes only as deep as the caller's tree, and any limit would be made up.
+  (first, second) = (node_of_block(front, edit latest), node_of_block(back, edit latest))
+  flags = first.flags.union(second.flags)
+  Node.new(:sequence(first, second), flags)
+}
+
+fn node_of_statement<T: Owned>(take statement: Statement<Int, T>, edit latest: FlagSet) -> Node<T> {
   match take statement {
-    :action(number) => :action(number)
-    :branch(condition, then, otherwise) => :branch(condition, node_of(then), node_of(otherwise))
-    :repeat(header, body) => :repeat(header, node_of(body))
-    :jump(jump) => :jump(jump)
-    :return_value(number) => :return_value(number)
-    :set_result(number) => :set_result(number)
-    :set_flag(flag, value) => :set_flag(flag, value)
-    :throw(number) => :throw(number)
+    :action(number) => Node.new(:action(number))
+    :branch(condition, then, otherwise) => {
+      (clause, read) = clause_of(condition)
+      (first, second) = (node_of_block(then, edit latest), node_of_block(otherwise, edit latest))
+      flags = shared_set_of(read, edit latest).union(first.flags).union(second.flags)
+      Node.new(:branch(clause, first, second), flags)
+    }
+    :repeat(header, body) => {
+      (head, read) = head_of(header)
+      round = node_of_block(body, edit latest)
+      flags = shared_set_of(read, edit latest).union(round.flags)
+      Node.new(:repeat(head, round), flags)
+    }
+    :jump(jump) => Node.new(:jump(jump))
+    :return_value(number) => Node.new(:return_value(number))
+    :set_result(number) => Node.new(:set_result(number))
+    :set_flag(flag, value) => Node.new(:set_flag(flag, value), :one(flag))
+    :throw(number) => Node.new(:throw(number))
   }
 }
 
@@ -112,8 +133,8 @@ fn Node.append_to(take self, edit block: Numbered<T>) {
     }
     :action(number) => block.push(:action(number))
     :branch(condition, then, otherwise) =>
-      block.push(:branch(condition, then.into_block(), otherwise.into_block()))
-    :repeat(header, body) => block.push(:repeat(header, body.into_block()))
+      block.push(:branch(condition.into_condition(), then.into_block(), otherwise.into_block()))
+    :repeat(header, body) => block.push(:repeat(header.into_header(), body.into_block()))
     :jump(jump) => block.push(:jump(jump))
     :return_value(number) => block.push(:return_value(number))
     :set_result(number) => block.push(:set_result(number))
@@ -122,30 +143,12 @@ fn Node.append_to(take self, edit block: Numbered<T>) {
   }
 }
 
-fn Shape.flags(self) -> FlagSet {
-  match self {
-    :sequence(first, second) => first.flags.union(second.flags)
-    :branch(condition, then, otherwise) =>
-      flags_read(condition).union(then.flags).union(otherwise.flags)
-    :repeat(:as_long_as(condition), body) => flags_read(condition).union(body.flags)
-    :repeat(_, body) => body.flags
-    :set_flag(flag, _) => :one(flag)
-    :nothing | :action(_) | :jump(_) | :return_value(_) | :set_result(_) | :throw(_) => :empty
-  }
-}
-
-fn flags_read<T: Owned>(condition: Condition<T>) -> FlagSet {
-  var flags = Set<Flag>()
-  collect_flags_read<Int, T>(condition, edit flags)
-  flag_set_of(flags)
-}
-
 internal fn Shape.passage(self) -> Passage {
   match self {
     :nothing => empty_passage
     :sequence(first, second) => first.passage.followed_by(second.passage)
     :branch(_, then, otherwise) => then.passage.beside(otherwise.passage)
-    :repeat(header, body) => body.passage.repeated(header)
+    :repeat(header, body) => body.passage.repeated(is_endless: header is :forever)
     :jump(jump) => passage_of_jump(jump)
     :action(_) | :set_flag(_, _) => Passage {}
     :set_result(number) => Passage { deeds: :lone(:value(number)) }

@@ -5,6 +5,7 @@
 // keeps the statements that read or set the flag, and those around them. Each stretch of others
 // becomes a few statements that have the same ways out.
 
+import ./clauses { Clause, Head, joined }
 import ./nodes { Node }
 import ./numbering { Numbered }
 import ./passages { Passage, empty_passage }
@@ -75,7 +76,7 @@ fn Draft.end_stretch(edit self) {
   if not passage.finishes { @outline.push(:jump(:exit_function)) }
 }
 
-fn outline_of_header<T: Owned>(header: Header<T>, flag: Flag) -> Header<Int> {
+fn outline_of_header<T: Owned>(header: Head<T>, flag: Flag) -> Header<Int> {
   match header {
     :forever => :forever
     :as_long_as(condition) => :as_long_as(outline_of_condition(condition, flag))
@@ -83,8 +84,8 @@ fn outline_of_header<T: Owned>(header: Header<T>, flag: Flag) -> Header<Int> {
   }
 }
 
-// Each part that doesn't read the flag becomes a single test.
-fn outline_of_condition<T: Owned>(condition: Condition<T>, flag: Flag) -> Condition<Int> {
+// Each part that doesn't read the flag becomes a single test, and so does a row of such parts.
+fn outline_of_condition<T: Owned>(condition: Clause<T>, flag: Flag) -> Condition<Int> {
   match condition {
     :flag(read) if read == flag => :flag(flag)
     :test(_) | :flag(_) => :test(0)
@@ -92,10 +93,26 @@ fn outline_of_condition<T: Owned>(condition: Condition<T>, flag: Flag) -> Condit
       part = outline_of_condition(inner, flag)
       if part is :test(_) { part } else { :negated(part) }
     }
-    :both(first, second) | :either(first, second) => {
-      (early, late) = (outline_of_condition(first, flag), outline_of_condition(second, flag))
-      if early is :test(_) and late is :test(_) { return early }
-      if condition is :both(_, _) { :both(early, late) } else { :either(early, late) }
+    :pair(pair) => {
+      early = outline_of_condition(pair.first, flag)
+      late: Condition<Int> = if pair.done.has(flag) {
+        :test(0)
+      } else {
+        outline_of_condition(pair.second, flag)
+      }
+
+      goes_on_with_test = match late {
+        :test(_) => true
+        :both(:test(_), _) => not pair.stops_on
+        :either(:test(_), _) => pair.stops_on
+        else => false
+      }
+
+      if early is :test(_) and goes_on_with_test {
+        late
+      } else {
+        joined(early, pair.stops_on, late)
+      }
     }
   }
 }

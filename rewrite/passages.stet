@@ -2,7 +2,7 @@
 // that a flag's removal needs to know of those that neither read nor set the flag.
 
 import ./shortcuts { Lone }
-import ./tree { Header, Jump }
+import ./tree { Jump }
 
 internal data Passage {
   deeds: Deeds = :others,
@@ -49,8 +49,8 @@ internal fn Passage.beside(self, other: Passage) -> Passage {
 }
 
 // Returns the passage through a loop whose body has this one.
-internal fn Passage.repeated<T: Owned>(self, header: Header<T>) -> Passage {
-  if header is not :forever { return Passage {} }
+internal fn Passage.repeated(self, is_endless: Bool) -> Passage {
+  if not is_endless { return Passage {} }
 
   goes_round = @finishes or @continues > 0
   Passage { deeds: if goes_round { :others } else { @deeds }, finishes: @breaks > 0 }

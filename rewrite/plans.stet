@@ -5,7 +5,6 @@ import ./jumps { Pass, Writes, room, write_jumps }
 import ./nodes { Node, node_of }
 import ./outlines { Outline }
 import ./reads { replace_reads }
-import ./settings { has_read }
 import ./tree { Flag }
 import ./values { Values, either_value, only }
 
@@ -70,10 +69,7 @@ internal fn Planner.plan_moves(edit self, flag: Flag) -> List<Pass>? {
 }
 
 // Says whether the flag can go.
-fn Trial.settle_reads(edit self) -> Bool {
-  replace_reads(edit @outline, @flag)
-  not has_read(@outline, @flag)
-}
+fn Trial.settle_reads(edit self) -> Bool { not replace_reads(edit @outline, @flag) }
 
 // The jumps for the `early` values come before any move, and the others after.
 fn Trial.write_all(edit self, early: Values) {
@@ -127,7 +123,7 @@ fn Trial.move_statements(edit self, value: Bool) -> Bool {
   }
 
   var seen = Set<Int>(), staying = Set<Int>()
-  replace_reads(edit copied.outline, @flag)
+  _ = copied.settle_reads()
   find_repeats((take copied.outline).into_block(), edit seen, edit staying)
   if not staying.is_empty() { @refused = @refused.union(only(value)) }
   @write(Pass { flag: @flag, value, writes: :statements_except(staying) })

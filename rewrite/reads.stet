@@ -4,6 +4,7 @@
 
 part read_laws
 
+import ./clauses { Clause }
 import ./meaning { Machine, decide, enter, iterate, run, start, step }
 import ./measures { depth, depth_of }
 import ./nodes { Node, Shape }
@@ -14,17 +15,25 @@ import ./values {
   values_past,
 }
 
-internal fn replace_reads<T: Owned>(edit body: Node<T>, flag: Flag) {
+// Says whether any read is left.
+internal fn replace_reads<T: Owned>(edit body: Node<T>, flag: Flag) -> Bool {
   claim same_given(body.block(), (old body).block(), flag, either_value)
   claim adds_nothing(body.block(), (old body).block())
   claim depth(body.block()) <= depth((old body).block())
 
-  _ = replace_in(edit body, flag, either_value)
+  var has_read = false
+  _ = replace_in(edit body, flag, either_value, edit has_read)
+  has_read
 }
 
 // `entry` has the values that the flag can have at the start of the node. This returns those at its
 // end.
-fn replace_in<T: Owned>(edit node: Node<T>, flag: Flag, entry: Values) -> Values {
+fn replace_in<T: Owned>(
+  edit node: Node<T>,
+  flag: Flag,
+  entry: Values,
+  edit has_read: Bool,
+) -> Values {
   if entry.is_empty() {
     node.put_shape(:nothing)
     return entry
@@ -35,40 +44,38 @@ fn replace_in<T: Owned>(edit node: Node<T>, flag: Flag, entry: Values) -> Values
   var shape = node.take_shape()
 
   // allow(deep-input): it goes only as deep as the caller's tree, and any limit would be made up.
-  after = replace_in_shape(edit shape, flag, entry)
+  after = replace_in_shape(edit shape, flag, entry, edit has_read)
   node.put_shape(shape)
   after
 }
 
-fn replace_in_shape<T: Owned>(edit shape: Shape<T>, flag: Flag, entry: Values) -> Values {
+fn replace_in_shape<T: Owned>(
+  edit shape: Shape<T>,
+  flag: Flag,
+  entry: Values,
+  edit has_read: Bool,
+) -> Values {
   match edit shape {
     :sequence(first, second) => {
-      between = replace_in(edit first, flag, entry)
-      replace_in(edit second, flag, between)
+      between = replace_in(edit first, flag, entry, edit has_read)
+      replace_in(edit second, flag, between, edit has_read)
     }
     :branch(condition, then, otherwise) => {
-      ways = split<Int, T>(condition, flag).given(entry)
-      first = replace_in(edit then, flag, ways.if_true)
-      second = replace_in(edit otherwise, flag, ways.if_false)
-      match settled_answer<Int, T>(condition, flag, entry) {
-        some(true) => shape = then.take_shape()
-        some(false) => shape = otherwise.take_shape()
-        none => condition = with_values<Int, T>(replace(edit condition, :flag(flag)), flag, entry)
+      ways = split(condition, flag).given(entry)
+      first = replace_in(edit then, flag, ways.if_true, edit has_read)
+      second = replace_in(edit otherwise, flag, ways.if_false, edit has_read)
+      if settle(edit condition, flag, entry, edit has_read) is some(holds) {
+        shape = if holds { then.take_shape() } else { otherwise.take_shape() }
       }
 
       first.union(second)
     }
     :repeat(header, body) => {
       inside = values_in_loop(header, body, flag, entry)
-      spec written_header = header
-      spec written = body.block()
-      _ = replace_in(edit body, flag, inside.in_body)
-      if header_with_values<Int, T>(replace(edit header, :forever), flag, inside.at_header)
-          is some(plain) {
-        proof same_loops_given(plain, body.block(), written_header, written, flag, inside)
-        header = plain
-      } else {
-        shape = :nothing
+      _ = replace_in(edit body, flag, inside.in_body, edit has_read)
+      if edit header is :as_long_as(condition)
+          and settle(edit condition, flag, inside.at_header, edit has_read) is some(holds) {
+        if holds { header = :forever } else { shape = :nothing }
       }
 
       inside.past
@@ -77,94 +84,21 @@ fn replace_in_shape<T: Owned>(edit shape: Shape<T>, flag: Flag, entry: Values) -
   }
 }
 
-// Returns none if the loop can no longer run.
-fn header_with_values<A: Owned, T: Owned>(
-  take header: Header<T>,
+// Returns the condition's answer if these values settle that. Otherwise it drops the reads that it
+// can.
+fn settle<T: Owned>(
+  edit condition: Clause<T>,
   flag: Flag,
   values: Values,
-) -> Header<T>? {
-  claim match result {
-    some(plain) => same_headers<A, T>(plain, old header, flag, values)
-    none => old header is :as_long_as(_) and every machine: Machine<A, T> {
-      not values.admit(flag, machine) or identical(enter(old header, machine), (false, machine))
-    }
-  }
-
-  claim every piece: Piece<A, T> {
-    if result is some(plain) {
-      copies_in_header(plain, piece) <= copies_in_header(old header, piece)
-    }
-  }
-
-  match take header {
-    :as_long_as(condition) => match settled_answer<A, T>(condition, flag, values) {
-      some(true) => :forever
-      some(false) => none
-      none => :as_long_as(with_values<A, T>(condition, flag, values))
-    }
-    other => other
-  }
-}
-
-fn settled_answer<A: Owned, T: Owned>(
-  condition: Condition<T>,
-  flag: Flag,
-  values: Values,
+  edit has_read: Bool,
 ) -> Bool? {
-  known_answer<A, T>(condition, flag, try values.single())
-}
-
-fn with_values<A: Owned, T: Owned>(
-  take condition: Condition<T>,
-  flag: Flag,
-  values: Values,
-) -> Condition<T> {
-  value = values.single() else return condition
-  with_value<A, T>(condition, flag, value)
-}
-
-// Drops each part of the condition that only passes on the answer of the part beside it. A part
-// that overrules that answer has to stay, as in `a and flag0` where the flag is false.
-fn with_value<A: Owned, T: Owned>(
-  take condition: Condition<T>,
-  flag: Flag,
-  value: Bool,
-) -> Condition<T> {
-  claim terminates
-  claim every machine: Machine<A, T> {
-    if machine.raised.has(flag) == value {
-      identical(decide(result, machine), decide(old condition, machine))
-    }
+  value = values.single() else {
+    has_read = has_read or condition.reads(flag)
+    return none
   }
 
-  claim every piece: Piece<A, T> {
-    copies_in_condition(result, piece) <= copies_in_condition(old condition, piece)
-  }
-
-  match take condition {
-    :negated(inner) => :negated(with_value<A, T>(inner, flag, value))
-    :both(first, second) => {
-      if known_answer<A, T>(first, flag, value) == true {
-        return with_value<A, T>(second, flag, value)
-      }
-
-      if known_answer<A, T>(second, flag, value) == true {
-        return with_value<A, T>(first, flag, value)
-      }
-
-      :both(with_value<A, T>(first, flag, value), with_value<A, T>(second, flag, value))
-    }
-    :either(first, second) => {
-      if known_answer<A, T>(first, flag, value) == false {
-        return with_value<A, T>(second, flag, value)
-      }
-
-      if known_answer<A, T>(second, flag, value) == false {
-        return with_value<A, T>(first, flag, value)
-      }
-
-      :either(with_value<A, T>(first, flag, value), with_value<A, T>(second, flag, value))
-    }
-    single => single
-  }
+  (plain, outcome) = replace(edit condition, :flag(flag)).with_value(flag, value)
+  condition = plain
+  has_read = has_read or (outcome.has_read and outcome.answer is none)
+  outcome.answer
 }

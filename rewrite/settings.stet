@@ -49,28 +49,3 @@ spec fn is_read_in<A: Owned, T: Owned>(statement: Statement<A, T>, flag: Flag) -
     else => false
   }
 }
-
-internal fn has_read<T: Owned>(node: Node<T>, flag: Flag) -> Bool {
-  claim result == is_read(node.block(), flag)
-
-  node.flags.has(flag) and match node.shape {
-    :sequence(first, second) => has_read(first, flag) or has_read(second, flag)
-    :branch(condition, then, otherwise) =>
-      reads<Int, T>(condition, flag) or has_read(then, flag) or has_read(otherwise, flag)
-    :repeat(header, body) =>
-      (header is :as_long_as(condition) and reads<Int, T>(condition, flag)) or has_read(body, flag)
-    else => false
-  }
-}
-
-internal fn reads<A: Owned, T: Owned>(condition: Condition<T>, flag: Flag) -> Bool {
-  claim result == (copies_in_condition<A, T>(condition, :flag(flag)) > 0)
-
-  match condition {
-    :test(_) => false
-    :flag(other) => other == flag
-    :negated(inner) => reads<A, T>(inner, flag)
-    :both(first, second) | :either(first, second) =>
-      reads<A, T>(first, flag) or reads<A, T>(second, flag)
-  }
-}

@@ -1,6 +1,7 @@
 // Follows control from a place where a flag has a known value, for as long as it goes by nothing
 // but jumps and reads of that flag, and at most one statement that could move.
 
+import ./clauses { Head }
 import ./meaning { Machine, enter, run, step }
 import ./nodes { Node, Shape }
 import ./tree { Flag, Header, Jump, Statement }
@@ -72,9 +73,6 @@ fn Shortcut.followed_by(self, next: Shortcut) -> Shortcut? {
 internal fn shortcut_through<T: Owned>(node: Node<T>, flag: Flag, value: Bool) -> Shortcut? {
   claim if result is some(way) { way.crosses(node.block(), flag, value) }
 
-  // This only saves time.
-  if node.passage.deeds is :others and not node.flags.has(flag) { return none }
-
   match node.shape {
     :nothing => Shortcut {}
     :sequence(first, second) => {
@@ -87,7 +85,7 @@ internal fn shortcut_through<T: Owned>(node: Node<T>, flag: Flag, value: Bool) -
       }
     }
     :branch(condition, then, otherwise) => {
-      arm = if try known_answer<Int, T>(condition, flag, value) { then } else { otherwise }
+      arm = if try known_answer(condition, flag, value) { then } else { otherwise }
       (try shortcut_through(arm, flag, value)).after_read(true)
     }
     :repeat(header, body) => {
@@ -105,18 +103,18 @@ internal fn shortcut_through<T: Owned>(node: Node<T>, flag: Flag, value: Bool) -
 // This starts at a round's header, and ends in a break or a return. A header that ends the loop
 // counts as a break.
 internal fn shortcut_out_of_loop<T: Owned>(
-  header: Header<T>,
+  header: Head<T>,
   body: Node<T>,
   flag: Flag,
   value: Bool,
 ) -> Shortcut? {
   claim if result is some(way) {
-    header is not :over(_) and way.leaves(header, body.block(), flag, value)
+    header is not :over(_) and way.leaves(header.header(), body.block(), flag, value)
   }
 
   goes_round = match header {
     :forever => true
-    :as_long_as(condition) => try known_answer<Int, T>(condition, flag, value)
+    :as_long_as(condition) => try known_answer(condition, flag, value)
     :over(_) => return none
   }
 

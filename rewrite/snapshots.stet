@@ -6,7 +6,6 @@
 import ./flag_sets { FlagSet }
 import ./nodes { Node }
 import ./passages { Passage }
-import ./settings { reads }
 import ./tree { Flag }
 
 // What a node was like before a flag went. It only goes into those that use the flag.
@@ -20,8 +19,8 @@ internal fn snapshot_of<T: Owned>(node: Node<T>, flag: Flag) -> Snapshot {
   if not node.flags.has(flag) { return Snapshot { passage: node.passage, inside: :unused } }
 
   inside: Inside = match node.shape {
-    :branch(condition, _, _) | :repeat(:as_long_as(condition), _)
-      if reads<Int, T>(condition, flag) => :read_here
+    :branch(condition, _, _) | :repeat(:as_long_as(condition), _) if condition.reads(flag) =>
+      :read_here
 
     // allow(deep-input): it goes only as deep as the caller's tree, and any limit would be made up.
     :repeat(_, body) => :one(snapshot_of(body, flag))

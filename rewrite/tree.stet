@@ -185,7 +185,7 @@ fn Statement.collect_flags(self, edit flags: Set<Flag>) {
   }
 }
 
-internal fn collect_flags_read<A: Owned, T: Owned>(condition: Condition<T>, edit flags: Set<Flag>) {
+fn collect_flags_read<A: Owned, T: Owned>(condition: Condition<T>, edit flags: Set<Flag>) {
   claim every flag: Flag {
     flags.has(flag)
       == ((old flags).has(flag) or copies_in_condition<A, T>(condition, :flag(flag)) > 0)

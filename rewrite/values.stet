@@ -3,10 +3,11 @@
 
 part value_laws
 
+import ./clauses { Clause, Head }
 import ./meaning { Machine, decide, enter, iterate, run, start, step }
 import ./nodes { Node, Shape }
 import ./passages { Passage }
-import ./tree { Condition, Flag, Header, Statement }
+import ./tree { Flag, Header, Statement }
 
 // A place that no path reaches has neither value.
 internal data Values { can_be_false: Bool = false, can_be_true: Bool = false }
@@ -49,38 +50,41 @@ internal fn Split.given(self, values: Values) -> Split {
   Split { if_true: @if_true.intersection(values), if_false: @if_false.intersection(values) }
 }
 
-internal fn split<A: Owned, T: Owned>(condition: Condition<T>, flag: Flag) -> Split {
-  claim every machine: Machine<A, T> {
-    if machine.loop_limit > 0 { result.covers(flag, decide(condition, machine)) }
+const either_way = Split { if_true: either_value, if_false: either_value }
+
+internal fn split<T: Owned>(condition: Clause<T>, flag: Flag) -> Split {
+  claim every machine: Machine<Int, T> {
+    if machine.loop_limit > 0 { result.covers(flag, decide(condition.condition(), machine)) }
   }
 
   match condition {
     :flag(read) if read == flag => Split { if_true: only(true), if_false: only(false) }
-    :test(_) | :flag(_) => Split { if_true: either_value, if_false: either_value }
+    :test(_) | :flag(_) => either_way
     :negated(inner) => {
-      opposite = split<A, T>(inner, flag)
+      opposite = split(inner, flag)
       Split { if_true: opposite.if_false, if_false: opposite.if_true }
     }
-    :both(first, second) => {
-      early = split<A, T>(first, flag)
-      late = split<A, T>(second, flag).given(early.if_true)
-      Split { ..late, if_false: early.if_false.union(late.if_false) }
-    }
-    :either(first, second) => {
-      early = split<A, T>(first, flag)
-      late = split<A, T>(second, flag).given(early.if_false)
-      Split { ..late, if_true: early.if_true.union(late.if_true) }
+    :pair(pair) => {
+      early = split(pair.first, flag)
+      second = if pair.done.has(flag) { either_way } else { split(pair.second, flag) }
+      if pair.stops_on {
+        late = second.given(early.if_false)
+        Split { ..late, if_true: early.if_true.union(late.if_true) }
+      } else {
+        late = second.given(early.if_true)
+        Split { ..late, if_false: early.if_false.union(late.if_false) }
+      }
     }
   }
 }
 
-fn split_at_header<A: Owned, T: Owned>(header: Header<T>, flag: Flag) -> Split {
-  claim result.describes<A, T>(header, flag)
+fn split_at_header<T: Owned>(header: Head<T>, flag: Flag) -> Split {
+  claim result.describes<Int, T>(header.header(), flag)
 
   match header {
     :forever => Split { if_true: either_value, if_false: Values {} }
-    :as_long_as(condition) => split<A, T>(condition, flag)
-    :over(_) => Split { if_true: either_value, if_false: either_value }
+    :as_long_as(condition) => split(condition, flag)
+    :over(_) => either_way
   }
 }
 
@@ -148,16 +152,16 @@ inline fn effect_of_shape<T: Owned>(shape: Shape<T>, flag: Flag) -> Effect {
       }
     }
     :branch(condition, then, otherwise) => {
-      ways = split<Int, T>(condition, flag)
+      ways = split(condition, flag)
       (first, second) = (effect_of(then, flag), effect_of(otherwise, flag))
       Effect.of(values => {
         first.on(ways.given(values).if_true).union(second.on(ways.given(values).if_false))
       })
     }
     :repeat(header, body) => {
-      (ways, round) = (split_at_header<Int, T>(header, flag), effect_of(body, flag))
-      proof loop_keeps_to_values(header, body.block(), flag, ways, round, only(false))
-      proof loop_keeps_to_values(header, body.block(), flag, ways, round, only(true))
+      (ways, round) = (split_at_header(header, flag), effect_of(body, flag))
+      proof loop_keeps_to_values(header.header(), body.block(), flag, ways, round, only(false))
+      proof loop_keeps_to_values(header.header(), body.block(), flag, ways, round, only(true))
       Effect.of(values => Outflow { at_end: circulate(ways, round, values).past })
     }
     :set_flag(set, value) if set == flag => Effect.of(_ => Outflow { at_end: only(value) })
@@ -177,16 +181,16 @@ internal data LoopValues {
 }
 
 internal fn values_in_loop<T: Owned>(
-  header: Header<T>,
+  header: Head<T>,
   body: Node<T>,
   flag: Flag,
   entry: Values,
 ) -> LoopValues {
-  claim result.hold_in(header, body.block(), flag), result.at_header.includes(entry)
-  claim carries<Int, T>([:repeat(header, body.block())], flag, entry, result.past)
+  claim result.hold_in(header.header(), body.block(), flag), result.at_header.includes(entry)
+  claim carries<Int, T>([:repeat(header.header(), body.block())], flag, entry, result.past)
 
-  (ways, round) = (split_at_header<Int, T>(header, flag), effect_of(body, flag))
-  proof loop_keeps_to_values(header, body.block(), flag, ways, round, entry)
+  (ways, round) = (split_at_header(header, flag), effect_of(body, flag))
+  proof loop_keeps_to_values(header.header(), body.block(), flag, ways, round, entry)
   circulate(ways, round, entry)
 }
 
@@ -217,30 +221,20 @@ internal fn values_past<T: Owned>(node: Node<T>, flag: Flag, entry: Values) -> V
 }
 
 // Returns the condition's answer, if it's reached by nothing but reads of the flag.
-internal fn known_answer<A: Owned, T: Owned>(
-  condition: Condition<T>,
-  flag: Flag,
-  value: Bool,
-) -> Bool? {
-  claim every machine: Machine<A, T> {
+internal fn known_answer<T: Owned>(condition: Clause<T>, flag: Flag, value: Bool) -> Bool? {
+  claim every machine: Machine<Int, T> {
     if result is some(answer) and machine.raised.has(flag) == value {
-      identical(decide(condition, machine), (answer, machine))
+      identical(decide(condition.condition(), machine), (answer, machine))
     }
   }
 
   match condition {
     :flag(read) if read == flag => value
     :test(_) | :flag(_) => none
-    :negated(inner) => not try known_answer<A, T>(inner, flag, value)
-    :both(first, second) => if try known_answer<A, T>(first, flag, value) {
-      known_answer<A, T>(second, flag, value)
-    } else {
-      false
-    }
-    :either(first, second) => if try known_answer<A, T>(first, flag, value) {
-      true
-    } else {
-      known_answer<A, T>(second, flag, value)
+    :negated(inner) => not try known_answer(inner, flag, value)
+    :pair(pair) => {
+      early = try known_answer(pair.first, flag, value)
+      if early == pair.stops_on { early } else { known_answer(pair.second, flag, value) }
     }
   }
 }

@@ -74,6 +74,18 @@ test removed {
   `flag0=false flag1=true if flag1 and flag0 { x } y`                => `y`
 }
 
+// What's left of a condition has its parentheses where they were.
+test "a flag goes from anywhere in a row of tests" {
+  (before, after) = each(
+    (`( ( flag0 and a ) and b ) and c`, `( a and b ) and c`),
+    (`( ( a and flag0 ) and b ) and c`, `( a and b ) and c`),
+    (`( a and ( b and c ) ) and flag0`, `a and ( b and c )`),
+    (`a and ( ( flag0 and b ) and c )`, `a and ( b and c )`),
+    (`( a or ( b and flag0 ) ) or ( ( not flag0 or c ) or d )`, `( a or b ) or ( c or d )`),
+  )
+  expect exits.remove_flags(parse("flag0=true if {before} \{ x }")) == parse("if {after} \{ x }")
+}
+
 // Only one of these can go, or the answer of `a` would be ignored.
 test removed {
   `flag0=false flag1=false if a and ( flag0 or flag1 ) { x }` => `flag1=false if a and flag1 { x }`
