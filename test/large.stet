@@ -96,13 +96,21 @@ fn return_from_loops(levels: Int) -> Body {
   body
 }
 
+// while t0 { while t1 { ... if t { return } } } s
+fn return_from_while_loops(levels: Int) -> Body {
+  var body: Body = [:branch(condition(-1), [:jump(:exit_function)], [])]
+  for id in 0..levels { body = [:repeat(:as_long_as(condition(id)), body)] }
+  body.push(action(-1))
+  body
+}
+
 fn without_flags(take body: Body) -> Body {
   flat = exits.remove_flags(body)
   if not exits.flags(flat).is_empty() { panic("a flag is left") }
   flat
 }
 
-// Each of these takes about a tenth of a second, so the limit leaves room for a slow machine.
+// Each of these takes a second or less, so the limit leaves room for a slow machine.
 fn is_quick(name: Str, rewrite: fn() -> Body fails exits.OutsideLoop) -> Bool {
   start = Clock.monotonic()
   _ = rewrite()
@@ -156,6 +164,10 @@ fn main() {
     is_quick(
       "a flag in 1,000 loops",
       () => without_flags(exits.single_exit(return_from_loops(1000))),
+    ),
+    is_quick(
+      "a flag in 5,000 loops",
+      () => without_flags(exits.single_exit(return_from_while_loops(5000))),
     ),
   ]
   if in_time.has(false) { panic("a body took too long") }
