@@ -146,6 +146,15 @@ internal fn Head.into_header(take self) -> Header<T> {
   }
 }
 
+internal fn Clause.starts_with_test(self) -> Bool {
+  match self {
+    :test(_) => true
+    :flag(_) => false
+    :negated(inner) => inner.starts_with_test()
+    :pair(pair) => pair.first.starts_with_test()
+  }
+}
+
 internal fn Clause.reads(self, flag: Flag) -> Bool {
   match self {
     :test(_) => false

@@ -11,7 +11,7 @@ import ./pieces { adds_no_stray_jump, adds_nothing, only_copies_exits }
 import ./reads { replace_reads }
 import ./settings { drop_settings }
 import ./snapshots { Snapshot, snapshot_of }
-import ./tree { Block, Flag, Statement }
+import ./tree { Block, Flag, Statement, flags_in }
 
 // `block` can take the place of `source`, and is no worse in any way that the package promises,
 // once it's known that no statement is in it twice.
@@ -25,6 +25,8 @@ spec fn can_replace<T: Owned>(block: [Statement<Int, T>], source: [Statement<Int
 pub fn without_flags<A: Owned, T: Owned>(take body: Block<A, T>) -> Block<A, T> {
   claim keeps_up_with(result, old body)
   claim adds_nothing(result, old body), depth(result) <= depth(old body)
+
+  if flags_in(body).is_empty() { return body }  // This only saves time.
 
   var shelf: Shelf<A, T> = []
   with_flags = numbered(body, edit shelf)

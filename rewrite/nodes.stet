@@ -7,12 +7,19 @@ import ./flag_sets { FlagSet, shared_set_of }
 import ./needs { Notes }
 import ./numbering { Numbered }
 import ./passages { Passage, empty_passage, passage_of_jump }
+import ./values { Effect, effect_of_shape }
 import ./tree { Flag, Jump, Statement }
 
 internal type Node<T: Owned> {
   pub readonly shape: Shape<T>,
   pub readonly flags: FlagSet,  // It may also have some that the node no longer uses.
   pub readonly passage: Passage,
+  pub readonly bars_the_way: Bool,  // No flag has a shortcut through it.
+
+  // This is kept for a loop with one flag, as in an outline. Otherwise each loop around it would
+  // work it out again, in every pass.
+  pub readonly effect: Effect? = none,
+
   pub notes: Box<Notes>? = none,  // These are dropped when the node changes.
 }
 
@@ -49,19 +56,24 @@ internal spec fn Shape.block(self) -> [Statement<Int, T>] {
 }
 
 fn Node.new(take shape: Shape<T>, take flags: FlagSet = :empty) -> Node<T> {
-  passage = shape.passage()
-  Node { shape, flags, passage }
+  var node = Node<T> { shape: :nothing, flags, passage: empty_passage, bars_the_way: false }
+  node.put_shape(shape)
+  node
 }
 
 // A node is changed by taking its shape out, and putting that or another one back.
 internal fn Node.take_shape(edit self) -> Shape<T> {
   @passage = empty_passage
+  @bars_the_way = false
+  @effect = none
   replace(edit @shape, :nothing)
 }
 
 // The shape mustn't use a flag that the node doesn't have.
 internal fn Node.put_shape(edit self, take shape: Shape<T>) {
   @passage = shape.passage()
+  @bars_the_way = shape.bars_the_way()
+  @effect = shape.effect_to_keep(@flags)
   @notes = none
 
   // Without this, a long row of dropped settings would be in the way of each later flag.
@@ -71,7 +83,8 @@ internal fn Node.put_shape(edit self, take shape: Shape<T>) {
 }
 
 internal fn Node.push(edit self, take exit: Shape<T>) {
-  first = Node { shape: replace(edit @shape, :nothing), flags: @flags, passage: @passage }
+  shape = @take_shape()
+  first = Node.new(shape, @flags)
   @put_shape(:sequence(first, Node.new(exit)))
 }
 
@@ -141,6 +154,20 @@ fn Node.append_to(take self, edit block: Numbered<T>) {
     :set_flag(flag, value) => block.push(:set_flag(flag, value))
     :throw(number) => block.push(:throw(number))
   }
+}
+
+// Says whether the first thing to run is an action, a test, a `for` header or a setting of a flag.
+fn Shape.bars_the_way(self) -> Bool {
+  match self {
+    :sequence(first, _) | :repeat(:forever, first) => first.bars_the_way
+    :branch(condition, _, _) | :repeat(:as_long_as(condition), _) => condition.starts_with_test()
+    :action(_) | :repeat(:over(_), _) | :set_flag(_, _) => true
+    :nothing | :jump(_) | :return_value(_) | :set_result(_) | :throw(_) => false
+  }
+}
+
+fn Shape.effect_to_keep(self, flags: FlagSet) -> Effect? {
+  if self is :repeat(_, _) and flags is :one(flag) { effect_of_shape(self, flag) } else { none }
 }
 
 internal fn Shape.passage(self) -> Passage {

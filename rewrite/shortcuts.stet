@@ -73,6 +73,8 @@ fn Shortcut.followed_by(self, next: Shortcut) -> Shortcut? {
 internal fn shortcut_through<T: Owned>(node: Node<T>, flag: Flag, value: Bool) -> Shortcut? {
   claim if result is some(way) { way.crosses(node.block(), flag, value) }
 
+  if node.bars_the_way { return none }  // This only saves time.
+
   match node.shape {
     :nothing => Shortcut {}
     :sequence(first, second) => {

@@ -89,7 +89,7 @@ fn split_at_header<T: Owned>(header: Head<T>, flag: Flag) -> Split {
 }
 
 // The values with which control can reach the end of some code, break out of it, or continue.
-data Outflow {
+internal data Outflow {
   at_end: Values = Values {},
   at_break: Values = Values {},
   at_continue: Values = Values {},
@@ -109,7 +109,7 @@ inline fn Outflow.followed_by(self, effect: Effect) -> Outflow {
 
 // What some code does with each value that it might start with. Having both means that a loop's
 // body is only read once. Reading it for each would double the time with every level.
-data Effect { from_false: Outflow, from_true: Outflow }
+internal data Effect { from_false: Outflow, from_true: Outflow }
 
 inline fn Effect.of(outflow: fn(Values) -> Outflow) -> Effect {
   Effect { from_false: outflow(only(false)), from_true: outflow(only(true)) }
@@ -123,12 +123,10 @@ inline fn Effect.on(self, values: Values) -> Outflow {
 fn effect_of<T: Owned>(node: Node<T>, flag: Flag) -> Effect {
   claim result.describes(node.block(), flag)
 
+  if not node.flags.has(flag) { return effect_of_passage(node.passage) }
+
   // allow(deep-input): it goes only as deep as the caller's tree, and any limit would be made up.
-  if node.flags.has(flag) {
-    effect_of_shape(node.shape, flag)
-  } else {
-    effect_of_passage(node.passage)
-  }
+  node.effect else effect_of_shape(node.shape, flag)
 }
 
 // This is for a flag that the statements don't use.
@@ -140,7 +138,7 @@ inline fn effect_of_passage(passage: Passage) -> Effect {
   })
 }
 
-inline fn effect_of_shape<T: Owned>(shape: Shape<T>, flag: Flag) -> Effect {
+internal inline fn effect_of_shape<T: Owned>(shape: Shape<T>, flag: Flag) -> Effect {
   claim result.describes(shape.block(), flag)
 
   match shape {
