@@ -4,7 +4,11 @@
 // to the right here, however it was written, and each pair knows which flags are done with after
 // its first part. Then the work for a flag at the front doesn't grow with the row.
 
+part clause_laws
+
 import ./flag_sets { FlagSet, flag_set_of }
+import ./meaning { Machine, decide }
+import ./pieces { Piece, copies_in_condition }
 import ./tree { Condition, Flag, Header }
 
 internal type Clause<T: Owned> = test(T) | flag(Flag) | negated(Clause<T>) | pair(Pair<T>)
@@ -20,33 +24,18 @@ internal type Pair<T: Owned> {
   // written.
   is_turned: Bool,
 }
+  claim every flag: Flag {
+    not (@done.has(flag) and reads_flag(@second.condition(), flag))
+  }
 
 // A loop's header.
 internal type Head<T: Owned> = forever | as_long_as(Clause<T>) | over(T)
 
-internal spec fn Clause.condition(self) -> Condition<T> {
-  match self {
-    :test(test) => :test(test)
-    :flag(flag) => :flag(flag)
-    :negated(inner) => :negated(inner.condition())
-    :pair(pair) => if pair.stops_on {
-      :either(pair.first.condition(), pair.second.condition())
-    } else {
-      :both(pair.first.condition(), pair.second.condition())
-    }
-  }
-}
-
-internal spec fn Head.header(self) -> Header<T> {
-  match self {
-    :forever => :forever
-    :as_long_as(clause) => :as_long_as(clause.condition())
-    :over(items) => :over(items)
-  }
-}
-
 // These two also return the flags that are read.
 internal fn clause_of<T: Owned>(take condition: Condition<T>) -> (Clause<T>, Set<Flag>) {
+  claim terminates
+  claim same_conditions(result.0.condition(), old condition), has_its_flags(result.0, result.1)
+
   match take condition {
     :test(test) => (:test(test), Set())
     :flag(flag) => (:flag(flag), Set.of([flag]))
@@ -61,6 +50,9 @@ internal fn clause_of<T: Owned>(take condition: Condition<T>) -> (Clause<T>, Set
 }
 
 internal fn head_of<T: Owned>(take header: Header<T>) -> (Head<T>, Set<Flag>) {
+  claim same_headers(result.0.header(), old header)
+  claim if result.0 is :as_long_as(clause) { has_its_flags(clause, result.1) }
+
   match take header {
     :forever => (:forever, Set())
     :as_long_as(condition) => {
@@ -77,6 +69,10 @@ fn row_of<T: Owned>(
   stops_on: Bool,
   take rest: (Clause<T>, Set<Flag>),
 ) -> (Clause<T>, Set<Flag>) {
+  proved require has_its_flags(rest.0, rest.1)
+  claim same_conditions(result.0.condition(), row(old front, stops_on, (old rest).0.condition()))
+  claim has_its_flags(result.0, result.1)
+
   match take front {
     :both(first, second) if not stops_on =>
       row_of(first, stops_on, paired(clause_of(second), stops_on, rest, is_turned: true))
@@ -92,6 +88,13 @@ fn paired<T: Owned>(
   take rest: (Clause<T>, Set<Flag>),
   is_turned: Bool,
 ) -> (Clause<T>, Set<Flag>) {
+  proved require has_its_flags(front.0, front.1), has_its_flags(rest.0, rest.1)
+  claim same_conditions(
+    result.0.condition(),
+    row((old front).0.condition(), stops_on, (old rest).0.condition()),
+  )
+  claim has_its_flags(result.0, result.1)
+
   (first, early) = take front
   (second, late) = take rest
 
@@ -103,6 +106,9 @@ fn paired<T: Owned>(
 }
 
 internal fn Clause.into_condition(take self) -> Condition<T> {
+  claim terminates
+  claim same_conditions(result, (old self).condition())
+
   match take self {
     :test(test) => :test(test)
     :flag(flag) => :flag(flag)
@@ -121,6 +127,8 @@ fn turned_back<T: Owned>(
   stops_on: Bool,
   take rest: Clause<T>,
 ) -> Condition<T> {
+  claim same_conditions(result, row(old front, stops_on, (old rest).condition()))
+
   match take rest {
     :pair(pair) if pair.is_turned and pair.stops_on == stops_on => {
       Pair { first, second, .. } = take pair
@@ -139,6 +147,8 @@ internal fn joined<T: Owned>(
 }
 
 internal fn Head.into_header(take self) -> Header<T> {
+  claim same_headers(result, (old self).header())
+
   match take self {
     :forever => :forever
     :as_long_as(clause) => :as_long_as(clause.into_condition())
@@ -156,6 +166,8 @@ internal fn Clause.starts_with_test(self) -> Bool {
 }
 
 internal fn Clause.reads(self, flag: Flag) -> Bool {
+  claim result == reads_flag(@condition(), flag)
+
   match self {
     :test(_) => false
     :flag(other) => other == flag
@@ -170,6 +182,9 @@ internal data Outcome { answer: Bool? = none, has_read: Bool = false }
 // Drops each part that only passes on the answer of the part beside it, if the flag has this value.
 // A part that overrules that answer has to stay, as in `a and flag0` where the flag is false.
 internal fn Clause.with_value(take self, flag: Flag, value: Bool) -> (Clause<T>, Outcome) {
+  claim terminates
+  claim has_value(result.0.condition(), result.1, (old self).condition(), flag, value)
+
   match take self {
     :flag(read) if read == flag => (:flag(read), Outcome { answer: value, has_read: true })
     :negated(inner) => {
@@ -183,6 +198,11 @@ internal fn Clause.with_value(take self, flag: Flag, value: Bool) -> (Clause<T>,
 }
 
 fn Pair.with_value(take self, flag: Flag, value: Bool) -> (Clause<T>, Outcome) {
+  spec source =
+    row((old self).first.condition(), (old self).stops_on, (old self).second.condition())
+
+  claim has_value(result.0.condition(), result.1, source, flag, value)
+
   Pair { first, second, stops_on, done, is_turned } = take self
   (front, early) = first.with_value(flag, value)
   (rest, late) = if done.has(flag) { (second, Outcome {}) } else { second.with_value(flag, value) }

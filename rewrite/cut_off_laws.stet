@@ -56,3 +56,24 @@ proof fn condition_adds_events<A: Owned, T: Owned>(
     condition_adds_events(second, decide(first, machine).1)
   }
 }
+
+pub proof fn condition_keeps_limit<A: Owned, T: Owned>(
+  condition: Condition<T>,
+  machine: Machine<A, T>,
+) {
+  claim decide(condition, machine).1.loop_limit == machine.loop_limit
+
+  if condition is :negated(inner) { condition_keeps_limit(inner, machine) }
+  if condition is :both(first, second) | :either(first, second) {
+    condition_keeps_limit(first, machine)
+    condition_keeps_limit(second, decide(first, machine).1)
+  }
+}
+
+pub proof fn condition_always_keeps_limit<A: Owned, T: Owned>(condition: Condition<T>) {
+  claim every machine: Machine<A, T> {
+    decide(condition, machine).1.loop_limit == machine.loop_limit
+  } by {
+    condition_keeps_limit(condition, machine)
+  }
+}

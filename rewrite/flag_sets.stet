@@ -5,6 +5,8 @@ import ./tree { Flag }
 internal type FlagSet = empty | one(Flag) | many(Frozen<Set<Flag>>)
 
 internal fn flag_set_of(take flags: Set<Flag>) -> FlagSet {
+  claim every flag: Flag { result.has(flag) == (old flags).has(flag) }
+
   match flags.size {
     0 => :empty
     1 => :one(flags.key_at(0))
@@ -15,6 +17,8 @@ internal fn flag_set_of(take flags: Set<Flag>) -> FlagSet {
 // Guards in a row often read the same flags. If they share one set, it stays in the processor's
 // cache. `latest` is the last set of many that this returned.
 internal fn shared_set_of(take flags: Set<Flag>, edit latest: FlagSet) -> FlagSet {
+  claim every flag: Flag { result.has(flag) == (old flags).has(flag) }
+
   if flags.size <= 1 { return flag_set_of(flags) }
   if not (latest is :many(same) and same.value == flags) { latest = flag_set_of(flags) }
   latest
@@ -30,6 +34,8 @@ internal fn FlagSet.has(self, flag: Flag) -> Bool {
 
 // If one of the two has all of the other's flags, it's shared.
 internal fn FlagSet.union(self, other: FlagSet) -> FlagSet {
+  claim every flag: Flag { result.has(flag) == (@has(flag) or other.has(flag)) }
+
   if @has_all(other) { return self }
   if other.has_all(self) { return other }
   :many(Frozen.of(@to_set().union(other.to_set())))

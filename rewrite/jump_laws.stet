@@ -48,17 +48,17 @@ spec fn jumps_ahead<T: Owned>(
   }
 }
 
-// With the pass's value, the lead's jump could take the place of the statement.
+// With the pass's value, the lead's jump could take the place of the block.
 spec fn is_lead<T: Owned>(
   before: Lead?,
-  statement: Statement<Int, T>,
+  block: [Statement<Int, T>],
   pass: Pass,
   leads: Leads,
 ) -> Bool {
   some(lead) = before else return true
   every machine: Machine<Int, T> {
     not only(pass.value).admit(pass.flag, machine)
-      or is_ahead(step(lead.statement<T>(), machine), step(statement, machine), pass, leads)
+      or is_ahead(step(lead.statement<T>(), machine), run(block, machine), pass, leads)
   }
 }
 
@@ -91,20 +91,19 @@ spec fn room_in<T: Owned>(statement: Statement<Int, T>) -> Int {
   claim result >= 0
 
   match statement {
-    :branch(_, then, otherwise) =>
-      room(then) + room_at_end(then) + room(otherwise) + room_at_end(otherwise)
-    :repeat(_, body) => room(body) + room_at_end(body)
+    :branch(_, then, otherwise) => room_with_end(then) + room_with_end(otherwise)
+    :repeat(_, body) => room_with_end(body)
     :jump(:next_iteration) => 2
     :jump(:exit_loop) => 1
     else => 0
   }
 }
 
-spec fn room_at_end<T: Owned>(block: [Statement<Int, T>]) -> Int {
-  if ends_in_jump(block) { 0 } else { 3 }
+spec fn room_with_end<T: Owned>(block: [Statement<Int, T>]) -> Int {
+  room(block) + if ends_in_jump(block) { 0 } else { 3 }
 }
 
-spec fn ends_in_jump<T: Owned>(block: [Statement<Int, T>]) -> Bool {
+internal spec fn ends_in_jump<T: Owned>(block: [Statement<Int, T>]) -> Bool {
   block.size > 0 and is_jump(block[block.size - 1])
 }
 
@@ -119,9 +118,9 @@ spec fn Leads.only_skip_by_going_further(self) -> Bool {
 
 proof fn ahead_in_sequence<T: Owned>(
   block: [Statement<Int, T>],
-  last: Statement<Int, T>,
+  last: [Statement<Int, T>],
   source: [Statement<Int, T>],
-  source_last: Statement<Int, T>,
+  source_last: [Statement<Int, T>],
   pass: Pass,
   entry: Values,
   between: Values,
@@ -130,21 +129,16 @@ proof fn ahead_in_sequence<T: Owned>(
 ) {
   require jumps_ahead(block, source, pass, entry, leads.ending_in(lead))
   require carries(source, pass.flag, entry, between)
-  require jumps_ahead<T>([last], [source_last], pass, between, leads)
+  require jumps_ahead(last, source_last, pass, between, leads)
   require is_lead(lead, source_last, pass, leads)
-  claim jumps_ahead(block + [last], source + [source_last], pass, entry, leads)
+  claim jumps_ahead(block + last, source + source_last, pass, entry, leads)
 
   prove every machine: Machine<Int, T> {
     if entry.admit(pass.flag, machine) {
-      is_ahead(
-        step(last, run(block, machine)),
-        step(source_last, run(source, machine)),
-        pass,
-        leads,
-      )
+      is_ahead(run(last, run(block, machine)), run(source_last, run(source, machine)), pass, leads)
     }
   } by {
-    step_adds_events(last, run(block, machine))
+    run_adds_events(last, run(block, machine))
   }
 }
 

@@ -9,9 +9,9 @@ part jump_laws
 
 import ./meaning {
   Machine, Status, begins_with, enter, iterate, keeps_up_with, loop_adds_events, run, start, step,
-  step_adds_events,
+  run_adds_events,
 }
-import ./measures { depth, depth_of }
+import ./measures { depth }
 import ./nodes { Node, Shape }
 import ./passages { Passage }
 import ./pieces { adds_no_stray_jump, only_copies_exits }
@@ -61,6 +61,18 @@ fn write_in_node<T: Owned>(
   around: LoopValues,
   edit written: Int,
 ) -> Values {
+  proved require leads.only_skip_by_going_further()
+  claim terminates
+  claim jumps_ahead(node.block(), (old node).block(), pass, entry, leads),
+    carries((old node).block(), pass.flag, entry, result)
+  claim only_adds_jumps(node.block(), (old node).block(), leads)
+  claim written >= old written,
+    room(node.block()) + written <= room((old node).block()) + old written
+  claim node.block().size == (old node).block().size,
+    ends_in_jump(node.block()) == ends_in_jump((old node).block())
+  claim result.is_empty() or not ends_in_jump(node.block())
+  decreases (node.shape.weight(), 1)
+
   if entry.is_empty() { return entry }
 
   // Where the flag isn't used, no paths with different values meet. So only a jump could change.
@@ -84,18 +96,54 @@ fn write_in_shape<T: Owned>(
   around: LoopValues,
   edit written: Int,
 ) -> Values {
+  proved require leads.only_skip_by_going_further()
+  claim jumps_ahead(shape.block(), (old shape).block(), pass, entry, leads),
+    carries((old shape).block(), pass.flag, entry, result)
+  claim only_adds_jumps(shape.block(), (old shape).block(), leads)
+  claim written >= old written,
+    room(shape.block()) + written <= room((old shape).block()) + old written
+  claim shape.block().size == (old shape).block().size,
+    ends_in_jump(shape.block()) == ends_in_jump((old shape).block())
+  claim result.is_empty() or not ends_in_jump(shape.block())
+  decreases (shape.weight(), 0)
+
   match edit shape {
     :sequence(first, second) => {
       lead = leads.lead_by(pass.may_take(shortcut_through(second, pass.flag, pass.value)))
+      spec early = first.block()
+      spec late = second.block()
+      prove is_lead(lead, late, pass, leads)
+
+      // The first may already be making the jump that the second amounts to.
       between = write_in_node(edit first, pass, entry, leads.ending_in(lead), around, edit written)
-      write_in_node(edit second, pass, between, leads, around, edit written)
+      after = write_in_node(edit second, pass, between, leads, around, edit written)
+      proof ahead_in_sequence(
+        first.block(),
+        second.block(),
+        early,
+        late,
+        pass,
+        entry,
+        between,
+        lead,
+        leads,
+      )
+      after
     }
     :branch(condition, then, otherwise) => {
+      spec written_then = then.block()
+      spec written_otherwise = otherwise.block()
       ways = split(condition, pass.flag).given(entry)
       first = write_in_node(edit then, pass, ways.if_true, leads, around, edit written)
       second = write_in_node(edit otherwise, pass, ways.if_false, leads, around, edit written)
       write_at_end(edit then, pass.jump_at(first, leads.on_end, second), edit written)
       write_at_end(edit otherwise, pass.jump_at(second, leads.on_end, first), edit written)
+      prove jumps_ahead(then.block(), written_then, pass, ways.if_true, leads)
+      prove jumps_ahead(otherwise.block(), written_otherwise, pass, ways.if_false, leads)
+      prove only_adds_jumps(then.block(), written_then, leads)
+      prove only_adds_jumps(otherwise.block(), written_otherwise, leads)
+      prove room_with_end(then.block()) + room_with_end(otherwise.block()) + written
+        <= room_with_end(written_then) + room_with_end(written_otherwise) + old written
       first.union(second)
     }
     :repeat(header, body) => {
@@ -121,6 +169,12 @@ fn write_in_shape<T: Owned>(
 }
 
 fn write_at_end<T: Owned>(edit node: Node<T>, lead: Lead?, edit written: Int) {
+  claim match lead {
+    some(chosen) => identical(node.block(), (old node).block() + [chosen.statement<T>()])
+      and written == old written + 1
+    none => identical(node.block(), (old node).block()) and written == old written
+  }
+
   node.push((lead else return).shape())
   written += 1
 }

@@ -41,6 +41,11 @@ internal fn is_needed<T: Owned>(edit body: Node<T>, flag: Flag) -> Bool {
 
 // This and the functions below return none if they come to a read of mixed values.
 fn exits_of<T: Owned>(edit node: Node<T>, flag: Flag, entry: Reach) -> Exits? {
+  claim terminates
+  claim identical(node.block(), (old node).block()),
+    node.shape.weight() <= (old node).shape.weight()
+  decreases (node.shape.weight(), 1)
+
   if entry.values.is_empty() or not node.flags.has(flag) { return exits_by(node.passage, entry) }
   if node.notes?.get((flag, entry)) is some(exits) { return exits }
 
@@ -56,6 +61,9 @@ fn exits_of<T: Owned>(edit node: Node<T>, flag: Flag, entry: Reach) -> Exits? {
 }
 
 fn exits_of_shape<T: Owned>(edit shape: Shape<T>, flag: Flag, entry: Reach) -> Exits? {
+  claim identical(shape.block(), (old shape).block()), shape.weight() <= (old shape).weight()
+  decreases (shape.weight(), 0)
+
   match edit shape {
     :sequence(first, second) => {
       early = try exits_of(edit first, flag, entry)

@@ -2,17 +2,26 @@
 // and each node knows its flags and its passage. So the work for one flag can step over whatever
 // doesn't use it, however long that is.
 
-import ./clauses { Clause, Head, clause_of, head_of }
+part node_laws
+
+import ./clauses { Clause, Head, clause_of, head_of, same_headers }
 import ./flag_sets { FlagSet, shared_set_of }
+import ./jumps { ends_in_jump }
+import ./meaning {
+  Machine, condition_always_keeps_limit, condition_keeps_limit, enter, iterate, run, same, start,
+}
+import ./measures { depth, depth_of }
 import ./needs { Notes }
 import ./numbering { Numbered }
 import ./passages { Passage, empty_passage, passage_of_jump }
+import ./pieces { adds_nothing, has_flag }
+import ./tree { Flag, Header, Jump, Statement }
 import ./values { Effect, effect_of_shape }
-import ./tree { Flag, Jump, Statement }
 
 internal type Node<T: Owned> {
   pub readonly shape: Shape<T>,
   pub readonly flags: FlagSet,  // It may also have some that the node no longer uses.
+  pub readonly size: Count,
   pub readonly passage: Passage,
   pub readonly bars_the_way: Bool,  // No flag has a shortcut through it.
 
@@ -22,8 +31,15 @@ internal type Node<T: Owned> {
 
   pub notes: Box<Notes>? = none,  // These are dropped when the node changes.
 }
+  claim @size == @shape.size()
+  claim has_its_flags(@shape.block(), @flags), keeps_to(@shape.block(), @passage)
+  claim not (@passage.finishes and ends_in_jump(@shape.block()))
+  claim if @effect is some(effect) {
+    @flags is :one(flag) and effect.describes(@shape.block(), flag)
+  }
 
-internal spec fn Node.block(self) -> [Statement<Int, T>] { @shape.block() }
+// How many statements a node has, not counting those inside them. They have to fit in a list.
+type Count = Int where 0 <= it <= Size.max_items()
 
 // All but the first two are as in a Statement.
 internal type Shape<T: Owned> =
@@ -38,39 +54,37 @@ internal type Shape<T: Owned> =
   | set_flag(Flag, Bool)
   | throw(Int)
 
-internal spec fn Shape.block(self) -> [Statement<Int, T>] {
-  match self {
-    :nothing => []
-    :sequence(first, second) => first.shape.block() + second.shape.block()
-    :action(number) => [:action(number)]
-    :branch(condition, then, otherwise) => [
-      :branch(condition.condition(), then.shape.block(), otherwise.shape.block()),
-    ]
-    :repeat(header, body) => [:repeat(header.header(), body.shape.block())]
-    :jump(jump) => [:jump(jump)]
-    :return_value(number) => [:return_value(number)]
-    :set_result(number) => [:set_result(number)]
-    :set_flag(flag, value) => [:set_flag(flag, value)]
-    :throw(number) => [:throw(number)]
-  }
-}
-
 fn Node.new(take shape: Shape<T>, take flags: FlagSet = :empty) -> Node<T> {
-  var node = Node<T> { shape: :nothing, flags, passage: empty_passage, bars_the_way: false }
+  proved require has_its_flags(shape.block(), flags)
+  claim identical(result.block(), (old shape).block()), identical(result.flags, old flags)
+
+  var node = Node<T> {
+    shape: :nothing,
+    flags,
+    size: 0,
+    passage: empty_passage,
+    bars_the_way: false,
+  }
+
   node.put_shape(shape)
   node
 }
 
 // A node is changed by taking its shape out, and putting that or another one back.
 internal fn Node.take_shape(edit self) -> Shape<T> {
+  @size = 0
   @passage = empty_passage
   @bars_the_way = false
   @effect = none
   replace(edit @shape, :nothing)
 }
 
-// The shape mustn't use a flag that the node doesn't have.
 internal fn Node.put_shape(edit self, take shape: Shape<T>) {
+  proved require has_its_flags(shape.block(), @flags)
+  claim identical(@block(), (old shape).block()), identical(@flags, old @flags)
+  claim @shape.weight() <= (old shape).weight()
+
+  @size = shape.size()
   @passage = shape.passage()
   @bars_the_way = shape.bars_the_way()
   @effect = shape.effect_to_keep(@flags)
@@ -83,6 +97,9 @@ internal fn Node.put_shape(edit self, take shape: Shape<T>) {
 }
 
 internal fn Node.push(edit self, take exit: Shape<T>) {
+  proved require exit is :jump(_) | :return_value(_) | :throw(_)
+  claim identical(@block(), (old self).block() + (old exit).block())
+
   shape = @take_shape()
   first = Node.new(shape, @flags)
   @put_shape(:sequence(first, Node.new(exit)))
@@ -94,6 +111,10 @@ internal fn node_of<T: Owned>(take block: Numbered<T>) -> Node<T> {
 }
 
 fn node_of_block<T: Owned>(take block: Numbered<T>, edit latest: FlagSet) -> Node<T> {
+  claim terminates
+  claim stands_in(result.block(), old block)
+  decreases (depth(block), block.size)
+
   var front = block
   if front.size <= 1 {
     statement = front.pop() else return Node.new(:nothing)
@@ -101,6 +122,7 @@ fn node_of_block<T: Owned>(take block: Numbered<T>, edit latest: FlagSet) -> Nod
   }
 
   back = front.split_off(front.size / 2)
+  prove identical(old block, front + back)
 
   // allow(deep-input): it goes only as deep as the caller's tree, and any limit would be made up.
   (first, second) = (node_of_block(front, edit latest), node_of_block(back, edit latest))
@@ -109,6 +131,9 @@ fn node_of_block<T: Owned>(take block: Numbered<T>, edit latest: FlagSet) -> Nod
 }
 
 fn node_of_statement<T: Owned>(take statement: Statement<Int, T>, edit latest: FlagSet) -> Node<T> {
+  claim stands_in(result.block(), [old statement])
+  decreases (depth_of(statement), 0)
+
   match take statement {
     :action(number) => Node.new(:action(number))
     :branch(condition, then, otherwise) => {
@@ -118,8 +143,11 @@ fn node_of_statement<T: Owned>(take statement: Statement<Int, T>, edit latest: F
       Node.new(:branch(clause, first, second), flags)
     }
     :repeat(header, body) => {
+      spec written_header = header
+      spec written = body
       (head, read) = head_of(header)
       round = node_of_block(body, edit latest)
+      proof loop_stands_in(head.header(), round.block(), written_header, written)
       flags = shared_set_of(read, edit latest).union(round.flags)
       Node.new(:repeat(head, round), flags)
     }
@@ -132,12 +160,17 @@ fn node_of_statement<T: Owned>(take statement: Statement<Int, T>, edit latest: F
 }
 
 internal fn Node.into_block(take self) -> Numbered<T> {
+  claim terminates
+  claim stands_in(result, (old self).block())
+
   var block: Numbered<T> = []
   @append_to(edit block)
   block
 }
 
 fn Node.append_to(take self, edit block: Numbered<T>) {
+  claim stands_in(block, old block + (old self).block())
+
   match take @shape {
     :nothing => {}
     :sequence(first, second) => {
@@ -147,12 +180,26 @@ fn Node.append_to(take self, edit block: Numbered<T>) {
     :action(number) => block.push(:action(number))
     :branch(condition, then, otherwise) =>
       block.push(:branch(condition.into_condition(), then.into_block(), otherwise.into_block()))
-    :repeat(header, body) => block.push(:repeat(header.into_header(), body.into_block()))
+    :repeat(head, round) => {
+      spec kept_head = head.header()
+      spec kept = round.block()
+      (header, body) = (head.into_header(), round.into_block())
+      proof loop_stands_in(header, body, kept_head, kept)
+      block.push(:repeat(header, body))
+    }
     :jump(jump) => block.push(:jump(jump))
     :return_value(number) => block.push(:return_value(number))
     :set_result(number) => block.push(:set_result(number))
     :set_flag(flag, value) => block.push(:set_flag(flag, value))
     :throw(number) => block.push(:throw(number))
+  }
+}
+
+fn Shape.size(self) -> Int {
+  match self {
+    :nothing => 0
+    :sequence(first, second) => first.size + second.size
+    else => 1
   }
 }
 
@@ -171,6 +218,16 @@ fn Shape.effect_to_keep(self, flags: FlagSet) -> Effect? {
 }
 
 internal fn Shape.passage(self) -> Passage {
+  claim keeps_to(@block(), result), not (result.finishes and ends_in_jump(@block()))
+
+  proof if self is :branch(condition, _, _) {
+    condition_always_keeps_limit<Int, T>(condition.condition())
+  }
+
+  proof if self is :repeat(header, body) {
+    loop_keeps_to(header.header(), body.block(), body.passage)
+  }
+
   match self {
     :nothing => empty_passage
     :sequence(first, second) => first.passage.followed_by(second.passage)

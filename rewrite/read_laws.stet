@@ -14,21 +14,6 @@ internal spec fn same_given<A: Owned, T: Owned>(
   }
 }
 
-// `longer` does what `block` and then `statement` would, if the flag has these values between them.
-spec fn goes_on_with<A: Owned, T: Owned>(
-  longer: [Statement<A, T>],
-  block: [Statement<A, T>],
-  statement: Statement<A, T>,
-  flag: Flag,
-  values: Values,
-) -> Bool {
-  every machine: Machine<A, T> {
-    between = run(block, machine)
-    (between.status is :running and not values.cover(flag, between))
-      or identical(run(longer, machine), step(statement, between))
-  }
-}
-
 spec fn same_headers<A: Owned, T: Owned>(
   a: Header<T>,
   b: Header<T>,

@@ -4,11 +4,12 @@
 
 part read_laws
 
-import ./clauses { Clause }
+import ./clauses { Clause, reads_flag }
 import ./meaning { Machine, decide, enter, iterate, run, start, step }
 import ./measures { depth, depth_of }
 import ./nodes { Node, Shape }
 import ./pieces { Piece, adds_nothing, copies_in_condition, copies_in_header }
+import ./settings { is_read, unused_flag_is_unread }
 import ./tree { Condition, Flag, Header, Statement }
 import ./values {
   LoopValues, Values, carries, either_value, known_answer, split, values_after, values_in_loop,
@@ -20,6 +21,7 @@ internal fn replace_reads<T: Owned>(edit body: Node<T>, flag: Flag) -> Bool {
   claim same_given(body.block(), (old body).block(), flag, either_value)
   claim adds_nothing(body.block(), (old body).block())
   claim depth(body.block()) <= depth((old body).block())
+  claim result or not is_read(body.block(), flag)
 
   var has_read = false
   _ = replace_in(edit body, flag, either_value, edit has_read)
@@ -34,12 +36,23 @@ fn replace_in<T: Owned>(
   entry: Values,
   edit has_read: Bool,
 ) -> Values {
+  claim terminates
+  claim same_given(node.block(), (old node).block(), flag, entry),
+    carries((old node).block(), flag, entry, result)
+  claim adds_nothing(node.block(), (old node).block()),
+    depth(node.block()) <= depth((old node).block())
+  claim has_read or not ((old has_read) or is_read(node.block(), flag))
+  decreases (node.shape.weight(), 1)
+
   if entry.is_empty() {
     node.put_shape(:nothing)
     return entry
   }
 
-  if not node.flags.has(flag) { return values_past(node, flag, entry) }
+  if not node.flags.has(flag) {
+    proof unused_flag_is_unread(node.block(), flag)
+    return values_past(node, flag, entry)
+  }
 
   var shape = node.take_shape()
 
@@ -55,6 +68,13 @@ fn replace_in_shape<T: Owned>(
   entry: Values,
   edit has_read: Bool,
 ) -> Values {
+  claim same_given(shape.block(), (old shape).block(), flag, entry),
+    carries((old shape).block(), flag, entry, result)
+  claim adds_nothing(shape.block(), (old shape).block()),
+    depth(shape.block()) <= depth((old shape).block())
+  claim has_read or not ((old has_read) or is_read(shape.block(), flag))
+  decreases (shape.weight(), 0)
+
   match edit shape {
     :sequence(first, second) => {
       between = replace_in(edit first, flag, entry, edit has_read)
@@ -72,10 +92,16 @@ fn replace_in_shape<T: Owned>(
     }
     :repeat(header, body) => {
       inside = values_in_loop(header, body, flag, entry)
+      spec written_header = header.header()
+      spec written = body.block()
       _ = replace_in(edit body, flag, inside.in_body, edit has_read)
       if edit header is :as_long_as(condition)
           and settle(edit condition, flag, inside.at_header, edit has_read) is some(holds) {
         if holds { header = :forever } else { shape = :nothing }
+      }
+
+      proof if shape is :repeat(plain, round) {
+        same_loops_given(plain.header(), round.block(), written_header, written, flag, inside)
       }
 
       inside.past
@@ -92,6 +118,22 @@ fn settle<T: Owned>(
   values: Values,
   edit has_read: Bool,
 ) -> Bool? {
+  claim every machine: Machine<Int, T> {
+    if values.cover(flag, machine) {
+      decided = decide((old condition).condition(), machine)
+      identical(decide(condition.condition(), machine), decided)
+        and (result is none or identical(decided, (result == true, machine)))
+    }
+  }
+
+  claim every piece: Piece<Int, T> {
+    copies_in_condition(condition.condition(), piece)
+      <= copies_in_condition((old condition).condition(), piece)
+  }
+
+  claim has_read
+    or not ((old has_read) or (result is none and reads_flag(condition.condition(), flag)))
+
   value = values.single() else {
     has_read = has_read or condition.reads(flag)
     return none

@@ -112,3 +112,17 @@ pub proof fn unread_flag_may_go<A: Owned, T: Owned>(
     run_ignores_flag(a, machine, flag)
   }
 }
+
+pub proof fn unused_flag_is_left_alone<A: Owned, T: Owned>(block: [Statement<A, T>], flag: Flag) {
+  require not has_flag(block, flag)
+  claim forgets_flag(block, block, flag)
+  claim every machine: Machine<A, T> {
+    run(block, machine).raised.has(flag) == machine.raised.has(flag)
+  }
+
+  prove every machine: Machine<A, T> {
+    ignores(run(block, machine), run(block, machine.without(flag)), machine, flag)
+  } by {
+    run_ignores_flag(block, machine, flag)
+  }
+}

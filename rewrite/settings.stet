@@ -2,11 +2,12 @@
 
 import ./meaning {
   branch_forgets_flag, forgets_flag, loop_forgets_flag, simple_statement_forgets_flag,
+  unused_flag_is_left_alone,
 }
-import ./measures { depth, depth_of }
+import ./measures { depth }
 import ./nodes { Node, Shape }
 import ./pieces { adds_nothing, copies_in_condition, copies_in_header, has_flag }
-import ./tree { Condition, Flag, Statement }
+import ./tree { Flag, Statement }
 
 internal fn drop_settings<T: Owned>(edit node: Node<T>, flag: Flag) {
   proved require not is_read(node.block(), flag)
@@ -14,8 +15,12 @@ internal fn drop_settings<T: Owned>(edit node: Node<T>, flag: Flag) {
   claim forgets_flag(node.block(), (old node).block(), flag), not has_flag(node.block(), flag)
   claim adds_nothing(node.block(), (old node).block())
   claim depth(node.block()) <= depth((old node).block())
+  decreases (node.shape.weight(), 1)
 
-  if not node.flags.has(flag) { return }
+  if not node.flags.has(flag) {
+    proof unused_flag_is_left_alone(node.block(), flag)
+    return
+  }
 
   var shape = node.take_shape()
 
@@ -25,12 +30,37 @@ internal fn drop_settings<T: Owned>(edit node: Node<T>, flag: Flag) {
 }
 
 fn drop_from_shape<T: Owned>(edit shape: Shape<T>, flag: Flag) {
+  proved require not is_read(shape.block(), flag)
+  claim forgets_flag(shape.block(), (old shape).block(), flag), not has_flag(shape.block(), flag)
+  claim adds_nothing(shape.block(), (old shape).block())
+  claim depth(shape.block()) <= depth((old shape).block())
+  decreases (shape.weight(), 0)
+
+  proof if shape.block() is [statement] { simple_statement_forgets_flag(statement, flag) }
   match edit shape {
-    :sequence(first, second) | :branch(_, first, second) => {
+    :sequence(first, second) => {
       drop_settings(edit first, flag)
       drop_settings(edit second, flag)
     }
-    :repeat(_, body) => drop_settings(edit body, flag)
+    :branch(condition, then, otherwise) => {
+      spec written_then = then.block()
+      spec written_otherwise = otherwise.block()
+      drop_settings(edit then, flag)
+      drop_settings(edit otherwise, flag)
+      proof branch_forgets_flag(
+        condition.condition(),
+        then.block(),
+        otherwise.block(),
+        written_then,
+        written_otherwise,
+        flag,
+      )
+    }
+    :repeat(header, body) => {
+      spec written = body.block()
+      drop_settings(edit body, flag)
+      proof loop_forgets_flag(header.header(), body.block(), written, flag)
+    }
     :set_flag(set, _) if set == flag => shape = :nothing
     else => {}
   }
@@ -47,5 +77,19 @@ spec fn is_read_in<A: Owned, T: Owned>(statement: Statement<A, T>, flag: Flag) -
       or is_read(otherwise, flag)
     :repeat(header, body) => copies_in_header<A, T>(header, :flag(flag)) > 0 or is_read(body, flag)
     else => false
+  }
+}
+
+internal proof fn unused_flag_is_unread<T: Owned>(block: [Statement<Int, T>], flag: Flag) {
+  require not has_flag(block, flag)
+  claim not is_read(block, flag)
+
+  if block.size > 0 {
+    unused_flag_is_unread(block[1..], flag)
+    if block[0] is :repeat(_, body) { unused_flag_is_unread(body, flag) }
+    if block[0] is :branch(_, then, otherwise) {
+      unused_flag_is_unread(then, flag)
+      unused_flag_is_unread(otherwise, flag)
+    }
   }
 }

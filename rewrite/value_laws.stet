@@ -59,7 +59,11 @@ spec fn Outflow.covers<A: Owned, T: Owned>(self, flag: Flag, end: Machine<A, T>)
   }
 }
 
-spec fn Effect.describes<A: Owned, T: Owned>(self, block: [Statement<A, T>], flag: Flag) -> Bool {
+internal spec fn Effect.describes<A: Owned, T: Owned>(
+  self,
+  block: [Statement<A, T>],
+  flag: Flag,
+) -> Bool {
   every machine: Machine<A, T> {
     outflow = if machine.raised.has(flag) { @from_true } else { @from_false }
     not either_value.admit(flag, machine) or outflow.covers(flag, run(block, machine))

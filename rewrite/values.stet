@@ -4,7 +4,10 @@
 part value_laws
 
 import ./clauses { Clause, Head }
-import ./meaning { Machine, decide, enter, iterate, run, start, step }
+import ./meaning {
+  Machine, condition_always_keeps_limit, unused_flag_is_left_alone, decide, enter, iterate, run,
+  start, step,
+}
 import ./nodes { Node, Shape }
 import ./passages { Passage }
 import ./tree { Flag, Header, Statement }
@@ -65,6 +68,7 @@ internal fn split<T: Owned>(condition: Clause<T>, flag: Flag) -> Split {
       Split { if_true: opposite.if_false, if_false: opposite.if_true }
     }
     :pair(pair) => {
+      proof condition_always_keeps_limit<Int, T>(pair.second.condition())
       early = split(pair.first, flag)
       second = if pair.done.has(flag) { either_way } else { split(pair.second, flag) }
       if pair.stops_on {
@@ -123,7 +127,10 @@ inline fn Effect.on(self, values: Values) -> Outflow {
 fn effect_of<T: Owned>(node: Node<T>, flag: Flag) -> Effect {
   claim result.describes(node.block(), flag)
 
-  if not node.flags.has(flag) { return effect_of_passage(node.passage) }
+  if not node.flags.has(flag) {
+    proof unused_flag_is_left_alone(node.block(), flag)
+    return effect_of_passage(node.passage)
+  }
 
   // allow(deep-input): it goes only as deep as the caller's tree, and any limit would be made up.
   node.effect else effect_of_shape(node.shape, flag)
