@@ -40,7 +40,7 @@ internal spec fn same_conditions<T: Owned>(a: Condition<T>, b: Condition<T>) -> 
     }
 }
 
-internal spec fn same_headers<T: Owned>(a: Header<T>, b: Header<T>) -> Bool {
+internal spec fn headers_match<T: Owned>(a: Header<T>, b: Header<T>) -> Bool {
   if a is :as_long_as(one) and b is :as_long_as(other) {
     same_conditions(one, other)
   } else {

@@ -20,8 +20,8 @@ internal type Pair<T: Owned> {
   pub readonly stops_on: Bool,  // The answer of the first part that skips the second.
   pub readonly done: FlagSet,   // Some flags that the second part doesn't read.
 
-  // `(a and b) and c` is kept as `a and (b and c)`, and this says that its inner pair wasn't
-  // written.
+  // `(a and b) and c` is kept as `a and (b and c)`. This marks the inner pair of that, so that the
+  // row can be given back as it was written.
   is_turned: Bool,
 }
   claim every flag: Flag {
@@ -50,7 +50,7 @@ internal fn clause_of<T: Owned>(take condition: Condition<T>) -> (Clause<T>, Set
 }
 
 internal fn head_of<T: Owned>(take header: Header<T>) -> (Head<T>, Set<Flag>) {
-  claim same_headers(result.0.header(), old header)
+  claim headers_match(result.0.header(), old header)
   claim if result.0 is :as_long_as(clause) { has_its_flags(clause, result.1) }
 
   match take header {
@@ -147,7 +147,7 @@ internal fn joined<T: Owned>(
 }
 
 internal fn Head.into_header(take self) -> Header<T> {
-  claim same_headers(result, (old self).header())
+  claim headers_match(result, (old self).header())
 
   match take self {
     :forever => :forever

@@ -114,7 +114,7 @@ proof fn loop_stands_in<T: Owned>(
   header: Header<T>,
   body: [Statement<Int, T>],
 ) {
-  require same_headers(plain, header), stands_in(round, body)
+  require headers_match(plain, header), stands_in(round, body)
   claim stands_in<T>([:repeat(plain, round)], [:repeat(header, body)])
 
   prove every machine: Machine<Int, T> {
@@ -135,7 +135,7 @@ proof fn rounds_stand_in<T: Owned>(
   machine: Machine<Int, T>,
   rounds: Int,
 ) {
-  require same_headers(plain, header), same(round, body)
+  require headers_match(plain, header), same(round, body)
   claim identical(iterate(plain, round, machine, rounds), iterate(header, body, machine, rounds))
 
   if rounds > 0 {

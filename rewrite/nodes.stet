@@ -4,7 +4,7 @@
 
 part node_laws
 
-import ./clauses { Clause, Head, clause_of, head_of, same_headers }
+import ./clauses { Clause, Head, clause_of, head_of, headers_match }
 import ./flag_sets { FlagSet, shared_set_of }
 import ./jumps { ends_in_jump }
 import ./meaning {

@@ -5,15 +5,14 @@
 part read_laws
 
 import ./clauses { Clause, reads_flag }
-import ./meaning { Machine, decide, enter, iterate, run, start, step }
-import ./measures { depth, depth_of }
+import ./meaning { Machine, decide, enter, iterate, run, start }
+import ./measures { depth }
 import ./nodes { Node, Shape }
-import ./pieces { Piece, adds_nothing, copies_in_condition, copies_in_header }
+import ./pieces { Piece, adds_nothing, copies_in_condition }
 import ./settings { is_read, unused_flag_is_unread }
-import ./tree { Condition, Flag, Header, Statement }
+import ./tree { Flag, Header, Statement }
 import ./values {
-  LoopValues, Values, carries, either_value, known_answer, split, values_after, values_in_loop,
-  values_past,
+  LoopValues, Values, carries, either_value, split, values_after, values_in_loop, values_past,
 }
 
 // Says whether any read is left.

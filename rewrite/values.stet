@@ -5,8 +5,8 @@ part value_laws
 
 import ./clauses { Clause, Head }
 import ./meaning {
-  Machine, condition_always_keeps_limit, unused_flag_is_left_alone, decide, enter, iterate, run,
-  start, step,
+  Machine, condition_always_keeps_limit, decide, enter, iterate, run, start, step,
+  unused_flag_is_left_alone,
 }
 import ./nodes { Node, Shape }
 import ./passages { Passage }
