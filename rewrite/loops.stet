@@ -256,6 +256,9 @@ fn with_loops_retried<A: Owned, T: Owned>(
     invariant if ends_in_exit(left + rest.items()) { ends_in_exit(old before + old after) }
 
     prove same(left + ([statement] + rest.items()), old before + old after)
+
+    // Without this step, the search reaches its limit for some callers' types.
+    prove is_reachable(left + ([statement] + rest.items()))
     may_move = may_move and not statement.breaks_or_continues()
     has_return = statement.count_jumps(:exit_function) > 0
     match take statement {

@@ -41,12 +41,18 @@ fn prepend_tidied<A: Owned, T: Owned>(edit rest: Rest<A, T>, take statement: Sta
   // A statement that nothing jumps out of is no obstacle, so it stays as its author wrote it. But
   // dead code has to go, or an endless loop could seem to be a way on.
   jumps_out = statement.count_jumps(:exit_function) > 0 or statement.breaks_or_continues()
-  if not jumps_out and not has_dead_code(statement) { return prepend(edit rest, statement) }
+  if not jumps_out and not has_dead_code(statement) {
+    // Without these steps, the search reaches its limit for some callers' types.
+    prove is_reachable_inside(statement)
+    prove is_reachable<A, T>([statement])
+    return prepend(edit rest, statement)
+  }
 
   match take statement {
     :branch(condition, then, otherwise) => {
       branch = Branch { condition, then: tidy(then), otherwise: tidy(otherwise) }
       (guard, moved) = branch.without_empty_then().merged().without_else_after_exit()
+      prove is_reachable(guard.then), is_reachable(guard.otherwise)  // This is for the same reason.
       prepend_all_joined(edit rest, moved)
       prepend_joined(edit rest, guard.into_statement())
     }
