@@ -112,25 +112,35 @@ For every tree, with throws or without:
 - `flags` gives exactly the flags that the body reads or sets, in rising order.
 - No rewrite loops forever. Neither `flatten` nor `single_exit` panics, unless it runs out of stack or a count of statements or flags overflows an Int.
 
-Less is proved of `remove_flags`. It isn't proved never to panic, and the rules above are about the bodies that it returns. Two things are checked on every call, and it panics if either fails: that no statement is duplicated by a move, and that a flag that goes has no read left. That any flag goes at all is only tested.
+Less is proved of `remove_flags`. It isn't proved never to panic, and the rules above are about the bodies that it returns. Two things are checked on every call, and it panics if either fails: that no statement is duplicated by a move, and that a flag that goes has no read left. That any flag goes at all is only tested, and so is that a second call changes nothing.
 
 The proofs stop at their definitions, which are in rewrite/. meaning.stet says what it means to run a tree, pieces.stet what counts as a copy, flatness.stet when flattening is finished, reachability.stet what can be reached, and measures.stet what nesting and an early return are. A run is its statements, tests and results, so nothing is said of what a flag holds once the function has ended, or of an `:action` that throws. The proofs are checked for the types that the demo and the scripts use, and for Int, and the code can't tell one type from another.
 
-Your release doesn't repeat these proofs, whatever your types are, unless a claim or a `must` line of your own needs one. Then it's searched for again with your types, which can take minutes, and can reach the prover's limit. If it does, keep your statements and tests in lists, and pass their positions in a `Block<Int, Int>`.
+Your release doesn't repeat these proofs, whatever your types are, unless a claim or a `must` line of your own needs one. Then it's searched for again with your types, which takes a minute or so, and might reach the prover's limit. If it does, keep your statements and tests in lists, and pass their positions in a `Block<Int, Int>`. A program that says `must terminate` is refused with any types, since nothing limits how deep the calls go.
 
 ## What's only tested
 - That a flag is only added when it's needed. 240,000 random bodies, with loops, throws, `and`, `or` and `not`, are compared with a model of their flow graph. The model never reshapes a loop. Another 60,000 get a flag after flattening exactly when they did before.
 - That a result with a new flag keeps your loops. In thousands of them, the headers around each statement, test and loop are compared with the body's.
-- Which flags go, which jumps are written for them, and which statements move. On 78,000 random bodies, `remove_flags` gives exactly what a slow model of the rules above gives, when that and `flatten` take turns until nothing changes. On 15,000 small ones, a search of every order of jumps and moves does no better. Thousands more show that a flag from `single_exit` goes, that nothing moves if jumps are enough for all the flags, and that only a throw or a returned value moves into or out of a loop.
+- Which flags go, which jumps are written for them, and which statements move. On 79,500 random bodies, `remove_flags` gives exactly what a slow model of the rules above gives, when that and `flatten` take turns until nothing changes. On 15,000 small ones, a search of every order of jumps and moves does no better. Thousands more show that a flag from `single_exit` goes, that nothing moves if jumps are enough for all the flags, and that only a throw or a returned value moves into or out of a loop.
 - That a second `remove_flags` changes nothing, on 84,000 random bodies.
 - Which arm becomes the guard when either could, that the new flag has the lowest free number, and the exact form of each result. These have examples.
-- How time grows. Some 630 shapes of long, shallow body are timed against short ones, for `flatten` and `single_exit`. `remove_flags` is timed on some 25 large bodies.
-- That a program which adds the package can be released. That's tried with seven pairs of types, among them syntax trees.
+- How time grows. Some 630 shapes of long, shallow body are timed against short ones, for `flatten` and `single_exit`. So are 48 shapes with a flag for each search, for `remove_flags`, which is also timed on some 45 large or deep bodies.
+- That a program which adds the package can be released. That's tried with seven pairs of types, among them syntax trees, and with four for a program whose own claim needs the package's.
 - That the definitions mean what this page says. Thousands of random trees are also run through a separate interpreter, before and after each rewrite.
 
 ## Size
 Time grows with a tree's size times its depth, or its result's depth if that's greater. `flatten` and `single_exit` each take about 0.2 s for a million statements, and 0.2 to 0.7 s for 5,000 levels.
 
-`remove_flags` takes that kind of time again for each flag that goes. With 100,000 statements a few levels deep and 100 flags, that's 0.7 to 2 s, or 2 to 5 s if most statements use a flag. One flag with 14,000 throws to move takes 0.1 s. The slowest shape that's known takes 9 s: a flag like that, which just fails to go, is spread through the loops of 100 others whose throws move.
+`remove_flags` takes a few times that, and then more for each flag, in step with the statements that use the flag and those around them:
 
-A flat body can have a deep single-exit form, since each guard clause in a row becomes a level, and each loop that takes in what follows it becomes two. Guards that only jump are joined instead, into a condition that's as deep as their row is long, which `nesting` doesn't count. The calls are recursive, so tens of thousands of levels of either kind may run out of stack, which is a panic.
+| Body | Time |
+|-|-|
+| 100,000 statements a few levels deep, with 100 flags | 0.05 s, or up to 2 s if most statements use a flag |
+| The same, with 25 of the flags in each of 25,000 guards | 1.5 s |
+| The same, with all 100 in each guard | 10 s |
+| 14,000 searches whose throws move, with one flag or with one each | 0.2 s |
+| One flag that leaves 5,000 nested loops | 0.2 s |
+
+Two things cost more. A flag that hasn't gone is tried again whenever another goes near it. That's quick if both of its values pass through one of your statements or tests on their way to a read, as with most flags that stay, but otherwise all of its uses are read again. So the slowest long body that's known, at 30 to 55 s, has 7,000 searches with a flag each, taking turns with 7,000 that share one. And each time that flattening frees a flag, the whole body is tried again, which takes 1.5 s for a chain of 100 such flags among 100,000 statements.
+
+A flat body can have a deep single-exit form, since each guard clause in a row becomes a level, and each loop that takes in what follows it becomes two. Guards that only jump are joined instead, into a condition that's as deep as their row is long, which `nesting` doesn't count. With tens of thousands of levels, a call can take a minute: `single_exit` takes 35 to 75 s on a row of 33,000 loops that return, and `flatten` or `remove_flags` 50 s on the single-exit form of 50,000 guards. The calls are recursive, so tens of thousands of levels of either kind may run out of stack, which is a panic.

@@ -78,7 +78,7 @@ fn main() {
       wanted: List<Flag> = if filler is :flags_that_stay { [-2, -1] } else { [] }
       if exits.flags(flat) != wanted { panic("the wrong flags are left") }
 
-      // The slowest takes 5 s, or 9 s in the unoptimized build that scripts get. The limit leaves
+      // The slowest takes 1 s, or 2 s in the unoptimized build that scripts get. The limit leaves
       // room for a slow machine.
       if took > 30s { panic("that took too long") }
     }

@@ -67,7 +67,7 @@ fn main() {
     wanted: List<Flag> = if all_go { [] } else { [-1] }
     if exits.flags(flat) != wanted { panic("the wrong flags are left") }
 
-    // The slowest takes 4.5 s, or 8 s in the unoptimized build that scripts get. The limit leaves
+    // The slowest takes 1.5 s, or 3 s in the unoptimized build that scripts get. The limit leaves
     // room for a slow machine.
     if took > 40s { panic("that took too long") }
   }

@@ -97,7 +97,7 @@ fn main() {
   check(Shape { group: 25, steps: 6250 }, 10s)
   check(Shape { group: 100, steps: 2500 }, 10s)
 
-  // These take 6 to 9 s, and twice that in the unoptimized build that scripts get. So the limit is
+  // These take 6 to 11 s, and twice that in the unoptimized build that scripts get. So the limit is
   // twice the half minute that's promised.
   check(Shape { group: 100, steps: 25_000 }, 60s)
   check(Shape { group: 100, steps: 25_000, nesting: :to_the_left }, 60s)
