@@ -73,7 +73,5 @@ pub proof fn condition_keeps_limit<A: Owned, T: Owned>(
 pub proof fn condition_always_keeps_limit<A: Owned, T: Owned>(condition: Condition<T>) {
   claim every machine: Machine<A, T> {
     decide(condition, machine).1.loop_limit == machine.loop_limit
-  } by {
-    condition_keeps_limit(condition, machine)
   }
 }

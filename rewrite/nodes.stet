@@ -7,9 +7,7 @@ part node_laws
 import ./clauses { Clause, Head, clause_of, head_of, headers_match }
 import ./flag_sets { FlagSet, shared_set_of }
 import ./jumps { ends_in_jump }
-import ./meaning {
-  Machine, condition_always_keeps_limit, condition_keeps_limit, enter, iterate, run, same, start,
-}
+import ./meaning { Machine, condition_keeps_limit, enter, iterate, run, same, start }
 import ./measures { depth, depth_of }
 import ./needs { Notes }
 import ./numbering { Numbered }
@@ -219,10 +217,6 @@ fn Shape.effect_to_keep(self, flags: FlagSet) -> Effect? {
 
 internal fn Shape.passage(self) -> Passage {
   claim keeps_to(@block(), result), not (result.finishes and ends_in_jump(@block()))
-
-  proof if self is :branch(condition, _, _) {
-    condition_always_keeps_limit<Int, T>(condition.condition())
-  }
 
   proof if self is :repeat(header, body) {
     loop_keeps_to(header.header(), body.block(), body.passage)
