@@ -137,7 +137,7 @@ Time grows with a tree's size times its depth, or its result's depth if that's g
 |-|-|
 | 100,000 statements a few levels deep, with 100 flags | 0.05 s, or up to 2 s if most statements use a flag |
 | The same, with 25 of the flags in each of 25,000 guards | 1.5 s |
-| The same, with all 100 in each guard | 10 s |
+| The same, with all 100 in each guard | 10 s, or up to 25 s if they are read out of order |
 | 14,000 searches whose throws move, with one flag or with one each | 0.2 s |
 | One flag that leaves 5,000 nested loops | 0.2 s |
 
