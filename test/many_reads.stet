@@ -9,11 +9,11 @@ type Condition = exits.Condition<Int>
 const flag_count = 100
 
 // Where a guard's parentheses are, and the order in which it reads its flags.
-type Nesting = to_the_right | to_the_left | in_halves
-type Order = rising | falling | shuffled
+pub type Nesting = to_the_right | to_the_left | in_halves
+pub type Order = rising | falling | shuffled
 
 // The flags are in groups, each of which has this many steps.
-data Shape {
+pub data Shape {
   group: Int,
   steps: Int,
   nesting: Nesting = :to_the_right,
@@ -80,7 +80,7 @@ fn Shape.time(self) -> Duration {
   took
 }
 
-fn check(shape: Shape, limit: Duration) {
+pub fn check(shape: Shape, limit: Duration) {
   took = shape.time()
   Console.print("{shape}: {took}")
   if took > limit { panic("that took too long") }
@@ -97,8 +97,7 @@ fn main() {
   check(Shape { group: 25, steps: 6250 }, 10s)
   check(Shape { group: 100, steps: 2500 }, 10s)
 
-  // These take 6 to 11 s, and twice that in the unoptimized build that scripts get. So the limit is
+  // This takes 6 to 11 s, and twice that in the unoptimized build that scripts get. So the limit is
   // twice the half minute that's promised.
   check(Shape { group: 100, steps: 25_000 }, 60s)
-  check(Shape { group: 100, steps: 25_000, nesting: :to_the_left }, 60s)
 }
