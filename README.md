@@ -75,7 +75,7 @@ It takes one flag at a time. Your tests may answer either way, and so may any ot
 - A read is *settled* if it sees the same value on every path that reaches it, or if no path does.
 - A jump may be written at a place in a block where the flag can have only one value, even the end of an else that you didn't write. From there, control must go by nothing but jumps and reads of this flag to the function's end, for a `return`, or else to just past the innermost loop, for a `break`, or else to that loop's next round, for a `continue`. A `for` header on the way rules it out. It's only written if it skips a read that isn't settled yet.
 - If control goes from such a place, in the same way, to a throw or a returned value, that lone statement may move to where the jump would be. So `found = false; for i { if a { found = true; break } } if found { throw e } x` becomes `for i { if a { throw e } } x`. A setting of the result counts as a returned value if control goes on from it, in the same way, to the function's end. It too has to skip a read that isn't settled yet, and is written as late as it can be. If the statement for either value would do, the one for true moves.
-- Nothing is duplicated, so a statement doesn't move if it would have to be in two places, as when two breaks lead to it, or when it's also reached some other way.
+- Nothing is duplicated, so a statement doesn't move if it would have to be in two places, as when two breaks lead to it, or when it's also reached some other way, as in `if flag0 or b { throw:e }`.
 - If that settles all of its reads, the flag goes. Its settings are dropped, and each read gives way to its value. An arm or a loop that can no longer run is dropped, and a `while` whose condition is always true becomes an endless loop.
 - But it stays if a test would be left to run with its answer ignored, as in `a and flag0` where the flag is always false.
 - A flag that stays keeps its number, its settings and its reads, and gets no jump, and nothing moves for it. If none goes, you get just what `flatten` gives.
