@@ -1,10 +1,9 @@
 import exits { Jump, OutsideLoop }
 import ./interpreter { behavior }
 import ./notation { Tree, parse, show }
+import ./rewrites { flat }
 import ./samples { names_in, sample_trees }
 import ./unreachable { stops }
-
-fn flat(text: Text) -> Text { show(exits.flatten(parse(text))) }
 
 // An else that follows an exit is removed.
 test flat {

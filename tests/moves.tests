@@ -2,8 +2,7 @@
 
 import exits
 import ./notation { parse, show }
-
-fn removed(text: Text) -> Text { show(exits.remove_flags(parse(text))) }
+import ./rewrites { removed }
 
 // It stands where the jump would.
 test removed {

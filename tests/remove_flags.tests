@@ -1,7 +1,6 @@
 import exits
 import ./notation { parse, show }
-
-fn removed(text: Text) -> Text { show(exits.remove_flags(parse(text))) }
+import ./rewrites { removed }
 
 // A flag that's never read goes, and the outcome is flattened.
 test removed {

@@ -1,9 +1,8 @@
 import exits { OutsideLoop }
 import ./interpreter { behavior }
 import ./notation { parse, show }
+import ./rewrites { single }
 import ./samples { names_in, sample_trees }
-
-fn single(text: Text) -> Text { show(exits.single_exit(parse(text))) }
 
 // What follows a guard moves into its other arm.
 test single {

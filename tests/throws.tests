@@ -2,11 +2,8 @@
 
 import exits
 import ./notation { parse, show }
+import ./rewrites { flat, single }
 import ./samples { sample_trees }
-
-fn flat(text: Text) -> Text { show(exits.flatten(parse(text))) }
-
-fn single(text: Text) -> Text { show(exits.single_exit(parse(text))) }
 
 // A throw can end a guard, an else beside it is removed, and what follows it is dropped.
 test flat {

@@ -2,9 +2,8 @@
 
 import exits { Statement }
 import ./notation { Tree, parse, show }
+import ./rewrites { single }
 import ./samples { sample_trees }
-
-fn single(text: Text) -> Text { show(exits.single_exit(parse(text))) }
 
 // Each arm gains a break, so the last return doesn't become one.
 test single {
