@@ -9,11 +9,11 @@ import ./meaning {
   Event, Machine, begins_with, decide, enter, goes_as_far, iterate, keeps_up_with, run, start, step,
   trace,
 }
-import ./measures { depth, depth_of, jumps, jumps_of }
+import ./measures { depth, jumps }
 import ./pieces {
   Piece, adds_no_stray_jump, copies, copies_in, copies_in_condition, only_copies_exits,
 }
-import ./tree { Block, Condition, Header, Jump, Statement }
+import ./tree { Block, Condition, Header, Statement }
 
 internal type Numbered<T: Owned> = Block<Int, T>
 

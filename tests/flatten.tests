@@ -17,6 +17,7 @@ test flat {
 // Conditions are inverted.
 test flat {
   `if a { x } else { return } y`                => `if not a { return } x y`
+  `if not not a { x } else { return } y`        => `if not a { return } x y`
   `if not a { } else { x } y`                   => `if a { x } y`
   `if a and not b or c { x } else { return } y` => `if ( not a or b ) and not c { return } x y`
 }

@@ -1,7 +1,7 @@
 // Examples of a throw or a returned value that moves, so that a flag can go.
 
 import exits
-import ./notation { parse, show }
+import ./notation { parse }
 import ./rewrites { removed }
 
 // It stands where the jump would.
@@ -53,6 +53,15 @@ test removed {
 // With those two breaks, the statement for false could move. But the one for true will do.
 test removed {
   `flag0=false loop { if c { break } if a { x flag0=true } else { if b { flag0=true } } if flag0 { break } } if flag0 { throw:e } return:w` => `loop { if c { break } if a { x } else { if not b { continue } } throw:e } return:w`
+}
+
+test "a reused flag stays if its uses need different orders, though two flags would go" {
+  first = `flag0=false for i { if a { x flag0=true } else { if b { flag0=true } } if flag0 { break } } if flag0 { throw:e }`
+  second = `flag0=true for j { if c { y flag0=false } else { if d { flag0=false } } if not flag0 { break } } if not flag0 { throw:f } z`
+  reused = parse("{first} {second}")
+  expect exits.remove_flags(reused) == reused
+  expect removed("{first} {second.replace("flag0", "flag1")}")
+    == `for i { if a { x } else { if not b { continue } } throw:e } for j { if c { y } else { if not d { continue } } throw:f } z`
 }
 
 // One flag frees another.

@@ -4,10 +4,16 @@ import ./rewrites { removed }
 
 // A flag that's never read goes, and the outcome is flattened.
 test removed {
-  `flag0=true x for i { flag0=false y }`      => `x for i { y }`
-  `if a { flag0=true } x`                     => `if a { } x`
+  ""                                      => ""
+  `flag0=true x for i { flag0=false y }`  => `x for i { y }`
+  `if a { flag0=true } x`                 => `if a { } x`
   `if a { x flag0=true y } else { result:v }` => `if not a { return:v } x y`
-  `flag1=true if flag0 { flag1=false } x`     => `if flag0 { } x`
+  `flag1=true if flag0 { flag1=false } x` => `if flag0 { } x`
+}
+
+// A flag's number may be negative.
+test removed {
+  `flag-1=false for i { if a { flag-1=true break } } if flag-1 { throw:e } x` => `for i { if a { throw:e } } x`
 }
 
 // Each settled read gives way to its value.
@@ -85,6 +91,11 @@ test "a flag goes from anywhere in a row of tests" {
   expect exits.remove_flags(parse("flag0=true if {before} \{ x }")) == parse("if {after} \{ x }")
 }
 
+test "parentheses stay where they were beside a flag that stays" {
+  expect exits.remove_flags(parse(`flag1=true if ( ( a and flag0 ) and flag1 ) and b { x } y`))
+    == parse(`if ( a and flag0 ) and b { x } y`)
+}
+
 // Only one of these can go, or the answer of `a` would be ignored.
 test removed {
   `flag0=false flag1=false if a and ( flag0 or flag1 ) { x }` => `flag1=false if a and flag1 { x }`
@@ -94,6 +105,11 @@ test removed {
 test removed {
   `flag0=false if a { if b { flag0=true } } if not flag0 { throw:e } x` => `if not a or not b { throw:e } x`
   `flag0=false flag1=false if c { flag1=true } if a { if b { flag0=true } } if not flag0 { throw:e } if flag1 { x } y` => `flag1=false if c { flag1=true } if not a or not b { throw:e } if flag1 { x } y`
+}
+
+// It frees one flag, and only then another.
+test removed {
+  `flag0=false flag1=false if a { if b { flag0=true } } if not flag0 { throw:e } if c { if not flag0 { y } if d { flag1=true } } if not flag1 { throw:f } x` => `if not a or not b { throw:e } if not c or not d { throw:f } x`
 }
 
 // But it mustn't come first, since `a and flag0` would keep this flag.
@@ -106,6 +122,11 @@ test "two flags that each stand in the other's way both stay" {
     `flag0=false flag1=false while not flag0 and not flag1 { if a { flag0=true } else { if b { flag1=true } } if not flag1 and not flag0 { x } } y`
   )
   expect exits.remove_flags(body) == body
+}
+
+// They both go if the guard reads them in the header's order.
+test removed {
+  `flag0=false flag1=false while not flag0 and not flag1 { if a { flag0=true } else { if b { flag1=true } } if not flag0 and not flag1 { x } } y` => `loop { if a { break } if b { break } x } y`
 }
 
 test "a flag that stays is left just as flattening leaves it" {
@@ -128,4 +149,9 @@ test "a flag that stays is left just as flattening leaves it" {
 test "a jump outside any loop is refused, even if it could never run" {
   text = each(`break`, `if a { continue }`, `flag0=false if flag0 { break }`, `return break`)
   expect exits.remove_flags(parse(text)) fails exits.OutsideLoop {}
+}
+
+test "the refusal of a jump outside any loop says what's wrong" {
+  shown = removed(`break`) catch refusal { "{refusal}" }
+  expect shown == "a break or a continue is outside any loop"
 }

@@ -32,6 +32,7 @@ test single {
   `while a or not flag0 and flag1 { } for b { return } y` => `flag2=false while a or not flag0 and flag1 { } for b { flag2=true break } if not flag2 { y }`
   `for a { return flag0=true } y`                         => `flag1=false for a { flag1=true break } if not flag1 { y }`
   `flag1=true for a { return } y`                         => `flag0=false flag1=true for a { flag0=true break } if not flag0 { y }`
+  `flag-1=true for a { return } y`                        => `flag0=false flag-1=true for a { flag0=true break } if not flag0 { y }`
 }
 
 // No flag is needed if nothing follows.
