@@ -1,53 +1,24 @@
 // Checks that a body that gets a flag keeps its loops as its author wrote them.
 
-import exits { Statement }
+import exits
+import ./layout { Layout, layout_of }
 import ./notation { Tree, parse, show }
-import ./samples { dense_tree, names_in, sample_trees, search_tree }
+import ./samples { dense_tree, sample_trees, search_tree }
 import ./unreachable { has_unreachable }
 
-// The headers of the loops around a point, and how many branches it's in within the innermost.
-data Position { headers: List<Text> = [], branches: Int = 0 }
-
-// Where the statements and tests are, and the headers around the body of each loop.
-type Layout { names: Map<Text, Position> = Map(), loops: List<List<Text>> = [], continues: Int = 0 }
-
-fn Layout.add(edit self, block: Tree, position: Position) {
-  for statement in block {
-    match statement {
-      :branch(condition, then, otherwise) => {
-        @add_names(:branch(condition, [], []), position)
-        @add(then + otherwise, Position { ..position, branches: position.branches + 1 })
-      }
-      :repeat(header, body) => {
-        inside = Position { headers: position.headers + [show([:repeat(header, [])])] }
-        @loops.push(inside.headers)
-        @add(body, inside)
-      }
-      :jump(:next_iteration) => @continues += 1
-      else => @add_names(statement, position)
-    }
-  }
-}
-
-fn Layout.add_names(edit self, statement: Statement<Text, Text>, position: Position) {
-  for name in names_in([statement]) { @names[name] = position }
-}
-
-fn layout(tree: Tree) -> Layout {
-  var found = Layout {}
-  found.add(tree, Position {})
-  found
+fn headers_of_loops(layout: Layout) -> List<List<Text>> {
+  layout.loops.map(inside => inside.headers()).sorted()
 }
 
 // Fusing a loop's breaks would add a continue, or move something of the loop's into a branch.
 // There may be fewer continues, since guards in a row that only jump are joined.
 fn keeps_loops(nested: Tree, tree: Tree) -> Bool {
-  (now, before) = (layout(nested), layout(tree))
-  now.loops.sorted() == before.loops.sorted()
+  (now, before) = (layout_of(nested), layout_of(tree))
+  headers_of_loops(now) == headers_of_loops(before)
     and now.continues <= before.continues
     and before.names.all((name, was) => {
-      now.names[name].headers == was.headers
-        and (was.headers.is_empty() or now.names[name].branches <= was.branches)
+      now.names[name].headers() == was.headers()
+        and (was.loops.is_empty() or now.names[name].branches <= was.branches)
     })
 }
 

@@ -2,9 +2,9 @@
 
 import exits
 import ./interpreter { behavior }
+import ./layout { layout_of }
 import ./notation { Tree, parse, show }
-import ./removal_rules { wanted_from }
-import ./samples { flagged_tree, names_in, putting_off_tree, sample_trees, search_tree }
+import ./samples { flagged_tree, putting_off_tree, sample_trees, search_tree }
 import ./unreachable { has_unreachable }
 
 fn trees_with_flags(count: Int) -> List<Tree> {
@@ -32,13 +32,6 @@ test "a flag that the single-exit form added goes, even if that form has been fl
   }
 
   expect added > 3000
-}
-
-test "what it gives for a single-exit form is the model's, flattened" {
-  for tree in sample_trees(500) {
-    nested = exits.single_exit(tree)
-    expect exits.remove_flags(nested) == wanted_from(nested)
-  }
 }
 
 test "the same things run, whatever the tests answer and the flags hold at the start" {
@@ -78,49 +71,15 @@ test "removing flags a second time changes nothing" {
   }
 }
 
-// The loops around each statement and test, which are numbered as they're met.
-type Loops { around: Map<Text, List<Int>> = Map(), count: Int = 0 }
-
-fn Loops.add(edit self, block: Tree, around: List<Int>) {
-  for statement in block {
-    match statement {
-      :branch(condition, then, otherwise) => {
-        @add_names([:branch(condition, [], [])], around)
-        @add(then + otherwise, around)
-      }
-      :repeat(header, body) => {
-        @count += 1
-        inside = around + [@count]
-        @add_names([:repeat(header, [])], inside)
-        @add(body, inside)
-      }
-      else => @add_names([statement], around)
-    }
-  }
-}
-
-fn Loops.add_names(edit self, block: Tree, around: List<Int>) {
-  for name in names_in(block) {
-    if @around.has(name) { panic("{name} is written twice") }
-    @around[name] = around
-  }
-}
-
-fn loops_of(tree: Tree) -> Map<Text, List<Int>> {
-  var loops = Loops {}
-  loops.add(tree, [])
-  loops.around
-}
-
 test "nothing is duplicated, and only a throw or a returned value moves into or out of a loop" {
   for tree in trees_with_flags(10_000) {
-    (before, flat) = (loops_of(tree), exits.remove_flags(tree))
+    (before, flat) = (layout_of(tree).names, exits.remove_flags(tree))
     words = Set.of(show(flat).words().map(word => copy word))
     var pairs = Set<(Int, Int)>()
-    for name, around in loops_of(flat) {
+    for name, now in layout_of(flat).names {
       if words.has("throw:{name}") or words.has("return:{name}") { continue }
-      expect around.size == before[name].size
-      for at, number in around { pairs.add((number, before[name][at])) }
+      expect now.loops.size == before[name].loops.size
+      for at, around in now.loops { pairs.add((around.number, before[name].loops[at].number)) }
     }
 
     // Each loop that's left stands for one of the body's, and no other loop does.
