@@ -28,14 +28,14 @@ test "a body without loops gets a flag exactly when it needs one" {
   expect 3000 < flagged < 27_000
 }
 
-test "so does a body with loops" {
+test "a body with loops gets a flag exactly when it needs one" {
   loop_chance = each(0.3, 0.6)
   flagged =
     compare(List.filled_by(30_000, seed => dense_tree(u64(seed), 2 + seed % 10, loop_chance)))
   expect 3000 < flagged < 27_000
 }
 
-test "so does a body with throws" {
+test "a body with throws gets a flag exactly when it needs one" {
   loop_chance = each(0.0, 0.3, 0.6)
   flagged = compare(
     List.filled_by(
@@ -46,13 +46,13 @@ test "so does a body with throws" {
   expect 3000 < flagged < 27_000
 }
 
-test "so does a body with loops in both arms of a branch" {
+test "a body with loops in both arms of a branch gets a flag exactly when it needs one" {
   may_throw = each(false, true)
   flagged = compare(List.filled_by(10_000, seed => layered_tree(u64(seed), may_throw)))
   expect 1000 < flagged < 9000
 }
 
-test "so does a loop that's full of breaks" {
+test "a loop that's full of breaks gets a flag exactly when it needs one" {
   flagged = compare(List.filled_by(40_000, seed => search_tree(u64(seed), 2 + seed % 3)))
   expect 4000 < flagged < 36_000
 }

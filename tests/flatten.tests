@@ -87,7 +87,7 @@ fn is_flat(block: Tree) -> Bool {
   })
 }
 
-test "no else is left beside an exit, and no nested tests are left to merge" {
+test "flattening leaves no else beside an exit, and no nested tests to merge" {
   for tree in sample_trees(3000) { expect is_flat(exits.flatten(tree)) }
 }
 
@@ -95,8 +95,8 @@ fn is_finished_body(body: Tree, ending: Jump) -> Bool {
   body.last() != :jump(ending) and is_finished(body, ending)
 }
 
-// Says whether none of the steps that NOTES.md lists is left to take. Reaching the end of the block
-// amounts to the jump `ending`, if there is one.
+// Says whether none of the steps that README.md and NOTES.md list is left to take. Reaching the end
+// of the block amounts to the jump `ending`, if there is one.
 fn is_finished(block: Tree, ending: Jump?) -> Bool {
   for at, statement in block {
     rest = copy block[at + 1..]
@@ -147,7 +147,7 @@ test "flattening is finished, so that flattening again changes nothing" {
   }
 }
 
-test "a jump outside any loop is refused" {
+test "flattening refuses a jump outside any loop" {
   expect flat(each(`break`, `if a { continue }`, `loop { } break`)) fails OutsideLoop {}
 }
 

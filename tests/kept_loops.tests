@@ -41,18 +41,18 @@ test "with a new flag, each loop keeps its header, its breaks and just its own s
   expect check(sample_trees(6000)) > 3000
 }
 
-test "that holds in small bodies that are mostly loops" {
+test "with a new flag, a small body that's mostly loops keeps them as they were" {
   may_throw = each(false, true)
   expect check(List.filled_by(60_000, seed => dense_tree(u64(seed), 3 + seed % 8, 0.6, may_throw)))
     > 3000
 }
 
-test "and in a loop that's full of breaks" {
+test "with a new flag, a loop that's full of breaks is kept as it was" {
   expect check(List.filled_by(40_000, seed => search_tree(u64(seed), 2 + seed % 3))) > 3000
 }
 
 // The inner loop leads to a break, but so does the other arm. Few drawn trees have this shape.
-test "and where a break in the other arm is what calls for the flag" {
+test "loops are kept as they were if a break in a branch's other arm calls for the new flag" {
   text = each(
     `loop { if t1 { if t2 { while t3 { return } break } } else { if t4 { break } } return } s5`,
     `loop { if t1 { if t2 { break } } else { if t3 { while t4 { return } break } } return } s5`,

@@ -76,7 +76,7 @@ test removed {
   `flag0=false flag1=false if a { x flag0=true } else { y } if flag0 { throw:e } if flag1 { z }` => `if not a { y return } x throw:e`
 }
 
-test "a flag stays if anything else has to run" {
+test "a flag stays if more than a lone throw or returned value has to run" {
   body = parse(
     each(
       `flag0=false for i { if a { flag0=true break } } if flag0 { x throw:e } y`,
@@ -87,7 +87,7 @@ test "a flag stays if anything else has to run" {
   expect exits.remove_flags(body) == body
 }
 
-test "it stays, and nothing moves, unless lone statements settle all of its reads" {
+test "a flag stays, and nothing moves, unless lone statements settle all of its reads" {
   body = parse(
     each(
       `flag0=false for i { if a { flag0=true break } } if flag0 { flag0=false throw:e } x`,
@@ -103,7 +103,7 @@ test "it stays, and nothing moves, unless lone statements settle all of its read
   expect exits.remove_flags(body) == exits.flatten(body)
 }
 
-test "a flag stays if the statement would have to be in two places" {
+test "a flag stays if a throw or a returned value would have to be in two places" {
   body = parse(
     each(
       `flag0=false for i { if a { flag0=true break } if b { flag0=true break } } if flag0 { throw:e } x`,

@@ -34,7 +34,7 @@ test "a flag that the single-exit form added goes, even if that form has been fl
   expect added > 3000
 }
 
-test "the same things run, whatever the tests answer and the flags hold at the start" {
+test "removing flags keeps what runs, whatever the tests answer and the flags start as" {
   for tree in trees_with_flags(3000) {
     flat = exits.remove_flags(tree)
     for bits in 0..8 {
@@ -44,7 +44,7 @@ test "the same things run, whatever the tests answer and the flags hold at the s
   }
 }
 
-test "a loop that spins without running anything still spins" {
+test "a loop that spins without running anything still spins once its flag has gone" {
   text = each(
     `flag0=true while flag0 { } x`,
     `flag0=false loop { if flag0 { break } } x`,
@@ -54,7 +54,7 @@ test "a loop that spins without running anything still spins" {
   expect exits.flags(flat).is_empty() and behavior(flat) == behavior(parse(text))
 }
 
-test "the result is flat, reachable and no deeper, and has no new flag" {
+test "removing flags gives a body that's flat, reachable and no deeper, with no new flag" {
   for tree in trees_with_flags(20_000) {
     flat = exits.remove_flags(tree)
     expect exits.flatten(flat) == flat
@@ -71,7 +71,7 @@ test "removing flags a second time changes nothing" {
   }
 }
 
-test "nothing is duplicated, and only a throw or a returned value moves into or out of a loop" {
+test "removing flags copies nothing, and moves only throws and returned values across loops" {
   for tree in trees_with_flags(10_000) {
     (before, flat) = (layout_of(tree).names, exits.remove_flags(tree))
     words = Set.of(show(flat).words().map(word => copy word))

@@ -60,7 +60,7 @@ test removed {
   `flag0=false if a { if b { x flag0=true } else { y flag0=true } } if not flag0 { for i { z } }` => `if a { if b { x } else { y } return } for i { z }`
 }
 
-test "one flag goes and one stays" {
+test "one flag can go while another stays" {
   body = parse(
     `flag2=false flag1=false for i { if a { flag2=true } if b { result:v flag1=true break } } if not flag1 { if flag2 { x } y }`
   )
@@ -146,7 +146,7 @@ test "a flag that stays is left just as flattening leaves it" {
   expect exits.remove_flags(body) == exits.flatten(body)
 }
 
-test "a jump outside any loop is refused, even if it could never run" {
+test "removing flags refuses a jump outside any loop, even if it could never run" {
   text = each(`break`, `if a { continue }`, `flag0=false if flag0 { break }`, `return break`)
   expect exits.remove_flags(parse(text)) fails exits.OutsideLoop {}
 }

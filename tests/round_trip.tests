@@ -12,7 +12,7 @@ test "guard clauses come back from their single-exit form" {
   expect show(exits.flatten(exits.single_exit(parse(text)))) == text
 }
 
-test "each rewrite accepts what the other one gives, flags and all" {
+test "`flatten` and `single_exit` each accept what the other gives, flags and all" {
   may_throw = each(false, true)
   for seed in 3000..4000 {
     var tree = random_tree(u64(seed), may_throw)

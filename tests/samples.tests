@@ -303,7 +303,7 @@ pub fn names_in(tree: Tree) -> List<Text> {
   words.filter(word => word.size > 1 and word[1].is_digit())
 }
 
-test "no name is used twice" (seed: u64, may_throw: Bool) {
+test "no name is used twice in a drawn tree" (seed: u64, may_throw: Bool) {
   names = names_in(
     each(
       random_tree(seed, may_throw),

@@ -112,7 +112,7 @@ test single {
   `while a { if b { return:v } if c { break } y } x for i { if d { return:w } } z return:u` => `flag0=false while a { if b { result:v flag0=true break } if c { break } y } if not flag0 { x for i { if d { result:w flag0=true break } } if not flag0 { z result:u } }`
 }
 
-test "a jump outside any loop is refused" {
+test "`single_exit` refuses a jump outside any loop" {
   expect single(each(`break`, `if a { return } continue`)) fails OutsideLoop {}
 }
 
