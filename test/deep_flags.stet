@@ -4,8 +4,8 @@
 // doesn't matter.
 
 import exits
-
-type Body = exits.Block<Int, Int>
+import ./support/bodies { Body }
+import ./support/timing { Stopwatch }
 
 type Level = while_loop | for_loop | endless_loop | loop_in_branch | branch
 
@@ -33,15 +33,16 @@ fn Level.body(self) -> Body {
 // A busy machine can spoil one measurement, so there are several tries.
 fn Level.is_quick(self) -> Bool {
   for _ in 0..5 {
-    start = Clock.monotonic()
+    others_watch = Stopwatch()
     nested = exits.single_exit(@body())
     had_flag = not exits.flags(exits.flatten(nested)).is_empty()
-    middle = Clock.monotonic()
-    if not had_flag or not exits.flags(exits.remove_flags(nested)).is_empty() {
-      panic("no flag went")
-    }
+    others = others_watch.elapsed()
 
-    (others, removal) = (middle - start, Clock.monotonic() - middle)
+    removal_watch = Stopwatch()
+    left = exits.flags(exits.remove_flags(nested))
+    removal = removal_watch.elapsed()
+    if not had_flag or not left.is_empty() { panic("no flag went") }
+
     Console.print("{self}: {removal} against {others}")
     if removal < others * 4 { return true }
   }

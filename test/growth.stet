@@ -4,9 +4,8 @@
 // It's timed against many short bodies of the same shape, so the machine's speed doesn't matter.
 
 import exits { Jump }
-
-type Body = exits.Block<Int, Int>
-type Statement = exits.Statement<Int, Int>
+import ./support/bodies { Body, Statement }
+import ./support/timing { is_linear }
 
 type Row =
   | guard(Jump)
@@ -23,7 +22,6 @@ type Rewrite = flatten | single_exit
 data Shape { row: Row, ending: Ending, place: Place, rewrite: Rewrite }
 
 const short = 400
-const long = 16_000
 
 fn guard(jump: Jump) -> Statement { :branch(:test(0), [:jump(jump)], []) }
 
@@ -74,23 +72,6 @@ fn Shape.result(self, size: Int) -> Body {
   if @rewrite is :flatten { exits.flatten(body) } else { exits.single_exit(body) }
 }
 
-// Returns how long it takes to rewrite `long` statements, in rows of this size.
-fn Shape.time(self, size: Int) -> Duration {
-  start = Clock.monotonic()
-  for _ in 0..long / size { _ = @result(size) }
-  Clock.monotonic() - start
-}
-
-// Time that grew with the square of the size would be up to 40 times as long. A busy machine can
-// spoil one measurement, so there are several tries.
-fn Shape.is_linear(self) -> Bool {
-  for _ in 0..5 {
-    if @time(long) < @time(short) * 6 { return true }
-  }
-
-  false
-}
-
 fn shapes() -> List<Shape> {
   var rows: List<Row> = [
     :throwing_guard,
@@ -117,22 +98,22 @@ fn shapes() -> List<Shape> {
 }
 
 fn main() {
-  var timed = 0, too_slow = 0
+  var tried = 0, too_slow = 0
   for shape in shapes() {
     sample = shape.result(short) catch exits.OutsideLoop(_) { continue }
     if exits.nesting(sample) > 10 { continue }
 
-    timed += 1
-    if not shape.is_linear() {
+    tried += 1
+    if not is_linear(short, tries: 5, size => shape.result(size)) {
       Console.print("too slow: {shape}")
       too_slow += 1
     }
   }
 
-  if timed < 400 { panic("only {timed} shapes were timed") }
+  if tried < 400 { panic("only {tried} shapes were timed") }
   if too_slow > 0 {
-    panic("time grows faster than size for {too_slow} of {timed} shapes")
+    panic("time grows faster than size for {too_slow} of {tried} shapes")
   }
 
-  Console.print("{timed} shapes")
+  Console.print("{tried} shapes")
 }

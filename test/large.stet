@@ -2,6 +2,7 @@
 // copied.
 
 import exits
+import ./support/timing { Stopwatch }
 
 unique type Token { id: Int }
 type Body = exits.Block<Token, Token>
@@ -75,7 +76,7 @@ fn searches_that_need_a_flag(count: Int) -> Body {
 }
 
 // flag0=false flag1=false ... for t { return } s
-fn many_flags(count: Int) -> Body {
+fn settings_before_a_return(count: Int) -> Body {
   var body: Body = List.filled_by(count, flag => :set_flag(flag, false))
   body.push(:repeat(:over(Token { id: -1 }), [:jump(:exit_function)]))
   body.push(action(-1))
@@ -110,65 +111,60 @@ fn without_flags(take body: Body) -> Body {
   flat
 }
 
-// Each of these takes a second or less, so the limit leaves room for a slow machine.
-fn is_quick(name: Str, rewrite: fn() -> Body fails exits.OutsideLoop) -> Bool {
-  start = Clock.monotonic()
+// Each of these takes a second or less.
+fn check_time(name: Str, rewrite: fn() -> Body fails exits.OutsideLoop) {
+  watch = Stopwatch()
   _ = rewrite()
-  took = Clock.monotonic() - start
-  Console.print("{name}: {took}")
-  took < 5s
+  watch.check(name, 5s)
 }
 
-fn check(name: Str, take body: Body, nested_depth: Int, flat_depth: Int) {
-  start = Clock.monotonic()
+fn check_depths(name: Str, take body: Body, nested_depth: Int, flat_depth: Int) {
+  watch = Stopwatch()
   nested = exits.single_exit(body)
-  middle = Clock.monotonic()
+  to_nest = watch.elapsed()
   if exits.has_early_return(nested) or exits.nesting(nested) != nested_depth {
     panic("{name}: the single-exit form is wrong")
   }
 
   flat = exits.flatten(nested)
   if exits.nesting(flat) != flat_depth { panic("{name}: the flat form is wrong") }
-  Console.print("{name}: single_exit {middle - start}, flatten {Clock.monotonic() - middle}")
+  Console.print("{name}: single_exit {to_nest}, flatten {watch.elapsed() - to_nest}")
 }
 
 fn main() {
-  check("a million branches", long_body(1_000_000), 2, 1)
-  check("5,000 guards", guards(5000), 5000, 1)
+  check_depths("a million branches", long_body(1_000_000), 2, 1)
+  check_depths("5,000 guards", guards(5000), 5000, 1)
 
   // Each loop moves into a branch of the one before, and flattening then lifts it out of that
   // branch.
-  check("1,000 searches", searches(1000), 2000, 1001)
+  check_depths("1,000 searches", searches(1000), 2000, 1001)
 
   // Each guard is lifted out of all the else arms around it, and the last one then changes places.
-  start = Clock.monotonic()
+  watch = Stopwatch()
   if exits.nesting(exits.flatten(else_chain(3000))) != 2 { panic("the else chain isn't flat") }
-  Console.print("3,000 else arms: flatten {Clock.monotonic() - start}")
+  Console.print("3,000 else arms: flatten {watch.elapsed()}")
 
-  in_time = [
-    is_quick("guards before a long loop", () => exits.flatten(guards_before_long_loop(200_000))),
-    is_quick(
-      "searches before a continue",
-      () => exits.single_exit(searches_before_continue(200_000)),
-    ),
-    is_quick(
-      "searches that need a flag",
-      () => exits.single_exit(searches_that_need_a_flag(200_000)),
-    ),
-    is_quick("many flags", () => exits.single_exit(many_flags(200_000))),
-    is_quick("reads of one flag", () => without_flags(reads_of_one_flag(200_000))),
-    is_quick(
-      "a flag for many searches",
-      () => without_flags(exits.single_exit(searches_that_need_a_flag(30_000))),
-    ),
-    is_quick(
-      "a flag in 1,000 loops",
-      () => without_flags(exits.single_exit(return_from_loops(1000))),
-    ),
-    is_quick(
-      "a flag in 5,000 loops",
-      () => without_flags(exits.single_exit(return_from_while_loops(5000))),
-    ),
-  ]
-  if in_time.has(false) { panic("a body took too long") }
+  check_time("guards before a long loop", () => exits.flatten(guards_before_long_loop(200_000)))
+  check_time(
+    "searches before a continue",
+    () => exits.single_exit(searches_before_continue(200_000)),
+  )
+  check_time(
+    "searches that need a flag",
+    () => exits.single_exit(searches_that_need_a_flag(200_000)),
+  )
+  check_time("settings before a return", () => exits.single_exit(settings_before_a_return(200_000)))
+  check_time("reads of one flag", () => without_flags(reads_of_one_flag(200_000)))
+  check_time(
+    "a flag for many searches",
+    () => without_flags(exits.single_exit(searches_that_need_a_flag(30_000))),
+  )
+  check_time(
+    "a flag in 1,000 loops",
+    () => without_flags(exits.single_exit(return_from_loops(1000))),
+  )
+  check_time(
+    "a flag in 5,000 loops",
+    () => without_flags(exits.single_exit(return_from_while_loops(5000))),
+  )
 }

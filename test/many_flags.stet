@@ -1,21 +1,19 @@
 // Times the removal of flags from bodies of 100,000 statements, a few levels deep, with 100 flags.
 
 import exits { Flag }
-
-type Body = exits.Block<Int, Int>
-type Statement = exits.Statement<Int, Int>
-type Condition = exits.Condition<Int>
+import ./support/bodies { Body, Condition, Order, when }
+import ./support/timing { remove_flags_in_time }
 
 const flag_count = 100
 const statements_per_flag = 1000
 
+const limit = 30s
+
 // What most of the body is made of. Each piece has four statements.
 type Filler = plain | loops | guards | settings | reads | flags_that_stay
 
-// The order in which the flags can go.
-type Order = one_loop_each | falling | shuffled
-
-fn when(take condition: Condition, take then: Body) -> Statement { :branch(condition, then, []) }
+// The flags have a loop each, or else share one, and can then only go in this order.
+type Loops = one_each | one_for_all(Order)
 
 fn Filler.piece(self, flag: Flag) -> Body {
   match self {
@@ -52,35 +50,19 @@ fn search(flags: [Flag], filler: Filler) -> Body {
   body
 }
 
-fn body_of(order: Order, filler: Filler) -> Body {
-  flags = List.filled_by(flag_count, at => match order {
-    :one_loop_each => at
-    :falling => flag_count - 1 - at
-    :shuffled => at * 37 % flag_count
-  })
-
-  if order is :one_loop_each {
-    flags.flat_map(flag => search([flag], filler))
-  } else {
-    search(flags, filler)
+fn Loops.body(self, filler: Filler) -> Body {
+  match self {
+    :one_each => Order.rising.flags(flag_count).flat_map(flag => search([flag], filler))
+    :one_for_all(order) => search(order.flags(flag_count), filler)
   }
 }
 
 fn main() {
-  for order in Order.all {
+  for loops in [Loops.one_each, :one_for_all(:falling), :one_for_all(:shuffled)] {
     for filler in Filler.all {
-      body = body_of(order, filler)
-      start = Clock.monotonic()
-      flat = exits.remove_flags(body)
-      took = Clock.monotonic() - start
-      Console.print("{order}, {filler}: {took}")
-
+      flat = remove_flags_in_time("{loops}, {filler}", loops.body(filler), limit)
       wanted: List<Flag> = if filler is :flags_that_stay { [-2, -1] } else { [] }
       if exits.flags(flat) != wanted { panic("the wrong flags are left") }
-
-      // The slowest takes 1 s, or 2 s in the unoptimized build that scripts get. The limit leaves
-      // room for a slow machine.
-      if took > 30s { panic("that took too long") }
     }
   }
 }

@@ -1,13 +1,13 @@
 // Times the removal of flags that put off a throw, from bodies of 100,000 statements.
 
 import exits { Flag }
-
-type Body = exits.Block<Int, Int>
-type Statement = exits.Statement<Int, Int>
-type Condition = exits.Condition<Int>
+import ./support/bodies { Body, Order, Statement, found, repeated, when }
+import ./support/timing { remove_flags_in_time }
 
 const size = 100_000
 const flag_count = 100
+
+const limit = 40s
 
 type Shape =
   | one_flag_reused
@@ -16,10 +16,6 @@ type Shape =
   | beside_a_flag_that_stays
   | beside_a_throw_that_stays
   | among_a_flag_that_stays
-
-fn when(take condition: Condition, take then: Body) -> Statement { :branch(condition, then, []) }
-
-fn found(flag: Flag) -> Statement { when(:test(0), [:set_flag(flag, true), :jump(:exit_loop)]) }
 
 // flag0=false ... for t { filler if t { flag0=true break } ... } if flag0 { throw } ...
 //
@@ -30,10 +26,8 @@ fn search(flags: [Flag], filler: Body) -> Body {
   body + flags.map(flag => when(:flag(flag), [:throw(0)]))
 }
 
-fn repeated(piece: Body, count: Int) -> Body { List.filled(count, piece).flat_map(each => each) }
-
 fn Shape.body(self) -> Body {
-  falling = List.filled_by(flag_count, at => flag_count - 1 - at)
+  falling = Order.falling.flags(flag_count)
   plain: Body = [:action(0), :branch(:test(0), [:action(0)], [:action(0)])]
   stays: Body = [when(:test(0), [:set_flag(-1, true)]), when(:flag(-1), [:action(0)])]
   body: Body = match self {
@@ -57,18 +51,9 @@ fn Shape.body(self) -> Body {
 
 fn main() {
   for shape in Shape.all {
-    body = shape.body()
-    start = Clock.monotonic()
-    flat = exits.remove_flags(body)
-    took = Clock.monotonic() - start
-    Console.print("{shape}: {took}")
-
+    flat = remove_flags_in_time("{shape}", shape.body(), limit)
     all_go = shape is :one_flag_reused | :one_loop_each | :each_frees_the_next
     wanted: List<Flag> = if all_go { [] } else { [-1] }
     if exits.flags(flat) != wanted { panic("the wrong flags are left") }
-
-    // The slowest takes 1.5 s, or 3 s in the unoptimized build that scripts get. The limit leaves
-    // room for a slow machine.
-    if took > 40s { panic("that took too long") }
   }
 }

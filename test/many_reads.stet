@@ -1,18 +1,15 @@
 // Times the removal of 100 flags from bodies whose guards each read many of them.
 
 import exits { Flag }
-
-type Body = exits.Block<Int, Int>
-type Statement = exits.Statement<Int, Int>
-type Condition = exits.Condition<Int>
+import ./support/bodies { Body, Condition, Order, repeated, when }
+import ./support/timing { remove_flags_in_time }
 
 const flag_count = 100
 
-// Where a guard's parentheses are, and the order in which it reads its flags.
+// Where a guard's parentheses are.
 pub type Nesting = to_the_right | to_the_left | in_halves
-pub type Order = rising | falling | shuffled
 
-// The flags are in groups, each of which has this many steps.
+// The flags are in groups, each of which has this many steps. A guard reads its group in `order`.
 pub data Shape {
   group: Int,
   steps: Int,
@@ -20,8 +17,6 @@ pub data Shape {
   order: Order = :rising,
   uses_or: Bool = false,
 }
-
-fn when(take condition: Condition, take then: Body) -> Statement { :branch(condition, then, []) }
 
 // not flag0 and not flag1 and ..., or else flag0 or flag1 or ...
 fn Shape.chain(self, flags: [Flag]) -> Condition {
@@ -44,12 +39,7 @@ fn Shape.chain(self, flags: [Flag]) -> Condition {
 
 // flag0=false ... if not flag0 and ... { x if a { flag0=true } } ... if flag0 { return } ...
 fn Shape.body(self) -> Body {
-  all = List.filled_by(flag_count, at => match @order {
-    :rising => at
-    :falling => flag_count - at
-    :shuffled => at * 37 % flag_count
-  })
-
+  all = @order.flags(flag_count)
   var body: Body = []
   for flags in all.chunks(@group) {
     for flag in flags { body.push(:set_flag(flag, false)) }
@@ -68,22 +58,12 @@ fn Shape.body(self) -> Body {
 // x if a { return } ...
 fn Shape.wanted(self) -> Body {
   step: Body = [:action(0), when(:test(0), [:jump(:exit_function)])]
-  List.filled(flag_count / @group * @steps, step).flat_map(each => each)
-}
-
-fn Shape.time(self) -> Duration {
-  body = @body()
-  start = Clock.monotonic()
-  flat = exits.remove_flags(body)
-  took = Clock.monotonic() - start
-  if flat != @wanted() { panic("the result is wrong") }
-  took
+  repeated(step, flag_count / @group * @steps)
 }
 
 pub fn check(shape: Shape, limit: Duration) {
-  took = shape.time()
-  Console.print("{shape}: {took}")
-  if took > limit { panic("that took too long") }
+  flat = remove_flags_in_time("{shape}", shape.body(), limit)
+  if flat != shape.wanted() { panic("the result is wrong") }
 }
 
 fn main() {

@@ -4,10 +4,8 @@
 // short ones, and the machine's speed doesn't matter.
 
 import exits { Flag }
-
-type Body = exits.Block<Int, Int>
-type Statement = exits.Statement<Int, Int>
-type Condition = exits.Condition<Int>
+import ./support/bodies { Body, Order, Statement, found, when }
+import ./support/timing { is_linear, remove_flags_in_time }
 
 // What each flag does. The last two stay.
 type Use = throws | returns | skips_the_rest | ends_its_loop | guards_an_action | is_set_twice
@@ -16,22 +14,15 @@ type Use = throws | returns | skips_the_rest | ends_its_loop | guards_an_action 
 type Company = alone | other_uses | read_everywhere | read_at_the_end
 
 type Place = function | arm | loop_body
-type Order = rising | falling | shuffled
 data Shape { use: Use, company: Company, place: Place, order: Order, is_set_at_top: Bool }
 
 const short = 50
-const long = 2000
-
-fn when(take condition: Condition, take then: Body) -> Statement { :branch(condition, then, []) }
 
 // for i { if a { flag0=true break } }
-fn search(flag: Flag) -> Statement {
-  :repeat(:over(0), [when(:test(0), [:set_flag(flag, true), :jump(:exit_loop)])])
-}
+fn search(flag: Flag) -> Statement { :repeat(:over(0), [found(flag)]) }
 
 fn Use.piece(self, flag: Flag) -> Body {
   raise = when(:test(0), [:set_flag(flag, true)])
-  found = when(:test(0), [:set_flag(flag, true), :jump(:exit_loop)])
   match self {
     :throws => [search(flag), when(:flag(flag), [:throw(0)])]
     :returns => [search(flag), when(:flag(flag), [:jump(:exit_function)])]
@@ -40,19 +31,13 @@ fn Use.piece(self, flag: Flag) -> Body {
     ]
     :ends_its_loop => [:repeat(:as_long_as(:negated(:flag(flag))), [:action(0), raise])]
     :guards_an_action => [search(flag), when(:flag(flag), [:action(0)])]
-    :is_set_twice => [:repeat(:over(0), [found, found]), when(:flag(flag), [:throw(0)])]
+    :is_set_twice => [:repeat(:over(0), [found(flag), found(flag)]), when(:flag(flag), [:throw(0)])]
   }
 }
 
 fn Shape.body(self, count: Int) -> Body {
   var top: Body = [:set_flag(-1, false)], block: Body = []
-  for at in 0..count {
-    flag = match @order {
-      :rising => at
-      :falling => count - at
-      :shuffled => at * 37 % count
-    }
-
+  for at, flag in @order.flags(count) {
     edit start = if @is_set_at_top { top } else { block }
     start.push(:set_flag(flag, false))
     use = if @company is :other_uses { Use.all[at % Use.all.size] } else { @use }
@@ -70,23 +55,6 @@ fn Shape.body(self, count: Int) -> Body {
     :arm => top + [when(:test(0), block), :action(0)]
     :loop_body => top + [Statement.repeat(:over(0), block), :action(0)]
   }
-}
-
-// Returns how long it takes to try `long` flags, in bodies of this many.
-fn Shape.time(self, count: Int) -> Duration {
-  start = Clock.monotonic()
-  for _ in 0..long / count { _ = exits.remove_flags(@body(count)) }
-  Clock.monotonic() - start
-}
-
-// Time that grew with the square of the size would be up to 40 times as long. A busy machine can
-// spoil one measurement, so there are several tries.
-fn Shape.is_quick(self) -> Bool {
-  for _ in 0..3 {
-    if @time(long) < @time(short) * 6 { return true }
-  }
-
-  false
 }
 
 // Each use is tried in each company, and the other choices take turns.
@@ -114,17 +82,15 @@ fn check_many_searches() {
   body.push(:action(0))
   wanted.push(:action(0))
 
-  start = Clock.monotonic()
-  flat = exits.remove_flags(body)
-  took = Clock.monotonic() - start
-  Console.print("14,000 searches: {took}")
+  flat = remove_flags_in_time("14,000 searches", body, 10s)
   if flat != wanted { panic("the result is wrong") }
-  if took > 10s { panic("that took too long") }
 }
 
 fn main() {
   for shape in shapes() {
-    if not shape.is_quick() { panic("time grows faster than size for {shape}") }
+    if not is_linear(short, tries: 3, count => exits.remove_flags(shape.body(count))) {
+      panic("time grows faster than size for {shape}")
+    }
   }
 
   check_many_searches()
