@@ -7,7 +7,8 @@ import ./support/timing { remove_flags_in_time }
 const size = 100_000
 const flag_count = 100
 
-const limit = 40s
+// The slowest takes 2 s, or 3 to 6 s unoptimized.
+const limit = 15s
 
 type Shape =
   | one_flag_reused

@@ -1,4 +1,5 @@
-// Times the removal of flags from bodies of 100,000 statements, a few levels deep, with 100 flags.
+// Times the removal of 100 flags that stand for jumps, from bodies of 100,000 statements that are a
+// few levels deep.
 
 import exits { Flag }
 import ./support/bodies { Body, Condition, Order, when }
@@ -7,7 +8,8 @@ import ./support/timing { remove_flags_in_time }
 const flag_count = 100
 const statements_per_flag = 1000
 
-const limit = 30s
+// The slowest takes 2 s, or 3 to 6 s unoptimized.
+const limit = 15s
 
 // What most of the body is made of. Each piece has four statements.
 type Filler = plain | loops | guards | settings | reads | flags_that_stay
