@@ -3,16 +3,11 @@
 # types. Run it from the package's folder. It takes some minutes, so the gate doesn't.
 set -eu
 
-package=$PWD
-project=$(mktemp -d)
-trap 'rm -rf "$project"' EXIT
-cd "$project"
-stet new . tool empty > /dev/null
-stet add "$package" you/exits > /dev/null
+. test/support/caller.sh
 
-# The arguments are the program's declarations and its two types.
-release() {
-  cat > src/main.stet <<END
+# The first arguments are the program's declarations and its two types.
+try() {
+  release <<END
 import you/exits
 
 $1
@@ -25,15 +20,7 @@ fn rewritten(take body: exits.Block<$2>) -> exits.Block<$2> {
 
 fn main() { Console.print("{rewritten([]).size}") }
 END
-  stet release > release.log 2>&1 || { cat src/main.stet release.log; exit 1; }
   echo "Released with $2."
 }
 
-expr='type Expr = name(Text) | call(Text, List<Expr>)'
-stmt='data Stmt { line: Int, expr: Expr }'
-release '' 'Int, Int'
-release "$expr
-$stmt" 'Stmt, Expr'
-release "$expr | number(F64)
-$stmt" 'Stmt, Expr'
-release 'type Expr = name(Text) | number(F64)' 'Expr, Expr'
+for_common_types try

@@ -2,12 +2,7 @@
 # Releases programs that add the package as README.md says, and use it with types of their own.
 set -eu
 
-package=$PWD
-project=$(mktemp -d)
-trap 'rm -rf "$project"' EXIT
-cd "$project"
-stet new . tool empty > /dev/null
-stet add "$package" you/exits > /dev/null
+. test/support/caller.sh
 
 # Prints a program. Its arguments are its declarations, its two types, a statement, a test, and
 # what to print.
@@ -27,16 +22,9 @@ fn main() {
 END
 }
 
-refuse() {
-  cat src/main.stet release.log
-  echo "$1"
-  exit 1
-}
-
 # Releases the program on standard input, which has to print the argument.
-release() {
-  cat > src/main.stet
-  stet release > release.log 2>&1 || refuse "It wasn't released."
+expect_output() {
+  release
   [ "$(out/main)" = "$1" ] || refuse "It didn't print $1."
 
   # A proof is searched for again with the caller's types, and any search may reach its limit. So
@@ -49,20 +37,11 @@ all_calls="$one_call {exits.flatten(body).size} {exits.remove_flags(body).size}"
 all_calls="$all_calls {exits.has_early_return(body)} {exits.sets_result(body)} {exits.flags(body)}"
 
 try() {
-  program "$@" "$one_call" | release '1'
-  program "$@" "$all_calls" | release '1 2 2 true false []'
+  program "$@" "$one_call" | expect_output '1'
+  program "$@" "$all_calls" | expect_output '1 2 2 true false []'
 }
 
-try '' 'Int, Int' 1 2
+for_common_types try
 try '' 'Text?, (u32, F32)' '"x"' '(1, 2.5)'
 try '' 'Map<Text, List<F64>>, Set<Int>' 'Map()' 'Set()'
 try '' 'Box<Text>, Frozen<Int>' 'Box.of("x")' 'Frozen.of(1)'
-
-expr='type Expr = name(Text) | call(Text, List<Expr>)'
-stmt='data Stmt { line: Int, expr: Expr }'
-line='Stmt { line: 1, expr: :name("x") }'
-try "$expr
-$stmt" 'Stmt, Expr' "$line" ':name("a")'
-try "$expr | number(F64)
-$stmt" 'Stmt, Expr' "$line" ':name("a")'
-try 'type Expr = name(Text) | number(F64)' 'Expr, Expr' ':name("x")' ':name("a")'
