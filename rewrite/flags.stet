@@ -3,13 +3,13 @@
 import ./agenda { Agenda }
 import ./flag_sets { FlagSet }
 import ./jumps { Pass, write_jumps }
-import ./meaning { keeps_up_with, unread_flag_may_go }
+import ./meaning { keeps_up_with }
 import ./measures { depth }
 import ./nodes { Node, node_of }
 import ./numbering { Numbered, Shelf, numbered, numbers_carry_over, restored }
 import ./pieces { adds_no_stray_jump, adds_nothing, only_copies_exits }
 import ./reads { replace_reads }
-import ./settings { drop_settings }
+import ./settings { drop_settings, unread_flag_may_go }
 import ./snapshots { Snapshot, snapshot_of }
 import ./tree { Block, Flag, Statement, flags_in }
 

@@ -7,10 +7,8 @@
 
 part jump_laws
 
-import ./meaning {
-  Machine, Status, begins_with, enter, iterate, keeps_up_with, loop_adds_events, run, start, step,
-  run_adds_events,
-}
+import ./lemmas/cut_offs { loop_adds_events, run_adds_events }
+import ./meaning { Machine, Status, begins_with, enter, iterate, keeps_up_with, run, start, step }
 import ./measures { depth }
 import ./nodes { Node, Shape }
 import ./passages { Passage }

@@ -1,10 +1,8 @@
 // What a tree does when it runs. The claims that a rewrite changes nothing are in these terms.
 
-part cut_off_laws, distinctions, flag_laws, laws, return_laws, setting_laws
+part distinctions, meaning_laws
 
 import ./measures { is_closed, jumps, jumps_of }
-import ./pieces { copies_in_condition, copies_in_header, has_flag }
-import ./returns { Place }
 import ./tree { Condition, Flag, Header, Jump, Statement }
 
 pub spec type Event<A: Owned, T: Owned> =
@@ -177,6 +175,6 @@ spec fn Machine.after(self, event: Event<A, T>) -> Machine<A, T> {
 
 pub spec fn Machine.now(self, status: Status) -> Machine<A, T> { Machine { ..self, status } }
 
-spec fn Machine.without(self, flag: Flag) -> Machine<A, T> {
+pub spec fn Machine.without(self, flag: Flag) -> Machine<A, T> {
   Machine { ..self, raised: @raised.filter(other => other != flag) }
 }

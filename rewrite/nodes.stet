@@ -7,7 +7,8 @@ part node_laws
 import ./clauses { Clause, Head, clause_of, head_of, headers_match }
 import ./flag_sets { FlagSet, shared_set_of }
 import ./jumps { ends_in_jump }
-import ./meaning { Machine, condition_keeps_limit, enter, iterate, run, same, start }
+import ./lemmas/cut_offs { condition_keeps_limit }
+import ./meaning { Machine, enter, iterate, run, same, start }
 import ./measures { depth, depth_of }
 import ./needs { Notes }
 import ./numbering { Numbered }

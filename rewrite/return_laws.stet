@@ -1,10 +1,10 @@
-// How a block without returns stands for one that has them.
+// How a block without returns stands for one that has them. Only the proofs use this.
 
-part of meaning
+part of returns
 
 // While the flag is false, `lowered` does what `block` and then `rest` would. But where `block`
 // returns, it goes to the way out that its place calls for, having set the flag if it must.
-pub spec fn stands_for<A: Owned, T: Owned>(
+spec fn stands_for<A: Owned, T: Owned>(
   lowered: [Statement<A, T>],
   block: [Statement<A, T>],
   rest: [Statement<A, T>],
@@ -41,7 +41,7 @@ spec fn mirrors<A: Owned, T: Owned>(
     and (actual.raised.has(place.flag) or not place.must_signal)
 }
 
-pub proof fn stands_for_itself<A: Owned, T: Owned>(
+proof fn stands_for_itself<A: Owned, T: Owned>(
   statement: Statement<A, T>,
   rest: [Statement<A, T>],
   place: Place,
@@ -61,7 +61,7 @@ pub proof fn stands_for_itself<A: Owned, T: Owned>(
 }
 
 // The loop is left by a break where it used to return, and so it finishes.
-pub proof fn loop_stands_for<A: Owned, T: Owned>(
+proof fn loop_stands_for<A: Owned, T: Owned>(
   header: Header<T>,
   lowered: [Statement<A, T>],
   body: [Statement<A, T>],
@@ -111,7 +111,7 @@ proof fn rounds_stand_for<A: Owned, T: Owned>(
 
 // `lowered` is only known to stand for the body while the flag is false. But the body can't tell
 // what the flag was, and nor can `whole`, which either clears it first or never uses it.
-pub proof fn flag_may_start_raised<A: Owned, T: Owned>(
+proof fn flag_may_start_raised<A: Owned, T: Owned>(
   whole: [Statement<A, T>],
   lowered: [Statement<A, T>],
   body: [Statement<A, T>],

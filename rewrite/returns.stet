@@ -1,10 +1,11 @@
 // Removes every return from a body.
 
+part return_laws
+
 import ./edits { Branch, Rest, next_jump, prepend }
 import ./flatness { ends_in_exit, is_exit }
-import ./meaning {
-  behaves_alike, flag_may_start_raised, loop_stands_for, stands_for, stands_for_itself,
-}
+import ./lemmas/unused_flags { run_ignores_flag, step_ignores_flag }
+import ./meaning { Machine, behaves_alike, enter, iterate, run, start, step, step_needs_jump }
 import ./measures { jumps, jumps_of }
 import ./pieces { adds_no_stray_jump, adds_only, has_flag }
 import ./reachability { is_reachable, is_reachable_inside }
@@ -12,7 +13,7 @@ import ./tree { Block, Flag, Header, Statement, can_finish, flags_in }
 
 // What a return has to become. Inside a loop it breaks out of that loop, and elsewhere it runs off
 // the end of its block. `must_signal` says that later code reads the flag to learn of it.
-internal data Place { flag: Flag, is_in_loop: Bool, must_signal: Bool }
+data Place { flag: Flag, is_in_loop: Bool, must_signal: Bool }
 
 // There's a way out of the block for what used to be a return.
 spec fn has_way_out<A: Owned, T: Owned>(block: [Statement<A, T>], place: Place) -> Bool {

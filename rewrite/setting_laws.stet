@@ -1,38 +1,13 @@
 // How a block without a flag's settings stands for one that has them, and never reads the flag.
+// Only the proofs use this.
 
-part of meaning
+part of settings
 
-// With the flag false, `a` does what `b` does with either value.
-pub spec fn forgets_flag<A: Owned, T: Owned>(
-  a: [Statement<A, T>],
-  b: [Statement<A, T>],
-  flag: Flag,
-) -> Bool {
-  every machine: Machine<A, T> {
-    identical(run(a, machine.without(flag)), run(b, machine).without(flag))
-  }
+proof fn setting_is_forgotten<A: Owned, T: Owned>(flag: Flag, value: Bool) {
+  claim forgets_flag<A, T>([], [:set_flag(flag, value)], flag)
 }
 
-pub proof fn simple_statement_forgets_flag<A: Owned, T: Owned>(
-  statement: Statement<A, T>,
-  flag: Flag,
-) {
-  claim if statement is :set_flag(set, _) and set == flag {
-    forgets_flag<A, T>([], [statement], flag)
-  }
-
-  claim if not has_flag([statement], flag) { forgets_flag<A, T>([statement], [statement], flag) }
-
-  prove every machine: Machine<A, T> {
-    if not has_flag([statement], flag) {
-      identical(step(statement, machine.without(flag)), step(statement, machine).without(flag))
-    }
-  } by {
-    step_ignores_flag(statement, machine, flag)
-  }
-}
-
-pub proof fn branch_forgets_flag<A: Owned, T: Owned>(
+proof fn branch_forgets_flag<A: Owned, T: Owned>(
   condition: Condition<T>,
   first: [Statement<A, T>],
   second: [Statement<A, T>],
@@ -58,7 +33,7 @@ pub proof fn branch_forgets_flag<A: Owned, T: Owned>(
   }
 }
 
-pub proof fn loop_forgets_flag<A: Owned, T: Owned>(
+proof fn loop_forgets_flag<A: Owned, T: Owned>(
   header: Header<T>,
   round: [Statement<A, T>],
   body: [Statement<A, T>],
@@ -98,7 +73,7 @@ proof fn rounds_forget_flag<A: Owned, T: Owned>(
   }
 }
 
-pub proof fn unread_flag_may_go<A: Owned, T: Owned>(
+internal proof fn unread_flag_may_go<A: Owned, T: Owned>(
   a: [Statement<A, T>],
   b: [Statement<A, T>],
   flag: Flag,
@@ -113,16 +88,16 @@ pub proof fn unread_flag_may_go<A: Owned, T: Owned>(
   }
 }
 
-pub proof fn unused_flag_is_left_alone<A: Owned, T: Owned>(block: [Statement<A, T>], flag: Flag) {
+internal proof fn unused_flag_is_unread<T: Owned>(block: [Statement<Int, T>], flag: Flag) {
   require not has_flag(block, flag)
-  claim forgets_flag(block, block, flag)
-  claim every machine: Machine<A, T> {
-    run(block, machine).raised.has(flag) == machine.raised.has(flag)
-  }
+  claim not is_read(block, flag)
 
-  prove every machine: Machine<A, T> {
-    ignores(run(block, machine), run(block, machine.without(flag)), machine, flag)
-  } by {
-    run_ignores_flag(block, machine, flag)
+  if block.size > 0 {
+    unused_flag_is_unread(block[1..], flag)
+    if block[0] is :repeat(_, body) { unused_flag_is_unread(body, flag) }
+    if block[0] is :branch(_, then, otherwise) {
+      unused_flag_is_unread(then, flag)
+      unused_flag_is_unread(otherwise, flag)
+    }
   }
 }

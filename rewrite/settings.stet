@@ -1,13 +1,15 @@
 // Drops the settings of a flag that's never read.
 
-import ./meaning {
-  branch_forgets_flag, forgets_flag, loop_forgets_flag, simple_statement_forgets_flag,
-  unused_flag_is_left_alone,
+part setting_laws
+
+import ./lemmas/unused_flags {
+  condition_ignores_flag, forgets_flag, run_ignores_flag, unused_flag_is_left_alone,
 }
+import ./meaning { Machine, behaves_alike, enter, iterate, run, start, step }
 import ./measures { depth }
 import ./nodes { Node, Shape }
 import ./pieces { adds_nothing, copies_in_condition, copies_in_header, has_flag }
-import ./tree { Flag, Statement }
+import ./tree { Condition, Flag, Header, Statement }
 
 internal fn drop_settings<T: Owned>(edit node: Node<T>, flag: Flag) {
   proved require not is_read(node.block(), flag)
@@ -36,7 +38,7 @@ fn drop_from_shape<T: Owned>(edit shape: Shape<T>, flag: Flag) {
   claim depth(shape.block()) <= depth((old shape).block())
   decreases (shape.weight(), 0)
 
-  proof if shape.block() is [statement] { simple_statement_forgets_flag(statement, flag) }
+  proof if not has_flag(shape.block(), flag) { unused_flag_is_left_alone(shape.block(), flag) }
   match edit shape {
     :sequence(first, second) => {
       drop_settings(edit first, flag)
@@ -61,7 +63,10 @@ fn drop_from_shape<T: Owned>(edit shape: Shape<T>, flag: Flag) {
       drop_settings(edit body, flag)
       proof loop_forgets_flag(header.header(), body.block(), written, flag)
     }
-    :set_flag(set, _) if set == flag => shape = :nothing
+    :set_flag(set, value) if set == flag => {
+      proof setting_is_forgotten<Int, T>(flag, value)
+      shape = :nothing
+    }
     else => {}
   }
 }
@@ -77,19 +82,5 @@ spec fn is_read_in<A: Owned, T: Owned>(statement: Statement<A, T>, flag: Flag) -
       or is_read(otherwise, flag)
     :repeat(header, body) => copies_in_header<A, T>(header, :flag(flag)) > 0 or is_read(body, flag)
     else => false
-  }
-}
-
-internal proof fn unused_flag_is_unread<T: Owned>(block: [Statement<Int, T>], flag: Flag) {
-  require not has_flag(block, flag)
-  claim not is_read(block, flag)
-
-  if block.size > 0 {
-    unused_flag_is_unread(block[1..], flag)
-    if block[0] is :repeat(_, body) { unused_flag_is_unread(body, flag) }
-    if block[0] is :branch(_, then, otherwise) {
-      unused_flag_is_unread(then, flag)
-      unused_flag_is_unread(otherwise, flag)
-    }
   }
 }

@@ -4,10 +4,9 @@
 part value_laws
 
 import ./clauses { Clause, Head }
-import ./meaning {
-  Machine, condition_always_keeps_limit, decide, enter, iterate, run, start, step,
-  unused_flag_is_left_alone,
-}
+import ./lemmas/cut_offs { condition_always_keeps_limit }
+import ./lemmas/unused_flags { unused_flag_is_left_alone }
+import ./meaning { Machine, decide, enter, iterate, run, start, step }
 import ./nodes { Node, Shape }
 import ./passages { Passage }
 import ./tree { Flag, Header, Statement }

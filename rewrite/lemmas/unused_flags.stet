@@ -1,9 +1,36 @@
 // A block that never reads or sets a flag does the same whether it's true or false, and leaves it
 // as it was.
 
-part of meaning
+import ../meaning { Machine, decide, enter, iterate, run, start, step }
+import ../pieces { copies_in_condition, copies_in_header, has_flag }
+import ../tree { Condition, Flag, Header, Statement }
 
-proof fn run_ignores_flag<A: Owned, T: Owned>(
+// With the flag false, `a` does what `b` does with either value.
+pub spec fn forgets_flag<A: Owned, T: Owned>(
+  a: [Statement<A, T>],
+  b: [Statement<A, T>],
+  flag: Flag,
+) -> Bool {
+  every machine: Machine<A, T> {
+    identical(run(a, machine.without(flag)), run(b, machine).without(flag))
+  }
+}
+
+pub proof fn unused_flag_is_left_alone<A: Owned, T: Owned>(block: [Statement<A, T>], flag: Flag) {
+  require not has_flag(block, flag)
+  claim forgets_flag(block, block, flag)
+  claim every machine: Machine<A, T> {
+    run(block, machine).raised.has(flag) == machine.raised.has(flag)
+  }
+
+  prove every machine: Machine<A, T> {
+    ignores(run(block, machine), run(block, machine.without(flag)), machine, flag)
+  } by {
+    run_ignores_flag(block, machine, flag)
+  }
+}
+
+pub proof fn run_ignores_flag<A: Owned, T: Owned>(
   block: [Statement<A, T>],
   machine: Machine<A, T>,
   flag: Flag,
@@ -18,7 +45,7 @@ proof fn run_ignores_flag<A: Owned, T: Owned>(
 }
 
 // `end` was reached from `machine`, and `end_if_false` from the same but with the flag false.
-spec fn ignores<A: Owned, T: Owned>(
+pub spec fn ignores<A: Owned, T: Owned>(
   end: Machine<A, T>,
   end_if_false: Machine<A, T>,
   machine: Machine<A, T>,
@@ -27,7 +54,7 @@ spec fn ignores<A: Owned, T: Owned>(
   identical(end.without(flag), end_if_false) and end.raised.has(flag) == machine.raised.has(flag)
 }
 
-proof fn step_ignores_flag<A: Owned, T: Owned>(
+pub proof fn step_ignores_flag<A: Owned, T: Owned>(
   statement: Statement<A, T>,
   machine: Machine<A, T>,
   flag: Flag,
@@ -71,7 +98,7 @@ proof fn loop_ignores_flag<A: Owned, T: Owned>(
   }
 }
 
-proof fn condition_ignores_flag<A: Owned, T: Owned>(
+pub proof fn condition_ignores_flag<A: Owned, T: Owned>(
   condition: Condition<T>,
   machine: Machine<A, T>,
   flag: Flag,

@@ -1,6 +1,8 @@
-// A run only ever adds events, so one that has got ahead of another stays ahead.
+// Two facts for comparing runs that may be cut off. A run only ever adds events, so one that has
+// got ahead of another stays ahead. And a condition leaves the limit on a loop's rounds as it was.
 
-part of meaning
+import ../meaning { Machine, begins_with, decide, enter, iterate, run, start, step }
+import ../tree { Condition, Header, Statement }
 
 pub proof fn run_adds_events<A: Owned, T: Owned>(block: [Statement<A, T>], machine: Machine<A, T>) {
   claim begins_with(run(block, machine).events, machine.events)
@@ -11,10 +13,7 @@ pub proof fn run_adds_events<A: Owned, T: Owned>(block: [Statement<A, T>], machi
   }
 }
 
-pub proof fn step_adds_events<A: Owned, T: Owned>(
-  statement: Statement<A, T>,
-  machine: Machine<A, T>,
-) {
+proof fn step_adds_events<A: Owned, T: Owned>(statement: Statement<A, T>, machine: Machine<A, T>) {
   claim begins_with(step(statement, machine).events, machine.events)
 
   if statement is :branch(condition, then, otherwise) {
