@@ -13,7 +13,7 @@ import ./loops { can_open }
 import ./tree { Block, Header, Jump, Statement, can_finish, count_jumps }
 
 // Where a block is, and what will become of the breaks that lead out of it.
-type Setting =
+type Context =
   | outside_loops
   | in_last_loop      // The function ends after the loop, so a break is as good as a return.
   | with_every_break  // What follows the loop will move into this block, and has no other way in.
@@ -28,7 +28,7 @@ pub fn can_avoid_flag<A: Owned, T: Owned>(body: Block<A, T>) -> Bool {
 fn block_avoids_flag<A: Owned, T: Owned>(
   block: Block<A, T>,
   ending: Jump?,
-  start: Setting,
+  start: Context,
 ) -> Bool {
   claim terminates
 
@@ -36,30 +36,30 @@ fn block_avoids_flag<A: Owned, T: Owned>(
   last_break = last_with_jump(block, :exit_loop, start)
   last_continue = last_with_jump(block, :next_iteration, start)
 
-  var setting = start
+  var context = start
   for at, statement in block {
-    next = setting.effect_of(jump_after(block, at, ending))
+    next = context.effect_of(jump_after(block, at, ending))
     match statement {
-      :branch(_, then, otherwise) if has_return(statement) => {
+      :branch(_, then, otherwise) if statement.has_return() => {
         // allow(deep-input): it goes only as deep as the caller's tree, so any limit is made up.
-        if not branch_avoids_flag(then, otherwise, next, setting.beside(() => last_break > at)) {
+        if not branch_avoids_flag(then, otherwise, next, context.beside(() => last_break > at)) {
           return false
         }
       }
-      :repeat(header, body) if has_return(statement) => {
-        has_shared_break = last_break > at and setting is :with_other_ways
+      :repeat(header, body) if statement.has_return() => {
+        has_shared_break = last_break > at and context is :with_other_ways
         rest_may_move = never_goes_on and last_continue < at and not has_shared_break
         is_last = next == :exit_function
         if not is_last and not (rest_may_move and has_one_way_on(header, body)) { return false }
-        if not block_avoids_flag(body, none, setting_inside(header, is_last)) { return false }
+        if not block_avoids_flag(body, none, context_inside(header, is_last)) { return false }
 
         // Whatever follows will be inside this loop.
-        if setting is :outside_loops { setting = :in_last_loop }
+        if context is :outside_loops { context = :in_last_loop }
       }
       else => {}
     }
 
-    setting = setting.beside(() => has_break(statement))
+    context = context.beside(() => has_break(statement))
   }
 
   true
@@ -69,19 +69,19 @@ fn branch_avoids_flag<A: Owned, T: Owned>(
   then: Block<A, T>,
   otherwise: Block<A, T>,
   next: Jump?,
-  setting: Setting,
+  context: Context,
 ) -> Bool {
   // Outside loops, only a guard has a place for what its return skips.
   is_guard = otherwise.is_empty() and not can_finish(then)
-  if setting is :outside_loops and not is_guard and next != :exit_function { return false }
+  if context is :outside_loops and not is_guard and next != :exit_function { return false }
 
-  block_avoids_flag(then, next, setting.beside(() => count_jumps(otherwise, :exit_loop) > 0))
-    and block_avoids_flag(otherwise, next, setting.beside(() => count_jumps(then, :exit_loop) > 0))
+  block_avoids_flag(then, next, context.beside(() => count_jumps(otherwise, :exit_loop) > 0))
+    and block_avoids_flag(otherwise, next, context.beside(() => count_jumps(then, :exit_loop) > 0))
 }
 
 // Returns the position of the last statement that a break or a continue leads out of, or else -1.
-fn last_with_jump<A: Owned, T: Owned>(block: Block<A, T>, kind: Jump, setting: Setting) -> Int {
-  if setting is :outside_loops { return -1 }
+fn last_with_jump<A: Owned, T: Owned>(block: Block<A, T>, kind: Jump, context: Context) -> Int {
+  if context is :outside_loops { return -1 }
   block.find_last_where(statement => statement.count_jumps(kind) > 0) else -1
 }
 
@@ -90,7 +90,7 @@ fn has_one_way_on<A: Owned, T: Owned>(header: Header<T>, body: Block<A, T>) -> B
   if header is :forever { can_fuse_breaks(body, :next_iteration) } else { can_open(header, body) }
 }
 
-fn setting_inside<T: Owned>(header: Header<T>, is_last: Bool) -> Setting {
+fn context_inside<T: Owned>(header: Header<T>, is_last: Bool) -> Context {
   if is_last {
     :in_last_loop
   } else if header is :forever {
@@ -100,16 +100,12 @@ fn setting_inside<T: Owned>(header: Header<T>, is_last: Bool) -> Setting {
   }
 }
 
-// Returns the setting of one part of a block, given whether another part has a break. That's only
+// Returns the context of one part of a block, given whether another part has a break. That's only
 // asked if it matters, since it reads the whole part.
-fn Setting.beside(self, has_other_break: fn() -> Bool) -> Setting {
+fn Context.beside(self, has_other_break: fn() -> Bool) -> Context {
   if self is :with_every_break and has_other_break() { :with_other_ways } else { self }
 }
 
-fn Setting.effect_of(self, jump: Jump?) -> Jump? {
+fn Context.effect_of(self, jump: Jump?) -> Jump? {
   if self is :in_last_loop and jump == :exit_loop { :exit_function } else { jump }
-}
-
-fn has_return<A: Owned, T: Owned>(statement: Statement<A, T>) -> Bool {
-  statement.count_jumps(:exit_function) > 0
 }

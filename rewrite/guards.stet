@@ -35,7 +35,7 @@ spec fn is_flattening<A: Owned, T: Owned>(
 }
 
 // All that may be left to do is to swap the branch with what follows it.
-spec fn is_ready<A: Owned, T: Owned>(branch: Branch<A, T>, next: Jump?) -> Bool {
+spec fn is_done_but_for_swap<A: Owned, T: Owned>(branch: Branch<A, T>, next: Jump?) -> Bool {
   is_flat(branch.block()) and is_settled(branch.block()[0], next)
 }
 
@@ -144,16 +144,18 @@ fn as_guard<A: Owned, T: Owned>(
 ) -> (Branch<A, T>, Block<A, T>) {
   proved require is_finished(branch.then, next), is_finished(branch.otherwise, next)
   claim refines(result.0.block() + result.1, (old branch).block(), next)
-  claim is_ready(result.0, next), is_finished(result.1, next)
+  claim is_done_but_for_swap(result.0, next), is_finished(result.1, next)
   claim result.1.is_empty() or ends_in_exit(result.0.then)
-  claim if is_ready(old branch, next) { identical(result.0, old branch) and result.1.is_empty() }
+  claim if is_done_but_for_swap(old branch, next) {
+    identical(result.0, old branch) and result.1.is_empty()
+  }
 
   merged = branch.without_empty_then().merged()
 
   // These steps only make the proof quicker.
   prove is_finished(merged.then, next), is_finished(merged.otherwise, next)
   prove is_merged(merged)
-  prove if is_ready(old branch, next) { identical(merged, old branch) }
+  prove if is_done_but_for_swap(old branch, next) { identical(merged, old branch) }
   with_exit(merged, next).without_else_after_exit()
 }
 
@@ -200,7 +202,7 @@ fn prepend_branch<A: Owned, T: Owned>(
   take branch: Branch<A, T>,
   ending: Jump?,
 ) {
-  proved require is_ready(branch, jump_at_start(rest.items(), ending))
+  proved require is_done_but_for_swap(branch, jump_at_start(rest.items(), ending))
   proved require is_finished(rest.items(), ending)
   claim is_flattening(rest.items(), (old branch).block() + old rest.items(), ending)
   claim jump_at_start(rest.items(), ending) is none
@@ -216,8 +218,10 @@ fn with_exit<A: Owned, T: Owned>(take branch: Branch<A, T>, next: Jump?) -> Bran
   proved require is_merged(branch)
   claim refines(result.block(), (old branch).block(), next)
   claim is_finished(result.then, next), is_finished(result.otherwise, next)
-  claim ends_in_exit(result.then) or ends_in_exit(result.otherwise) or is_ready(result, next)
-  claim if is_ready(old branch, next) { identical(result, old branch) }
+  claim ends_in_exit(result.then)
+    or ends_in_exit(result.otherwise)
+    or is_done_but_for_swap(result, next)
+  claim if is_done_but_for_swap(old branch, next) { identical(result, old branch) }
 
   if not can_finish(branch.then) and not can_finish(branch.otherwise) {
     return lighter_first(branch)
@@ -242,7 +246,7 @@ fn with_shallower_side<A: Owned, T: Owned>(
   edit rest: Rest<A, T>,
   ending: Jump?,
 ) -> Branch<A, T> {
-  proved require is_ready(guard, jump_at_start(rest.items(), ending))
+  proved require is_done_but_for_swap(guard, jump_at_start(rest.items(), ending))
   proved require is_finished(rest.items(), ending)
   claim is_flattening(result.block() + rest.items(), (old guard).block() + old rest.items(), ending)
 

@@ -100,14 +100,14 @@ spec fn room_in<T: Owned>(statement: Statement<Int, T>) -> Int {
 }
 
 spec fn room_with_end<T: Owned>(block: [Statement<Int, T>]) -> Int {
-  room(block) + if ends_in_jump(block) { 0 } else { 3 }
+  room(block) + if ends_in_simple_exit(block) { 0 } else { 3 }
 }
 
-internal spec fn ends_in_jump<T: Owned>(block: [Statement<Int, T>]) -> Bool {
-  block.size > 0 and is_jump(block[block.size - 1])
+internal spec fn ends_in_simple_exit<T: Owned>(block: [Statement<Int, T>]) -> Bool {
+  block.size > 0 and is_simple_exit(block[block.size - 1])
 }
 
-spec fn is_jump<T: Owned>(statement: Statement<Int, T>) -> Bool {
+spec fn is_simple_exit<T: Owned>(statement: Statement<Int, T>) -> Bool {
   statement is :jump(_) | :return_value(_) | :throw(_)
 }
 

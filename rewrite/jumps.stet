@@ -67,8 +67,8 @@ fn write_in_node<T: Owned>(
   claim written >= old written,
     room(node.block()) + written <= room((old node).block()) + old written
   claim node.block().size == (old node).block().size,
-    ends_in_jump(node.block()) == ends_in_jump((old node).block())
-  claim result.is_empty() or not ends_in_jump(node.block())
+    ends_in_simple_exit(node.block()) == ends_in_simple_exit((old node).block())
+  claim result.is_empty() or not ends_in_simple_exit(node.block())
   decreases (node.shape.weight(), 1)
 
   if entry.is_empty() { return entry }
@@ -101,8 +101,8 @@ fn write_in_shape<T: Owned>(
   claim written >= old written,
     room(shape.block()) + written <= room((old shape).block()) + old written
   claim shape.block().size == (old shape).block().size,
-    ends_in_jump(shape.block()) == ends_in_jump((old shape).block())
-  claim result.is_empty() or not ends_in_jump(shape.block())
+    ends_in_simple_exit(shape.block()) == ends_in_simple_exit((old shape).block())
+  claim result.is_empty() or not ends_in_simple_exit(shape.block())
   decreases (shape.weight(), 0)
 
   match edit shape {

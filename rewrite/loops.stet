@@ -64,7 +64,7 @@ fn prepend_moving<A: Owned, T: Owned>(
   claim is_reachable(rest.items())
   decreases (depth_of(statement), 0)
 
-  if statement.count_jumps(:exit_function) == 0 { return rest.push_front(statement) }
+  if not statement.has_return() { return rest.push_front(statement) }
 
   next = next_jump(rest, ending)
   match take statement {
@@ -260,7 +260,7 @@ fn with_loops_retried<A: Owned, T: Owned>(
     // Without this step, the search reaches its limit for some callers' types.
     prove is_reachable(left + ([statement] + rest.items()))
     may_move = may_move and not statement.breaks_or_continues()
-    has_return = statement.count_jumps(:exit_function) > 0
+    has_return = statement.has_return()
     match take statement {
       :repeat(header, body) if has_return => prepend_loop(edit rest, header, body, may_move)
       other => rest.push_front(other)

@@ -6,7 +6,7 @@ part node_laws
 
 import ./clauses { Clause, Head, clause_of, head_of, headers_match }
 import ./flag_sets { FlagSet, shared_set_of }
-import ./jumps { ends_in_jump }
+import ./jumps { ends_in_simple_exit }
 import ./lemmas/cut_offs { condition_keeps_limit }
 import ./meaning { Machine, enter, iterate, run, same, start }
 import ./measures { depth, depth_of }
@@ -32,7 +32,7 @@ internal type Node<T: Owned> {
 }
   claim @size == @shape.size()
   claim has_its_flags(@shape.block(), @flags), keeps_to(@shape.block(), @passage)
-  claim not (@passage.finishes and ends_in_jump(@shape.block()))
+  claim not (@passage.finishes and ends_in_simple_exit(@shape.block()))
   claim if @effect is some(effect) {
     @flags is :one(flag) and effect.describes(@shape.block(), flag)
   }
@@ -217,7 +217,7 @@ fn Shape.effect_to_keep(self, flags: FlagSet) -> Effect? {
 }
 
 internal fn Shape.passage(self) -> Passage {
-  claim keeps_to(@block(), result), not (result.finishes and ends_in_jump(@block()))
+  claim keeps_to(@block(), result), not (result.finishes and ends_in_simple_exit(@block()))
 
   proof if self is :repeat(header, body) {
     loop_keeps_to(header.header(), body.block(), body.passage)

@@ -11,12 +11,12 @@ spec fn stands_for<A: Owned, T: Owned>(
   place: Place,
 ) -> Bool {
   every machine: Machine<A, T> {
-    not is_ready(machine, place.flag)
+    not runs_with_flag_false(machine, place.flag)
       or mirrors(run(lowered, machine), run(block, machine), rest, place)
   }
 }
 
-spec fn is_ready<A: Owned, T: Owned>(machine: Machine<A, T>, flag: Flag) -> Bool {
+spec fn runs_with_flag_false<A: Owned, T: Owned>(machine: Machine<A, T>, flag: Flag) -> Bool {
   machine.status is :running and not machine.raised.has(flag)
 }
 
@@ -50,7 +50,7 @@ proof fn stands_for_itself<A: Owned, T: Owned>(
   claim stands_for([statement] + rest, [statement], rest, place)
 
   prove every machine: Machine<A, T> {
-    if is_ready(machine, place.flag) {
+    if runs_with_flag_false(machine, place.flag) {
       step(statement, machine).status != :jumping(:exit_function)
         and not step(statement, machine).raised.has(place.flag)
     }
@@ -74,7 +74,7 @@ proof fn loop_stands_for<A: Owned, T: Owned>(
   })
 
   prove every machine: Machine<A, T> {
-    if is_ready(machine, place.flag) {
+    if runs_with_flag_false(machine, place.flag) {
       mirrors(
         iterate(header, lowered, start(header, machine), machine.loop_limit),
         iterate(header, body, start(header, machine), machine.loop_limit),
@@ -95,7 +95,9 @@ proof fn rounds_stand_for<A: Owned, T: Owned>(
   machine: Machine<A, T>,
   rounds: Int,
 ) {
-  require place.is_in_loop, stands_for(lowered, body, [], place), is_ready(machine, place.flag)
+  require place.is_in_loop,
+    stands_for(lowered, body, [], place),
+    runs_with_flag_false(machine, place.flag)
   claim mirrors(
     iterate(header, lowered, machine, rounds),
     iterate(header, body, machine, rounds),
@@ -104,7 +106,7 @@ proof fn rounds_stand_for<A: Owned, T: Owned>(
   )
 
   next = run(body, enter(header, machine).1).now(:running)
-  if rounds > 0 and is_ready(next, place.flag) {
+  if rounds > 0 and runs_with_flag_false(next, place.flag) {
     rounds_stand_for(header, lowered, body, place, next, rounds - 1)
   }
 }
@@ -134,7 +136,7 @@ proof fn flag_may_start_raised<A: Owned, T: Owned>(
       )
     }
   } by {
-    prove is_ready(machine.without(place.flag), place.flag)
+    prove runs_with_flag_false(machine.without(place.flag), place.flag)
     run_ignores_flag(body, machine, place.flag)
 
     // Here nothing clears the flag, but nothing reads it either.

@@ -78,7 +78,7 @@ fn lower<A: Owned, T: Owned>(take block: Block<A, T>, place: Place) -> Block<A, 
 
     prove is_reachable(left + ([statement] + rest.items()))
     spec written = statement
-    if statement.count_jumps(:exit_function) == 0 {
+    if not statement.has_return() {
       proof stands_for_itself(statement, rest.items(), place)
       rest.push_front(statement)
     } else if place.is_in_loop {

@@ -40,7 +40,7 @@ fn prepend_tidied<A: Owned, T: Owned>(edit rest: Rest<A, T>, take statement: Sta
 
   // A statement that nothing jumps out of is no obstacle, so it stays as its author wrote it. But
   // dead code has to go, or an endless loop could seem to be a way on.
-  jumps_out = statement.count_jumps(:exit_function) > 0 or statement.breaks_or_continues()
+  jumps_out = statement.has_return() or statement.breaks_or_continues()
   if not jumps_out and not has_dead_code(statement) {
     // Without these steps, the search reaches its limit for some callers' types.
     prove is_reachable_inside(statement)

@@ -82,6 +82,8 @@ internal fn Statement.count_jumps(self, kind: Jump) -> Int {
   }
 }
 
+internal fn Statement.has_return(self) -> Bool { @count_jumps(:exit_function) > 0 }
+
 // Says whether a break or a continue leads out of the statement.
 pub fn Statement.breaks_or_continues(self) -> Bool {
   @count_jumps(:exit_loop) > 0 or @count_jumps(:next_iteration) > 0
