@@ -114,7 +114,7 @@ For every tree, with throws or without:
 
 Less is proved of `remove_flags`. It isn't proved never to panic, and the rules above are about the bodies that it returns. Two things are checked on every call, and it panics if either fails: that no statement is duplicated by a move, and that a flag that goes has no read left. That any flag goes at all is only tested, and so is that a second call changes nothing.
 
-The proofs stop at their definitions, which are in rewrite/. meaning.stet says what it means to run a tree, pieces.stet what counts as a copy, flatness.stet when flattening is finished, reachability.stet what can be reached, and measures.stet what nesting and an early return are. A run is its statements, tests and results, so nothing is said of what a flag holds once the function has ended, or of an `:action` that throws. The proofs are checked for the types that the demo and the scripts use, and for Int, and the code can't tell one type from another.
+The proofs stop at their definitions, which are in rewrite/definitions/. meaning.stet says what it means to run a tree, pieces.stet what counts as a copy, flatness.stet when flattening is finished, reachability.stet what can be reached, and measures.stet what nesting and an early return are. A run is its statements, tests and results, so nothing is said of what a flag holds once the function has ended, or of an `:action` that throws. The proofs are checked for the types that the demo and the scripts use, and for Int, and the code can't tell one type from another.
 
 Your release doesn't repeat these proofs, whatever your types are, unless a claim or a `must` line of your own needs one. Then it's searched for again with your types, which takes a minute or so, and might reach the prover's limit. If it does, keep your statements and tests in lists, and pass their positions in a `Block<Int, Int>`. A program that says `must terminate` is refused with any types, since nothing limits how deep the calls go.
 

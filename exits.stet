@@ -2,15 +2,15 @@
 
 pub module
 
-import ./rewrite/flags { without_flags }
-import ./rewrite/flatness { is_finished_body }
-import ./rewrite/guards
-import ./rewrite/meaning { behaves_alike, keeps_up_with }
-import ./rewrite/measures { depth, has_one_exit, is_closed, writes_result }
-import ./rewrite/one_exit { without_returns }
-import ./rewrite/pieces { adds_no_piece, adds_one_flag_at_most, has_flag }
-import ./rewrite/reachability { flat_is_reachable, is_reachable }
-import ./rewrite/returns
+import ./rewrite/definitions/flatness { is_finished_body }
+import ./rewrite/definitions/meaning { behaves_alike, keeps_up_with }
+import ./rewrite/definitions/measures { depth, has_one_exit, is_closed, writes_result }
+import ./rewrite/definitions/pieces { adds_no_piece, adds_one_flag_at_most, has_flag }
+import ./rewrite/definitions/reachability { flat_is_reachable, is_reachable }
+import ./rewrite/flatten/guards
+import ./rewrite/remove_flags/flags { without_flags }
+import ./rewrite/single_exit/one_exit { without_returns }
+import ./rewrite/single_exit/returns
 import ./rewrite/tree
 
 pub type Block<A: Owned, T: Owned> = tree.Block<A, T>

@@ -1,9 +1,9 @@
 // The small edits that the rewrites are made of.
 
-import ./flatness { ends_in_exit, is_flat, jump_at_start }
-import ./meaning { last_never_finishes, leads_to, never_finishes, same }
-import ./measures { depth, depth_of, jumps }
-import ./pieces { adds_nothing }
+import ./definitions/flatness { ends_in_exit, is_flat, jump_at_start }
+import ./definitions/meaning { last_never_finishes, leads_to, never_finishes, same }
+import ./definitions/measures { depth, depth_of, jumps }
+import ./definitions/pieces { adds_nothing }
 import ./tree { Block, Condition, Jump, Statement, can_finish }
 
 // The statements from some point to the end of a block. What becomes of a statement depends on what

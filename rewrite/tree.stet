@@ -1,12 +1,12 @@
 // The statement tree. A is the user's type of statement and T their type of test. Nothing in this
 // package looks inside either one, and neither needs to be copyable.
 
-import ./flatness { ends_in_exit, is_exit }
-import ./meaning { endless_loop, last_never_finishes, negation, never_finishes }
-import ./measures {
+import ./definitions/flatness { ends_in_exit, is_exit }
+import ./definitions/meaning { endless_loop, last_never_finishes, negation, never_finishes }
+import ./definitions/measures {
   depth, depth_of, has_one_exit, jumps, jumps_of, writes_result, writes_result_in,
 }
-import ./pieces { copies_in, copies_in_condition, has_flag }
+import ./definitions/pieces { copies_in, copies_in_condition, has_flag }
 
 pub type Block<A: Owned, T: Owned> = List<Statement<A, T>>
 

@@ -1,7 +1,7 @@
 // Two facts for comparing runs that may be cut off. A run only ever adds events, so one that has
 // got ahead of another stays ahead. And a condition leaves the limit on a loop's rounds as it was.
 
-import ../meaning { Machine, begins_with, decide, enter, iterate, run, start, step }
+import ../definitions/meaning { Machine, begins_with, decide, enter, iterate, run, start, step }
 import ../tree { Condition, Header, Statement }
 
 pub proof fn run_adds_events<A: Owned, T: Owned>(block: [Statement<A, T>], machine: Machine<A, T>) {

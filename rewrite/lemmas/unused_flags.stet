@@ -1,8 +1,8 @@
 // A block that never reads or sets a flag does the same whether it's true or false, and leaves it
 // as it was.
 
-import ../meaning { Machine, decide, enter, iterate, run, start, step }
-import ../pieces { copies_in_condition, copies_in_header, has_flag }
+import ../definitions/meaning { Machine, decide, enter, iterate, run, start, step }
+import ../definitions/pieces { copies_in_condition, copies_in_header, has_flag }
 import ../tree { Condition, Flag, Header, Statement }
 
 // With the flag false, `a` does what `b` does with either value.

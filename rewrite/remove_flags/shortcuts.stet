@@ -1,10 +1,10 @@
 // Follows control from a place where a flag has a known value, for as long as it goes by nothing
 // but jumps and reads of that flag, and at most one statement that could move.
 
+import ../definitions/meaning { Machine, enter, run, step }
+import ../tree { Flag, Header, Jump, Statement }
 import ./clauses { Head }
-import ./meaning { Machine, enter, run, step }
 import ./nodes { Node, Shape }
-import ./tree { Flag, Header, Jump, Statement }
 import ./values { known_answer, only }
 
 // A statement that could move, by its number. A value is either returned or set as the result.

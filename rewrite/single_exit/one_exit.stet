@@ -3,11 +3,11 @@
 // They're `internal`, and so are called from here, because they have a `proved require`. On a `pub`
 // function, that's proved again in each user's release, for types with which the search may fail.
 
+import ../tree { Block }
 import ./forecast { can_avoid_flag }
 import ./loops { move_into_loops }
 import ./returns { remove_returns, unused_flag }
 import ./tidy { tidy }
-import ./tree { Block }
 
 pub fn without_returns<A: Owned, T: Owned>(take body: Block<A, T>) -> Block<A, T> {
   // The flag is chosen before dead code is dropped, since the caller may declare the flags in that.

@@ -1,8 +1,8 @@
 // Sums up how control can get through some statements, whatever their conditions answer. It's all
 // that a flag's removal needs to know of those that neither read nor set the flag.
 
+import ../tree { Jump }
 import ./shortcuts { Lone }
-import ./tree { Jump }
 
 internal data Passage {
   deeds: Deeds = :others,

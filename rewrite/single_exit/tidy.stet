@@ -5,11 +5,11 @@
 // Merging tests can turn two ways into one. Moving an else out from after an exit then leaves each
 // statement that has only one way in the form of a guard.
 
-import ./edits { Branch, Rest, prepend }
-import ./meaning { same, same_loops }
-import ./pieces { adds_nothing }
-import ./reachability { is_reachable, is_reachable_inside }
-import ./tree { Block, Jump, Statement }
+import ../definitions/meaning { same, same_loops }
+import ../definitions/pieces { adds_nothing }
+import ../definitions/reachability { is_reachable, is_reachable_inside }
+import ../edits { Branch, Rest, prepend }
+import ../tree { Block, Jump, Statement }
 
 pub fn tidy<A: Owned, T: Owned>(take block: Block<A, T>) -> Block<A, T> {
   claim terminates

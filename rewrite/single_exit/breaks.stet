@@ -6,11 +6,11 @@
 //   loop { if a { x break } if b { break } }
 //   loop { if a { x } else { if not b { continue } } break }
 
-import ./edits { Branch, Rest, jump_after, next_jump, prepend }
-import ./meaning { same_before }
-import ./pieces { adds_no_piece }
-import ./reachability { is_reachable, is_reachable_inside }
-import ./tree { Block, Jump, Statement, can_finish, count_jumps }
+import ../definitions/meaning { same_before }
+import ../definitions/pieces { adds_no_piece }
+import ../definitions/reachability { is_reachable, is_reachable_inside }
+import ../edits { Branch, Rest, jump_after, next_jump, prepend }
+import ../tree { Block, Jump, Statement, can_finish, count_jumps }
 
 // Leaves the breaks as they are if fusing them would take a flag. `ending` is the jump that
 // reaching the end of the block amounts to, if there is one.

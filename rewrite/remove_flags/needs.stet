@@ -4,10 +4,10 @@
 // always will, and a read that it leads to can never be settled. Most flags that stay have such a
 // read. The search stops at the first, and leaves notes so that it needn't read a node twice.
 
+import ../tree { Flag }
 import ./clauses { Clause, Head }
 import ./nodes { Node, Shape }
 import ./passages { Passage }
-import ./tree { Flag }
 import ./values { Values, either_value, only }
 
 // The values at some place. They're `mixed` if both have come there through the same deed.

@@ -1,15 +1,15 @@
 // Rewrites a body toward guard clauses.
 
-import ./edits { Branch, Rest, next_jump, prepend, prepend_all }
-import ./flatness {
+import ../definitions/flatness {
   all_are_settled, deepest_statement, ending_may_be_written, ends_in_exit, exit_hides_ending,
   guards_in_parts, is_exit, is_finished, is_finished_body, is_flat, is_settled, jump_at_start,
   no_exit_is_gained,
 }
-import ./meaning { same_before, same_loops }
-import ./measures { depth, depth_is_below }
-import ./pieces { adds_no_piece, adds_no_stray_jump }
-import ./tree { Block, Jump, Statement, can_finish, nesting }
+import ../definitions/meaning { same_before, same_loops }
+import ../definitions/measures { depth, depth_is_below }
+import ../definitions/pieces { adds_no_piece, adds_no_stray_jump }
+import ../edits { Branch, Rest, next_jump, prepend, prepend_all }
+import ../tree { Block, Jump, Statement, can_finish, nesting }
 
 // `block` can take the place of `source`, and is no worse in any way that the package promises.
 spec fn refines<A: Owned, T: Owned>(

@@ -7,14 +7,16 @@
 
 part jump_laws
 
-import ./lemmas/cut_offs { loop_adds_events, run_adds_events }
-import ./meaning { Machine, Status, begins_with, enter, iterate, keeps_up_with, run, start, step }
-import ./measures { depth }
+import ../definitions/meaning {
+  Machine, Status, begins_with, enter, iterate, keeps_up_with, run, start, step,
+}
+import ../definitions/measures { depth }
+import ../definitions/pieces { adds_no_stray_jump, only_copies_exits }
+import ../lemmas/cut_offs { loop_adds_events, run_adds_events }
+import ../tree { Flag, Header, Jump, Statement }
 import ./nodes { Node, Shape }
 import ./passages { Passage }
-import ./pieces { adds_no_stray_jump, only_copies_exits }
 import ./shortcuts { Lone, Shortcut, shortcut_out_of_loop, shortcut_through }
-import ./tree { Flag, Header, Jump, Statement }
 import ./values {
   LoopValues, Values, carries, either_value, only, split, values_after, values_in_loop, values_past,
 }

@@ -4,17 +4,17 @@
 
 part node_laws
 
+import ../definitions/meaning { Machine, enter, iterate, run, same, start }
+import ../definitions/measures { depth, depth_of }
+import ../definitions/pieces { adds_nothing, has_flag }
+import ../lemmas/cut_offs { condition_keeps_limit }
+import ../tree { Flag, Header, Jump, Statement }
 import ./clauses { Clause, Head, clause_of, head_of, headers_match }
 import ./flag_sets { FlagSet, shared_set_of }
 import ./jumps { ends_in_simple_exit }
-import ./lemmas/cut_offs { condition_keeps_limit }
-import ./meaning { Machine, enter, iterate, run, same, start }
-import ./measures { depth, depth_of }
 import ./needs { Notes }
 import ./numbering { Numbered }
 import ./passages { Passage, empty_passage, passage_of_jump }
-import ./pieces { adds_nothing, has_flag }
-import ./tree { Flag, Header, Jump, Statement }
 import ./values { Effect, effect_of_shape }
 
 internal type Node<T: Owned> {

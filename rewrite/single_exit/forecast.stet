@@ -7,10 +7,10 @@
 // So this has to agree with loops.stet and returns.stet. If it's too hopeful, kept_loops.tests
 // fails, and if it's too cautious, fewest_flags.tests does.
 
+import ../edits { jump_after }
+import ../tree { Block, Header, Jump, Statement, can_finish, count_jumps }
 import ./breaks { can_fuse_breaks, has_break }
-import ./edits { jump_after }
 import ./loops { can_open }
-import ./tree { Block, Header, Jump, Statement, can_finish, count_jumps }
 
 // Where a block is, and what will become of the breaks that lead out of it.
 type Context =

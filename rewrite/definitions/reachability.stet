@@ -1,7 +1,7 @@
 // What the claims mean by a body that has no unreachable statement.
 
+import ../tree { Statement }
 import ./flatness { ends_in_exit, is_exit, is_flat }
-import ./tree { Statement }
 
 // At any level, nothing follows a jump, a return, a throw, an endless loop with no break of its
 // own, or a branch of which neither arm can reach its end.

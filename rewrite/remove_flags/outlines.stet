@@ -5,11 +5,11 @@
 // keeps the statements that read or set the flag, and those around them. Each stretch of others
 // becomes a few statements that have the same ways out.
 
+import ../tree { Condition, Flag, Header, Statement }
 import ./clauses { Clause, Head, joined }
 import ./nodes { Node }
 import ./numbering { Numbered }
 import ./passages { Passage, empty_passage }
-import ./tree { Condition, Flag, Header, Statement }
 
 // Its tests and actions are all 0. A statement that could move keeps its number.
 internal type Outline = Numbered<Int>

@@ -2,14 +2,14 @@
 
 part setting_laws
 
-import ./lemmas/unused_flags {
+import ../definitions/meaning { Machine, behaves_alike, enter, iterate, run, start, step }
+import ../definitions/measures { depth }
+import ../definitions/pieces { adds_nothing, copies_in_condition, copies_in_header, has_flag }
+import ../lemmas/unused_flags {
   condition_ignores_flag, forgets_flag, run_ignores_flag, unused_flag_is_left_alone,
 }
-import ./meaning { Machine, behaves_alike, enter, iterate, run, start, step }
-import ./measures { depth }
+import ../tree { Condition, Flag, Header, Statement }
 import ./nodes { Node, Shape }
-import ./pieces { adds_nothing, copies_in_condition, copies_in_header, has_flag }
-import ./tree { Condition, Flag, Header, Statement }
 
 internal fn drop_settings<T: Owned>(edit node: Node<T>, flag: Flag) {
   proved require not is_read(node.block(), flag)

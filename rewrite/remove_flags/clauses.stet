@@ -6,10 +6,10 @@
 
 part clause_laws
 
+import ../definitions/meaning { Machine, decide }
+import ../definitions/pieces { Piece, copies_in_condition }
+import ../tree { Condition, Flag, Header }
 import ./flag_sets { FlagSet, flag_set_of }
-import ./meaning { Machine, decide }
-import ./pieces { Piece, copies_in_condition }
-import ./tree { Condition, Flag, Header }
 
 internal type Clause<T: Owned> = test(T) | flag(Flag) | negated(Clause<T>) | pair(Pair<T>)
 

@@ -1,6 +1,6 @@
 // What the claims mean by nesting, by the jumps in a block and by an early return.
 
-import ./tree { Jump, Statement }
+import ../tree { Jump, Statement }
 
 // The most branches and loops that enclose any point of the block.
 pub spec fn depth<A: Owned, T: Owned>(block: [Statement<A, T>]) -> Int {

@@ -1,11 +1,11 @@
 // Tries a flag's removal on its outline. It's all or nothing, so the body isn't touched until that
 // has worked. A plan is the passes that had something to write, or none if the flag stays.
 
+import ../tree { Flag }
 import ./jumps { Pass, Writes, room, write_jumps }
 import ./nodes { Node, node_of }
 import ./outlines { Outline }
 import ./reads { replace_reads }
-import ./tree { Flag }
 import ./values { Values, either_value, only }
 
 // An outline, with what these passes wrote in it. `refused` has the values for which a statement

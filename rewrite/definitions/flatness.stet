@@ -2,8 +2,8 @@
 
 part flatness_laws
 
+import ../tree { Jump, Statement }
 import ./measures { depth, depth_of, jumps }
-import ./tree { Jump, Statement }
 
 // At any level, nothing follows an exit, no else is beside an exit or an empty arm, and no `if`
 // holds just another one that it could be merged with.

@@ -2,8 +2,8 @@
 
 part distinctions, meaning_laws
 
+import ../tree { Condition, Flag, Header, Jump, Statement }
 import ./measures { is_closed, jumps, jumps_of }
-import ./tree { Condition, Flag, Header, Jump, Statement }
 
 pub spec type Event<A: Owned, T: Owned> =
   | ran(A)

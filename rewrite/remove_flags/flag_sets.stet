@@ -1,6 +1,6 @@
 // A set of flags that's cheap to copy. Most have one flag at most, and those need no memory.
 
-import ./tree { Flag }
+import ../tree { Flag }
 
 internal type FlagSet = empty | one(Flag) | many(Frozen<Set<Flag>>)
 

@@ -2,14 +2,16 @@
 
 part return_laws
 
-import ./edits { Branch, Rest, next_jump, prepend }
-import ./flatness { ends_in_exit, is_exit }
-import ./lemmas/unused_flags { run_ignores_flag, step_ignores_flag }
-import ./meaning { Machine, behaves_alike, enter, iterate, run, start, step, step_needs_jump }
-import ./measures { jumps, jumps_of }
-import ./pieces { adds_no_stray_jump, adds_only, has_flag }
-import ./reachability { is_reachable, is_reachable_inside }
-import ./tree { Block, Flag, Header, Statement, can_finish, flags_in }
+import ../definitions/flatness { ends_in_exit, is_exit }
+import ../definitions/meaning {
+  Machine, behaves_alike, enter, iterate, run, start, step, step_needs_jump,
+}
+import ../definitions/measures { jumps, jumps_of }
+import ../definitions/pieces { adds_no_stray_jump, adds_only, has_flag }
+import ../definitions/reachability { is_reachable, is_reachable_inside }
+import ../edits { Branch, Rest, next_jump, prepend }
+import ../lemmas/unused_flags { run_ignores_flag, step_ignores_flag }
+import ../tree { Block, Flag, Header, Statement, can_finish, flags_in }
 
 // What a return has to become. Inside a loop it breaks out of that loop, and elsewhere it runs off
 // the end of its block. `must_signal` says that later code reads the flag to learn of it.

@@ -6,18 +6,18 @@
 //
 //   while a { if b { return } } x   becomes   loop { if not a { x return } if b { return } }
 
-import ./breaks { can_drop_breaks, fuse_breaks }
-import ./edits { Rest, next_jump, prepend }
-import ./flatness { ends_in_exit, is_exit }
-import ./meaning {
+import ../definitions/flatness { ends_in_exit, is_exit }
+import ../definitions/meaning {
   break_in_middle, last_loop_may_return, no_break_to_replace, loop_absorbs, loop_with_test_inside,
   never_finishes, replaces_break, same, same_before, same_loops,
 }
-import ./measures { depth, depth_of, is_closed, jumps, jumps_of }
-import ./pieces { adds_nothing, copies, copies_in }
-import ./reachability { is_reachable, is_reachable_inside }
+import ../definitions/measures { depth, depth_of, is_closed, jumps, jumps_of }
+import ../definitions/pieces { adds_nothing, copies, copies_in }
+import ../definitions/reachability { is_reachable, is_reachable_inside }
+import ../edits { Rest, next_jump, prepend }
+import ../tree { Block, Header, Jump, Statement, count_jumps }
+import ./breaks { can_drop_breaks, fuse_breaks }
 import ./tidy { prepend_joined }
-import ./tree { Block, Header, Jump, Statement, count_jumps }
 
 // `ending` is the jump that reaching the end of the block amounts to, if there is one. Without
 // `may_reshape`, nothing moves, and this only writes a return where a loop leads straight to one.

@@ -1,17 +1,17 @@
 // Takes out the flags that only stand for jumps, throws and returned values, one flag at a time.
 
+import ../definitions/meaning { keeps_up_with }
+import ../definitions/measures { depth }
+import ../definitions/pieces { adds_no_stray_jump, adds_nothing, only_copies_exits }
+import ../tree { Block, Flag, Statement, flags_in }
 import ./agenda { Agenda }
 import ./flag_sets { FlagSet }
 import ./jumps { Pass, write_jumps }
-import ./meaning { keeps_up_with }
-import ./measures { depth }
 import ./nodes { Node, node_of }
 import ./numbering { Numbered, Shelf, numbered, numbers_carry_over, restored }
-import ./pieces { adds_no_stray_jump, adds_nothing, only_copies_exits }
 import ./reads { replace_reads }
 import ./settings { drop_settings, unread_flag_may_go }
 import ./snapshots { Snapshot, snapshot_of }
-import ./tree { Block, Flag, Statement, flags_in }
 
 // `block` can take the place of `source`, and is no worse in any way that the package promises,
 // once it's known that no statement is in it twice.

@@ -5,15 +5,15 @@
 
 part numbering_laws
 
-import ./meaning {
+import ../definitions/meaning {
   Event, Machine, begins_with, decide, enter, goes_as_far, iterate, keeps_up_with, run, start, step,
   trace,
 }
-import ./measures { depth, jumps }
-import ./pieces {
+import ../definitions/measures { depth, jumps }
+import ../definitions/pieces {
   Piece, adds_no_stray_jump, copies, copies_in, copies_in_condition, only_copies_exits,
 }
-import ./tree { Block, Condition, Header, Statement }
+import ../tree { Block, Condition, Header, Statement }
 
 internal type Numbered<T: Owned> = Block<Int, T>
 

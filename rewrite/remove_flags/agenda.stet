@@ -3,13 +3,13 @@
 //
 // A flag that fails would fail again, so it rests until the body changes near it.
 
+import ../tree { Flag }
 import ./flag_sets { FlagSet }
 import ./jumps { Pass }
 import ./needs { is_needed }
 import ./nodes { Node }
 import ./outlines { outline_of }
 import ./plans { Planner }
-import ./tree { Flag }
 
 internal type Agenda {
   planner: Planner = Planner(),

@@ -1,8 +1,8 @@
 // What the claims mean by adding nothing to a body.
 
+import ../tree { Condition, Flag, Header, Jump, Statement }
 import ./meaning { negation }
 import ./measures { jumps }
-import ./tree { Condition, Flag, Header, Jump, Statement }
 
 // Everything in a tree but its branches and jumps.
 pub spec type Piece<A: Owned, T: Owned> =

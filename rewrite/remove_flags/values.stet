@@ -3,13 +3,13 @@
 
 part value_laws
 
+import ../definitions/meaning { Machine, decide, enter, iterate, run, start, step }
+import ../lemmas/cut_offs { condition_always_keeps_limit }
+import ../lemmas/unused_flags { unused_flag_is_left_alone }
+import ../tree { Flag, Header, Statement }
 import ./clauses { Clause, Head }
-import ./lemmas/cut_offs { condition_always_keeps_limit }
-import ./lemmas/unused_flags { unused_flag_is_left_alone }
-import ./meaning { Machine, decide, enter, iterate, run, start, step }
 import ./nodes { Node, Shape }
 import ./passages { Passage }
-import ./tree { Flag, Header, Statement }
 
 // A place that no path reaches has neither value.
 internal data Values { can_be_false: Bool = false, can_be_true: Bool = false }

@@ -4,13 +4,13 @@
 
 part read_laws
 
+import ../definitions/meaning { Machine, decide, enter, iterate, run, start }
+import ../definitions/measures { depth }
+import ../definitions/pieces { Piece, adds_nothing, copies_in_condition }
+import ../tree { Flag, Header, Statement }
 import ./clauses { Clause, reads_flag }
-import ./meaning { Machine, decide, enter, iterate, run, start }
-import ./measures { depth }
 import ./nodes { Node, Shape }
-import ./pieces { Piece, adds_nothing, copies_in_condition }
 import ./settings { is_read, unused_flag_is_unread }
-import ./tree { Flag, Header, Statement }
 import ./values {
   LoopValues, Values, carries, either_value, split, values_after, values_in_loop, values_past,
 }
