@@ -38,7 +38,7 @@ These decide the answer:
 | File | What it does |
 |-|-|
 | flags.stet | Takes out one flag after another. |
-| agenda.stet | Chooses which flag is tried next. |
+| agenda.stet | Says which flag is tried next, and whether by jumps or by moves. |
 | plans.stet | Tries a flag's removal on its outline, and says how it can go. |
 | values.stet | Works out which values a flag can have at each place. |
 | shortcuts.stet | Finds where control goes by nothing but jumps and reads of the flag. |
@@ -52,3 +52,5 @@ These are the forms that the body is kept in:
 | nodes.stet, clauses.stet | Blocks and conditions, indexed by the sets of flag_sets.stet so that the work for one flag can step over the rest. |
 | passages.stet | How control gets through the statements that are stepped over. |
 | outlines.stet | A short stand-in for the body, with just one flag. |
+
+All of retries/ only saves time, when a flag that has failed is tried again. Start at retries/retries.stet.

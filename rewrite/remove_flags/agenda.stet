@@ -1,25 +1,22 @@
-// Chooses the next flag to go. Flags are tried in rising order, round after round, since one's
-// going may free another. A statement only moves when no more flags can go without that.
-//
-// A flag that fails would fail again, so it rests until the body changes near it.
+// Says which flag is tried next, and how. Flags are tried by jumps in rising order, round after
+// round, since one's going may free another. A statement only moves when no more flags can go
+// without that, and after a move, the rounds start again from the lowest.
 
 import ../tree { Flag }
-import ./flag_sets { FlagSet }
-import ./jumps { Pass }
-import ./needs { is_needed }
-import ./nodes { Node }
-import ./outlines { outline_of }
-import ./plans { Planner }
+import ./plans { Stuck }
+
+internal type Attempt = by_jumps(Flag) | by_moves(Stuck)
 
 internal type Agenda {
-  planner: Planner = Planner(),
   for_jumps: Heap<Turn> = Heap(),
-  for_moves: Heap<Flag> = Heap(),
-  resting: Set<Flag> = Set(),
   latest: Turn? = none,  // It's none if the rounds are to start again.
+  for_moves: Heap<Flag> = Heap(),
+
+  // Where each flag's moves would carry on from. One that isn't here has had them canceled.
+  stuck: Map<Flag, Stuck> = Map(),
 }
 
-data Turn { round: Int, flag: Flag, is_retry: Bool }
+data Turn { round: Int, flag: Flag }
 
 fn is_sooner(a: Turn, b: Turn) -> Bool { (a.round, a.flag) < (b.round, b.flag) }
 
@@ -27,54 +24,41 @@ fn is_lower(a: Flag, b: Flag) -> Bool { a < b }
 
 internal fn Agenda.new(flags: Set<Flag>) -> Agenda {
   var agenda = Agenda {}
-  for flag in flags {
-    agenda.for_jumps.push(Turn { round: 0, flag, is_retry: false }, is_sooner)
-  }
-
+  for flag in flags { agenda.queue_jumps(flag) }
   agenda
 }
 
-// Returns the flag with its plan, or none if all that are left stay.
-internal fn Agenda.next<T: Owned>(edit self, edit body: Node<T>) -> (Flag, List<Pass>)? {
-  claim identical(body.block(), (old body).block())
+// An attempt by jumps counts twice, since it may lead to one by moves.
+internal spec fn Agenda.attempts_left(self) -> Int { 2 * @for_jumps.size + @for_moves.size }
 
-  while @for_jumps.pop(is_sooner) is some(turn) {
-    flag = turn.flag
-    @latest = turn
-
-    // Most flags go at their first try, and then the search would be wasted.
-    if turn.is_retry and is_needed(edit body, flag) {
-      @planner.forget(flag)
-    } else if @planner.plan_jumps(outline_of(body, flag), flag) is some(passes) {
-      return (flag, passes)
-    } else {
-      @for_moves.push(flag, is_lower)
-    }
-
-    @resting.add(flag)
+internal fn Agenda.next(edit self) -> Attempt? {
+  claim if result is some(attempt) {
+    @attempts_left() + (if attempt is :by_jumps(_) { 2 } else { 1 }) <= (old self).attempts_left()
   }
 
-  @latest = none
+  @latest = @for_jumps.pop(is_sooner)
+  if @latest is some(turn) { return :by_jumps(turn.flag) }
+
   while @for_moves.pop(is_lower) is some(flag) {
-    if @planner.plan_moves(flag) is some(passes) {
-      @resting.swap_remove(flag)
-      return (flag, passes)
-    }
+    if @stuck.swap_remove(flag) is some(stuck) { return :by_moves(stuck) }
   }
 
   none
 }
 
-internal fn Agenda.has_resting(self) -> Bool { not @resting.is_empty() }
-
-internal fn Agenda.wake(edit self, flags: FlagSet) {
-  for flag in flags.shared_with(@resting) {
-    @resting.swap_remove(flag)
-    round = match @latest {
-      some(turn) => if flag > turn.flag { turn.round } else { turn.round + 1 }
-      none => 0
-    }
-
-    @for_jumps.push(Turn { round, flag, is_retry: true }, is_sooner)
+// The flag has its turn in this round, or in the next if this one has passed it.
+internal fn Agenda.queue_jumps(edit self, flag: Flag) {
+  round = match @latest {
+    some(turn) => if flag > turn.flag { turn.round } else { turn.round + 1 }
+    none => 0
   }
+
+  @for_jumps.push(Turn { round, flag }, is_sooner)
 }
+
+internal fn Agenda.queue_moves(edit self, flag: Flag, take stuck: Stuck) {
+  @for_moves.push(flag, is_lower)
+  @stuck[flag] = stuck
+}
+
+internal fn Agenda.cancel_moves(edit self, flag: Flag) { _ = @stuck.swap_remove(flag) }

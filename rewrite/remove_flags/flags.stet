@@ -5,13 +5,13 @@ import ../definitions/measures { depth }
 import ../definitions/pieces { adds_no_stray_jump, adds_nothing, only_copies_exits }
 import ../tree { Block, Flag, Statement, flags_in }
 import ./agenda { Agenda }
-import ./flag_sets { FlagSet }
-import ./jumps { Pass, write_jumps }
+import ./jumps { write_jumps }
 import ./nodes { Node, node_of }
 import ./numbering { Numbered, Shelf, numbered, numbers_carry_over, restored }
+import ./plans { Plan, plan_jumps, plan_moves }
 import ./reads { replace_reads }
+import ./retries/retries { Retries }
 import ./settings { drop_settings, unread_flag_may_go }
-import ./snapshots { Snapshot, snapshot_of }
 
 // `block` can take the place of `source`, and is no worse in any way that the package promises,
 // once it's known that no statement is in it twice.
@@ -44,36 +44,75 @@ fn take_out_flags<T: Owned>(take body: Numbered<T>) -> Numbered<T> {
 
   var current = node_of(body)
   flags = current.flags.to_set()
-  var agenda = Agenda(flags)
+  var agenda = Agenda(flags), retries = Retries()
 
   // Each flag goes once at most.
   for _ in 0..flags.size {
     invariant can_replace(current.block(), old body)
 
-    (flag, passes) = agenda.next(edit current) else break
-    before: Snapshot? = if agenda.has_resting() { snapshot_of(current, flag) } else { none }
-    take_out_flag(edit current, flag, passes)
-
-    var changed = List<FlagSet>()
-    if before is some(snapshot) { snapshot.find_changes(current, edit changed) }
-    for nearby in changed { agenda.wake(nearby) }
+    plan = next_plan(edit current, edit agenda, edit retries) else break
+    before = retries.watch(current, plan.flag)
+    carry_out(edit current, plan)
+    for flag in retries.wake(before, current) { agenda.queue_jumps(flag) }
   }
 
   current.into_block()
 }
 
-fn take_out_flag<T: Owned>(edit body: Node<T>, flag: Flag, passes: [Pass]) {
+// Returns none if all the flags that are left stay.
+fn next_plan<T: Owned>(edit body: Node<T>, edit agenda: Agenda, edit retries: Retries) -> Plan? {
+  claim identical(body.block(), (old body).block())
+
+  loop {
+    decreases agenda.attempts_left()
+
+    plan = match try agenda.next() {
+      :by_jumps(flag) => try_jumps(edit body, flag, edit agenda, edit retries)
+      :by_moves(stuck) => plan_moves(stuck)
+    }
+
+    if plan is not none { return plan }
+  }
+}
+
+// If jumps aren't enough, the flag waits for its turn to move statements.
+fn try_jumps<T: Owned>(
+  edit body: Node<T>,
+  flag: Flag,
+  edit agenda: Agenda,
+  edit retries: Retries,
+) -> Plan? {
+  claim identical(body.block(), (old body).block())
+  claim agenda.attempts_left() <= (old agenda).attempts_left() + 1
+
+  outlook = retries.look_at(edit body, flag)
+
+  // Any moves that are waiting would carry on from the flag's last outline.
+  if outlook is not :unchanged { agenda.cancel_moves(flag) }
+  :worth_trying(outline) = outlook else return none
+
+  match plan_jumps(outline, flag) {
+    :goes(plan) => plan
+    :stuck(stuck) => {
+      retries.rest(flag, stuck.outline)
+      agenda.queue_moves(flag, stuck)
+      none
+    }
+  }
+}
+
+fn carry_out<T: Owned>(edit body: Node<T>, plan: Plan) {
   claim can_replace(body.block(), (old body).block())
 
   var written = 0
-  for pass in passes {
+  for pass in plan.passes {
     invariant can_replace(body.block(), (old body).block())
 
     write_jumps(edit body, pass, edit written)
   }
 
-  if replace_reads(edit body, flag) { panic("the flag's outline had no read left") }
+  if replace_reads(edit body, plan.flag) { panic("the flag's outline had no read left") }
   spec with_settings = body.block()
-  drop_settings(edit body, flag)
-  proof unread_flag_may_go(body.block(), with_settings, flag)
+  drop_settings(edit body, plan.flag)
+  proof unread_flag_may_go(body.block(), with_settings, plan.flag)
 }

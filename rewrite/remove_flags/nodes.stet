@@ -12,9 +12,9 @@ import ../tree { Flag, Header, Jump, Statement }
 import ./clauses { Clause, Head, clause_of, head_of, headers_match }
 import ./flag_sets { FlagSet, shared_set_of }
 import ./jumps { ends_in_simple_exit }
-import ./needs { Notes }
 import ./numbering { Numbered }
 import ./passages { Passage, empty_passage, passage_of_jump }
+import ./retries/needs { Notes }
 import ./values { Effect, effect_of_shape }
 
 internal type Node<T: Owned> {
@@ -28,7 +28,8 @@ internal type Node<T: Owned> {
   // work it out again, in every pass.
   pub readonly effect: Effect? = none,
 
-  pub notes: Box<Notes>? = none,  // These are dropped when the node changes.
+  // Only retries/needs.stet uses these, to save time. They're dropped when the node changes.
+  pub notes: Box<Notes>? = none,
 }
   claim @size == @shape.size()
   claim has_its_flags(@shape.block(), @flags), keeps_to(@shape.block(), @passage)

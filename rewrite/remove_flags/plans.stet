@@ -1,5 +1,5 @@
 // Tries a flag's removal on its outline. It's all or nothing, so the body isn't touched until that
-// has worked. A plan is the passes that had something to write, or none if the flag stays.
+// has worked. Nothing is kept from one try to the next.
 
 import ../tree { Flag }
 import ./jumps { Pass, Writes, room, write_jumps }
@@ -8,23 +8,19 @@ import ./outlines { Outline }
 import ./reads { replace_reads }
 import ./values { Values, either_value, only }
 
+// How a flag goes. It has the passes that had something to write.
+internal data Plan { flag: Flag, passes: List<Pass> }
+
 // An outline, with what these passes wrote in it. `refused` has the values for which a statement
 // couldn't move.
 data Trial { outline: Node<Int>, flag: Flag, passes: List<Pass> = [], refused: Values = Values {} }
 
-// An outline for which jumps weren't enough, and their trial, until moves carry on from that.
-data Failure { outline: Outline, trial: Trial? }
+// An outline for which jumps weren't enough, and their trial, which moves can carry on from.
+internal type Stuck { pub readonly outline: Frozen<Outline>, trial: Trial }
 
-// A flag that stays is asked about when another goes near it, which seldom changes its outline. So
-// each flag's last failure is kept.
-internal type Planner { failures: Map<Flag, Failure> }
+internal type ByJumps = goes(Plan) | stuck(Stuck)
 
-internal fn Planner.new() -> Planner { Planner { failures: Map() } }
-
-internal fn Planner.plan_jumps(edit self, outline: Outline, flag: Flag) -> List<Pass>? {
-  if @failures.get(flag) is some(failure) and failure.outline == outline { return none }
-
-  @forget(flag)
+internal fn plan_jumps(take outline: Outline, flag: Flag) -> ByJumps {
   var trial = Trial { outline: node_of(outline), flag }
 
   // One jump may make another possible.
@@ -32,39 +28,35 @@ internal fn Planner.plan_jumps(edit self, outline: Outline, flag: Flag) -> List<
     decreases room(trial.outline.block())
   }
 
-  if trial.settle_reads() { return trial.passes }
-
-  @failures[flag] = Failure { outline, trial }
-  none
+  if trial.settle_reads() { return :goes(Plan { flag, passes: trial.passes }) }
+  :stuck(Stuck { outline: Frozen.of(outline), trial })
 }
 
-internal fn Planner.forget(edit self, flag: Flag) { _ = @failures.swap_remove(flag) }
-
-// This is for the outline that `plan_jumps` last failed on, unless that's been forgotten.
+// Returns none if the flag stays.
 //
 // A jump can be in a statement's way. In `for i { ... if flag0 { break } } if flag0 { throw:e }`,
 // the throw can take the break's place, but not once that has become two breaks further up. So such
 // jumps are also tried last. A plan that only moves statements for true is taken first.
-internal fn Planner.plan_moves(edit self, flag: Flag) -> List<Pass>? {
-  edit failure = @failures.get(flag) else return none
-  var first = try failure.trial.take(), plans = List<List<Pass>>()
+internal fn plan_moves(take stuck: Stuck) -> Plan? {
+  flag = stuck.trial.flag
+  var first = take stuck.trial, plans = List<Plan>()
 
   // Its jumps are all written, so nothing more can be unless something moves.
   if first.move_statements(true) or first.move_statements(false) {
     first.write_all(either_value)
-    if first.settle_reads() { plans.push(first.passes) }
+    if first.settle_reads() { plans.push(Plan { flag, passes: first.passes }) }
   }
 
   for value in [true, false] {
     has_jumps = first.passes.any(pass => pass.value == value and not pass.moves_statements())
     if not (has_jumps and first.refused.has(value)) { continue }
 
-    var trial = Trial { outline: node_of(failure.outline), flag }
+    var trial = Trial { outline: node_of(stuck.outline.value), flag }
     trial.write_all(only(not value))
-    if trial.settle_reads() { plans.push(trial.passes) }
+    if trial.settle_reads() { plans.push(Plan { flag, passes: trial.passes }) }
   }
 
-  plans.first_where(plan => plan.all(pass => pass.value or not pass.moves_statements()))
+  plans.first_where(plan => plan.passes.all(pass => pass.value or not pass.moves_statements()))
     else plans.first()
 }
 

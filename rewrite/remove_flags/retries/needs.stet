@@ -4,11 +4,11 @@
 // always will, and a read that it leads to can never be settled. Most flags that stay have such a
 // read. The search stops at the first, and leaves notes so that it needn't read a node twice.
 
-import ../tree { Flag }
-import ./clauses { Clause, Head }
-import ./nodes { Node, Shape }
-import ./passages { Passage }
-import ./values { Values, either_value, only }
+import ../../tree { Flag }
+import ../clauses { Clause, Head }
+import ../nodes { Node, Shape }
+import ../passages { Passage }
+import ../values { Values, either_value, only }
 
 // The values at some place. They're `mixed` if both have come there through the same deed.
 data Reach { values: Values = Values {}, is_mixed: Bool = false }
@@ -30,7 +30,7 @@ fn Exits.union(self, other: Exits) -> Exits {
 }
 
 // What came out of a node, for each flag and entry that it has been searched with.
-internal type Notes = Map<(Flag, Reach), Exits>
+pub type Notes = Map<(Flag, Reach), Exits>
 
 // If this is false, the flag may still have to stay.
 internal fn is_needed<T: Owned>(edit body: Node<T>, flag: Flag) -> Bool {

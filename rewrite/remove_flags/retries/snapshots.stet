@@ -3,10 +3,10 @@
 // All that an outline has of a node without its flag is that node's passage. So a change goes no
 // further than the first node around it whose passage is as it was.
 
-import ../tree { Flag }
-import ./flag_sets { FlagSet }
-import ./nodes { Node }
-import ./passages { Passage }
+import ../../tree { Flag }
+import ../flag_sets { FlagSet }
+import ../nodes { Node }
+import ../passages { Passage }
 
 // What a node was like before a flag went. It only goes into those that use the flag.
 internal data Snapshot { passage: Passage, inside: Inside }
