@@ -8,7 +8,7 @@ import ./rewrite/definitions/measures { depth, has_one_exit, is_closed, writes_r
 import ./rewrite/definitions/pieces { adds_no_piece, adds_one_flag_at_most, has_flag }
 import ./rewrite/definitions/reachability { flat_is_reachable, is_reachable }
 import ./rewrite/flatten/guards
-import ./rewrite/remove_flags/flags { without_flags }
+import ./rewrite/remove_flags/flags { sweep_until_done }
 import ./rewrite/single_exit/one_exit { without_returns }
 import ./rewrite/single_exit/returns
 import ./rewrite/tree
@@ -97,18 +97,8 @@ pub fn remove_flags<A: Owned, T: Owned>(take body: Block<A, T>) -> Block<A, T> f
 
   // This comes first, since a stray jump may be in an arm that's about to be dropped.
   check_jumps(body)
-  var flat = flatten(without_flags(body)), left = tree.flags_in(flat).size
-
-  // Flattening may free a flag. It can't come first, though, since it may also get in one's way.
-  while left > 0 {
-    decreases left
-
-    flat = flatten(without_flags(flat))
-    staying = tree.flags_in(flat).size
-    if staying >= left { break }
-    left = staying
-  }
-
+  flat = sweep_until_done(body)
+  proof flat_is_reachable(flat)
   flat
 }
 

@@ -37,7 +37,7 @@ These decide the answer:
 
 | File | What it does |
 |-|-|
-| flags.stet | Takes out one flag after another. |
+| flags.stet | Takes out one flag after another, then flattens the body and starts again, until no more go. |
 | agenda.stet | Says which flag is tried next, and whether by jumps or by moves. |
 | plans.stet | Tries a flag's removal on its outline, and says how it can go. |
 | values.stet | Works out which values a flag can have at each place. |

@@ -1,8 +1,13 @@
 // Takes out the flags that only stand for jumps, throws and returned values, one flag at a time.
+//
+// A sweep takes out each flag that can go from the body as it stands, and each that those free.
+// Flattening may free more, so it takes turns with the sweeps.
 
+import ../definitions/flatness { is_finished_body }
 import ../definitions/meaning { keeps_up_with }
 import ../definitions/measures { depth }
 import ../definitions/pieces { adds_no_stray_jump, adds_nothing, only_copies_exits }
+import ../flatten/guards { flatten_body }
 import ../tree { Block, Flag, Statement, flags_in }
 import ./agenda { Agenda }
 import ./jumps { write_jumps }
@@ -22,7 +27,42 @@ spec fn can_replace<T: Owned>(block: [Statement<Int, T>], source: [Statement<Int
     and depth(block) <= depth(source)
 }
 
-pub fn without_flags<A: Owned, T: Owned>(take body: Block<A, T>) -> Block<A, T> {
+// It's also flat, and nothing is in it twice.
+pub spec fn is_flat_form<A: Owned, T: Owned>(
+  block: [Statement<A, T>],
+  source: [Statement<A, T>],
+) -> Bool {
+  keeps_up_with(block, source)
+    and adds_nothing(block, source)
+    and depth(block) <= depth(source)
+    and is_finished_body(block, :exit_function)
+}
+
+pub fn sweep_until_done<A: Owned, T: Owned>(take body: Block<A, T>) -> Block<A, T> {
+  claim is_flat_form(result, old body)
+
+  // Flattening can't come first, since it may also get in a flag's way.
+  var flat = sweep_and_flatten(body), left = flags_in(flat).size
+  while left > 0 {
+    invariant is_flat_form(flat, old body)
+    decreases left
+
+    flat = sweep_and_flatten(flat)
+    staying = flags_in(flat).size
+    if staying >= left { break }
+    left = staying
+  }
+
+  flat
+}
+
+fn sweep_and_flatten<A: Owned, T: Owned>(take body: Block<A, T>) -> Block<A, T> {
+  claim is_flat_form(result, old body)
+
+  flatten_body(sweep(body), :exit_function)
+}
+
+fn sweep<A: Owned, T: Owned>(take body: Block<A, T>) -> Block<A, T> {
   claim keeps_up_with(result, old body)
   claim adds_nothing(result, old body), depth(result) <= depth(old body)
 
@@ -32,14 +72,14 @@ pub fn without_flags<A: Owned, T: Owned>(take body: Block<A, T>) -> Block<A, T> 
   with_flags = numbered(body, edit shelf)
   spec whole = shelf
   spec before = with_flags
-  fewer = take_out_flags(with_flags)
+  fewer = sweep_numbered(with_flags)
   spec after = fewer
   done = restored(fewer, edit shelf)
   proof numbers_carry_over(after, before, done, old body, whole)
   done
 }
 
-fn take_out_flags<T: Owned>(take body: Numbered<T>) -> Numbered<T> {
+fn sweep_numbered<T: Owned>(take body: Numbered<T>) -> Numbered<T> {
   claim can_replace(result, old body)
 
   var current = node_of(body)

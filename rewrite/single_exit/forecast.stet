@@ -8,7 +8,7 @@
 // fails, and if it's too cautious, fewest_flags.tests does.
 
 import ../edits { jump_after }
-import ../tree { Block, Header, Jump, Statement, can_finish, count_jumps }
+import ../tree { Block, Header, Jump, can_finish, count_jumps }
 import ./breaks { can_fuse_breaks, has_break }
 import ./loops { can_open }
 
