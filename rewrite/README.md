@@ -41,6 +41,7 @@ These decide the answer:
 | agenda.stet | Says which flag is tried next, and whether by jumps or by moves. |
 | plans.stet | Tries a flag's removal on its outline, and says how it can go. |
 | values.stet | Works out which values a flag can have at each place. |
+| flows.stet | Has the shapes that those values flow in, which retries/needs.stet uses too. |
 | shortcuts.stet | Finds where control goes by nothing but jumps and reads of the flag. |
 | jumps.stet, reads.stet, settings.stet | The three edits that take a flag out: write its jumps, replace its reads and drop its settings. |
 

@@ -133,7 +133,7 @@ fn write_in_shape<T: Owned>(
     :branch(condition, then, otherwise) => {
       spec written_then = then.block()
       spec written_otherwise = otherwise.block()
-      ways = split(condition, pass.flag).given(entry)
+      ways = entry.through(split(condition, pass.flag))
       first = write_in_node(edit then, pass, ways.if_true, leads, around, edit written)
       second = write_in_node(edit otherwise, pass, ways.if_false, leads, around, edit written)
       write_at_end(edit then, pass.jump_at(first, leads.on_end, second), edit written)

@@ -80,7 +80,7 @@ fn replace_in_shape<T: Owned>(
       replace_in(edit second, flag, between, edit has_read)
     }
     :branch(condition, then, otherwise) => {
-      ways = split(condition, flag).given(entry)
+      ways = entry.through(split(condition, flag))
       first = replace_in(edit then, flag, ways.if_true, edit has_read)
       second = replace_in(edit otherwise, flag, ways.if_false, edit has_read)
       if settle(edit condition, flag, entry, edit has_read) is some(holds) {

@@ -36,25 +36,33 @@ internal spec fn carries<A: Owned, T: Owned>(
   }
 }
 
-internal spec fn Split.covers<A: Owned, T: Owned>(
-  self,
+spec fn split_covers<A: Owned, T: Owned>(
+  ways: Split<Values>,
   flag: Flag,
   decided: (Bool, Machine<A, T>),
 ) -> Bool {
-  if decided.0 { @if_true.cover(flag, decided.1) } else { @if_false.cover(flag, decided.1) }
+  if decided.0 { ways.if_true.cover(flag, decided.1) } else { ways.if_false.cover(flag, decided.1) }
 }
 
-spec fn Split.describes<A: Owned, T: Owned>(self, header: Header<T>, flag: Flag) -> Bool {
+spec fn split_describes<A: Owned, T: Owned>(
+  ways: Split<Values>,
+  header: Header<T>,
+  flag: Flag,
+) -> Bool {
   every machine: Machine<A, T> {
-    machine.loop_limit <= 0 or @covers(flag, enter(header, machine))
+    machine.loop_limit <= 0 or split_covers(ways, flag, enter(header, machine))
   }
 }
 
-spec fn Outflow.covers<A: Owned, T: Owned>(self, flag: Flag, end: Machine<A, T>) -> Bool {
+spec fn outflow_covers<A: Owned, T: Owned>(
+  outflow: Outflow<Values>,
+  flag: Flag,
+  end: Machine<A, T>,
+) -> Bool {
   match end.status {
-    :running => @at_end.cover(flag, end)
-    :jumping(:exit_loop) => @at_break.cover(flag, end)
-    :jumping(:next_iteration) => @at_continue.cover(flag, end)
+    :running => outflow.at_end.cover(flag, end)
+    :jumping(:exit_loop) => outflow.at_break.cover(flag, end)
+    :jumping(:next_iteration) => outflow.at_continue.cover(flag, end)
     :jumping(:exit_function) | :thrown | :cut_off => true
   }
 }
@@ -66,7 +74,7 @@ internal spec fn Effect.describes<A: Owned, T: Owned>(
 ) -> Bool {
   every machine: Machine<A, T> {
     outflow = if machine.raised.has(flag) { @from_true } else { @from_false }
-    not either_value.admit(flag, machine) or outflow.covers(flag, run(block, machine))
+    not either_value.admit(flag, machine) or outflow_covers(outflow, flag, run(block, machine))
   }
 }
 
@@ -91,7 +99,7 @@ internal spec fn LoopValues.cover_round<A: Owned, T: Owned>(
   if not entered.0 { return @past.admit(flag, entered.1) }
 
   outflow = Outflow { at_end: @at_header, at_break: @past, at_continue: @at_header }
-  @in_body.admit(flag, entered.1) and outflow.covers(flag, run(body, entered.1))
+  @in_body.admit(flag, entered.1) and outflow_covers(outflow, flag, run(body, entered.1))
 }
 
 proof fn rounds_end_past<A: Owned, T: Owned>(
@@ -103,7 +111,11 @@ proof fn rounds_end_past<A: Owned, T: Owned>(
   rounds: Int,
 ) {
   require inside.hold_in(header, body, flag), inside.at_header.admit(flag, machine)
-  claim Outflow { at_end: inside.past }.covers(flag, iterate(header, body, machine, rounds))
+  claim outflow_covers(
+    Outflow { at_end: inside.past },
+    flag,
+    iterate(header, body, machine, rounds),
+  )
 
   next = run(body, enter(header, machine).1).now(:running)
   if rounds > 0 and inside.at_header.admit(flag, next) {
@@ -115,18 +127,18 @@ proof fn loop_keeps_to_values<A: Owned, T: Owned>(
   header: Header<T>,
   body: [Statement<A, T>],
   flag: Flag,
-  ways: Split,
+  ways: Split<Values>,
   round: Effect,
   entry: Values,
 ) {
   spec inside = circulate(ways, round, entry)
 
-  require ways.describes<A, T>(header, flag), round.describes(body, flag)
+  require split_describes<A, T>(ways, header, flag), round.describes(body, flag)
 
   claim inside.hold_in(header, body, flag)
   claim every machine: Machine<A, T> {
     if entry.admit(flag, machine) {
-      Outflow { at_end: inside.past }.covers(flag, step(:repeat(header, body), machine))
+      outflow_covers(Outflow { at_end: inside.past }, flag, step(:repeat(header, body), machine))
     }
   } by {
     if entry.admit(flag, machine) {

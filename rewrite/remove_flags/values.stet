@@ -8,6 +8,7 @@ import ../lemmas/cut_offs { condition_always_keeps_limit }
 import ../lemmas/unused_flags { unused_flag_is_left_alone }
 import ../tree { Flag, Header, Statement }
 import ./clauses { Clause, Head }
+import ./flows { Flow, Outflow, Split }
 import ./nodes { Node, Shape }
 import ./passages { Passage }
 
@@ -29,11 +30,15 @@ internal fn Values.single(self) -> Bool? {
 
 internal fn Values.is_empty(self) -> Bool { not @can_be_false and not @can_be_true }
 
-// These two don't short-circuit, since a branch would cost more than it saved.
-internal fn Values.union(self, other: Values) -> Values {
-  Values {
-    can_be_false: @can_be_false | other.can_be_false,
-    can_be_true: @can_be_true | other.can_be_true,
+pub Values is Flow {
+  inline fn unreached() -> Values { Values {} }
+
+  // This doesn't short-circuit, since a branch would cost more than it saved. Nor does the next.
+  inline fn union(self, other: Values) -> Values {
+    Values {
+      can_be_false: @can_be_false | other.can_be_false,
+      can_be_true: @can_be_true | other.can_be_true,
+    }
   }
 }
 
@@ -44,45 +49,35 @@ internal fn Values.intersection(self, other: Values) -> Values {
   }
 }
 
-// The values with which a condition can hold, and those with which it can fail to.
-internal data Split { if_true: Values, if_false: Values }
-
-// Keeps just the values that reach the condition.
-internal fn Split.given(self, values: Values) -> Split {
-  Split { if_true: @if_true.intersection(values), if_false: @if_false.intersection(values) }
+// Returns where these values go, at a condition that splits both values like this.
+internal fn Values.through(self, ways: Split<Values>) -> Split<Values> {
+  Split { if_true: ways.if_true.intersection(self), if_false: ways.if_false.intersection(self) }
 }
 
 const either_way = Split { if_true: either_value, if_false: either_value }
 
-internal fn split<T: Owned>(condition: Clause<T>, flag: Flag) -> Split {
+internal fn split<T: Owned>(condition: Clause<T>, flag: Flag) -> Split<Values> {
   claim every machine: Machine<Int, T> {
-    if machine.loop_limit > 0 { result.covers(flag, decide(condition.condition(), machine)) }
+    if machine.loop_limit > 0 {
+      split_covers(result, flag, decide(condition.condition(), machine))
+    }
   }
 
   match condition {
     :flag(read) if read == flag => Split { if_true: only(true), if_false: only(false) }
     :test(_) | :flag(_) => either_way
-    :negated(inner) => {
-      opposite = split(inner, flag)
-      Split { if_true: opposite.if_false, if_false: opposite.if_true }
-    }
+    :negated(inner) => split(inner, flag).opposite()
     :pair(pair) => {
       proof condition_always_keeps_limit<Int, T>(pair.second.condition())
       early = split(pair.first, flag)
       second = if pair.done.has(flag) { either_way } else { split(pair.second, flag) }
-      if pair.stops_on {
-        late = second.given(early.if_false)
-        Split { ..late, if_true: early.if_true.union(late.if_true) }
-      } else {
-        late = second.given(early.if_true)
-        Split { ..late, if_false: early.if_false.union(late.if_false) }
-      }
+      early.followed_by(pair.stops_on, early.going_on(pair.stops_on).through(second))
     }
   }
 }
 
-fn split_at_header<T: Owned>(header: Head<T>, flag: Flag) -> Split {
-  claim result.describes<Int, T>(header.header(), flag)
+fn split_at_header<T: Owned>(header: Head<T>, flag: Flag) -> Split<Values> {
+  claim split_describes<Int, T>(result, header.header(), flag)
 
   match header {
     :forever => Split { if_true: either_value, if_false: Values {} }
@@ -91,35 +86,16 @@ fn split_at_header<T: Owned>(header: Head<T>, flag: Flag) -> Split {
   }
 }
 
-// The values with which control can reach the end of some code, break out of it, or continue.
-internal data Outflow {
-  at_end: Values = Values {},
-  at_break: Values = Values {},
-  at_continue: Values = Values {},
-}
-
-inline fn Outflow.union(self, other: Outflow) -> Outflow {
-  Outflow {
-    at_end: @at_end.union(other.at_end),
-    at_break: @at_break.union(other.at_break),
-    at_continue: @at_continue.union(other.at_continue),
-  }
-}
-
-inline fn Outflow.followed_by(self, effect: Effect) -> Outflow {
-  Outflow { ..self, at_end: Values {} }.union(effect.on(@at_end))
-}
-
 // What some code does with each value that it might start with. Having both means that a loop's
 // body is only read once. Reading it for each would double the time with every level.
-internal data Effect { from_false: Outflow, from_true: Outflow }
+internal data Effect { from_false: Outflow<Values>, from_true: Outflow<Values> }
 
-inline fn Effect.of(outflow: fn(Values) -> Outflow) -> Effect {
+inline fn Effect.of(outflow: fn(Values) -> Outflow<Values>) -> Effect {
   Effect { from_false: outflow(only(false)), from_true: outflow(only(true)) }
 }
 
-inline fn Effect.on(self, values: Values) -> Outflow {
-  if_false = if values.can_be_false { @from_false } else { Outflow {} }
+inline fn Effect.on(self, values: Values) -> Outflow<Values> {
+  if_false = if values.can_be_false { @from_false } else { Outflow<Values> {} }
   if values.can_be_true { if_false.union(@from_true) } else { if_false }
 }
 
@@ -137,11 +113,7 @@ fn effect_of<T: Owned>(node: Node<T>, flag: Flag) -> Effect {
 
 // This is for a flag that the statements don't use.
 inline fn effect_of_passage(passage: Passage) -> Effect {
-  Effect.of(values => Outflow {
-    at_end: if passage.finishes { values } else { Values {} },
-    at_break: if passage.breaks > 0 { values } else { Values {} },
-    at_continue: if passage.continues > 0 { values } else { Values {} },
-  })
+  Effect.of(values => Outflow.of(passage, values))
 }
 
 internal inline fn effect_of_shape<T: Owned>(shape: Shape<T>, flag: Flag) -> Effect {
@@ -151,15 +123,15 @@ internal inline fn effect_of_shape<T: Owned>(shape: Shape<T>, flag: Flag) -> Eff
     :sequence(first, second) => {
       (early, late) = (effect_of(first, flag), effect_of(second, flag))
       Effect {
-        from_false: early.from_false.followed_by(late),
-        from_true: early.from_true.followed_by(late),
+        from_false: early.from_false.followed_by(late.on(early.from_false.at_end)),
+        from_true: early.from_true.followed_by(late.on(early.from_true.at_end)),
       }
     }
     :branch(condition, then, otherwise) => {
       ways = split(condition, flag)
       (first, second) = (effect_of(then, flag), effect_of(otherwise, flag))
       Effect.of(values => {
-        first.on(ways.given(values).if_true).union(second.on(ways.given(values).if_false))
+        first.on(values.through(ways).if_true).union(second.on(values.through(ways).if_false))
       })
     }
     :repeat(header, body) => {
@@ -199,10 +171,10 @@ internal fn values_in_loop<T: Owned>(
 }
 
 // There are only two values, so the first round brings any that later ones could.
-fn circulate(header: Split, round: Effect, entry: Values) -> LoopValues {
-  first = round.on(header.given(entry).if_true)
+fn circulate(header: Split<Values>, round: Effect, entry: Values) -> LoopValues {
+  first = round.on(entry.through(header).if_true)
   at_header = entry.union(first.at_end).union(first.at_continue)
-  ways = header.given(at_header)
+  ways = at_header.through(header)
   LoopValues {
     at_header,
     in_body: ways.if_true,
