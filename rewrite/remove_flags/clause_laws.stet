@@ -56,7 +56,7 @@ internal spec fn has_value<T: Owned>(
   flag: Flag,
   value: Bool,
 ) -> Bool {
-  (outcome.has_read or not reads_flag(plain, flag))
+  outcome.has_read == reads_flag(plain, flag)
     and (every piece: Piece<Int, T> {
       copies_in_condition(plain, piece) <= copies_in_condition(source, piece)
     })

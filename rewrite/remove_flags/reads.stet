@@ -20,7 +20,7 @@ internal fn replace_reads<T: Owned>(edit body: Node<T>, flag: Flag) -> Bool {
   claim same_given(body.block(), (old body).block(), flag, either_value)
   claim adds_nothing(body.block(), (old body).block())
   claim depth(body.block()) <= depth((old body).block())
-  claim result or not is_read(body.block(), flag)
+  claim result == is_read(body.block(), flag)
 
   var has_read = false
   _ = replace_in(edit body, flag, either_value, edit has_read)
@@ -40,7 +40,7 @@ fn replace_in<T: Owned>(
     carries((old node).block(), flag, entry, result)
   claim adds_nothing(node.block(), (old node).block()),
     depth(node.block()) <= depth((old node).block())
-  claim has_read or not ((old has_read) or is_read(node.block(), flag))
+  claim has_read == ((old has_read) or is_read(node.block(), flag))
   decreases (node.shape.weight(), 1)
 
   if entry.is_empty() {
@@ -71,7 +71,7 @@ fn replace_in_shape<T: Owned>(
     carries((old shape).block(), flag, entry, result)
   claim adds_nothing(shape.block(), (old shape).block()),
     depth(shape.block()) <= depth((old shape).block())
-  claim has_read or not ((old has_read) or is_read(shape.block(), flag))
+  claim has_read == ((old has_read) or is_read(shape.block(), flag))
   decreases (shape.weight(), 0)
 
   match edit shape {
@@ -81,28 +81,32 @@ fn replace_in_shape<T: Owned>(
     }
     :branch(condition, then, otherwise) => {
       ways = entry.through(split(condition, flag))
-      first = replace_in(edit then, flag, ways.if_true, edit has_read)
-      second = replace_in(edit otherwise, flag, ways.if_false, edit has_read)
       if settle(edit condition, flag, entry, edit has_read) is some(holds) {
-        shape = if holds { then.take_shape() } else { otherwise.take_shape() }
+        edit arm = if holds { then } else { otherwise }
+        after = replace_in(edit arm, flag, entry, edit has_read)
+        shape = arm.take_shape()
+        return after
       }
 
-      first.union(second)
+      first = replace_in(edit then, flag, ways.if_true, edit has_read)
+      first.union(replace_in(edit otherwise, flag, ways.if_false, edit has_read))
     }
     :repeat(header, body) => {
       inside = values_in_loop(header, body, flag, entry)
       spec written_header = header.header()
       spec written = body.block()
-      _ = replace_in(edit body, flag, inside.in_body, edit has_read)
       if edit header is :as_long_as(condition)
           and settle(edit condition, flag, inside.at_header, edit has_read) is some(holds) {
-        if holds { header = :forever } else { shape = :nothing }
+        if not holds {
+          shape = :nothing
+          return inside.past
+        }
+
+        header = :forever
       }
 
-      proof if shape is :repeat(plain, round) {
-        same_loops_given(plain.header(), round.block(), written_header, written, flag, inside)
-      }
-
+      _ = replace_in(edit body, flag, inside.in_body, edit has_read)
+      proof same_loops_given(header.header(), body.block(), written_header, written, flag, inside)
       inside.past
     }
     simple => values_after(simple, flag, entry)
@@ -130,8 +134,7 @@ fn settle<T: Owned>(
       <= copies_in_condition((old condition).condition(), piece)
   }
 
-  claim has_read
-    or not ((old has_read) or (result is none and reads_flag(condition.condition(), flag)))
+  claim has_read == ((old has_read) or (result is none and reads_flag(condition.condition(), flag)))
 
   value = values.single() else {
     has_read = has_read or condition.reads(flag)
