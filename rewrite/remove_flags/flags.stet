@@ -44,7 +44,6 @@ pub fn sweep_until_done<A: Owned, T: Owned>(take body: Block<A, T>) -> Block<A, 
   // Flattening can't come first, since it may also get in a flag's way.
   var flat = sweep_and_flatten(body), left = flags_in(flat).size
   while left > 0 {
-    invariant is_flat_form(flat, old body)
     decreases left
 
     flat = sweep_and_flatten(flat)

@@ -80,6 +80,7 @@ fn replace_in_shape<T: Owned>(
       replace_in(edit second, flag, between, edit has_read)
     }
     :branch(condition, then, otherwise) => {
+      // This comes first. Once the read has been dropped, it would have to search a whole row.
       ways = entry.through(split(condition, flag))
       if settle(edit condition, flag, entry, edit has_read) is some(holds) {
         edit arm = if holds { then } else { otherwise }

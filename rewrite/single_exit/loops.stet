@@ -252,7 +252,7 @@ fn with_loops_retried<A: Owned, T: Owned>(
     invariant adds_nothing(left + rest.items(), old before + old after)
     invariant copies(left, :repeat) <= copies(old before, :repeat)
     invariant if may_move { is_closed(rest.items()) }
-    invariant is_reachable(left + rest.items())
+    invariant is_reachable(left + rest.items())  // This spares each caller's proof a search for it.
     invariant if ends_in_exit(left + rest.items()) { ends_in_exit(old before + old after) }
 
     prove same(left + ([statement] + rest.items()), old before + old after)
