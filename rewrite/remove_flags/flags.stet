@@ -27,7 +27,7 @@ spec fn can_replace<T: Owned>(block: [Statement<Int, T>], source: [Statement<Int
     and depth(block) <= depth(source)
 }
 
-// It's also flat, and nothing is in it twice.
+// `block` can take the place of `source`, with no statement in it twice, and is flat.
 pub spec fn is_flat_form<A: Owned, T: Owned>(
   block: [Statement<A, T>],
   source: [Statement<A, T>],

@@ -16,17 +16,17 @@ internal inline fn Split.opposite(self) -> Split<F> {
   Split { if_true: @if_false, if_false: @if_true }
 }
 
-// These two are for the first part of an `and` or an `or`, whose answer `stops_on` skips the
-// second.
-internal inline fn Split.going_on(self, stops_on: Bool) -> F {
-  if stops_on { @if_false } else { @if_true }
+internal inline fn Split.on(self, answer: Bool) -> F {
+  if answer { @if_true } else { @if_false }
 }
 
-internal inline fn Split.followed_by(self, stops_on: Bool, second: Split<F>) -> Split<F> {
+// This is for the second part of an `and` or an `or`. It adds what skipped that part, because the
+// first answered `stops_on`.
+internal inline fn Split.rejoined(self, stops_on: Bool, skipping: F) -> Split<F> {
   if stops_on {
-    Split { ..second, if_true: @if_true.union(second.if_true) }
+    Split { ..self, if_true: @if_true.union(skipping) }
   } else {
-    Split { ..second, if_false: @if_false.union(second.if_false) }
+    Split { ..self, if_false: @if_false.union(skipping) }
   }
 }
 

@@ -71,7 +71,8 @@ internal fn split<T: Owned>(condition: Clause<T>, flag: Flag) -> Split<Values> {
       proof condition_always_keeps_limit<Int, T>(pair.second.condition())
       early = split(pair.first, flag)
       second = if pair.done.has(flag) { either_way } else { split(pair.second, flag) }
-      early.followed_by(pair.stops_on, early.going_on(pair.stops_on).through(second))
+      late = early.on(not pair.stops_on).through(second)
+      late.rejoined(pair.stops_on, early.on(pair.stops_on))
     }
   }
 }

@@ -124,14 +124,14 @@ fn split<T: Owned>(condition: Clause<T>, flag: Flag, entry: Reach) -> Split<Reac
     :negated(inner) => (try split(inner, flag, entry)).opposite()
     :pair(pair) => {
       early = try split(pair.first, flag, entry)
-      onward = early.going_on(pair.stops_on)
+      (skipping, onward) = (early.on(pair.stops_on), early.on(not pair.stops_on))
       late = if pair.done.has(flag) {
         either_way(onward)
       } else {
         try split(pair.second, flag, onward)
       }
 
-      early.followed_by(pair.stops_on, late)
+      late.rejoined(pair.stops_on, skipping)
     }
   }
 }
